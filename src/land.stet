@@ -13,7 +13,13 @@ type Grounds = List<Ground> where it.size == grid.area
 
 pub type Land { grounds: Grounds, pub climate: Climate = Climate {} }
 
-pub fn Land.new(edit rng: Rng) -> Land { Land { grounds: terrain.generate(edit rng) } }
+// Now and then the noise cuts off a headland, and then it tries again.
+pub fn Land.new(edit rng: Rng) -> Land {
+  loop {
+    land = Land { grounds: terrain.generate(edit rng) }
+    if land.island_count() == 1 { return land }
+  }
+}
 
 // Meters above the present sea. It's 0 or less under water.
 pub fn Land.altitude(self, place: Place) -> Int { @grounds[place.index()].elevation - @climate.sea }

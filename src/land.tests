@@ -10,11 +10,15 @@ fn land_under(climate: Climate, seed: Int = 1) -> Land {
 const northern_hills = Place { x: 48, y: 12 }
 const southern_hills = Place { x: 28, y: 38 }
 
-test "every island starts whole, and a rising sea splits it in three" (seed: Int) {
+test "every island starts whole, and a rising sea parts its three highlands" (seed: Int) {
   var land = land_under(Climate {}, seed)
   expect land.island_count() == 1
   land.climate.sea = 70
-  expect land.island_count() == 3
+  expect land.island_count() >= 3
+}
+
+test "a rising sea may cut off a headland as well" {
+  expect land_under(Climate { sea: 70 }, 63665817).island_count() == 4
 }
 
 test "cooling the north leaves the south as it was" {

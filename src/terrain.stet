@@ -46,16 +46,23 @@ fn blend(from: F64, to: F64, share: F64) -> F64 {
   from + (to - from) * share * share * (3.0 - 2.0 * share)
 }
 
-const northern_peak = Point { x: 48.0, y: 15.0 }
-const western_peak = Point { x: 28.0, y: 35.0 }
-const eastern_peak = Point { x: 68.0, y: 35.0 }
-const highland_radius = 16.5
+const northern_peak = Point { x: 48.0, y: 15.5 }
+const western_peak = Point { x: 29.0, y: 34.5 }
+const eastern_peak = Point { x: 67.0, y: 34.5 }
+const highland_radius = 13.8
+
+// A low plain joins the highlands.
+const plain_center = Point { x: 48.0, y: 28.0 }
 
 // Returns the nearest valley, and roughly how many steps away its floor is. A valley runs where
 // two peaks are equally far.
 fn nearest_valley(north: F64, west: F64, east: F64) -> (Valley, F64) {
   if north >= west and north >= east { return (:south, (west - east).abs() * 0.85) }
-  if west < east { (:west, (north - west).abs() * 0.6) } else { (:east, (north - east).abs() * 0.6) }
+  if west < east {
+    (:west, (north - west).abs() * 0.6)
+  } else {
+    (:east, (north - east).abs() * 0.6)
+  }
 }
 
 // Returns the ground at each place on the grid.
@@ -76,18 +83,17 @@ pub fn generate(edit rng: Rng) -> List<Ground> {
     west = point.distance_to(western_peak)
     east = point.distance_to(eastern_peak)
     (valley, from_valley) = nearest_valley(north, west, east)
-    roughness = 0.12 * hills.at(place) + 0.06 * bumps.at(place)
+    roughness = 0.17 * hills.at(place) + 0.09 * bumps.at(place)
 
     // This is 1 at a peak and 0 at the shore. The land is pressed down near the grid's edge.
     from_edge = min(min(place.x, grid.width - 1 - place.x), min(place.y, grid.height - 1 - place.y))
-    inland = min(
-      1.0 - min(north, min(west, east)) / highland_radius + roughness,
-      0.13 * F64(from_edge) - 0.26,
-    )
+    highland = 1.0 - min(north, min(west, east)) / highland_radius
+    plain = 0.6 - point.distance_to(plain_center) / 20.0
+    inland = min(max(highland, plain) + roughness, 0.1 * F64(from_edge) - 0.12 + roughness / 3.0)
 
-    hillside = 260.0 * inland + 160.0 * inland.powi(3)
-    valley_floor = if valley is :south { 42.0 } else { 22.0 }
-    valley_side = valley_floor + 5.0 * from_valley.powi(2) + 40.0 * roughness
+    hillside = 280.0 * inland + 140.0 * inland.powi(3)
+    valley_floor = if valley is :south { 40.0 } else { 20.0 }
+    valley_side = valley_floor + 4.0 * from_valley.powi(2) + 30.0 * roughness
     valley_share = (1.5 - from_valley / 5.0).clamp(0.0, 1.0)
     moisture = 44.0 + 22.0 * rain.at(place) + 5.0 * bumps.at(place) + 22.0 * valley_share
     Ground {

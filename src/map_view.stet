@@ -1,0 +1,105 @@
+// Draws the island from above, scaled to fill whatever room there is.
+import extra/tui { Frame, Style }
+import ./app { App }
+import ./grid { Place }
+import ./land { Land }
+import ./paint { Rgb, rgb }
+
+// The part of the grid that a frame shows.
+data Camera { left: F64, top: F64, places_per_column: F64, places_per_row: F64 }
+
+fn Camera.new(app: App, frame: Frame) -> Camera {
+  whole = Camera {
+    left: 0.0,
+    top: 0.0,
+    places_per_column: F64(grid.width) / F64(frame.columns),
+    places_per_row: F64(grid.height) / F64(frame.rows),
+  }
+
+  if not app.is_zoomed { return whole }
+  places_per_row = min(1.0, whole.places_per_row / 2.0)
+  places_per_column = places_per_row / 2.0
+  Camera {
+    left: F64(app.cursor.x) - places_per_column * F64(frame.columns / 2),
+    top: F64(app.cursor.y) - places_per_row * F64(frame.rows / 2),
+    places_per_column,
+    places_per_row,
+  }
+}
+
+// Returns the place at a point on the screen. Beyond the grid, its edge of open sea carries on.
+fn Camera.place_at(self, column: F64, row: F64) -> Place {
+  Place {
+    x: (@left + column * @places_per_column).to_int_clamped(0, grid.width - 1),
+    y: (@top + row * @places_per_row).to_int_clamped(0, grid.height - 1),
+  }
+}
+
+// Returns the column and row of a place, which may be off the screen.
+fn Camera.cell_of(self, place: Place) -> (Int, Int) {
+  column = (F64(place.x) + 0.5 - @left) / @places_per_column
+  row = (F64(place.y) + 0.5 - @top) / @places_per_row
+  (column.floor().to_int_clamped(-1, 1 << 20), row.floor().to_int_clamped(-1, 1 << 20))
+}
+
+fn color_of(land: Land, place: Place) -> Rgb {
+  altitude = land.altitude(place)
+  if altitude <= 0 {
+    return rgb(38, 104, 150).toward(rgb(10, 34, 74), -altitude * 2)
+  }
+
+  weather = land.weather(place)
+  rgb(168, 138, 84)
+    .toward(rgb(84, 122, 54), (weather.moisture - 12) * 3)
+    .toward(rgb(26, 82, 46), (weather.moisture - 52) * 4)
+    .toward(rgb(150, 92, 52), min((weather.temperature - 240) / 2, 75))
+    .toward(rgb(104, 100, 92), (altitude - 150) / 3)
+    .toward(rgb(170, 186, 200), (60 - weather.temperature) * 2 / 3)
+    .toward(rgb(176, 164, 116), 50 - altitude * 6)
+}
+
+// A cell of the screen covers two places, one above the other.
+fn Camera.halves(self, column: Int, row: Int) -> (Place, Place) {
+  middle = F64(column) + 0.5
+  (@place_at(middle, F64(row) + 0.25), @place_at(middle, F64(row) + 0.75))
+}
+
+// Half blocks are kept for the shore, so that the island has an outline even without colors.
+fn draw_ground(edit frame: Frame, land: Land, camera: Camera, column: Int, row: Int) {
+  (upper, lower) = camera.halves(column, row)
+  above = color_of(land, upper)
+  below = color_of(land, lower)
+  both = above.toward(below, 50)
+  (mark, color, background) = match (land.is_dry(upper), land.is_dry(lower)) {
+    (true, true) => (" ", both, both)
+    (true, false) => ("▀", above, below)
+    (false, true) => ("▄", below, above)
+    (false, false) => {
+      is_wave = (column * column + row * row * 3 + column * row) % 13 == 0
+      (if is_wave { "~" } else { " " }, both.toward(rgb(150, 200, 230), 25), both)
+    }
+  }
+
+  frame.put(column, row, mark, Style { color: color.color(), background: background.color() })
+}
+
+pub fn draw(edit frame: Frame, app: App) {
+  camera = Camera(app, frame)
+  for row in 0..frame.rows {
+    for column in 0..frame.columns { draw_ground(edit frame, app.land, camera, column, row) }
+  }
+
+  (column, row) = camera.cell_of(app.cursor)
+  bracket = Style { color: :rgb(255, 255, 255), background: :rgb(0, 0, 0), bold: true }
+  frame.put(column - 1, row, "[", bracket)
+  frame.put(column + 1, row, "]", bracket)
+}
+
+// Describes the place under the cursor.
+pub fn survey(app: App) -> Text {
+  valley = app.land.nearest_valley(app.cursor).title
+  if not app.land.is_dry(app.cursor) { return "Sea, nearest {valley}" }
+  weather = app.land.weather(app.cursor)
+  altitude = app.land.altitude(app.cursor)
+  "{altitude} m, {weather.temperature / 10}°C, moisture {weather.moisture}, nearest {valley}"
+}

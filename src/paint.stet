@@ -1,0 +1,39 @@
+// Colors and styles that the screens share.
+import extra/tui { Frame, Style }
+
+pub data Rgb { red: Int, green: Int, blue: Int }
+
+pub fn rgb(red: Int, green: Int, blue: Int) -> Rgb { Rgb { red, green, blue } }
+
+// Moves `percent` of the way to another color, and no further than all the way.
+pub fn Rgb.toward(self, other: Rgb, percent: Int) -> Rgb {
+  share = percent.clamp(0, 100)
+  Rgb {
+    red: @red + (other.red - @red) * share / 100,
+    green: @green + (other.green - @green) * share / 100,
+    blue: @blue + (other.blue - @blue) * share / 100,
+  }
+}
+
+pub fn Rgb.color(self) -> tui.Color { :rgb(u8(@red), u8(@green), u8(@blue)) }
+
+pub const plain = Style {}
+pub const strong = Style { bold: true }
+pub const faint = Style { dim: true }
+pub const accent = Style { color: :yellow, bold: true }
+
+// Writes pieces of text side by side.
+pub fn put_spans(edit frame: Frame, column: Int, row: Int, spans: [(Str, Style)]) {
+  var next = column
+  for (text, style) in spans {
+    frame.put(next, row, text, style)
+    next += tui.display_width(text)
+  }
+}
+
+// Writes a row of keys, each followed by what it does.
+pub fn put_keys(edit frame: Frame, row: Int, keys: [(Str, Str)]) {
+  spans =
+    keys.flat_map(((key, action)) => [(key, accent), (" ", plain), (action, plain), ("  ", plain)])
+  put_spans(edit frame, 0, row, spans)
+}
