@@ -1,0 +1,109 @@
+// What a genome does for an animal, and what it costs. Energy is counted in mouthfuls of grass,
+// and each cost is for one step of the world.
+import ./food { Food }
+import ./genome { Gene, Genome, Level }
+import ./land { Weather }
+import ./terrain { Percent }
+
+pub const steps_per_year = 24
+
+// What it burns even in perfect weather.
+pub fn upkeep(genes: Genome) -> Int {
+  claim result > 0
+
+  3000 + 5 * genes.level(:size) + genes.level(:coat) + genes.level(:legs) + genes.level(:roaming)
+}
+
+// The most energy that it can store.
+pub fn reserve(genes: Genome) -> Int { 50_000 + 130 * genes.level(:size) }
+
+// The most food that it can swallow in a step.
+pub fn bite(genes: Genome) -> Int { 11_000 + 16 * genes.level(:size) }
+
+// The meat that it leaves when it dies.
+pub fn carcass(genes: Genome) -> Int { reserve(genes) / 3 }
+
+pub fn adult_age(genes: Genome) -> Int { 12 + genes.level(:size) / 60 }
+
+pub fn lifespan(genes: Genome) -> Int { 72 + genes.level(:size) / 12 }
+
+// The temperature that it's most comfortable at, in tenths of a degree.
+pub fn ideal_temperature(genes: Genome) -> Int {
+  260 - (34 * genes.level(:coat) + 8 * genes.level(:size) + 3 * genes.level(:shade)) / 100
+}
+
+// It's comfortable within this many tenths of a degree of its ideal.
+pub const comfort_range = 30
+
+pub fn cold_strain(genes: Genome, weather: Weather) -> Int {
+  max(ideal_temperature(genes) - comfort_range - weather.temperature, 0) * 35
+}
+
+pub fn heat_strain(genes: Genome, weather: Weather) -> Int {
+  max(weather.temperature - ideal_temperature(genes) - comfort_range, 0) * 35
+}
+
+// It's thirsty wherever the moisture is below this.
+pub fn water_need(genes: Genome) -> Percent { 44 - genes.level(:thrift) * 44 / 1000 }
+
+pub fn thirst_strain(genes: Genome, weather: Weather) -> Int {
+  max(water_need(genes) - weather.moisture, 0) * 160
+}
+
+// All that the weather adds to its upkeep.
+pub fn strain(genes: Genome, weather: Weather) -> Int {
+  cold_strain(genes, weather) + heat_strain(genes, weather) + thirst_strain(genes, weather)
+}
+
+// The share of a food that its gut can use, out of 10,000. One gene runs from grass through berries
+// to meat, so no gut is good at everything.
+pub fn digestion(genes: Genome, food: Food) -> Int {
+  diet = genes.level(:diet)
+  match food {
+    :grass => max(10_000 - 15 * diet, 2 * (1000 - diet))
+    :berries => 10_000 - 17 * (diet - 500).abs()
+    :meat => max(10_000 - 13 * (1000 - diet), 2 * diet)
+  }
+}
+
+// The share of each meal that it keeps, out of 10,000. A wary animal keeps looking up from its
+// food, and a thrifty one spends some of it on holding water.
+pub fn efficiency(genes: Genome) -> Int {
+  10_000 - genes.level(:wariness) - 2 * genes.level(:thrift)
+}
+
+pub fn nourishment(genes: Genome, food: Food, amount: Int) -> Int {
+  amount * food.richness * digestion(genes, food) * efficiency(genes) / 10_000_000_000
+}
+
+// What it loses to squabbles when it has company.
+pub fn jostling(genes: Genome) -> Int { genes.level(:herding) }
+
+// How many places it looks at when it chooses where to feed.
+pub fn places_searched(genes: Genome) -> Int { 2 + genes.level(:roaming) / 150 }
+
+// The price of raising each gene. Shade's depends on the weather, and is in `strain`.
+pub proof fn every_gene_has_a_price(genes: Genome, gene: Gene, higher: Level) {
+  require higher > genes.level(gene)
+
+  spec raised = genes.with_level(gene, higher)
+  claim if gene is :size | :coat | :legs | :roaming { upkeep(raised) > upkeep(genes) }
+  claim if gene is :thrift | :wariness { efficiency(raised) < efficiency(genes) }
+  claim if gene is :herding { jostling(raised) > jostling(genes) }
+  claim if gene is :diet { digestion(raised, :grass) < digestion(genes, :grass) }
+}
+
+// No change of diet, up or down, is better for every food.
+pub proof fn no_diet_is_best(a: Genome, b: Genome) {
+  require a.level(:diet) != b.level(:diet)
+
+  claim digestion(a, :grass) < digestion(b, :grass) or digestion(a, :meat) < digestion(b, :meat)
+}
+
+// Whatever helps against the cold hurts in the heat.
+pub proof fn no_body_suits_all_weather(a: Genome, b: Genome, winter: Weather) {
+  require cold_strain(a, winter) < cold_strain(b, winter)
+
+  spec summer = Weather { temperature: 300, moisture: winter.moisture }
+  claim heat_strain(a, summer) > heat_strain(b, summer)
+}
