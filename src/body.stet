@@ -11,7 +11,9 @@ pub const steps_per_year = 24
 pub fn upkeep(genes: Genome) -> Int {
   claim result > 0
 
-  3000 + 5 * genes.level(:size) + genes.level(:coat) + genes.level(:legs) + genes.level(:roaming)
+  size = genes.level(:size)
+  bulk = 2 * size + size * size / 300
+  3400 + bulk + genes.level(:coat) + genes.level(:legs) + genes.level(:roaming)
 }
 
 // The most energy that it can store.
@@ -20,12 +22,21 @@ pub fn reserve(genes: Genome) -> Int { 50_000 + 130 * genes.level(:size) }
 // The most food that it can swallow in a step.
 pub fn bite(genes: Genome) -> Int { 11_000 + 16 * genes.level(:size) }
 
+// The percentage of a place's food that it can get at in one step. Berries grow high up.
+pub fn reach(genes: Genome, food: Food) -> Percent {
+  match food {
+    :grass => 38 + genes.level(:size) / 32
+    :berries => 22 + genes.level(:size) / 24
+    :meat => 100
+  }
+}
+
 // The meat that it leaves when it dies.
 pub fn carcass(genes: Genome) -> Int { reserve(genes) / 3 }
 
-pub fn adult_age(genes: Genome) -> Int { 12 + genes.level(:size) / 60 }
+pub fn adult_age(genes: Genome) -> Int { 10 + genes.level(:size) / 60 }
 
-pub fn lifespan(genes: Genome) -> Int { 72 + genes.level(:size) / 12 }
+pub fn lifespan(genes: Genome) -> Int { 50 + genes.level(:size) / 20 }
 
 // The temperature that it's most comfortable at, in tenths of a degree.
 pub fn ideal_temperature(genes: Genome) -> Int {

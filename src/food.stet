@@ -21,14 +21,14 @@ pub type Larder { stocks: Stocks }
 const steps_per_growth = 4
 
 // An ungrazed plant stops growing when it has this many spurts' worth.
-const spurts_when_ripe = 6
+const spurts_when_ripe = 8
 
 // How much grass grows in one spurt. A little hangs on in the cold and the dry, for animals that
 // can bear them.
 fn grass_growth(weather: Weather) -> Int {
   warmth = min((weather.temperature + 260) * 100 / 340, (520 - weather.temperature) / 2)
   water = min(35 + weather.moisture * 2, 215 - weather.moisture * 2)
-  warmth.clamp(0, 100) * water.clamp(0, 100) * 3 / 4
+  warmth.clamp(0, 100) * water.clamp(0, 100) * 5 / 8
 }
 
 fn berry_growth(weather: Weather) -> Int {

@@ -2,16 +2,16 @@
 // inheritance can't lean toward what would be useful.
 import random { Rng }
 
-pub table Gene | title: Str | gain: Str                                    | cost: Str {
-  size         | "size"     | "keeps warm, stores more, is harder to kill" | "eats more, grows up later"
-  coat         | "coat"     | "keeps out the cold"                         | "overheats, takes food to grow"
-  shade        | "shade"    | "hides in woods, soaks up sun"               | "shows on snow and sand, overheats"
-  diet         | "diet"     | "digests berries, and then meat"             | "loses grass, and then berries"
-  legs         | "legs"     | "outruns hunters, catches prey"              | "takes food to keep up"
-  thrift       | "thrift"   | "needs less water"                           | "gets less from its food"
-  wariness     | "wariness" | "sees hunters sooner"                        | "gets less from each meal"
-  herding      | "herding"  | "is safer in company"                        | "jostles for food in company"
-  roaming      | "roaming"  | "searches more ground"                       | "burns more energy"
+pub table Gene | title: Str | gain: Str                                     | cost: Str {
+  size         | "size"     | "keeps warm, reaches more, is harder to kill" | "eats more, grows up later"
+  coat         | "coat"     | "keeps out the cold"                          | "overheats, takes food to grow"
+  shade        | "shade"    | "hides in woods, soaks up sun"                | "shows on snow and sand, overheats"
+  diet         | "diet"     | "digests berries, and then meat"              | "loses grass, and then berries"
+  legs         | "legs"     | "outruns hunters, catches prey"               | "takes food to keep up"
+  thrift       | "thrift"   | "needs less water"                            | "gets less from its food"
+  wariness     | "wariness" | "sees hunters sooner"                         | "gets less from each meal"
+  herding      | "herding"  | "is safer in company"                         | "jostles for food in company"
+  roaming      | "roaming"  | "searches more ground"                        | "burns more energy"
 }
 
 pub const gene_count = 9
@@ -38,7 +38,7 @@ pub const first_grazer = Genome { levels: [200, 200, 450, 80, 250, 150, 200, 300
 
 const max_mutation = 40
 const births_per_mutation = 3
-const births_per_new_note = 8
+const births_per_new_note = 2
 
 // Each gene comes from one parent or the other, and may then mutate a little either way.
 pub fn inherit(mother: Genome, father: Genome, edit rng: Rng) -> Genome {

@@ -23,3 +23,8 @@ pub fn Place.steps_to(self, other: Place) -> Int { max((@x - other.x).abs(), (@y
 
 // The eight single steps, as (east, south).
 pub const directions = [(-1, -1), (0, -1), (1, -1), (-1, 0), (1, 0), (-1, 1), (0, 1), (1, 1)]
+
+// Returns the place that's one step nearer to `goal`.
+pub fn Place.toward(self, goal: Place) -> Place {
+  Place { x: @x + (goal.x - @x).sign(), y: @y + (goal.y - @y).sign() }
+}

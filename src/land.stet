@@ -71,3 +71,14 @@ fn Land.explore(self, start: Place, edit is_seen: [Bool]) -> Int {
 
   size
 }
+
+// Whether heading straight from one place to another stays on dry land. No animal swims.
+pub fn Land.can_walk(self, from: Place, to: Place) -> Bool {
+  var place = from
+  while place != to {
+    place = place.toward(to)
+    if not @is_dry(place) { return false }
+  }
+
+  true
+}

@@ -1,0 +1,107 @@
+// One animal.
+import random
+import ./body
+import ./genome { Genome }
+import ./grid { Place }
+import ./land { Weather }
+
+// The number of steps since the world began.
+pub type Step = Size
+
+pub table Cause | title: Str {
+  old_age       | "old age"
+  hunger        | "hunger"
+  cold          | "cold"
+  heat          | "heat"
+  thirst        | "thirst"
+  drowning      | "drowning"
+}
+
+pub table Activity | title: Str {
+  newborn          | "just born"
+  searching        | "looking for food"
+  grazing          | "grazing"
+  browsing         | "eating berries"
+  scavenging       | "eating meat"
+  resting          | "resting"
+  courting         | "looking for a mate"
+  giving_birth     | "giving birth"
+  wading           | "escaping the flood"
+}
+
+pub type Creature {
+  // These are fixed at birth. The first grazers have no parents.
+  pub readonly id: Size,
+  pub readonly genes: Genome,
+  pub readonly born: Step,
+  pub readonly parents: (Size, Size)?,
+  pub readonly generation: Size,
+
+  pub place: Place,
+  pub energy: Int,
+  pub children: Size = 0,
+  pub activity: Activity = :newborn,
+  // This is set during the step in which it dies, and it's removed at the end of that step.
+  pub death: Cause? = none,
+}
+
+pub fn Creature.founder(id: Size, genes: Genome, place: Place) -> Creature {
+  Creature { id, genes, born: 0, parents: none, generation: 0, place, energy: body.reserve(genes) }
+}
+
+pub fn Creature.is_adult(self, now: Step) -> Bool { now - @born >= body.adult_age(@genes) }
+
+// How full its reserve is, as a percentage.
+pub fn Creature.fullness(self) -> Int { @energy * 100 / body.reserve(@genes) }
+
+// Any two adults can be mates, if they're enough alike.
+pub fn Creature.accepts(self, other: Creature, now: Step) -> Bool {
+  other.id != @id
+    and other.death is none
+    and other.is_adult(now)
+    and genome.can_breed(@genes, other.genes)
+}
+
+// The mother pays for a birth. Some of what she spends is lost, and the rest is the child's start.
+pub fn Creature.bear(
+  edit self,
+  father: Creature,
+  id: Size,
+  now: Step,
+  edit rng: random.Rng,
+) -> Creature {
+  require genome.can_breed(@genes, father.genes)
+
+  @energy -= body.reserve(@genes) * 35 / 100
+  @children += 1
+  @activity = :giving_birth
+  Creature {
+    id,
+    genes: genome.inherit(@genes, father.genes, edit rng),
+    born: now,
+    parents: (@id, father.id),
+    generation: max(@generation, father.generation) + 1,
+    place: @place,
+    energy: body.reserve(@genes) * 22 / 100,
+  }
+}
+
+// Pays for one step of life in this weather, and dies if it can't or if its time is up.
+pub fn Creature.endure(edit self, weather: Weather, now: Step) {
+  @energy -= body.upkeep(@genes) + body.strain(@genes, weather)
+  if @energy <= 0 {
+    @death = cause_of_collapse(@genes, weather)
+  } else if now - @born >= body.lifespan(@genes) + @id % body.steps_per_year {
+    @death = :old_age
+  }
+}
+
+// An animal that runs out of energy died of the weather, if that was a large part of its costs.
+fn cause_of_collapse(genes: Genome, weather: Weather) -> Cause {
+  cold = body.cold_strain(genes, weather)
+  heat = body.heat_strain(genes, weather)
+  thirst = body.thirst_strain(genes, weather)
+  worst = max(max(cold, heat), thirst)
+  if worst * 3 < body.upkeep(genes) { return :hunger }
+  if worst == cold { :cold } else if worst == heat { :heat } else { :thirst }
+}
