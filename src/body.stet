@@ -31,8 +31,13 @@ pub fn reach(genes: Genome, food: Food) -> Percent {
   }
 }
 
-// The meat that it leaves when it dies.
-pub fn carcass(genes: Genome) -> Int { reserve(genes) / 3 }
+// The meat that it leaves when it dies. A body is built from part of its upkeep, so the young are
+// a small meal. Otherwise meat eaters could live on their own dead children for ever.
+pub fn carcass(genes: Genome, age: Size) -> Int {
+  claim result * Food.meat.richness / 100 <= age * upkeep(genes) * 3 / 5
+
+  min(age, 3 * adult_age(genes)) * upkeep(genes) / 5
+}
 
 pub fn adult_age(genes: Genome) -> Int { 10 + genes.level(:size) / 60 }
 
@@ -71,8 +76,9 @@ pub fn strain(genes: Genome, weather: Weather) -> Int {
 pub fn digestion(genes: Genome, food: Food) -> Int {
   diet = genes.level(:diet)
   match food {
-    :grass => max(10_000 - 15 * diet, 2 * (1000 - diet))
-    :berries => 10_000 - 17 * (diet - 500).abs()
+    :grass => max(min(10_000 - 2 * diet, 11_600 - 18 * diet), 2 * (1000 - diet))
+    :berries if diet <= 500 => 1500 + 17 * diet
+    :berries => max(10_000 - (diet - 500) * (diet - 500) / 16, 0)
     :meat => max(10_000 - 13 * (1000 - diet), 2 * diet)
   }
 }
@@ -88,7 +94,7 @@ pub fn nourishment(genes: Genome, food: Food, amount: Int) -> Int {
 }
 
 // What it loses to squabbles when it has company.
-pub fn jostling(genes: Genome) -> Int { genes.level(:herding) }
+pub fn jostling(genes: Genome) -> Int { genes.level(:herding) / 4 }
 
 // How many places it looks at when it chooses where to feed.
 pub fn places_searched(genes: Genome) -> Int { 2 + genes.level(:roaming) / 150 }
@@ -100,7 +106,10 @@ pub proof fn every_gene_has_a_price(genes: Genome, gene: Gene, higher: Level) {
   spec raised = genes.with_level(gene, higher)
   claim if gene is :size | :coat | :legs | :roaming { upkeep(raised) > upkeep(genes) }
   claim if gene is :thrift | :wariness { efficiency(raised) < efficiency(genes) }
-  claim if gene is :herding { jostling(raised) > jostling(genes) }
+  claim if gene is :herding {
+    jostling(raised) >= jostling(genes) + (higher - genes.level(gene)) / 4
+  }
+
   claim if gene is :diet { digestion(raised, :grass) < digestion(genes, :grass) }
 }
 

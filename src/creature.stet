@@ -15,6 +15,7 @@ pub table Cause | title: Str {
   heat          | "heat"
   thirst        | "thirst"
   drowning      | "drowning"
+  hunters       | "hunters"
 }
 
 pub table Activity | title: Str {
@@ -23,6 +24,9 @@ pub table Activity | title: Str {
   grazing          | "grazing"
   browsing         | "eating berries"
   scavenging       | "eating meat"
+  chasing          | "chasing prey"
+  feasting         | "eating its kill"
+  fleeing          | "fleeing"
   resting          | "resting"
   courting         | "looking for a mate"
   giving_birth     | "giving birth"
@@ -49,10 +53,16 @@ pub fn Creature.founder(id: Size, genes: Genome, place: Place) -> Creature {
   Creature { id, genes, born: 0, parents: none, generation: 0, place, energy: body.reserve(genes) }
 }
 
-pub fn Creature.is_adult(self, now: Step) -> Bool { now - @born >= body.adult_age(@genes) }
+pub fn Creature.is_adult(self, now: Step) -> Bool { @age(now) >= body.adult_age(@genes) }
+
+pub fn Creature.age(self, now: Step) -> Size { now - @born }
+
+pub fn Creature.carcass(self, now: Step) -> Int { body.carcass(@genes, @age(now)) }
 
 // How full its reserve is, as a percentage.
 pub fn Creature.fullness(self) -> Int { @energy * 100 / body.reserve(@genes) }
+
+pub fn Creature.is_hungry(self) -> Bool { @fullness() < 85 }
 
 // Any two adults can be mates, if they're enough alike.
 pub fn Creature.accepts(self, other: Creature, now: Step) -> Bool {
@@ -70,6 +80,7 @@ pub fn Creature.bear(
   now: Step,
   edit rng: random.Rng,
 ) -> Creature {
+  // allow(slow-guard): the loop is over nine genes.
   require genome.can_breed(@genes, father.genes)
 
   @energy -= body.reserve(@genes) * 35 / 100
@@ -91,7 +102,7 @@ pub fn Creature.endure(edit self, weather: Weather, now: Step) {
   @energy -= body.upkeep(@genes) + body.strain(@genes, weather)
   if @energy <= 0 {
     @death = cause_of_collapse(@genes, weather)
-  } else if now - @born >= body.lifespan(@genes) + @id % body.steps_per_year {
+  } else if @age(now) >= body.lifespan(@genes) + @id % body.steps_per_year {
     @death = :old_age
   }
 }

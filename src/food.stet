@@ -6,7 +6,7 @@ import ./land { Land, Weather }
 // `richness` is the energy in a mouthful, as a percentage of grass's.
 pub table Food | richness: Int {
   grass        | 100
-  berries      | 160
+  berries      | 175
   meat         | 300
 }
 

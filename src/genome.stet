@@ -34,7 +34,7 @@ pub fn Genome.with_level(self, gene: Gene, level: Level) -> Genome {
 }
 
 // The small grazer that every island starts with.
-pub const first_grazer = Genome { levels: [200, 200, 450, 80, 250, 150, 200, 300, 300], song: 0 }
+pub const first_grazer = Genome { levels: [200, 200, 450, 100, 250, 150, 200, 300, 300], song: 0 }
 
 const max_mutation = 40
 const births_per_mutation = 3

@@ -28,3 +28,7 @@ pub const directions = [(-1, -1), (0, -1), (1, -1), (-1, 0), (1, 0), (-1, 1), (0
 pub fn Place.toward(self, goal: Place) -> Place {
   Place { x: @x + (goal.x - @x).sign(), y: @y + (goal.y - @y).sign() }
 }
+
+pub fn Place.squared_distance(self, other: Place) -> Int {
+  (@x - other.x) * (@x - other.x) + (@y - other.y) * (@y - other.y)
+}

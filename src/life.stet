@@ -7,17 +7,19 @@ import ./crowd { Crowd }
 import ./food { Food, Larder }
 import ./genome { Genome }
 import ./grid { Place }
+import ./hunting
 import ./land { Land }
 
 // Everything that the animals change as they act.
 pub data Wildlife { creatures: List<Creature>, larder: Larder, rng: Rng, next_id: Size }
 
 // What stays the same throughout a step.
-data Scene { land: read Land, now: Step, everyone: Crowd }
+data Scene { land: read Land, now: Step, everyone: Crowd, hunters: Crowd }
 
 const fullness_to_breed = 80
 const courting_range = 3
 const wading_range = 3
+const herding_range = 2
 
 // An animal with no mate in sight calls further afield, once in this many steps.
 const steps_per_call = 4
@@ -26,7 +28,12 @@ const calling_range = 9
 // Gives each animal a turn, and returns those that died.
 pub fn Wildlife.live(edit self, land: Land, now: Step) -> List<Creature> {
   @larder.grow(land, now)
-  scene = Scene { land, now, everyone: Crowd(@creatures, _ => true) }
+  scene = Scene {
+    land,
+    now,
+    everyone: Crowd(@creatures, _ => true),
+    hunters: Crowd(@creatures, animal => hunting.is_hunter(animal.genes)),
+  }
 
   // The newborn are added at the end, and get their first turn in the next step.
   count = @creatures.size
@@ -42,14 +49,15 @@ pub fn Wildlife.live(edit self, land: Land, now: Step) -> List<Creature> {
 fn Wildlife.take_turn(edit self, index: Int, scene: Scene) {
   if not scene.land.is_dry(@creatures[index].place) {
     @wade(index, scene)
-  } else if not @court(index, scene) {
-    @forage(index, scene)
+  } else if not @flee(index, scene) and not @court(index, scene) {
+    pasture = @choose_pasture(index, scene)
+    if not @hunt(index, pasture.meal, scene) { @forage(index, pasture) }
   }
 
   edit animal = @creatures[index]
   if animal.death is not none { return }
   animal.endure(scene.land.weather(animal.place), scene.now)
-  if animal.death is not none { @larder.add_meat(animal.place, body.carcass(animal.genes)) }
+  if animal.death is not none { @larder.add_meat(animal.place, animal.carcass(scene.now)) }
 }
 
 // An animal that the sea has reached scrambles to the nearest shore, or drowns.
@@ -66,6 +74,128 @@ fn Wildlife.wade(edit self, index: Int, scene: Scene) {
   }
 
   animal.death = :drowning
+}
+
+// An animal that notices a hunter runs from it, and goes without food for that step. Returns
+// whether it ran.
+fn Wildlife.flee(edit self, index: Int, scene: Scene) -> Bool {
+  threat = @nearest_threat(@creatures[index], scene) else return false
+  edit animal = @creatures[index]
+  if @rng.below(100) >= hunting.alertness(animal.genes) { return false }
+  for _ in 0..hunting.stride(animal.genes) {
+    from = animal.place
+    for (east, south) in grid.directions {
+      next = from.offset(east, south) else continue
+      is_further = next.squared_distance(threat) > animal.place.squared_distance(threat)
+      if is_further and scene.land.is_dry(next) { animal.place = next }
+    }
+  }
+
+  animal.activity = :fleeing
+  true
+}
+
+fn Wildlife.nearest_threat(self, animal: Creature, scene: Scene) -> Place? {
+  var nearest: Place? = none, range = hunting.alarm_range
+  scene.hunters.each_near(animal.place, range, index => {
+    other = @creatures[index]
+    steps = animal.place.steps_to(other.place)
+    if steps <= range
+        and other.death is none
+        and other.activity is :chasing
+        and hunting.can_prey_on(other.genes, animal.genes) {
+      (nearest, range) = (other.place, steps)
+    }
+  })
+
+  nearest
+}
+
+// A hungry hunter goes after the nearest prey that it can see, if that promises more than the meal
+// that it's sure of, and strikes if it gets there. Returns whether that took its turn.
+fn Wildlife.hunt(edit self, index: Int, sure_meal: Meal, scene: Scene) -> Bool {
+  hunter = @creatures[index]
+  if not hunting.is_hunter(hunter.genes) or not hunter.is_hungry() { return false }
+  if sure_meal.food is :meat and sure_meal.energy > body.upkeep(hunter.genes) { return false }
+  target = @spot_prey(hunter, scene) else return false
+  prey = @creatures[target]
+  rivals = @rivals(index, scene)
+  odds = hunting.kill_chance(hunter.genes, prey.genes, hunting.Strike { rivals })
+  prize = body.nourishment(hunter.genes, :meat, prey.carcass(scene.now))
+  if prize * odds / 100 <= sure_meal.energy { return false }
+
+  @run_toward(index, prey.place, hunting.stride(hunter.genes))
+  is_kill = @creatures[index].place == prey.place and @strike(index, target, rivals, scene)
+
+  // After a miss, it makes do with whatever is at its feet.
+  @eat(index, @best_meal(hunter.genes, @creatures[index].place))
+  @creatures[index].activity = if is_kill { :feasting } else { :chasing }
+  true
+}
+
+// Returns whether the prey was killed.
+fn Wildlife.strike(edit self, index: Int, target: Int, rivals: Size, scene: Scene) -> Bool {
+  @creatures[index].activity = :chasing
+  strike = hunting.Strike {
+    has_company: @companion(target, 1, scene) is not none,
+    is_noticed: @flee(target, scene),
+    rivals,
+  }
+
+  prey = @creatures[target].genes
+  if @rng.below(100) >= hunting.kill_chance(@creatures[index].genes, prey, strike) { return false }
+  @creatures[target].death = :hunters
+  @larder.add_meat(@creatures[index].place, @creatures[target].carcass(scene.now))
+  true
+}
+
+// Returns the nearest prey that a hunter picks out, unless there are few enough for all to hide.
+fn Wildlife.spot_prey(edit self, hunter: Creature, scene: Scene) -> Int? {
+  var nearest: Int? = none, nearest_steps = hunting.sight_range + 1, count = 0
+  scene.everyone.each_near(hunter.place, hunting.sight_range, index => {
+    other = @creatures[index]
+    steps = hunter.place.steps_to(other.place)
+    if steps > hunting.sight_range or other.death is not none { return }
+    if not hunting.can_prey_on(hunter.genes, other.genes) { return }
+    count += 1
+    if steps >= nearest_steps or not scene.land.can_walk(hunter.place, other.place) { return }
+    if @rng.below(100) < hunting.visibility(other.genes, scene.land.weather(other.place)) {
+      (nearest, nearest_steps) = (index, steps)
+    }
+  })
+
+  if count > hunting.hiding_places { nearest } else { none }
+}
+
+fn Wildlife.rivals(self, index: Int, scene: Scene) -> Size {
+  place = @creatures[index].place
+  var count = 0
+  scene.hunters.each_near(place, hunting.territory, other => {
+    is_rival = @creatures[other].activity is :chasing | :feasting
+    if is_rival
+        and other != index
+        and place.steps_to(@creatures[other].place) <= hunting.territory {
+      count += 1
+    }
+  })
+
+  count
+}
+
+// Returns where a neighbor of its own kind is, if it has one.
+fn Wildlife.companion(self, index: Int, range: Int, scene: Scene) -> Place? {
+  animal = @creatures[index]
+  var found: Place? = none
+  scene.everyone.each_near(animal.place, range, other_index => {
+    other = @creatures[other_index]
+    if found is none
+        and animal.place.steps_to(other.place) <= range
+        and animal.accepts(other, scene.now) {
+      found = other.place
+    }
+  })
+
+  found
 }
 
 // A well-fed adult breeds with a mate that's near, or sets off toward one that's further away.
@@ -131,23 +261,41 @@ table eating(food: Food) -> Activity {
   :meat    => :scavenging
 }
 
-// Looks at a few places nearby, moves to the one with the best meal for the least discomfort, and
-// eats there.
-fn Wildlife.forage(edit self, index: Int, scene: Scene) {
+data Pasture { place: Place, meal: Meal, has_company: Bool }
+
+// Looks at a few places nearby, and returns the one that appeals most.
+fn Wildlife.choose_pasture(edit self, index: Int, scene: Scene) -> Pasture {
   genes = @creatures[index].genes
   start = @creatures[index].place
   var place = start, meal = @best_meal(genes, start)
-  var best_worth = meal.energy - body.strain(genes, scene.land.weather(start))
+  companion = @companion(index, herding_range, scene)
+  var best_worth = appeal(genes, meal, start, companion, scene)
   for _ in 0..body.places_searched(genes) {
     other = start.offset(@rng.below(5) - 2, @rng.below(3) - 1) else continue
     if not scene.land.can_walk(start, other) { continue }
     other_meal = @best_meal(genes, other)
-    worth = other_meal.energy - body.strain(genes, scene.land.weather(other))
+    worth = appeal(genes, other_meal, other, companion, scene)
     if worth >= best_worth { (place, meal, best_worth) = (other, other_meal, worth) }
   }
 
-  @creatures[index].place = place
-  @eat(index, meal)
+  Pasture { place, meal, has_company: is_beside(place, companion) }
+}
+
+fn Wildlife.forage(edit self, index: Int, pasture: Pasture) {
+  @creatures[index].place = pasture.place
+  @eat(index, pasture.meal)
+  edit animal = @creatures[index]
+  if pasture.has_company { animal.energy -= body.jostling(animal.genes) }
+}
+
+fn is_beside(place: Place, companion: Place?) -> Bool {
+  companion is some(other) and place.steps_to(other) <= 1
+}
+
+// How good a place looks to an animal, in energy. One that herds will pass up food to have company.
+fn appeal(genes: Genome, meal: Meal, place: Place, companion: Place?, scene: Scene) -> Int {
+  company = if is_beside(place, companion) { genes.level(:herding) } else { 0 }
+  meal.energy - body.strain(genes, scene.land.weather(place)) + company
 }
 
 fn Wildlife.eat(edit self, index: Int, meal: Meal) {

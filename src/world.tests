@@ -55,7 +55,7 @@ test "animals in a dried valley grow thrifty" {
   set_time_limit(120s)
   var world = World(1)
   world.set_climate(Climate { valleys: [-60; 3] })
-  dead = world.run(40)
+  dead = world.run(60)
   expect dead.any(animal => animal.death is :thirst)
   expect world.mean(:thrift, animal => world.land.weather(animal.place).moisture < 20) > 230
 }
@@ -76,4 +76,12 @@ test "a world in which everything has died goes on turning" {
   world.set_climate(Climate { north: -30, south: -30 })
   _ = world.run(4)
   expect world.creatures().is_empty() and world.year() == 4
+}
+
+test "left alone, the grazers give rise to berry eaters and then to hunters" {
+  set_time_limit(120s)
+  var world = World(4)
+  expect not world.run(10).any(animal => animal.death is :hunters)
+  expect world.run(60).count(animal => animal.death is :hunters) > 100
+  expect world.creatures().count(animal => animal.genes.level(:diet) < 200) > 200
 }
