@@ -83,6 +83,11 @@ pub fn digestion(genes: Genome, food: Food) -> Int {
   }
 }
 
+// The food that it digests best.
+pub fn staple(genes: Genome) -> Food {
+  Food.all.max_by(food => digestion(genes, food)) else panic("there are foods")
+}
+
 // The share of each meal that it keeps, out of 10,000. A wary animal keeps looking up from its
 // food, and a thrifty one spends some of it on holding water.
 pub fn efficiency(genes: Genome) -> Int {

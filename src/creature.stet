@@ -8,6 +8,9 @@ import ./land { Weather }
 // The number of steps since the world began.
 pub type Step = Size
 
+// A position in the tree's list of species.
+pub type SpeciesId = Size
+
 pub table Cause | title: Str {
   old_age       | "old age"
   hunger        | "hunger"

@@ -1,0 +1,91 @@
+// The family tree of every species that has lived on the island.
+import ./climate { Climate }
+import ./creature { Cause, SpeciesId, Step }
+import ./genome { Genome }
+import ./grid { Place }
+import ./land { Weather }
+
+// How a species began. This never changes afterward.
+pub data Origin {
+  name: Text,
+  // Only the first species has none.
+  parent: SpeciesId?,
+  step: Step,
+  climate: Climate,
+  // The middle of the founders' range, and their average genes.
+  place: Place,
+  genes: Genome,
+}
+
+// When a species' last member died, of what, and in what weather.
+pub data Ending { step: Step, climate: Climate, cause: Cause, place: Place, weather: Weather }
+
+pub data Species { origin: Origin, ending: Ending? = none }
+
+// A species' id is its position in the list.
+pub type Tree { pub readonly species: List<Species> }
+  claim @species.size >= 1 and @species[0].origin.parent is none
+
+  // Every later species comes from an earlier one, which was alive at the time.
+  claim every id in 1..@species.size {
+    @species[id].origin.parent is some(parent)
+      and parent < id
+      and was_alive(@species[parent], @species[id].origin.step)
+  }
+
+  // History is never rewritten: nothing is removed, moved to another parent or brought back.
+  claim every method {
+    @species.size >= (old @species).size and every id in 0..(old @species).size {
+      @species[id].origin == (old @species)[id].origin
+        and ((old @species)[id].ending is none or @species[id].ending == (old @species)[id].ending)
+    }
+  }
+
+fn was_alive(species: Species, step: Step) -> Bool {
+  species.origin.step <= step
+    and (species.ending is none or species.ending is some(ending) and step <= ending.step)
+}
+
+pub fn Tree.new(take root: Origin) -> Tree {
+  require root.parent is none
+
+  Tree { species: [Species { origin: root }] }
+}
+
+// Adds a species below its parent, and returns its id.
+pub fn Tree.branch(edit self, take origin: Origin) -> SpeciesId {
+  require origin.parent is some(parent)
+    and parent < @species.size
+    and @species[parent].ending is none
+    and @species[parent].origin.step <= origin.step
+
+  claim result == (old @species).size
+    and @species == old @species + [Species { origin: old origin }]
+
+  @species.push(Species { origin })
+  @species.size - 1
+}
+
+pub fn Tree.end(edit self, id: SpeciesId, ending: Ending) {
+  require id < @species.size and @species[id].ending is none
+
+  // allow(slow-guard): this only runs when a species dies out.
+  require @species.all(each => each.origin.step <= ending.step)
+
+  claim @species[id].ending == ending
+
+  @species[id].ending = ending
+}
+
+pub fn Tree.name(self, id: SpeciesId) -> Str { @species[id].origin.name }
+
+pub fn Tree.is_living(self, id: SpeciesId) -> Bool { @species[id].ending is none }
+
+pub fn Tree.living(self) -> List<SpeciesId> {
+  var ids = List<SpeciesId>()
+  for id in 0..@species.size {
+    if @is_living(id) { ids.push(id) }
+  }
+
+  ids
+}
