@@ -44,6 +44,9 @@ pub type Creature {
   pub readonly parents: (Size, Size)?,
   pub readonly generation: Size,
 
+  // This changes only if it becomes a founder of a new species.
+  pub readonly species: SpeciesId,
+
   pub place: Place,
   pub energy: Int,
   pub children: Size = 0,
@@ -53,8 +56,11 @@ pub type Creature {
 }
 
 pub fn Creature.founder(id: Size, genes: Genome, place: Place) -> Creature {
-  Creature { id, genes, born: 0, parents: none, generation: 0, place, energy: body.reserve(genes) }
+  energy = body.reserve(genes)
+  Creature { id, genes, born: 0, parents: none, generation: 0, species: 0, place, energy }
 }
+
+pub fn Creature.join_species(edit self, species: SpeciesId) { @species = species }
 
 pub fn Creature.is_adult(self, now: Step) -> Bool { @age(now) >= body.adult_age(@genes) }
 
@@ -67,9 +73,10 @@ pub fn Creature.fullness(self) -> Int { @energy * 100 / body.reserve(@genes) }
 
 pub fn Creature.is_hungry(self) -> Bool { @fullness() < 85 }
 
-// Any two adults can be mates, if they're enough alike.
+// Any two adults can be mates, if they're enough alike. Species that have parted never merge again.
 pub fn Creature.accepts(self, other: Creature, now: Step) -> Bool {
   other.id != @id
+    and other.species == @species
     and other.death is none
     and other.is_adult(now)
     and genome.can_breed(@genes, other.genes)
@@ -83,8 +90,7 @@ pub fn Creature.bear(
   now: Step,
   edit rng: random.Rng,
 ) -> Creature {
-  // allow(slow-guard): the loop is over nine genes.
-  require genome.can_breed(@genes, father.genes)
+  require father.species == @species
 
   @energy -= body.reserve(@genes) * 35 / 100
   @children += 1
@@ -95,6 +101,7 @@ pub fn Creature.bear(
     born: now,
     parents: (@id, father.id),
     generation: max(@generation, father.generation) + 1,
+    species: @species,
     place: @place,
     energy: body.reserve(@genes) * 22 / 100,
   }
@@ -118,4 +125,14 @@ fn cause_of_collapse(genes: Genome, weather: Weather) -> Cause {
   worst = max(max(cold, heat), thirst)
   if worst * 3 < body.upkeep(genes) { return :hunger }
   if worst == cold { :cold } else if worst == heat { :heat } else { :thirst }
+}
+
+// The middle of a group's range.
+pub fn center(group: [Creature]) -> Place {
+  require not group.is_empty()
+
+  Place {
+    x: group.sum(animal => animal.place.x) / group.size,
+    y: group.sum(animal => animal.place.y) / group.size,
+  }
 }

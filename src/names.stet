@@ -1,5 +1,6 @@
 // Makes up names for species, such as "Shaggy Pipkin". The first word says what sets it apart from
-// its parent. It keeps its parent's second word, unless it eats something else.
+// its parent. It keeps its parent's second word, unless it eats something else or that name is
+// taken.
 import random { Rng }
 import ./body
 import ./genome { Gene, Genome }
@@ -45,17 +46,22 @@ pub fn offshoot(
   genes: Genome,
   edit rng: Rng,
 ) -> Text {
-  striking = Gene.all.max_by(gene => (genes.level(gene) - relatives.level(gene)).abs())
-    else panic("there are genes")
-  (less, more) = adjectives(striking)
-  adjective = if genes.level(striking) < relatives.level(striking) { less } else { more }
-  family = parent.name.cut(' ').1 else panic("a name has two words")
-  var name = "{adjective} {family}", attempts = 0
-  if body.staple(genes) != body.staple(relatives) { name = "{adjective} {noun(edit rng, 0)}" }
-  while tree.species.any(each => each.origin.name == name) {
-    attempts += 1
-    name = "{adjective} {noun(edit rng, attempts / 8)}"
-  }
+  words = Gene.all
+    .sorted_by(gene => -(genes.level(gene) - relatives.level(gene)).abs())
+    .map(gene => {
+      (less, more) = adjectives(gene)
+      if genes.level(gene) < relatives.level(gene) { less } else { more }
+    })
 
-  name
+  var family: Text = parent.name.cut(' ').1 else panic("a name has two words"), attempts = 0
+  if body.staple(genes) != body.staple(relatives) { family = noun(edit rng, 0) }
+  loop {
+    for word in words.first_items(3) {
+      name = "{word} {family}"
+      if not tree.species.any(each => each.origin.name == name) { return name }
+    }
+
+    attempts += 1
+    family = noun(edit rng, attempts / 8)
+  }
 }

@@ -68,8 +68,6 @@ pub fn Tree.branch(edit self, take origin: Origin) -> SpeciesId {
 
 pub fn Tree.end(edit self, id: SpeciesId, ending: Ending) {
   require id < @species.size and @species[id].ending is none
-
-  // allow(slow-guard): this only runs when a species dies out.
   require @species.all(each => each.origin.step <= ending.step)
 
   claim @species[id].ending == ending

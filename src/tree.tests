@@ -31,10 +31,10 @@ test "no two species share a name, even after the short names run out" {
   var rng = random.new(1)
   root = origin("Meadow Pipkin", none, 0)
   var tree = Tree(root)
-  for _ in 0..400 {
+  for _ in 0..800 {
     name = names.offshoot(tree, root, first_grazer, first_grazer.with_level(:coat, 700), edit rng)
     _ = tree.branch(origin(name, 0, 1))
   }
 
-  expect Set.of(tree.species.map(each => each.origin.name)).size == 401
+  expect Set.of(tree.species.map(each => each.origin.name)).size == 801
 }

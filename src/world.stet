@@ -3,18 +3,22 @@
 import random
 import ./body
 import ./climate { Climate }
-import ./creature { Creature, Step }
+import ./creature { Creature, SpeciesId, Step }
 import ./food { Larder }
 import ./genome
 import ./grid
 import ./land { Land }
 import ./life { Wildlife }
+import ./names
+import ./speciation
+import ./tree { Ending, Origin, Tree }
 
 pub type World {
   pub readonly seed: Int,
   pub readonly now: Step = 0,
   pub readonly land: Land,
   pub readonly wildlife: Wildlife,
+  pub readonly tree: Tree,
 }
 
 const founder_count = 400
@@ -31,8 +35,17 @@ pub fn World.new(seed: Int) -> World uses nothing {
     creatures.push(Creature.founder(creatures.size, genome.inherit(stock, stock, edit rng), place))
   }
 
+  tree = Tree(Origin {
+    name: names.first(edit rng),
+    parent: none,
+    step: 0,
+    climate: land.climate,
+    place: creature.center(creatures),
+    genes: stock,
+  })
+
   wildlife = Wildlife { creatures, larder: Larder(land), rng, next_id: founder_count }
-  World { seed, land, wildlife }
+  World { seed, land, wildlife, tree }
 }
 
 pub fn World.creatures(self) -> [Creature] { @wildlife.creatures }
@@ -44,9 +57,46 @@ pub fn World.year(self) -> Size { year_of(@now) }
 pub fn World.set_climate(edit self, climate: Climate) { @land.climate = climate }
 
 // What happened in one step.
-pub data Events { dead: List<Creature> }
+pub data Events { dead: List<Creature>, ended: List<SpeciesId>, arisen: List<SpeciesId> }
 
 pub fn World.step(edit self) -> Events uses nothing {
   @now += 1
-  Events { dead: @wildlife.live(@land, @now) }
+  dead = @wildlife.live(@land, @now)
+  ended = @record_extinctions(dead)
+  arisen = if @now % body.steps_per_year == 0 { @declare_new_species() } else { [] }
+  Events { dead, ended, arisen }
+}
+
+fn World.record_extinctions(edit self, dead: [Creature]) -> List<SpeciesId> {
+  var ended = List<SpeciesId>()
+  for last in dead {
+    if not @tree.is_living(last.species) { continue }
+    if @creatures().any(animal => animal.species == last.species) { continue }
+
+    // allow(slow-guard): a species dies out only once.
+    @tree.end(last.species, Ending {
+      step: @now,
+      climate: @land.climate,
+      cause: last.death else panic("the dead have a cause of death"),
+      place: last.place,
+      weather: @land.weather(last.place),
+    })
+
+    ended.push(last.species)
+  }
+
+  ended
+}
+
+fn World.declare_new_species(edit self) -> List<SpeciesId> {
+  @tree.living().filter_map(parent => {
+    speciation.split(
+      edit @wildlife.creatures,
+      edit @tree,
+      parent,
+      @now,
+      @land.climate,
+      edit @wildlife.rng,
+    )
+  })
 }

@@ -76,6 +76,8 @@ test "a world in which everything has died goes on turning" {
   world.set_climate(Climate { north: -30, south: -30 })
   _ = world.run(4)
   expect world.creatures().is_empty() and world.year() == 4
+  ending = world.tree.species[0].ending else panic("it died out")
+  expect ending.cause is :cold and ending.climate.north == -30 and ending.weather.temperature < 0
 }
 
 test "left alone, the grazers give rise to berry eaters and then to hunters" {
@@ -84,4 +86,44 @@ test "left alone, the grazers give rise to berry eaters and then to hunters" {
   expect not world.run(10).any(animal => animal.death is :hunters)
   expect world.run(60).count(animal => animal.death is :hunters) > 100
   expect world.creatures().count(animal => animal.genes.level(:diet) < 200) > 200
+}
+
+test "a split island grows a species on each side, and the tree matches every animal's pedigree" {
+  set_time_limit(120s)
+  var world = World(3)
+  world.set_climate(Climate { sea: 60 })
+
+  // This is kept apart from the tree: the species that each animal is in, or was in when it died.
+  var species_of = Map.of(world.creatures(), animal => (animal.id, animal.species))
+  while world.tree.living().size < 3 {
+    expect world.year() < 400
+    events = world.step()
+    for animal in world.creatures() {
+      if animal.born == world.now and animal.parents is some((mother, father)) {
+        expect species_of[mother] == species_of[father]
+        species_of[animal.id] = species_of[mother]
+      }
+    }
+
+    for animal in world.creatures() {
+      if animal.species == species_of[animal.id] { continue }
+      expect events.arisen.has(animal.species)
+      expect world.tree.species[animal.species].origin.parent == species_of[animal.id]
+      species_of[animal.id] = animal.species
+    }
+
+    for id in 0..world.tree.species.size {
+      expect world.tree.is_living(id) == world.creatures().any(animal => animal.species == id)
+    }
+  }
+
+  expect world.year() > 40
+
+  // The straits wind, so this looks at the animals that are well clear of them.
+  north = world.creatures().filter(animal => animal.place.y < 21)
+  southwest = world.creatures().filter(animal => animal.place.y > 31 and animal.place.x < 42)
+  southeast = world.creatures().filter(animal => animal.place.y > 31 and animal.place.x > 54)
+  residents =
+    [north, southwest, southeast].map(group => Set.of(group.map(animal => animal.species)).keys())
+  expect residents.sorted() == [[0], [1], [2]]
 }

@@ -1,0 +1,184 @@
+// Decides when a population has become a species of its own.
+//
+// A *circle* is a set of animals that genes can flow through: each can breed with another in it,
+// which can breed with a third, and so on. A species splits when it has fallen into two circles,
+// and both are large enough to be populations.
+import random { Rng }
+import ./climate { Climate }
+import ./creature { Creature, SpeciesId, Step }
+import ./genome { Genome }
+import ./grid { Place }
+import ./names
+import ./tree { Origin, Tree }
+
+pub const smallest_population = 20
+
+// Marks the circle that the animal at `start` is in.
+fn circle_of(creatures: [Creature], start: Size) -> List<Bool> {
+  require start < creatures.size
+
+  claim is_isolated(creatures, creatures[start].species, result)
+
+  species = creatures[start].species
+  var is_inside = List.filled(creatures.size, false), pending: List<Size> = [start]
+  is_inside[start] = true
+  while pending.pop() is some(member) {
+    invariant is_inside.size == creatures.size
+    invariant every i in 0..creatures.size {
+      if is_inside[i] {
+        creatures[i].species == species
+          and (pending.has(i) or has_no_mate_outside(creatures, i, is_inside, creatures.size))
+      }
+    }
+
+    invariant every i in pending { i < creatures.size and is_inside[i] }
+
+    for other in 0..creatures.size {
+      invariant is_inside.size == creatures.size and is_inside[member]
+      invariant every i in pending { i < creatures.size and is_inside[i] }
+      invariant has_no_mate_outside(creatures, member, is_inside, other)
+      invariant every i in 0..creatures.size {
+        if is_inside[i] {
+          creatures[i].species == species
+            and (i == member
+              or pending.has(i)
+              or has_no_mate_outside(creatures, i, is_inside, creatures.size))
+        }
+      }
+
+      if not is_inside[other]
+          and creatures[other].species == species
+          and genome.can_breed(creatures[member].genes, creatures[other].genes) {
+        is_inside[other] = true
+        pending.push(other)
+      }
+    }
+  }
+
+  is_inside
+}
+
+// Animal i can't breed with any unmarked one of its species, among the first `count`.
+spec fn has_no_mate_outside(creatures: [Creature], i: Int, is_marked: [Bool], count: Int) -> Bool {
+  every j in 0..count {
+    is_marked[j]
+      or creatures[j].species != creatures[i].species
+      or not genome.can_breed(creatures[i].genes, creatures[j].genes)
+  }
+}
+
+// The marked animals are all of one species, and none of them can breed with an unmarked one of it.
+spec fn is_isolated(creatures: [Creature], species: SpeciesId, is_marked: [Bool]) -> Bool {
+  is_marked.size == creatures.size and every i in 0..creatures.size {
+    if is_marked[i] {
+      creatures[i].species == species and every j in 0..creatures.size {
+        is_marked[j]
+          or creatures[j].species != species
+          or not genome.can_breed(creatures[i].genes, creatures[j].genes)
+      }
+    }
+  }
+}
+
+fn head_count(is_marked: [Bool]) -> Size { is_marked.count(each => each) }
+
+// Marks a population that has drifted away from the rest of its species, if there is one. It's the
+// smaller of two, so the larger keeps the old name.
+fn find_breakaway(creatures: [Creature], species: SpeciesId) -> List<Bool>? {
+  claim if result is some(is_leaving) {
+    is_isolated(creatures, species, is_leaving) and head_count(is_leaving) >= smallest_population
+  }
+
+  var is_seen = List.filled(creatures.size, false), first: List<Bool>? = none
+  for start in 0..creatures.size {
+    if creatures[start].species != species or is_seen[start] { continue }
+    circle = circle_of(creatures, start)
+    for index, is_inside in circle {
+      if is_inside { is_seen[index] = true }
+    }
+
+    if head_count(circle) < smallest_population { continue }
+    if first is some(other) {
+      return if head_count(other) < head_count(circle) { other } else { circle }
+    }
+
+    first = circle
+  }
+
+  none
+}
+
+// Declares a new species if a population has broken away from `parent`, and returns its id.
+pub fn split(
+  edit creatures: List<Creature>,
+  edit tree: Tree,
+  parent: SpeciesId,
+  now: Step,
+  climate: Climate,
+  edit rng: Rng,
+) -> SpeciesId? {
+  require creatures.all(animal => animal.species < tree.species.size)
+
+  claim creatures.size == (old creatures).size
+  claim if result is none {
+    creatures == old creatures and tree.species == old tree.species
+  }
+
+  // The new branch hangs under the species that every one of its founders was in.
+  claim if result is some(id) {
+    id == (old tree.species).size
+      and tree.species.size == id + 1
+      and tree.species[id].origin.parent == parent
+      and every i in 0..creatures.size {
+        creatures[i].genes == (old creatures)[i].genes
+          and (old creatures)[i].species
+            == if creatures[i].species == id { parent } else { creatures[i].species }
+      }
+  }
+
+  // It's a population, and not an odd birth.
+  claim if result is some(id) { creatures.count(animal => animal.species == id) >= 20 }
+
+  // None of it could breed with any of the relatives that it leaves.
+  claim if result is some(id) {
+    every a in creatures {
+      every b in creatures {
+        if a.species == id and b.species == parent { not genome.can_breed(a.genes, b.genes) }
+      }
+    }
+  }
+
+  is_leaving = try find_breakaway(creatures, parent)
+  id = tree.branch(describe_origin(creatures, is_leaving, tree, parent, now, climate, edit rng))
+  for index in 0..creatures.size {
+    if is_leaving[index] { creatures[index].join_species(id) }
+  }
+
+  id
+}
+
+fn describe_origin(
+  creatures: [Creature],
+  is_leaving: [Bool],
+  tree: Tree,
+  parent: SpeciesId,
+  now: Step,
+  climate: Climate,
+  edit rng: Rng,
+) -> Origin {
+  claim result.parent == parent
+
+  var founders = List<Creature>(), relatives = List<Genome>()
+  for index, animal in creatures {
+    if is_leaving[index] {
+      founders.push(animal)
+    } else if animal.species == parent {
+      relatives.push(animal.genes)
+    }
+  }
+
+  genes = genome.average(founders.map(animal => animal.genes))
+  name =
+    names.offshoot(tree, tree.species[parent].origin, genome.average(relatives), genes, edit rng)
+  Origin { name, parent, step: now, climate, place: creature.center(founders), genes }
+}

@@ -1,0 +1,73 @@
+import random
+import ./genome { first_grazer }
+
+const hilltop = Place { x: 48, y: 15 }
+
+// Returns a grazer whose song differs from the first one's in this many notes. Two can breed if
+// they're within 15 notes.
+fn singer(notes: Int) -> Genome { Genome { ..first_grazer, song: (u64(1) << notes) - 1 } }
+
+// Takes groups as (notes, how many), and returns each animal's species after one attempt to split.
+fn after_split(groups: [(Int, Int)]) -> List<SpeciesId> {
+  var creatures = groups.flat_map(
+    ((notes, count)) => List.filled(count, Creature.founder(0, singer(notes), hilltop))
+  )
+  var tree = Tree(Origin {
+    name: "Meadow Pipkin",
+    parent: none,
+    step: 0,
+    climate: Climate {},
+    place: hilltop,
+    genes: first_grazer,
+  })
+
+  var rng = random.new(1)
+  _ = split(edit creatures, edit tree, 0, 24, Climate {}, edit rng)
+  creatures.map(animal => animal.species)
+}
+
+fn splits(groups: [(Int, Int)]) -> Bool { after_split(groups).has(1) }
+
+test "one odd birth, or even nineteen, adds no branch" {
+  expect not splits([(0, 100), (60, 1)])
+  expect not splits([(60, 1), (0, 100)])
+  expect not splits([(0, 100), (60, 19)])
+  expect splits([(0, 100), (60, 20)])
+}
+
+test "odd births that can't breed with each other aren't a population" {
+  expect not splits([(0, 100), (20, 10), (40, 10), (60, 10)])
+}
+
+test "a population that can still just breed with its relatives stays with them" {
+  expect not splits([(0, 50), (15, 50)])
+  expect splits([(0, 50), (16, 50)])
+}
+
+test "one animal that can breed with both sides holds a species together" {
+  expect not splits([(0, 50), (30, 50), (15, 1)])
+}
+
+test "the larger side keeps the name, and a tie still splits" {
+  expect after_split([(0, 20), (40, 30)]) == List.filled(20, 1) + List.filled(30, 0)
+  expect after_split([(0, 30), (40, 20)]) == List.filled(30, 0) + List.filled(20, 1)
+  expect after_split([(0, 20), (40, 20)]).count(species => species == 1) == 20
+}
+
+test "a species with no members, or a few, is left alone" {
+  expect not splits([]) and not splits([(0, 1), (60, 1)])
+}
+
+type Notes = Int where 0 <= it <= 63
+
+// Songs that lie along a line fall into circles wherever there's a gap of more than 15 notes.
+test "it splits exactly when two circles are each large enough" (songs: [Notes; 6]) {
+  sorted = songs.sorted()
+  var sizes: List<Int> = [10]
+  for i in 1..sorted.size {
+    if sorted[i] - sorted[i - 1] > 15 { sizes.push(0) }
+    sizes[sizes.size - 1] += 10
+  }
+
+  expect splits(songs.map(notes => (notes, 10))) == (sizes.count(size => size >= 20) >= 2)
+}
