@@ -1,20 +1,51 @@
 // The state of the interface, and what the user can do to it. This module draws nothing.
-import random
 import ./climate { Dial, Direction }
+import ./creature { SpeciesId }
 import ./grid { Place }
-import ./land { Land }
+import ./world { World }
+
+// At each beat, the world takes this many steps.
+pub table Speed | title: Str   | beat: Duration | steps: Int {
+  stroll        | "slow"       | 400ms          | 1
+  walk          | "steady"     | 125ms          | 1
+  trot          | "1 year/s"   | 125ms          | 3
+  gallop        | "5 years/s"  | 100ms          | 12
+  race          | "25 years/s" | 100ms          | 60
+}
 
 pub data App {
-  land: Land,
+  world: World,
+  speed: Speed = :walk,
+  is_paused: Bool = false,
   cursor: Place = Place { x: 38, y: 25 },
   is_zoomed: Bool = false,
   // The latest thing that the user should know.
   notice: Text = "",
 }
 
-pub fn App.new(seed: Int) -> App {
-  var rng = random.new(seed)
-  App { land: Land(edit rng) }
+pub fn App.set_speed(edit self, speed: Speed) { (@speed, @is_paused) = (speed, false) }
+
+// Runs the world for one beat.
+pub fn App.advance(edit self) {
+  for _ in 0..@speed.steps {
+    events = @world.step()
+    for id in events.arisen { @notice = birth_notice(@world, id) }
+    for id in events.ended { @notice = extinction_notice(@world, id) }
+    if not events.ended.is_empty() and @world.creatures().is_empty() {
+      @is_paused = true
+      return
+    }
+  }
+}
+
+fn birth_notice(world: World, id: SpeciesId) -> Text {
+  parent = world.tree.species[id].origin.parent else panic("a new species has a parent")
+  "Year {world.year()}: the {world.tree.name(id)} has branched off from the {world.tree.name(parent)}."
+}
+
+fn extinction_notice(world: World, id: SpeciesId) -> Text {
+  sequel = if world.creatures().is_empty() { " Nothing is left alive." } else { "" }
+  "Year {world.year()}: the last {world.tree.name(id)} has died.{sequel}"
 }
 
 // The cursor stops at the edge of the map.
@@ -24,22 +55,24 @@ pub fn App.move_cursor(edit self, east: Int, south: Int) {
 }
 
 pub fn App.turn(edit self, dial: Dial, direction: Direction) {
-  next = @land.climate.turned(dial, direction) else {
+  next = @world.land.climate.turned(dial, direction) else {
     @notice = "That dial goes no further."
     return
   }
 
-  @notice = "Climate: {next.summary()}."
-  islands_before = @land.island_count()
-  @land.climate = next
-  islands = @land.island_count()
-  if islands > islands_before { @notice += " The land has split into {islands} islands." }
-  if 0 < islands < islands_before {
-    @notice += " That leaves {islands.with_noun("island", "islands")}."
+  islands_before = @world.land.island_count()
+  @world.set_climate(next)
+  islands = @world.land.island_count()
+  @notice = if islands > islands_before and islands > 1 {
+    "The land has split into {islands} islands."
+  } else if islands != islands_before {
+    "That leaves {islands.with_noun("island", "islands")}."
+  } else {
+    "Climate: {next.summary()}."
   }
 }
 
 // Changes the rain in the valley that's nearest to the cursor.
 pub fn App.turn_rain(edit self, direction: Direction) {
-  @turn(:valley(@land.nearest_valley(@cursor)), direction)
+  @turn(:valley(@world.land.nearest_valley(@cursor)), direction)
 }

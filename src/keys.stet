@@ -1,7 +1,7 @@
 // What each key does.
 import extra/term_ui as ui
 import extra/tui { Key }
-import ./app { App }
+import ./app { App, Speed }
 
 pub fn press(edit app: App, key: Key) {
   match key {
@@ -13,6 +13,8 @@ pub fn press(edit app: App, key: Key) {
     :char('R') => app.turn(:sea, :down)
     :char('d') => app.turn_rain(:down)
     :char('D') => app.turn_rain(:up)
+    :char(' ') => app.is_paused = not app.is_paused
+    :char(digit) if digit is '1'..='5' => app.set_speed(Speed.all[Int(digit) - Int('1')])
     :char('q') => ui.quit()
     else => press_on_map(edit app, key)
   }

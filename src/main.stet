@@ -8,6 +8,7 @@ import terminal
 import extra/term_ui as ui
 import ./app { App }
 import ./view
+import ./world { World }
 
 // Change an island's climate, and watch its creatures evolve.
 data Options {
@@ -35,7 +36,7 @@ fn run_on_screen(edit app: App) -> ui.Ending {
 
 fn main() -> u8 {
   options = cli.read<Options>("island") catch e { return cli.report(e) }
-  var app = App.new(options.seed else Random.below(1_000_000))
+  var app = App { world: World(options.seed else Random.below(1_000_000)) }
   ending = run_on_screen(edit app) catch e {
     return io.report(1, "island: can't use the terminal: {e}")
   }

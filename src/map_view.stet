@@ -1,9 +1,13 @@
 // Draws the island from above, scaled to fill whatever room there is.
 import extra/tui { Frame, Style }
 import ./app { App }
+import ./creature { Creature }
+import ./genome
 import ./grid { Place }
 import ./land { Land }
+import ./looks
 import ./paint { Rgb, rgb }
+import ./world { World }
 
 // The part of the grid that a frame shows.
 data Camera { left: F64, top: F64, places_per_column: F64, places_per_row: F64 }
@@ -83,11 +87,44 @@ fn draw_ground(edit frame: Frame, land: Land, camera: Camera, column: Int, row: 
   frame.put(column, row, mark, Style { color: color.color(), background: background.color() })
 }
 
+fn draw_animal(edit frame: Frame, world: World, camera: Camera, animal: Creature) {
+  (column, row) = camera.cell_of(animal.place)
+  ground = color_of(world.land, animal.place)
+
+  // From far off, an animal on the shore would cover a narrow strait.
+  (upper, lower) = camera.halves(column, row)
+  if not world.land.is_dry(upper) or not world.land.is_dry(lower) { return }
+
+  // Bright colors would be lost on snow.
+  color = looks.color(world.tree, animal.species)
+    .toward(rgb(0, 0, 0), if ground.blue > 150 { 55 } else { 0 })
+  mark = looks.mark(animal.genes, animal.is_adult(world.now))
+  frame.put(column, row, mark, Style { color: color.color(), background: ground.color() })
+}
+
+// Lists the living species, with how many there are of each.
+pub fn draw_legend(edit frame: Frame, world: World) {
+  living = world.tree.living()
+  for index, id in living {
+    row = 2 * index
+    if row + 3 > frame.rows {
+      return frame.put(1, row, "and {living.size - index} more", paint.faint)
+    }
+
+    members = world.members(id)
+    typical = genome.average(members.map(animal => animal.genes))
+    frame.put(1, row, "{looks.mark(typical)} {world.tree.name(id)}", looks.style(world.tree, id))
+    frame.put(3, row + 1, "{members.size} × {looks.kind(typical)}", paint.faint)
+  }
+}
+
 pub fn draw(edit frame: Frame, app: App) {
   camera = Camera(app, frame)
   for row in 0..frame.rows {
-    for column in 0..frame.columns { draw_ground(edit frame, app.land, camera, column, row) }
+    for column in 0..frame.columns { draw_ground(edit frame, app.world.land, camera, column, row) }
   }
+
+  for animal in app.world.creatures() { draw_animal(edit frame, app.world, camera, animal) }
 
   (column, row) = camera.cell_of(app.cursor)
   bracket = Style { color: :rgb(255, 255, 255), background: :rgb(0, 0, 0), bold: true }
@@ -97,9 +134,9 @@ pub fn draw(edit frame: Frame, app: App) {
 
 // Describes the place under the cursor.
 pub fn survey(app: App) -> Text {
-  valley = app.land.nearest_valley(app.cursor).title
-  if not app.land.is_dry(app.cursor) { return "Sea, nearest {valley}" }
-  weather = app.land.weather(app.cursor)
-  altitude = app.land.altitude(app.cursor)
+  valley = app.world.land.nearest_valley(app.cursor).title
+  if not app.world.land.is_dry(app.cursor) { return "Sea, nearest {valley}" }
+  weather = app.world.land.weather(app.cursor)
+  altitude = app.world.land.altitude(app.cursor)
   "{altitude} m, {weather.temperature / 10}°C, moisture {weather.moisture}, nearest {valley}"
 }

@@ -37,3 +37,10 @@ pub fn put_keys(edit frame: Frame, row: Int, keys: [(Str, Str)]) {
     keys.flat_map(((key, action)) => [(key, accent), (" ", plain), (action, plain), ("  ", plain)])
   put_spans(edit frame, 0, row, spans)
 }
+
+// Lets `draw` paint some of the frame's columns, as if they were a blank frame of their own.
+pub fn in_columns(edit frame: Frame, left: Size, width: Size, draw: fn(edit Frame)) {
+  var part = Frame.new((width, frame.rows))
+  draw(edit part)
+  frame.put_frame(left, 0, part)
+}

@@ -180,5 +180,13 @@ fn describe_origin(
   genes = genome.average(founders.map(animal => animal.genes))
   name =
     names.offshoot(tree, tree.species[parent].origin, genome.average(relatives), genes, edit rng)
-  Origin { name, parent, step: now, climate, place: creature.center(founders), genes }
+  Origin {
+    name,
+    badge: tree.next_badge(),
+    parent,
+    step: now,
+    climate,
+    place: creature.center(founders),
+    genes,
+  }
 }

@@ -5,9 +5,15 @@ import ./genome { Genome }
 import ./grid { Place }
 import ./land { Weather }
 
+pub const badge_count = 12
+
+// Which color a species is drawn in.
+pub type Badge = Int where 0 <= it < badge_count
+
 // How a species began. This never changes afterward.
 pub data Origin {
   name: Text,
+  badge: Badge = 0,
   // Only the first species has none.
   parent: SpeciesId?,
   step: Step,
@@ -86,4 +92,15 @@ pub fn Tree.living(self) -> List<SpeciesId> {
   }
 
   ids
+}
+
+// Returns a badge for the next species, which no living one has if that's possible.
+pub fn Tree.next_badge(self) -> Badge {
+  worn = @living().map(id => @species[id].origin.badge)
+  for offset in 0..badge_count {
+    badge = (@species.size + offset) % badge_count
+    if not worn.has(badge) { return badge }
+  }
+
+  @species.size % badge_count
 }

@@ -20,15 +20,55 @@ pub fn show(edit app: App) {
   // The timer is named after the notice, so that it starts again for a new one.
   if not app.notice.is_empty() and ui.after(app.notice, notice_time) { app.notice = "" }
 
-  ui.canvas(height: :fixed(1), (edit frame) => draw_dials(edit frame, app))
-  ui.canvas((edit frame) => map_view.draw(edit frame, app))
+  if not app.is_paused and ui.every("beat", app.speed.beat) { app.advance() }
+
+  ui.canvas(height: :fixed(2), (edit frame) => {
+    draw_status(edit frame, app)
+    draw_dials(edit frame, app)
+  })
+
+  ui.canvas((edit frame) => draw_map(edit frame, app))
   ui.canvas(height: :fixed(2), (edit frame) => draw_footer(edit frame, app))
 }
 
+const panel_width = 26
+
+// The legend is shown only if that leaves enough room for the map.
+const narrowest_map = 74
+
+fn draw_map(edit frame: Frame, app: App) {
+  if frame.columns < narrowest_map + panel_width { return map_view.draw(edit frame, app) }
+  map_width = frame.columns - panel_width
+  paint.in_columns(edit frame, 0, map_width, (edit part) => map_view.draw(edit part, app))
+  paint.in_columns(
+    edit frame,
+    map_width,
+    panel_width,
+    (edit part) => map_view.draw_legend(edit part, app.world),
+  )
+}
+
+fn draw_status(edit frame: Frame, app: App) {
+  world = app.world
+  life = if world.generation() is some(generation) {
+    animals = world.creatures().size.with_noun("animal", "animals")
+    "generation {generation} · {animals} · {world.tree.living().size} species"
+  } else {
+    "nothing is left alive"
+  }
+
+  paint.put_spans(edit frame, 0, 0, [
+    ("Year {world.year()}", paint.strong),
+    (" · {life} · ", paint.plain),
+    if app.is_paused { ("paused", paint.accent) } else { (app.speed.title, paint.plain) },
+    (" · island {world.seed}", paint.faint),
+  ])
+}
+
 fn draw_dials(edit frame: Frame, app: App) {
-  dials = app.land.climate
-  valley = app.land.nearest_valley(app.cursor)
-  paint.put_keys(edit frame, 0, [
+  dials = app.world.land.climate
+  valley = app.world.land.nearest_valley(app.cursor)
+  paint.put_keys(edit frame, 1, [
     ("n/N", "north {signed(dials.north)}°C"),
     ("s/S", "south {signed(dials.south)}°C"),
     ("r/R", "sea {signed(dials.sea)} m"),
@@ -43,5 +83,11 @@ fn draw_footer(edit frame: Frame, app: App) {
     frame.put(0, 0, app.notice, paint.strong)
   }
 
-  paint.put_keys(edit frame, 1, [("←↑↓→", "move"), ("z", "zoom"), ("q", "quit")])
+  paint.put_keys(edit frame, 1, [
+    ("1-5", "speed"),
+    ("space", "pause"),
+    ("←↑↓→", "move"),
+    ("z", "zoom"),
+    ("q", "quit"),
+  ])
 }

@@ -1,11 +1,12 @@
 // A Session runs the view with no terminal.
+import ./world { World }
 
 const right = "\x1b[C"
 
 type Terminal { app: App, session: ui.Session }
 
 fn Terminal.new(columns: Int = 80, rows: Int = 24) -> Terminal {
-  Terminal { app: App.new(1), session: ui.Session.new((columns, rows)) }
+  Terminal { app: App { world: World(1) }, session: ui.Session.new((columns, rows)) }
 }
 
 // Types the keys, and returns the text on the screen.
@@ -13,6 +14,37 @@ fn Terminal.press(edit self, typed: Str) -> Text {
   @session.send_keys(typed, uses_alt: false)
   frame = @session.render((edit provider) => with ui.View = edit provider { show(edit @app) })
   frame.text()
+}
+
+// Lets the world run for this many beats, and returns the text on the screen.
+fn Terminal.wait(edit self, beats: Int) -> Text {
+  var screen = @press("")
+  for _ in 0..beats {
+    @session.advance(@app.speed.beat)
+    screen = @press("")
+  }
+
+  screen
+}
+
+test "the world runs at the chosen speed, and not while it's paused" {
+  var terminal = Terminal()
+  expect terminal.wait(3).contains("Year 0") and terminal.app.world.now == 3
+  _ = terminal.press(" ")
+  expect terminal.wait(3).contains("paused") and terminal.app.world.now == 3
+  _ = terminal.press("5")
+  expect terminal.wait(2).contains("Year 5") and terminal.app.world.now == 123
+}
+
+test "the animals are on the map, and a wide screen lists their species" {
+  expect Terminal().press("").count("·") > 200
+  expect Terminal(120, 30).press("").contains("400 × small grazer")
+}
+
+test "it pauses and says so when the last animal dies" {
+  var terminal = Terminal()
+  _ = terminal.press("n".repeat(10) + "s".repeat(10) + "5")
+  expect terminal.wait(2).contains("has died. Nothing is left alive.") and terminal.app.is_paused
 }
 
 test "single keys turn the dials" {

@@ -50,6 +50,16 @@ pub fn World.new(seed: Int) -> World uses nothing {
 
 pub fn World.creatures(self) -> [Creature] { @wildlife.creatures }
 
+pub fn World.members(self, species: SpeciesId) -> List<Creature> {
+  @creatures().filter(animal => animal.species == species)
+}
+
+// The average number of generations between the living and the first grazers.
+pub fn World.generation(self) -> Int? {
+  if @creatures().is_empty() { return none }
+  @creatures().sum(animal => animal.generation) / @creatures().size
+}
+
 pub fn year_of(step: Step) -> Size { step / body.steps_per_year }
 
 pub fn World.year(self) -> Size { year_of(@now) }
