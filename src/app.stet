@@ -1,6 +1,6 @@
 // The state of the interface, and what the user can do to it. This module draws nothing.
 import ./climate { Dial, Direction }
-import ./creature { SpeciesId }
+import ./creature { Creature, SpeciesId }
 import ./grid { Place }
 import ./world { World }
 
@@ -19,6 +19,8 @@ pub data App {
   is_paused: Bool = false,
   cursor: Place = Place { x: 38, y: 25 },
   is_zoomed: Bool = false,
+  // The animal that's being followed, as it is now or as it was when it died.
+  followed: Creature? = none,
   // The latest thing that the user should know.
   notice: Text = "",
 }
@@ -29,6 +31,7 @@ pub fn App.set_speed(edit self, speed: Speed) { (@speed, @is_paused) = (speed, f
 pub fn App.advance(edit self) {
   for _ in 0..@speed.steps {
     events = @world.step()
+    @keep_up(events.dead)
     for id in events.arisen { @notice = birth_notice(@world, id) }
     for id in events.ended { @notice = extinction_notice(@world, id) }
     if not events.ended.is_empty() and @world.creatures().is_empty() {
@@ -48,8 +51,42 @@ fn extinction_notice(world: World, id: SpeciesId) -> Text {
   "Year {world.year()}: the last {world.tree.name(id)} has died.{sequel}"
 }
 
+fn App.keep_up(edit self, dead: [Creature]) {
+  followed = @followed else return
+  if followed.death is not none { return }
+  latest = @world.creatures().first_where(animal => animal.id == followed.id)
+    else dead.first_where(animal => animal.id == followed.id)
+    else panic("an animal is either alive or among the dead")
+  (@followed, @cursor) = (latest, latest.place)
+}
+
+// The youngest living child of the animal that's being followed.
+pub fn App.heir(self) -> Creature? {
+  parent = try @followed
+  @world.creatures().last_where(animal => {
+    animal.parents is some((mother, father)) and (mother == parent.id or father == parent.id)
+  })
+}
+
+// Follows the animal that's nearest to the cursor. If one is being followed already, it moves on to
+// that one's youngest child, or else to its nearest neighbor.
+pub fn App.follow_next(edit self) {
+  others = @world.creatures().filter(animal => some(animal.id) != @followed?.id)
+  next = @heir() else others.min_by(animal => animal.place.squared_distance(@cursor))
+  if next is some(animal) { @follow(animal) } else { @notice = "There's nobody to follow." }
+}
+
+// A whole life would go by in a blink at any higher speed.
+fn App.follow(edit self, animal: Creature) {
+  if @followed is none { (@is_zoomed, @speed) = (true, :stroll) }
+  (@followed, @cursor) = (animal, animal.place)
+}
+
+pub fn App.stop_following(edit self) { (@followed, @is_zoomed) = (none, false) }
+
 // The cursor stops at the edge of the map.
 pub fn App.move_cursor(edit self, east: Int, south: Int) {
+  @followed = none
   stride = if @is_zoomed { 1 } else { 2 }
   if @cursor.offset(east * stride, south * stride) is some(next) { @cursor = next }
 }

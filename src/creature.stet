@@ -11,14 +11,14 @@ pub type Step = Size
 // A position in the tree's list of species.
 pub type SpeciesId = Size
 
-pub table Cause | title: Str {
-  old_age       | "old age"
-  hunger        | "hunger"
-  cold          | "cold"
-  heat          | "heat"
-  thirst        | "thirst"
-  drowning      | "drowning"
-  hunters       | "hunters"
+pub table Cause | title: Str | obituary: Str {
+  old_age       | "old age"  | "died of old age"
+  hunger        | "hunger"   | "starved"
+  cold          | "cold"     | "froze"
+  heat          | "heat"     | "died of the heat"
+  thirst        | "thirst"   | "died of thirst"
+  drowning      | "drowning" | "drowned"
+  hunters       | "hunters"  | "was eaten"
 }
 
 pub table Activity | title: Str {

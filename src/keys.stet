@@ -27,6 +27,8 @@ fn press_on_map(edit app: App, key: Key) {
     :up => app.move_cursor(0, -1)
     :down => app.move_cursor(0, 1)
     :char('z') => app.is_zoomed = not app.is_zoomed
+    :char('f') => app.follow_next()
+    :escape => app.stop_following()
     else => {}
   }
 }

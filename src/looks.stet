@@ -1,8 +1,8 @@
 // What animals and species look like.
-import extra/tui { Style }
+import extra/tui { Frame, Style }
 import ./body
 import ./creature { SpeciesId }
-import ./genome { Genome }
+import ./genome { Gene, Genome }
 import ./hunting
 import ./paint { Rgb, rgb }
 import ./tree { Tree, badge_count }
@@ -53,4 +53,55 @@ pub fn kind(genes: Genome) -> Text {
   }
 
   "{build} {eater}"
+}
+
+pub const portrait_rows = 5
+
+// Draws an animal in text, at most 18 columns wide. Each part shows a gene: length and depth for
+// size, the back for coat, the flank for shade, the face for diet, a hump for thrift, ears for
+// wariness and the tail for herding.
+pub fn portrait(genes: Genome) -> List<Text> {
+  length = 4 + genes.level(:size) / 150
+  fur = pick(genes, :coat, ["_", "~", "w", "W"])
+  hump = pick(genes, :thrift, [fur, "^", "∩"])
+  back = fur.repeat(length / 2) + hump + fur.repeat(length - length / 2 - 1)
+  flank = pick(genes, :shade, [" ", "░", "▒", "▓"]).repeat(length)
+  tail = pick(genes, :herding, [" ~", " @", "\\_"])
+  ears = pick(genes, :wariness, [" ._. ", " n_n ", "/\\_/\\", "(\\_/)", "(|_|)"])
+  (face, jaw) = match body.staple(genes) {
+    :grass => ("(o.o)", "")
+    :berries => ("(ouo)", "")
+    :meat => ("(òwó)", "v v")
+  }
+
+  belly = pick(genes, :coat, [" ", " ", "'", "\""]).repeat(length - 4)
+  var rows: List<Text> = ["   {back}{ears}", "{tail}({flank}{face}"]
+  if genes.level(:size) >= 300 { rows.push("  ({flank}){jaw}") }
+  if genes.level(:legs) >= 350 { rows.push("   ||{belly}||") }
+  feet = pick(genes, :legs, ["uu", "ll", "/\\"])
+  rows.push("   {feet}{" ".repeat(length - 4)}{feet}")
+  List.filled(portrait_rows - rows.size, Text()) + rows
+}
+
+// Picks the part for a gene's level, from parts that cover its range evenly.
+fn pick(genes: Genome, gene: Gene, parts: [Str]) -> Str {
+  parts[genes.level(gene) * parts.size / (genome.max_level + 1)]
+}
+
+pub fn draw_portrait(edit frame: Frame, column: Int, row: Int, genes: Genome, fur: Style) {
+  for index, line in portrait(genes) { frame.put(column, row + index, line, fur) }
+}
+
+// Levels are shown from 0 to 100.
+pub fn score(genes: Genome, gene: Gene) -> Int { genes.level(gene) / 10 }
+
+test "the first grazer is small and plain, and a hunter of the snows isn't" {
+  expect portrait(genome.first_grazer) == ["", "", "   _____ ._. ", " ~(░░░░░(o.o)", "   uu uu"]
+  hunter = Genome { levels: [700, 900, 100, 950, 700, 0, 500, 900, 0], song: 0 }
+  expect portrait(hunter)[1] == "\\_(        (òwó)" and kind(hunter) == "giant hunter"
+}
+
+test "every portrait fits its box" (genes: Genome) {
+  expect portrait(genes).size == portrait_rows
+  expect portrait(genes).all(line => tui.display_width(line) <= 18)
 }

@@ -93,7 +93,8 @@ fn draw_animal(edit frame: Frame, world: World, camera: Camera, animal: Creature
 
   // From far off, an animal on the shore would cover a narrow strait.
   (upper, lower) = camera.halves(column, row)
-  if not world.land.is_dry(upper) or not world.land.is_dry(lower) { return }
+  is_shore = not world.land.is_dry(upper) or not world.land.is_dry(lower)
+  if is_shore and camera.places_per_row > 1.0 { return }
 
   // Bright colors would be lost on snow.
   color = looks.color(world.tree, animal.species)
@@ -126,7 +127,21 @@ pub fn draw(edit frame: Frame, app: App) {
 
   for animal in app.world.creatures() { draw_animal(edit frame, app.world, camera, animal) }
 
+  // The followed animal goes on top of any that share its cell.
   (column, row) = camera.cell_of(app.cursor)
+  if app.followed is some(animal) {
+    mark = if animal.death is none {
+      looks.mark(animal.genes, animal.is_adult(app.world.now))
+    } else {
+      "†"
+    }
+
+    frame.put(column, row, mark, Style {
+      ..looks.style(app.world.tree, animal.species),
+      background: :rgb(0, 0, 0),
+    })
+  }
+
   bracket = Style { color: :rgb(255, 255, 255), background: :rgb(0, 0, 0), bold: true }
   frame.put(column - 1, row, "[", bracket)
   frame.put(column + 1, row, "]", bracket)

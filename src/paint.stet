@@ -44,3 +44,9 @@ pub fn in_columns(edit frame: Frame, left: Size, width: Size, draw: fn(edit Fram
   draw(edit part)
   frame.put_frame(left, 0, part)
 }
+
+// A bar that's filled to a percentage.
+pub fn bar(percent: Int, width: Size) -> Text {
+  filled = (percent.clamp(0, 100) * width + 50) / 100
+  "━".repeat(filled) + "·".repeat(width - filled)
+}

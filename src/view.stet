@@ -1,6 +1,7 @@
 // The frame around every screen: the dials above it, and the notices and keys below.
 import extra/term_ui as ui
 import extra/tui { Frame }
+import ./animal_view
 import ./app { App }
 import ./climate { signed }
 import ./keys
@@ -33,19 +34,21 @@ pub fn show(edit app: App) {
 
 const panel_width = 26
 
-// The legend is shown only if that leaves enough room for the map.
+// The legend is shown only if that leaves this much room for the map.
 const narrowest_map = 74
 
 fn draw_map(edit frame: Frame, app: App) {
-  if frame.columns < narrowest_map + panel_width { return map_view.draw(edit frame, app) }
-  map_width = frame.columns - panel_width
+  has_panel = app.followed is not none or frame.columns >= narrowest_map + panel_width
+  if not has_panel { return map_view.draw(edit frame, app) }
+  map_width = max(frame.columns - panel_width, 0)
   paint.in_columns(edit frame, 0, map_width, (edit part) => map_view.draw(edit part, app))
-  paint.in_columns(
-    edit frame,
-    map_width,
-    panel_width,
-    (edit part) => map_view.draw_legend(edit part, app.world),
-  )
+  paint.in_columns(edit frame, map_width, panel_width, (edit part) => {
+    if app.followed is some(animal) {
+      animal_view.draw(edit part, app, animal)
+    } else {
+      map_view.draw_legend(edit part, app.world)
+    }
+  })
 }
 
 fn draw_status(edit frame: Frame, app: App) {
@@ -88,6 +91,7 @@ fn draw_footer(edit frame: Frame, app: App) {
     ("space", "pause"),
     ("←↑↓→", "move"),
     ("z", "zoom"),
+    ("f", "follow"),
     ("q", "quit"),
   ])
 }
