@@ -9,6 +9,14 @@ pub type Temperature = Int where -1000 <= it <= 1000
 
 pub data Weather { temperature: Temperature, moisture: Percent }
 
+pub table Region | title: Str {
+  north          | "the north"
+  south          | "the south"
+  west_vale      | "West Vale"
+  east_vale      | "East Vale"
+  south_vale     | "South Vale"
+}
+
 type Grounds = List<Ground> where it.size == grid.area
 
 pub type Land { grounds: Grounds, pub climate: Climate = Climate {} }
@@ -27,6 +35,19 @@ pub fn Land.altitude(self, place: Place) -> Int { @grounds[place.index()].elevat
 pub fn Land.is_dry(self, place: Place) -> Bool { @altitude(place) > 0 }
 
 pub fn Land.nearest_valley(self, place: Place) -> Valley { @grounds[place.index()].valley }
+
+pub fn Land.region(self, place: Place) -> Region {
+  ground = @grounds[place.index()]
+  if ground.valley_share < 60 {
+    return if place.y < 25 { :north } else { :south }
+  }
+
+  match ground.valley {
+    :west => :west_vale
+    :east => :east_vale
+    :south => :south_vale
+  }
+}
 
 // It's cooler to the north and on high ground. The north's dial fades into the south's across the
 // middle of the island.

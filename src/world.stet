@@ -2,8 +2,9 @@
 // on this value and on the dials that are turned.
 import random
 import ./body
+import ./chronicle { Chronicle }
 import ./climate { Climate }
-import ./creature { Creature, SpeciesId, Step }
+import ./creature { Cause, Creature, SpeciesId, Step }
 import ./food { Larder }
 import ./genome
 import ./grid
@@ -19,6 +20,7 @@ pub type World {
   pub readonly land: Land,
   pub readonly wildlife: Wildlife,
   pub readonly tree: Tree,
+  pub readonly chronicle: Chronicle,
 }
 
 const founder_count = 400
@@ -44,8 +46,10 @@ pub fn World.new(seed: Int) -> World uses nothing {
     genes: stock,
   })
 
+  var chronicle = Chronicle()
+  chronicle.take_census(0, creatures, tree.living(), land)
   wildlife = Wildlife { creatures, larder: Larder(land), rng, next_id: founder_count }
-  World { seed, land, wildlife, tree }
+  World { seed, land, wildlife, tree, chronicle }
 }
 
 pub fn World.creatures(self) -> [Creature] { @wildlife.creatures }
@@ -64,7 +68,10 @@ pub fn year_of(step: Step) -> Size { step / body.steps_per_year }
 
 pub fn World.year(self) -> Size { year_of(@now) }
 
-pub fn World.set_climate(edit self, climate: Climate) { @land.climate = climate }
+pub fn World.set_climate(edit self, climate: Climate) {
+  @chronicle.note_climate(@now, @land.climate, climate)
+  @land.climate = climate
+}
 
 // What happened in one step.
 pub data Events { dead: List<Creature>, ended: List<SpeciesId>, arisen: List<SpeciesId> }
@@ -72,10 +79,19 @@ pub data Events { dead: List<Creature>, ended: List<SpeciesId>, arisen: List<Spe
 pub fn World.step(edit self) -> Events uses nothing {
   @now += 1
   dead = @wildlife.live(@land, @now)
+  for animal in dead {
+    @chronicle.note_death(animal.species, cause_of_death(animal))
+  }
+
   ended = @record_extinctions(dead)
-  arisen = if @now % body.steps_per_year == 0 { @declare_new_species() } else { [] }
+  if @now % body.steps_per_year != 0 { return Events { dead, ended, arisen: [] } }
+
+  arisen = @declare_new_species()
+  @chronicle.take_census(@year(), @wildlife.creatures, @tree.living(), @land)
   Events { dead, ended, arisen }
 }
+
+fn cause_of_death(animal: Creature) -> Cause { animal.death else panic("the dead have one") }
 
 fn World.record_extinctions(edit self, dead: [Creature]) -> List<SpeciesId> {
   var ended = List<SpeciesId>()
@@ -87,7 +103,7 @@ fn World.record_extinctions(edit self, dead: [Creature]) -> List<SpeciesId> {
     @tree.end(last.species, Ending {
       step: @now,
       climate: @land.climate,
-      cause: last.death else panic("the dead have a cause of death"),
+      cause: cause_of_death(last),
       place: last.place,
       weather: @land.weather(last.place),
     })

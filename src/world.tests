@@ -1,4 +1,3 @@
-import ./creature { Cause }
 import ./genome { Gene }
 
 // Returns everyone who died.
@@ -126,4 +125,15 @@ test "a split island grows a species on each side, and the tree matches every an
   residents =
     [north, southwest, southeast].map(group => Set.of(group.map(animal => animal.species)).keys())
   expect residents.sorted() == [[0], [1], [2]]
+}
+
+test "each year's census counts every animal once by species and once by region" {
+  var world = World(1)
+  _ = world.run(3)
+  expect world.chronicle.censuses.map(census => census.year) == [0, 1, 2, 3]
+  tallies = world.chronicle.censuses[3].tallies
+  expect tallies[0].group == :species(0) and tallies[0].population == world.creatures().size
+  expect tallies[0].typical.level(:coat) == world.mean(:coat, _ => true)
+  expect tallies[1..].sum(tally => tally.population) == world.creatures().size
+  expect world.chronicle.records[0].last_deaths.size == 30
 }
