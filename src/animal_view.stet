@@ -31,7 +31,7 @@ pub fn draw(edit frame: Frame, app: App, animal: Creature) {
   for index, gene in Gene.all {
     score = looks.score(animal.genes, gene)
     paint.put_spans(edit frame, 1, 10 + index, [
-      (gene.title.pad_end(9), paint.plain),
+      (gene.name.pad_end(9), paint.plain),
       (paint.bar(score, 10), fur),
       (" {score}", paint.plain),
     ])

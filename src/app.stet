@@ -1,4 +1,5 @@
 // The state of the interface, and what the user can do to it. This module draws nothing.
+import ./chart { Chart }
 import ./climate { Dial, Direction }
 import ./creature { Creature, SpeciesId }
 import ./grid { Place }
@@ -13,8 +14,12 @@ pub table Speed | title: Str   | beat: Duration | steps: Int {
   race          | "25 years/s" | 100ms          | 60
 }
 
+pub type Screen = map | chart
+
 pub data App {
   world: World,
+  screen: Screen = :map,
+  chart: Chart = Chart {},
   speed: Speed = :walk,
   is_paused: Bool = false,
   cursor: Place = Place { x: 38, y: 25 },
@@ -23,6 +28,11 @@ pub data App {
   followed: Creature? = none,
   // The latest thing that the user should know.
   notice: Text = "",
+}
+
+// A screen's key opens it, or goes back to the map if it's open already.
+pub fn App.toggle(edit self, screen: Screen) {
+  @screen = if @screen == screen { :map } else { screen }
 }
 
 pub fn App.set_speed(edit self, speed: Speed) { (@speed, @is_paused) = (speed, false) }

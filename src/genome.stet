@@ -2,16 +2,17 @@
 // inheritance can't lean toward what would be useful.
 import random { Rng }
 
-pub table Gene | title: Str | gain: Str                                     | cost: Str {
-  size         | "size"     | "keeps warm, reaches more, is harder to kill" | "eats more, grows up later"
-  coat         | "coat"     | "keeps out the cold"                          | "overheats, takes food to grow"
-  shade        | "shade"    | "hides in woods, soaks up sun"                | "shows on snow and sand, overheats"
-  diet         | "diet"     | "digests berries, and then meat"              | "loses grass, and then berries"
-  legs         | "legs"     | "outruns hunters, catches prey"               | "takes food to keep up"
-  thrift       | "thrift"   | "needs less water"                            | "gets less from its food"
-  wariness     | "wariness" | "sees hunters sooner"                         | "gets less from each meal"
-  herding      | "herding"  | "is safer in company"                         | "jostles for food in company"
-  roaming      | "roaming"  | "searches more ground"                        | "burns more energy"
+// `gain` and `cost` say what having more of it does.
+pub table Gene | gain: Str                          | cost: Str {
+  size         | "keeps warm and wins fights"       | "needs more food and time to grow"
+  coat         | "keeps out the cold"               | "overheats and takes food to grow"
+  shade        | "hides in woods and soaks up sun"  | "shows on snow and overheats"
+  diet         | "digests berries and then meat"    | "loses grass and then berries"
+  legs         | "outruns hunters and catches prey" | "burns more energy"
+  thrift       | "needs less water"                 | "gets less from its food"
+  wariness     | "sees hunters coming"              | "gets less from each meal"
+  herding      | "is safer in company"              | "has to jostle for food"
+  roaming      | "searches more ground"             | "burns more energy"
 }
 
 pub const gene_count = 9

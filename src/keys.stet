@@ -1,7 +1,8 @@
 // What each key does.
 import extra/term_ui as ui
 import extra/tui { Key }
-import ./app { App, Speed }
+import ./app { App, Screen, Speed }
+import ./chart { Chart }
 
 pub fn press(edit app: App, key: Key) {
   match key {
@@ -16,7 +17,12 @@ pub fn press(edit app: App, key: Key) {
     :char(' ') => app.is_paused = not app.is_paused
     :char(digit) if digit is '1'..='5' => app.set_speed(Speed.all[Int(digit) - Int('1')])
     :char('q') => ui.quit()
-    else => press_on_map(edit app, key)
+    :char('c') => app.toggle(:chart)
+    :escape if app.screen is not :map => app.screen = :map
+    else => match app.screen {
+      :map => press_on_map(edit app, key)
+      :chart => press_on_chart(edit app.chart, key)
+    }
   }
 }
 
@@ -30,5 +36,24 @@ fn press_on_map(edit app: App, key: Key) {
     :char('f') => app.follow_next()
     :escape => app.stop_following()
     else => {}
+  }
+}
+
+fn press_on_chart(edit chart: Chart, key: Key) {
+  match key {
+    :left => chart.cycle_subject(-1)
+    :right => chart.cycle_subject(1)
+    :up => chart.widen(1)
+    :down => chart.widen(-1)
+    :tab => chart.is_by_region = not chart.is_by_region
+    else => {}
+  }
+}
+
+// The keys that are worth a reminder on each screen.
+pub fn reminders(screen: Screen) -> List<(Str, Str)> {
+  match screen {
+    :map => [("1-5", "speed"), ("space", "pause"), ("f", "follow"), ("c", "chart"), ("q", "quit")]
+    :chart => [("←→", "trait"), ("↑↓", "years"), ("tab", "species or regions"), ("esc", "map")]
   }
 }

@@ -4,6 +4,7 @@ import ./body
 import ./creature { SpeciesId }
 import ./genome { Gene, Genome }
 import ./hunting
+import ./land { Region }
 import ./paint { Rgb, rgb }
 import ./tree { Tree, badge_count }
 
@@ -26,6 +27,10 @@ const badge_colors: [Rgb; badge_count] = [
 pub fn color(tree: Tree, id: SpeciesId) -> Rgb { badge_colors[tree.species[id].origin.badge] }
 
 pub fn style(tree: Tree, id: SpeciesId) -> Style { Style { color: color(tree, id).color() } }
+
+pub fn region_style(region: Region) -> Style {
+  Style { color: badge_colors[[2, 3, 5, 4, 1][Int(region)]].color() }
+}
 
 // An animal's mark on the map. Its shape shows what it eats, and it's larger for a larger body.
 pub fn mark(genes: Genome, is_adult: Bool = true) -> Str {

@@ -3,6 +3,7 @@ import extra/term_ui as ui
 import extra/tui { Frame }
 import ./animal_view
 import ./app { App }
+import ./chart_view
 import ./climate { signed }
 import ./keys
 import ./map_view
@@ -28,7 +29,11 @@ pub fn show(edit app: App) {
     draw_dials(edit frame, app)
   })
 
-  ui.canvas((edit frame) => draw_map(edit frame, app))
+  ui.canvas((edit frame) => match app.screen {
+    :map => draw_map(edit frame, app)
+    :chart => chart_view.draw(edit frame, app.world, app.chart)
+  })
+
   ui.canvas(height: :fixed(2), (edit frame) => draw_footer(edit frame, app))
 }
 
@@ -80,18 +85,11 @@ fn draw_dials(edit frame: Frame, app: App) {
 }
 
 fn draw_footer(edit frame: Frame, app: App) {
-  if app.notice.is_empty() {
-    frame.put(0, 0, map_view.survey(app), paint.faint)
-  } else {
+  if not app.notice.is_empty() {
     frame.put(0, 0, app.notice, paint.strong)
+  } else if app.screen is :map {
+    frame.put(0, 0, map_view.survey(app), paint.faint)
   }
 
-  paint.put_keys(edit frame, 1, [
-    ("1-5", "speed"),
-    ("space", "pause"),
-    ("←↑↓→", "move"),
-    ("z", "zoom"),
-    ("f", "follow"),
-    ("q", "quit"),
-  ])
+  paint.put_keys(edit frame, 1, keys.reminders(app.screen))
 }

@@ -95,3 +95,17 @@ test "there's nobody to follow on an empty island" {
   _ = terminal.wait(2)
   expect terminal.press("f").contains("nobody to follow")
 }
+
+test "the chart shows each trait and the population, by species or by region" {
+  var terminal = Terminal()
+  _ = terminal.press("n5")
+  _ = terminal.wait(2)
+  screen = terminal.press("c")
+  expect screen.contains("Average coat by region") and screen.contains("keeps out the cold")
+  expect screen.contains("the north") and screen.contains("▲ climate changed")
+  animals = terminal.app.world.creatures().map(animal => animal.genes.level(:coat))
+  expect terminal.press("\t").contains("{animals.sum() / animals.size / 10} Meadow Gribwick")
+  expect terminal.press(right).contains("Average shade by species")
+  expect terminal.press(right.repeat(7)).contains("{animals.size} Meadow Gribwick")
+  expect terminal.press("c").contains("follow")
+}

@@ -1,0 +1,113 @@
+// Charts a trait or the population over the years.
+import extra/tui { Frame, Style }
+import ./chart { Chart, Point }
+import ./chronicle { Group }
+import ./genome
+import ./looks
+import ./paint
+import ./plot { Plot }
+import ./world { World, year_of }
+
+const axis_width = 6
+const legend_width = 25
+
+// Rows for the title and the gene's trade-off above the plot, and for the axis below it.
+const top = 2
+const bottom = 2
+
+pub fn draw(edit frame: Frame, world: World, chart: Chart) {
+  draw_title(edit frame, chart)
+  columns = frame.columns - axis_width - legend_width
+  rows = frame.rows - top - bottom
+  if columns < 10 or rows < 2 {
+    return frame.put(1, 1, "There's no room for a chart.", paint.faint)
+  }
+
+  lines = chart.lines(world.chronicle, world.year())
+  (first_year, last_year) = chart.years(world.year())
+  highest = lines.values().flat_map(points => points.map(point => point.value)).max() else 0
+  ceiling = if highest == genome.max_level { highest } else { (highest + 1).round_up(200) }
+  var plot = Plot(columns, rows)
+  for group, points in lines {
+    dots = points.map(
+      point => (
+        (point.year - first_year) * plot.last_x() / (last_year - first_year),
+        point.value * plot.last_y() / ceiling,
+      )
+    )
+
+    for index, dot in dots {
+      plot.line(
+        if points[index].is_joined { dots[index - 1] } else { dot },
+        dot,
+        style_of(world, group),
+      )
+    }
+  }
+
+  plot.draw(edit frame, axis_width, top)
+  draw_value_axis(edit frame, shown(chart, ceiling), rows)
+  draw_time_axis(edit frame, world, chart, columns, top + rows)
+  draw_legend(edit frame, world, chart, lines)
+}
+
+// A gene's level is shown from 0 to 100.
+fn shown(chart: Chart, value: Int) -> Int {
+  if chart.gene is none { value } else { value / 10 }
+}
+
+fn style_of(world: World, group: Group) -> Style {
+  match group {
+    :species(id) => looks.style(world.tree, id)
+    :region(region) => looks.region_style(region)
+  }
+}
+
+fn draw_title(edit frame: Frame, chart: Chart) {
+  grouping = if chart.is_by_region { "region" } else { "species" }
+  gene = chart.gene else return frame.put(1, 0, "Population by {grouping}", paint.strong)
+  frame.put(1, 0, "Average {gene.name} by {grouping}", paint.strong)
+  frame.put(1, 1, "More: {gene.gain}, but {gene.cost}.", paint.faint)
+}
+
+fn draw_value_axis(edit frame: Frame, ceiling: Int, rows: Int) {
+  for row in 0..rows { frame.put(axis_width - 1, top + row, "│", paint.faint) }
+  for (row, value) in [((rows - 1) / 2, ceiling / 2), (0, ceiling), (rows - 1, 0)] {
+    frame.put(0, top + row, "{value}".pad_start(axis_width - 1) + "┤", paint.faint)
+  }
+}
+
+fn draw_time_axis(edit frame: Frame, world: World, chart: Chart, columns: Int, row: Int) {
+  (first_year, last_year) = chart.years(world.year())
+  frame.put(axis_width - 1, row, "└" + "─".repeat(columns), paint.faint)
+  frame.put(axis_width, row + 1, "year {first_year}", paint.faint)
+  frame.put(axis_width + columns - "{last_year}".size, row + 1, "{last_year}", paint.faint)
+  for change in world.chronicle.climate_changes {
+    year = year_of(change.step)
+    if year < first_year { continue }
+    column = (year - first_year) * (columns * 2 - 1) / (last_year - first_year) / 2
+    frame.put(axis_width + column, row, "▲", paint.accent)
+    frame.put(axis_width + columns + 4, row, "▲ climate changed", paint.accent)
+  }
+}
+
+// Names the lines that reach the latest census, from the highest down, and then the others.
+fn draw_legend(edit frame: Frame, world: World, chart: Chart, lines: Map<Group, List<Point>>) {
+  ends = lines
+    .map((group, points) => (group, points[points.size - 1]))
+    .sorted_by(((_, end)) => (-end.year, -end.value))
+  for index, (group, end) in ends.first_items(frame.rows - top - bottom) {
+    title = match group {
+      :species(id) => world.tree.name(id)
+      :region(region) => region.title
+    }
+
+    value = if end.year == world.year() { "{shown(chart, end.value)}" } else { "†" }
+    frame.put(
+      frame.columns - legend_width,
+      top + index,
+      "{value.pad_start(5)} {title}",
+      style_of(world, group),
+    )
+  }
+}
