@@ -1,0 +1,69 @@
+// Tells the history of a species in words.
+import ./body
+import ./creature { Cause, SpeciesId }
+import ./looks
+import ./tree { Ending }
+import ./world { World, year_of }
+
+// Returns a few sentences, for separate lines.
+pub fn of_species(world: World, id: SpeciesId) -> List<Text> {
+  species = world.tree.species[id]
+  var lines: List<Text> = [headcount(world, id), beginning(world, id)]
+  if species.ending is some(ending) {
+    lines.push(last_death(world, ending))
+    lines.push("Climate then: {ending.climate.summary()}. {climate_trend(world, ending)}")
+  }
+
+  causes = world.chronicle.records[id].last_deaths
+  if not causes.is_empty() { lines.push(death_toll(causes)) }
+  lines
+}
+
+fn headcount(world: World, id: SpeciesId) -> Text {
+  record = world.chronicle.records[id]
+  kind = looks.kind(record.typical)
+  if not world.tree.is_living(id) { return "An extinct {kind}, once {record.peak} strong." }
+  alive = world.members(id).size
+  "A {kind}: {alive} alive, and {max(record.peak, alive)} at its peak."
+}
+
+fn beginning(world: World, id: SpeciesId) -> Text {
+  origin = world.tree.species[id].origin
+  parent = origin.parent else return "Year 0: the island was stocked with it."
+  region = world.land.region(origin.place).title
+  "Year {year_of(origin.step)}: split from the {world.tree.name(parent)}, around {region}."
+}
+
+fn last_death(world: World, ending: Ending) -> Text {
+  place = world.land.region(ending.place).title
+  weather = "{ending.weather.temperature / 10}°C, moisture {ending.weather.moisture}"
+  "Year {year_of(ending.step)}: the last one {ending.cause.obituary} in {place} ({weather})."
+}
+
+const trend_years = 25
+
+// Says how the dials moved in the years before a species ended.
+fn climate_trend(world: World, ending: Ending) -> Text {
+  // A dial that's turned after a step first acts on the next one.
+  earlier = world.chronicle.climate_changes.filter(change => change.step < ending.step)
+  latest = earlier.last() else return "It had never changed."
+  since = ending.step - trend_years * body.steps_per_year
+  first_recent = earlier.first_where(change => change.step >= since)
+    else return "It had been steady since year {year_of(latest.step)}."
+  shift = ending.climate.changes_from(first_recent.before)
+  year = year_of(first_recent.step)
+  if shift.is_empty() {
+    "It had swung and come back since year {year}."
+  } else {
+    "Change since year {year}: {shift}."
+  }
+}
+
+fn death_toll(causes: [Cause]) -> Text {
+  counts = Cause.all
+    .map(cause => (cause, causes.count(each => each == cause)))
+    .filter(((_, count)) => count > 0)
+    .sorted_by(((_, count)) => -count)
+  parts = counts.map(((cause, count)) => "{cause.title} {count}")
+  "Last {causes.size.with_noun("death", "deaths")}: {parts.join(", ")}."
+}

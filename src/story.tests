@@ -1,0 +1,46 @@
+import ./climate { Climate }
+
+fn pass_years(edit world: World, years: Int) {
+  for _ in 0..years * body.steps_per_year { _ = world.step() }
+}
+
+test "a living species' story says how many there are" {
+  expect of_species(World(1), 0) == [
+    "A small grazer: 400 alive, and 400 at its peak.",
+    "Year 0: the island was stocked with it.",
+  ]
+}
+
+test "an extinct species' story has the climate when it ended, and not today's" {
+  var world = World(1)
+  world.set_climate(Climate { sea: 10 })
+  pass_years(edit world, 27)
+  world.set_climate(Climate { sea: 10, north: -30, south: -30 })
+  pass_years(edit world, 2)
+  world.set_climate(Climate { north: 9 })
+  [headline, _, death, weather, toll] = of_species(world, 0) else panic("it has five lines")
+  expect headline.starts_with("An extinct small grazer")
+    and death.starts_with("Year 27: the last one froze")
+  expect weather
+    == "Climate then: north -30°C, south -30°C, sea +10 m. Change since year 27: north -30°C, south -30°C."
+  expect toll.starts_with("Last 30 deaths: cold ")
+}
+
+test "a climate that was steady is called so" {
+  var world = World(1)
+  ending = Ending {
+    step: 2400,
+    climate: Climate {},
+    cause: :hunger,
+    place: world.creatures()[0].place,
+    weather: world.land.weather(world.creatures()[0].place),
+  }
+
+  expect climate_trend(world, ending) == "It had never changed."
+  world.set_climate(Climate { sea: 10 })
+  expect climate_trend(world, ending) == "It had been steady since year 0."
+  pass_years(edit world, 1)
+  world.set_climate(Climate {})
+  expect climate_trend(world, Ending { ..ending, step: 48 })
+    == "It had swung and come back since year 0."
+}
