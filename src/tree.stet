@@ -104,3 +104,29 @@ pub fn Tree.next_badge(self) -> Badge {
 
   @species.size % badge_count
 }
+
+pub fn Tree.parent(self, id: SpeciesId) -> SpeciesId? { @species[id].origin.parent }
+
+// Lists the species so that each is followed by all of its descendants. Younger branches come
+// first, which lets a diagram be drawn with no lines crossing.
+pub fn Tree.in_order(self) -> List<SpeciesId> {
+  var children = List.filled(@species.size, List<SpeciesId>())
+  for id in 0..@species.size {
+    if @parent(id) is some(parent) { children[parent].push(id) }
+  }
+
+  var order = List<SpeciesId>(), pending: List<SpeciesId> = [0]
+  while pending.pop() is some(id) {
+    order.push(id)
+    pending.extend(children[id])
+  }
+
+  order
+}
+
+// Returns a species, its parent, and so on back to the first one.
+pub fn Tree.lineage(self, id: SpeciesId) -> List<SpeciesId> {
+  var line: List<SpeciesId> = [id]
+  while @parent(line[line.size - 1]) is some(parent) { line.push(parent) }
+  line
+}

@@ -1,0 +1,83 @@
+import ./climate { Climate }
+import ./genome { first_grazer }
+import ./grid { Place }
+import ./land { Weather }
+import ./tree { Ending, Origin }
+
+const hilltop = Place { x: 48, y: 15 }
+
+fn origin(parent: SpeciesId?, step: Step) -> Origin {
+  Origin { name: "A B", parent, step, climate: Climate {}, place: hilltop, genes: first_grazer }
+}
+
+fn ending(step: Step) -> Ending {
+  weather = Weather { temperature: 0, moisture: 0 }
+  Ending { step, climate: Climate {}, cause: :cold, place: hilltop, weather }
+}
+
+fn sample() -> Tree {
+  var tree = Tree(origin(none, 0))
+  _ = tree.branch(origin(0, 2))
+  _ = tree.branch(origin(0, 4))
+  _ = tree.branch(origin(1, 5))
+  tree.end(1, ending(7))
+  _ = tree.branch(origin(2, 8))
+  tree
+}
+
+fn picture(diagram: Diagram) -> List<Text> {
+  diagram.rows.map(marks => marks.map(mark => "{mark?.character else ' '}").join(""))
+}
+
+test "each species hangs from its parent at the year they parted" {
+  tree = sample()
+  expect tree.in_order() == [0, 2, 4, 1, 3] and tree.lineage(3) == [3, 1, 0]
+  expect picture(lay_out(tree, tree.in_order(), 0, 5, 10, 12)) == [
+    "──┬─┬──────●",
+    "  │ └───┬──●",
+    "  │     └──●",
+    "  └──┬──†   ",
+    "     └─────●",
+  ]
+}
+
+test "stems run off the edge toward species that are out of sight" {
+  tree = sample()
+  expect picture(lay_out(tree, tree.in_order(), 2, 4, 10, 10)) == ["│     └──●", "└──┬──†   "]
+}
+
+test "branches that come in a rush at the right edge still show who came from whom" {
+  var tree = Tree(origin(none, 0))
+  for parent in [0, 0, 2] { _ = tree.branch(origin(parent, 1)) }
+  expect picture(lay_out(tree, tree.in_order(), 0, 4, 1, 6))
+    == ["───┬─●", "   ├┬●", "   │└●", "   └─●"]
+}
+
+type Event = branch(u8) | end(u8) | wait(u8)
+
+test "in any history, following a stem upward leads to the true parent" (
+  events: List<Event>,
+  first: u8,
+) {
+  var tree = Tree(origin(none, 0)), now = 0
+  for event in events.first_items(25) {
+    living = tree.living()
+    if living.is_empty() { break }
+    match event {
+      :branch(pick) => _ = tree.branch(origin(living[pick % living.size], now))
+      :end(pick) => tree.end(living[pick % living.size], ending(now))
+      :wait(steps) => now += steps
+    }
+  }
+
+  order = tree.in_order()
+  expect order.sorted() == List.filled_by(tree.species.size, id => id)
+  _ = lay_out(tree, order, first % order.size, order.size, now, 2)
+  rows = lay_out(tree, order, 0, order.size, now, 60).rows
+  for row in 1..order.size {
+    column = rows[row].find_where(mark => mark?.owner == order[row]) else panic("it has a line")
+    var above = row - 1
+    while rows[above][column]?.character is some('│' | '├') { above -= 1 }
+    expect rows[above][column]?.character == '┬' and tree.parent(order[row]) == order[above]
+  }
+}
