@@ -14,12 +14,14 @@ pub table Speed | title: Str   | beat: Duration | steps: Int {
   race          | "25 years/s" | 100ms          | 60
 }
 
-pub type Screen = map | chart
+pub type Screen = map | chart | tree
 
 pub data App {
   world: World,
   screen: Screen = :map,
   chart: Chart = Chart {},
+  // The species that's selected in the tree.
+  selected: SpeciesId = 0,
   speed: Speed = :walk,
   is_paused: Bool = false,
   cursor: Place = Place { x: 38, y: 25 },
@@ -93,6 +95,36 @@ fn App.follow(edit self, animal: Creature) {
 }
 
 pub fn App.stop_following(edit self) { (@followed, @is_zoomed) = (none, false) }
+
+// Moves the selection up or down the tree's rows, as far as it can go.
+pub fn App.move_selection(edit self, rows: Int) {
+  order = @world.tree.in_order()
+  position = order.find(@selected) else panic("every species is in the tree")
+  @selected = order[(position + rows).clamp(0, order.size - 1)]
+}
+
+pub fn App.select_parent(edit self) {
+  if @world.tree.parent(@selected) is some(parent) { @selected = parent }
+}
+
+// Goes on down the tree to a living species, and round to the top if need be.
+pub fn App.select_next_living(edit self) {
+  order = @world.tree.in_order()
+  position = order.find(@selected) else panic("every species is in the tree")
+  onward = order[position + 1..] + order[..position]
+  if onward.first_where(id => @world.tree.is_living(id)) is some(id) { @selected = id }
+}
+
+// Goes to the map, and follows the youngest member of the selected species.
+pub fn App.follow_selected(edit self) {
+  animal = @world.members(@selected).last() else {
+    @notice = "The {@world.tree.name(@selected)} is extinct."
+    return
+  }
+
+  (@screen, @followed) = (:map, none)
+  @follow(animal)
+}
 
 // The cursor stops at the edge of the map.
 pub fn App.move_cursor(edit self, east: Int, south: Int) {

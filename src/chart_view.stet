@@ -6,7 +6,8 @@ import ./genome
 import ./looks
 import ./paint
 import ./plot { Plot }
-import ./world { World, year_of }
+import ./time_axis
+import ./world { World }
 
 const axis_width = 6
 const legend_width = 25
@@ -47,7 +48,15 @@ pub fn draw(edit frame: Frame, world: World, chart: Chart) {
 
   plot.draw(edit frame, axis_width, top)
   draw_value_axis(edit frame, shown(chart, ceiling), rows)
-  draw_time_axis(edit frame, world, chart, columns, top + rows)
+  frame.put(axis_width - 1, top + rows, "└", paint.faint)
+  time_axis.draw(
+    edit frame,
+    axis_width,
+    top + rows,
+    columns,
+    (first_year, last_year),
+    world.chronicle,
+  )
   draw_legend(edit frame, world, chart, lines)
 }
 
@@ -74,20 +83,6 @@ fn draw_value_axis(edit frame: Frame, ceiling: Int, rows: Int) {
   for row in 0..rows { frame.put(axis_width - 1, top + row, "│", paint.faint) }
   for (row, value) in [((rows - 1) / 2, ceiling / 2), (0, ceiling), (rows - 1, 0)] {
     frame.put(0, top + row, "{value}".pad_start(axis_width - 1) + "┤", paint.faint)
-  }
-}
-
-fn draw_time_axis(edit frame: Frame, world: World, chart: Chart, columns: Int, row: Int) {
-  (first_year, last_year) = chart.years(world.year())
-  frame.put(axis_width - 1, row, "└" + "─".repeat(columns), paint.faint)
-  frame.put(axis_width, row + 1, "year {first_year}", paint.faint)
-  frame.put(axis_width + columns - "{last_year}".size, row + 1, "{last_year}", paint.faint)
-  for change in world.chronicle.climate_changes {
-    year = year_of(change.step)
-    if year < first_year { continue }
-    column = (year - first_year) * (columns * 2 - 1) / (last_year - first_year) / 2
-    frame.put(axis_width + column, row, "▲", paint.accent)
-    frame.put(axis_width + columns + 4, row, "▲ climate changed", paint.accent)
   }
 }
 

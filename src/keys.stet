@@ -18,9 +18,11 @@ pub fn press(edit app: App, key: Key) {
     :char(digit) if digit is '1'..='5' => app.set_speed(Speed.all[Int(digit) - Int('1')])
     :char('q') => ui.quit()
     :char('c') => app.toggle(:chart)
+    :char('t') => app.toggle(:tree)
     :escape if app.screen is not :map => app.screen = :map
     else => match app.screen {
       :map => press_on_map(edit app, key)
+      :tree => press_on_tree(edit app, key)
       :chart => press_on_chart(edit app.chart, key)
     }
   }
@@ -50,10 +52,41 @@ fn press_on_chart(edit chart: Chart, key: Key) {
   }
 }
 
+const rows_per_page = 10
+
+fn press_on_tree(edit app: App, key: Key) {
+  match key {
+    :up => app.move_selection(-1)
+    :down => app.move_selection(1)
+    :page_up => app.move_selection(-rows_per_page)
+    :page_down => app.move_selection(rows_per_page)
+    :home => app.selected = 0
+    :end => app.move_selection(app.world.tree.species.size)
+    :left => app.select_parent()
+    :right => app.select_next_living()
+    :char('f') => app.follow_selected()
+    else => {}
+  }
+}
+
 // The keys that are worth a reminder on each screen.
 pub fn reminders(screen: Screen) -> List<(Str, Str)> {
   match screen {
-    :map => [("1-5", "speed"), ("space", "pause"), ("f", "follow"), ("c", "chart"), ("q", "quit")]
+    :map => [
+      ("1-5", "speed"),
+      ("space", "pause"),
+      ("f", "follow"),
+      ("c", "chart"),
+      ("t", "tree"),
+      ("q", "quit"),
+    ]
+    :tree => [
+      ("↑↓", "select"),
+      ("←", "parent"),
+      ("→", "next living"),
+      ("f", "follow"),
+      ("esc", "map"),
+    ]
     :chart => [("←→", "trait"), ("↑↓", "years"), ("tab", "species or regions"), ("esc", "map")]
   }
 }

@@ -31,7 +31,7 @@ fn beginning(world: World, id: SpeciesId) -> Text {
   origin = world.tree.species[id].origin
   parent = origin.parent else return "Year 0: the island was stocked with it."
   region = world.land.region(origin.place).title
-  "Year {year_of(origin.step)}: split from the {world.tree.name(parent)}, around {region}."
+  "Year {year_of(origin.step)}: split from the {world.tree.name(parent)}, in {region}."
 }
 
 fn last_death(world: World, ending: Ending) -> Text {

@@ -8,6 +8,7 @@ import ./climate { signed }
 import ./keys
 import ./map_view
 import ./paint
+import ./tree_view
 
 const notice_time = 6s
 
@@ -31,6 +32,7 @@ pub fn show(edit app: App) {
 
   ui.canvas((edit frame) => match app.screen {
     :map => draw_map(edit frame, app)
+    :tree => tree_view.draw(edit frame, app.world, app.selected)
     :chart => chart_view.draw(edit frame, app.world, app.chart)
   })
 

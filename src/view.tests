@@ -1,6 +1,8 @@
 // A Session runs the view with no terminal.
 import ./world { World }
 
+const down = "\x1b[B"
+const left = "\x1b[D"
 const right = "\x1b[C"
 
 type Terminal { app: App, session: ui.Session }
@@ -108,4 +110,30 @@ test "the chart shows each trait and the population, by species or by region" {
   expect terminal.press(right).contains("Average shade by species")
   expect terminal.press(right.repeat(7)).contains("{animals.size} Meadow Gribwick")
   expect terminal.press("c").contains("follow")
+}
+
+// Runs an island until it has had three species.
+fn Terminal.with_three_species() -> Terminal {
+  var terminal = Terminal { app: App { world: World(4) }, session: ui.Session.new((80, 24)) }
+  _ = terminal.press("rrrrrr5")
+  while terminal.app.world.tree.species.size < 3 { terminal.app.advance() }
+  terminal
+}
+
+test "the tree lists every species, and keeps the extinct ones with the climate that ended them" {
+  set_time_limit(120s)
+  var terminal = Terminal.with_three_species()
+  names = terminal.app.world.tree.species.map(species => species.origin.name)
+  screen = terminal.press("t")
+  expect names.all(name => screen.contains(name)) and screen.contains("1 of 3")
+  expect terminal.press(down).contains("split from the {names[0]}")
+  expect terminal.press(left).contains("the island was stocked")
+  _ = terminal.press(right + "f")
+  expect terminal.app.screen is :map and terminal.app.followed?.species == terminal.app.selected
+
+  _ = terminal.press("t5" + "n".repeat(10) + "s".repeat(10))
+  after = terminal.wait(3)
+  expect names.all(name => after.contains(name)) and after.count("†") == 3
+  expect after.contains("Climate then: north -30°C, south -30°C, sea +60 m.")
+  expect terminal.press("f").contains("is extinct")
 }
