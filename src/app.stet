@@ -14,7 +14,12 @@ pub table Speed | title: Str   | beat: Duration | steps: Int {
   race          | "25 years/s" | 100ms          | 60
 }
 
-pub type Screen = map | chart | tree
+pub type Screen =
+  | map
+  | chart
+  | tree
+  // The selected species beside this other one.
+  | comparison(SpeciesId)
 
 pub data App {
   world: World,
@@ -113,6 +118,23 @@ pub fn App.select_next_living(edit self) {
   position = order.find(@selected) else panic("every species is in the tree")
   onward = order[position + 1..] + order[..position]
   if onward.first_where(id => @world.tree.is_living(id)) is some(id) { @selected = id }
+}
+
+// Sets the selected species beside the one that's a row up or down from `from` in the tree.
+pub fn App.compare_with_next(edit self, from: SpeciesId, rows: Int) {
+  order = @world.tree.in_order()
+  if order.size == 1 {
+    @notice = "There's only one species so far."
+    return
+  }
+
+  var position = order.find(from) else panic("every species is in the tree")
+  loop {
+    position = (position + rows).floor_mod(order.size)
+    if order[position] != @selected { break }
+  }
+
+  @screen = :comparison(order[position])
 }
 
 // Goes to the map, and follows the youngest member of the selected species.

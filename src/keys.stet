@@ -3,6 +3,7 @@ import extra/term_ui as ui
 import extra/tui { Key }
 import ./app { App, Screen, Speed }
 import ./chart { Chart }
+import ./creature { SpeciesId }
 
 pub fn press(edit app: App, key: Key) {
   match key {
@@ -19,10 +20,12 @@ pub fn press(edit app: App, key: Key) {
     :char('q') => ui.quit()
     :char('c') => app.toggle(:chart)
     :char('t') => app.toggle(:tree)
+    :escape if app.screen is :comparison(_) => app.screen = :tree
     :escape if app.screen is not :map => app.screen = :map
     else => match app.screen {
       :map => press_on_map(edit app, key)
       :tree => press_on_tree(edit app, key)
+      :comparison(other) => press_on_comparison(edit app, other, key)
       :chart => press_on_chart(edit app.chart, key)
     }
   }
@@ -64,7 +67,18 @@ fn press_on_tree(edit app: App, key: Key) {
     :end => app.move_selection(app.world.tree.species.size)
     :left => app.select_parent()
     :right => app.select_next_living()
+    :enter => app.compare_with_next(app.selected, -1)
     :char('f') => app.follow_selected()
+    else => {}
+  }
+}
+
+fn press_on_comparison(edit app: App, other: SpeciesId, key: Key) {
+  match key {
+    :up => app.compare_with_next(other, -1)
+    :down => app.compare_with_next(other, 1)
+    :tab => (app.screen, app.selected) = (:comparison(app.selected), other)
+    :enter => app.screen = :tree
     else => {}
   }
 }
@@ -84,9 +98,11 @@ pub fn reminders(screen: Screen) -> List<(Str, Str)> {
       ("↑↓", "select"),
       ("←", "parent"),
       ("→", "next living"),
+      ("enter", "compare"),
       ("f", "follow"),
       ("esc", "map"),
     ]
+    :comparison(_) => [("↑↓", "another relative"), ("tab", "swap sides"), ("esc", "tree")]
     :chart => [("←→", "trait"), ("↑↓", "years"), ("tab", "species or regions"), ("esc", "map")]
   }
 }

@@ -2,7 +2,7 @@
 import ./body
 import ./creature { Cause, SpeciesId }
 import ./looks
-import ./tree { Ending }
+import ./tree { Ending, Tree }
 import ./world { World, year_of }
 
 // Returns a few sentences, for separate lines.
@@ -66,4 +66,24 @@ fn death_toll(causes: [Cause]) -> Text {
     .sorted_by(((_, count)) => -count)
   parts = counts.map(((cause, count)) => "{cause.title} {count}")
   "Last {causes.size.with_noun("death", "deaths")}: {parts.join(", ")}."
+}
+
+// Says how two different species are related, and when their lines parted.
+pub fn of_kinship(tree: Tree, a: SpeciesId, b: SpeciesId) -> Text {
+  require a != b
+
+  (line_a, line_b) = (tree.lineage(a), tree.lineage(b))
+  shared = line_a.first_where(id => line_b.has(id)) else panic("all descend from the first species")
+
+  // Ids are in order of age, so this is the first of the two lines to leave their shared ancestor.
+  first_to_leave = (line_a + line_b).filter(id => id > shared).min() else panic("they differ")
+  bond = if shared == a or shared == b {
+    "The {tree.name(max(a, b))} descends from the {tree.name(shared)}."
+  } else if tree.parent(a) == tree.parent(b) {
+    "They're sisters: both split from the {tree.name(shared)}."
+  } else {
+    "They're cousins: both descend from the {tree.name(shared)}."
+  }
+
+  "{bond} Their lines parted in year {year_of(tree.species[first_to_leave].origin.step)}."
 }

@@ -1,4 +1,5 @@
 import ./climate { Climate }
+import ./tree { Origin }
 
 fn pass_years(edit world: World, years: Int) {
   for _ in 0..years * body.steps_per_year { _ = world.step() }
@@ -43,4 +44,19 @@ test "a climate that was steady is called so" {
   world.set_climate(Climate {})
   expect climate_trend(world, Ending { ..ending, step: 48 })
     == "It had swung and come back since year 0."
+}
+
+test "kinship names the nearest shared ancestor, and the year when the first line left it" {
+  root = World(1).tree.species[0].origin
+  var tree = Tree(Origin { ..root, name: "A" })
+  for (name, parent, year) in [("B", 0, 10), ("C", 1, 20), ("D", 1, 30), ("E", 2, 40)] {
+    _ = tree.branch(Origin { ..root, name, parent, step: year * body.steps_per_year })
+  }
+
+  expect of_kinship(tree, 4, 0) == "The E descends from the A. Their lines parted in year 10."
+  expect of_kinship(tree, 2, 4) == "The E descends from the C. Their lines parted in year 40."
+  expect of_kinship(tree, 3, 2)
+    == "They're sisters: both split from the B. Their lines parted in year 20."
+  expect of_kinship(tree, 3, 4)
+    == "They're cousins: both descend from the B. Their lines parted in year 20."
 }

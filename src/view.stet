@@ -5,6 +5,7 @@ import ./animal_view
 import ./app { App }
 import ./chart_view
 import ./climate { signed }
+import ./compare_view
 import ./keys
 import ./map_view
 import ./paint
@@ -33,6 +34,7 @@ pub fn show(edit app: App) {
   ui.canvas((edit frame) => match app.screen {
     :map => draw_map(edit frame, app)
     :tree => tree_view.draw(edit frame, app.world, app.selected)
+    :comparison(other) => compare_view.draw(edit frame, app.world, app.selected, other)
     :chart => chart_view.draw(edit frame, app.world, app.chart)
   })
 

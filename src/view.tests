@@ -137,3 +137,17 @@ test "the tree lists every species, and keeps the extinct ones with the climate 
   expect after.contains("Climate then: north -30°C, south -30°C, sea +60 m.")
   expect terminal.press("f").contains("is extinct")
 }
+
+test "enter compares the selected species with each of its relatives in turn" {
+  set_time_limit(120s)
+  expect Terminal().press("t\r").contains("only one species")
+  var terminal = Terminal.with_three_species()
+  screen = terminal.press("t" + down + "\r")
+  expect screen.contains("descends from the Meadow") and screen.contains("as two mates can be")
+  selected = terminal.app.selected
+  _ = terminal.press(down)
+  expect terminal.app.screen == :comparison(3 - selected)
+  _ = terminal.press("\t")
+  expect terminal.app.screen == :comparison(selected) and terminal.app.selected == 3 - selected
+  expect terminal.press("\x1b").contains("of 3")
+}
