@@ -11,7 +11,7 @@ import ./hunting
 import ./land { Land }
 
 // Everything that the animals change as they act.
-pub data Wildlife { creatures: List<Creature>, larder: Larder, rng: Rng, next_id: Size }
+pub data Wildlife { creatures: List<Creature>, larder: Larder, next_id: Size }
 
 // What stays the same throughout a step.
 data Scene { land: read Land, now: Step, everyone: Crowd, hunters: Crowd }
@@ -26,7 +26,7 @@ const steps_per_call = 4
 const calling_range = 9
 
 // Gives each animal a turn, and returns those that died.
-pub fn Wildlife.live(edit self, land: Land, now: Step) -> List<Creature> {
+pub fn Wildlife.live(edit self, land: Land, now: Step, edit rng: Rng) -> List<Creature> {
   @larder.grow(land, now)
   scene = Scene {
     land,
@@ -38,7 +38,7 @@ pub fn Wildlife.live(edit self, land: Land, now: Step) -> List<Creature> {
   // The newborn are added at the end, and get their first turn in the next step.
   count = @creatures.size
   for index in 0..count {
-    if @creatures[index].death is none { @take_turn(index, scene) }
+    if @creatures[index].death is none { @take_turn(index, scene, edit rng) }
   }
 
   dead = @creatures.filter(animal => animal.death is not none)
@@ -46,12 +46,12 @@ pub fn Wildlife.live(edit self, land: Land, now: Step) -> List<Creature> {
   dead
 }
 
-fn Wildlife.take_turn(edit self, index: Int, scene: Scene) {
+fn Wildlife.take_turn(edit self, index: Int, scene: Scene, edit rng: Rng) {
   if not scene.land.is_dry(@creatures[index].place) {
     @wade(index, scene)
-  } else if not @flee(index, scene) and not @court(index, scene) {
-    pasture = @choose_pasture(index, scene)
-    if not @hunt(index, pasture.meal, scene) { @forage(index, pasture) }
+  } else if not @flee(index, scene, edit rng) and not @court(index, scene, edit rng) {
+    pasture = @choose_pasture(index, scene, edit rng)
+    if not @hunt(index, pasture.meal, scene, edit rng) { @forage(index, pasture) }
   }
 
   edit animal = @creatures[index]
@@ -78,10 +78,10 @@ fn Wildlife.wade(edit self, index: Int, scene: Scene) {
 
 // An animal that notices a hunter runs from it, and goes without food for that step. Returns
 // whether it ran.
-fn Wildlife.flee(edit self, index: Int, scene: Scene) -> Bool {
+fn Wildlife.flee(edit self, index: Int, scene: Scene, edit rng: Rng) -> Bool {
   threat = @nearest_threat(@creatures[index], scene) else return false
   edit animal = @creatures[index]
-  if @rng.below(100) >= hunting.alertness(animal.genes) { return false }
+  if rng.below(100) >= hunting.alertness(animal.genes) { return false }
   for _ in 0..hunting.stride(animal.genes) {
     from = animal.place
     for (east, south) in grid.directions {
@@ -113,11 +113,11 @@ fn Wildlife.nearest_threat(self, animal: Creature, scene: Scene) -> Place? {
 
 // A hungry hunter goes after the nearest prey that it can see, if that promises more than the meal
 // that it's sure of, and strikes if it gets there. Returns whether that took its turn.
-fn Wildlife.hunt(edit self, index: Int, sure_meal: Meal, scene: Scene) -> Bool {
+fn Wildlife.hunt(edit self, index: Int, sure_meal: Meal, scene: Scene, edit rng: Rng) -> Bool {
   hunter = @creatures[index]
   if not hunting.is_hunter(hunter.genes) or not hunter.is_hungry() { return false }
   if sure_meal.food is :meat and sure_meal.energy > body.upkeep(hunter.genes) { return false }
-  target = @spot_prey(hunter, scene) else return false
+  target = @spot_prey(hunter, scene, edit rng) else return false
   prey = @creatures[target]
   rivals = @rivals(index, scene)
   odds = hunting.kill_chance(hunter.genes, prey.genes, hunting.Strike { rivals })
@@ -125,7 +125,8 @@ fn Wildlife.hunt(edit self, index: Int, sure_meal: Meal, scene: Scene) -> Bool {
   if prize * odds / 100 <= sure_meal.energy { return false }
 
   @run_toward(index, prey.place, hunting.stride(hunter.genes))
-  is_kill = @creatures[index].place == prey.place and @strike(index, target, rivals, scene)
+  is_kill =
+    @creatures[index].place == prey.place and @strike(index, target, rivals, scene, edit rng)
 
   // After a miss, it makes do with whatever is at its feet.
   @eat(index, @best_meal(hunter.genes, @creatures[index].place))
@@ -134,23 +135,30 @@ fn Wildlife.hunt(edit self, index: Int, sure_meal: Meal, scene: Scene) -> Bool {
 }
 
 // Returns whether the prey was killed.
-fn Wildlife.strike(edit self, index: Int, target: Int, rivals: Size, scene: Scene) -> Bool {
+fn Wildlife.strike(
+  edit self,
+  index: Int,
+  target: Int,
+  rivals: Size,
+  scene: Scene,
+  edit rng: Rng,
+) -> Bool {
   @creatures[index].activity = :chasing
   strike = hunting.Strike {
     has_company: @companion(target, 1, scene) is not none,
-    is_noticed: @flee(target, scene),
+    is_noticed: @flee(target, scene, edit rng),
     rivals,
   }
 
   prey = @creatures[target].genes
-  if @rng.below(100) >= hunting.kill_chance(@creatures[index].genes, prey, strike) { return false }
+  if rng.below(100) >= hunting.kill_chance(@creatures[index].genes, prey, strike) { return false }
   @creatures[target].death = :hunters
   @larder.add_meat(@creatures[index].place, @creatures[target].carcass(scene.now))
   true
 }
 
 // Returns the nearest prey that a hunter picks out, unless there are few enough for all to hide.
-fn Wildlife.spot_prey(edit self, hunter: Creature, scene: Scene) -> Int? {
+fn Wildlife.spot_prey(self, hunter: Creature, scene: Scene, edit rng: Rng) -> Int? {
   var nearest: Int? = none, nearest_steps = hunting.sight_range + 1, count = 0
   scene.everyone.each_near(hunter.place, hunting.sight_range, index => {
     other = @creatures[index]
@@ -159,7 +167,7 @@ fn Wildlife.spot_prey(edit self, hunter: Creature, scene: Scene) -> Int? {
     if not hunting.can_prey_on(hunter.genes, other.genes) { return }
     count += 1
     if steps >= nearest_steps or not scene.land.can_walk(hunter.place, other.place) { return }
-    if @rng.below(100) < hunting.visibility(other.genes, scene.land.weather(other.place)) {
+    if rng.below(100) < hunting.visibility(other.genes, scene.land.weather(other.place)) {
       (nearest, nearest_steps) = (index, steps)
     }
   })
@@ -200,12 +208,12 @@ fn Wildlife.companion(self, index: Int, range: Int, scene: Scene) -> Place? {
 
 // A well-fed adult breeds with a mate that's near, or sets off toward one that's further away.
 // Returns whether that took its turn.
-fn Wildlife.court(edit self, index: Int, scene: Scene) -> Bool {
+fn Wildlife.court(edit self, index: Int, scene: Scene, edit rng: Rng) -> Bool {
   mother = @creatures[index]
   if not mother.is_adult(scene.now) or mother.fullness() < fullness_to_breed { return false }
   if @find_mate(mother, courting_range, scene) is some(mate) {
     father = @creatures[mate]
-    child = @creatures[index].bear(father, @next_id, scene.now, edit @rng)
+    child = @creatures[index].bear(father, @next_id, scene.now, edit rng)
     @creatures[mate].children += 1
     @creatures.push(child)
     @next_id += 1
@@ -264,14 +272,14 @@ table eating(food: Food) -> Activity {
 data Pasture { place: Place, meal: Meal, has_company: Bool }
 
 // Looks at a few places nearby, and returns the one that appeals most.
-fn Wildlife.choose_pasture(edit self, index: Int, scene: Scene) -> Pasture {
+fn Wildlife.choose_pasture(self, index: Int, scene: Scene, edit rng: Rng) -> Pasture {
   genes = @creatures[index].genes
   start = @creatures[index].place
   var place = start, meal = @best_meal(genes, start)
   companion = @companion(index, herding_range, scene)
   var best_worth = appeal(genes, meal, start, companion, scene)
   for _ in 0..body.places_searched(genes) {
-    other = start.offset(@rng.below(5) - 2, @rng.below(3) - 1) else continue
+    other = start.offset(rng.below(5) - 2, rng.below(3) - 1) else continue
     if not scene.land.can_walk(start, other) { continue }
     other_meal = @best_meal(genes, other)
     worth = appeal(genes, other_meal, other, companion, scene)

@@ -10,7 +10,7 @@ fn island() -> Land {
 }
 
 // The animals are put close together, and are too hungry to breed.
-fn gathering(land: Land, genomes: [Genome], seed: Int = 1) -> Wildlife {
+fn gathering(land: Land, genomes: [Genome]) -> Wildlife {
   var creatures = List<Creature>()
   for id, genes in genomes {
     var animal = Creature.founder(id, genes, Place { x: meadow.x + id % 4, y: meadow.y + id / 4 })
@@ -18,17 +18,18 @@ fn gathering(land: Land, genomes: [Genome], seed: Int = 1) -> Wildlife {
     creatures.push(animal)
   }
 
-  Wildlife { creatures, larder: Larder(land), rng: random.new(seed), next_id: genomes.size }
+  Wildlife { creatures, larder: Larder(land), next_id: genomes.size }
 }
 
 // Counts the kills when a hunter meets a herd, over many meetings.
 fn kills(prey: Genome, herd_size: Int = 16) -> Int {
   land = island()
   var wildlife = gathering(land, [wolf] + List.filled(herd_size, prey)), count = 0
+  var rng = random.new(1)
   start = copy wildlife.creatures
   for _ in 0..300 {
     wildlife.creatures = start
-    count += wildlife.live(land, 30).count(animal => animal.death is :hunters)
+    count += wildlife.live(land, 30, edit rng).count(animal => animal.death is :hunters)
   }
 
   count
@@ -51,8 +52,9 @@ test "a grazer that notices a chase runs away from it" {
   land = island()
   var wildlife = gathering(land, [first_grazer.with_level(:wariness, 1000), wolf])
   wildlife.creatures[1].activity = :chasing
+  var rng = random.new(1)
   hunter_place = wildlife.creatures[1].place
-  _ = wildlife.live(land, 30)
+  _ = wildlife.live(land, 30, edit rng)
   expect wildlife.creatures[0].activity is :fleeing
   expect wildlife.creatures[0].place.steps_to(hunter_place) == 3
 }

@@ -116,7 +116,7 @@ test "the chart shows each trait and the population, by species or by region" {
 fn Terminal.with_three_species() -> Terminal {
   var terminal = Terminal { app: App { world: World(4) }, session: ui.Session.new((80, 24)) }
   _ = terminal.press("rrrrrr5")
-  while terminal.app.world.tree.species.size < 3 { terminal.app.advance() }
+  while terminal.app.world.tree.species.size < 3 { _ = terminal.app.world.step() }
   terminal
 }
 

@@ -1,6 +1,6 @@
 // The whole simulation, as one value. A step reads nothing else, so what happens next depends only
 // on this value and on the dials that are turned.
-import random
+import random { Rng }
 import ./body
 import ./chronicle { Chronicle }
 import ./climate { Climate }
@@ -48,7 +48,7 @@ pub fn World.new(seed: Int) -> World uses nothing {
 
   var chronicle = Chronicle()
   chronicle.take_census(0, creatures, tree.living(), land)
-  wildlife = Wildlife { creatures, larder: Larder(land), rng, next_id: founder_count }
+  wildlife = Wildlife { creatures, larder: Larder(land), next_id: founder_count }
   World { seed, land, wildlife, tree, chronicle }
 }
 
@@ -78,7 +78,10 @@ pub data Events { dead: List<Creature>, ended: List<SpeciesId>, arisen: List<Spe
 
 pub fn World.step(edit self) -> Events uses nothing {
   @now += 1
-  dead = @wildlife.live(@land, @now)
+
+  // Each step's luck follows from the seed and the date, so there's no generator to save.
+  var rng = random.stream(@seed, @now)
+  dead = @wildlife.live(@land, @now, edit rng)
   for animal in dead {
     @chronicle.note_death(animal.species, cause_of_death(animal))
   }
@@ -86,7 +89,7 @@ pub fn World.step(edit self) -> Events uses nothing {
   ended = @record_extinctions(dead)
   if @now % body.steps_per_year != 0 { return Events { dead, ended, arisen: [] } }
 
-  arisen = @declare_new_species()
+  arisen = @declare_new_species(edit rng)
   @chronicle.take_census(@year(), @wildlife.creatures, @tree.living(), @land)
   Events { dead, ended, arisen }
 }
@@ -114,15 +117,8 @@ fn World.record_extinctions(edit self, dead: [Creature]) -> List<SpeciesId> {
   ended
 }
 
-fn World.declare_new_species(edit self) -> List<SpeciesId> {
+fn World.declare_new_species(edit self, edit rng: Rng) -> List<SpeciesId> {
   @tree.living().filter_map(parent => {
-    speciation.split(
-      edit @wildlife.creatures,
-      edit @tree,
-      parent,
-      @now,
-      @land.climate,
-      edit @wildlife.rng,
-    )
+    speciation.split(edit @wildlife.creatures, edit @tree, parent, @now, @land.climate, edit rng)
   })
 }
