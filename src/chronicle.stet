@@ -1,4 +1,5 @@
 // The island's records, for the charts and the tree. They have no effect on what happens.
+import bytes { Bytes }
 import ./climate { Climate }
 import ./creature { Cause, Creature, SpeciesId, Step }
 import ./genome { Genome }
@@ -29,6 +30,8 @@ pub type Chronicle {
   pub readonly records: List<Record> = [],
   pub readonly climate_changes: List<ClimateChange> = [],
 }
+
+pub Chronicle is Bytes
 
 pub fn Chronicle.new() -> Chronicle { Chronicle {} }
 

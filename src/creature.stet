@@ -1,4 +1,5 @@
 // One animal.
+import bytes { Bytes }
 import random
 import ./body
 import ./genome { Genome }
@@ -54,6 +55,8 @@ pub type Creature {
   // This is set during the step in which it dies, and it's removed at the end of that step.
   pub death: Cause? = none,
 }
+
+pub Creature is Bytes
 
 pub fn Creature.founder(id: Size, genes: Genome, place: Place) -> Creature {
   energy = body.reserve(genes)

@@ -1,5 +1,6 @@
 // What there is to eat. Grass grows nearly anywhere, berries only in warm, wet woods, and meat is
 // whatever has died.
+import bytes { Bytes }
 import ./grid { Place }
 import ./land { Land, Weather }
 
@@ -16,6 +17,8 @@ pub type Amount = Int where 0 <= it <= 1_000_000_000
 type Stocks = List<[Amount; 3]> where it.size == grid.area
 
 pub type Larder { stocks: Stocks }
+
+pub Larder is Bytes
 
 // Each place is updated once in this many steps, which spreads out the work.
 const steps_per_growth = 4

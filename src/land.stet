@@ -1,4 +1,5 @@
 // The island under a climate: where the shore is, and what the weather is at each place.
+import bytes { Bytes }
 import random { Rng }
 import ./climate { Climate, Valley }
 import ./grid { Place }
@@ -20,6 +21,8 @@ pub table Region | title: Str {
 type Grounds = List<Ground> where it.size == grid.area
 
 pub type Land { grounds: Grounds, pub climate: Climate = Climate {} }
+
+pub Land is Bytes
 
 // Now and then the noise cuts off a headland, and then it tries again.
 pub fn Land.new(edit rng: Rng) -> Land {

@@ -1,4 +1,5 @@
 // The family tree of every species that has lived on the island.
+import bytes { Bytes }
 import ./climate { Climate }
 import ./creature { Cause, SpeciesId, Step }
 import ./genome { Genome }
@@ -46,6 +47,8 @@ pub type Tree { pub readonly species: List<Species> }
         and ((old @species)[id].ending is none or @species[id].ending == (old @species)[id].ending)
     }
   }
+
+pub Tree is Bytes
 
 fn was_alive(species: Species, step: Step) -> Bool {
   species.origin.step <= step

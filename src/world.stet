@@ -1,5 +1,6 @@
 // The whole simulation, as one value. A step reads nothing else, so what happens next depends only
 // on this value and on the dials that are turned.
+import bytes { Bytes }
 import random { Rng }
 import ./body
 import ./chronicle { Chronicle }
@@ -22,6 +23,8 @@ pub type World {
   pub readonly tree: Tree,
   pub readonly chronicle: Chronicle,
 }
+
+pub World is Bytes { is_saved = true }
 
 const founder_count = 400
 

@@ -1,0 +1,37 @@
+// The file that a world is saved in: a signature, a checksum, and then the whole World.
+import bytes
+import crc
+import io
+import ./world { World }
+
+const signature = "island world\n"
+const header_size = signature.size + 4
+
+pub table Unreadable | message: LogLine {
+  not_a_world        | "it isn't a saved world"
+  damaged            | "it's damaged"
+}
+
+pub fn encode(world: World) -> List<u8> {
+  claim decode(result) == world
+
+  body = bytes.encode(world)
+  concat([signature, crc.crc32(0, body).le_bytes(), body])
+}
+
+pub fn decode(contents: [u8]) -> World {
+  if not contents.starts_with(signature) { fail Unreadable.not_a_world }
+  checksum = contents.le32(signature.size) else fail Unreadable.damaged
+  body = contents[header_size..]
+  if crc.crc32(0, body) != checksum { fail Unreadable.damaged }
+  bytes.try_decode<World>(body) else fail Unreadable.damaged
+}
+
+// The file holds either the old world or the new one, even if the power fails.
+pub fn save(path: Path, world: World) { io.save(path, encode(world)) }
+
+// Returns none if there's no such file.
+pub fn load(path: Path) -> World? {
+  contents = io.read(path) catch io.Error { reason: :missing, .. } { return none }
+  decode(contents)
+}

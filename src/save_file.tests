@@ -1,0 +1,36 @@
+import ./climate { Climate }
+
+fn run(edit world: World, steps: Int) {
+  for _ in 0..steps { _ = world.step() }
+}
+
+test "a world that's reloaded again and again matches one that never was" {
+  set_time_limit(120s)
+  var kept = World(4), reloaded = World(4)
+  for round in 0..16 {
+    reloaded = decode(encode(reloaded))
+    climate = Climate { north: -3 * min(round, 3), sea: 10 * min(round, 4) }
+    kept.set_climate(climate)
+    reloaded.set_climate(climate)
+
+    // This isn't a whole number of years, so the saves fall in different seasons.
+    run(edit kept, 173)
+    run(edit reloaded, 173)
+    expect reloaded == kept
+  }
+
+  expect kept.tree.species.size > 1
+}
+
+test "a file that's cut short or has a changed byte is refused" (at: u32, change: u8) {
+  var contents = encode(World(1))
+  position = signature.size + Int(at) % (contents.size - signature.size)
+  expect decode(contents[..position]) fails Unreadable.damaged
+  contents[position] ^= max(change, 1)
+  expect decode(contents) fails Unreadable.damaged
+}
+
+test "some other file isn't taken for a world" {
+  expect decode("") fails Unreadable.not_a_world
+  expect decode("shopping list") fails Unreadable.not_a_world
+}
