@@ -1,7 +1,7 @@
 // The state of the interface, and what the user can do to it. This module draws nothing.
 import ./chart { Chart }
-import ./climate { Dial, Direction }
-import ./creature { Creature, SpeciesId }
+import ./climate { Climate, Dial, Direction }
+import ./creature { Creature, SpeciesId, Step }
 import ./grid { Place }
 import ./world { World }
 
@@ -18,11 +18,18 @@ pub type Screen =
   | map
   | chart
   | tree
+  | help
   // The selected species beside this other one.
   | comparison(SpeciesId)
 
+// Time stands still while one of these is being asked.
+pub type Question = quit | reload
+
 pub data App {
   world: World,
+  // The date and the climate when it was last saved. A world can't change unless one of those does.
+  saved_as_of: (Step, Climate)? = none,
+  question: Question? = none,
   screen: Screen = :map,
   chart: Chart = Chart {},
   // The species that's selected in the tree.
@@ -36,6 +43,27 @@ pub data App {
   // The latest thing that the user should know.
   notice: Text = "",
 }
+
+pub fn App.new(seed: Int) -> App {
+  App {
+    world: World(seed),
+    notice: "A new island. Turn the dials above, press 5 to race ahead, or ? for help.",
+  }
+}
+
+// A world that's loaded starts paused, at the moment when it was saved.
+pub fn App.resumed(take world: World) -> App {
+  var app = App { world, is_paused: true }
+  app.mark_saved()
+  app.notice = "Resumed in year {app.world.year()}. Press space to carry on."
+  app
+}
+
+pub fn App.mark_saved(edit self) { @saved_as_of = (@world.now, @world.land.climate) }
+
+pub fn App.has_unsaved_changes(self) -> Bool { @saved_as_of != (@world.now, @world.land.climate) }
+
+pub fn App.is_running(self) -> Bool { not @is_paused and @question is none }
 
 // A screen's key opens it, or goes back to the map if it's open already.
 pub fn App.toggle(edit self, screen: Screen) {

@@ -1,11 +1,12 @@
 // What each key does.
-import extra/term_ui as ui
 import extra/tui { Key }
 import ./app { App, Screen, Speed }
 import ./chart { Chart }
 import ./creature { SpeciesId }
+import ./saving
 
-pub fn press(edit app: App, key: Key) {
+pub fn press(edit app: App, key: Key, path: Path) {
+  if app.question is some(question) { return saving.answer(edit app, question, key, path) }
   match key {
     :char('n') => app.turn(:north, :down)
     :char('N') => app.turn(:north, :up)
@@ -17,8 +18,11 @@ pub fn press(edit app: App, key: Key) {
     :char('D') => app.turn_rain(:up)
     :char(' ') => app.is_paused = not app.is_paused
     :char(digit) if digit is '1'..='5' => app.set_speed(Speed.all[Int(digit) - Int('1')])
-    :char('q') => ui.quit()
+    :char('w') => _ = saving.save(edit app, path)
+    :char('l') => saving.ask_to_reload(edit app, path)
+    :char('q') => saving.ask_to_quit(edit app)
     :char('c') => app.toggle(:chart)
+    :char('?') => app.toggle(:help)
     :char('t') => app.toggle(:tree)
     :escape if app.screen is :comparison(_) => app.screen = :tree
     :escape if app.screen is not :map => app.screen = :map
@@ -26,6 +30,7 @@ pub fn press(edit app: App, key: Key) {
       :map => press_on_map(edit app, key)
       :tree => press_on_tree(edit app, key)
       :comparison(other) => press_on_comparison(edit app, other, key)
+      :help => {}
       :chart => press_on_chart(edit app.chart, key)
     }
   }
@@ -92,6 +97,8 @@ pub fn reminders(screen: Screen) -> List<(Str, Str)> {
       ("f", "follow"),
       ("c", "chart"),
       ("t", "tree"),
+      ("w", "save"),
+      ("?", "help"),
       ("q", "quit"),
     ]
     :tree => [
@@ -103,6 +110,7 @@ pub fn reminders(screen: Screen) -> List<(Str, Str)> {
       ("esc", "map"),
     ]
     :comparison(_) => [("↑↓", "another relative"), ("tab", "swap sides"), ("esc", "tree")]
+    :help => [("esc", "map")]
     :chart => [("←→", "trait"), ("↑↓", "years"), ("tab", "species or regions"), ("esc", "map")]
   }
 }

@@ -1,49 +1,79 @@
-// island [--seed N]
+// island [FILE] [--seed N]
 //
-// Shows an island on the terminal until the user quits.
+// Resumes the world that's saved in FILE, or makes a new one if there's no such file.
 import cli
 import io
 import screen_io { ScreenIo }
 import terminal
 import extra/term_ui as ui
 import ./app { App }
+import ./save_file
 import ./view
-import ./world { World }
 
 // Change an island's climate, and watch its creatures evolve.
 data Options {
-  seed: Int?,  // make the island that has this number, and not a random one
+  file: cli.File?,  // where the world is saved (island.world by default)
+  seed: Int?,       // make the island that has this number, and not a random one
 }
 
-Options is cli.Cli { seed as "--seed N" }
+Options is cli.Cli { file as "FILE", seed as "--seed N" }
 
 // How long the program has to finish after a signal such as SIGTERM.
 const time_to_stop = 5s
 
-// Takes over the terminal, runs the view until it ends, and then puts the terminal back.
-fn run_on_screen(edit app: App) -> ui.Ending {
+type Failure { message: LogLine }
+
+fn open(path: Path, seed: Int?) -> App {
+  saved = save_file.load(path) catch e {
+    fail Failure {
+      message: match e {
+        io.Error(problem) => "can't read {problem}"
+        save_file.Unreadable(problem) => "can't resume {path.display()}: {problem.message}"
+      },
+    }
+  }
+
+  world = saved else return App(seed else Random.below(1_000_000))
+  if seed is not none {
+    fail Failure {
+      message: "{path.display()} already holds a world, so name another file for a new one",
+    }
+  }
+
+  App.resumed(world)
+}
+
+fn run(path: Path, seed: Int?) -> ui.Ending {
+  var app = open(path, seed)
   options = ui.Options { uses_mouse: false, uses_alt: false }
   (ending, received) = terminal.full_screen(time_to_stop, screen => with ScreenIo = screen.io() {
     ui.run(edit app, options, (edit draft, edit provider) => with ui.View = edit provider {
-      view.show(edit draft)
+      view.show(edit draft, path)
     })
-  })
+  }) catch e {
+    fail Failure { message: "can't use the terminal: {e}" }
+  }
 
   // If a signal stopped the program, it exits by that signal once main has returned.
   if received is some(signal) { Signals.exit_with_signal(signal) }
+
+  // There was no chance to ask, as when the terminal is closed.
+  if ending is :interrupted and app.has_unsaved_changes() {
+    save_file.save(path, app.world) catch e { fail Failure { message: "can't save {e}" } }
+  }
+
   ending
 }
 
 fn main() -> u8 {
   options = cli.read<Options>("island") catch e { return cli.report(e) }
-  var app = App { world: World(options.seed else Random.below(1_000_000)) }
-  ending = run_on_screen(edit app) catch e {
-    return io.report(1, "island: can't use the terminal: {e}")
+  path: Path = options.file?.path() else "island.world"
+  ending = run(path, options.seed) catch failure {
+    return io.report(1, "island: {failure.message}")
   }
 
-  // Save the user's work however it ended, but act on what they chose only after a quit.
   match ending {
     :quit => 0
-    :interrupted => 130  // as a shell reports Ctrl-C
+    :interrupted => 130
   }
 }

@@ -1,35 +1,65 @@
 // These tests run the real main on a fake terminal. Time is simulated, so waiting takes no time.
 import sockets { FakeSignals }
-import system { FakeEnv, FakeLog, FakeStdin, FakeStdout }
+import system { FakeDisk, FakeEnv, FakeLog, FakeStdin, FakeStdout }
 import unix { FakeTerminal }
+import ./world { World }
 
 with Env = FakeEnv.new(),
+  Fs, Disk = FakeDisk.new(),
   Log = FakeLog.new(),
   Signals = FakeSignals.new(),
   Stdin = FakeStdin { input: [], stays_open: true },
   Stdout, Console = FakeStdout.new(),
   Terminal = FakeTerminal.new()
 
-test "q quits, and the terminal is put back" {
-  // If the q were lost, the program would rightly keep running.
+fn saved(path: Path = "island.world") -> World { save_file.load(path) else panic("it was saved") }
+
+test "a world is saved on the way out, and resumed where it was" {
+  // If a key were lost, the program would rightly keep running.
   run_as_written()
+  Env.arguments = ["mine.world", "--seed", "7"]
   Stdin.after(1s, "n")
-  Stdin.after(2s, "q")
+  Stdin.after(2s, "qy")
   expect main() == 0 and Terminal.mode is :normal
-  expect Stdout.out.contains("north")
+  var expected = saved("mine.world")
+  expect expected.seed == 7 and expected.land.climate.north == -3 and expected.now > 0
+
+  Env.arguments = ["mine.world"]
+  Stdin.after(1s, " ")
+  Stdin.after(2s, "wq")
+  expect main() == 0 and Stdout.out.contains("Resumed")
+  later = saved("mine.world")
+  expect later.now > expected.now
+  while expected.now < later.now { _ = expected.step() }
+  expect later == expected
 }
 
-test "Ctrl-C isn't a success" {
+test "x, or a second Ctrl-C, quits without saving" {
   run_as_written()
-  Stdin.after(1s, "\x03")
-  expect main() == 130
+  Stdin.after(1s, each("qx", "\x03\x03"))
+  expect main() == 0 and Fs.files.is_empty() and Terminal.mode is :normal
 }
 
-test "the terminal is put back after SIGTERM" {
-  run_as_written()  // If the signal were lost, the program would rightly keep running.
+test "after a signal, the world is saved and the terminal is put back" {
+  run_as_written()
   Signals.after(1s, :term)
   _ = main()
-  expect Terminal.mode is :normal and Signals.exit_signal == :term
+  expect Terminal.mode is :normal and Signals.exit_signal == :term and saved().now > 0
+}
+
+test "a file that isn't a world is left alone" {
+  Fs.files["island.world"] = copy "shopping list".bytes
+  Stdin.after(1s, "qx")
+  expect main() == 1 and Fs.files["island.world"] == "shopping list"
+  expect Log.lines.any(line => line.contains("it isn't a saved world"))
+}
+
+test "a new island never replaces a saved one" {
+  run_as_written()
+  save_file.save("island.world", World(1))
+  Env.arguments = ["--seed", "2"]
+  expect main() == 1 and saved().seed == 1
+  expect Log.lines.any(line => line.contains("already holds a world"))
 }
 
 test "it says so if there's no terminal" {

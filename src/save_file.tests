@@ -1,3 +1,5 @@
+import sim
+import system { FakeDisk }
 import ./climate { Climate }
 
 fn run(edit world: World, steps: Int) {
@@ -33,4 +35,19 @@ test "a file that's cut short or has a changed byte is refused" (at: u32, change
 test "some other file isn't taken for a world" {
   expect decode("") fails Unreadable.not_a_world
   expect decode("shopping list") fails Unreadable.not_a_world
+}
+
+test "crashes and disk faults during a save leave the old world or the new one"
+    with Fs, Disk = FakeDisk.new() {
+  earlier = World(1)
+  later = World(2)
+  save("island.world", earlier)
+  is_saved = simulate(() => sim.with_crashes(() => {
+    save("island.world", later) catch _ { return false }
+    true
+  }))
+
+  Disk.restart(Sim.below(9))
+  found = decode(Fs.files["island.world"])
+  expect found == later or (found == earlier and not is_saved)
 }

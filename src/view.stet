@@ -6,25 +6,36 @@ import ./app { App }
 import ./chart_view
 import ./climate { signed }
 import ./compare_view
+import ./help_view
 import ./keys
 import ./map_view
 import ./paint
+import ./saving
 import ./tree_view
 
 const notice_time = 6s
 
 // This runs again after every key or timer, so change the state only inside a handler.
-pub fn show(edit app: App) {
+pub fn show(edit app: App, path: Path) {
   ui.intercept_keys(event => {
-    :key(key, :plain) = event else return false
-    keys.press(edit app, key)
+    match event {
+      :key(key, :plain) => keys.press(edit app, key, path)
+      // Ctrl-C asks like q does, and a second one leaves without saving.
+      :key(:char('c'), :ctrl) => if app.question is :quit {
+        ui.quit()
+      } else {
+        saving.ask_to_quit(edit app)
+      }
+      else => return false
+    }
+
     true
   })
 
   // The timer is named after the notice, so that it starts again for a new one.
   if not app.notice.is_empty() and ui.after(app.notice, notice_time) { app.notice = "" }
 
-  if not app.is_paused and ui.every("beat", app.speed.beat) { app.advance() }
+  if app.is_running() and ui.every("beat", app.speed.beat) { app.advance() }
 
   ui.canvas(height: :fixed(2), (edit frame) => {
     draw_status(edit frame, app)
@@ -35,6 +46,7 @@ pub fn show(edit app: App) {
     :map => draw_map(edit frame, app)
     :tree => tree_view.draw(edit frame, app.world, app.selected)
     :comparison(other) => compare_view.draw(edit frame, app.world, app.selected, other)
+    :help => help_view.draw(edit frame)
     :chart => chart_view.draw(edit frame, app.world, app.chart)
   })
 
@@ -72,7 +84,7 @@ fn draw_status(edit frame: Frame, app: App) {
   paint.put_spans(edit frame, 0, 0, [
     ("Year {world.year()}", paint.strong),
     (" · {life} · ", paint.plain),
-    if app.is_paused { ("paused", paint.accent) } else { (app.speed.title, paint.plain) },
+    if not app.is_running() { ("paused", paint.accent) } else { (app.speed.title, paint.plain) },
     (" · island {world.seed}", paint.faint),
   ])
 }
@@ -89,6 +101,12 @@ fn draw_dials(edit frame: Frame, app: App) {
 }
 
 fn draw_footer(edit frame: Frame, app: App) {
+  if app.question is some(question) {
+    (text, answers) = saving.prompt(question)
+    frame.put(0, 0, " {text} ", tui.Style { ..paint.accent, reverse: true })
+    return paint.put_keys(edit frame, 1, answers)
+  }
+
   if not app.notice.is_empty() {
     frame.put(0, 0, app.notice, paint.strong)
   } else if app.screen is :map {

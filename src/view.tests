@@ -1,5 +1,9 @@
 // A Session runs the view with no terminal.
+import random
+import system { FakeDisk }
 import ./world { World }
+
+with Fs, Disk = FakeDisk.new()
 
 const down = "\x1b[B"
 const left = "\x1b[D"
@@ -14,7 +18,10 @@ fn Terminal.new(columns: Int = 80, rows: Int = 24) -> Terminal {
 // Types the keys, and returns the text on the screen.
 fn Terminal.press(edit self, typed: Str) -> Text {
   @session.send_keys(typed, uses_alt: false)
-  frame = @session.render((edit provider) => with ui.View = edit provider { show(edit @app) })
+  frame = @session.render((edit provider) => with ui.View = edit provider {
+    show(edit @app, "island.world")
+  })
+
   frame.text()
 }
 
@@ -150,4 +157,88 @@ test "enter compares the selected species with each of its relatives in turn" {
   _ = terminal.press("\t")
   expect terminal.app.screen == :comparison(selected) and terminal.app.selected == 3 - selected
   expect terminal.press("\x1b").contains("of 3")
+}
+
+test "w saves, and l goes back to that save after asking" {
+  var terminal = Terminal()
+  _ = terminal.wait(5)
+  expect terminal.press("nw").contains("Saved year 0 in island.world")
+  saved = terminal.app.world
+  _ = terminal.press("rrr")
+  _ = terminal.wait(5)
+  expect terminal.press("l").contains("Go back to the last save")
+  expect terminal.wait(2).contains("paused") and terminal.app.world.now == 10
+  expect terminal.press("n\x1b").contains("north -3°C") and terminal.app.world.now == 10
+  expect terminal.press("ly").contains("Resumed") and terminal.app.world == saved
+}
+
+test "with no save, or a damaged one, l keeps the world that's running" {
+  var terminal = Terminal()
+  _ = terminal.wait(5)
+  expect terminal.press("ly").contains("no save yet")
+  Fs.files["island.world"] = copy "shopping list".bytes
+  expect terminal.press("ly").contains("isn't a saved world") and terminal.app.world.now == 5
+}
+
+test "if the save fails, it doesn't quit, and the last save is still whole" {
+  var terminal = Terminal()
+  _ = terminal.press("w")
+  before = Fs.files["island.world"]
+  _ = terminal.wait(2)
+  Fs.free_bytes = 100
+  expect terminal.press("qy").contains("Not saved") and not terminal.session.has_quit()
+  expect Fs.files["island.world"] == before and terminal.app.has_unsaved_changes()
+}
+
+test "the help and every reminder fit on a screen of 80 by 24" {
+  var terminal = Terminal()
+  expect terminal.press("").contains("q quit") and terminal.press("t").contains("esc map")
+  help = terminal.press("?")
+  expect help.contains("from young to large") and help.contains("descendants to meat.")
+}
+
+// The keys that only look at the world, and those that change it or the file.
+const looking_keys = [
+  "c",
+  "t",
+  "?",
+  "f",
+  "z",
+  " ",
+  "\t",
+  "\r",
+  "\x1b",
+  left,
+  right,
+  down,
+  "\x1b[A",
+  "\x1b[F",
+  "\x1b[6~",
+]
+
+const acting_keys = ["n", "N", "s", "S", "r", "R", "d", "D", "w", "l", "y", "1", "3"]
+
+test "a long tour of the screens, at many sizes, leaves the world as it would have been" {
+  set_time_limit(120s)
+  var terminal = Terminal.with_three_species(), rng = random.new(1)
+  var unwatched = copy terminal.app.world
+  _ = terminal.press("2")
+  for _ in 0..1500 {
+    if rng.below(10) == 0 { terminal.session.resize((rng.below(130), rng.below(40))) }
+    _ = terminal.press(looking_keys[rng.below(looking_keys.size)])
+    terminal.session.advance(terminal.app.speed.beat)
+  }
+
+  expect terminal.app.world.now > unwatched.now + 200
+  while unwatched.now < terminal.app.world.now { _ = unwatched.step() }
+  expect terminal.app.world == unwatched
+}
+
+test "any keys can be pressed on a screen of any size" (choices: List<u8>, columns: u8, rows: u8) {
+  var terminal = Terminal(columns, rows / 4)
+  all_keys = looking_keys[..] + acting_keys[..]
+  for choice in choices.first_items(30) {
+    _ = terminal.press(all_keys[choice % all_keys.size])
+    terminal.session.advance(terminal.app.speed.beat)
+  }
 }

@@ -32,7 +32,7 @@ fn main() {
   wait_for(terminal, edit screen, "north 0°C")
   terminal.add("n".bytes)
   wait_for(terminal, edit screen, "north -3°C")
-  terminal.add("q".bytes)
+  terminal.add("qx".bytes)
 
   // Read to the end, since it can't end while the terminal's buffer is full.
   while tasks.limit_waits(10s, () => terminal.next()) is not none {}

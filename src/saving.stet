@@ -1,0 +1,73 @@
+// Saving, going back to the last save, and quitting. Nothing unsaved is dropped without asking.
+import io
+import extra/term_ui as ui
+import extra/tui { Key }
+import ./app { App, Question }
+import ./save_file
+
+// This pauses, since the island's news would soon replace the message.
+fn warn(edit app: App, take message: Text) { (app.notice, app.is_paused) = (message, true) }
+
+// Returns whether it was saved.
+pub fn save(edit app: App, path: Path) -> Bool {
+  save_file.save(path, app.world) catch e {
+    warn(edit app, "Not saved: {e}")
+    return false
+  }
+
+  app.mark_saved()
+  app.notice = "Saved year {app.world.year()} in {path.display()}."
+  true
+}
+
+fn reload(edit app: App, path: Path) {
+  saved = save_file.load(path) catch e {
+    warn(edit app, match e {
+      io.Error(problem) => "Not loaded: {problem}"
+      save_file.Unreadable(problem) => "Not loaded: {problem.message}."
+    })
+
+    return
+  }
+
+  if saved is some(world) {
+    app = App.resumed(world)
+  } else {
+    warn(edit app, "There's no save yet.")
+  }
+}
+
+pub fn ask_to_reload(edit app: App, path: Path) {
+  if app.has_unsaved_changes() { app.question = :reload } else { reload(edit app, path) }
+}
+
+pub fn ask_to_quit(edit app: App) {
+  if app.has_unsaved_changes() { app.question = :quit } else { ui.quit() }
+}
+
+// The keys that answer a question are ones that do nothing otherwise, so that turning a dial can't
+// throw a world away.
+pub fn answer(edit app: App, question: Question, key: Key, path: Path) {
+  match (question, key) {
+    (:quit, :char('y')) => if save(edit app, path) { ui.quit() }
+    (:quit, :char('x')) => ui.quit()
+    (:reload, :char('y')) => reload(edit app, path)
+    (_, :escape) => {}
+    else => return
+  }
+
+  app.question = none
+}
+
+pub fn prompt(question: Question) -> (Str, List<(Str, Str)>) {
+  match question {
+    :quit => (
+      "Save this world before you go?",
+      [("y", "save and quit"), ("x", "quit without saving"), ("esc", "stay")],
+    )
+    :reload => (
+      "Go back to the last save, and lose what has happened since?",
+      [("y", "go back"), ("esc", "stay")],
+    )
+  }
+}
