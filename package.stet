@@ -4,3 +4,4 @@ stet 55 sha384:26ddffcae810c9e652173bd82c143449b901fbec22662ef3d37be99e9c436ea6b
 limits src/main.stet
   may edit args, island.world
   only src/save_file may use files
+  only src/speciation may use src/creature.Creature.join_species

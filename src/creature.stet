@@ -95,6 +95,9 @@ pub fn Creature.bear(
 ) -> Creature {
   require father.species == @species
 
+  claim result.species == @species and result.parents == (@id, father.id)
+  claim genome.takes_after(result.genes, @genes, father.genes)
+
   @energy -= body.reserve(@genes) * 35 / 100
   @children += 1
   @activity = :giving_birth
@@ -112,6 +115,9 @@ pub fn Creature.bear(
 
 // Pays for one step of life in this weather, and dies if it can't or if its time is up.
 pub fn Creature.endure(edit self, weather: Weather, now: Step) {
+  claim @energy <= old @energy - body.upkeep(@genes)
+  claim if @energy <= 0 { @death is not none }
+
   @energy -= body.upkeep(@genes) + body.strain(@genes, weather)
   if @energy <= 0 {
     @death = cause_of_collapse(@genes, weather)

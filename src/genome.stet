@@ -41,13 +41,17 @@ const max_mutation = 40
 const births_per_mutation = 3
 const births_per_new_note = 2
 
+// No gene is more than 4% of its range from what one of the parents had.
+pub spec fn takes_after(child: Genome, mother: Genome, father: Genome) -> Bool {
+  every i in 0..gene_count {
+    (child.levels[i] - mother.levels[i]).abs() <= 40
+      or (child.levels[i] - father.levels[i]).abs() <= 40
+  }
+}
+
 // Each gene comes from one parent or the other, and may then mutate a little either way.
 pub fn inherit(mother: Genome, father: Genome, edit rng: Rng) -> Genome {
-  // No gene is more than 4% of its range from what one of the parents had.
-  claim every i in 0..gene_count {
-    (result.levels[i] - mother.levels[i]).abs() <= 40
-      or (result.levels[i] - father.levels[i]).abs() <= 40
-  }
+  claim takes_after(result, mother, father)
 
   var levels = mother.levels
   for i in 0..gene_count {

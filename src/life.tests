@@ -67,3 +67,20 @@ test "a pale coat hides on snow, and a dark one in the woods" {
   expect hunting.visibility(pale, snow) < hunting.visibility(dark, snow)
   expect hunting.visibility(dark, woods) < hunting.visibility(pale, woods)
 }
+
+test "a herding animal pays for its company, and a lone one doesn't" {
+  land = island()
+  herder = first_grazer.with_level(:herding, 1000)
+  [alone, together] = [false, true].map(has_company => {
+    var wildlife = gathering(land, [herder])
+    wildlife.forage(0, Pasture {
+      place: meadow,
+      meal: wildlife.best_meal(herder, meadow),
+      has_company,
+    })
+
+    wildlife.creatures[0].energy
+  }) else panic("there are two")
+
+  expect alone - together == 250
+}

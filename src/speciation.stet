@@ -91,6 +91,10 @@ fn find_breakaway(creatures: [Creature], species: SpeciesId) -> List<Bool>? {
 
   var is_seen = List.filled(creatures.size, false), first: List<Bool>? = none
   for start in 0..creatures.size {
+    invariant if first is some(other) {
+      is_isolated(creatures, species, other) and head_count(other) >= smallest_population
+    }
+
     if creatures[start].species != species or is_seen[start] { continue }
     circle = circle_of(creatures, start)
     for index, is_inside in circle {
