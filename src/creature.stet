@@ -106,7 +106,7 @@ pub fn Creature.bear(
     genes: genome.inherit(@genes, father.genes, edit rng),
     born: now,
     parents: (@id, father.id),
-    generation: max(@generation, father.generation) + 1,
+    generation: @generation + 1,
     species: @species,
     place: @place,
     energy: body.reserve(@genes) * 22 / 100,

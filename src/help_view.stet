@@ -29,7 +29,7 @@ const looking = [
   ("", ""),
   ("On the map, a color is a species", ""),
   ("· • ●", "grazers, from young to large"),
-  ("▪ ■", "berry eaters and omnivores"),
+  ("▪ ■", "berry foragers and omnivores"),
   ("▴ ▲", "hunters"),
 ]
 

@@ -53,7 +53,7 @@ pub fn kind(genes: Genome) -> Text {
 
   eater = match body.staple(genes) {
     :grass => "grazer"
-    :berries => if hunting.is_hunter(genes) { "omnivore" } else { "berry eater" }
+    :berries => if hunting.is_hunter(genes) { "omnivore" } else { "forager" }
     :meat => "hunter"
   }
 

@@ -46,17 +46,18 @@ fn Camera.cell_of(self, place: Place) -> (Int, Int) {
   (column.floor().to_int_clamped(-1, 1 << 20), row.floor().to_int_clamped(-1, 1 << 20))
 }
 
+// The land's colors have little blue, or a terminal with 256 colors would round them to gray.
 fn color_of(land: Land, place: Place) -> Rgb {
   altitude = land.altitude(place)
   if altitude <= 0 {
-    return rgb(38, 104, 150).toward(rgb(10, 34, 74), -altitude * 2)
+    return rgb(20, 96, 168).toward(rgb(0, 28, 110), -altitude * 2)
   }
 
   weather = land.weather(place)
-  rgb(168, 138, 84)
-    .toward(rgb(84, 122, 54), (weather.moisture - 12) * 3)
-    .toward(rgb(26, 82, 46), (weather.moisture - 52) * 4)
-    .toward(rgb(150, 92, 52), min((weather.temperature - 240) / 2, 75))
+  rgb(170, 132, 44)
+    .toward(rgb(78, 124, 22), (weather.moisture - 12) * 3)
+    .toward(rgb(8, 84, 20), (weather.moisture - 52) * 4)
+    .toward(rgb(164, 88, 16), min((weather.temperature - 240) / 2, 75))
     .toward(rgb(104, 100, 92), (altitude - 150) / 3)
     .toward(rgb(170, 186, 200), (60 - weather.temperature) * 2 / 3)
     .toward(rgb(176, 164, 116), 50 - altitude * 6)

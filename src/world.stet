@@ -61,7 +61,7 @@ pub fn World.members(self, species: SpeciesId) -> List<Creature> {
   @creatures().filter(animal => animal.species == species)
 }
 
-// The average number of generations between the living and the first grazers.
+// The average number of generations between the living and the first grazers, mother to child.
 pub fn World.generation(self) -> Int? {
   if @creatures().is_empty() { return none }
   @creatures().sum(animal => animal.generation) / @creatures().size
