@@ -1,9 +1,16 @@
 # Notes
 
+## Open questions
+- **How many animals make a population?** The spec doesn't say. It's 20 here, on each side of a
+  split. A smaller group that has drifted away keeps its old name until it grows or dies.
+- **Should closing the terminal save?** There's no chance to ask, so a hangup or SIGTERM saves over
+  the world's file. That keeps the latest years, but replaces a save that was kept to go back to.
+
 ## Rules that must always hold
 1. **Nobody is handed an adaptation.** An animal keeps the genes it was born with, and each of them
    is one parent's, give or take a small mutation. Only who survives and breeds changes a species.
-2. **Every advantage costs something.** No trait can be turned up or down for free.
+2. **Every advantage costs something.** Whatever a trait gains is paid for in food, or in other
+   weather.
 3. **One odd birth never adds a branch.** A new species is declared only for a whole population, and
    only when none of its members could breed with any of the relatives that it leaves.
 4. **The tree shows true ancestry.** A species hangs under the one that its founders were born into,
@@ -11,3 +18,22 @@
 5. **A reloaded world carries on exactly as it would have.** Looking at a world doesn't change it.
 6. **I don't lose a saved world.** A save that fails leaves the last one whole, and a file that
    can't be read is left alone.
+
+## Other rules that a user would notice
+- Animals have no sexes. Any two adults of a species can mate if they're close enough in genes and
+  song, and each prefers a mate with a diet like its own.
+- Species are counted once a year. A species stays whole as long as a chain of possible mates links
+  its members. When it splits, the larger side keeps the name.
+- Species that have parted never merge again, however alike they become.
+- No animal swims. One that the sea reaches scrambles up to three places to a shore, or drowns.
+- A dial acts at once. A notch is 3°C (to ±30), 10 m of sea (-40 to +200) or 20 points of a valley's
+  moisture (to ±80). Every new island is whole, and a sea of +70 m parts its three highlands.
+- Hunters leave alone animals with a diet near their own, much larger ones, and scarce ones.
+- If everything dies, the world pauses and stays empty. Its tree can still be browsed.
+- Charts keep every year for the last 200, and fewer of the older ones.
+- Starting to follow an animal zooms in and drops to the slowest speed.
+- A resumed world starts paused. The cursor, the speed and the open screen aren't saved.
+- `q`, Ctrl-C and `l` ask before dropping unsaved changes. A second Ctrl-C quits without saving.
+- A save or a reload that fails pauses the world and says why.
+- `--seed` is refused if the file already holds a world. To start afresh, name another file.
+- If two copies of the program use one file, the later save wins.
