@@ -31,7 +31,7 @@ src/world.stet is the simulation, which knows nothing of the screen, and src/vie
 - **Inheritance.** At a birth, each of the nine genes is within 4% of its range from one parent's. That mutations favor no direction, that genes stay the same for life, and that cold and drought really do select for coats and thrift are only tested.
 - **Costs.** More size, coat, legs or roaming raises an animal's upkeep. More thrift or wariness lowers the share of a meal that it keeps, and more herding raises the price of company. No diet is better at both grass and meat, and a body that suffers less from some cold suffers more at 30°C. These are proved of the formulas. That the animals live by them, and that each trait brings its benefit, is only tested.
 - **New species.** When a species is split, the new one has at least 20 members, all from the species that it hangs under, and none of them can breed with any animal that stays behind. That a split is noticed when it's due, and the measure of who can breed, are only tested.
-- **The tree.** Every species but the first has an older parent that hadn't died out before they parted. No species is ever removed, given another parent or brought back. That extinctions are recorded on time, that the tree matches the animals' pedigrees, and how it's drawn are only tested.
+- **The tree.** Every species but the first has an older parent that hadn't died out before they parted. Nothing that can be done to a tree removes a species, gives it another parent or brings it back. That extinctions are recorded on time, that the tree matches the animals' pedigrees, and how it's drawn are only tested.
 - **Saving.** The bytes that are saved read back as exactly the same world, and the compiler checks that a step reads nothing but the world. That a resumed world keeps pace with one that never stopped, that a damaged file is refused, and that a crash in a save leaves a whole file are tested.
 
 The terrain, the screens and the keys are only tested. Indexes and arithmetic that aren't proved safe are checked as the program runs.

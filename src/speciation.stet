@@ -23,7 +23,9 @@ fn circle_of(creatures: [Creature], start: Size) -> List<Bool> {
   var is_inside = List.filled(creatures.size, false), pending: List<Size> = [start]
   is_inside[start] = true
   while pending.pop() is some(member) {
-    invariant is_inside.size == creatures.size
+    invariant every i in pending { i < creatures.size and is_inside[i] }
+
+    // Each marked animal is either waiting its turn, or has had all of its possible mates marked.
     invariant every i in 0..creatures.size {
       if is_inside[i] {
         creatures[i].species == species
@@ -31,12 +33,8 @@ fn circle_of(creatures: [Creature], start: Size) -> List<Bool> {
       }
     }
 
-    invariant every i in pending { i < creatures.size and is_inside[i] }
-
     for other in 0..creatures.size {
       invariant is_inside.size == creatures.size and is_inside[member]
-      invariant every i in pending { i < creatures.size and is_inside[i] }
-      invariant has_no_mate_outside(creatures, member, is_inside, other)
       invariant every i in 0..creatures.size {
         if is_inside[i] {
           creatures[i].species == species
