@@ -13,7 +13,7 @@ pub const hiding_places = 10
 
 pub fn is_hunter(genes: Genome) -> Bool { genes.level(:diet) >= 500 }
 
-// A hunter leaves alone its own kind, other meat eaters, and anything much larger than itself.
+// A hunter leaves alone anything with a diet near its own, and anything much larger than itself.
 pub fn can_prey_on(hunter: Genome, prey: Genome) -> Bool {
   is_hunter(hunter)
     and prey.level(:diet) + 250 <= hunter.level(:diet)

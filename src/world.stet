@@ -61,11 +61,8 @@ pub fn World.members(self, species: SpeciesId) -> List<Creature> {
   @creatures().filter(animal => animal.species == species)
 }
 
-// The average number of generations between the living and the first grazers, mother to child.
-pub fn World.generation(self) -> Int? {
-  if @creatures().is_empty() { return none }
-  @creatures().sum(animal => animal.generation) / @creatures().size
-}
+// The longest line of mothers from the first grazers to an animal that's alive.
+pub fn World.generation(self) -> Size? { @creatures().map(animal => animal.generation).max() }
 
 pub fn year_of(step: Step) -> Size { step / body.steps_per_year }
 
