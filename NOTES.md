@@ -5,6 +5,8 @@
   split. A smaller group that has drifted away keeps its old name until it grows or dies.
 - **Should closing the terminal save?** There's no chance to ask, so a hangup or SIGTERM saves over
   the world's file. That keeps the latest years, but replaces a save that was kept to go back to.
+  If the file can't be read by then, it's left alone and the running world is lost, since the
+  program may write no other file. Should it be allowed a second one for that?
 
 ## Rules that must always hold
 1. **Nobody is handed an adaptation.** An animal keeps the genes it was born with, and each of them
@@ -34,6 +36,7 @@
 - Starting to follow an animal zooms in and drops to the slowest speed.
 - A resumed world starts paused. The cursor, the speed and the open screen aren't saved.
 - `q`, Ctrl-C and `l` ask before dropping unsaved changes. A second Ctrl-C quits without saving.
-- A save or a reload that fails pauses the world and says why.
+- A save or a reload that fails pauses the world and says why. The world then counts as unsaved.
+- No save replaces a file that's damaged, empty or not a world. It has to be moved away first.
 - `--seed` is refused if the file already holds a world. To start afresh, name another file.
 - If two copies of the program use one file, the later save wins.

@@ -2,6 +2,7 @@
 //
 // Resumes the world that's saved in FILE, or makes a new one if there's no such file.
 import cli
+import file_changes
 import io
 import screen_io { ScreenIo }
 import terminal
@@ -9,6 +10,13 @@ import extra/term_ui as ui
 import ./app { App }
 import ./save_file
 import ./view
+
+// A file is only ever replaced if it held a world that could be read, and nothing else is written.
+claim before file_changes.Snapshot.replace_if_unchanged(seen, _, _) {
+  if seen.bytes is some(found) { save_file.decode(found) succeeds }
+}
+
+claim never uses files except [files.read, file_changes.Snapshot.replace_if_unchanged]
 
 // Change an island's climate, and watch its creatures evolve.
 data Options {
@@ -59,7 +67,14 @@ fn run(path: Path, seed: Int?) -> ui.Ending {
 
   // There was no chance to ask, as when the terminal is closed.
   if ending is :interrupted and app.has_unsaved_changes() {
-    save_file.save(path, app.world) catch e { fail Failure { message: "can't save {e}" } }
+    save_file.save(path, app.world) catch e {
+      fail Failure {
+        message: match e {
+          io.Error(problem) => "can't save {problem}"
+          save_file.Unreadable(problem) => "can't save over {path.display()}: {problem.message}"
+        },
+      }
+    }
   }
 
   ending

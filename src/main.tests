@@ -1,6 +1,7 @@
 // These tests run the real main on a fake terminal. Time is simulated, so waiting takes no time.
 import sockets { FakeSignals }
 import system { FakeDisk, FakeEnv, FakeLog, FakeStdin, FakeStdout }
+import tasks
 import unix { FakeTerminal }
 import ./world { World }
 
@@ -52,6 +53,23 @@ test "a file that isn't a world is left alone" {
   Stdin.after(1s, "qx")
   expect main() == 1 and Fs.files["island.world"] == "shopping list"
   expect Log.lines.any(line => line.contains("it isn't a saved world"))
+}
+
+test "a file that's spoiled while the world runs is left alone when the terminal closes" {
+  run_as_written()
+  Env.arguments = ["a.world", "--seed", "5"]
+  Stdin.after(2s, each("ly", " "))
+  Signals.after(3s, each(:hup, :term))
+  _ = tasks.all(
+    () => main(),
+    () => {
+      _ = tasks.sleep(1s)
+      Fs.files["a.world"] = copy "shopping list".bytes
+    },
+  )
+
+  expect Fs.files["a.world"] == "shopping list" and Terminal.mode is :normal
+  expect Log.lines.any(line => line.contains("can't save over a.world: it isn't a saved world"))
 }
 
 test "a new island never replaces a saved one" {

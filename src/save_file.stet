@@ -1,7 +1,9 @@
 // The file that a world is saved in: a signature, a checksum, and then the whole World.
 import bytes
 import crc
+import file_changes
 import io
+import tasks
 import ./world { World }
 
 const signature = "island world\n"
@@ -27,8 +29,27 @@ pub fn decode(contents: [u8]) -> World {
   bytes.try_decode<World>(body) else fail Unreadable.damaged
 }
 
-// The file holds either the old world or the new one, even if the power fails.
-pub fn save(path: Path, world: World) { io.save(path, encode(world)) }
+// Saves of one file take turns. A copy of the program that's stuck in one mustn't hang this one.
+const time_to_save = 30s
+
+// The file holds either the old world or the new one, even if the power fails. If it holds anything
+// but a world that can be read, this fails and leaves it alone.
+pub fn save(path: Path, world: World) {
+  replace_file(path, encode(world), found => { _ = decode(found) })
+}
+
+// If the file changes after `check` has passed it, it's checked again.
+fn replace_file(path: Path, contents: [u8], check: fn([u8]) fails Unreadable) {
+  tasks.limit_waits(
+    time_to_save,
+    () => loop {
+      seen = file_changes.snapshot(path)
+      if seen.bytes is some(found) { check(found) }
+      seen.replace_if_unchanged(path, contents) catch io.Error { reason: :changed, .. } { continue }
+      break
+    },
+  )
+}
 
 // Returns none if there's no such file.
 pub fn load(path: Path) -> World? {

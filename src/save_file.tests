@@ -51,3 +51,40 @@ test "crashes and disk faults during a save leave the old world or the new one"
   found = decode(Fs.files["island.world"])
   expect found == later or (found == earlier and not is_saved)
 }
+
+// A few bytes stand in for a world in the next two tests, so that there's time to try every fault.
+fn replace_stand_in(contents: Str) -> Bool {
+  replace_file("island.world", contents, found => {
+    if not found.ends_with(" world") { fail Unreadable.not_a_world }
+  }) catch _ {
+    return false
+  }
+
+  true
+}
+
+test "no fault tears a file, or lets an unreadable one be replaced" with Fs, Disk = FakeDisk.new() {
+  earlier = each("old world", "shopping list")
+  io.save("island.world", earlier)
+  is_saved = simulate(() => sim.with_crashes(() => replace_stand_in("new world")))
+  Disk.restart(Sim.below(9))
+  found = Fs.files["island.world"]
+  expect (found == "new world" and earlier == "old world") or (found == earlier and not is_saved)
+}
+
+test "copies that save at the same time all succeed" with Fs, Disk = FakeDisk.new() {
+  worlds = ["first world", "second world", "third world"]
+  outcomes = simulate(only: [], () => tasks.map(worlds, contents => replace_stand_in(contents)))
+  expect outcomes == [true, true, true]
+  expect worlds.any(contents => Fs.files["island.world"] == contents)
+}
+
+test "a file that's spoiled in the middle of a save is left alone" with Fs, Disk = FakeDisk.new() {
+  io.save("island.world", "old world")
+  expect replace_file("island.world", "new world", found => {
+    if found != "old world" { fail Unreadable.not_a_world }
+    Fs.files["island.world"] = copy "shopping list".bytes
+  }) fails Unreadable.not_a_world
+
+  expect Fs.files["island.world"] == "shopping list"
+}

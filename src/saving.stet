@@ -5,13 +5,21 @@ import extra/tui { Key }
 import ./app { App, Question }
 import ./save_file
 
-// This pauses, since the island's news would soon replace the message.
-fn warn(edit app: App, take message: Text) { (app.notice, app.is_paused) = (message, true) }
+// This pauses, since the island's news would soon replace the message. The file can't be counted on
+// any more, so the world counts as unsaved.
+fn warn(edit app: App, take message: Text) {
+  (app.notice, app.is_paused, app.saved_as_of) = (message, true, none)
+}
 
 // Returns whether it was saved.
 pub fn save(edit app: App, path: Path) -> Bool {
   save_file.save(path, app.world) catch e {
-    warn(edit app, "Not saved: {e}")
+    warn(edit app, match e {
+      io.Error(problem) => "Not saved: {problem}"
+      save_file.Unreadable(problem) =>
+        "Not saved over {path.display()}: {problem.message}. Move it away first."
+    })
+
     return false
   }
 

@@ -180,6 +180,28 @@ test "with no save, or a damaged one, l keeps the world that's running" {
   expect terminal.press("ly").contains("isn't a saved world") and terminal.app.world.now == 5
 }
 
+test "no key saves over a file that can't be read, until it's moved away" {
+  var terminal = Terminal()
+  _ = terminal.press("wn")
+  spoiled = each(copy "shopping list".bytes, [], copy Fs.files["island.world"][..1000])
+  Fs.files["island.world"] = spoiled
+  screen = terminal.press(each("w", "qy", "\x03y"))
+  expect screen.contains("Not saved") and screen.contains("Move it away")
+  expect Fs.files["island.world"] == spoiled
+  expect terminal.app.is_paused and not terminal.session.has_quit()
+
+  _ = Fs.files.swap_remove("island.world")
+  expect terminal.press("w").contains("Saved year 0")
+}
+
+test "q asks first, once l has found that the save is gone or spoiled" {
+  var terminal = Terminal()
+  _ = terminal.press("w")
+  Fs.files["island.world"] = copy "shopping list".bytes
+  if each(false, true) { _ = Fs.files.swap_remove("island.world") }
+  expect terminal.press("lq").contains("Save this world") and not terminal.session.has_quit()
+}
+
 test "if the save fails, it doesn't quit, and the last save is still whole" {
   var terminal = Terminal()
   _ = terminal.press("w")
