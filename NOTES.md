@@ -24,6 +24,8 @@
 ## Other rules that a user would notice
 - Animals have no sexes. Any two adults of a species can mate if they're close enough in genes and
   song, and each prefers a mate with a diet like its own.
+- Close enough is at most 1,500 points. Each note that differs is 100, and a gene's whole range is
+  500, or 1,500 for diet. Each gene's points are rounded down.
 - Species are counted once a year. A species stays whole as long as a chain of possible mates links
   its members. When it splits, the larger side keeps the name.
 - Species that have parted never merge again, however alike they become.

@@ -41,9 +41,13 @@ const max_mutation = 40
 const births_per_mutation = 3
 const births_per_new_note = 2
 
-// No gene is more than 4% of its range from what one of the parents had.
+// At most one note of its song is one that neither parent sang, and no gene is more than 4% of its
+// range from what one of them had.
 pub spec fn takes_after(child: Genome, mother: Genome, father: Genome) -> Bool {
-  every i in 0..gene_count {
+  opaque
+
+  new_notes = (child.song ^ mother.song) & (child.song ^ father.song)
+  new_notes.count_ones() <= 1 and every i in 0..gene_count {
     (child.levels[i] - mother.levels[i]).abs() <= 40
       or (child.levels[i] - father.levels[i]).abs() <= 40
   }
@@ -59,10 +63,16 @@ pub fn inherit(mother: Genome, father: Genome, edit rng: Rng) -> Genome {
     levels[i] = mutated(parent.levels[i], edit rng)
   }
 
+  Genome { levels, song: learned_song(mother.song, father.song, edit rng) }
+}
+
+fn learned_song(mother: u64, father: u64, edit rng: Rng) -> u64 {
+  claim ((result ^ mother) & (result ^ father)).count_ones() <= 1
+
   from_mother = rng.next()
-  var song = (mother.song & from_mother) | (father.song & ~from_mother)
-  if rng.below(births_per_new_note) == 0 { song ^= u64(1) << rng.below(64) }
-  Genome { levels, song }
+  song = (mother & from_mother) | (father & ~from_mother)
+  if rng.below(births_per_new_note) != 0 { return song }
+  song ^ (u64(1) << rng.below(64))
 }
 
 // A mutation that would leave the gene's range stops at its end.
@@ -86,7 +96,40 @@ pub fn distance(a: Genome, b: Genome) -> Int {
   total + (a.level(:diet) - b.level(:diet)).abs()
 }
 
-pub fn can_breed(a: Genome, b: Genome) -> Bool { distance(a, b) <= breeding_limit }
+pub fn can_breed(a: Genome, b: Genome) -> Bool {
+  claim result == are_compatible(a, b)
+
+  distance(a, b) <= breeding_limit
+}
+
+// Who can breed, as NOTES.md gives it. Claims use this, which shares no helper or constant with the
+// code, so that a slip in `distance` can't change what they mean.
+pub spec fn are_compatible(a: Genome, b: Genome) -> Bool {
+  opaque
+
+  notes = Int((a.song ^ b.song).count_ones())
+  body = gap(a, b, :size) / 2 + gap(a, b, :coat) / 2 + gap(a, b, :shade) / 2 + gap(a, b, :legs) / 2
+  gut = gap(a, b, :diet) * 3 / 2 + gap(a, b, :thrift) / 2
+  habits = gap(a, b, :wariness) / 2 + gap(a, b, :herding) / 2 + gap(a, b, :roaming) / 2
+  100 * notes + body + gut + habits <= 1500
+}
+
+spec fn gap(a: Genome, b: Genome, gene: Gene) -> Int {
+  (a.levels[Int(gene)] - b.levels[Int(gene)]).abs()
+}
+
+pub proof fn breeding_is_mutual(a: Genome, b: Genome) {
+  about are_compatible(a, b)
+
+  claim are_compatible(a, b) == are_compatible(b, a)
+}
+
+// One birth's mutations are never enough to cut a child off from parents that have the same genes.
+pub proof fn one_birth_cuts_nobody_off(child: Genome, parent: Genome) {
+  require takes_after(child, parent, parent)
+
+  claim are_compatible(child, parent)
+}
 
 // The typical member of a group: its mean in each gene, and the notes that most of it sings.
 pub fn average(genomes: [Genome]) -> Genome {

@@ -36,6 +36,15 @@ test "a different song or a different body is enough to prevent breeding" {
   expect not can_breed(first_grazer, Genome { levels: [900; gene_count], song: 0 })
 }
 
+test "fifteen notes, or the whole range of diet, is as far apart as mates can be" {
+  grazer = first_grazer.with_level(:diet, 0)
+  at_limit = each(Genome { ..grazer, song: 0x7fff }, grazer.with_level(:diet, 1000))
+  expect can_breed(grazer, at_limit)
+  for gene in Gene.all.filter(gene => gene is not :diet) {
+    expect not can_breed(grazer, at_limit.with_level(gene, grazer.level(gene) + 2))
+  }
+}
+
 test "an average has the mean of each gene and the commonest notes" {
   group = [
     Genome { levels: [100; gene_count], song: 0b011 },

@@ -61,7 +61,7 @@ spec fn has_no_mate_outside(creatures: [Creature], i: Int, is_marked: [Bool], co
   every j in 0..count {
     is_marked[j]
       or creatures[j].species != creatures[i].species
-      or not genome.can_breed(creatures[i].genes, creatures[j].genes)
+      or not genome.are_compatible(creatures[i].genes, creatures[j].genes)
   }
 }
 
@@ -72,7 +72,7 @@ spec fn is_isolated(creatures: [Creature], species: SpeciesId, is_marked: [Bool]
       creatures[i].species == species and every j in 0..creatures.size {
         is_marked[j]
           or creatures[j].species != species
-          or not genome.can_breed(creatures[i].genes, creatures[j].genes)
+          or not genome.are_compatible(creatures[i].genes, creatures[j].genes)
       }
     }
   }
@@ -145,7 +145,7 @@ pub fn split(
   claim if result is some(id) {
     every a in creatures {
       every b in creatures {
-        if a.species == id and b.species == parent { not genome.can_breed(a.genes, b.genes) }
+        if a.species == id and b.species == parent { not genome.are_compatible(a.genes, b.genes) }
       }
     }
   }
