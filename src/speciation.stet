@@ -17,13 +17,15 @@ pub const smallest_population = 20
 fn circle_of(creatures: [Creature], start: Size) -> List<Bool> {
   require start < creatures.size
 
-  claim is_isolated(creatures, creatures[start].species, result)
+  claim is_isolated(creatures, creatures[start].species, result) and result[start]
+  claim is_indivisible(creatures, creatures[start].species, result)
 
   species = creatures[start].species
   var is_inside = List.filled(creatures.size, false), pending: List<Size> = [start]
   is_inside[start] = true
   while pending.pop() is some(member) {
     invariant every i in pending { i < creatures.size and is_inside[i] }
+    invariant is_inside[start] and goes_with(creatures, species, is_inside, start)
 
     // Each marked animal is either waiting its turn, or has had all of its possible mates marked.
     invariant every i in 0..creatures.size {
@@ -35,6 +37,7 @@ fn circle_of(creatures: [Creature], start: Size) -> List<Bool> {
 
     for other in 0..creatures.size {
       invariant is_inside.size == creatures.size and is_inside[member]
+      invariant is_inside[start] and goes_with(creatures, species, is_inside, start)
       invariant every i in 0..creatures.size {
         if is_inside[i] {
           creatures[i].species == species
@@ -78,36 +81,146 @@ spec fn is_isolated(creatures: [Creature], species: SpeciesId, is_marked: [Bool]
   }
 }
 
+// No isolated group can take any of the marked animals without the one at `start`, or the reverse.
+spec fn goes_with(
+  creatures: [Creature],
+  species: SpeciesId,
+  is_marked: [Bool],
+  start: Int,
+) -> Bool {
+  every group: List<Bool> {
+    if is_isolated(creatures, species, group) {
+      every i in 0..creatures.size { not is_marked[i] or group[i] == group[start] }
+    }
+  }
+}
+
+// Chains of possible mates link the marked animals: an isolated group has all of them or none.
+spec fn is_indivisible(creatures: [Creature], species: SpeciesId, is_marked: [Bool]) -> Bool {
+  is_marked.size == creatures.size and every group: List<Bool> {
+    if is_isolated(creatures, species, group) {
+      every i in 0..creatures.size {
+        every j in 0..creatures.size {
+          if is_marked[i] and is_marked[j] { group[i] == group[j] }
+        }
+      }
+    }
+  }
+}
+
+// The marked animals are one whole circle, of at least 20.
+spec fn is_population(creatures: [Creature], species: SpeciesId, is_marked: [Bool]) -> Bool {
+  opaque
+
+  is_isolated(creatures, species, is_marked)
+    and is_indivisible(creatures, species, is_marked)
+    and is_marked.count(each => each) >= 20
+}
+
+spec fn has_two_populations(creatures: [Creature], species: SpeciesId) -> Bool {
+  opaque
+
+  any a: List<Bool> {
+    any b: List<Bool> {
+      is_population(creatures, species, a) and is_population(creatures, species, b) and a != b
+    }
+  }
+}
+
 fn head_count(is_marked: [Bool]) -> Size { is_marked.count(each => each) }
 
 // Marks a population that has drifted away from the rest of its species, if there is one. It's the
 // smaller of two, so the larger keeps the old name.
 fn find_breakaway(creatures: [Creature], species: SpeciesId) -> List<Bool>? {
+  claim (result is not none) == has_two_populations(creatures, species)
   claim if result is some(is_leaving) {
-    is_isolated(creatures, species, is_leaving) and head_count(is_leaving) >= smallest_population
+    is_population(creatures, species, is_leaving)
+      and 2 * head_count(is_leaving) <= creatures.count(animal => animal.species == species)
   }
 
   var is_seen = List.filled(creatures.size, false), first: List<Bool>? = none
   for start in 0..creatures.size {
+    invariant is_seen.size == creatures.size
+    invariant every i in 0..start { is_seen[i] or creatures[i].species != species }
     invariant if first is some(other) {
-      is_isolated(creatures, species, other) and head_count(other) >= smallest_population
+      is_population(creatures, species, other)
+        and every i in 0..creatures.size { not other[i] or is_seen[i] }
+    }
+
+    // No other population has been seen.
+    invariant every group: List<Bool> {
+      if is_population(creatures, species, group) and first != group {
+        every i in 0..creatures.size { not (group[i] and is_seen[i]) }
+      }
     }
 
     if creatures[start].species != species or is_seen[start] { continue }
     circle = circle_of(creatures, start)
+    spec was_seen = is_seen
     for index, is_inside in circle {
+      invariant is_seen.size == creatures.size
+      invariant every i in 0..creatures.size {
+        is_seen[i] == (was_seen[i] or (i < index and circle[i]))
+      }
+
       if is_inside { is_seen[index] = true }
     }
 
+    prove every group: List<Bool> {
+      if is_population(creatures, species, group) and circle != group {
+        every i in 0..creatures.size { not (group[i] and circle[i]) }
+      }
+    } by {
+      circles_never_overlap(creatures, species, group, circle)
+    }
+
     if head_count(circle) < smallest_population { continue }
+    prove is_population(creatures, species, circle)
     if first is some(other) {
+      prove other != circle
+      proof separate_groups_add_up(creatures, species, other, circle)
       return if head_count(other) < head_count(circle) { other } else { circle }
     }
 
     first = circle
   }
 
+  prove every group: List<Bool> {
+    if is_population(creatures, species, group) { first == group }
+  } by {
+    count_range(group, each => each)
+  }
+
   none
+}
+
+proof fn circles_never_overlap(
+  creatures: [Creature],
+  species: SpeciesId,
+  a: List<Bool>,
+  b: List<Bool>,
+) {
+  require is_isolated(creatures, species, a), is_indivisible(creatures, species, a)
+  require is_isolated(creatures, species, b), is_indivisible(creatures, species, b)
+
+  claim every i in 0..creatures.size {
+    if a[i] and b[i] { a == b }
+  }
+}
+
+proof fn separate_groups_add_up(creatures: [Creature], species: SpeciesId, a: [Bool], b: [Bool]) {
+  require a.size == creatures.size, b.size == creatures.size
+  require every i in 0..creatures.size {
+    if a[i] or b[i] { creatures[i].species == species and a[i] != b[i] }
+  }
+
+  claim a.count(each => each) + b.count(each => each)
+    <= creatures.count(animal => animal.species == species)
+
+  last = creatures.size - 1
+  if last >= 0 {
+    separate_groups_add_up(creatures[..last], species, a[..last], b[..last])
+  }
 }
 
 // Declares a new species if a population has broken away from `parent`, and returns its id.
@@ -138,8 +251,18 @@ pub fn split(
       }
   }
 
-  // It's a population, and not an odd birth.
-  claim if result is some(id) { creatures.count(animal => animal.species == id) >= 20 }
+  // A species splits exactly when it's due, and what leaves is a population, not some odd births.
+  claim (result is not none) == has_two_populations(old creatures, parent)
+  claim if result is some(id) {
+    is_population(old creatures, parent, creatures.map(animal => animal.species == id))
+  }
+
+  // There are 20 on each side, and the larger side keeps the name.
+  claim if result is some(id) {
+    20
+      <= creatures.count(animal => animal.species == id)
+      <= creatures.count(animal => animal.species == parent)
+  }
 
   // None of it could breed with any of the relatives that it leaves.
   claim if result is some(id) {
@@ -153,8 +276,16 @@ pub fn split(
   is_leaving = try find_breakaway(creatures, parent)
   id = tree.branch(describe_origin(creatures, is_leaving, tree, parent, now, climate, edit rng))
   for index in 0..creatures.size {
+    invariant creatures.count(animal => animal.species == id)
+      == is_leaving[..index].count(each => each)
+    invariant creatures.count(animal => animal.species == parent)
+        + is_leaving[..index].count(each => each)
+      == (old creatures).count(animal => animal.species == parent)
+
     if is_leaving[index] { creatures[index].join_species(id) }
   }
+
+  prove creatures.map(animal => animal.species == id) == is_leaving
 
   id
 }

@@ -35,6 +35,11 @@ test "one odd birth, or even nineteen, adds no branch" {
   expect splits([(0, 100), (60, 20)])
 }
 
+test "a split never empties its parent, or leaves it fewer than twenty" {
+  expect not splits([(60, 100)])
+  expect not splits([(0, 19), (60, 100)]) and not splits([(0, 19), (60, 20)])
+}
+
 test "odd births that can't breed with each other aren't a population" {
   expect not splits([(0, 100), (20, 10), (40, 10), (60, 10)])
 }
