@@ -58,6 +58,30 @@ pub type Creature {
 
 pub Creature is Bytes
 
+// They agree in all that's fixed at birth.
+pub spec fn is_same_animal(a: Creature, b: Creature) -> Bool {
+  a.id == b.id
+    and a.genes == b.genes
+    and a.born == b.born
+    and a.parents == b.parents
+    and a.generation == b.generation
+}
+
+// They're two adults of one species, and are enough alike.
+pub spec fn could_mate(mother: Creature, father: Creature, now: Step) -> Bool {
+  mother.id != father.id
+    and mother.species == father.species
+    and now - mother.born >= body.adult_age(mother.genes)
+    and now - father.born >= body.adult_age(father.genes)
+    and genome.are_compatible(mother.genes, father.genes)
+}
+
+pub spec fn is_child_of(child: Creature, mother: Creature, father: Creature) -> Bool {
+  child.parents == (mother.id, father.id)
+    and could_mate(mother, father, child.born)
+    and genome.takes_after(child.genes, mother.genes, father.genes)
+}
+
 pub fn Creature.founder(id: Size, genes: Genome, place: Place) -> Creature {
   energy = body.reserve(genes)
   Creature { id, genes, born: 0, parents: none, generation: 0, species: 0, place, energy }
@@ -94,9 +118,11 @@ pub fn Creature.bear(
   edit rng: random.Rng,
 ) -> Creature {
   require father.species == @species
+  proved require could_mate(self, father, now)
 
-  claim result.species == @species and result.parents == (@id, father.id)
-  claim genome.takes_after(result.genes, @genes, father.genes)
+  claim is_child_of(result, old self, father)
+  claim result.species == @species and result.id == id and result.born == now
+  claim is_same_animal(self, old self) and @species == old @species
 
   @energy -= body.reserve(@genes) * 35 / 100
   @children += 1
