@@ -82,6 +82,13 @@ pub spec fn is_child_of(child: Creature, mother: Creature, father: Creature) -> 
     and genome.takes_after(child.genes, mother.genes, father.genes)
 }
 
+// No two share an id, and none has one that's yet to be given out.
+pub spec fn are_numbered(creatures: [Creature], next_id: Int) -> Bool {
+  every j in 0..creatures.size {
+    creatures[j].id < next_id and every i in 0..j { creatures[i].id < creatures[j].id }
+  }
+}
+
 pub fn Creature.founder(id: Size, genes: Genome, place: Place) -> Creature {
   energy = body.reserve(genes)
   Creature { id, genes, born: 0, parents: none, generation: 0, species: 0, place, energy }

@@ -2,7 +2,7 @@
 // ranks them: the ones that manage to eat and breed are the ones that leave children.
 import random { Rng }
 import ./body
-import ./creature { Activity, Creature, Step }
+import ./creature { Activity, Creature, SpeciesId, Step }
 import ./crowd { Crowd }
 import ./food { Food, Larder }
 import ./genome { Genome }
@@ -25,8 +25,69 @@ const herding_range = 2
 const steps_per_call = 4
 const calling_range = 9
 
+// It's one of the earlier animals, with the genes that it had, and it was in `species`.
+pub spec fn was_among(animal: Creature, earlier: [Creature], species: SpeciesId) -> Bool {
+  any was in earlier {
+    creature.is_same_animal(animal, was) and was.species == species
+  }
+}
+
+// It's the child of two of the earlier animals, who could breed and were in `species`.
+pub spec fn was_born_to(animal: Creature, earlier: [Creature], species: SpeciesId) -> Bool {
+  any mother in earlier {
+    any father in earlier {
+      creature.is_child_of(animal, mother, father) and mother.species == species
+    }
+  }
+}
+
+// It's a survivor or a newborn of `species`. There's no other way to be on the island.
+pub spec fn comes_from(animal: Creature, earlier: Wildlife, species: SpeciesId) -> Bool {
+  opaque
+
+  was_among(animal, earlier.creatures, species)
+    or (animal.id >= earlier.next_id and was_born_to(animal, earlier.creatures, species))
+}
+
+// Each of the earlier animals is still at its position in the list, and in its species.
+spec fn keeps_everyone(later: [Creature], earlier: [Creature]) -> Bool {
+  later.size >= earlier.size and every i in 0..earlier.size {
+    creature.is_same_animal(later[i], earlier[i]) and later[i].species == earlier[i].species
+  }
+}
+
+spec fn has_same_animals(later: Wildlife, earlier: Wildlife) -> Bool {
+  keeps_everyone(later.creatures, earlier.creatures)
+    and later.creatures.size == earlier.creatures.size
+    and later.next_id == earlier.next_id
+}
+
+spec fn has_one_birth(later: Wildlife, earlier: Wildlife, now: Step) -> Bool {
+  if later.creatures.size != earlier.creatures.size + 1 { return false }
+  child = later.creatures[earlier.creatures.size]
+  keeps_everyone(later.creatures, earlier.creatures)
+    and was_born_to(child, earlier.creatures, child.species)
+    and child.born == now
+    and child.id == earlier.next_id
+    and later.next_id == earlier.next_id + 1
+}
+
 // Gives each animal a turn, and returns those that died.
 pub fn Wildlife.live(edit self, land: Land, now: Step, edit rng: Rng) -> List<Creature> {
+  proved require creature.are_numbered(@creatures, @next_id)
+
+  claim creature.are_numbered(@creatures, @next_id) and @next_id >= old @next_id
+  claim every animal in @creatures {
+    animal.death is none and comes_from(animal, old self, animal.species)
+  }
+
+  claim every animal in result { animal.death is not none }
+
+  // Nobody goes missing.
+  claim every was in old @creatures {
+    was_among(was, @creatures, was.species) or was_among(was, result, was.species)
+  }
+
   @larder.grow(land, now)
   scene = Scene {
     land,
@@ -38,8 +99,18 @@ pub fn Wildlife.live(edit self, land: Land, now: Step, edit rng: Rng) -> List<Cr
   // The newborn are added at the end, and get their first turn in the next step.
   count = @creatures.size
   for index in 0..count {
+    invariant keeps_everyone(@creatures, old @creatures)
+    invariant creature.are_numbered(@creatures, @next_id) and @next_id >= old @next_id
+    invariant every i in count..@creatures.size {
+      @creatures[i].born == now
+        and @creatures[i].id >= old @next_id
+        and was_born_to(@creatures[i], old @creatures, @creatures[i].species)
+    }
+
     if @creatures[index].death is none { @take_turn(index, scene, edit rng) }
   }
+
+  prove every animal in @creatures { comes_from(animal, old self, animal.species) }
 
   dead = @creatures.filter(animal => animal.death is not none)
   @creatures.retain(animal => animal.death is none)
@@ -47,6 +118,8 @@ pub fn Wildlife.live(edit self, land: Land, now: Step, edit rng: Rng) -> List<Cr
 }
 
 fn Wildlife.take_turn(edit self, index: Int, scene: Scene, edit rng: Rng) {
+  claim has_same_animals(self, old self) or has_one_birth(self, old self, scene.now)
+
   if not scene.land.is_dry(@creatures[index].place) {
     @wade(index, scene)
   } else if not @flee(index, scene, edit rng) and not @court(index, scene, edit rng) {
@@ -62,6 +135,8 @@ fn Wildlife.take_turn(edit self, index: Int, scene: Scene, edit rng: Rng) {
 
 // An animal that the sea has reached scrambles to the nearest shore, or drowns.
 fn Wildlife.wade(edit self, index: Int, scene: Scene) {
+  claim has_same_animals(self, old self)
+
   edit animal = @creatures[index]
   for distance in 1..=wading_range {
     for (east, south) in grid.directions {
@@ -79,6 +154,8 @@ fn Wildlife.wade(edit self, index: Int, scene: Scene) {
 // An animal that notices a hunter runs from it, and goes without food for that step. Returns
 // whether it ran.
 fn Wildlife.flee(edit self, index: Int, scene: Scene, edit rng: Rng) -> Bool {
+  claim has_same_animals(self, old self)
+
   threat = @nearest_threat(@creatures[index], scene) else return false
   edit animal = @creatures[index]
   if rng.below(100) >= hunting.alertness(animal.genes) { return false }
@@ -114,6 +191,8 @@ fn Wildlife.nearest_threat(self, animal: Creature, scene: Scene) -> Place? {
 // A hungry hunter goes after the nearest prey that it can see, if that promises more than the meal
 // that it's sure of, and strikes if it gets there. Returns whether that took its turn.
 fn Wildlife.hunt(edit self, index: Int, sure_meal: Meal, scene: Scene, edit rng: Rng) -> Bool {
+  claim has_same_animals(self, old self)
+
   hunter = @creatures[index]
   if not hunting.is_hunter(hunter.genes) or not hunter.is_hungry() { return false }
   if sure_meal.food is :meat and sure_meal.energy > body.upkeep(hunter.genes) { return false }
@@ -143,6 +222,8 @@ fn Wildlife.strike(
   scene: Scene,
   edit rng: Rng,
 ) -> Bool {
+  claim has_same_animals(self, old self)
+
   @creatures[index].activity = :chasing
   strike = hunting.Strike {
     has_company: @companion(target, 1, scene) is not none,
@@ -209,6 +290,8 @@ fn Wildlife.companion(self, index: Int, range: Int, scene: Scene) -> Place? {
 // A well-fed adult breeds with a mate that's near, or sets off toward one that's further away.
 // Returns whether that took its turn.
 fn Wildlife.court(edit self, index: Int, scene: Scene, edit rng: Rng) -> Bool {
+  claim has_same_animals(self, old self) or (result and has_one_birth(self, old self, scene.now))
+
   mother = @creatures[index]
   if not mother.is_adult(scene.now) or mother.fullness() < fullness_to_breed { return false }
   if @find_mate(mother, courting_range, scene) is some(mate) {
@@ -254,6 +337,8 @@ fn Wildlife.find_mate(self, seeker: Creature, range: Int, scene: Scene) -> Int? 
 
 // The way has to be dry.
 fn Wildlife.run_toward(edit self, index: Int, goal: Place, steps: Int) {
+  claim has_same_animals(self, old self)
+
   edit animal = @creatures[index]
   for _ in 0..steps { animal.place = animal.place.toward(goal) }
 }
@@ -300,6 +385,8 @@ fn Wildlife.choose_pasture(self, index: Int, scene: Scene, edit rng: Rng) -> Pas
 }
 
 fn Wildlife.forage(edit self, index: Int, pasture: Pasture) {
+  claim has_same_animals(self, old self)
+
   @creatures[index].place = pasture.place
   @eat(index, pasture.meal)
   edit animal = @creatures[index]
@@ -317,6 +404,8 @@ fn appeal(genes: Genome, meal: Meal, place: Place, companion: Place?, scene: Sce
 }
 
 fn Wildlife.eat(edit self, index: Int, meal: Meal) {
+  claim has_same_animals(self, old self)
+
   edit animal = @creatures[index]
   room = body.reserve(animal.genes) - animal.energy
   if room <= 0 {

@@ -243,9 +243,13 @@ pub fn split(
   claim if result is some(id) {
     id == (old tree.species).size
       and tree.species.size == id + 1
+      and tree.species[..id] == old tree.species
       and tree.species[id].origin.parent == parent
+      and tree.species[id].origin.step == now
+      and tree.species[id].ending is none
       and every i in 0..creatures.size {
-        creatures[i].genes == (old creatures)[i].genes
+        creature.is_same_animal(creatures[i], (old creatures)[i])
+          and creatures[i].death == (old creatures)[i].death
           and (old creatures)[i].species
             == if creatures[i].species == id { parent } else { creatures[i].species }
       }
@@ -299,7 +303,7 @@ fn describe_origin(
   climate: Climate,
   edit rng: Rng,
 ) -> Origin {
-  claim result.parent == parent
+  claim result.parent == parent and result.step == now
 
   var founders = List<Creature>(), relatives = List<Genome>()
   for index, animal in creatures {

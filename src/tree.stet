@@ -79,7 +79,8 @@ pub fn Tree.end(edit self, id: SpeciesId, ending: Ending) {
   require id < @species.size and @species[id].ending is none
   require @species.all(each => each.origin.step <= ending.step)
 
-  claim @species[id].ending == ending
+  claim @species[id].ending == ending and @species.size == (old @species).size
+  claim every other in 0..@species.size { other == id or @species[other] == (old @species)[other] }
 
   @species[id].ending = ending
 }
@@ -89,6 +90,9 @@ pub fn Tree.name(self, id: SpeciesId) -> Str { @species[id].origin.name }
 pub fn Tree.is_living(self, id: SpeciesId) -> Bool { @species[id].ending is none }
 
 pub fn Tree.living(self) -> List<SpeciesId> {
+  claim every id in result { id < @species.size and @species[id].ending is none }
+  claim every id in 0..@species.size { @species[id].ending is not none or result.has(id) }
+
   var ids = List<SpeciesId>()
   for id in 0..@species.size {
     if @is_living(id) { ids.push(id) }

@@ -23,8 +23,29 @@ pub type World {
   pub readonly tree: Tree,
   pub readonly chronicle: Chronicle,
 }
+  // Every animal's species is in the tree, and one is extinct exactly when it has no members.
+  // allow(slow-guard): it's tested only on loading, and the island feeds a few thousand at most.
+  claim matches_tree(@wildlife.creatures, @tree)
+
+  // The dead don't count as members.
+  claim every animal in @wildlife.creatures { animal.death is none }
+
+  // No two animals share an id.
+  // allow(slow-guard): as above.
+  claim creature.are_numbered(@wildlife.creatures, @wildlife.next_id)
 
 pub World is Bytes { is_saved = true }
+
+spec fn has_members(creatures: [Creature], species: Int) -> Bool {
+  any animal in creatures { animal.species == species }
+}
+
+spec fn matches_tree(creatures: [Creature], tree: Tree) -> Bool {
+  (every animal in creatures { animal.species < tree.species.size })
+    and every id in 0..tree.species.size {
+      (tree.species[id].ending is none) == has_members(creatures, id)
+    }
+}
 
 const founder_count = 400
 
@@ -35,6 +56,11 @@ pub fn World.new(seed: Int) -> World uses nothing {
   stock = genome.Genome { ..genome.first_grazer, song: rng.next() }
   var creatures = List<Creature>()
   while creatures.size < founder_count {
+    invariant creatures.size <= founder_count
+    invariant every i, animal in creatures {
+      animal.id == i and animal.species == 0 and animal.death is none
+    }
+
     place = grid.place_at(rng.below(grid.area))
     if not land.is_dry(place) { continue }
     creatures.push(Creature.founder(creatures.size, genome.inherit(stock, stock, edit rng), place))
@@ -86,29 +112,45 @@ pub fn World.step(edit self) -> Events uses nothing {
     @chronicle.note_death(animal.species, cause_of_death(animal))
   }
 
-  ended = @record_extinctions(dead)
+  ended = record_extinctions(edit @tree, @wildlife.creatures, dead, @land, @now)
   if @now % body.steps_per_year != 0 { return Events { dead, ended, arisen: [] } }
 
-  arisen = @declare_new_species(edit rng)
+  arisen = declare_new_species(edit @wildlife.creatures, edit @tree, @now, @land.climate, edit rng)
   @chronicle.take_census(@year(), @wildlife.creatures, @tree.living(), @land)
   Events { dead, ended, arisen }
 }
 
 fn cause_of_death(animal: Creature) -> Cause { animal.death else panic("the dead have one") }
 
-fn World.record_extinctions(edit self, dead: [Creature]) -> List<SpeciesId> {
+fn record_extinctions(
+  edit tree: Tree,
+  survivors: [Creature],
+  dead: [Creature],
+  land: Land,
+  now: Step,
+) -> List<SpeciesId> {
+  claim tree.species.size == (old tree.species).size
+  claim every id in 0..tree.species.size {
+    is_updated(tree, old tree, id, survivors, dead, now, land.climate)
+  }
+
   var ended = List<SpeciesId>()
-  for last in dead {
-    if not @tree.is_living(last.species) { continue }
-    if @creatures().any(animal => animal.species == last.species) { continue }
+  for index, last in dead {
+    invariant tree.species.size == (old tree.species).size
+    invariant every id in 0..tree.species.size {
+      is_updated(tree, old tree, id, survivors, dead[..index], now, land.climate)
+    }
+
+    if not tree.is_living(last.species) { continue }
+    if survivors.any(animal => animal.species == last.species) { continue }
 
     // allow(slow-guard): a species dies out only once.
-    @tree.end(last.species, Ending {
-      step: @now,
-      climate: @land.climate,
+    tree.end(last.species, Ending {
+      step: now,
+      climate: land.climate,
       cause: cause_of_death(last),
       place: last.place,
-      weather: @land.weather(last.place),
+      weather: land.weather(last.place),
     })
 
     ended.push(last.species)
@@ -117,8 +159,79 @@ fn World.record_extinctions(edit self, dead: [Creature]) -> List<SpeciesId> {
   ended
 }
 
-fn World.declare_new_species(edit self, edit rng: Rng) -> List<SpeciesId> {
-  @tree.living().filter_map(parent => {
-    speciation.split(edit @wildlife.creatures, edit @tree, parent, @now, @land.climate, edit rng)
-  })
+// A species whose last members are among the dead has ended now. Any other is as it was.
+spec fn is_updated(
+  tree: Tree,
+  earlier: Tree,
+  id: Int,
+  survivors: [Creature],
+  dead: [Creature],
+  now: Step,
+  climate: Climate,
+) -> Bool {
+  (species, was) = (tree.species[id], earlier.species[id])
+  if was.ending is none and has_members(dead, id) and not has_members(survivors, id) {
+    species.origin == was.origin
+      and species.ending is some(ending)
+      and ending.step == now
+      and ending.climate == climate
+  } else {
+    species == was
+  }
+}
+
+fn declare_new_species(
+  edit creatures: List<Creature>,
+  edit tree: Tree,
+  now: Step,
+  climate: Climate,
+  edit rng: Rng,
+) -> List<SpeciesId> {
+  proved require matches_tree(creatures, tree)
+
+  claim matches_tree(creatures, tree)
+  claim has_only_branched(tree, old tree, now)
+  claim have_only_founded(creatures, old creatures, tree, (old tree.species).size)
+
+  var arisen = List<SpeciesId>()
+  for parent in tree.living() {
+    invariant matches_tree(creatures, tree)
+    invariant has_only_branched(tree, old tree, now)
+    invariant have_only_founded(creatures, old creatures, tree, (old tree.species).size)
+
+    id = speciation.split(edit creatures, edit tree, parent, now, climate, edit rng) else continue
+    arisen.push(id)
+  }
+
+  arisen
+}
+
+spec fn has_only_branched(tree: Tree, earlier: Tree, now: Step) -> Bool {
+  tree.species.size >= earlier.species.size and every id, species in tree.species {
+    if id < earlier.species.size {
+      species == earlier.species[id]
+    } else {
+      species.origin.step == now
+    }
+  }
+}
+
+// Each animal is as it was, except that it may have founded a child of its species.
+spec fn have_only_founded(
+  creatures: [Creature],
+  earlier: [Creature],
+  tree: Tree,
+  first_new: Int,
+) -> Bool {
+  creatures.size == earlier.size and every i, animal in creatures {
+    creature.is_same_animal(animal, earlier[i])
+      and animal.death == earlier[i].death
+      and former_species(animal, tree, first_new) == earlier[i].species
+  }
+}
+
+// An animal's species, or the one that it hangs under if its id is `first_new` or later.
+spec fn former_species(animal: Creature, tree: Tree, first_new: Int) -> SpeciesId? {
+  if animal.species < first_new { return animal.species }
+  if animal.species < tree.species.size { tree.species[animal.species].origin.parent } else { none }
 }

@@ -137,3 +137,19 @@ test "each year's census counts every animal once by species and once by region"
   expect tallies[1..].sum(tally => tally.population) == world.creatures().size
   expect world.chronicle.records[0].last_deaths.size == 30
 }
+
+test "a saved world is refused if its tree doesn't match its animals" {
+  world = World(1)
+  var creatures = copy world.wildlife.creatures
+  fault = each("none", "no members", "unknown species", "dead", "twins")
+  match fault {
+    "no members" => creatures.clear()
+    "unknown species" => creatures[0].join_species(1)
+    "dead" => creatures[0].death = :cold
+    "twins" => creatures[1] = creatures[0]
+    else => {}
+  }
+
+  saved = bytes.encode(World { ..world, wildlife: Wildlife { ..world.wildlife, creatures } })
+  expect (bytes.try_decode<World>(saved) is not none) == (fault == "none")
+}
