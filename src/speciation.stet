@@ -223,6 +223,21 @@ proof fn separate_groups_add_up(creatures: [Creature], species: SpeciesId, a: [B
   }
 }
 
+// There are 20 on each side, the larger side has kept the name, and no animal of the new species
+// could breed with any of the relatives that it has left.
+pub spec fn have_parted(creatures: [Creature], offshoot: Int, parent: Int) -> Bool {
+  opaque
+
+  founders = creatures.count(animal => animal.species == offshoot)
+  20 <= founders <= creatures.count(animal => animal.species == parent) and every a in creatures {
+    every b in creatures {
+      if a.species == offshoot and b.species == parent {
+        not genome.are_compatible(a.genes, b.genes)
+      }
+    }
+  }
+}
+
 // Declares a new species if a population has broken away from `parent`, and returns its id.
 pub fn split(
   edit creatures: List<Creature>,
@@ -261,21 +276,7 @@ pub fn split(
     is_population(old creatures, parent, creatures.map(animal => animal.species == id))
   }
 
-  // There are 20 on each side, and the larger side keeps the name.
-  claim if result is some(id) {
-    20
-      <= creatures.count(animal => animal.species == id)
-      <= creatures.count(animal => animal.species == parent)
-  }
-
-  // None of it could breed with any of the relatives that it leaves.
-  claim if result is some(id) {
-    every a in creatures {
-      every b in creatures {
-        if a.species == id and b.species == parent { not genome.are_compatible(a.genes, b.genes) }
-      }
-    }
-  }
+  claim if result is some(id) { have_parted(creatures, id, parent) }
 
   is_leaving = try find_breakaway(creatures, parent)
   id = tree.branch(describe_origin(creatures, is_leaving, tree, parent, now, climate, edit rng))

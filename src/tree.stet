@@ -92,6 +92,9 @@ pub fn Tree.is_living(self, id: SpeciesId) -> Bool { @species[id].ending is none
 pub fn Tree.living(self) -> List<SpeciesId> {
   claim every id in result { id < @species.size and @species[id].ending is none }
   claim every id in 0..@species.size { @species[id].ending is not none or result.has(id) }
+  claim every j in 0..result.size {
+    every i in 0..j { result[i] < result[j] }
+  }
 
   var ids = List<SpeciesId>()
   for id in 0..@species.size {

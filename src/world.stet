@@ -34,6 +34,24 @@ pub type World {
   // allow(slow-guard): as above.
   claim creature.are_numbered(@wildlife.creatures, @wildlife.next_id)
 
+  // An animal keeps its genes, and changes species only to found a new child of its own species.
+  claim every method {
+    every animal in @wildlife.creatures {
+      every was in old @wildlife.creatures {
+        if animal.id == was.id {
+          animal.genes == was.genes
+            and former_species(animal, @tree, old @tree.species.size) == was.species
+        }
+      }
+    }
+  }
+
+  // An id is never given out again.
+  claim every method { @wildlife.next_id >= old @wildlife.next_id }
+
+  // No species is removed, moved to another parent or brought back.
+  claim every method { keeps_history(@tree, old @tree) }
+
 pub World is Bytes { is_saved = true }
 
 spec fn has_members(creatures: [Creature], species: Int) -> Bool {
@@ -45,6 +63,12 @@ spec fn matches_tree(creatures: [Creature], tree: Tree) -> Bool {
     and every id in 0..tree.species.size {
       (tree.species[id].ending is none) == has_members(creatures, id)
     }
+}
+
+spec fn keeps_history(tree: Tree, earlier: Tree) -> Bool {
+  tree.species.size >= earlier.species.size and every id, was in earlier.species {
+    tree.species[id].origin == was.origin and (was.ending is none or tree.species[id] == was)
+  }
 }
 
 const founder_count = 400
@@ -95,6 +119,8 @@ pub fn year_of(step: Step) -> Size { step / body.steps_per_year }
 pub fn World.year(self) -> Size { year_of(@now) }
 
 pub fn World.set_climate(edit self, climate: Climate) {
+  claim identical(@wildlife, old @wildlife) and identical(@tree, old @tree)
+
   @chronicle.note_climate(@now, @land.climate, climate)
   @land.climate = climate
 }
@@ -103,6 +129,31 @@ pub fn World.set_climate(edit self, climate: Climate) {
 pub data Events { dead: List<Creature>, ended: List<SpeciesId>, arisen: List<SpeciesId> }
 
 pub fn World.step(edit self) -> Events uses nothing {
+  spec first_new = (old @tree).species.size
+
+  // Each animal was here before, or is the child of two that were and that could breed. It's in
+  // the species that it or they were in, or else in a new one that hangs under that.
+  claim every animal in @wildlife.creatures {
+    former_species(animal, @tree, first_new) is some(species)
+      and life.comes_from(animal, old @wildlife, species)
+  }
+
+  // Nobody leaves except by dying.
+  claim every was in old @wildlife.creatures {
+    (any animal in @wildlife.creatures { animal.id == was.id })
+      or any animal in result.dead { animal.id == was.id and animal.death is not none }
+  }
+
+  // A new species is a population that has just parted from its relatives.
+  claim are_offshoots(@wildlife.creatures, @tree, first_new, @now)
+
+  // An extinction is recorded with the date and the climate of the step in which it happened.
+  claim every id, was in old @tree.species {
+    if was.ending is none and @tree.species[id].ending is some(ending) {
+      ending.step == @now and ending.climate == old @land.climate
+    }
+  }
+
   @now += 1
 
   // Each step's luck follows from the seed and the date, so there's no generator to save.
@@ -190,29 +241,63 @@ fn declare_new_species(
   proved require matches_tree(creatures, tree)
 
   claim matches_tree(creatures, tree)
-  claim has_only_branched(tree, old tree, now)
+  claim has_only_branched(tree, old tree)
+  claim are_offshoots(creatures, tree, (old tree.species).size, now)
   claim have_only_founded(creatures, old creatures, tree, (old tree.species).size)
 
   var arisen = List<SpeciesId>()
-  for parent in tree.living() {
+  parents = tree.living()
+  for index, parent in parents {
     invariant matches_tree(creatures, tree)
-    invariant has_only_branched(tree, old tree, now)
+    invariant has_only_branched(tree, old tree)
+    invariant are_offshoots(creatures, tree, (old tree.species).size, now)
+
+    // No species splits twice, so a later split leaves both sides of an earlier one alone.
+    invariant every id in (old tree.species).size..tree.species.size {
+      every later in index..parents.size { tree.species[id].origin.parent != parents[later] }
+    }
+
     invariant have_only_founded(creatures, old creatures, tree, (old tree.species).size)
 
+    spec earlier = creatures
     id = speciation.split(edit creatures, edit tree, parent, now, climate, edit rng) else continue
+    prove every other in (old tree.species).size..id {
+      if tree.species[other].origin.parent is some(source) {
+        speciation.have_parted(creatures, other, source)
+      }
+    } by {
+      stay_parted(creatures, earlier, other, tree.species[other].origin.parent else 0)
+    }
+
     arisen.push(id)
   }
 
   arisen
 }
 
-spec fn has_only_branched(tree: Tree, earlier: Tree, now: Step) -> Bool {
-  tree.species.size >= earlier.species.size and every id, species in tree.species {
-    if id < earlier.species.size {
-      species == earlier.species[id]
-    } else {
-      species.origin.step == now
-    }
+proof fn stay_parted(creatures: [Creature], earlier: [Creature], offshoot: Int, parent: Int) {
+  require speciation.have_parted(earlier, offshoot, parent), creatures.size == earlier.size
+  require every i, animal in creatures {
+    (animal.species == offshoot) == (earlier[i].species == offshoot)
+      and (animal.species == parent) == (earlier[i].species == parent)
+      and animal.genes == earlier[i].genes
+  }
+
+  claim speciation.have_parted(creatures, offshoot, parent)
+}
+
+spec fn has_only_branched(tree: Tree, earlier: Tree) -> Bool {
+  tree.species.size >= earlier.species.size
+    and every id, was in earlier.species { tree.species[id] == was }
+}
+
+// Each species from `first_new` on began now, and has parted from the one that it hangs under.
+spec fn are_offshoots(creatures: [Creature], tree: Tree, first_new: Size, now: Step) -> Bool {
+  every id in first_new..tree.species.size {
+    origin = tree.species[id].origin
+    origin.step == now
+      and origin.parent is some(parent)
+      and speciation.have_parted(creatures, id, parent)
   }
 }
 
