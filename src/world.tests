@@ -127,6 +127,105 @@ test "a split island grows a species on each side, and the tree matches every an
   expect residents.sorted() == [[0], [1], [2]]
 }
 
+// Counts the groups of 20 or more that chains of possible mates link, in the plainest way.
+fn population_count(animals: [Creature]) -> Int {
+  var left = animals.map(animal => animal.genes), count = 0
+  while left.pop() is some(first) {
+    var pending: List<genome.Genome> = [first], size = 0
+    while pending.pop() is some(genes) {
+      size += 1
+      pending.append(left.filter(other => genome.can_breed(genes, other)))
+      left.retain(other => not genome.can_breed(genes, other))
+    }
+
+    if size >= 20 { count += 1 }
+  }
+
+  count
+}
+
+data Line { parent: SpeciesId?, began: Step, ended: (Step, Climate)? = none }
+
+// A naturalist's own family tree, which is worked out from the animals and never from the world's.
+data Notebook { species_of: Map<Size, SpeciesId>, lines: List<Line> }
+
+fn Notebook.observe(edit self, animals: [Creature], now: Step, climate: Climate) {
+  var arisen = Map<SpeciesId, Line>()
+  for animal in animals {
+    if animal.born == now and animal.parents is some((mother, father)) {
+      expect not @species_of.has(animal.id) and @species_of[mother] == @species_of[father]
+      @species_of[animal.id] = @species_of[mother]
+    }
+
+    parent = @species_of[animal.id]
+    if animal.species == parent { continue }
+    expect arisen.get_or_insert(animal.species, Line { parent, began: now }).parent == parent
+    @species_of[animal.id] = animal.species
+  }
+
+  for id in arisen.keys().sorted() {
+    expect id == @lines.size
+    @lines.push(arisen[id])
+  }
+
+  for id in 0..@lines.size {
+    is_seen = animals.any(animal => animal.species == id)
+    expect @lines[id].ended is none or not is_seen
+    if @lines[id].ended is none and not is_seen { @lines[id].ended = (now, climate) }
+  }
+}
+
+// Takes a step, and compares the tree and the step's news with the notebook.
+fn World.step_watched(edit self, edit notebook: Notebook) {
+  events = @step()
+  notebook.observe(@creatures(), @now, @land.climate)
+  expect notebook.lines == @tree.species.map(each => Line {
+    parent: each.origin.parent,
+    began: each.origin.step,
+    ended: each.ending.map(ending => (ending.step, ending.climate)),
+  })
+
+  for id, line in notebook.lines {
+    expect events.arisen.has(id) == (line.began == @now)
+    expect events.ended.has(id) == (line.ended == (@now, @land.climate))
+
+    // At the end of a year, any species that was due to split has done so.
+    has_split = events.arisen.any(child => notebook.lines[child].parent == id)
+    if @now % 24 == 0 and not has_split { expect population_count(@members(id)) < 2 }
+  }
+
+  expect @now % 24 == 0 or events.arisen.is_empty()
+}
+
+test "the tree matches the pedigrees as lines branch, meet again, outlive their parents and die" {
+  set_time_limit(300s)
+  var world = World(each(1, 2, 4))
+  var notebook = Notebook {
+    species_of: Map.of(world.creatures(), animal => (animal.id, animal.species)),
+    lines: [Line { parent: none, began: 0 }],
+  }
+
+  // The island is split until a branch has had a branch of its own.
+  world.set_climate(Climate { sea: 70 })
+  while not notebook.lines.any(line => line.parent is some(parent) and parent > 0) {
+    expect world.year() < 600
+    world.step_watched(edit notebook)
+  }
+
+  // Then the cousins compete, until a living line has lost its parent.
+  world.set_climate(Climate { sea: 20, north: -9 })
+  while not notebook.lines.any(line => {
+    line.ended is none and line.parent is some(parent) and notebook.lines[parent].ended is not none
+  }) {
+    expect world.year() < 900
+    world.step_watched(edit notebook)
+  }
+
+  world.set_climate(Climate { north: -30, south: -30 })
+  for _ in 0..5 * body.steps_per_year { world.step_watched(edit notebook) }
+  expect notebook.lines.all(line => line.ended is not none)
+}
+
 test "each year's census counts every animal once by species and once by region" {
   var world = World(1)
   _ = world.run(3)
