@@ -95,7 +95,28 @@ pub fn efficiency(genes: Genome) -> Int {
 }
 
 pub fn nourishment(genes: Genome, food: Food, amount: Int) -> Int {
+  claim result == kept_from(genes, food, amount)
+  claim if 0 <= amount <= bite(genes) { result <= fullest_meal(genes) } by {
+    prove kept_from(genes, food, amount) <= kept_from(genes, food, bite(genes))
+  }
+
   amount * food.richness * digestion(genes, food) * efficiency(genes) / 10_000_000_000
+}
+
+// What it gets from the best mouthful that it could ever find.
+pub spec fn fullest_meal(genes: Genome) -> Int {
+  opaque
+
+  claim result >= 0
+
+  plants = max(kept_from(genes, :grass, bite(genes)), kept_from(genes, :berries, bite(genes)))
+  max(max(plants, kept_from(genes, :meat, bite(genes))), 0)
+}
+
+// Of what its gut can use, full wariness costs a tenth and full thrift a fifth.
+spec fn kept_from(genes: Genome, food: Food, amount: Int) -> Int {
+  share = 10_000 - genes.level(:wariness) - 2 * genes.level(:thrift)
+  amount * food.richness * digestion(genes, food) * share / 10_000_000_000
 }
 
 // What it loses to squabbles when it has company.
@@ -116,6 +137,41 @@ pub proof fn every_gene_has_a_price(genes: Genome, gene: Gene, higher: Level) {
   }
 
   claim if gene is :diet { digestion(raised, :grass) < digestion(genes, :grass) }
+}
+
+// From the same meal, an animal that's warier or thriftier by a tenth of the gene's range gets at
+// least 1% less, rounded down.
+pub proof fn caution_costs_food(
+  genes: Genome,
+  gene: Gene,
+  higher: Level,
+  food: Food,
+  amount: Size,
+) {
+  require gene is :wariness | :thrift, higher > genes.level(gene), amount <= bite(genes)
+
+  spec before = nourishment(genes, food, amount)
+  claim nourishment(genes.with_level(gene, higher), food, amount)
+    <= before - before * (higher - genes.level(gene)) / 10_000
+
+  smaller_share(
+    amount * food.richness * digestion(genes, food),
+    efficiency(genes),
+    efficiency(genes.with_level(gene, higher)),
+    higher - genes.level(gene),
+  )
+}
+
+proof fn smaller_share(whole: Int, share: Int, smaller: Int, cut: Int) {
+  require whole >= 0, cut >= 0, 0 <= smaller <= share - cut, share <= 10_000
+
+  spec before = whole * share / 10_000_000_000
+  claim whole * smaller / 10_000_000_000 <= before - before * cut / 10_000
+
+  prove whole * share <= whole * 10_000
+  prove before * 1_000_000 <= whole
+  prove before * cut * 1_000_000 <= whole * cut
+  prove whole * smaller <= whole * share - whole * cut
 }
 
 // No change of diet, up or down, is better for every food.

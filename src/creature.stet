@@ -149,6 +149,7 @@ pub fn Creature.bear(
 // Pays for one step of life in this weather, and dies if it can't or if its time is up.
 pub fn Creature.endure(edit self, weather: Weather, now: Step) {
   claim @energy <= old @energy - body.upkeep(@genes)
+  claim @energy == old @energy - body.upkeep(@genes) - body.strain(@genes, weather)
   claim if @energy <= 0 { @death is not none }
 
   @energy -= body.upkeep(@genes) + body.strain(@genes, weather)

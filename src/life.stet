@@ -49,10 +49,13 @@ pub spec fn comes_from(animal: Creature, earlier: Wildlife, species: SpeciesId) 
     or (animal.id >= earlier.next_id and was_born_to(animal, earlier.creatures, species))
 }
 
-// Each of the earlier animals is still at its position in the list, and in its species.
+// Each of the earlier animals is still at its position in the list, and in its species. None has
+// come back to life.
 spec fn keeps_everyone(later: [Creature], earlier: [Creature]) -> Bool {
   later.size >= earlier.size and every i in 0..earlier.size {
-    creature.is_same_animal(later[i], earlier[i]) and later[i].species == earlier[i].species
+    creature.is_same_animal(later[i], earlier[i])
+      and later[i].species == earlier[i].species
+      and (earlier[i].death is none or later[i].death is not none)
   }
 }
 
@@ -72,6 +75,23 @@ spec fn has_one_birth(later: Wildlife, earlier: Wildlife, now: Step) -> Bool {
     and later.next_id == earlier.next_id + 1
 }
 
+// Nobody has gained any energy but the animal at `index`, which has gained no more than `gain`.
+spec fn gains_at_most(later: [Creature], earlier: [Creature], index: Int, gain: Int) -> Bool {
+  later.size >= earlier.size and every i in 0..earlier.size {
+    later[i].energy <= earlier[i].energy + if i == index { gain } else { 0 }
+  }
+}
+
+spec fn best_balance(genes: Genome) -> Int { body.fullest_meal(genes) - body.upkeep(genes) }
+
+// If it's one of the earlier animals, it has paid its upkeep, and gained no more than the fullest
+// meal that its own genes allow.
+pub spec fn has_paid_its_way(animal: Creature, earlier: [Creature]) -> Bool {
+  every was in earlier {
+    was.id != animal.id or animal.energy <= was.energy + best_balance(was.genes)
+  }
+}
+
 // Gives each animal a turn, and returns those that died.
 pub fn Wildlife.live(edit self, land: Land, now: Step, edit rng: Rng) -> List<Creature> {
   proved require creature.are_numbered(@creatures, @next_id)
@@ -81,6 +101,7 @@ pub fn Wildlife.live(edit self, land: Land, now: Step, edit rng: Rng) -> List<Cr
     animal.death is none and comes_from(animal, old self, animal.species)
   }
 
+  claim every animal in @creatures { has_paid_its_way(animal, old @creatures) }
   claim every animal in result { animal.death is not none }
 
   // Nobody goes missing.
@@ -101,6 +122,12 @@ pub fn Wildlife.live(edit self, land: Land, now: Step, edit rng: Rng) -> List<Cr
   for index in 0..count {
     invariant keeps_everyone(@creatures, old @creatures)
     invariant creature.are_numbered(@creatures, @next_id) and @next_id >= old @next_id
+    invariant every i in 0..count {
+      was = (old @creatures)[i]
+      @creatures[i].death is not none
+        or @creatures[i].energy <= was.energy + if i < index { best_balance(was.genes) } else { 0 }
+    }
+
     invariant every i in count..@creatures.size {
       @creatures[i].born == now
         and @creatures[i].id >= old @next_id
@@ -112,13 +139,30 @@ pub fn Wildlife.live(edit self, land: Land, now: Step, edit rng: Rng) -> List<Cr
 
   prove every animal in @creatures { comes_from(animal, old self, animal.species) }
 
+  prove every animal in @creatures {
+    animal.death is not none or has_paid_its_way(animal, old @creatures)
+  }
+
   dead = @creatures.filter(animal => animal.death is not none)
   @creatures.retain(animal => animal.death is none)
   dead
 }
 
+spec fn dues(animal: Creature, land: Land) -> Int {
+  if animal.death is not none { return 0 }
+  body.upkeep(animal.genes) + body.strain(animal.genes, land.weather(animal.place))
+}
+
 fn Wildlife.take_turn(edit self, index: Int, scene: Scene, edit rng: Rng) {
   claim has_same_animals(self, old self) or has_one_birth(self, old self, scene.now)
+
+  // An animal that lives through its turn has paid for the weather where it stands, too.
+  claim gains_at_most(
+    @creatures,
+    old @creatures,
+    index,
+    body.fullest_meal(@creatures[index].genes) - dues(@creatures[index], scene.land),
+  )
 
   if not scene.land.is_dry(@creatures[index].place) {
     @wade(index, scene)
@@ -136,6 +180,7 @@ fn Wildlife.take_turn(edit self, index: Int, scene: Scene, edit rng: Rng) {
 // An animal that the sea has reached scrambles to the nearest shore, or drowns.
 fn Wildlife.wade(edit self, index: Int, scene: Scene) {
   claim has_same_animals(self, old self)
+  claim gains_at_most(@creatures, old @creatures, index, 0)
 
   edit animal = @creatures[index]
   for distance in 1..=wading_range {
@@ -155,6 +200,7 @@ fn Wildlife.wade(edit self, index: Int, scene: Scene) {
 // whether it ran.
 fn Wildlife.flee(edit self, index: Int, scene: Scene, edit rng: Rng) -> Bool {
   claim has_same_animals(self, old self)
+  claim gains_at_most(@creatures, old @creatures, index, 0)
 
   threat = @nearest_threat(@creatures[index], scene) else return false
   edit animal = @creatures[index]
@@ -192,6 +238,12 @@ fn Wildlife.nearest_threat(self, animal: Creature, scene: Scene) -> Place? {
 // that it's sure of, and strikes if it gets there. Returns whether that took its turn.
 fn Wildlife.hunt(edit self, index: Int, sure_meal: Meal, scene: Scene, edit rng: Rng) -> Bool {
   claim has_same_animals(self, old self)
+  claim gains_at_most(
+    @creatures,
+    old @creatures,
+    index,
+    if result { body.fullest_meal(@creatures[index].genes) } else { 0 },
+  )
 
   hunter = @creatures[index]
   if not hunting.is_hunter(hunter.genes) or not hunter.is_hungry() { return false }
@@ -223,6 +275,7 @@ fn Wildlife.strike(
   edit rng: Rng,
 ) -> Bool {
   claim has_same_animals(self, old self)
+  claim gains_at_most(@creatures, old @creatures, index, 0)
 
   @creatures[index].activity = :chasing
   strike = hunting.Strike {
@@ -291,6 +344,7 @@ fn Wildlife.companion(self, index: Int, range: Int, scene: Scene) -> Place? {
 // Returns whether that took its turn.
 fn Wildlife.court(edit self, index: Int, scene: Scene, edit rng: Rng) -> Bool {
   claim has_same_animals(self, old self) or (result and has_one_birth(self, old self, scene.now))
+  claim gains_at_most(@creatures, old @creatures, index, 0)
 
   mother = @creatures[index]
   if not mother.is_adult(scene.now) or mother.fullness() < fullness_to_breed { return false }
@@ -338,6 +392,7 @@ fn Wildlife.find_mate(self, seeker: Creature, range: Int, scene: Scene) -> Int? 
 // The way has to be dry.
 fn Wildlife.run_toward(edit self, index: Int, goal: Place, steps: Int) {
   claim has_same_animals(self, old self)
+  claim gains_at_most(@creatures, old @creatures, index, 0)
 
   edit animal = @creatures[index]
   for _ in 0..steps { animal.place = animal.place.toward(goal) }
@@ -347,6 +402,9 @@ data Meal { food: Food, amount: Int, energy: Int }
 
 // An animal eats one kind of food in a step.
 fn Wildlife.best_meal(self, genes: Genome, place: Place) -> Meal {
+  claim result.energy == body.nourishment(genes, result.food, result.amount)
+  claim result.energy <= body.fullest_meal(genes)
+
   var best = Meal { food: :grass, amount: 0, energy: 0 }
   for food in Food.all {
     amount = min(@larder.amount(place, food) * body.reach(genes, food) / 100, body.bite(genes))
@@ -368,6 +426,8 @@ data Pasture { place: Place, meal: Meal, has_company: Bool }
 
 // Looks at a few places nearby, and returns the one that appeals most.
 fn Wildlife.choose_pasture(self, index: Int, scene: Scene, edit rng: Rng) -> Pasture {
+  claim result.meal.energy <= body.fullest_meal(@creatures[index].genes)
+
   genes = @creatures[index].genes
   start = @creatures[index].place
   var place = start, meal = @best_meal(genes, start)
@@ -386,6 +446,13 @@ fn Wildlife.choose_pasture(self, index: Int, scene: Scene, edit rng: Rng) -> Pas
 
 fn Wildlife.forage(edit self, index: Int, pasture: Pasture) {
   claim has_same_animals(self, old self)
+  claim gains_at_most(
+    @creatures,
+    old @creatures,
+    index,
+    max(pasture.meal.energy, 0)
+      - if pasture.has_company { body.jostling(@creatures[index].genes) } else { 0 },
+  )
 
   @creatures[index].place = pasture.place
   @eat(index, pasture.meal)
@@ -405,6 +472,7 @@ fn appeal(genes: Genome, meal: Meal, place: Place, companion: Place?, scene: Sce
 
 fn Wildlife.eat(edit self, index: Int, meal: Meal) {
   claim has_same_animals(self, old self)
+  claim gains_at_most(@creatures, old @creatures, index, max(meal.energy, 0))
 
   edit animal = @creatures[index]
   room = body.reserve(animal.genes) - animal.energy

@@ -265,6 +265,7 @@ pub fn split(
       and every i in 0..creatures.size {
         creature.is_same_animal(creatures[i], (old creatures)[i])
           and creatures[i].death == (old creatures)[i].death
+          and creatures[i].energy == (old creatures)[i].energy
           and (old creatures)[i].species
             == if creatures[i].species == id { parent } else { creatures[i].species }
       }

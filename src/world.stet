@@ -138,6 +138,11 @@ pub fn World.step(edit self) -> Events uses nothing {
       and life.comes_from(animal, old @wildlife, species)
   }
 
+  // Each survivor has paid its upkeep, out of one meal at most.
+  claim every animal in @wildlife.creatures {
+    life.has_paid_its_way(animal, old @wildlife.creatures)
+  }
+
   // Nobody leaves except by dying.
   claim every was in old @wildlife.creatures {
     (any animal in @wildlife.creatures { animal.id == was.id })
@@ -311,6 +316,7 @@ spec fn have_only_founded(
   creatures.size == earlier.size and every i, animal in creatures {
     creature.is_same_animal(animal, earlier[i])
       and animal.death == earlier[i].death
+      and animal.energy == earlier[i].energy
       and former_species(animal, tree, first_new) == earlier[i].species
   }
 }
