@@ -26,3 +26,10 @@ test "thrift saves water, and wastes food" {
 test "no gut gets more from a meal than is in it" (genes: Genome, food: Food, amount: u16) {
   expect 0 <= nourishment(genes, food, amount) <= Int(amount) * food.richness / 100
 }
+
+test "each food has a gut that digests it best" {
+  guts = [0, 500, 1000].map(diet => first_grazer.with_level(:diet, diet))
+  for index, food in Food.all {
+    expect guts.find_max_by(genes => nourishment(genes, food, 10_000)) == index
+  }
+}

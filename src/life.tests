@@ -1,12 +1,15 @@
-import ./genome { first_grazer }
+import ./climate { Climate }
+import ./genome { Gene, first_grazer }
 import ./land { Weather }
 
 const meadow = Place { x: 30, y: 31 }
 const wolf = first_grazer.with_level(:diet, 950).with_level(:size, 400)
 
-fn island() -> Land {
+fn island(climate: Climate = Climate {}) -> Land {
   var rng = random.new(1)
-  Land(edit rng)
+  var land = Land(edit rng)
+  land.climate = climate
+  land
 }
 
 // The animals are put close together, and are too hungry to breed.
@@ -22,9 +25,9 @@ fn gathering(land: Land, genomes: [Genome]) -> Wildlife {
 }
 
 // Counts the kills when a hunter meets a herd, over many meetings.
-fn kills(prey: Genome, herd_size: Int = 16) -> Int {
+fn kills(prey: Genome, herd_size: Int = 16, hunter: Genome = wolf) -> Int {
   land = island()
-  var wildlife = gathering(land, [wolf] + List.filled(herd_size, prey)), count = 0
+  var wildlife = gathering(land, [hunter] + List.filled(herd_size, prey)), count = 0
   var rng = random.new(1)
   start = copy wildlife.creatures
   for _ in 0..300 {
@@ -43,7 +46,7 @@ test "a hunter kills grazers, unless there are few enough to hide" {
 test "a hunter spares its own kind" { expect kills(wolf) == 0 }
 
 test "legs, wariness, herding and bulk each save lives" {
-  for gene in [genome.Gene.legs, :wariness, :herding, :size] {
+  for gene in [Gene.legs, :wariness, :herding, :size] {
     expect kills(first_grazer.with_level(gene, 900)) < kills(first_grazer) * 3 / 4
   }
 }
@@ -83,4 +86,107 @@ test "a herding animal pays for its company, and a lone one doesn't" {
   }) else panic("there are two")
 
   expect alone - together == 250
+}
+
+// Returns what a lone animal gains in an average step, if food is left only where `is_left` says.
+fn balance(genes: Genome, climate: Climate, is_left: fn(Place, Food) -> Bool) -> Int {
+  land = island(climate)
+  var start = gathering(land, [genes]), rng = random.new(1), total = 0
+  start.larder.add_meat(meadow, 5000)
+  for index in 0..grid.area {
+    place = grid.place_at(index)
+    for food in Food.all {
+      if not is_left(place, food) {
+        start.larder.remove(place, food, start.larder.amount(place, food))
+      }
+    }
+  }
+
+  // This takes the turn by itself, so that nothing grows back first.
+  crowd = Crowd(start.creatures, _ => false)
+  scene = Scene { land, now: 30, everyone: crowd, hunters: crowd }
+  for _ in 0..200 {
+    var wildlife = copy start
+    wildlife.take_turn(0, scene, edit rng)
+    total += wildlife.creatures[0].energy - start.creatures[0].energy
+  }
+
+  total / 200
+}
+
+fn fasting(genes: Genome, climate: Climate = Climate {}) -> Int {
+  balance(genes, climate, (_, _) => false)
+}
+
+fn gain_from(genes: Genome, meal: Food) -> Int {
+  balance(genes, Climate {}, (place, food) => place == meadow and food == meal) - fasting(genes)
+}
+
+fn low(gene: Gene) -> Genome { first_grazer.with_level(gene, 0) }
+
+fn high(gene: Gene) -> Genome { first_grazer.with_level(gene, 1000) }
+
+test "the wariest animal gets a tenth less from the same meal, and the thriftiest a fifth less" {
+  careless = low(:wariness).with_level(:thrift, 0)
+  food = each(Food.grass, :meat)
+  whole = gain_from(careless, food)
+  expect whole > 100
+  expect (gain_from(careless.with_level(:wariness, 1000), food) - whole * 9 / 10).abs() <= 1
+  expect (gain_from(careless.with_level(:thrift, 1000), food) - whole * 8 / 10).abs() <= 1
+}
+
+test "size, coat, legs and roaming each burn energy" {
+  gene = each(Gene.size, :coat, :legs, :roaming)
+  expect fasting(high(gene)) <= fasting(first_grazer) - 700
+}
+
+test "roaming pays where the grass is patchy, and not where it's everywhere" {
+  [homely, roving] = [low(:roaming), high(:roaming)].map(
+    genes => (
+      balance(genes, Climate {}, (place, food) => food is :grass and place.x == meadow.x + 1),
+      balance(genes, Climate {}, (_, food) => food is :grass),
+    )
+  ) else panic("there are two")
+
+  expect roving.0 > homely.0 + 1000
+  expect roving.1 < homely.1 - 500
+}
+
+test "size, coat and a dark shade each pay in the cold, and cost in the heat" {
+  gene = each(Gene.size, :coat, :shade)
+  (less, more) = (low(gene), first_grazer.with_level(gene, 200))
+  expect fasting(more, Climate { south: -15 }) > fasting(less, Climate { south: -15 })
+  expect fasting(more, Climate { south: 15 }) < fasting(less, Climate { south: 15 })
+}
+
+test "a meat eater gets more from meat than a grazer does, and less from grass" {
+  expect gain_from(high(:diet), :meat) > 10 * gain_from(first_grazer, :meat)
+  expect gain_from(first_grazer, :grass) > 10 * gain_from(high(:diet), :grass)
+}
+
+test "legs and size each help a hunter to kill" {
+  gene = each(Gene.legs, :size)
+  hunter = wolf.with_level(:diet, 800)
+  expect kills(first_grazer, hunter: hunter.with_level(gene, 1000))
+    > kills(first_grazer, hunter: hunter.with_level(gene, 0)) + 20
+}
+
+test "a hunter spares anything much larger than itself" {
+  expect kills(first_grazer.with_level(:size, 700)) > 100
+  expect kills(first_grazer.with_level(:size, 701)) == 0
+}
+
+test "on snow, a hunter takes the dark animals of a mixed herd" {
+  land = island(Climate { south: -21 })
+  herd = List.filled_by(16, i => if i % 2 == 0 { low(:shade) } else { high(:shade) })
+  var rng = random.new(1), shades = List<Int>()
+
+  // The nearest are at most risk, so the two shades take turns in each place.
+  starts = [gathering(land, [wolf] + herd), gathering(land, [wolf] + herd.reversed())]
+  for round in 0..300 {
+    var wildlife = copy starts[round % 2]
+    for prey in wildlife.live(land, 30, edit rng) { shades.push(prey.genes.level(:shade)) }
+  }
+
+  expect shades.count(shade => shade == 1000) > 2 * shades.count(shade => shade == 0)
 }
