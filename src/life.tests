@@ -190,3 +190,56 @@ test "on snow, a hunter takes the dark animals of a mixed herd" {
 
   expect shades.count(shade => shade == 1000) > 2 * shades.count(shade => shade == 0)
 }
+
+// Feeds the first animal, and returns the father of the child that it bears in one step.
+fn father_among(take wildlife: Wildlife, land: Land, now: Step = 30) -> Size? {
+  wildlife.creatures[0].energy = body.reserve(wildlife.creatures[0].genes)
+  var rng = random.new(1)
+  _ = wildlife.live(land, now, edit rng)
+  child = try wildlife.creatures.first_where(animal => animal.born == now)
+  (try child.parents).1
+}
+
+test "an animal breeds only with an adult of its own species that's close enough" {
+  land = island()
+  pair = gathering(land, [first_grazer, Genome { ..first_grazer, song: 0x7fff }])
+  expect father_among(pair, land) == 1
+  expect father_among(gathering(land, [first_grazer]), land) is none
+
+  strangers = gathering(land, [first_grazer, Genome { ..first_grazer, song: 0xffff }])
+  expect father_among(strangers, land) is none
+
+  var parted = copy pair
+  parted.creatures[1].join_species(1)
+  expect father_among(parted, land) is none
+
+  // The large take longer to grow up.
+  unequal = gathering(land, each([first_grazer, high(:size)], [high(:size), first_grazer]))
+  expect father_among(unequal, land, 20) is none and father_among(unequal, land, 30) == 1
+}
+
+test "an animal prefers the mate whose diet is most like its own" {
+  land = island()
+  best = each(1..4)
+  genomes = List.filled_by(
+    4,
+    i => first_grazer.with_level(:diet, if i == 0 or i == best { 100 } else { 200 }),
+  )
+  expect father_among(gathering(land, genomes), land) == best
+}
+
+test "an animal in the sea reaches a shore that's three places away, and not four" {
+  // The sea is raised to leave four places of it east of the land.
+  land = island(Climate { sea: 60 })
+  var shore = Place { x: 0, y: meadow.y }, rng = random.new(1)
+  for index in 0..grid.area {
+    place = grid.place_at(index)
+    if land.is_dry(place) and place.x > shore.x { shore = place }
+  }
+
+  distance = each(1..=4)
+  var wildlife = gathering(land, [first_grazer])
+  wildlife.creatures[0].place = Place { x: shore.x + distance, y: shore.y }
+  dead = wildlife.live(land, 30, edit rng)
+  expect dead.any(animal => animal.death is :drowning) == (distance == 4)
+}

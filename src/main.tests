@@ -43,9 +43,10 @@ test "x, or a second Ctrl-C, quits without saving" {
 
 test "after a signal, the world is saved and the terminal is put back" {
   run_as_written()
-  Signals.after(1s, :term)
+  signal = each(unix.SignalKind.term, :hup)
+  Signals.after(1s, signal)
   _ = main()
-  expect Terminal.mode is :normal and Signals.exit_signal == :term and saved().now > 0
+  expect Terminal.mode is :normal and Signals.exit_signal == signal and saved().now > 0
 }
 
 test "a file that isn't a world is left alone" {
