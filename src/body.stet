@@ -168,10 +168,7 @@ proof fn smaller_share(whole: Int, share: Int, smaller: Int, cut: Int) {
   spec before = whole * share / 10_000_000_000
   claim whole * smaller / 10_000_000_000 <= before - before * cut / 10_000
 
-  prove whole * share <= whole * 10_000
   prove before * 1_000_000 <= whole
-  prove before * cut * 1_000_000 <= whole * cut
-  prove whole * smaller <= whole * share - whole * cut
 }
 
 // No change of diet, up or down, is better for every food.

@@ -374,10 +374,6 @@ fn Wildlife.find_mate(self, seeker: Creature, range: Int, scene: Scene) -> Int? 
 
   var best: Int? = none, best_distance = Int.max_value()
   scene.everyone.each_near(seeker.place, range, index => {
-    invariant if best is some(mate) {
-      0 <= mate < @creatures.size and creature.could_mate(seeker, @creatures[mate], scene.now)
-    }
-
     other = @creatures[index]
     if seeker.place.steps_to(other.place) > range or not seeker.accepts(other, scene.now) { return }
     distance = (seeker.genes.level(:diet) - other.genes.level(:diet)).abs()

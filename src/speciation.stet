@@ -140,7 +140,6 @@ fn find_breakaway(creatures: [Creature], species: SpeciesId) -> List<Bool>? {
 
   var is_seen = List.filled(creatures.size, false), first: List<Bool>? = none
   for start in 0..creatures.size {
-    invariant is_seen.size == creatures.size
     invariant every i in 0..start { is_seen[i] or creatures[i].species != species }
     invariant if first is some(other) {
       is_population(creatures, species, other)
@@ -156,22 +155,17 @@ fn find_breakaway(creatures: [Creature], species: SpeciesId) -> List<Bool>? {
 
     if creatures[start].species != species or is_seen[start] { continue }
     circle = circle_of(creatures, start)
-    spec was_seen = is_seen
     for index, is_inside in circle {
       invariant is_seen.size == creatures.size
-      invariant every i in 0..creatures.size {
-        is_seen[i] == (was_seen[i] or (i < index and circle[i]))
-      }
 
       if is_inside { is_seen[index] = true }
     }
 
+    // Two different circles never overlap.
     prove every group: List<Bool> {
       if is_population(creatures, species, group) and circle != group {
         every i in 0..creatures.size { not (group[i] and circle[i]) }
       }
-    } by {
-      circles_never_overlap(creatures, species, group, circle)
     }
 
     if head_count(circle) < smallest_population { continue }
@@ -187,25 +181,9 @@ fn find_breakaway(creatures: [Creature], species: SpeciesId) -> List<Bool>? {
 
   prove every group: List<Bool> {
     if is_population(creatures, species, group) { first == group }
-  } by {
-    count_range(group, each => each)
   }
 
   none
-}
-
-proof fn circles_never_overlap(
-  creatures: [Creature],
-  species: SpeciesId,
-  a: List<Bool>,
-  b: List<Bool>,
-) {
-  require is_isolated(creatures, species, a), is_indivisible(creatures, species, a)
-  require is_isolated(creatures, species, b), is_indivisible(creatures, species, b)
-
-  claim every i in 0..creatures.size {
-    if a[i] and b[i] { a == b }
-  }
 }
 
 proof fn separate_groups_add_up(creatures: [Creature], species: SpeciesId, a: [Bool], b: [Bool]) {

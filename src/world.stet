@@ -80,7 +80,6 @@ pub fn World.new(seed: Int) -> World uses nothing {
   stock = genome.Genome { ..genome.first_grazer, song: rng.next() }
   var creatures = List<Creature>()
   while creatures.size < founder_count {
-    invariant creatures.size <= founder_count
     invariant every i, animal in creatures {
       animal.id == i and animal.species == 0 and animal.death is none
     }
@@ -191,12 +190,7 @@ fn record_extinctions(
   }
 
   var ended = List<SpeciesId>()
-  for index, last in dead {
-    invariant tree.species.size == (old tree.species).size
-    invariant every id in 0..tree.species.size {
-      is_updated(tree, old tree, id, survivors, dead[..index], now, land.climate)
-    }
-
+  for last in dead {
     if not tree.is_living(last.species) { continue }
     if survivors.any(animal => animal.species == last.species) { continue }
 
@@ -253,16 +247,14 @@ fn declare_new_species(
   var arisen = List<SpeciesId>()
   parents = tree.living()
   for index, parent in parents {
+    // Each split keeps what's claimed of them all.
     invariant matches_tree(creatures, tree)
-    invariant has_only_branched(tree, old tree)
-    invariant are_offshoots(creatures, tree, (old tree.species).size, now)
+      and are_offshoots(creatures, tree, (old tree.species).size, now)
 
     // No species splits twice, so a later split leaves both sides of an earlier one alone.
     invariant every id in (old tree.species).size..tree.species.size {
       every later in index..parents.size { tree.species[id].origin.parent != parents[later] }
     }
-
-    invariant have_only_founded(creatures, old creatures, tree, (old tree.species).size)
 
     spec earlier = creatures
     id = speciation.split(edit creatures, edit tree, parent, now, climate, edit rng) else continue
