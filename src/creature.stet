@@ -130,6 +130,7 @@ pub fn Creature.bear(
   claim is_child_of(result, old self, father)
   claim result.species == @species and result.id == id and result.born == now
   claim is_same_animal(self, old self) and @species == old @species
+  claim 0 < result.energy < old @energy - @energy
 
   @energy -= body.reserve(@genes) * 35 / 100
   @children += 1

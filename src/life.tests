@@ -243,3 +243,36 @@ test "an animal in the sea reaches a shore that's three places away, and not fou
   dead = wildlife.live(land, 30, edit rng)
   expect dead.any(animal => animal.death is :drowning) == (distance == 4)
 }
+
+// Over many turns from the same start, returns how often the first of two animals ends up beside
+// where the second began, and the most energy that it has then.
+fn togetherness(genes: Genome) -> (Int, Int) {
+  land = island()
+  start = gathering(land, [genes, genes])
+  var rng = random.new(1), count = 0, most = 0
+
+  // This takes the turn by itself, since fresh growth at its feet would keep any animal there.
+  scene = Scene {
+    land,
+    now: 30,
+    everyone: Crowd(start.creatures, _ => true),
+    hunters: Crowd(start.creatures, _ => false),
+  }
+
+  for _ in 0..200 {
+    var wildlife = copy start
+    wildlife.take_turn(0, scene, edit rng)
+    animal = wildlife.creatures[0]
+    if animal.place.steps_to(start.creatures[1].place) <= 1 {
+      (count, most) = (count + 1, max(most, animal.energy))
+    }
+  }
+
+  (count, most)
+}
+
+test "a herding animal keeps to its neighbor, and is jostled for it" {
+  (herder, loner) = (togetherness(high(:herding)), togetherness(low(:herding)))
+  expect herder.0 == 200 and loner.0 < 150
+  expect loner.1 - herder.1 == 250
+}

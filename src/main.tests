@@ -49,6 +49,21 @@ test "after a signal, the world is saved and the terminal is put back" {
   expect Terminal.mode is :normal and Signals.exit_signal == signal and saved().now > 0
 }
 
+test "a signal doesn't put an unchanged world back over another copy's save" {
+  run_as_written()
+  save_file.save("island.world", World(1))
+  Signals.after(2s, :hup)
+  _ = tasks.all(
+    () => main(),
+    () => {
+      _ = tasks.sleep(1s)
+      save_file.save("island.world", World(2))
+    },
+  )
+
+  expect saved().seed == 2
+}
+
 test "a file that isn't a world is left alone" {
   Fs.files["island.world"] = copy "shopping list".bytes
   Stdin.after(1s, "qx")

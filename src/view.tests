@@ -86,6 +86,7 @@ test "f follows the nearest animal through its life, and then its child" {
   screen = terminal.press("f")
   first = terminal.app.followed else panic("there's an animal near the cursor")
   expect screen.contains("no. {first.id}") and screen.contains("(o.o)") and screen.contains("coat")
+  expect terminal.app.is_zoomed and terminal.app.speed is :stroll
   while terminal.app.followed?.death is none {
     expect terminal.app.world.creatures()
       .any(animal => animal.id == first.id and animal.place == terminal.app.cursor)
@@ -170,6 +171,7 @@ test "w saves, and l goes back to that save after asking" {
   expect terminal.wait(2).contains("paused") and terminal.app.world.now == 10
   expect terminal.press("n\x1b").contains("north -3°C") and terminal.app.world.now == 10
   expect terminal.press("ly").contains("Resumed") and terminal.app.world == saved
+  expect terminal.wait(2).contains("paused") and terminal.app.world == saved
 }
 
 test "with no save, or a damaged one, l keeps the world that's running" {

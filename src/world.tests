@@ -70,6 +70,40 @@ test "a flood drowns those who can't reach the shore, and leaves nobody in the s
   }
 }
 
+// Numbers the patches of dry land, so that two places have the same number if they're joined.
+fn patches_of(land: Land) -> Map<grid.Place, Int> {
+  var patches = Map<grid.Place, Int>()
+  for index in 0..grid.area {
+    var pending: List<grid.Place> = [grid.place_at(index)]
+    while pending.pop() is some(place) {
+      if not land.is_dry(place) or patches.has(place) { continue }
+      patches[place] = index
+      pending.append(grid.directions.filter_map(((east, south)) => place.offset(east, south)))
+    }
+  }
+
+  patches
+}
+
+test "no animal crosses even the narrowest water to feed, court, hunt or flee" {
+  set_time_limit(120s)
+  var world = World(4)
+  expect world.run(70).any(animal => animal.death is :hunters)
+  for sea in 10..=100 by 10 {
+    world.set_climate(Climate { sea })
+    _ = world.step()
+    patches = patches_of(world.land)
+    var homes = Map<Size, Int>()
+    for _ in 0..3 * body.steps_per_year {
+      for animal in world.creatures() {
+        expect homes.get_or_insert(animal.id, patches[animal.place]) == patches[animal.place]
+      }
+
+      _ = world.step()
+    }
+  }
+}
+
 test "a world in which everything has died goes on turning" {
   var world = World(1)
   world.set_climate(Climate { north: -30, south: -30 })
