@@ -27,7 +27,7 @@
 - Close enough is at most 1,500 points. Each note that differs is 100, and a gene's whole range is
   500, or 1,500 for diet. Each gene's points are rounded down.
 - Species are counted once a year. A species stays whole as long as a chain of possible mates links
-  its members. When it splits, the larger side keeps the name.
+  its members. When it splits, the larger side keeps the name. It splits at most once a year.
 - Species that have parted never merge again, however alike they become.
 - No animal swims. One that the sea reaches scrambles up to three places to a shore, or drowns.
 - A dial acts at once. A notch is 3°C (to ±30), 10 m of sea (-40 to +200) or 20 points of a valley's
