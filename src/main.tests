@@ -64,6 +64,21 @@ test "a signal doesn't put an unchanged world back over another copy's save" {
   expect saved().seed == 2
 }
 
+test "closing the terminal doesn't put a new island over one that another copy has saved" {
+  run_as_written()
+  Env.arguments = ["--seed", "1"]
+  Signals.after(2s, :hup)
+  _ = tasks.all(
+    () => main(),
+    () => {
+      _ = tasks.sleep(1s)
+      Fs.files["island.world"] = save_file.encode(World(2))
+    },
+  )
+
+  expect saved().seed == 2
+}
+
 test "a file that isn't a world is left alone" {
   Fs.files["island.world"] = copy "shopping list".bytes
   Stdin.after(1s, "qx")
