@@ -1,6 +1,7 @@
 // A Session runs the view with no terminal.
 import random
 import system { FakeDisk }
+import ./save_file
 import ./world { World }
 
 with Fs, Disk = FakeDisk.new()
@@ -212,6 +213,48 @@ test "if the save fails, it doesn't quit, and the last save is still whole" {
   Fs.free_bytes = 100
   expect terminal.press("qy").contains("Not saved") and not terminal.session.has_quit()
   expect Fs.files["island.world"] == before and terminal.app.has_unsaved_changes()
+}
+
+type Side = first | second
+type Move = change(Side) | save(Side) | reload(Side) | remove_file
+type Moves = List<Move> where it.size <= 12
+
+// Two copies of the program, each with an island of its own, that use one file.
+fn two_copies() -> List<Terminal> {
+  [Terminal(), Terminal { ..Terminal(), app: App { world: World(2) } }]
+}
+
+fn world_in_file() -> World? {
+  save_file.decode(try Fs.files.get("island.world")) catch _ { none }
+}
+
+fn play(edit copies: List<Terminal>, move: Move) {
+  match move {
+    :change(side) => _ = copies[Int(side)].app.world.step()
+    :save(side) => _ = copies[Int(side)].press("w")
+    :reload(side) => _ = copies[Int(side)].press("ly")
+    :remove_file => _ = Fs.files.swap_remove("island.world")
+  }
+}
+
+test "a copy replaces the save that it last wrote or loaded, and no other" (moves: Moves) {
+  var copies = two_copies(), last_seen: List<World?> = [none, none]
+  for move in moves {
+    var expected = world_in_file()
+    match move {
+      :save(side) if expected is none or expected == last_seen[Int(side)] => {
+        expected = copies[Int(side)].app.world
+        last_seen[Int(side)] = expected
+      }
+      :reload(side) if expected is not none => last_seen[Int(side)] = expected
+      :remove_file => expected = none
+      else => {}
+    }
+
+    play(edit copies, move)
+    is_as_expected = world_in_file() == expected
+    expect is_as_expected
+  }
 }
 
 test "the help and every reminder fit on a screen of 80 by 24" {
