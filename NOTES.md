@@ -19,7 +19,7 @@
    and it stays there for good, even after it dies out.
 5. **A reloaded world carries on exactly as it would have.** Looking at a world doesn't change it.
 6. **I don't lose a saved world.** A save that fails leaves the last one whole, and a file that
-   can't be read is left alone.
+   can't be read, or that another copy of the program has saved since, is left alone.
 
 ## Other rules that a user would notice
 - Animals have no sexes. Any two adults of a species can mate if they're close enough in genes and
@@ -39,6 +39,6 @@
 - A resumed world starts paused. The cursor, the speed and the open screen aren't saved.
 - `q`, Ctrl-C and `l` ask before dropping unsaved changes. A second Ctrl-C quits without saving.
 - A save or a reload that fails pauses the world and says why. The world then counts as unsaved.
-- No save replaces a file that's damaged, empty or not a world. It has to be moved away first.
+- No save replaces a file that's damaged, empty or not a world, or a save that this copy of the
+  program didn't write or load, such as another copy's. It has to be moved away first.
 - `--seed` is refused if the file already holds a world. To start afresh, name another file.
-- If two copies of the program use one file, the later save wins.

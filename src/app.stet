@@ -3,6 +3,7 @@ import ./chart { Chart }
 import ./climate { Climate, Dial, Direction }
 import ./creature { Creature, SpeciesId, Step }
 import ./grid { Place }
+import ./save_file { SaveFile }
 import ./world { World }
 
 // At each beat, the world takes this many steps.
@@ -27,6 +28,7 @@ pub type Question = quit | reload
 
 pub data App {
   world: World,
+  file: SaveFile = SaveFile(),
   // The date and the climate when it was last saved. A world can't change unless one of those does.
   saved_as_of: (Step, Climate)? = none,
   question: Question? = none,
@@ -52,8 +54,8 @@ pub fn App.new(seed: Int) -> App {
 }
 
 // A world that's loaded starts paused, at the moment when it was saved.
-pub fn App.resumed(take world: World) -> App {
-  var app = App { world, is_paused: true }
+pub fn App.resumed(take world: World, take file: SaveFile) -> App {
+  var app = App { world, file, is_paused: true }
   app.mark_saved()
   app.notice = "Resumed in year {app.world.year()}. Press space to carry on."
   app

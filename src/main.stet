@@ -8,7 +8,7 @@ import screen_io { ScreenIo }
 import terminal
 import extra/term_ui as ui
 import ./app { App }
-import ./save_file
+import ./save_file { SaveFile }
 import ./view
 
 // A file is only ever replaced if it held a world that could be read, and nothing else is written.
@@ -32,11 +32,12 @@ const time_to_stop = 5s
 type Failure { message: LogLine }
 
 fn open(path: Path, seed: Int?) -> App {
-  saved = save_file.load(path) catch e {
+  var file = SaveFile()
+  saved = file.load(path) catch e {
     fail Failure {
       message: match e {
         io.Error(problem) => "can't read {problem}"
-        save_file.Unreadable(problem) => "can't resume {path.display()}: {problem.message}"
+        save_file.Unusable(problem) => "can't resume {path.display()}: {problem.message}"
       },
     }
   }
@@ -48,7 +49,7 @@ fn open(path: Path, seed: Int?) -> App {
     }
   }
 
-  App.resumed(world)
+  App.resumed(world, file)
 }
 
 fn run(path: Path, seed: Int?) -> ui.Ending {
@@ -67,11 +68,11 @@ fn run(path: Path, seed: Int?) -> ui.Ending {
 
   // There was no chance to ask, as when the terminal is closed.
   if ending is :interrupted and app.has_unsaved_changes() {
-    save_file.save(path, app.world) catch e {
+    app.file.save(path, app.world) catch e {
       fail Failure {
         message: match e {
           io.Error(problem) => "can't save {problem}"
-          save_file.Unreadable(problem) => "can't save over {path.display()}: {problem.message}"
+          save_file.Unusable(problem) => "can't save over {path.display()}: {problem.message}"
         },
       }
     }

@@ -13,7 +13,7 @@ with Env = FakeEnv.new(),
   Stdout, Console = FakeStdout.new(),
   Terminal = FakeTerminal.new()
 
-fn saved(path: Path = "island.world") -> World { save_file.load(path) else panic("it was saved") }
+fn saved(name: Str = "island.world") -> World { save_file.decode(Fs.files[name]) }
 
 test "a world is saved on the way out, and resumed where it was" {
   // If a key were lost, the program would rightly keep running.
@@ -51,13 +51,13 @@ test "after a signal, the world is saved and the terminal is put back" {
 
 test "a signal doesn't put an unchanged world back over another copy's save" {
   run_as_written()
-  save_file.save("island.world", World(1))
+  Fs.files["island.world"] = save_file.encode(World(1))
   Signals.after(2s, :hup)
   _ = tasks.all(
     () => main(),
     () => {
       _ = tasks.sleep(1s)
-      save_file.save("island.world", World(2))
+      Fs.files["island.world"] = save_file.encode(World(2))
     },
   )
 
@@ -105,7 +105,7 @@ test "a file that's spoiled while the world runs is left alone when the terminal
 
 test "a new island never replaces a saved one" {
   run_as_written()
-  save_file.save("island.world", World(1))
+  Fs.files["island.world"] = save_file.encode(World(1))
   Env.arguments = ["--seed", "2"]
   expect main() == 1 and saved().seed == 1
   expect Log.lines.any(line => line.contains("already holds a world"))

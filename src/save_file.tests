@@ -27,23 +27,25 @@ test "a world that's reloaded again and again matches one that never was" {
 test "a file that's cut short or has a changed byte is refused" (at: u32, change: u8) {
   var contents = encode(World(1))
   position = signature.size + Int(at) % (contents.size - signature.size)
-  expect decode(contents[..position]) fails Unreadable.damaged
+  expect decode(contents[..position]) fails Unusable.damaged
   contents[position] ^= max(change, 1)
-  expect decode(contents) fails Unreadable.damaged
+  expect decode(contents) fails Unusable.damaged
 }
 
 test "some other file isn't taken for a world" {
-  expect decode("") fails Unreadable.not_a_world
-  expect decode("shopping list") fails Unreadable.not_a_world
+  expect decode("") fails Unusable.not_a_world
+  expect decode("shopping list") fails Unusable.not_a_world
 }
 
 test "crashes and disk faults during a save leave the old world or the new one"
     with Fs, Disk = FakeDisk.new() {
   earlier = World(1)
   later = World(2)
-  save("island.world", earlier)
+  var file = SaveFile()
+  file.save("island.world", earlier)
   is_saved = simulate(() => sim.with_crashes(() => {
-    save("island.world", later) catch _ { return false }
+    var restarted = copy file
+    restarted.save("island.world", later) catch _ { return false }
     true
   }))
 
@@ -52,10 +54,35 @@ test "crashes and disk faults during a save leave the old world or the new one"
   expect found == later or (found == earlier and not is_saved)
 }
 
+test "a save that fails after it has reached the file doesn't block the next one"
+    with Fs, Disk = FakeDisk.new() {
+  var file = SaveFile()
+  file.save("island.world", World(1))
+  Fs.free_bytes = 0
+  expect file.save("island.world", World(2)) fails io.Error { .. }
+  Fs.free_bytes = 1 << 30
+  if each(false, true) { Fs.files["island.world"] = encode(World(2)) }
+  file.save("island.world", World(3))
+  expect decode(Fs.files["island.world"]).seed == 3
+}
+
+test "of the copies that save different worlds at the same time, just one succeeds"
+    with Fs, Disk = FakeDisk.new() {
+  worlds = [1, 2, 3].map(seed => World(seed))
+  outcomes = simulate(only: [], () => tasks.map(worlds, world => {
+    var file = SaveFile()
+    file.save("island.world", world) catch Unusable.another_save { return false }
+    true
+  }))
+
+  kept = decode(Fs.files["island.world"])
+  expect outcomes == worlds.map(world => world == kept)
+}
+
 // A few bytes stand in for a world in the next two tests, so that there's time to try every fault.
 fn replace_stand_in(contents: Str) -> Bool {
   replace_file("island.world", contents, found => {
-    if not found.ends_with(" world") { fail Unreadable.not_a_world }
+    if not found.ends_with(" world") { fail Unusable.not_a_world }
   }) catch _ {
     return false
   }
@@ -72,7 +99,7 @@ test "no fault tears a file, or lets an unreadable one be replaced" with Fs, Dis
   expect (found == "new world" and earlier == "old world") or (found == earlier and not is_saved)
 }
 
-test "copies that save at the same time all succeed" with Fs, Disk = FakeDisk.new() {
+test "writes that pass their check take turns, and all succeed" with Fs, Disk = FakeDisk.new() {
   worlds = ["first world", "second world", "third world"]
   outcomes = simulate(only: [], () => tasks.map(worlds, contents => replace_stand_in(contents)))
   expect outcomes == [true, true, true]
@@ -82,9 +109,9 @@ test "copies that save at the same time all succeed" with Fs, Disk = FakeDisk.ne
 test "a file that's spoiled in the middle of a save is left alone" with Fs, Disk = FakeDisk.new() {
   io.save("island.world", "old world")
   expect replace_file("island.world", "new world", found => {
-    if found != "old world" { fail Unreadable.not_a_world }
+    if found != "old world" { fail Unusable.not_a_world }
     Fs.files["island.world"] = copy "shopping list".bytes
-  }) fails Unreadable.not_a_world
+  }) fails Unusable.not_a_world
 
   expect Fs.files["island.world"] == "shopping list"
 }

@@ -13,10 +13,10 @@ fn warn(edit app: App, take message: Text) {
 
 // Returns whether it was saved.
 pub fn save(edit app: App, path: Path) -> Bool {
-  save_file.save(path, app.world) catch e {
+  app.file.save(path, app.world) catch e {
     warn(edit app, match e {
       io.Error(problem) => "Not saved: {problem}"
-      save_file.Unreadable(problem) =>
+      save_file.Unusable(problem) =>
         "Not saved over {path.display()}: {problem.message}. Move it away first."
     })
 
@@ -29,17 +29,17 @@ pub fn save(edit app: App, path: Path) -> Bool {
 }
 
 fn reload(edit app: App, path: Path) {
-  saved = save_file.load(path) catch e {
+  saved = app.file.load(path) catch e {
     warn(edit app, match e {
       io.Error(problem) => "Not loaded: {problem}"
-      save_file.Unreadable(problem) => "Not loaded: {problem.message}."
+      save_file.Unusable(problem) => "Not loaded: {problem.message}."
     })
 
     return
   }
 
   if saved is some(world) {
-    app = App.resumed(world)
+    app = App.resumed(world, app.file)
   } else {
     warn(edit app, "There's no save yet.")
   }
