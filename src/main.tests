@@ -64,6 +64,21 @@ test "a signal doesn't put an unchanged world back over another copy's save" {
   expect saved().seed == 2
 }
 
+test "a signal saves an unchanged world if its file is gone" {
+  run_as_written()
+  Fs.files["island.world"] = save_file.encode(World(1))
+  Signals.after(2s, :hup)
+  _ = tasks.all(
+    () => main(),
+    () => {
+      _ = tasks.sleep(1s)
+      _ = Fs.files.swap_remove("island.world")
+    },
+  )
+
+  expect Fs.files.has("island.world") and saved().seed == 1
+}
+
 test "closing the terminal doesn't put a new island over one that another copy has saved" {
   run_as_written()
   Env.arguments = ["--seed", "1"]

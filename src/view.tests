@@ -205,6 +205,13 @@ test "q asks first, once l has found that the save is gone or spoiled" {
   expect terminal.press("lq").contains("Save this world") and not terminal.session.has_quit()
 }
 
+test "q asks first if the save has been removed behind its back" {
+  var terminal = Terminal()
+  _ = terminal.press("w")
+  _ = Fs.files.swap_remove("island.world")
+  expect terminal.press("q").contains("Save this world") and not terminal.session.has_quit()
+}
+
 test "if the save fails, it doesn't quit, and the last save is still whole" {
   var terminal = Terminal()
   _ = terminal.press("w")
