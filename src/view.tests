@@ -264,6 +264,21 @@ test "a copy replaces the save that it last wrote or loaded, and no other" (move
   }
 }
 
+test "q and l ask exactly when the file doesn't hold the running world" (
+  moves: Moves,
+  is_spoiled: Bool,
+  is_quitting: Bool,
+) {
+  var copies = two_copies()
+  _ = copies[0].press("w")
+  for move in moves { play(edit copies, move) }
+  if is_spoiled { Fs.files["island.world"] = copy "shopping list".bytes }
+  is_safe = world_in_file() == copies[0].app.world
+  _ = copies[0].press(if is_quitting { "q" } else { "l" })
+  expect (copies[0].app.question is none) == is_safe
+  expect copies[0].session.has_quit() == (is_quitting and is_safe)
+}
+
 test "the help and every reminder fit on a screen of 80 by 24" {
   var terminal = Terminal()
   expect terminal.press("").contains("q quit") and terminal.press("t").contains("esc map")
