@@ -37,8 +37,10 @@
 - Charts keep every year for the last 200, and fewer of the older ones.
 - Starting to follow an animal zooms in and drops to the slowest speed.
 - A resumed world starts paused. The cursor, the speed and the open screen aren't saved.
-- `q`, Ctrl-C and `l` ask before dropping unsaved changes. A second Ctrl-C quits without saving.
-- A save or a reload that fails pauses the world and says why. The world then counts as unsaved.
+- `q`, Ctrl-C and `l` ask first, unless they find the running world in the file. Ctrl-C at the
+  question about quitting leaves without saving.
+- A save or a reload that fails pauses the world and says why. After a fault in a save, the world
+  counts as unsaved, even if it did reach the file.
 - No save replaces a file that's damaged, empty or not a world, or a save that this copy of the
   program didn't write or load, such as another copy's. It has to be moved away first.
 - `--seed` is refused if the file already holds a world. To start afresh, name another file.

@@ -1,7 +1,7 @@
 // The state of the interface, and what the user can do to it. This module draws nothing.
 import ./chart { Chart }
-import ./climate { Climate, Dial, Direction }
-import ./creature { Creature, SpeciesId, Step }
+import ./climate { Dial, Direction }
+import ./creature { Creature, SpeciesId }
 import ./grid { Place }
 import ./save_file { SaveFile }
 import ./world { World }
@@ -29,8 +29,6 @@ pub type Question = quit | reload
 pub data App {
   world: World,
   file: SaveFile = SaveFile(),
-  // The date and the climate when it was last saved. A world can't change unless one of those does.
-  saved_as_of: (Step, Climate)? = none,
   question: Question? = none,
   screen: Screen = :map,
   chart: Chart = Chart {},
@@ -55,15 +53,9 @@ pub fn App.new(seed: Int) -> App {
 
 // A world that's loaded starts paused, at the moment when it was saved.
 pub fn App.resumed(take world: World, take file: SaveFile) -> App {
-  var app = App { world, file, is_paused: true }
-  app.mark_saved()
-  app.notice = "Resumed in year {app.world.year()}. Press space to carry on."
-  app
+  notice = "Resumed in year {world.year()}. Press space to carry on."
+  App { world, file, is_paused: true, notice }
 }
-
-pub fn App.mark_saved(edit self) { @saved_as_of = (@world.now, @world.land.climate) }
-
-pub fn App.has_unsaved_changes(self) -> Bool { @saved_as_of != (@world.now, @world.land.climate) }
 
 pub fn App.is_running(self) -> Bool { not @is_paused and @question is none }
 

@@ -20,7 +20,7 @@ pub fn press(edit app: App, key: Key, path: Path) {
     :char(digit) if digit is '1'..='5' => app.set_speed(Speed.all[Int(digit) - Int('1')])
     :char('w') => _ = saving.save(edit app, path)
     :char('l') => saving.ask_to_reload(edit app, path)
-    :char('q') => saving.ask_to_quit(edit app)
+    :char('q') => saving.ask_to_quit(edit app, path)
     :char('c') => app.toggle(:chart)
     :char('?') => app.toggle(:help)
     :char('t') => app.toggle(:tree)

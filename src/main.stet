@@ -67,7 +67,7 @@ fn run(path: Path, seed: Int?) -> ui.Ending {
   if received is some(signal) { Signals.exit_with_signal(signal) }
 
   // There was no chance to ask, as when the terminal is closed.
-  if ending is :interrupted and app.has_unsaved_changes() {
+  if ending is :interrupted and not app.file.holds(path, app.world) {
     app.file.save(path, app.world) catch e {
       fail Failure {
         message: match e {

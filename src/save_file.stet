@@ -36,38 +36,39 @@ const time_to_save = 30s
 
 // What this copy of the program knows of its file, which other copies may be using too.
 pub type SaveFile {
-  // The checksums of the save that it last loaded or wrote, and of any that have failed since,
-  // because those may have reached the file all the same.
-  own: List<u32> = [],
+  // The checksum of the save that it last loaded or wrote.
+  latest: u32? = none,
+  // Those of the saves that have failed since. One may be in the file, but not yet on the disk.
+  unsure: List<u32> = [],
 }
 
 pub fn SaveFile.new() -> SaveFile { SaveFile {} }
 
 fn checksum_of(contents: [u8]) -> u32 { contents.le32(signature.size) else panic("it's a world") }
 
+fn SaveFile.is_own(self, checksum: u32) -> Bool { @latest == checksum or @unsure.has(checksum) }
+
 // The file holds either the old world or the new one, even if the power fails. If it holds anything
 // but one of this copy's own saves, this fails and leaves it alone.
 pub fn SaveFile.save(edit self, path: Path, world: World) {
-  // It writes this world, over nothing but a readable save that's its own or is the same one.
-  claim before file_changes.Snapshot.replace_if_unchanged(_, _, written) {
-    decode(written) == world
-  }
-
+  // It writes this world, over nothing but a readable save of its own.
   claim before file_changes.Snapshot.replace_if_unchanged(seen, _, written) {
-    if seen.bytes is some(found) {
-      decode(found) succeeds
-        and ((old @own).has(checksum_of(found)) or checksum_of(found) == checksum_of(written))
-    }
+    decode(written) == world
+      and if seen.bytes is some(found) {
+        decode(found) succeeds and (old self).is_own(checksum_of(found))
+      }
   }
 
   contents = encode(world)
-  @own.push(checksum_of(contents))
   replace_file(path, contents, found => {
     _ = decode(found)
-    if not @own.has(checksum_of(found)) { fail Unusable.another_save }
-  })
+    if not @is_own(checksum_of(found)) { fail Unusable.another_save }
+  }) catch io.Error(problem) {
+    @unsure.push(checksum_of(contents))
+    fail problem
+  }
 
-  @own = [checksum_of(contents)]
+  self = SaveFile { latest: checksum_of(contents) }
 }
 
 // If the file changes after `check` has passed it, it's checked again.
@@ -87,6 +88,13 @@ fn replace_file(path: Path, contents: [u8], check: fn([u8]) fails Unusable) {
 pub fn SaveFile.load(edit self, path: Path) -> World? {
   contents = io.read(path) catch io.Error { reason: :missing, .. } { return none }
   world = decode(contents)
-  @own = [checksum_of(contents)]
+  self = SaveFile { latest: checksum_of(contents) }
   world
+}
+
+// Whether this world could be resumed from the file. It looks, since anything may have happened to
+// the file since the last save. A file that can't be read is no use, whatever the reason.
+pub fn SaveFile.holds(self, path: Path, world: World) -> Bool {
+  found = decode(io.read(path)) catch _ { return false }
+  found == world and @unsure.is_empty()
 }

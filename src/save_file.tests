@@ -54,7 +54,7 @@ test "crashes and disk faults during a save leave the old world or the new one"
   expect found == later or (found == earlier and not is_saved)
 }
 
-test "a save that fails after it has reached the file doesn't block the next one"
+test "a save that fails after it has reached the file isn't trusted, and can be replaced"
     with Fs, Disk = FakeDisk.new() {
   var file = SaveFile()
   file.save("island.world", World(1))
@@ -62,7 +62,9 @@ test "a save that fails after it has reached the file doesn't block the next one
   expect file.save("island.world", World(2)) fails io.Error { .. }
   Fs.free_bytes = 1 << 30
   if each(false, true) { Fs.files["island.world"] = encode(World(2)) }
+  expect not file.holds("island.world", World(2))
   file.save("island.world", World(3))
+  expect file.holds("island.world", World(3))
   expect decode(Fs.files["island.world"]).seed == 3
 }
 

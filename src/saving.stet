@@ -5,11 +5,8 @@ import extra/tui { Key }
 import ./app { App, Question }
 import ./save_file
 
-// This pauses, since the island's news would soon replace the message. The file can't be counted on
-// any more, so the world counts as unsaved.
-fn warn(edit app: App, take message: Text) {
-  (app.notice, app.is_paused, app.saved_as_of) = (message, true, none)
-}
+// This pauses, since the island's news would soon replace the message.
+fn warn(edit app: App, take message: Text) { (app.notice, app.is_paused) = (message, true) }
 
 // Returns whether it was saved.
 pub fn save(edit app: App, path: Path) -> Bool {
@@ -23,7 +20,6 @@ pub fn save(edit app: App, path: Path) -> Bool {
     return false
   }
 
-  app.mark_saved()
   app.notice = "Saved year {app.world.year()} in {path.display()}."
   true
 }
@@ -46,11 +42,11 @@ fn reload(edit app: App, path: Path) {
 }
 
 pub fn ask_to_reload(edit app: App, path: Path) {
-  if app.has_unsaved_changes() { app.question = :reload } else { reload(edit app, path) }
+  if app.file.holds(path, app.world) { reload(edit app, path) } else { app.question = :reload }
 }
 
-pub fn ask_to_quit(edit app: App) {
-  if app.has_unsaved_changes() { app.question = :quit } else { ui.quit() }
+pub fn ask_to_quit(edit app: App, path: Path) {
+  if app.file.holds(path, app.world) { ui.quit() } else { app.question = :quit }
 }
 
 // The keys that answer a question are ones that do nothing otherwise, so that turning a dial can't

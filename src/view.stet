@@ -24,7 +24,7 @@ pub fn show(edit app: App, path: Path) {
       :key(:char('c'), :ctrl) => if app.question is :quit {
         ui.quit()
       } else {
-        saving.ask_to_quit(edit app)
+        saving.ask_to_quit(edit app, path)
       }
       else => return false
     }

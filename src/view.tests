@@ -202,7 +202,7 @@ test "q asks first, once l has found that the save is gone or spoiled" {
   _ = terminal.press("w")
   Fs.files["island.world"] = copy "shopping list".bytes
   if each(false, true) { _ = Fs.files.swap_remove("island.world") }
-  expect terminal.press("lq").contains("Save this world") and not terminal.session.has_quit()
+  expect terminal.press("lyq").contains("Save this world") and not terminal.session.has_quit()
 }
 
 test "q asks first if the save has been removed behind its back" {
@@ -219,7 +219,8 @@ test "if the save fails, it doesn't quit, and the last save is still whole" {
   _ = terminal.wait(2)
   Fs.free_bytes = 100
   expect terminal.press("qy").contains("Not saved") and not terminal.session.has_quit()
-  expect Fs.files["island.world"] == before and terminal.app.has_unsaved_changes()
+  expect Fs.files["island.world"] == before
+  expect terminal.press("q").contains("Save this world") and not terminal.session.has_quit()
 }
 
 type Side = first | second
