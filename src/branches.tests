@@ -53,6 +53,13 @@ test "branches that come in a rush at the right edge still show who came from wh
     == ["───┬─●", "   ├┬●", "   │└●", "   └─●"]
 }
 
+test "an aunt and her niece don't share a stem when their parents are out of sight" {
+  var tree = Tree(origin(none, 0))
+  for (parent, step) in [(0, 1), (0, 2), (2, 3)] { _ = tree.branch(origin(parent, step)) }
+  expect tree.in_order() == [0, 2, 3, 1]
+  expect picture(lay_out(tree, tree.in_order(), 2, 4, 100, 6)) == ["│└───●", "└────●"]
+}
+
 type Event = branch(u8) | end(u8) | wait(u8)
 
 test "in any history, following a stem upward leads to the true parent" (
