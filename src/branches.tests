@@ -62,10 +62,8 @@ test "an aunt and her niece don't share a stem when their parents are out of sig
 
 type Event = branch(u8) | end(u8) | wait(u8)
 
-test "in any history, following a stem upward leads to the true parent" (
-  events: List<Event>,
-  first: u8,
-) {
+// Returns the tree, and the date when the events are over.
+fn history(events: [Event]) -> (Tree, Step) {
   var tree = Tree(origin(none, 0)), now = 0
   for event in events.first_items(25) {
     living = tree.living()
@@ -77,14 +75,42 @@ test "in any history, following a stem upward leads to the true parent" (
     }
   }
 
+  (tree, now)
+}
+
+// Each stem leads up to the true parent, or else off the top in a column that only sisters share.
+fn expect_true_stems(tree: Tree, shown: [SpeciesId], rows: [List<Mark?>]) {
+  var parent_above = Map<Int, SpeciesId>()
+  for row, id in shown {
+    parent = tree.parent(id) else continue
+    column = rows[row].find_where(mark => mark?.owner == id) else panic("it has a line")
+    var above = row - 1
+    while above >= 0 and rows[above][column]?.character is some('│' | '├') { above -= 1 }
+    if shown.has(parent) {
+      expect rows[above][column]?.character == '┬' and shown[above] == parent
+    } else {
+      expect above == -1 and parent_above.get_or_insert(column, parent) == parent
+    }
+  }
+}
+
+test "in any history, and however it's scrolled, a stem leads to the true parent" (
+  events: List<Event>,
+) {
+  (tree, now) = history(events)
   order = tree.in_order()
   expect order.sorted() == List.filled_by(tree.species.size, id => id)
-  _ = lay_out(tree, order, first % order.size, order.size, now, 2)
-  rows = lay_out(tree, order, 0, order.size, now, 60).rows
-  for row in 1..order.size {
-    column = rows[row].find_where(mark => mark?.owner == order[row]) else panic("it has a line")
-    var above = row - 1
-    while rows[above][column]?.character is some('│' | '├') { above -= 1 }
-    expect rows[above][column]?.character == '┬' and tree.parent(order[row]) == order[above]
+  for first in 0..order.size {
+    _ = lay_out(tree, order, first, order.size, now, 2)
+    for end in first + 1..=order.size {
+      // The narrower has just enough room for each row to hang from the one before.
+      for columns in [end - first + 2, 60] {
+        expect_true_stems(
+          tree,
+          order[first..end],
+          lay_out(tree, order, first, end, now, columns).rows,
+        )
+      }
+    }
   }
 }
