@@ -58,12 +58,23 @@ fn Diagram.column_of(self, step: Step) -> Int {
 }
 
 // Returns the column where each line starts. That's its year's, moved as little as it takes for a
-// child to start to the right of its parent, and no further left than its older siblings.
+// child to start to the right of its parent, and no further left than its older siblings. Stems
+// that come from above the top row keep their order too, and only sisters share one.
 fn Diagram.start_columns(self, tree: Tree, oldest_first: [SpeciesId]) -> Map<SpeciesId, Int> {
-  var starts = Map<SpeciesId, Int>()
+  var starts = Map<SpeciesId, Int>(), from_above = List<SpeciesId>()
   for id in oldest_first {
-    parent_start = if tree.parent(id) is some(parent) { starts.get(parent) else -1 } else { -1 }
-    starts[id] = max(@column_of(tree.species[id].origin.step), parent_start + 1)
+    starts[id] = @column_of(tree.species[id].origin.step)
+    parent = tree.parent(id) else continue
+    if starts.has(parent) {
+      starts[id] = max(starts[id], starts[parent] + 1)
+      continue
+    }
+
+    if from_above.last() is some(older) {
+      starts[id] = max(starts[id], starts[older] + room_between(tree, older, id))
+    }
+
+    from_above.push(id)
   }
 
   // Whatever that pushed past the right edge comes back, and makes room to its left.
@@ -72,11 +83,19 @@ fn Diagram.start_columns(self, tree: Tree, oldest_first: [SpeciesId]) -> Map<Spe
   for id in oldest_first.reversed() {
     before_children = (leftmost_child.get(id) else edge + 1) - 1
     before_siblings = leftmost_child.get(tree.parent(id)) else edge
+    if from_above.find(id) is some(index) and from_above.get(index + 1) is some(younger) {
+      starts[id] = min(starts[id], starts[younger] - room_between(tree, id, younger))
+    }
+
     starts[id] = max(min(starts[id], min(before_children, before_siblings)), 0)
     leftmost_child[tree.parent(id)] = starts[id]
   }
 
   starts
+}
+
+fn room_between(tree: Tree, a: SpeciesId, b: SpeciesId) -> Int {
+  if tree.parent(a) == tree.parent(b) { 0 } else { 1 }
 }
 
 // Draws the stem from row `top` down to a species' own row, which may be out of sight.
