@@ -121,6 +121,13 @@ test "the chart shows each trait and the population, by species or by region" {
   expect terminal.press("c").contains("follow")
 }
 
+test "the chart doesn't count a species that has died out since the last census" {
+  var terminal = Terminal()
+  _ = terminal.press("n".repeat(10) + "s".repeat(10) + "5")
+  _ = terminal.wait(2)
+  expect terminal.press("c\t" + left + left).contains("† Meadow Gribwick")
+}
+
 // Runs an island until it has had three species.
 fn Terminal.with_three_species() -> Terminal {
   var terminal = Terminal { app: App { world: World(4) }, session: ui.Session.new((80, 24)) }
