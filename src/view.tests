@@ -1,6 +1,7 @@
 // A Session runs the view with no terminal.
 import random
 import system { FakeDisk }
+import ./land { Region }
 import ./save_file
 import ./world { World }
 
@@ -126,6 +127,23 @@ test "the chart doesn't count a species that has died out since the last census"
   _ = terminal.press("n".repeat(10) + "s".repeat(10) + "5")
   _ = terminal.wait(2)
   expect terminal.press("c\t" + left + left).contains("† Meadow Gribwick")
+}
+
+test "in the first year of any climate, the chart marks just the groups that are empty" (
+  dials: climate.Climate,
+  steps: u8,
+) {
+  var terminal = Terminal()
+  terminal.app.world.set_climate(dials)
+  for _ in 0..steps % 24 { _ = terminal.app.world.step() }
+  world = terminal.app.world
+  by_region = terminal.press("c")
+  for region in Region.all {
+    is_empty = world.creatures().all(animal => world.land.region(animal.place) != region)
+    expect by_region.contains("† {region.title}") == is_empty
+  }
+
+  expect terminal.press("\t").contains("† Meadow Gribwick") == world.creatures().is_empty()
 }
 
 // Runs an island until it has had three species.
