@@ -34,7 +34,8 @@
   moisture (to ±80). Every new island is whole, and a sea of +70 m parts its three highlands.
 - Hunters leave alone animals with a diet near their own, much larger ones, and scarce ones.
 - If everything dies, the world pauses and stays empty. Its tree can still be browsed.
-- Charts keep every year for the last 200, and fewer of the older ones.
+- Charts keep every year for the last 200, and fewer of the older ones. Their numbers, and a
+  species' peak, come from the yearly count. A † marks a species or a region that's empty now.
 - Starting to follow an animal zooms in and drops to the slowest speed.
 - A resumed world starts paused. The cursor, the speed and the open screen aren't saved.
 - `q`, Ctrl-C and `l` ask first, unless they find the running world in the file. Ctrl-C at the

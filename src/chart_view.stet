@@ -86,18 +86,25 @@ fn draw_value_axis(edit frame: Frame, ceiling: Int, rows: Int) {
   }
 }
 
-// Names the lines that reach the latest census, from the highest down, and then the others.
+fn has_members(world: World, group: Group) -> Bool {
+  match group {
+    :species(id) => world.tree.is_living(id)
+    :region(region) => world.creatures().any(animal => world.land.region(animal.place) == region)
+  }
+}
+
+// Names the groups that have members, from the highest line down, and then the others.
 fn draw_legend(edit frame: Frame, world: World, chart: Chart, lines: Map<Group, List<Point>>) {
   ends = lines
-    .map((group, points) => (group, points[points.size - 1]))
-    .sorted_by(((_, end)) => (-end.year, -end.value))
-  for index, (group, end) in ends.first_items(frame.rows - top - bottom) {
+    .map((group, points) => (group, points[points.size - 1], not has_members(world, group)))
+    .sorted_by(((_, end, is_gone)) => (is_gone, -end.year, -end.value))
+  for index, (group, end, is_gone) in ends.first_items(frame.rows - top - bottom) {
     title = match group {
       :species(id) => world.tree.name(id)
       :region(region) => region.title
     }
 
-    value = if end.year == world.year() { "{shown(chart, end.value)}" } else { "†" }
+    value = if is_gone { "†" } else { "{shown(chart, end.value)}" }
     frame.put(
       frame.columns - legend_width,
       top + index,
