@@ -1,0 +1,17 @@
+import ./climate { Climate }
+
+// Returns the zoomed map of island 1, with the cursor at column 20 and row 10.
+fn zoomed(sea: climate.SeaLevel, cursor: Place) -> Frame {
+  var app = App { world: World(1), cursor, is_zoomed: true }, frame = Frame.new((40, 20))
+  app.world.set_climate(Climate { sea })
+  draw(edit frame, app)
+  frame
+}
+
+fn is_water(run: tui.Run) -> Bool {
+  run.style.background is :rgb(red, green, blue) and blue > green > red
+}
+
+test "when the sea is low, the land doesn't run on past the edge of the world" {
+  expect zoomed(-40, Place { x: 48, y: 0 }).runs()[0].all(run => is_water(run))
+}
