@@ -15,3 +15,20 @@ fn is_water(run: tui.Run) -> Bool {
 test "when the sea is low, the land doesn't run on past the edge of the world" {
   expect zoomed(-40, Place { x: 48, y: 0 }).runs()[0].all(run => is_water(run))
 }
+
+test "the map has water just where there's sea, or no world" (
+  sea: climate.SeaLevel,
+  cursor: Place,
+) {
+  var land = World(1).land
+  land.climate.sea = sea
+  for row, runs in zoomed(sea, cursor).runs() {
+    // The cursor's brackets cover the ground.
+    if row == 10 { continue }
+    cells = runs.flat_map(run => List.filled(run.text.char_count(), is_water(run)))
+    for column, is_shown_wet in cells {
+      place = cursor.offset(column / 2 - 10, row - 10)
+      expect is_shown_wet == not (place is some(inside) and land.is_dry(inside))
+    }
+  }
+}
