@@ -31,12 +31,19 @@ fn Camera.new(app: App, frame: Frame) -> Camera {
   }
 }
 
-// Returns the place at a point on the screen. Beyond the grid, its edge of open sea carries on.
-fn Camera.place_at(self, column: F64, row: F64) -> Place {
-  Place {
-    x: (@left + column * @places_per_column).to_int_clamped(0, grid.width - 1),
-    y: (@top + row * @places_per_row).to_int_clamped(0, grid.height - 1),
+data Spot { color: Rgb, is_dry: Bool }
+
+// Returns the ground at a point on the screen. Beyond the grid there's only sea, which is as deep
+// as at the edge.
+fn Camera.spot_at(self, land: Land, column: F64, row: F64) -> Spot {
+  x = (@left + column * @places_per_column).floor().to_int_clamped(-1, grid.width)
+  y = (@top + row * @places_per_row).floor().to_int_clamped(-1, grid.height)
+  if grid.place(x, y) is some(place) {
+    return Spot { color: color_of(land, place), is_dry: land.is_dry(place) }
   }
+
+  edge = Place { x: x.clamp(0, grid.width - 1), y: y.clamp(0, grid.height - 1) }
+  Spot { color: sea_color(max(-land.altitude(edge), 0)), is_dry: false }
 }
 
 // Returns the column and row of a place, which may be off the screen.
@@ -46,13 +53,12 @@ fn Camera.cell_of(self, place: Place) -> (Int, Int) {
   (column.floor().to_int_clamped(-1, 1 << 20), row.floor().to_int_clamped(-1, 1 << 20))
 }
 
+fn sea_color(depth: Int) -> Rgb { rgb(20, 96, 168).toward(rgb(0, 28, 110), depth * 2) }
+
 // The land's colors have little blue, or a terminal with 256 colors would round them to gray.
 fn color_of(land: Land, place: Place) -> Rgb {
   altitude = land.altitude(place)
-  if altitude <= 0 {
-    return rgb(20, 96, 168).toward(rgb(0, 28, 110), -altitude * 2)
-  }
-
+  if altitude <= 0 { return sea_color(-altitude) }
   weather = land.weather(place)
   rgb(170, 132, 44)
     .toward(rgb(78, 124, 22), (weather.moisture - 12) * 3)
@@ -64,18 +70,17 @@ fn color_of(land: Land, place: Place) -> Rgb {
 }
 
 // A cell of the screen covers two places, one above the other.
-fn Camera.halves(self, column: Int, row: Int) -> (Place, Place) {
+fn Camera.halves(self, land: Land, column: Int, row: Int) -> (Spot, Spot) {
   middle = F64(column) + 0.5
-  (@place_at(middle, F64(row) + 0.25), @place_at(middle, F64(row) + 0.75))
+  (@spot_at(land, middle, F64(row) + 0.25), @spot_at(land, middle, F64(row) + 0.75))
 }
 
 // Half blocks are kept for the shore, so that the island has an outline even without colors.
 fn draw_ground(edit frame: Frame, land: Land, camera: Camera, column: Int, row: Int) {
-  (upper, lower) = camera.halves(column, row)
-  above = color_of(land, upper)
-  below = color_of(land, lower)
+  (upper, lower) = camera.halves(land, column, row)
+  (above, below) = (upper.color, lower.color)
   both = above.toward(below, 50)
-  (mark, color, background) = match (land.is_dry(upper), land.is_dry(lower)) {
+  (mark, color, background) = match (upper.is_dry, lower.is_dry) {
     (true, true) => (" ", both, both)
     (true, false) => ("▀", above, below)
     (false, true) => ("▄", below, above)
@@ -93,8 +98,8 @@ fn draw_animal(edit frame: Frame, world: World, camera: Camera, animal: Creature
   ground = color_of(world.land, animal.place)
 
   // From far off, an animal on the shore would cover a narrow strait.
-  (upper, lower) = camera.halves(column, row)
-  is_shore = not world.land.is_dry(upper) or not world.land.is_dry(lower)
+  (upper, lower) = camera.halves(world.land, column, row)
+  is_shore = not upper.is_dry or not lower.is_dry
   if is_shore and camera.places_per_row > 1.0 { return }
 
   // Bright colors would be lost on snow.
