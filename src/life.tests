@@ -88,19 +88,33 @@ test "a herding animal pays for its company, and a lone one doesn't" {
   expect alone - together == 250
 }
 
+fn strip(edit larder: Larder, is_left: fn(Place, Food) -> Bool) {
+  for index in 0..grid.area {
+    place = grid.place_at(index)
+    for food in Food.all {
+      if not is_left(place, food) { larder.remove(place, food, larder.amount(place, food)) }
+    }
+  }
+}
+
+// For taking turns one at a time, with nothing growing back between them.
+fn scene_of(wildlife: Wildlife, land: Land) -> Scene {
+  from land
+
+  Scene {
+    land,
+    now: 30,
+    everyone: Crowd(wildlife.creatures, _ => true),
+    hunters: Crowd(wildlife.creatures, animal => hunting.is_hunter(animal.genes)),
+  }
+}
+
 // Returns what a lone animal gains in an average step, if food is left only where `is_left` says.
 fn balance(genes: Genome, climate: Climate, is_left: fn(Place, Food) -> Bool) -> Int {
   land = island(climate)
   var start = gathering(land, [genes]), rng = random.new(1), total = 0
   start.larder.add_meat(meadow, 5000)
-  for index in 0..grid.area {
-    place = grid.place_at(index)
-    for food in Food.all {
-      if not is_left(place, food) {
-        start.larder.remove(place, food, start.larder.amount(place, food))
-      }
-    }
-  }
+  strip(edit start.larder, is_left)
 
   // This takes the turn by itself, so that nothing grows back first.
   crowd = Crowd(start.creatures, _ => false)
@@ -252,13 +266,7 @@ fn togetherness(genes: Genome) -> (Int, Int) {
   var rng = random.new(1), count = 0, most = 0
 
   // This takes the turn by itself, since fresh growth at its feet would keep any animal there.
-  scene = Scene {
-    land,
-    now: 30,
-    everyone: Crowd(start.creatures, _ => true),
-    hunters: Crowd(start.creatures, _ => false),
-  }
-
+  scene = scene_of(start, land)
   for _ in 0..200 {
     var wildlife = copy start
     wildlife.take_turn(0, scene, edit rng)
@@ -275,4 +283,28 @@ test "a herding animal keeps to its neighbor, and is jostled for it" {
   (herder, loner) = (togetherness(high(:herding)), togetherness(low(:herding)))
   expect herder.0 == 200 and loner.0 < 150
   expect loner.1 - herder.1 == 250
+}
+
+// Returns what the first of some herders pays for company in a turn with nothing to eat, and
+// whether it ends up beside another. It starts in the meadow, and the others at these offsets.
+fn price_of_company(offsets: [(Int, Int)], seed: Int) -> (Int, Bool) {
+  (land, genes) = (island(), high(:herding))
+  var wildlife = gathering(land, List.filled(offsets.size + 1, genes)), rng = random.new(seed)
+  for index, (east, south) in offsets {
+    wildlife.creatures[index + 1].place = Place { x: meadow.x + east, y: meadow.y + south }
+  }
+
+  strip(edit wildlife.larder, (_, _) => false)
+  before = wildlife.creatures[0].energy
+  wildlife.take_turn(0, scene_of(wildlife, land), edit rng)
+  animal = wildlife.creatures[0]
+  costs = body.upkeep(genes) + body.strain(genes, land.weather(animal.place))
+  has_company = wildlife.creatures[1..].any(other => other.place.steps_to(animal.place) <= 1)
+  (before - animal.energy - costs, has_company)
+}
+
+test "a herder pays for the neighbor at its side, even if another is further off" {
+  for seed in 0..20 {
+    expect price_of_company([(1, 0), (-2, -2)], seed) != (0, true)
+  }
 }
