@@ -308,3 +308,15 @@ test "a herder pays for the neighbor at its side, even if another is further off
     expect price_of_company([(1, 0), (-2, -2)], seed) != (0, true)
   }
 }
+
+type Offset = Int where -3 <= it <= 3
+type Offsets = List<(Offset, Offset)> where it.size <= 6
+
+test "in any herd, an animal is jostled exactly when it feeds beside another" (
+  offsets: Offsets,
+  seed: Int,
+) {
+  (price, has_company) =
+    price_of_company(offsets.map(((east, south)) => (Int(east), Int(south))), seed)
+  expect price == if has_company { 250 } else { 0 }
+}
