@@ -279,7 +279,7 @@ fn Wildlife.strike(
 
   @creatures[index].activity = :chasing
   strike = hunting.Strike {
-    has_company: @companion(target, 1, scene) is not none,
+    has_company: @has_company(target, @creatures[target].place, scene),
     is_noticed: @flee(target, scene, edit rng),
     rivals,
   }
@@ -324,15 +324,18 @@ fn Wildlife.rivals(self, index: Int, scene: Scene) -> Size {
   count
 }
 
-// Returns where a neighbor of its own kind is, if it has one.
-fn Wildlife.companion(self, index: Int, range: Int, scene: Scene) -> Place? {
+// Whether it would be beside one of its own kind there. That both protects it and costs it.
+fn Wildlife.has_company(self, index: Int, place: Place, scene: Scene) -> Bool {
+  @companion(index, place, 1, scene) is not none
+}
+
+// Returns where one of its own kind is, if there's any within range of the place.
+fn Wildlife.companion(self, index: Int, place: Place, range: Int, scene: Scene) -> Place? {
   animal = @creatures[index]
   var found: Place? = none
-  scene.everyone.each_near(animal.place, range, other_index => {
+  scene.everyone.each_near(place, range, other_index => {
     other = @creatures[other_index]
-    if found is none
-        and animal.place.steps_to(other.place) <= range
-        and animal.accepts(other, scene.now) {
+    if found is none and place.steps_to(other.place) <= range and animal.accepts(other, scene.now) {
       found = other.place
     }
   })
@@ -427,7 +430,7 @@ fn Wildlife.choose_pasture(self, index: Int, scene: Scene, edit rng: Rng) -> Pas
   genes = @creatures[index].genes
   start = @creatures[index].place
   var place = start, meal = @best_meal(genes, start)
-  companion = @companion(index, herding_range, scene)
+  companion = @companion(index, start, herding_range, scene)
   var best_worth = appeal(genes, meal, start, companion, scene)
   for _ in 0..body.places_searched(genes) {
     other = start.offset(rng.below(5) - 2, rng.below(3) - 1) else continue
@@ -437,7 +440,7 @@ fn Wildlife.choose_pasture(self, index: Int, scene: Scene, edit rng: Rng) -> Pas
     if worth >= best_worth { (place, meal, best_worth) = (other, other_meal, worth) }
   }
 
-  Pasture { place, meal, has_company: is_beside(place, companion) }
+  Pasture { place, meal, has_company: @has_company(index, place, scene) }
 }
 
 fn Wildlife.forage(edit self, index: Int, pasture: Pasture) {
@@ -456,13 +459,10 @@ fn Wildlife.forage(edit self, index: Int, pasture: Pasture) {
   if pasture.has_company { animal.energy -= body.jostling(animal.genes) }
 }
 
-fn is_beside(place: Place, companion: Place?) -> Bool {
-  companion is some(other) and place.steps_to(other) <= 1
-}
-
 // How good a place looks to an animal, in energy. One that herds will pass up food to have company.
 fn appeal(genes: Genome, meal: Meal, place: Place, companion: Place?, scene: Scene) -> Int {
-  company = if is_beside(place, companion) { genes.level(:herding) } else { 0 }
+  is_beside = companion is some(other) and place.steps_to(other) <= 1
+  company = if is_beside { genes.level(:herding) } else { 0 }
   meal.energy - body.strain(genes, scene.land.weather(place)) + company
 }
 
