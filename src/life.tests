@@ -62,6 +62,21 @@ test "a grazer that notices a chase runs away from it" {
   expect wildlife.creatures[0].place.steps_to(hunter_place) == 3
 }
 
+// Whether the wariest grazer runs, once a hunter has come from `start` to `end` in this step.
+fn notices_hunter(place: Place, start: Place, end: Place) -> Bool {
+  land = island()
+  var wildlife = gathering(land, [high(:wariness), wolf]), rng = random.new(1)
+  (wildlife.creatures[0].place, wildlife.creatures[1].place) = (place, start)
+  scene = scene_of(wildlife, land)
+  (wildlife.creatures[1].place, wildlife.creatures[1].activity) = (end, :chasing)
+  wildlife.flee(0, scene, edit rng)
+}
+
+test "the wariest grazer sees a hunter that has just run up, from either side" {
+  place = Place { x: 29, y: 33 }
+  expect notices_hunter(place, Place { ..place, x: each(31, 27) }, place)
+}
+
 test "a pale coat hides on snow, and a dark one in the woods" {
   pale = first_grazer.with_level(:shade, 50)
   dark = first_grazer.with_level(:shade, 800)
