@@ -77,6 +77,21 @@ test "the wariest grazer sees a hunter that has just run up, from either side" {
   expect notices_hunter(place, Place { ..place, x: each(31, 27) }, place)
 }
 
+type Run = Int where -4 <= it <= 4
+
+test "wherever a chase began, the wariest grazer notices it exactly if it ends beside it" (
+  place: Place,
+  east: Offset,
+  south: Offset,
+  run_east: Run,
+  run_south: Run,
+) {
+  expect hunting.stride(high(:legs)) == 4
+  end = place.offset(east, south) else place
+  start = end.offset(run_east, run_south) else end
+  expect notices_hunter(place, start, end) == (place.steps_to(end) <= 1)
+}
+
 test "a pale coat hides on snow, and a dark one in the woods" {
   pale = first_grazer.with_level(:shade, 50)
   dark = first_grazer.with_level(:shade, 800)
