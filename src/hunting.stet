@@ -20,8 +20,14 @@ pub fn can_prey_on(hunter: Genome, prey: Genome) -> Bool {
     and prey.level(:size) <= hunter.level(:size) + 300
 }
 
+pub const longest_stride = 4
+
 // How many places it covers in a step when it runs.
-pub fn stride(genes: Genome) -> Int { 2 + genes.level(:legs) / 350 }
+pub fn stride(genes: Genome) -> Int {
+  claim result <= longest_stride
+
+  2 + genes.level(:legs) / 350
+}
 
 // The chance that it notices a hunter that's close.
 pub fn alertness(genes: Genome) -> Percent { 10 + genes.level(:wariness) * 90 / 1000 }

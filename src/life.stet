@@ -16,6 +16,11 @@ pub data Wildlife { creatures: List<Creature>, larder: Larder, next_id: Size }
 // What stays the same throughout a step.
 data Scene { land: read Land, now: Step, everyone: Crowd, hunters: Crowd }
 
+// The index has the hunters where they began the step, and one that's chasing has run since then.
+fn Scene.each_hunter_near(self, place: Place, range: Int, visit: fn(Int)) {
+  @hunters.each_near(place, range + hunting.longest_stride, visit)
+}
+
 const fullness_to_breed = 80
 const courting_range = 3
 const wading_range = 3
@@ -220,7 +225,7 @@ fn Wildlife.flee(edit self, index: Int, scene: Scene, edit rng: Rng) -> Bool {
 
 fn Wildlife.nearest_threat(self, animal: Creature, scene: Scene) -> Place? {
   var nearest: Place? = none, range = hunting.alarm_range
-  scene.hunters.each_near(animal.place, range, index => {
+  scene.each_hunter_near(animal.place, range, index => {
     other = @creatures[index]
     steps = animal.place.steps_to(other.place)
     if steps <= range
@@ -312,7 +317,7 @@ fn Wildlife.spot_prey(self, hunter: Creature, scene: Scene, edit rng: Rng) -> In
 fn Wildlife.rivals(self, index: Int, scene: Scene) -> Size {
   place = @creatures[index].place
   var count = 0
-  scene.hunters.each_near(place, hunting.territory, other => {
+  scene.each_hunter_near(place, hunting.territory, other => {
     is_rival = @creatures[other].activity is :chasing | :feasting
     if is_rival
         and other != index
