@@ -70,6 +70,15 @@ test "a flood drowns those who can't reach the shore, and leaves nobody in the s
   }
 }
 
+test "a flood drowns nobody who's within three places of a shore" {
+  var world = World(1)
+  world.set_climate(Climate { sea: 120 })
+  places = List.filled_by(grid.area, index => grid.place_at(index))
+  for animal in world.step().dead.filter(animal => animal.death is :drowning) {
+    expect not places.any(place => place.steps_to(animal.place) <= 3 and world.land.is_dry(place))
+  }
+}
+
 // Numbers the patches of dry land, so that two places have the same number if they're joined.
 fn patches_of(land: Land) -> Map<grid.Place, Int> {
   var patches = Map<grid.Place, Int>()
