@@ -288,6 +288,30 @@ test "an animal in the sea reaches a shore that's three places away, and not fou
   expect dead.any(animal => animal.death is :drowning) == (distance == 4)
 }
 
+// Returns where an animal ends up after a turn that it begins at this place, unless it drowns.
+fn refuge(land: Land, place: Place) -> Place? {
+  var wildlife = gathering(land, [first_grazer]), rng = random.new(1)
+  wildlife.creatures[0].place = place
+  wildlife.take_turn(0, scene_of(wildlife, land), edit rng)
+  if wildlife.creatures[0].death is :drowning { none } else { wildlife.creatures[0].place }
+}
+
+test "at any sea level, an animal wades to the nearest shore if that's within three places" (
+  sea: climate.SeaLevel,
+  row: grid.Y,
+) {
+  land = island(Climate { sea })
+  dry = List.filled_by(grid.area, index => grid.place_at(index)).filter(place => land.is_dry(place))
+  for x in 0..grid.width {
+    place = Place { x, y: row }
+    nearest = dry.map(shore => shore.steps_to(place)).min() else 99
+    if nearest is not 1..=4 { continue }
+    shore = refuge(land, place)
+    expect shore.map(found => found.steps_to(place)) == if nearest <= 3 { nearest } else { none }
+    if shore is some(found) { expect land.is_dry(found) }
+  }
+}
+
 // Over many turns from the same start, returns how often the first of two animals ends up beside
 // where the second began, and the most energy that it has then.
 fn togetherness(genes: Genome) -> (Int, Int) {
