@@ -189,11 +189,13 @@ fn Wildlife.wade(edit self, index: Int, scene: Scene) {
 
   edit animal = @creatures[index]
   for distance in 1..=wading_range {
-    for (east, south) in grid.directions {
-      shore = animal.place.offset(east * distance, south * distance) else continue
-      if scene.land.is_dry(shore) {
-        (animal.place, animal.activity) = (shore, :wading)
-        return
+    for south in -distance..=distance {
+      for east in -distance..=distance {
+        shore = animal.place.offset(east, south) else continue
+        if scene.land.is_dry(shore) {
+          (animal.place, animal.activity) = (shore, :wading)
+          return
+        }
       }
     }
   }

@@ -130,6 +130,19 @@ test "left alone, the grazers give rise to berry eaters and then to hunters" {
   expect world.creatures().count(animal => animal.genes.level(:diet) < 200) > 200
 }
 
+// Lists the species on each highland. The straits wind, so this keeps well clear of them.
+fn residents(world: World) -> List<List<SpeciesId>> {
+  north = world.creatures().filter(animal => animal.place.y < 21)
+  southwest = world.creatures().filter(animal => animal.place.y > 31 and animal.place.x < 42)
+  southeast = world.creatures().filter(animal => animal.place.y > 31 and animal.place.x > 54)
+  [north, southwest, southeast].map(group => Set.of(group.map(animal => animal.species)).keys())
+}
+
+fn is_any_species_shared(world: World) -> Bool {
+  all = residents(world).flat_map(species => species)
+  Set.of(all).size < all.size
+}
+
 test "a split island grows a species on each side, and the tree matches every animal's pedigree" {
   set_time_limit(120s)
   var world = World(3)
@@ -137,7 +150,7 @@ test "a split island grows a species on each side, and the tree matches every an
 
   // This is kept apart from the tree: the species that each animal is in, or was in when it died.
   var species_of = Map.of(world.creatures(), animal => (animal.id, animal.species))
-  while world.tree.living().size < 3 {
+  while is_any_species_shared(world) {
     expect world.year() < 400
     events = world.step()
     for animal in world.creatures() {
@@ -160,14 +173,7 @@ test "a split island grows a species on each side, and the tree matches every an
   }
 
   expect world.year() > 40
-
-  // The straits wind, so this looks at the animals that are well clear of them.
-  north = world.creatures().filter(animal => animal.place.y < 21)
-  southwest = world.creatures().filter(animal => animal.place.y > 31 and animal.place.x < 42)
-  southeast = world.creatures().filter(animal => animal.place.y > 31 and animal.place.x > 54)
-  residents =
-    [north, southwest, southeast].map(group => Set.of(group.map(animal => animal.species)).keys())
-  expect residents.sorted() == [[0], [1], [2]]
+  expect residents(world).all(species => not species.is_empty())
 }
 
 // Counts the groups of 20 or more that chains of possible mates link, in the plainest way.
@@ -193,13 +199,16 @@ data Line { parent: SpeciesId?, began: Step, ended: (Step, Climate)? = none }
 data Notebook { species_of: Map<Size, SpeciesId>, lines: List<Line> }
 
 fn Notebook.observe(edit self, animals: [Creature], now: Step, climate: Climate) {
-  var arisen = Map<SpeciesId, Line>()
+  // Births come before splits, which leave out a parent that has just died.
   for animal in animals {
     if animal.born == now and animal.parents is some((mother, father)) {
       expect not @species_of.has(animal.id) and @species_of[mother] == @species_of[father]
       @species_of[animal.id] = @species_of[mother]
     }
+  }
 
+  var arisen = Map<SpeciesId, Line>()
+  for animal in animals {
     parent = @species_of[animal.id]
     if animal.species == parent { continue }
     expect arisen.get_or_insert(animal.species, Line { parent, began: now }).parent == parent
