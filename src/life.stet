@@ -80,10 +80,18 @@ spec fn has_one_birth(later: Wildlife, earlier: Wildlife, now: Step) -> Bool {
     and later.next_id == earlier.next_id + 1
 }
 
-// Nobody has gained any energy but the animal at `index`, which has gained no more than `gain`.
+// Nobody's energy has changed but that of the animal at `index`, which has gained `gain` at most.
 spec fn gains_at_most(later: [Creature], earlier: [Creature], index: Int, gain: Int) -> Bool {
   later.size >= earlier.size and every i in 0..earlier.size {
-    later[i].energy <= earlier[i].energy + if i == index { gain } else { 0 }
+    gained = later[i].energy - earlier[i].energy
+    if i == index { gained <= gain } else { gained == 0 }
+  }
+}
+
+// Any newborn has some energy, and less than the animal at `index` has lost.
+spec fn pays_for_birth(later: [Creature], earlier: [Creature], index: Int) -> Bool {
+  every i in earlier.size..later.size {
+    0 < later[i].energy < earlier[index].energy - later[index].energy
   }
 }
 
@@ -107,6 +115,10 @@ pub fn Wildlife.live(edit self, land: Land, now: Step, edit rng: Rng) -> List<Cr
   }
 
   claim every animal in @creatures { has_paid_its_way(animal, old @creatures) }
+  claim every animal in @creatures {
+    animal.energy > 0 and (animal.id < old @next_id or animal.born == now)
+  }
+
   claim every animal in result { animal.death is not none }
 
   // Nobody goes missing.
@@ -133,8 +145,10 @@ pub fn Wildlife.live(edit self, land: Land, now: Step, edit rng: Rng) -> List<Cr
         or @creatures[i].energy <= was.energy + if i < index { best_balance(was.genes) } else { 0 }
     }
 
+    invariant every i in 0..index { @creatures[i].death is not none or @creatures[i].energy > 0 }
     invariant every i in count..@creatures.size {
       @creatures[i].born == now
+        and @creatures[i].energy > 0
         and @creatures[i].id >= old @next_id
         and was_born_to(@creatures[i], old @creatures, @creatures[i].species)
     }
@@ -160,6 +174,8 @@ spec fn dues(animal: Creature, land: Land) -> Int {
 
 fn Wildlife.take_turn(edit self, index: Int, scene: Scene, edit rng: Rng) {
   claim has_same_animals(self, old self) or has_one_birth(self, old self, scene.now)
+  claim pays_for_birth(@creatures, old @creatures, index)
+  claim @creatures[index].energy > 0 or @creatures[index].death is not none
 
   // An animal that lives through its turn has paid for the weather where it stands, too.
   claim gains_at_most(
@@ -208,6 +224,7 @@ fn Wildlife.wade(edit self, index: Int, scene: Scene) {
 fn Wildlife.flee(edit self, index: Int, scene: Scene, edit rng: Rng) -> Bool {
   claim has_same_animals(self, old self)
   claim gains_at_most(@creatures, old @creatures, index, 0)
+  claim @creatures[index].energy == (old @creatures)[index].energy
 
   threat = @nearest_threat(@creatures[index], scene) else return false
   edit animal = @creatures[index]
@@ -354,6 +371,7 @@ fn Wildlife.companion(self, index: Int, place: Place, range: Int, scene: Scene) 
 // Returns whether that took its turn.
 fn Wildlife.court(edit self, index: Int, scene: Scene, edit rng: Rng) -> Bool {
   claim has_same_animals(self, old self) or (result and has_one_birth(self, old self, scene.now))
+  claim pays_for_birth(@creatures, old @creatures, index)
   claim gains_at_most(@creatures, old @creatures, index, 0)
 
   mother = @creatures[index]

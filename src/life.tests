@@ -262,6 +262,19 @@ test "an animal breeds only with an adult of its own species that's close enough
   expect father_among(unequal, land, 20) is none and father_among(unequal, land, 30) == 1
 }
 
+test "two animals breed across dry ground, and not across even one place of water" {
+  whole = island()
+  parted = island(Climate { sea: 50 })
+  west = List.filled_by(grid.area, index => grid.place_at(index)).first_where(place => {
+    [0, 1, 2].map(east => place.offset(east, 0).map(next => parted.is_dry(next)) else false)
+      == [true, false, true]
+  }) else panic("there's a narrow strait")
+
+  var pair = gathering(whole, [first_grazer, first_grazer])
+  (pair.creatures[0].place, pair.creatures[1].place) = (west, Place { ..west, x: west.x + 2 })
+  expect father_among(pair, whole) == 1 and father_among(pair, parted) is none
+}
+
 test "an animal prefers the mate whose diet is most like its own" {
   land = island()
   best = each(1..4)

@@ -142,6 +142,11 @@ pub fn World.step(edit self) -> Events uses nothing {
     life.has_paid_its_way(animal, old @wildlife.creatures)
   }
 
+  // Nobody lives on with no energy left, and a newborn is as young as this step.
+  claim every animal in @wildlife.creatures {
+    animal.energy > 0 and (animal.id < old @wildlife.next_id or animal.born == @now)
+  }
+
   // Nobody leaves except by dying.
   claim every was in old @wildlife.creatures {
     (any animal in @wildlife.creatures { animal.id == was.id })
