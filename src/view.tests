@@ -11,7 +11,7 @@ const down = "\x1b[B"
 const left = "\x1b[D"
 const right = "\x1b[C"
 
-type Terminal { app: App, session: ui.Session }
+type Terminal { app: App, session: ui.Session, path: Path = "island.world" }
 
 fn Terminal.new(columns: Int = 80, rows: Int = 24) -> Terminal {
   Terminal { app: App { world: World(1) }, session: ui.Session.new((columns, rows)) }
@@ -20,9 +20,8 @@ fn Terminal.new(columns: Int = 80, rows: Int = 24) -> Terminal {
 // Types the keys, and returns the text on the screen.
 fn Terminal.press(edit self, typed: Str) -> Text {
   @session.send_keys(typed, uses_alt: false)
-  frame = @session.render((edit provider) => with ui.View = edit provider {
-    show(edit @app, "island.world")
-  })
+  frame =
+    @session.render((edit provider) => with ui.View = edit provider { show(edit @app, @path) })
 
   frame.text()
 }
@@ -246,6 +245,13 @@ test "if the save fails, it doesn't quit, and the last save is still whole" {
   expect terminal.press("qy").contains("Not saved") and not terminal.session.has_quit()
   expect Fs.files["island.world"] == before
   expect terminal.press("q").contains("Save this world") and not terminal.session.has_quit()
+}
+
+test "a refused save says why, even if the file's name is as wide as the screen" {
+  var terminal = Terminal()
+  terminal.path = "documents/games/island-evolution/saved-worlds/the-frozen-north.world"
+  Fs.files[terminal.path.display()] = copy "shopping list".bytes
+  expect terminal.press("w").contains("it isn't a saved world")
 }
 
 type Side = first | second
