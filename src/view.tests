@@ -254,6 +254,35 @@ test "a refused save says why, even if the file's name is as wide as the screen"
   expect terminal.press("w").contains("it isn't a saved world")
 }
 
+table Trouble | reason: Str {
+  not_a_world | "it isn't a saved world"
+  cut_short   | "it's damaged"
+  denied      | "access is denied"
+}
+
+type NameLength = Int where 1 <= it <= 200
+
+test "whatever its file is called, a save or a reload that fails says why" (
+  length: NameLength,
+  trouble: Trouble,
+  is_saving: Bool,
+) {
+  var terminal = Terminal()
+  name = "x".repeat(length)
+  terminal.path = "worlds/{name}"
+  Fs.files["worlds/{name}"] = copy "shopping list".bytes
+  match trouble {
+    :not_a_world => {}
+    :cut_short => Fs.files["worlds/{name}"] = copy save_file.encode(terminal.app.world)[..1000]
+    :denied => Fs.denied.push("worlds/{name}")
+  }
+
+  screen = terminal.press(if is_saving { "w" } else { "ly" })
+  expect screen.contains(if is_saving { "Not saved" } else { "Not loaded" })
+  expect screen.contains(trouble.reason)
+  expect screen.contains("Move it away") == (is_saving and trouble is not :denied)
+}
+
 type Side = first | second
 type Move = change(Side) | save(Side) | reload(Side) | remove_file
 type Moves = List<Move> where it.size <= 12
