@@ -5,16 +5,17 @@ import extra/tui { Key }
 import ./app { App, Question }
 import ./save_file
 
-// This pauses, since the island's news would soon replace the message.
+// This pauses, since the island's news would soon replace the message. It gets one row, so a path
+// goes last, where it can't push the reason off the screen.
 fn warn(edit app: App, take message: Text) { (app.notice, app.is_paused) = (message, true) }
 
 // Returns whether it was saved.
 pub fn save(edit app: App, path: Path) -> Bool {
   app.file.save(path, app.world) catch e {
     warn(edit app, match e {
-      io.Error(problem) => "Not saved: {problem}"
+      io.Error(problem) => "Not saved: {problem.reason}: {problem.path}"
       save_file.Unusable(problem) =>
-        "Not saved over {path.display()}: {problem.message}. Move it away first."
+        "Not saved over the file: {problem.message}. Move it away: {path.display()}"
     })
 
     return false
@@ -27,7 +28,7 @@ pub fn save(edit app: App, path: Path) -> Bool {
 fn reload(edit app: App, path: Path) {
   saved = app.file.load(path) catch e {
     warn(edit app, match e {
-      io.Error(problem) => "Not loaded: {problem}"
+      io.Error(problem) => "Not loaded: {problem.reason}: {problem.path}"
       save_file.Unusable(problem) => "Not loaded: {problem.message}."
     })
 
