@@ -5,8 +5,15 @@
   split. A smaller group that has drifted away keeps its old name until it grows or dies.
 - **Should closing the terminal save?** There's no chance to ask, so a hangup or SIGTERM saves over
   the world's file. That keeps the latest years, but replaces a save that was kept to go back to.
-  If the file can't be read by then, it's left alone and the running world is lost, since the
-  program may write no other file. Should it be allowed a second one for that?
+  If by then the file can't be read or written, or holds another copy's save, it's left alone and
+  the running world is lost, since the program may write no other file. Should it be allowed a
+  second one for that?
+- **Who are a population's relatives?** Here they're the species that it leaves. In about 1 split in
+  40, a few of its members are still close enough to breed with some other living species, though
+  the two never mate. Should a split wait until it's clear of every species?
+- **Must a save carry on exactly under a later version too?** It does under the version that wrote
+  it. A later one loads it unchanged and runs it by its own rules, so mending a rule changes its
+  future. The alternative is to keep each old rule for the worlds that began under it.
 
 ## Rules that must always hold
 1. **Nobody is handed an adaptation.** An animal keeps the genes it was born with, and each of them
@@ -32,6 +39,10 @@
 - No animal swims. One that the sea reaches scrambles up to three places to a shore, or drowns.
 - A dial acts at once. A notch is 3°C (to ±30), 10 m of sea (-40 to +200) or 20 points of a valley's
   moisture (to ±80). Every new island is whole, and a sea of +70 m parts its three highlands.
+- Company is an adult beside it that an animal could breed with. Herding protects it whenever it has
+  company, and costs it in each step that it forages in company, but not when it hunts or courts.
+- Animals are looked for near where they began the step, so one that has just moved can be
+  overlooked as company, a mate or prey. A hunter's run is allowed for.
 - Hunters leave alone animals with a diet near their own, much larger ones, and scarce ones.
 - If everything dies, the world pauses and stays empty. Its tree can still be browsed.
 - Charts keep every year for the last 200, and fewer of the older ones. Their numbers, and a
