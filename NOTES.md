@@ -1,41 +1,40 @@
 # Notes
 
 ## Open questions
-- **How many animals make a population?** The spec doesn't say. It's 20 here, on each side of a
-  split. A smaller group that has drifted away keeps its old name until it grows or dies.
 - **Should closing the terminal save?** There's no chance to ask, so a hangup or SIGTERM saves over
   the world's file. That keeps the latest years, but replaces a save that was kept to go back to.
   If by then the file can't be read or written, or holds another copy's save, it's left alone and
   the running world is lost, since the program may write no other file. Should it be allowed a
   second one for that?
-- **Who are a population's relatives?** Here they're the species that it leaves. In about 1 split in
-  40, a few of its members are still close enough to breed with some other living species, though
-  the two never mate. Should a split wait until it's clear of every species?
-- **Must a save carry on exactly under a later version too?** It does under the version that wrote
-  it. A later one loads it unchanged and runs it by its own rules, so mending a rule changes its
-  future. The alternative is to keep each old rule for the worlds that began under it.
 
 ## Rules that must always hold
 1. **Nobody is handed an adaptation.** An animal keeps the genes it was born with, and each of them
    is one parent's, give or take a small mutation. Only who survives and breeds changes a species.
 2. **Every advantage costs something.** Whatever a trait gains is paid for in food, or in other
-   weather.
-3. **One odd birth never adds a branch.** A new species is declared only for a whole population, and
-   only when none of its members could breed with any of the relatives that it leaves.
+   weather. No trait buys a longer life for free: of the genes, only size sets the lifespan.
+3. **One odd birth never adds a branch.** A new species is declared only for a whole population, which
+   is 20 animals on each side of the split, and only when none of its members could breed with any
+   of the species that it leaves. It doesn't wait on any other species.
 4. **The tree shows true ancestry.** A species hangs under the one that its founders were born into,
-   and it stays there for good, even after it dies out.
-5. **A reloaded world carries on exactly as it would have.** Looking at a world doesn't change it.
+   and it stays there for good, even after it dies out. The tree says what really killed it, and
+   its last deaths are those of its own members: the latest 30, or all if there are fewer.
+5. **A reloaded world carries on exactly as it would have,** under the version that wrote it. A
+   later version must open it, and runs it by its own rules. Looking at a world doesn't change it.
 6. **I don't lose a saved world.** A save that fails leaves the last one whole, and a file that
    can't be read, or that another copy of the program has saved since, is left alone.
 
 ## Other rules that a user would notice
 - Animals have no sexes. Any two adults of a species can mate if they're close enough in genes and
   song, and each prefers a mate with a diet like its own.
+- Only neighbors breed. A mate is at most three places away, over dry ground.
 - Close enough is at most 1,500 points. Each note that differs is 100, and a gene's whole range is
   500, or 1,500 for diet. Each gene's points are rounded down.
 - Species are counted once a year. A species stays whole as long as a chain of possible mates links
   its members. When it splits, the larger side keeps the name. It splits at most once a year.
+- A group of fewer than 20 that has drifted away keeps its old name until it grows or dies.
 - Species that have parted never merge again, however alike they become.
+- An animal dies of old age at 50 steps, plus one for each 2% of the range of size, plus up to 23
+  that depend on its number. A year is 24 steps.
 - No animal swims. One that the sea reaches scrambles up to three places to a shore, or drowns.
 - A dial acts at once. A notch is 3°C (to ±30), 10 m of sea (-40 to +200) or 20 points of a valley's
   moisture (to ±80). Every new island is whole, and a sea of +70 m parts its three highlands.
