@@ -1,0 +1,124 @@
+// What's left when the program is stopped with no chance to ask. These tests run the real main on a
+// simulated machine.
+import tasks
+import unix { SignalKind }
+import extra/tui
+import server/scenarios { HostProcess, read_file_bytes, start_command }
+import ./main as island
+import ./save_file
+import ./world { World }
+
+fn on_a_machine(scene: fn()) { scenarios.run(island.main, autostart: false, scene: scene) }
+
+// Types the keys, and returns the text on the screen a moment later.
+fn press(program: HostProcess, keys: Str) -> Text {
+  program.type_text(keys)
+  _ = tasks.sleep(20ms)
+  var pane = tui.Pane.new(80, 24, 0)
+  _ = pane.push(program.terminal_output().bytes)
+  pane.frame(0).text()
+}
+
+// The island stands still once it has started, until `run_to` is called.
+fn start(arguments: Str) -> HostProcess {
+  program = start_command(arguments, has_terminal: true)
+  if press(program, "").contains("A new island") { _ = press(program, " ") }
+  program
+}
+
+fn year(program: HostProcess) -> Int {
+  press(program, "").words().get(1)?.to_int() else panic("the top row has the year")
+}
+
+// It's left running, at 5 years a second.
+fn run_to(program: HostProcess, last_year: Int) {
+  years = last_year - year(program)
+  program.type_text("4")
+  _ = tasks.sleep(200ms * years + 10ms)
+  expect year(program) == last_year
+}
+
+fn stop(program: HostProcess, signal: SignalKind = :hup) {
+  program.signal(signal)
+  expect program.wait_for_exit(1s) is not none
+}
+
+fn quit(program: HostProcess, keys: Str) {
+  program.type_text(keys)
+  expect program.wait_for_exit(1s) == 0
+}
+
+fn contents(name: Str) -> List<u8> { read_file_bytes(name) else panic("there's no {name}") }
+
+// Whether the file is an ordinary save of an island that has been left alone for so many years.
+fn is_save_of(name: Str, seed: Int, years: Int) -> Bool {
+  var world = World(seed)
+  while world.year() < years { _ = world.step() }
+  contents(name) == save_file.encode(world)
+}
+
+fn is_resumed(program: HostProcess, in_year: Int, saved_in: Int? = none) -> Bool {
+  screen = press(program, "")
+  year(program) == in_year and screen.contains("paused") and match saved_in {
+    some(earlier) => screen.contains("unsaved") and screen.contains("save is of year {earlier}.")
+    none => not screen.contains("unsaved")
+  }
+}
+
+fn save_in_year_12_and_close_in_year_40() {
+  program = start("a.world --seed 5")
+  run_to(program, 12)
+  expect press(program, " w").contains("Saved year 12")
+  run_to(program, 40)
+  stop(program)
+}
+
+test "closing the terminal keeps the running world, and l still goes back to the save"
+    with scenarios {
+  set_time_limit(120s)
+  on_a_machine(() => {
+    save_in_year_12_and_close_in_year_40()
+    program = start("a.world")
+    expect is_resumed(program, 40, saved_in: 12)
+    expect press(program, "l").contains("Go back to the last save")
+    expect press(program, "y").contains("Resumed in year 12")
+    quit(program, "q")
+    expect is_resumed(start("a.world"), 12) and is_save_of("a.world", 5, 12)
+  })
+}
+
+test "a kept world gives way to a newer one, outlasts x, and becomes the save with w"
+    with scenarios {
+  set_time_limit(120s)
+  on_a_machine(() => {
+    save_in_year_12_and_close_in_year_40()
+    var program = start("a.world")
+    run_to(program, 70)
+    stop(program, :term)
+
+    program = start("a.world")
+    expect is_resumed(program, 70, saved_in: 12)
+    run_to(program, 90)
+    quit(program, "qx")
+
+    program = start("a.world")
+    expect is_resumed(program, 70, saved_in: 12)
+    expect press(program, "w").contains("Saved year 70")
+    run_to(program, 80)
+    _ = press(program, "ly")
+    expect is_resumed(program, 70) and is_save_of("a.world", 5, 70)
+  })
+}
+
+test "with no file yet, closing the terminal makes the running world the save" with scenarios {
+  set_time_limit(120s)
+  on_a_machine(() => {
+    first = start("b.world --seed 5")
+    run_to(first, 20)
+    stop(first)
+
+    second = start("b.world")
+    expect is_resumed(second, 20) and is_save_of("b.world", 5, 20)
+    quit(second, "q")
+  })
+}
