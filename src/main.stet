@@ -52,6 +52,24 @@ fn open(path: Path, seed: Int?) -> App {
   App.resumed(world, file)
 }
 
+// For when there was no chance to ask, as when the terminal is closed.
+fn keep_running_world(edit app: App, path: Path) {
+  // Whatever it writes, the save is still the one that was in the file.
+  claim before file_changes.Snapshot.replace_if_unchanged(seen, _, written) {
+    if seen.bytes is some(found) { save_file.decode(written) == save_file.decode(found) }
+  }
+
+  if app.file.holds(path, app.world) { return }
+  app.file.save(path, app.world) catch e {
+    fail Failure {
+      message: match e {
+        io.Error(problem) => "can't save {problem}"
+        save_file.Unusable(problem) => "can't save over {path.display()}: {problem.message}"
+      },
+    }
+  }
+}
+
 fn run(path: Path, seed: Int?) -> ui.Ending {
   var app = open(path, seed)
   options = ui.Options { uses_mouse: false, uses_alt: false }
@@ -66,18 +84,7 @@ fn run(path: Path, seed: Int?) -> ui.Ending {
   // If a signal stopped the program, it exits by that signal once main has returned.
   if received is some(signal) { Signals.exit_with_signal(signal) }
 
-  // There was no chance to ask, as when the terminal is closed.
-  if ending is :interrupted and not app.file.holds(path, app.world) {
-    app.file.save(path, app.world) catch e {
-      fail Failure {
-        message: match e {
-          io.Error(problem) => "can't save {problem}"
-          save_file.Unusable(problem) => "can't save over {path.display()}: {problem.message}"
-        },
-      }
-    }
-  }
-
+  if ending is :interrupted { keep_running_world(edit app, path) }
   ending
 }
 

@@ -130,3 +130,99 @@ test "it says so if there's no terminal" {
   Terminal.attached = false
   expect main() == 1 and Log.lines.any(line => line.contains("can't use the terminal"))
 }
+
+fn press(edit app: App, keys: Str) {
+  var session = ui.Session.new((0, 0))
+  session.send_keys(keys, uses_alt: false)
+  _ = session.render((edit provider) => with ui.View = edit provider {
+    view.show(edit app, "island.world")
+  })
+}
+
+// What the next start would resume, and what l would then go back to.
+data Offer { running: World, save: World }
+
+// Finds out by trying, and then puts the files back.
+fn offer() -> Offer? {
+  files = copy Fs.files
+  if not files.has("island.world") { return none }
+  var app = open("island.world", none)
+  running = app.world
+  press(edit app, "ly")
+  Fs.files = files
+  Offer { running, save: app.world }
+}
+
+type Side = first | second
+
+// After `close` or `quit`, that copy is started again.
+type Move = change(Side) | save(Side) | reload(Side) | close(Side) | quit(Side) | remove_file
+type Moves = List<Move> where it.size <= 10
+
+// What should be in the file, and what each of two copies last saw there.
+data Model { file: Offer?, last_seen: List<Offer?> }
+
+fn Model.is_free_for(self, side: Side) -> Bool { @file is none or @file == @last_seen[Int(side)] }
+
+fn Model.write(edit self, side: Side, take written: Offer) {
+  @file = written
+  @last_seen[Int(side)] = @file
+}
+
+// Starts a copy, which makes an island of its own if there's no file.
+fn Model.start(edit self, side: Side) -> App {
+  @last_seen[Int(side)] = @file
+  open("island.world", if @file is none { Int(side) } else { none })
+}
+
+fn Model.play(edit self, edit copies: List<App>, move: Move) {
+  match move {
+    :change(side) => _ = copies[Int(side)].world.step()
+    :save(side) => {
+      edit app = copies[Int(side)]
+      if @is_free_for(side) { @write(side, Offer { running: app.world, save: app.world }) }
+      press(edit app, "w")
+    }
+    :reload(side) => {
+      edit app = copies[Int(side)]
+      press(edit app, "ly")
+      found = @file else return
+
+      // A world that another copy kept counts as that copy's save.
+      running = if @is_free_for(side) { found.save } else { found.running }
+      @write(side, Offer { running, save: found.save })
+      is_loaded = app.world == running
+      expect is_loaded
+    }
+    :close(side) => {
+      edit app = copies[Int(side)]
+      if @is_free_for(side) {
+        @write(side, Offer { running: app.world, save: @file?.save else app.world })
+      }
+
+      keep_running_world(edit app, "island.world") catch _ {}
+      app = @start(side)
+    }
+    :quit(side) => {
+      press(edit copies[Int(side)], "qx")
+      copies[Int(side)] = @start(side)
+    }
+    :remove_file => {
+      @file = none
+      _ = Fs.files.swap_remove("island.world")
+    }
+  }
+}
+
+test "whatever two copies do, only w replaces a save, and a start resumes the world that was kept" (
+  moves: Moves,
+) {
+  set_time_limit(120s)
+  var model = Model { file: none, last_seen: [none, none] }
+  var copies: List<App> = [model.start(:first), model.start(:second)]
+  for move in [Move.save(:first), :change(:first)] + moves {
+    model.play(edit copies, move)
+    is_as_expected = offer() == model.file
+    expect is_as_expected
+  }
+}
