@@ -1,11 +1,9 @@
 # Notes
 
 ## Open questions
-- **Should closing the terminal save?** There's no chance to ask, so a hangup or SIGTERM saves over
-  the world's file. That keeps the latest years, but replaces a save that was kept to go back to.
-  If by then the file can't be read or written, or holds another copy's save, it's left alone and
-  the running world is lost, since the program may write no other file. Should it be allowed a
-  second one for that?
+- **What should `l` do with a world that another copy kept?** It counts as that copy's save, so here
+  `l` loads it as a start would, and leaves it in the file. A second `l` then goes back to the save
+  and drops it. Going straight to the save would drop years that this copy has never shown.
 
 ## Rules that must always hold
 1. **Nobody is handed an adaptation.** An animal keeps the genes it was born with, and each of them
@@ -20,8 +18,10 @@
    its last deaths are those of its own members: the latest 30, or all if there are fewer.
 5. **A reloaded world carries on exactly as it would have,** under the version that wrote it. A
    later version must open it, and runs it by its own rules. Looking at a world doesn't change it.
-6. **I don't lose a saved world.** A save that fails leaves the last one whole, and a file that
-   can't be read, or that another copy of the program has saved since, is left alone.
+   That goes for a world that's kept, too.
+6. **I don't lose a saved world.** No file is replaced or removed unless this copy of the program
+   wrote or loaded it, and a crash or a failure while writing leaves my save whole.
+7. **Closing the terminal never costs me my save.** Only `w`, or `y` on the way out, replaces it.
 
 ## Other rules that a user would notice
 - Animals have no sexes. Any two adults of a species can mate if they're close enough in genes and
@@ -48,8 +48,12 @@
   species' peak, come from the yearly count. A † marks a species or a region that's empty now.
 - Starting to follow an animal zooms in and drops to the slowest speed.
 - A resumed world starts paused. The cursor, the speed and the open screen aren't saved.
-- `q`, Ctrl-C and `l` ask first, unless they find the running world in the file. Ctrl-C at the
-  question about quitting leaves without saving.
+- `q`, Ctrl-C and `l` ask first, unless the running world is the file's save and no unsaved world is
+  kept there. Ctrl-C at the question about quitting leaves without saving.
+- If the running world is the save when the terminal closes, nothing is written, except to remove an
+  older unsaved world of this copy's, which the next start would otherwise resume.
+- `l` has to write the file to drop a kept world. If it can't, it doesn't go back.
+- A world that another copy kept counts as that copy's save.
 - A save or a reload that fails pauses the world and says why. After a fault in a save, the world
   counts as unsaved, even if it did reach the file.
 - No save replaces a file that's damaged, empty or not a world, or a save that this copy of the

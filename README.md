@@ -22,6 +22,9 @@ It's best on a color terminal of at least 80 by 24. From 100 columns, the living
 
 Try pressing `n` four times, then `5` and `c`, and watch the north's coats thicken. Or press `r` six times and `5`, and open the tree after a couple of centuries.
 
+## If the terminal closes
+When the program is stopped with no chance to ask, as by a hangup or SIGTERM, it keeps the running world in the world's file, beside your save. The next start resumes it, paused, and says that it's unsaved and what year the save is of. `w` makes it the save, and `l` drops it and goes back to the save. Quitting with `x` leaves both as they were. If there's no file yet, the running world becomes the save.
+
 ## How it works
 Each animal has nine genes: size, coat, shade, diet, legs, thrift, wariness, herding and roaming. The chart says what each gains and costs. It also has a courtship song, which drifts. Two animals can breed only if their genes and songs are close enough. Diet runs from grass through berries to meat, so any hunters are the grazers' own descendants.
 

@@ -3,7 +3,7 @@ import ./chart { Chart }
 import ./climate { Dial, Direction }
 import ./creature { Creature, SpeciesId }
 import ./grid { Place }
-import ./save_file { SaveFile }
+import ./save_file { SaveFile, Worlds }
 import ./world { World }
 
 // At each beat, the world takes this many steps.
@@ -51,9 +51,15 @@ pub fn App.new(seed: Int) -> App {
   }
 }
 
-// A world that's loaded starts paused, at the moment when it was saved.
-pub fn App.resumed(take world: World, take file: SaveFile) -> App {
-  notice = "Resumed in year {world.year()}. Press space to carry on."
+// A world that's loaded starts paused, at the moment when it was saved or kept.
+pub fn App.resumed(worlds: Worlds, take file: SaveFile) -> App {
+  world = worlds.newest()
+  notice = if worlds.unsaved is none {
+    "Resumed in year {world.year()}. Press space to carry on."
+  } else {
+    "Resumed in year {world.year()}, unsaved. The save is of year {worlds.save.year()}. Space carries on."
+  }
+
   App { world, file, is_paused: true, notice }
 }
 

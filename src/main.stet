@@ -9,6 +9,7 @@ import terminal
 import extra/term_ui as ui
 import ./app { App }
 import ./save_file { SaveFile }
+import ./saving
 import ./view
 
 // A file is only ever replaced if it held a world that could be read, and nothing else is written.
@@ -17,6 +18,9 @@ claim before file_changes.Snapshot.replace_if_unchanged(seen, _, _) {
 }
 
 claim never uses files except [files.read, file_changes.Snapshot.replace_if_unchanged]
+
+// Only a key can replace the save.
+claim never uses SaveFile.save except [saving.save]
 
 // Change an island's climate, and watch its creatures evolve.
 data Options {
@@ -42,25 +46,24 @@ fn open(path: Path, seed: Int?) -> App {
     }
   }
 
-  world = saved else return App(seed else Random.below(1_000_000))
+  worlds = saved else return App(seed else Random.below(1_000_000))
   if seed is not none {
     fail Failure {
       message: "{path.display()} already holds a world, so name another file for a new one",
     }
   }
 
-  App.resumed(world, file)
+  App.resumed(worlds, file)
 }
 
 // For when there was no chance to ask, as when the terminal is closed.
 fn keep_running_world(edit app: App, path: Path) {
   // Whatever it writes, the save is still the one that was in the file.
   claim before file_changes.Snapshot.replace_if_unchanged(seen, _, written) {
-    if seen.bytes is some(found) { save_file.decode(written) == save_file.decode(found) }
+    save_file.keeps_save(seen, written)
   }
 
-  if app.file.holds(path, app.world) { return }
-  app.file.save(path, app.world) catch e {
+  app.file.keep(path, app.world) catch e {
     fail Failure {
       message: match e {
         io.Error(problem) => "can't save {problem}"

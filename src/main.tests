@@ -13,7 +13,7 @@ with Env = FakeEnv.new(),
   Stdout, Console = FakeStdout.new(),
   Terminal = FakeTerminal.new()
 
-fn saved(name: Str = "island.world") -> World { save_file.decode(Fs.files[name]) }
+fn saved(name: Str = "island.world") -> World { save_file.decode(Fs.files[name]).newest() }
 
 test "a world is saved on the way out, and resumed where it was" {
   // If a key were lost, the program would rightly keep running.

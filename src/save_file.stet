@@ -1,5 +1,6 @@
-// The file that a world is saved in: a signature, a checksum, and then the whole World.
-import bytes
+// The file that a world is saved in: a signature, a checksum, and then the whole World. An unsaved
+// world that's kept goes in the same file, so that one write changes both or neither.
+import bytes { Bytes }
 import crc
 import file_changes
 import io
@@ -7,7 +8,22 @@ import tasks
 import ./world { World }
 
 const signature = "island world\n"
+const signature_with_unsaved = "island world+"
 const header_size = signature.size + 4
+
+expect signature_with_unsaved.size == signature.size
+
+// What a file holds.
+pub data Worlds {
+  save: World,
+  // The world that was running when the program was stopped with no chance to ask.
+  unsaved: World? = none,
+}
+
+Worlds is Bytes { is_saved = true }
+
+// The one that a start resumes.
+pub fn Worlds.newest(self) -> World { @unsaved else @save }
 
 // What's wrong with the contents of a file.
 pub table Unusable | message: LogLine {
@@ -16,19 +32,30 @@ pub table Unusable | message: LogLine {
   another_save     | "it holds another save"
 }
 
-pub fn encode(world: World) -> List<u8> {
-  claim decode(result) == world
+pub fn encode(save: World, unsaved: World? = none) -> List<u8> {
+  claim decode(result) == Worlds { save, unsaved }
 
-  body = bytes.encode(world)
-  concat([signature, crc.crc32(0, body).le_bytes(), body])
+  if unsaved is none { return seal(signature, bytes.encode(save)) }
+  seal(signature_with_unsaved, bytes.encode(Worlds { save, unsaved }))
 }
 
-pub fn decode(contents: [u8]) -> World {
-  if not contents.starts_with(signature) { fail Unusable.not_a_world }
+fn seal(start: Str, body: [u8]) -> List<u8> { concat([start, crc.crc32(0, body).le_bytes(), body]) }
+
+pub fn decode(contents: [u8]) -> Worlds {
+  is_save_alone = contents.starts_with(signature)
+  if not is_save_alone and not contents.starts_with(signature_with_unsaved) {
+    fail Unusable.not_a_world
+  }
+
   checksum = contents.le32(signature.size) else fail Unusable.damaged
   body = contents[header_size..]
   if crc.crc32(0, body) != checksum { fail Unusable.damaged }
-  bytes.try_decode<World>(body) else fail Unusable.damaged
+  if not is_save_alone {
+    return bytes.try_decode<Worlds>(body) else fail Unusable.damaged
+  }
+
+  save = bytes.try_decode<World>(body) else fail Unusable.damaged
+  Worlds { save }
 }
 
 // Saves of one file take turns. A copy of the program that's stuck in one mustn't hang this one.
@@ -36,9 +63,9 @@ const time_to_save = 30s
 
 // What this copy of the program knows of its file, which other copies may be using too.
 pub type SaveFile {
-  // The checksum of the save that it last loaded or wrote.
+  // The checksum of the file that it last loaded or wrote.
   latest: u32? = none,
-  // Those of the saves that have failed since. One may be in the file, but not yet on the disk.
+  // Those of the writes that have failed since. One may be in the file, but not yet on the disk.
   unsure: List<u32> = [],
 }
 
@@ -48,21 +75,80 @@ fn checksum_of(contents: [u8]) -> u32 { contents.le32(signature.size) else panic
 
 fn SaveFile.is_own(self, checksum: u32) -> Bool { @latest == checksum or @unsure.has(checksum) }
 
-// The file holds either the old world or the new one, even if the power fails. If it holds anything
-// but one of this copy's own saves, this fails and leaves it alone.
+// Makes this world the save, in place of the last one and of any unsaved world beside it.
 pub fn SaveFile.save(edit self, path: Path, world: World) {
   // It writes this world, over nothing but a readable save of its own.
   claim before file_changes.Snapshot.replace_if_unchanged(seen, _, written) {
-    decode(written) == world
-      and if seen.bytes is some(found) {
-        decode(found) succeeds and (old self).is_own(checksum_of(found))
-      }
+    decode(written) == Worlds { save: world } and (old self).may_replace(seen)
   }
 
-  contents = encode(world)
+  @write(path, Worlds { save: world }, may_change_save: true)
+}
+
+// Has the next start resume this world. It becomes the save only if there's no file yet.
+pub fn SaveFile.keep(edit self, path: Path, world: World) {
+  claim before file_changes.Snapshot.replace_if_unchanged(seen, _, written) {
+    (old self).may_replace(seen) and keeps_save(seen, written) and decode(written).newest() == world
+  }
+
+  contents = read_if_present(path) else return @write(path, Worlds { save: world })
+  found = decode(contents)
+  kept = Worlds { save: found.save, unsaved: if world == found.save { none } else { world } }
+  is_kept_already = if @is_own(checksum_of(contents)) {
+    found == kept and @unsure.is_empty()
+  } else {
+    world == found.save or found == kept
+  }
+
+  if not is_kept_already { @write(path, kept) }
+}
+
+// Loads the file for going back to its save, and so removes this copy's unsaved world from it. One
+// that another copy kept counts as that copy's save, so it stays, and is loaded.
+pub fn SaveFile.go_back(edit self, path: Path) -> Worlds? {
+  claim before file_changes.Snapshot.replace_if_unchanged(seen, _, written) {
+    (old self).may_replace(seen) and keeps_save(seen, written)
+  }
+
+  contents = try read_if_present(path)
+  var found = decode(contents)
+  if found.unsaved is not none and @is_own(checksum_of(contents)) {
+    found.unsaved = none
+    @write(path, found)
+  } else {
+    self = SaveFile { latest: checksum_of(contents) }
+  }
+
+  found
+}
+
+// The file is missing, or else it can be read, and this copy wrote or loaded it.
+spec fn SaveFile.may_replace(self, seen: file_changes.Snapshot) -> Bool {
+  if seen.bytes is some(found) {
+    decode(found) succeeds and @is_own(checksum_of(found))
+  } else {
+    true
+  }
+}
+
+pub spec fn keeps_save(seen: file_changes.Snapshot, written: [u8]) -> Bool fails Unusable {
+  if seen.bytes is some(found) { decode(written).save == decode(found).save } else { true }
+}
+
+// The file holds either its old worlds or the new ones, even if the power fails. If it holds
+// anything that this copy didn't write or load, this fails and leaves it alone.
+fn SaveFile.write(edit self, path: Path, worlds: Worlds, may_change_save: Bool = false) {
+  claim before file_changes.Snapshot.replace_if_unchanged(seen, _, written) {
+    decode(written) == worlds
+      and (old self).may_replace(seen)
+      and (may_change_save or keeps_save(seen, written))
+  }
+
+  contents = encode(worlds.save, worlds.unsaved)
   replace_file(path, contents, found => {
-    _ = decode(found)
+    save = decode(found).save
     if not @is_own(checksum_of(found)) { fail Unusable.another_save }
+    if not may_change_save and save != worlds.save { fail Unusable.another_save }
   }) catch io.Error(problem) {
     @unsure.push(checksum_of(contents))
     fail problem
@@ -84,17 +170,22 @@ fn replace_file(path: Path, contents: [u8], check: fn([u8]) fails Unusable) {
   )
 }
 
-// Returns none if there's no such file.
-pub fn SaveFile.load(edit self, path: Path) -> World? {
-  contents = io.read(path) catch io.Error { reason: :missing, .. } { return none }
-  world = decode(contents)
-  self = SaveFile { latest: checksum_of(contents) }
-  world
+fn read_if_present(path: Path) -> List<u8>? {
+  io.read(path) catch io.Error { reason: :missing, .. } { none }
 }
 
-// Whether this world could be resumed from the file. It looks, since anything may have happened to
-// the file since the last save. A file that can't be read is no use, whatever the reason.
+// Returns none if there's no such file.
+pub fn SaveFile.load(edit self, path: Path) -> Worlds? {
+  contents = try read_if_present(path)
+  worlds = decode(contents)
+  self = SaveFile { latest: checksum_of(contents) }
+  worlds
+}
+
+// Whether this world is the file's save, and the one that the next start would resume. It looks,
+// since anything may have happened to the file since the last save. A file that can't be read is no
+// use, whatever the reason.
 pub fn SaveFile.holds(self, path: Path, world: World) -> Bool {
   found = decode(io.read(path)) catch _ { return false }
-  found == world and @unsure.is_empty()
+  found.save == world and found.unsaved is none and @unsure.is_empty()
 }

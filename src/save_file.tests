@@ -10,7 +10,7 @@ test "a world that's reloaded again and again matches one that never was" {
   set_time_limit(120s)
   var kept = World(4), reloaded = World(4)
   for round in 0..16 {
-    reloaded = decode(encode(reloaded))
+    reloaded = decode(encode(reloaded)).save
     climate = Climate { north: -3 * min(round, 3), sea: 10 * min(round, 4) }
     kept.set_climate(climate)
     reloaded.set_climate(climate)
@@ -24,8 +24,12 @@ test "a world that's reloaded again and again matches one that never was" {
   expect kept.tree.species.size > 1
 }
 
-test "a file that's cut short or has a changed byte is refused" (at: u32, change: u8) {
-  var contents = encode(World(1))
+test "a file that's cut short or has a changed byte is refused" (
+  at: u32,
+  change: u8,
+  has_unsaved: Bool,
+) {
+  var contents = encode(World(1), if has_unsaved { World(2) } else { none })
   position = signature.size + Int(at) % (contents.size - signature.size)
   expect decode(contents[..position]) fails Unusable.damaged
   contents[position] ^= max(change, 1)
@@ -51,7 +55,46 @@ test "crashes and disk faults during a save leave the old world or the new one"
 
   Disk.restart(Sim.below(9))
   found = decode(Fs.files["island.world"])
-  expect found == later or (found == earlier and not is_saved)
+  expect found == Worlds { save: later } or (found == Worlds { save: earlier } and not is_saved)
+}
+
+test "crashes and disk faults leave the save whole, as an unsaved world is kept or removed"
+    with Fs, Disk = FakeDisk.new() {
+  (save, unsaved) = (World(1), World(2))
+  var file = SaveFile()
+  file.save("island.world", save)
+  is_keeping = each(true, false)
+  if not is_keeping { file.keep("island.world", unsaved) }
+  is_done = simulate(() => sim.with_crashes(() => {
+    var restarted = copy file
+    {
+      if is_keeping {
+        restarted.keep("island.world", unsaved)
+      } else {
+        _ = restarted.go_back("island.world")
+      }
+    } catch _ {
+      return false
+    }
+
+    true
+  }))
+
+  Disk.restart(Sim.below(9))
+  found = decode(Fs.files["island.world"])
+  expect found == Worlds { save } or found == Worlds { save, unsaved }
+  if is_done { expect (found.unsaved is not none) == is_keeping }
+}
+
+test "keeping the save writes nothing, even beside another copy's unsaved world"
+    with Fs, Disk = FakeDisk.new() {
+  var file = SaveFile()
+  file.save("island.world", World(1))
+  var other = copy file
+  if each(false, true) { other.keep("island.world", World(2)) }
+  before = Fs.changes_tried
+  file.keep("island.world", World(1))
+  expect Fs.changes_tried == before
 }
 
 test "a save that fails after it has reached the file isn't trusted, and can be replaced"
@@ -65,7 +108,7 @@ test "a save that fails after it has reached the file isn't trusted, and can be 
   expect not file.holds("island.world", World(2))
   file.save("island.world", World(3))
   expect file.holds("island.world", World(3))
-  expect decode(Fs.files["island.world"]).seed == 3
+  expect decode(Fs.files["island.world"]).save.seed == 3
 }
 
 test "of the copies that save different worlds at the same time, just one succeeds"
@@ -78,7 +121,7 @@ test "of the copies that save different worlds at the same time, just one succee
   }))
 
   kept = decode(Fs.files["island.world"])
-  expect outcomes == worlds.map(world => world == kept)
+  expect outcomes == worlds.map(world => Worlds { save: world } == kept)
 }
 
 // A few bytes stand in for a world in the next two tests, so that there's time to try every fault.

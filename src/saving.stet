@@ -26,7 +26,7 @@ pub fn save(edit app: App, path: Path) -> Bool {
 }
 
 fn reload(edit app: App, path: Path) {
-  saved = app.file.load(path) catch e {
+  saved = app.file.go_back(path) catch e {
     warn(edit app, match e {
       io.Error(problem) => "Not loaded: {problem.reason}: {problem.path}"
       save_file.Unusable(problem) => "Not loaded: {problem.message}."
@@ -35,8 +35,8 @@ fn reload(edit app: App, path: Path) {
     return
   }
 
-  if saved is some(world) {
-    app = App.resumed(world, app.file)
+  if saved is some(worlds) {
+    app = App.resumed(worlds, app.file)
   } else {
     warn(edit app, "There's no save yet.")
   }

@@ -247,6 +247,34 @@ test "if the save fails, it doesn't quit, and the last save is still whole" {
   expect terminal.press("q").contains("Save this world") and not terminal.session.has_quit()
 }
 
+// As it is after a save, these keys, a closed terminal and a new start.
+fn Terminal.with_unsaved(typed: Str) -> Terminal {
+  var terminal = Terminal()
+  _ = terminal.press("w" + typed)
+  terminal.app.file.keep(terminal.path, terminal.app.world)
+  var file = save_file.SaveFile()
+  worlds = file.load(terminal.path) else panic("it was saved")
+  Terminal { ..Terminal(), app: App.resumed(worlds, file) }
+}
+
+test "if l can't remove the unsaved world from the file, it says why and keeps the running one" {
+  var terminal = Terminal.with_unsaved("n")
+  before = Fs.files["island.world"]
+  Fs.free_bytes = 100
+  screen = terminal.press("ly")
+  expect screen.contains("Not loaded") and screen.contains("north -3°C")
+  expect Fs.files["island.world"] == before
+  Fs.free_bytes = 1 << 30
+  expect terminal.press("ly").contains("Resumed") and terminal.app.world == World(1)
+}
+
+test "turning a dial back to the save doesn't leave a stale unsaved world for the next start" {
+  var terminal = Terminal.with_unsaved("n")
+  expect terminal.press("Nq").contains("Save this world") and terminal.app.world == World(1)
+  terminal.app.file.keep(terminal.path, terminal.app.world)
+  expect Fs.files["island.world"] == save_file.encode(World(1))
+}
+
 test "a refused save says why, even if the file's name is as wide as the screen" {
   var terminal = Terminal()
   terminal.path = "documents/games/island-evolution/saved-worlds/the-frozen-north.world"
@@ -293,7 +321,7 @@ fn two_copies() -> List<Terminal> {
 }
 
 fn world_in_file() -> World? {
-  save_file.decode(try Fs.files.get("island.world")) catch _ { none }
+  save_file.decode(try Fs.files.get("island.world")).newest() catch _ { none }
 }
 
 fn play(edit copies: List<Terminal>, move: Move) {
