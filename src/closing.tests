@@ -1,9 +1,9 @@
 // What's left when the program is stopped with no chance to ask. These tests run the real main on a
-// simulated machine.
+// simulated machine, sometimes twice at once.
 import tasks
 import unix { SignalKind }
 import extra/tui
-import server/scenarios { HostProcess, read_file_bytes, start_command }
+import server/scenarios { HostProcess, read_file_bytes, start_command, write_file }
 import ./main as island
 import ./save_file
 import ./world { World }
@@ -120,5 +120,34 @@ test "with no file yet, closing the terminal makes the running world the save" w
     second = start("b.world")
     expect is_resumed(second, 20) and is_save_of("b.world", 5, 20)
     quit(second, "q")
+  })
+}
+
+test "a copy whose file another has saved in is rescued to a new one" with scenarios {
+  set_time_limit(120s)
+  on_a_machine(() => {
+    (first, second) = (start("a.world --seed 5"), start("a.world --seed 6"))
+    expect press(first, "w").contains("Saved year 0")
+    saved = contents("a.world")
+    run_to(second, 60)
+    stop(second, :term)
+    expect contents("a.world") == saved and is_save_of("a.world.rescued", 6, 60)
+    expect second.terminal_output().contains("a.world.rescued")
+
+    rescued = start("a.world.rescued")
+    expect is_resumed(rescued, 60) and press(rescued, "").contains("island 6")
+  })
+}
+
+test "a world whose file is spoiled is rescued to the first name that's free" with scenarios {
+  on_a_machine(() => {
+    program = start("a.world --seed 5")
+    expect press(program, "w").contains("Saved year 0")
+    run_to(program, 2)
+    write_file("a.world", "my notes")
+    write_file("a.world.rescued", "")
+    stop(program)
+    expect contents("a.world") == "my notes" and contents("a.world.rescued").is_empty()
+    expect is_resumed(start("a.world.rescued-2"), 2) and is_save_of("a.world.rescued-2", 5, 2)
   })
 }
