@@ -63,6 +63,9 @@ fn keep_running_world(edit app: App, path: Path) {
     save_file.keeps_save(seen, written)
   }
 
+  // It gives up only if no new file can be written either.
+  claim if fails { io.save_new failed _ }
+
   app.file.keep(path, app.world) catch e {
     fail Failure {
       message: match e {

@@ -3,6 +3,7 @@ import sockets { FakeSignals }
 import system { FakeDisk, FakeEnv, FakeLog, FakeStdin, FakeStdout }
 import tasks
 import unix { FakeTerminal }
+import ./climate
 import ./world { World }
 
 with Env = FakeEnv.new(),
@@ -159,8 +160,20 @@ type Side = first | second
 type Move = change(Side) | save(Side) | reload(Side) | close(Side) | quit(Side) | remove_file
 type Moves = List<Move> where it.size <= 10
 
-// What should be in the file, and what each of two copies last saw there.
-data Model { file: Offer?, last_seen: List<Offer?> }
+// What should be in the file and beside it, and what each of two copies last saw in the file.
+data Model { file: Offer?, last_seen: List<Offer?>, rescued: List<World> = [] }
+
+fn rescue_name(index: Int) -> Text {
+  if index == 0 { "island.world.rescued" } else { "island.world.rescued-{index + 1}" }
+}
+
+fn Model.matches_files(self) -> Bool {
+  offer() == @file
+    and Fs.files.size == @rescued.size + (if @file is none { 0 } else { 1 })
+    and every index, world in @rescued {
+      Fs.files.get(rescue_name(index)) == save_file.encode(world)
+    }
+}
 
 fn Model.is_free_for(self, side: Side) -> Bool { @file is none or @file == @last_seen[Int(side)] }
 
@@ -198,9 +211,11 @@ fn Model.play(edit self, edit copies: List<App>, move: Move) {
       edit app = copies[Int(side)]
       if @is_free_for(side) {
         @write(side, Offer { running: app.world, save: @file?.save else app.world })
+      } else if @file?.save != app.world and @file?.running != app.world {
+        @rescued.push(app.world)
       }
 
-      keep_running_world(edit app, "island.world") catch _ {}
+      keep_running_world(edit app, "island.world")
       app = @start(side)
     }
     :quit(side) => {
@@ -214,7 +229,7 @@ fn Model.play(edit self, edit copies: List<App>, move: Move) {
   }
 }
 
-test "whatever two copies do, only w replaces a save, and a start resumes the world that was kept" (
+test "whatever two copies do, only w replaces a save, and closing loses no running world" (
   moves: Moves,
 ) {
   set_time_limit(120s)
@@ -222,7 +237,67 @@ test "whatever two copies do, only w replaces a save, and a start resumes the wo
   var copies: List<App> = [model.start(:first), model.start(:second)]
   for move in [Move.save(:first), :change(:first)] + moves {
     model.play(edit copies, move)
-    is_as_expected = offer() == model.file
-    expect is_as_expected
+    expect model.matches_files()
   }
+}
+
+type Trouble = spoiled | cut_short | denied | another_save | another_kept | another_is_stuck
+
+fn cause(trouble: Trouble) {
+  match trouble {
+    :spoiled => Fs.files["island.world"] = copy "my notes".bytes
+    :cut_short => Fs.files["island.world"].truncate(1000)
+    :denied => Fs.denied.push("island.world")
+    :another_save => Fs.files["island.world"] = save_file.encode(World(2))
+    :another_kept => Fs.files["island.world"] = save_file.encode(World(1), World(2))
+    :another_is_stuck => io.save_with("island.world", _ => {
+      _ = tasks.sleep(1m)
+      fail io.error("island.world", :canceled)
+    }) catch _ {}
+  }
+}
+
+// Resumes island 1, cools its north, and gets a hangup once `meddle` has begun. Returns that world.
+fn close_in_trouble(meddle: concurrent fn()) -> World {
+  var world = World(1)
+  Fs.files["island.world"] = save_file.encode(world)
+  Stdin.after(1s, "n")
+  Signals.after(3s, :hup)
+  _ = tasks.all(
+    () => main(),
+    () => {
+      _ = tasks.sleep(2s)
+      meddle()
+    },
+  )
+
+  expect Signals.exit_signal == :hup
+  world.set_climate(climate.Climate { north: -3 })
+  world
+}
+
+test "whatever is wrong with its file, the running world goes to the first name that's free" (
+  is_taken: [Bool; 4],
+) {
+  run_as_written()
+  set_time_limit(120s)
+  trouble = each(Trouble.all)
+  for index in 0..is_taken.size {
+    if is_taken[index] { Fs.files[rescue_name(index)] = [] }
+  }
+
+  name = rescue_name(is_taken.find(false) else is_taken.size)
+  world = close_in_trouble(() => cause(trouble))
+  is_rescued = Fs.files.get(name) == save_file.encode(world)
+  expect is_rescued and Log.lines.any(line => line.ends_with(name))
+
+  // Apart from that, the files are as they'd be if the program had never run.
+  _ = Fs.files.swap_remove(name)
+  left = copy Fs.files["island.world"]
+  Fs.files["island.world"] = save_file.encode(World(1))
+  cause(trouble)
+  is_untouched = Fs.files["island.world"] == left
+  taken = is_taken.count(each => each)
+  expect is_untouched and Fs.files.size == 1 + taken
+  expect Fs.files.count((_, contents) => contents.is_empty()) == taken
 }
