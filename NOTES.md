@@ -18,10 +18,11 @@
    its last deaths are those of its own members: the latest 30, or all if there are fewer.
 5. **A reloaded world carries on exactly as it would have,** under the version that wrote it. A
    later version must open it, and runs it by its own rules. Looking at a world doesn't change it.
-   That goes for a world that's kept, too.
+   That goes for a world that's kept or rescued, too.
 6. **I don't lose a saved world.** No file is replaced or removed unless this copy of the program
    wrote or loaded it, and a crash or a failure while writing leaves my save whole.
-7. **Closing the terminal never costs me my save.** Only `w`, or `y` on the way out, replaces it.
+7. **Closing the terminal never costs me my save,** nor the running world if a file can be written
+   beside it. Only `w`, or `y` on the way out, replaces the save.
 
 ## Other rules that a user would notice
 - Animals have no sexes. Any two adults of a species can mate if they're close enough in genes and
@@ -54,6 +55,8 @@
   older unsaved world of this copy's, which the next start would otherwise resume.
 - `l` has to write the file to drop a kept world. If it can't, it doesn't go back.
 - A world that another copy kept counts as that copy's save.
+- A world is also rescued if its file can't be read or written, or is still busy after 5 seconds. It
+  isn't if the file already holds it, whichever copy put it there.
 - A save or a reload that fails pauses the world and says why. After a fault in a save, the world
   counts as unsaved, even if it did reach the file.
 - No save replaces a file that's damaged, empty or not a world, or a save that this copy of the

@@ -2,6 +2,12 @@ stet 55 sha384:26ddffcae810c9e652173bd82c143449b901fbec22662ef3d37be99e9c436ea6b
 
 // All that this program may access. If its code needs more, stet check says what to add.
 limits src/main.stet
-  may edit args, island.world
+  // A rescued world goes beside the file that's named, in any folder, and no narrower entry covers
+  // that. The claims in src/main.stet and src/view.stet say which files are written.
+  may edit anything
   only src/save_file may use files
   only src/speciation may use src/creature.Creature.join_species
+
+// The script spoils a save behind the program's back.
+limits test/run.stet
+  only test/run may use files

@@ -40,16 +40,23 @@ const advice = [
   "woods take to berries, and their descendants to meat.",
 ]
 
+const closing = [
+  "If the terminal closes, the next start resumes your world. If its FILE couldn't",
+  "be used, open FILE.rescued beside it, or FILE.rescued-2 and so on.",
+]
+
 pub fn draw(edit frame: Frame) {
   draw_keys(edit frame, 1, tinkering)
   draw_keys(edit frame, 42, looking)
-  frame.put(1, tinkering.size + 2, "Things to try", paint.strong)
-  for index, line in advice { frame.put(1, tinkering.size + 3 + index, line, paint.plain) }
+  for index, line in closing { frame.put(1, tinkering.size + 1 + index, line, paint.plain) }
+  top = tinkering.size + 1 + closing.size
+  frame.put(1, top, "Things to try", paint.strong)
+  for index, line in advice { frame.put(1, top + 1 + index, line, paint.plain) }
 }
 
 fn draw_keys(edit frame: Frame, column: Int, rows: [(Str, Str)]) {
   for index, (key, action) in rows {
-    frame.put(column, index + 1, key, if action.is_empty() { paint.strong } else { paint.accent })
-    frame.put(column + 7, index + 1, action, paint.plain)
+    frame.put(column, index, key, if action.is_empty() { paint.strong } else { paint.accent })
+    frame.put(column + 7, index, action, paint.plain)
   }
 }

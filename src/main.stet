@@ -5,6 +5,7 @@ import cli
 import file_changes
 import io
 import screen_io { ScreenIo }
+import tasks
 import terminal
 import extra/term_ui as ui
 import ./app { App }
@@ -12,12 +13,14 @@ import ./save_file { SaveFile }
 import ./saving
 import ./view
 
-// A file is only ever replaced if it held a world that could be read, and nothing else is written.
+// A file is only ever replaced if it held a world that could be read.
 claim before file_changes.Snapshot.replace_if_unchanged(seen, _, _) {
   if seen.bytes is some(found) { save_file.decode(found) succeeds }
 }
 
-claim never uses files except [files.read, file_changes.Snapshot.replace_if_unchanged]
+// The only other write is a rescue, which makes a new file. Nothing is ever removed.
+claim never uses files except [files.read, file_changes.Snapshot.replace_if_unchanged, io.save_new]
+claim never uses io.save_new except [save_file.rescue]
 
 // Only a key can replace the save.
 claim never uses SaveFile.save except [saving.save]
@@ -30,7 +33,8 @@ data Options {
 
 Options is cli.Cli { file as "FILE", seed as "--seed N" }
 
-// How long the program has to finish after a signal such as SIGTERM.
+// How long the program has to leave the screen after a signal such as SIGTERM, and then how long it
+// waits for the world's file.
 const time_to_stop = 5s
 
 type Failure { message: LogLine }
@@ -59,24 +63,36 @@ fn open(path: Path, seed: Int?) -> App {
 // For when there was no chance to ask, as when the terminal is closed.
 fn keep_running_world(edit app: App, path: Path) {
   // Whatever it writes, the save is still the one that was in the file.
-  claim before file_changes.Snapshot.replace_if_unchanged(seen, _, written) {
-    save_file.keeps_save(seen, written)
+  claim before file_changes.Snapshot.replace_if_unchanged(seen, replaced, written) {
+    replaced == path and save_file.keeps_save(seen, written)
   }
+
+  claim before save_file.rescue(beside, rescued) { beside == path and rescued == (old app).world }
 
   // It gives up only if no new file can be written either.
   claim if fails { io.save_new failed _ }
+  claim if succeeds {
+    SaveFile.keep(world: (old app).world) returned _ or save_file.rescue returned _
+  }
 
-  app.file.keep(path, app.world) catch e {
-    fail Failure {
-      message: match e {
-        io.Error(problem) => "can't save {problem}"
-        save_file.Unusable(problem) => "can't save over {path.display()}: {problem.message}"
-      },
+  tasks.limit_waits(time_to_stop, () => app.file.keep(path, app.world)) catch e {
+    reason: LogLine = match e {
+      io.Error(problem) => "can't save {problem}"
+      save_file.Unusable(problem) => "can't save over {path.display()}: {problem.message}"
     }
+
+    rescued = save_file.rescue(path, app.world) catch problem {
+      fail Failure { message: "{reason}, and can't rescue the running world to {problem}" }
+    }
+
+    Log.line("island: {reason}, so the running world is in {rescued.display()}")
   }
 }
 
-fn run(path: Path, seed: Int?) -> ui.Ending {
+fn report(failure: Failure) -> u8 { io.report(1, "island: {failure.message}") }
+
+// Returns the exit code.
+fn run(path: Path, seed: Int?) -> u8 {
   var app = open(path, seed)
   options = ui.Options { uses_mouse: false, uses_alt: false }
   (ending, received) = terminal.full_screen(time_to_stop, screen => with ScreenIo = screen.io() {
@@ -87,22 +103,19 @@ fn run(path: Path, seed: Int?) -> ui.Ending {
     fail Failure { message: "can't use the terminal: {e}" }
   }
 
-  // If a signal stopped the program, it exits by that signal once main has returned.
-  if received is some(signal) { Signals.exit_with_signal(signal) }
+  var exit_code: u8 = if ending is :quit { 0 } else { 130 }
+  if ending is :interrupted {
+    keep_running_world(edit app, path) catch failure { exit_code = report(failure) }
+  }
 
-  if ending is :interrupted { keep_running_world(edit app, path) }
-  ending
+  // If a signal stopped the program, it exits by that signal once main has returned. This comes
+  // last, since it starts a countdown that would cut a rescue short.
+  if received is some(signal) { Signals.exit_with_signal(signal) }
+  exit_code
 }
 
 fn main() -> u8 {
   options = cli.read<Options>("island") catch e { return cli.report(e) }
   path: Path = options.file?.path() else "island.world"
-  ending = run(path, options.seed) catch failure {
-    return io.report(1, "island: {failure.message}")
-  }
-
-  match ending {
-    :quit => 0
-    :interrupted => 130
-  }
+  run(path, options.seed) catch failure { report(failure) }
 }

@@ -301,3 +301,12 @@ test "whatever is wrong with its file, the running world goes to the first name 
   expect is_untouched and Fs.files.size == 1 + taken
   expect Fs.files.count((_, contents) => contents.is_empty()) == taken
 }
+
+test "if no file can be written, it says why, and the save is still whole" {
+  run_as_written()
+  _ = close_in_trouble(() => Fs.free_bytes = 100)
+  expect Fs.files.size == 1 and Fs.files["island.world"] == save_file.encode(World(1))
+  expect Log.lines.any(
+    line => line.contains(`rescue the running world to "island.world.rescued": `)
+  )
+}

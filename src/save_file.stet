@@ -78,8 +78,8 @@ fn SaveFile.is_own(self, checksum: u32) -> Bool { @latest == checksum or @unsure
 // Makes this world the save, in place of the last one and of any unsaved world beside it.
 pub fn SaveFile.save(edit self, path: Path, world: World) {
   // It writes this world, over nothing but a readable save of its own.
-  claim before file_changes.Snapshot.replace_if_unchanged(seen, _, written) {
-    decode(written) == Worlds { save: world } and (old self).may_replace(seen)
+  claim before file_changes.Snapshot.replace_if_unchanged(seen, replaced, written) {
+    replaced == path and decode(written) == Worlds { save: world } and (old self).may_replace(seen)
   }
 
   @write(path, Worlds { save: world }, may_change_save: true)
@@ -87,8 +87,11 @@ pub fn SaveFile.save(edit self, path: Path, world: World) {
 
 // Has the next start resume this world. It becomes the save only if there's no file yet.
 pub fn SaveFile.keep(edit self, path: Path, world: World) {
-  claim before file_changes.Snapshot.replace_if_unchanged(seen, _, written) {
-    (old self).may_replace(seen) and keeps_save(seen, written) and decode(written).newest() == world
+  claim before file_changes.Snapshot.replace_if_unchanged(seen, replaced, written) {
+    replaced == path
+      and (old self).may_replace(seen)
+      and keeps_save(seen, written)
+      and decode(written).newest() == world
   }
 
   contents = read_if_present(path) else return @write(path, Worlds { save: world })
@@ -106,8 +109,8 @@ pub fn SaveFile.keep(edit self, path: Path, world: World) {
 // Loads the file for going back to its save, and so removes this copy's unsaved world from it. One
 // that another copy kept counts as that copy's save, so it stays, and is loaded.
 pub fn SaveFile.go_back(edit self, path: Path) -> Worlds? {
-  claim before file_changes.Snapshot.replace_if_unchanged(seen, _, written) {
-    (old self).may_replace(seen) and keeps_save(seen, written)
+  claim before file_changes.Snapshot.replace_if_unchanged(seen, replaced, written) {
+    replaced == path and (old self).may_replace(seen) and keeps_save(seen, written)
   }
 
   contents = try read_if_present(path)
@@ -138,8 +141,9 @@ pub spec fn keeps_save(seen: file_changes.Snapshot, written: [u8]) -> Bool fails
 // The file holds either its old worlds or the new ones, even if the power fails. If it holds
 // anything that this copy didn't write or load, this fails and leaves it alone.
 fn SaveFile.write(edit self, path: Path, worlds: Worlds, may_change_save: Bool = false) {
-  claim before file_changes.Snapshot.replace_if_unchanged(seen, _, written) {
-    decode(written) == worlds
+  claim before file_changes.Snapshot.replace_if_unchanged(seen, replaced, written) {
+    replaced == path
+      and decode(written) == worlds
       and (old self).may_replace(seen)
       and (may_change_save or keeps_save(seen, written))
   }
@@ -168,6 +172,24 @@ fn replace_file(path: Path, contents: [u8], check: fn([u8]) fails Unusable) {
       break
     },
   )
+}
+
+// Saves the world in a new file beside the one at `path`, and returns where.
+pub fn rescue(path: Path, world: World) -> Path {
+  claim before io.save_new(_, written, _) { decode(written) == Worlds { save: world } }
+  claim if succeeds { io.save_new(result) returned _ }
+
+  contents = encode(world)
+  var number = 1
+  loop {
+    rescued: Path = if number == 1 { "{path}.rescued" } else { "{path}.rescued-{number}" }
+    io.save_new(rescued, contents, wait: time_to_save) catch io.Error { reason: :exists, .. } {
+      number += 1
+      continue
+    }
+
+    return rescued
+  }
 }
 
 fn read_if_present(path: Path) -> List<u8>? {

@@ -124,6 +124,26 @@ test "of the copies that save different worlds at the same time, just one succee
   expect outcomes == worlds.map(world => Worlds { save: world } == kept)
 }
 
+test "of the copies that are closed at the same time, one is kept and the rest are rescued"
+    with Fs, Disk = FakeDisk.new() {
+  var file = SaveFile()
+  file.save("island.world", World(1))
+  worlds = [2, 3, 4].map(seed => World(seed))
+  simulate(only: [], () => {
+    _ = tasks.map(worlds, world => {
+      var own = copy file
+      own.keep("island.world", world) catch Unusable.another_save {
+        _ = rescue("island.world", world)
+      }
+    })
+  })
+
+  names = ["island.world", "island.world.rescued", "island.world.rescued-2"]
+  found = names.map(name => decode(Fs.files[name]).newest())
+  expect Fs.files.size == 3 and worlds.all(world => found.has(world))
+  expect decode(Fs.files["island.world"]).save == World(1)
+}
+
 // A few bytes stand in for a world in the next two tests, so that there's time to try every fault.
 fn replace_stand_in(contents: Str) -> Bool {
   replace_file("island.world", contents, found => {

@@ -1,4 +1,5 @@
 // The frame around every screen: the dials above it, and the notices and keys below.
+import file_changes
 import extra/term_ui as ui
 import extra/tui { Frame }
 import ./animal_view
@@ -17,6 +18,9 @@ const notice_time = 6s
 
 // This runs again after every key or timer, so change the state only inside a handler.
 pub fn show(edit app: App, path: Path) {
+  // No key writes any file but the world's own.
+  claim before file_changes.Snapshot.replace_if_unchanged(_, replaced, _) { replaced == path }
+
   ui.intercept_keys(event => {
     match event {
       :key(key, :plain) => keys.press(edit app, key, path)

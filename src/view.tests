@@ -373,6 +373,7 @@ test "the help and every reminder fit on a screen of 80 by 24" {
   expect terminal.press("").contains("q quit") and terminal.press("t").contains("esc map")
   help = terminal.press("?")
   expect help.contains("from young to large") and help.contains("descendants to meat.")
+  expect help.contains("FILE couldn't") and help.contains("open FILE.rescued beside it")
 }
 
 // The keys that only look at the world, and those that change it or the file.

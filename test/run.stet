@@ -1,6 +1,8 @@
 // Plays the built program, PROGRAM, on a terminal of its own: it splits an island, races until the
-// tree branches, saves, and resumes the world in a second process.
+// tree branches, saves, and resumes the world in a second process. Then it has a world rescued
+// outside the working folder, where the program's limits could get in the way.
 import exec
+import io
 import net
 import settings
 import tasks
@@ -24,7 +26,7 @@ fn press(terminal: net.Conn, edit screen: tui.Pane, keys: Str, text: Str) {
 }
 
 // Each step is some keys and the text that they should bring up. Returns the last screen's top row.
-fn play(steps: [(Str, Str)]) -> Text {
+fn play<E>(file: Str, steps: [(Str, Str)], leave: fn(exec.Child, net.Conn) fails E) -> Text {
   program = settings.program("PROGRAM") else panic("PROGRAM isn't set")
   options = exec.Start {
     input: :terminal,
@@ -34,20 +36,43 @@ fn play(steps: [(Str, Str)]) -> Text {
     input_permit: exec.any_input(),
   }
 
-  :started(child) = exec.start(program, options) else panic("it didn't start")
+  :started(child) =
+    exec.start("{program} {exec.any_argument(file)}", options) else panic("it didn't start")
   terminal = Exec.stream(child, :input) else panic("it has no terminal")
   var screen = tui.Pane.new(columns, rows, 0)
   for (keys, text) in steps { press(terminal, edit screen, keys, text) }
-  terminal.add("q".bytes)
-
-  // Read to the end, since it can't end while the terminal's buffer is full.
-  while tasks.limit_waits(30s, () => terminal.next()) is not none {}
-  if not exec.wait_for_end(child) is :exited(0) { panic("it didn't end cleanly") }
+  leave(child, terminal)
   screen.frame(0).text().lines()[0]
 }
 
+fn wait_for_end(child: exec.Child, terminal: net.Conn) -> exec.StopResult {
+  // Read to the end, since it can't end while the terminal's buffer is full.
+  while tasks.limit_waits(30s, () => terminal.next()) is not none {}
+  exec.wait_for_end(child)
+}
+
+fn play_and_quit(file: Str, steps: [(Str, Str)]) -> Text {
+  play(file, steps, (child, terminal) => {
+    terminal.add("q".bytes)
+    if not wait_for_end(child, terminal) is :exited(0) { panic("it didn't end cleanly") }
+  })
+}
+
+fn check_rescue(path: Path) {
+  at_hangup = play(path.display(), [("5", "25 years/s"), (" ", "paused")], (child, terminal) => {
+    io.save(path, "my notes")
+    _ = Exec.signal(child, :hup, false)
+    if not wait_for_end(child, terminal) is :killed(1) { panic("it didn't end by the signal") }
+  })
+
+  rescued = play_and_quit("{path.display()}.rescued", [("", "Resumed in year")])
+  if rescued != at_hangup {
+    panic("it was closed at {at_hangup}, and resumed at {rescued}")
+  }
+}
+
 fn main() {
-  at_save = play([
+  at_save = play_and_quit("island.world", [
     ("", "small grazer"),
     ("rrrrrr", "sea +60 m"),
     ("5", "has branched off"),
@@ -57,6 +82,11 @@ fn main() {
     ("w", "Saved year"),
   ])
 
-  resumed = play([("", "Resumed in year"), ("t", "Year 0: the island was stocked")])
+  resumed = play_and_quit("island.world", [
+    ("", "Resumed in year"),
+    ("t", "Year 0: the island was stocked"),
+  ])
   if resumed != at_save { panic("it was saved at {at_save}, and resumed at {resumed}") }
+
+  io.with_temp_folder(folder => check_rescue("{folder}/a.world"))
 }
