@@ -151,3 +151,15 @@ test "a world whose file is spoiled is rescued to the first name that's free" wi
     expect is_resumed(start("a.world.rescued-2"), 2) and is_save_of("a.world.rescued-2", 5, 2)
   })
 }
+
+test "a hangup just after SIGTERM, as at a logout, doesn't cost the running world" with scenarios {
+  on_a_machine(() => {
+    program = start("a.world --seed 5")
+    _ = press(program, "w")
+    run_to(program, 1)
+    program.signal(:term)
+    _ = tasks.sleep(2ms)
+    stop(program, :hup)
+    expect is_resumed(start("a.world"), 1, saved_in: 0)
+  })
+}
