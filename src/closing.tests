@@ -163,3 +163,33 @@ test "a hangup just after SIGTERM, as at a logout, doesn't cost the running worl
     expect is_resumed(start("a.world"), 1, saved_in: 0)
   })
 }
+
+table Stop  | signal: SignalKind {
+  hangup    | :hup
+  terminate | :term
+  interrupt | :int
+  quit      | :quit
+}
+
+type Milliseconds = Int where 0 <= it <= 20
+type Stops = List<(Stop, Milliseconds)> where 1 <= it.size <= 4
+
+test "whatever signals arrive, and however far apart, the running world is kept or rescued" (
+  stops: Stops,
+  is_spoiled: Bool,
+) with scenarios {
+  set_time_limit(120s)
+  on_a_machine(() => {
+    program = start("a.world --seed 5")
+    _ = press(program, "wn")
+    if is_spoiled { write_file("a.world", "my notes") }
+    for (kind, gap) in stops {
+      program.signal(kind.signal)
+      _ = tasks.sleep(1ms * gap)
+    }
+
+    expect program.wait_for_exit(1s) is not none
+    next = start(if is_spoiled { "a.world.rescued" } else { "a.world" })
+    expect press(next, "").contains("north -3°C")
+  })
+}
