@@ -55,6 +55,7 @@
   older unsaved world of this copy's, which the next start would otherwise resume.
 - `l` has to write the file to drop a kept world. If it can't, it doesn't go back.
 - A world that another copy kept counts as that copy's save.
+- Once the screen has closed, further signals are ignored while the running world is written.
 - A world is also rescued if its file can't be read or written, or is still busy after 5 seconds. It
   isn't if the file already holds it, whichever copy put it there.
 - A save or a reload that fails pauses the world and says why. After a fault in a save, the world

@@ -5,8 +5,10 @@ import cli
 import file_changes
 import io
 import screen_io { ScreenIo }
+import sockets
 import tasks
 import terminal
+import unix
 import extra/term_ui as ui
 import ./app { App }
 import ./save_file { SaveFile }
@@ -91,9 +93,8 @@ fn keep_running_world(edit app: App, path: Path) {
 
 fn report(failure: Failure) -> u8 { io.report(1, "island: {failure.message}") }
 
-// Returns the exit code.
-fn run(path: Path, seed: Int?) -> u8 {
-  var app = open(path, seed)
+// Returns the exit code, and the signal that stopped it, if one did.
+fn play(edit app: App, path: Path) -> (u8, unix.SignalKind?) {
   options = ui.Options { uses_mouse: false, uses_alt: false }
   (ending, received) = terminal.full_screen(time_to_stop, screen => with ScreenIo = screen.io() {
     ui.run(edit app, options, (edit draft, edit provider) => with ui.View = edit provider {
@@ -103,10 +104,18 @@ fn run(path: Path, seed: Int?) -> u8 {
     fail Failure { message: "can't use the terminal: {e}" }
   }
 
-  var exit_code: u8 = if ending is :quit { 0 } else { 130 }
-  if ending is :interrupted {
-    keep_running_world(edit app, path) catch failure { exit_code = report(failure) }
-  }
+  if ending is :quit { return (0, received) }
+  keep_running_world(edit app, path) catch failure { return (report(failure), received) }
+  (130, received)
+}
+
+// Returns the exit code.
+fn run(path: Path, seed: Int?) -> u8 {
+  var app = open(path, seed)
+
+  // The screen still gets these. Once it has closed, another would end the program as it's writing.
+  (exit_code, received) =
+    sockets.ignore_signals([:hup, :term, :int, :quit], () => play(edit app, path))
 
   // If a signal stopped the program, it exits by that signal once main has returned. This comes
   // last, since it starts a countdown that would cut a rescue short.
