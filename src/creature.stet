@@ -151,13 +151,31 @@ pub fn Creature.bear(
 pub fn Creature.endure(edit self, weather: Weather, now: Step) {
   claim @energy <= old @energy - body.upkeep(@genes)
   claim @energy == old @energy - body.upkeep(@genes) - body.strain(@genes, weather)
-  claim if @energy <= 0 { @death is not none }
+  claim if @energy <= 0 {
+    @death is some(cause) and is_to_blame(cause, @genes, weather)
+  }
 
   @energy -= body.upkeep(@genes) + body.strain(@genes, weather)
   if @energy <= 0 {
     @death = cause_of_collapse(@genes, weather)
   } else if @age(now) >= body.lifespan(@genes) + @id % body.steps_per_year {
     @death = :old_age
+  }
+}
+
+// A kind of weather is to blame if it took the most, and at least a third as much as the upkeep.
+// Hunger is if none did.
+spec fn is_to_blame(cause: Cause, genes: Genome, weather: Weather) -> Bool {
+  cold = body.cold_strain(genes, weather)
+  heat = body.heat_strain(genes, weather)
+  thirst = body.thirst_strain(genes, weather)
+  upkeep = body.upkeep(genes)
+  match cause {
+    :cold => 3 * cold >= upkeep and cold >= heat and cold >= thirst
+    :heat => 3 * heat >= upkeep and heat >= cold and heat >= thirst
+    :thirst => 3 * thirst >= upkeep and thirst >= cold and thirst >= heat
+    :hunger => 3 * cold < upkeep and 3 * heat < upkeep and 3 * thirst < upkeep
+    :old_age | :drowning | :hunters => false
   }
 }
 

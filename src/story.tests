@@ -27,6 +27,33 @@ test "an extinct species' story has the climate when it ended, and not today's" 
   expect toll.starts_with("Last 30 deaths: cold ")
 }
 
+test "each species' last deaths are those of its own members" {
+  set_time_limit(120s)
+  var world = World(3), deaths = Map<SpeciesId, List<Cause>>()
+  world.set_climate(Climate { sea: 70 })
+  while world.year() < 300 {
+    for animal in world.step().dead {
+      deaths.get_or_insert(animal.species, []).push(animal.death else panic("it died"))
+    }
+
+    // This is checked at every step, to see each species while it has had fewer than 30 too.
+    for id, record in world.chronicle.records {
+      expect record.last_deaths == deaths.get_or_insert(id, []).last_items(30)
+    }
+  }
+
+  expect world.tree.species.size > 2
+  for id in 0..world.tree.species.size {
+    latest = deaths[id].last_items(30)
+    toll = of_species(world, id).last() else panic("it has a story")
+    expect toll.starts_with("Last {latest.size} death")
+    for cause in Cause.all {
+      count = latest.count(each => each == cause)
+      expect [",", "."].any(end => toll.contains(" {cause.title} {count}{end}")) == (count > 0)
+    }
+  }
+}
+
 test "a climate that was steady is called so" {
   var world = World(1)
   ending = Ending {

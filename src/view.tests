@@ -171,6 +171,15 @@ test "the tree lists every species, and keeps the extinct ones with the climate 
   expect terminal.press("f").contains("is extinct")
 }
 
+test "the tree says that a species died of the heat" {
+  var terminal = Terminal { ..Terminal(160, 30), app: App(5) }
+  _ = terminal.press("N".repeat(10) + "S".repeat(10) + "5")
+  _ = terminal.wait(2)
+  screen = terminal.press("t")
+  expect screen.contains("the last one died of the heat")
+  expect screen.contains("Last 30 deaths: heat 30.")
+}
+
 test "enter compares the selected species with each of its relatives in turn" {
   set_time_limit(120s)
   expect Terminal().press("t\r").contains("only one species")
