@@ -33,7 +33,7 @@ Each animal has nine genes: size, coat, shade, diet, legs, thrift, wariness, her
 src/world.stet is the simulation, which knows nothing of the screen, and src/view.stet and src/keys.stet are the interface. NOTES.md has the rules.
 
 ## What's proved
-- **Inheritance.** After any step, each animal either was there before, with the same genes, or is the child of two adults of one species that could breed. Each of a child's nine genes is within 4% of its range from one parent's, and at most one note of its song is new. Nobody leaves except by dying, and turning a dial changes no animal. The proofs don't say that each drowning or kill is fair, or that parents were within reach of each other. That animals do find mates, on their own side of any water, and which they prefer, that mutations favor no direction, and that cold and drought really do select for coats and thrift are only tested.
+- **Inheritance.** After any step, each animal either was there before, with the same genes, or is the child of two adults of one species that could breed. Each of a child's nine genes is within 4% of its range from one parent's, and at most one note of its song is new. Nobody leaves except by dying, and turning a dial changes no animal. In the turn when a mother gives birth, the father is at most three places from her. The proofs don't say that each drowning or kill is fair. That animals do find mates, on their own side of any water, and which they prefer, that mutations favor no direction, and that cold and drought really do select for coats and thrift are only tested.
 - **Who can breed.** The program's measure is the one in NOTES.md, which the claims state apart from the code. It's the same both ways, and a child of two parents with the same genes and song is always close enough to them.
 - **Costs.** An animal that lives through a step gains at most the fullest meal that its own genes allow, less its upkeep. In its own turn, the weather's toll comes off that too. Those are upper limits, and what it really gains from the food at hand is only tested. No animal ends a step alive with no energy left. In the turn when she gives birth, a mother loses more than her child gets. More size, coat, legs or roaming raises the upkeep. A tenth more of the range of wariness or thrift takes at least 1% off a meal, rounded down, and more herding raises the price of company, in steps. No diet is better at both grass and meat, and a body that suffers less from some cold suffers more at 30°C. Noticing that an animal has company, what a shade costs in being seen, and what each of the nine traits gains are only tested.
 - **New species.** A species that a step adds has at least 20 members, all from the species that it hangs under. At least as many stay behind, and none that leave can breed with any that stay. Nothing is claimed of how near they are to other species. When a species is examined, it's split exactly if it has two separate groups of 20 or more, each linked by chains of possible mates, and what leaves is one such group. That every living species is examined each year is only tested.

@@ -95,6 +95,20 @@ spec fn pays_for_birth(later: [Creature], earlier: [Creature], index: Int) -> Bo
   }
 }
 
+spec fn is_within(range: Int, a: Place, b: Place) -> Bool {
+  -range <= a.x - b.x <= range and -range <= a.y - b.y <= range
+}
+
+// Any newborn's mother is the animal at `index`, and its father was at most three places from her.
+spec fn are_born_to_neighbors(later: [Creature], earlier: [Creature], index: Int) -> Bool {
+  every i in earlier.size..later.size {
+    any father in earlier {
+      later[i].parents == (earlier[index].id, father.id)
+        and is_within(3, earlier[index].place, father.place)
+    }
+  }
+}
+
 spec fn best_balance(genes: Genome) -> Int { body.fullest_meal(genes) - body.upkeep(genes) }
 
 // If it's one of the earlier animals, it has paid its upkeep, and gained no more than the fullest
@@ -175,6 +189,7 @@ spec fn dues(animal: Creature, land: Land) -> Int {
 fn Wildlife.take_turn(edit self, index: Int, scene: Scene, edit rng: Rng) {
   claim has_same_animals(self, old self) or has_one_birth(self, old self, scene.now)
   claim pays_for_birth(@creatures, old @creatures, index)
+  claim are_born_to_neighbors(@creatures, old @creatures, index)
   claim @creatures[index].energy > 0 or @creatures[index].death is not none
 
   // An animal that lives through its turn has paid for the weather where it stands, too.
@@ -373,6 +388,7 @@ fn Wildlife.court(edit self, index: Int, scene: Scene, edit rng: Rng) -> Bool {
   claim has_same_animals(self, old self) or (result and has_one_birth(self, old self, scene.now))
   claim pays_for_birth(@creatures, old @creatures, index)
   claim gains_at_most(@creatures, old @creatures, index, 0)
+  claim are_born_to_neighbors(@creatures, old @creatures, index)
 
   mother = @creatures[index]
   if not mother.is_adult(scene.now) or mother.fullness() < fullness_to_breed { return false }
@@ -397,7 +413,9 @@ fn Wildlife.find_mate(self, seeker: Creature, range: Int, scene: Scene) -> Int? 
   proved require scene.now - seeker.born >= body.adult_age(seeker.genes)
 
   claim if result is some(mate) {
-    0 <= mate < @creatures.size and creature.could_mate(seeker, @creatures[mate], scene.now)
+    0 <= mate < @creatures.size
+      and creature.could_mate(seeker, @creatures[mate], scene.now)
+      and is_within(range, seeker.place, @creatures[mate].place)
   }
 
   var best: Int? = none, best_distance = Int.max_value()

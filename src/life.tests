@@ -275,6 +275,29 @@ test "two animals breed across dry ground, and not across even one place of wate
   expect father_among(pair, whole) == 1 and father_among(pair, parted) is none
 }
 
+test "anywhere on the island, a mate can be three places away over dry ground, and not four" {
+  set_time_limit(120s)
+  land = island()
+  var wildlife = gathering(land, [first_grazer, first_grazer]), rng = random.new(1), births = 0
+  wildlife.creatures[0].energy = body.reserve(first_grazer)
+  pair = copy wildlife.creatures
+  distance = each(3, 4)
+  for index in 0..grid.area {
+    place = grid.place_at(index)
+    for (east, south) in grid.directions {
+      other = place.offset(east * distance, south * distance) else continue
+      if not land.is_dry(place) or not land.can_walk(place, other) { continue }
+      wildlife.creatures = pair
+      (wildlife.creatures[0].place, wildlife.creatures[1].place) = (place, other)
+      wildlife.take_turn(0, scene_of(wildlife, land), edit rng)
+      expect (wildlife.creatures.size == 3) == (distance == 3)
+      births += wildlife.creatures.size - 2
+    }
+  }
+
+  expect distance == 4 or births > 10_000
+}
+
 test "an animal prefers the mate whose diet is most like its own" {
   land = island()
   best = each(1..4)
