@@ -35,7 +35,7 @@ src/world.stet is the simulation, which knows nothing of the screen, and src/vie
 ## What's proved
 - **Inheritance.** After any step, each animal either was there before, with the same genes, or is the child of two adults of one species that could breed. Each of a child's nine genes is within 4% of its range from one parent's, and at most one note of its song is new. Nobody leaves except by dying, and turning a dial changes no animal. In the turn when a mother gives birth, the father is at most three places from her. The proofs don't say that each drowning or kill is fair. That animals do find mates, on their own side of any water, and which they prefer, that mutations favor no direction, and that cold and drought really do select for coats and thrift are only tested.
 - **Who can breed.** The program's measure is the one in NOTES.md, which the claims state apart from the code. It's the same both ways, and a child of two parents with the same genes and song is always close enough to them.
-- **Costs.** An animal that lives through a step gains at most the fullest meal that its own genes allow, less its upkeep. In its own turn, the weather's toll comes off that too. Those are upper limits, and what it really gains from the food at hand is only tested. No animal ends a step alive with no energy left. In the turn when she gives birth, a mother loses more than her child gets. More size, coat, legs or roaming raises the upkeep. A tenth more of the range of wariness or thrift takes at least 1% off a meal, rounded down, and more herding raises the price of company, in steps. No diet is better at both grass and meat, and a body that suffers less from some cold suffers more at 30°C. Noticing that an animal has company, what a shade costs in being seen, and what each of the nine traits gains are only tested.
+- **Costs.** An animal that lives through a step gains at most the fullest meal that its own genes allow, less its upkeep. In its own turn, the weather's toll comes off that too. Those are upper limits, and what it really gains from the food at hand is only tested. No animal ends a step alive with no energy left. One that has energy left dies of old age in its turn exactly if it has reached the age in NOTES.md, which depends on no gene but size. In the turn when she gives birth, a mother loses more than her child gets. More size, coat, legs or roaming raises the upkeep. A tenth more of the range of wariness or thrift takes at least 1% off a meal, rounded down, and more herding raises the price of company, in steps. No diet is better at both grass and meat, and a body that suffers less from some cold suffers more at 30°C. Noticing that an animal has company, what a shade costs in being seen, and what each of the nine traits gains are only tested.
 - **New species.** A species that a step adds has at least 20 members, all from the species that it hangs under. At least as many stay behind, and none that leave can breed with any that stay. Nothing is claimed of how near they are to other species. When a species is examined, it's split exactly if it has two separate groups of 20 or more, each linked by chains of possible mates, and what leaves is one such group. That every living species is examined each year is only tested.
 - **The tree.** In every world, a species is extinct exactly when it has no members, and its end is recorded with that step's date and climate. An animal changes species only to found a new child of its own species. Every species but the first has an older parent that hadn't died out before they parted. No step or dial removes a species, gives it another parent or brings it back. An animal that runs out of energy is said to have died of whichever of cold, heat and thirst cost it most in that step, if that was at least a third of its upkeep, and otherwise of hunger. That those causes reach the tree, under the right species, and how the tree is drawn and told, are only tested.
 - **Saving.** A world's bytes read back as exactly the same world, and the compiler checks that a step reads nothing but the world. The program has one way to replace a file, and uses it only after finding the file missing or holding worlds that it can read. It removes nothing, and its only other write is a rescue, which asks Stet's library for a file that doesn't exist yet. A save writes the world that it's given. A save, `l` and closing each replace only the file that they're given, and only if its checksum is one that this copy has noted as its own. Stet's library then replaces it only if it's unchanged, though it can miss another program's write in the last instant. It's only tested that those are the files that this copy loaded or wrote, that the keys save the running world, that `q` and `l` ask unless it's the save, that a resumed world keeps pace with one that never stopped, that a damaged file is refused, and that a crash in a write leaves a whole file. Each single fault is tried on a small stand-in for a world, and some on a real one.

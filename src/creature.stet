@@ -155,6 +155,12 @@ pub fn Creature.endure(edit self, weather: Weather, now: Step) {
     @death is some(cause) and is_to_blame(cause, @genes, weather)
   }
 
+  // Of the genes, only size sets the lifespan.
+  claim if @energy > 0 {
+    is_old = now - @born >= 50 + @genes.level(:size) / 20 + @id % 24
+    @death == if is_old { some(Cause.old_age) } else { old @death }
+  }
+
   @energy -= body.upkeep(@genes) + body.strain(@genes, weather)
   if @energy <= 0 {
     @death = cause_of_collapse(@genes, weather)

@@ -308,6 +308,26 @@ test "an animal prefers the mate whose diet is most like its own" {
   expect father_among(gathering(land, genomes), land) == best
 }
 
+// Keeps animal number 0 fed and alone, and returns how old it is when it dies of old age.
+fn age_at_death(genes: Genome) -> Step {
+  land = island()
+  var wildlife = gathering(land, [genes]), rng = random.new(1), now = 0
+  loop {
+    now += 1
+    wildlife.creatures[0].energy = body.reserve(genes)
+    if wildlife.live(land, now, edit rng).first() is some(dead) {
+      expect dead.death is :old_age
+      return now
+    }
+  }
+}
+
+test "the first grazer lives for 60 steps, and no gene but size changes that" {
+  expect age_at_death(first_grazer) == 60
+  gene = each(Gene.all)
+  expect age_at_death(high(gene)) == if gene is :size { 100 } else { 60 }
+}
+
 test "an animal in the sea reaches a shore that's three places away, and not four" {
   // The sea is raised to leave four places of it east of the land.
   land = island(Climate { sea: 60 })
