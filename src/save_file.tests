@@ -1,5 +1,5 @@
 import sim
-import system { FakeDisk }
+import system { FakeDisk, FakeLog }
 import ./climate { Climate }
 
 fn run(edit world: World, steps: Int) {
@@ -59,19 +59,22 @@ test "crashes and disk faults during a save leave the old world or the new one"
 }
 
 test "crashes and disk faults leave the save whole, as an unsaved world is kept or removed"
-    with Fs, Disk = FakeDisk.new() {
+    with Fs, Disk = FakeDisk.new(), Log = FakeLog.new() {
   (save, unsaved) = (World(1), World(2))
   var file = SaveFile()
   file.save("island.world", save)
   is_keeping = each(true, false)
   if not is_keeping { file.keep("island.world", unsaved) }
   is_done = simulate(() => sim.with_crashes(() => {
-    var restarted = copy file
+    // A crash ends the program, and takes its running world with it, so there's no second try.
+    if Log.lines.has("started") { return false }
+    Log.line("started")
+    var running = copy file
     {
       if is_keeping {
-        restarted.keep("island.world", unsaved)
+        running.keep("island.world", unsaved)
       } else {
-        _ = restarted.go_back("island.world")
+        _ = running.go_back("island.world")
       }
     } catch _ {
       return false
