@@ -10,9 +10,9 @@
    is one parent's, give or take a small mutation. Only who survives and breeds changes a species.
 2. **Every advantage costs something.** Whatever a trait gains is paid for in food, or in other
    weather. No trait buys a longer life for free: of the genes, only size sets the lifespan.
-3. **One odd birth never adds a branch.** A new species is declared only for a whole population, which
-   is 20 animals on each side of the split, and only when none of its members could breed with any
-   of the species that it leaves. It doesn't wait on any other species.
+3. **One odd birth never adds a branch.** A new species is declared only for a whole population,
+   which is 20 animals on each side of the split, and only when none of its members could breed with
+   any of the species that it leaves. It doesn't wait on any other species.
 4. **The tree shows true ancestry.** A species hangs under the one that its founders were born into,
    and it stays there for good, even after it dies out. The tree says what really killed it, and
    its last deaths are those of its own members: the latest 30, or all if there are fewer.
