@@ -39,6 +39,6 @@ src/world.stet is the simulation, which knows nothing of the screen, and src/vie
 - **New species.** A species that a step adds has at least 20 members, all from the species that it hangs under. At least as many stay behind, and none that leave can breed with any that stay. Nothing is claimed of how near they are to other species. When a species is examined, it's split exactly if it has two separate groups of 20 or more, each linked by chains of possible mates, and what leaves is one such group. That every living species is examined each year is only tested.
 - **The tree.** In every world, a species is extinct exactly when it has no members, and its end is recorded with that step's date and climate. An animal changes species only to found a new child of its own species. Every species but the first has an older parent that hadn't died out before they parted. No step or dial removes a species, gives it another parent or brings it back. An animal that runs out of energy is said to have died of whichever of cold, heat and thirst cost it most in that step, if that was at least a third of its upkeep, and otherwise of hunger. That those causes reach the tree, under the right species, and how the tree is drawn and told, are only tested.
 - **Saving.** A world's bytes read back as exactly the same world, and the compiler checks that a step reads nothing but the world. The program has one way to replace a file, and uses it only after finding the file missing or holding worlds that it can read. It removes nothing, and its only other write is a rescue, which asks Stet's library for a file that doesn't exist yet. A save writes the world that it's given. A save, `l` and closing each replace only the file that they're given, and only if its checksum is one that this copy has noted as its own. Stet's library then replaces it only if it's unchanged, though it can miss another program's write in the last instant. It's only tested that those are the files that this copy loaded or wrote, that the keys save the running world, that `q` and `l` ask unless it's the save, that a resumed world keeps pace with one that never stopped, that a damaged file is refused, and that a crash in a write leaves a whole file. Each single fault is tried on a small stand-in for a world, and some on a real one.
-- **Closing the terminal.** Whatever closing or `l` writes to the world's file has the same save as the file that it replaces. Whatever closing writes, there or in a rescue, resumes as exactly the running world, and it gives up only after a new file has failed to be written too. It's only tested that a signal leads to all this, that it skips the write only if the file already holds the world, that `l` drops a kept world, and which name a rescue gets.
+- **Closing the terminal.** Whatever closing or `l` writes to the world's file has the same save as the file that it replaces. Whatever closing writes, there or in a rescue, holds exactly the running world, and it gives up only after a new file has failed to be written too. It's only tested that a signal leads to all this, that it skips the write only if the file already holds the world, that the next start resumes a kept world and `l` drops it, and which name a rescue gets.
 
 The terrain, the screens and the keys are only tested, as is the rule that no animal swims. A world that's loaded is checked, and refused if its tree doesn't match its animals. The proofs don't rule out a panic: indexes and arithmetic that aren't proved safe are checked as the program runs.
