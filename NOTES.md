@@ -1,9 +1,9 @@
 # Notes
 
 ## Open questions
-- **What should `l` do with a world that another copy kept?** It counts as that copy's save, so here
-  `l` loads it as a start would, and leaves it in the file. A second `l` then goes back to the save
-  and drops it. Going straight to the save would drop years that this copy has never shown.
+- **Should a very long timeline be thinned?** The ticket's limits stop at 2,000 years. So that going
+  back stays as quick beyond that, nothing is thinned, and the save and the memory grow with every
+  year that's run. Thinning would keep them smaller, but make the oldest years slow to go back to.
 
 ## Rules that must always hold
 1. **Nobody is handed an adaptation.** An animal keeps the genes it was born with, and each of them
@@ -23,6 +23,13 @@
    wrote or loaded it, and a crash or a failure while writing leaves my save whole.
 7. **Closing the terminal never costs me my save,** nor the running world if a file can be written
    beside it. Only `w`, or `y` on the way out, replaces the save.
+8. **Going back gives the very world that was there then,** at the start of that year, before any
+   dial was turned in it. If I turn the same dials at the same moments, history repeats exactly.
+   Like rule 5, that's under the version that ran those years.
+9. **Nothing that I do in one timeline changes another.** Erasing one costs the others nothing, not
+   even the years that they shared with it. The running one is never erased.
+10. **Every timeline that's saved, kept or rescued carries on, and goes back, exactly as it would
+    have.** In these notes, a saved or running "world" is all the timelines, and which one is running.
 
 ## Other rules that a user would notice
 - Animals have no sexes. Any two adults of a species can mate if they're close enough in genes and
@@ -47,6 +54,21 @@
 - If everything dies, the world pauses and stays empty. Its tree can still be browsed.
 - Charts keep every year for the last 200, and fewer of the older ones. Their numbers, and a
   species' peak, come from the yearly count. A † marks a species or a region that's empty now.
+- The chart by timeline has the same years as the other views, so a line may run past the running
+  year. Its † marks a group that's empty at the running date, or where that timeline stopped if
+  that's earlier. The whole island's trait is the mean of its species', weighted by their numbers.
+- `b` offers the year when this history's climate last changed, or else 0. In the tree, with an
+  extinct species selected, it offers 25 years before its end. An offer is never earlier than is
+  allowed. After a year is refused, `b` is still asking, and the next digit replaces that year.
+- Timelines are numbered from 1, and an erased number isn't reused. There are at most eight. Every
+  screen names the running one while there are two or more.
+- Going back stays on the open screen, and resuming a timeline opens the map. Both pause, let go of
+  a followed animal and select the first species. A comparison of species gives way to the tree.
+- Two timelines parted in the earliest year that was gone back to on the way from one to the other,
+  even if no dial was turned then. They're compared as of the earlier of their dates. Two fates
+  differ unless both are alive or both died in the same year.
+- A world from before there were timelines is timeline 1, and goes back only to later years than the
+  one that it was saved or kept in. An older version can't open a file that this one has written.
 - Starting to follow an animal zooms in and drops to the slowest speed.
 - A resumed world starts paused. The cursor, the speed and the open screen aren't saved.
 - `q`, Ctrl-C and `l` ask first, unless the running world is the file's save and no unsaved world is
@@ -54,7 +76,8 @@
 - If the running world is the save when the terminal closes, nothing is written, except to remove an
   older unsaved world of this copy's, which the next start would otherwise resume.
 - `l` has to write the file to drop a kept world. If it can't, it doesn't go back.
-- A world that another copy kept counts as that copy's save.
+- A world that another copy kept counts as that copy's save. So `l` loads it as a start would, and
+  leaves it in the file. A second `l` then goes back to the save and drops it.
 - Once the screen has closed, further signals are ignored while the running world is written.
 - A world is also rescued if its file can't be read or written, or is still busy after 5 seconds. It
   isn't if the file already holds it, whichever copy put it there.
