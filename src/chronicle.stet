@@ -1,5 +1,6 @@
 // The island's records, for the charts and the tree. They have no effect on what happens.
 import bytes { Bytes }
+import ./body
 import ./climate { Climate }
 import ./creature { Cause, Creature, SpeciesId, Step }
 import ./genome { Genome }
@@ -80,6 +81,23 @@ pub fn Chronicle.take_census(
 
   @censuses.push(Census { year, tallies })
   @censuses.retain(census => is_kept(census.year, year))
+}
+
+// The chronicle as it was at the start of an earlier year, given what it has since forgotten: the
+// censuses up to that year, and the records of the species that were living. There were
+// `species_count` in all, and an extinct one's record never changes.
+pub fn Chronicle.as_of(
+  self,
+  year: Size,
+  take censuses: List<Census>,
+  living: [(SpeciesId, Record)],
+  species_count: Size,
+) -> Chronicle {
+  censuses.retain(census => is_kept(census.year, year))
+  var records = copy @records[..species_count]
+  for (id, record) in living { records[id] = record }
+  climate_changes = @climate_changes.filter(change => change.step < year * body.steps_per_year)
+  Chronicle { censuses, records, climate_changes }
 }
 
 fn tally(group: Group, creatures: [Creature], belongs: fn(Creature) -> Bool) -> Tally? {

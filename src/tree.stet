@@ -29,6 +29,10 @@ pub data Ending { step: Step, climate: Climate, cause: Cause, place: Place, weat
 
 pub data Species { origin: Origin, ending: Ending? = none }
 
+fn Species.as_of(self, step: Step) -> Species {
+  if @ending is some(ending) and ending.step > step { Species { origin: @origin } } else { self }
+}
+
 // A species' id is its position in the list.
 pub type Tree { pub readonly species: List<Species> }
   claim @species.size >= 1 and @species[0].origin.parent is none
@@ -83,6 +87,14 @@ pub fn Tree.end(edit self, id: SpeciesId, ending: Ending) {
   claim every other in 0..@species.size { other == id or @species[other] == (old @species)[other] }
 
   @species[id].ending = ending
+}
+
+// The tree as it was just after an earlier step. Species are in the order that they arose.
+pub fn Tree.as_of(self, step: Step) -> Tree {
+  require @species[0].origin.step <= step
+
+  count = @species.find_where(each => each.origin.step > step) else @species.size
+  Tree { species: @species[..count].map(each => each.as_of(step)) }
 }
 
 pub fn Tree.name(self, id: SpeciesId) -> Str { @species[id].origin.name }

@@ -1,9 +1,11 @@
 // The whole simulation, as one value. A step reads nothing else, so what happens next depends only
 // on this value and on the dials that are turned.
+part snapshot
+
 import bytes { Bytes }
 import random { Rng }
 import ./body
-import ./chronicle { Chronicle }
+import ./chronicle { Census, Chronicle, Record }
 import ./climate { Climate }
 import ./creature { Cause, Creature, SpeciesId, Step }
 import ./food { Larder }

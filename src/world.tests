@@ -304,3 +304,30 @@ test "a saved world is refused if its tree doesn't match its animals" {
   saved = bytes.encode(World { ..world, wildlife: Wildlife { ..world.wildlife, creatures } })
   expect (bytes.try_decode<World>(saved) is not none) == (fault == "none")
 }
+
+test "a world goes back to the very one that it was, across splits, extinctions and thinned charts" {
+  set_time_limit(300s)
+  var world = World(4), snapshots: List<Frozen<Snapshot>> = [Frozen.of(world.snapshot(none))]
+  var seen = List<World>()
+  while world.year() < 260 {
+    if world.now % (43 * 24) == 0 { seen.push(world) }
+
+    // The dials are turned in every season, and at the start of a snapshot's year and of a seen
+    // one.
+    if world.now % 100 == 0 or world.year() == 86 {
+      world.set_climate(Climate { sea: 70, north: -3 * (world.now % 3) })
+    }
+
+    // This wipes out some species that were alive in the earlier snapshots.
+    if world.year() == 205 { world.set_climate(Climate { sea: 70, north: -30 }) }
+    _ = world.step()
+    if world.now % (10 * 24) == 0 { snapshots.push(Frozen.of(world.snapshot(world.year() - 10))) }
+  }
+
+  expect world.tree.species.any(each => each.ending is some(ending) and ending.step > 200 * 24)
+  expect world.chronicle.censuses.size < 260 and seen.size == 7
+  for earlier in seen {
+    is_same = world.as_of(earlier.year(), snapshots[..earlier.year() / 10 + 1]) == earlier
+    expect is_same
+  }
+}
