@@ -1,0 +1,122 @@
+// Every history of one island, and the snapshots that they go back by. Only one of them runs.
+import bytes { Bytes }
+import ./body
+import ./climate { Climate }
+import ./world { Events, Snapshot, World }
+
+pub const max_timelines = 8
+
+// Going back lives up to this many years again, which takes two seconds on a crowded island. A
+// snapshot adds about 130 KB to the save.
+const years_per_snapshot = 30
+
+// A timeline has the history of the one numbered `from`, up to the start of `year`.
+pub data Fork { from: Size, year: Size }
+
+pub data Timeline {
+  number: Size,
+  // One for each timeline that it descends from, erased or not. The last is the one it began from.
+  forks: List<Fork> = [],
+  world: World,
+}
+
+// Timelines share the snapshots of the years that they share, so each is saved only once.
+data Taken { timeline: Size, snapshot: Frozen<Snapshot> }
+
+fn Timeline.has(self, taken: Taken) -> Bool {
+  taken.timeline == @number
+    or @forks.any(fork => fork.from == taken.timeline and taken.snapshot.year <= fork.year)
+}
+
+// The interface copies its state at every key and beat, so whatever is large is Frozen.
+pub type Timelines {
+  pub readonly all: List<Frozen<Timeline>>,
+  // The position of the running one in `all`.
+  pub readonly running: Size = 0,
+  next_number: Size = 2,
+  snapshots: List<Taken> = [],
+}
+  claim @running < @all.size <= 8
+
+pub Timelines is Bytes
+
+pub fn Timelines.new(seed: Int) -> Timelines {
+  var timelines = Timelines.without_past(World(seed))
+  timelines.snapshots.push(Taken {
+    timeline: 1,
+    snapshot: Frozen.of(timelines.world().snapshot(none)),
+  })
+
+  timelines
+}
+
+// For a world that was saved before there were timelines. Its past begins with its next year.
+pub fn Timelines.without_past(take world: World) -> Timelines {
+  Timelines { all: [Frozen.of(Timeline { number: 1, world })] }
+}
+
+pub fn Timelines.current(self) -> read Timeline { @all[@running].value }
+
+pub fn Timelines.world(self) -> read World { @current().world }
+
+// The snapshots that a timeline goes back by, oldest first.
+fn Timelines.past(self, timeline: Timeline) -> List<Frozen<Snapshot>> {
+  @snapshots.filter(taken => timeline.has(taken)).map(taken => taken.snapshot)
+}
+
+pub fn Timelines.set_climate(edit self, climate: Climate) {
+  @all[@running].edit_value(timeline => timeline.world.set_climate(climate))
+}
+
+// Tests pass a shorter `spacing` of snapshots, so that they needn't run so long.
+pub fn Timelines.step(edit self, spacing: Int = years_per_snapshot) -> Events {
+  events = @all[@running].edit_value(timeline => timeline.world.step())
+  is_new_year = @world().now % body.steps_per_year == 0
+  if is_new_year and (@world().year() % spacing == 0 or @snapshots.is_empty()) {
+    snapshot = Frozen.of(@world().snapshot(@past(@current()).last()?.year))
+    @snapshots.push(Taken { timeline: @current().number, snapshot })
+  }
+
+  events
+}
+
+// The first year that can be gone back to, which is the same in every timeline.
+pub fn Timelines.earliest_year(self) -> Size? { @snapshots.first()?.snapshot.year }
+
+pub fn Timelines.is_full(self) -> Bool { @all.size == max_timelines }
+
+pub fn Timelines.can_go_back_to(self, year: Int) -> Bool {
+  @earliest_year() is some(earliest) and earliest <= year <= @world().year()
+}
+
+// Starts a new timeline at the very start of a year of the running one, and runs that instead.
+pub fn Timelines.go_back(edit self, year: Size) {
+  require @can_go_back_to(year) and not @is_full()
+
+  left = @current()
+  inherited = left.forks.map(fork => Fork { from: fork.from, year: min(fork.year, year) })
+  timeline = Timeline {
+    number: @next_number,
+    forks: inherited + [Fork { from: left.number, year }],
+    world: left.world.as_of(year, @past(left).filter(snapshot => snapshot.year <= year)),
+  }
+
+  @running = @all.size
+  @all.push(Frozen.of(timeline))
+  @next_number += 1
+}
+
+pub fn Timelines.resume(edit self, position: Size) {
+  require position < @all.size
+
+  @running = position
+}
+
+// Its snapshots go with it, except for those that another timeline has.
+pub fn Timelines.erase(edit self, position: Size) {
+  require position < @all.size and position != @running
+
+  @all.remove(position)
+  if position < @running { @running -= 1 }
+  @snapshots.retain(taken => @all.any(timeline => timeline.has(taken)))
+}

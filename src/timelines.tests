@@ -1,0 +1,164 @@
+import ./climate { Dial, Direction }
+
+fn Timelines.run_to(edit self, year: Int) {
+  while @world().year() < year { _ = @step() }
+}
+
+// What a timeline should be. The model keeps the whole world from the start of every year.
+data History { number: Int, world: World, years: Map<Int, World> }
+
+data Model { histories: List<History>, running: Int = 0, made: Int = 1 }
+
+type Steps = Int where 1 <= it <= 40
+
+type Move =
+  | run(Steps)
+  | next_year
+  | turn(Dial, Direction)
+  | go_back(u8)
+  | resume(u8)
+  | erase(u8)
+  | reload
+
+type Moves = List<Move> where it.size <= 24
+
+fn Model.step(edit self, edit timelines: Timelines) {
+  edit history = @histories[@running]
+  expect timelines.step(spacing: 2) == history.world.step()
+  if history.world.now % 24 == 0 { history.years[history.world.year()] = history.world }
+}
+
+fn Model.play(edit self, edit timelines: Timelines, move: Move) {
+  match move {
+    :run(steps) => for _ in 0..steps { @step(edit timelines) }
+    :next_year => for _ in @histories[@running].world.now % 24..24 { @step(edit timelines) }
+    :turn(dial, direction) => {
+      edit world = @histories[@running].world
+      climate = world.land.climate.turned(dial, direction) else return
+      world.set_climate(climate)
+      timelines.set_climate(climate)
+    }
+    :go_back(choice) => {
+      var years = copy @histories[@running].years
+      expect timelines.is_full() == (@histories.size == 8)
+      if years.is_empty() or @histories.size == 8 { return }
+      year = years.keys()[choice % years.size]
+      years.retain((other, _) => other <= year)
+      (@running, @made) = (@histories.size, @made + 1)
+      @histories.push(History { number: @made, world: years[year], years })
+      timelines.go_back(year)
+    }
+    :resume(choice) => {
+      @running = choice % @histories.size
+      timelines.resume(@running)
+    }
+    :erase(choice) => {
+      position = choice % @histories.size
+      if position == @running { return }
+      @histories.remove(position)
+      if position < @running { @running -= 1 }
+      timelines.erase(position)
+    }
+    :reload =>
+      timelines = bytes.try_decode<Timelines>(bytes.encode(timelines)) else panic("it reads")
+  }
+}
+
+fn Model.matches(self, timelines: Timelines) -> Bool {
+  timelines.running == @running
+    and timelines.all.size == @histories.size
+    and every i, history in @histories {
+      timelines.all[i].number == history.number and timelines.all[i].world == history.world
+    }
+}
+
+// Tries every year of every timeline.
+fn Model.goes_back_as(self, timelines: Timelines) -> Bool {
+  for position, history in @histories {
+    var resumed = copy timelines
+    resumed.resume(position)
+    if resumed.is_full() { resumed.erase((position + 1) % 8) }
+    for year in -1..=history.world.year() + 1 {
+      if resumed.can_go_back_to(year) != history.years.has(year) { return false }
+      if not history.years.has(year) { continue }
+      var earlier = copy resumed
+      earlier.go_back(year)
+      if earlier.world() != history.years[year] { return false }
+    }
+  }
+
+  true
+}
+
+// With `old_save_steps`, it starts as a world that was saved then, before there were timelines. The
+// flood leaves few animals, which makes it quick.
+fn check_moves(moves: [Move], old_save_steps: Int?) {
+  var world = World(1), timelines = Timelines(1), years = Map.of_pairs([(0, world)])
+  world.set_climate(Climate { sea: 120 })
+  timelines.set_climate(Climate { sea: 120 })
+  if old_save_steps is some(steps) {
+    for _ in 0..steps { _ = world.step() }
+    (timelines, years) = (Timelines.without_past(world), Map())
+  }
+
+  var model = Model { histories: [History { number: 1, world, years }] }
+  for move in moves {
+    model.play(edit timelines, move)
+    is_as_expected = model.matches(timelines)
+    expect is_as_expected
+  }
+
+  goes_back = model.goes_back_as(timelines)
+  expect goes_back
+}
+
+test "whatever is done in them, timelines go back to the very worlds that they ran through" (
+  moves: Moves,
+  old_save_steps: Steps?,
+) {
+  set_time_limit(120s)
+  check_moves([Move.run(40), :next_year] + moves, old_save_steps)
+}
+
+test "a timeline still goes back after each one that it descends from is erased" {
+  var moves = List<Move>()
+  for year in [3, 5, 2, 4, 4, 6, 1, 3, 2] {
+    moves.extend([:turn(:north, :down), :run(40), :turn(:south, :up), :run(40), :run(40)])
+    moves.extend([:go_back(u8(year)), :erase(0)])
+  }
+
+  check_moves(moves, none)
+}
+
+test "there are eight timelines at most, and an erased number isn't reused" {
+  check_moves(List.filled(8, Move.go_back(0)) + [:resume(0), :erase(7), :go_back(0)], none)
+}
+
+test "an old save goes back to its later years, even if a dial is turned as it's opened" {
+  check_moves([:turn(:sea, :down), :next_year, :next_year], each(0, 5, 24))
+}
+
+test "turning the same dials at the same moments repeats history" {
+  var timelines = Timelines(1)
+  for _ in 0..2 {
+    timelines.run_to(2)
+    timelines.set_climate(Climate { north: -9 })
+    for _ in 0..31 { _ = timelines.step() }
+    timelines.set_climate(Climate { sea: 40 })
+    timelines.run_to(5)
+    timelines.go_back(1)
+  }
+
+  is_repeated = timelines.all[0].world == timelines.all[1].world
+  expect is_repeated
+}
+
+test "shared years are saved once, and erasing a timeline frees just the years that were its own" {
+  var timelines = Timelines(1)
+  timelines.set_climate(Climate { sea: 120 })
+  timelines.run_to(61)
+  timelines.go_back(31)
+  expect timelines.snapshots.map(taken => taken.snapshot.year) == [0, 30, 60]
+  timelines.erase(0)
+  expect timelines.snapshots.map(taken => taken.snapshot.year) == [0, 30]
+}
