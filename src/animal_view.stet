@@ -8,7 +8,7 @@ import ./looks
 import ./paint
 
 pub fn draw(edit frame: Frame, app: App, animal: Creature) {
-  world = app.world
+  world = app.world()
   fur = looks.style(world.tree, animal.species)
   frame.put(1, 0, world.tree.name(animal.species), fur)
   frame.put(1, 1, "no. {animal.id}, {animal.children.with_noun("child", "children")}", paint.faint)
@@ -41,7 +41,7 @@ pub fn draw(edit frame: Frame, app: App, animal: Creature) {
 }
 
 fn discomfort(app: App, animal: Creature) -> Str {
-  weather = app.world.land.weather(animal.place)
+  weather = app.world().land.weather(animal.place)
   if body.cold_strain(animal.genes, weather) > 0 { return "cold" }
   if body.heat_strain(animal.genes, weather) > 0 { return "too hot" }
   if body.thirst_strain(animal.genes, weather) > 0 { "thirsty" } else { "at ease" }

@@ -4,6 +4,7 @@ import ./climate { Dial, Direction }
 import ./creature { Creature, SpeciesId }
 import ./grid { Place }
 import ./save_file { SaveFile, Worlds }
+import ./timelines { Timelines }
 import ./world { World }
 
 // At each beat, the world takes this many steps.
@@ -27,7 +28,7 @@ pub type Screen =
 pub type Question = quit | reload
 
 pub data App {
-  world: World,
+  timelines: Timelines,
   file: SaveFile = SaveFile(),
   question: Question? = none,
   screen: Screen = :map,
@@ -46,22 +47,26 @@ pub data App {
 
 pub fn App.new(seed: Int) -> App {
   App {
-    world: World(seed),
+    timelines: Timelines(seed),
     notice: "A new island. Turn the dials above, press 5 to race ahead, or ? for help.",
   }
 }
 
 // A world that's loaded starts paused, at the moment when it was saved or kept.
 pub fn App.resumed(worlds: Worlds, take file: SaveFile) -> App {
-  world = worlds.newest()
+  timelines = worlds.newest()
+  year = timelines.world().year()
   notice = if worlds.unsaved is none {
-    "Resumed in year {world.year()}. Press space to carry on."
+    "Resumed in year {year}. Press space to carry on."
   } else {
-    "Resumed in year {world.year()}, unsaved. The save is of year {worlds.save.year()}. Space carries on."
+    "Resumed in year {year}, unsaved. The save is of year {worlds.save.world().year()}. Space carries on."
   }
 
-  App { world, file, is_paused: true, notice }
+  App { timelines, file, is_paused: true, notice }
 }
+
+// The world of the running timeline.
+pub fn App.world(self) -> read World { @timelines.world() }
 
 pub fn App.is_running(self) -> Bool { not @is_paused and @question is none }
 
@@ -75,11 +80,11 @@ pub fn App.set_speed(edit self, speed: Speed) { (@speed, @is_paused) = (speed, f
 // Runs the world for one beat.
 pub fn App.advance(edit self) {
   for _ in 0..@speed.steps {
-    events = @world.step()
+    events = @timelines.step()
     @keep_up(events.dead)
-    for id in events.arisen { @notice = birth_notice(@world, id) }
-    for id in events.ended { @notice = extinction_notice(@world, id) }
-    if not events.ended.is_empty() and @world.creatures().is_empty() {
+    for id in events.arisen { @notice = birth_notice(@world(), id) }
+    for id in events.ended { @notice = extinction_notice(@world(), id) }
+    if not events.ended.is_empty() and @world().creatures().is_empty() {
       @is_paused = true
       return
     }
@@ -99,7 +104,7 @@ fn extinction_notice(world: World, id: SpeciesId) -> Text {
 fn App.keep_up(edit self, dead: [Creature]) {
   followed = @followed else return
   if followed.death is not none { return }
-  latest = @world.creatures().first_where(animal => animal.id == followed.id)
+  latest = @world().creatures().first_where(animal => animal.id == followed.id)
     else dead.first_where(animal => animal.id == followed.id)
     else panic("an animal is either alive or among the dead")
   (@followed, @cursor) = (latest, latest.place)
@@ -108,7 +113,7 @@ fn App.keep_up(edit self, dead: [Creature]) {
 // The youngest living child of the animal that's being followed.
 pub fn App.heir(self) -> Creature? {
   parent = try @followed
-  @world.creatures().last_where(animal => {
+  @world().creatures().last_where(animal => {
     animal.parents is some((mother, father)) and (mother == parent.id or father == parent.id)
   })
 }
@@ -116,7 +121,7 @@ pub fn App.heir(self) -> Creature? {
 // Follows the animal that's nearest to the cursor. If one is being followed already, it moves on to
 // that one's youngest child, or else to its nearest neighbor.
 pub fn App.follow_next(edit self) {
-  others = @world.creatures().filter(animal => some(animal.id) != @followed?.id)
+  others = @world().creatures().filter(animal => some(animal.id) != @followed?.id)
   next = @heir() else others.min_by(animal => animal.place.squared_distance(@cursor))
   if next is some(animal) { @follow(animal) } else { @notice = "There's nobody to follow." }
 }
@@ -131,26 +136,26 @@ pub fn App.stop_following(edit self) { (@followed, @is_zoomed) = (none, false) }
 
 // Moves the selection up or down the tree's rows, as far as it can go.
 pub fn App.move_selection(edit self, rows: Int) {
-  order = @world.tree.in_order()
+  order = @world().tree.in_order()
   position = order.find(@selected) else panic("every species is in the tree")
   @selected = order[(position + rows).clamp(0, order.size - 1)]
 }
 
 pub fn App.select_parent(edit self) {
-  if @world.tree.parent(@selected) is some(parent) { @selected = parent }
+  if @world().tree.parent(@selected) is some(parent) { @selected = parent }
 }
 
 // Goes on down the tree to a living species, and round to the top if need be.
 pub fn App.select_next_living(edit self) {
-  order = @world.tree.in_order()
+  order = @world().tree.in_order()
   position = order.find(@selected) else panic("every species is in the tree")
   onward = order[position + 1..] + order[..position]
-  if onward.first_where(id => @world.tree.is_living(id)) is some(id) { @selected = id }
+  if onward.first_where(id => @world().tree.is_living(id)) is some(id) { @selected = id }
 }
 
 // Sets the selected species beside the one that's a row up or down from `from` in the tree.
 pub fn App.compare_with_next(edit self, from: SpeciesId, rows: Int) {
-  order = @world.tree.in_order()
+  order = @world().tree.in_order()
   if order.size == 1 {
     @notice = "There's only one species so far."
     return
@@ -167,8 +172,8 @@ pub fn App.compare_with_next(edit self, from: SpeciesId, rows: Int) {
 
 // Goes to the map, and follows the youngest member of the selected species.
 pub fn App.follow_selected(edit self) {
-  animal = @world.members(@selected).last() else {
-    @notice = "The {@world.tree.name(@selected)} is extinct."
+  animal = @world().members(@selected).last() else {
+    @notice = "The {@world().tree.name(@selected)} is extinct."
     return
   }
 
@@ -184,14 +189,14 @@ pub fn App.move_cursor(edit self, east: Int, south: Int) {
 }
 
 pub fn App.turn(edit self, dial: Dial, direction: Direction) {
-  next = @world.land.climate.turned(dial, direction) else {
+  next = @world().land.climate.turned(dial, direction) else {
     @notice = "That dial goes no further."
     return
   }
 
-  islands_before = @world.land.island_count()
-  @world.set_climate(next)
-  islands = @world.land.island_count()
+  islands_before = @world().land.island_count()
+  @timelines.set_climate(next)
+  islands = @world().land.island_count()
   @notice = if islands > islands_before and islands > 1 {
     "The land has split into {islands} islands."
   } else if islands != islands_before {
@@ -203,5 +208,5 @@ pub fn App.turn(edit self, dial: Dial, direction: Direction) {
 
 // Changes the rain in the valley that's nearest to the cursor.
 pub fn App.turn_rain(edit self, direction: Direction) {
-  @turn(:valley(@world.land.nearest_valley(@cursor)), direction)
+  @turn(:valley(@world().land.nearest_valley(@cursor)), direction)
 }

@@ -6,7 +6,7 @@ import extra/tui
 import server/scenarios { HostProcess, read_file_bytes, start_command, write_file }
 import ./main as island
 import ./save_file
-import ./world { World }
+import ./timelines { Timelines }
 
 fn on_a_machine(scene: fn()) { scenarios.run(island.main, autostart: false, scene: scene) }
 
@@ -52,9 +52,9 @@ fn contents(name: Str) -> List<u8> { read_file_bytes(name) else panic("there's n
 
 // Whether the file is an ordinary save of an island that has been left alone for so many years.
 fn is_save_of(name: Str, seed: Int, years: Int) -> Bool {
-  var world = World(seed)
-  while world.year() < years { _ = world.step() }
-  contents(name) == save_file.encode(world)
+  var timelines = Timelines(seed)
+  while timelines.world().year() < years { _ = timelines.step() }
+  contents(name) == save_file.encode(timelines)
 }
 
 fn is_resumed(program: HostProcess, in_year: Int, saved_in: Int? = none) -> Bool {

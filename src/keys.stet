@@ -69,7 +69,7 @@ fn press_on_tree(edit app: App, key: Key) {
     :page_up => app.move_selection(-rows_per_page)
     :page_down => app.move_selection(rows_per_page)
     :home => app.selected = 0
-    :end => app.move_selection(app.world.tree.species.size)
+    :end => app.move_selection(app.world().tree.species.size)
     :left => app.select_parent()
     :right => app.select_next_living()
     :enter => app.compare_with_next(app.selected, -1)

@@ -69,21 +69,23 @@ fn keep_running_world(edit app: App, path: Path) {
     replaced == path and save_file.keeps_save(seen, written)
   }
 
-  claim before save_file.rescue(beside, rescued) { beside == path and rescued == (old app).world }
+  claim before save_file.rescue(beside, rescued) {
+    beside == path and rescued == (old app).timelines
+  }
 
   // It gives up only if no new file can be written either.
   claim if fails { io.save_new failed _ }
   claim if succeeds {
-    SaveFile.keep(world: (old app).world) returned _ or save_file.rescue returned _
+    SaveFile.keep(world: (old app).timelines) returned _ or save_file.rescue returned _
   }
 
-  tasks.limit_waits(time_to_stop, () => app.file.keep(path, app.world)) catch e {
+  tasks.limit_waits(time_to_stop, () => app.file.keep(path, app.timelines)) catch e {
     reason: LogLine = match e {
       io.Error(problem) => "can't save {problem}"
       save_file.Unusable(problem) => "can't save over {path.display()}: {problem.message}"
     }
 
-    rescued = save_file.rescue(path, app.world) catch problem {
+    rescued = save_file.rescue(path, app.timelines) catch problem {
       fail Failure { message: "{reason}, and can't rescue the running world to {problem}" }
     }
 

@@ -4,7 +4,7 @@ import system { FakeDisk, FakeEnv, FakeLog, FakeStdin, FakeStdout }
 import tasks
 import unix { FakeTerminal }
 import ./climate
-import ./world { World }
+import ./timelines { Timelines }
 
 with Env = FakeEnv.new(),
   Fs, Disk = FakeDisk.new(),
@@ -14,7 +14,7 @@ with Env = FakeEnv.new(),
   Stdout, Console = FakeStdout.new(),
   Terminal = FakeTerminal.new()
 
-fn saved(name: Str = "island.world") -> World { save_file.decode(Fs.files[name]).newest() }
+fn saved(name: Str = "island.world") -> Timelines { save_file.decode(Fs.files[name]).newest() }
 
 test "a world is saved on the way out, and resumed where it was" {
   // If a key were lost, the program would rightly keep running.
@@ -24,15 +24,17 @@ test "a world is saved on the way out, and resumed where it was" {
   Stdin.after(2s, "qy")
   expect main() == 0 and Terminal.mode is :normal
   var expected = saved("mine.world")
-  expect expected.seed == 7 and expected.land.climate.north == -3 and expected.now > 0
+  expect expected.world().seed == 7
+    and expected.world().land.climate.north == -3
+    and expected.world().now > 0
 
   Env.arguments = ["mine.world"]
   Stdin.after(1s, " ")
   Stdin.after(2s, "wq")
   expect main() == 0 and Stdout.out.contains("Resumed")
   later = saved("mine.world")
-  expect later.now > expected.now
-  while expected.now < later.now { _ = expected.step() }
+  expect later.world().now > expected.world().now
+  while expected.world().now < later.world().now { _ = expected.step() }
   expect later == expected
 }
 
@@ -47,27 +49,27 @@ test "after a signal, the world is saved and the terminal is put back" {
   signal = each(unix.SignalKind.term, :hup)
   Signals.after(1s, signal)
   _ = main()
-  expect Terminal.mode is :normal and Signals.exit_signal == signal and saved().now > 0
+  expect Terminal.mode is :normal and Signals.exit_signal == signal and saved().world().now > 0
 }
 
 test "a signal doesn't put an unchanged world back over another copy's save" {
   run_as_written()
-  Fs.files["island.world"] = save_file.encode(World(1))
+  Fs.files["island.world"] = save_file.encode(Timelines(1))
   Signals.after(2s, :hup)
   _ = tasks.all(
     () => main(),
     () => {
       _ = tasks.sleep(1s)
-      Fs.files["island.world"] = save_file.encode(World(2))
+      Fs.files["island.world"] = save_file.encode(Timelines(2))
     },
   )
 
-  expect saved().seed == 2
+  expect saved().world().seed == 2
 }
 
 test "a signal saves an unchanged world if its file is gone" {
   run_as_written()
-  Fs.files["island.world"] = save_file.encode(World(1))
+  Fs.files["island.world"] = save_file.encode(Timelines(1))
   Signals.after(2s, :hup)
   _ = tasks.all(
     () => main(),
@@ -77,7 +79,7 @@ test "a signal saves an unchanged world if its file is gone" {
     },
   )
 
-  expect Fs.files.has("island.world") and saved().seed == 1
+  expect Fs.files.has("island.world") and saved().world().seed == 1
 }
 
 test "closing the terminal doesn't put a new island over one that another copy has saved" {
@@ -88,11 +90,11 @@ test "closing the terminal doesn't put a new island over one that another copy h
     () => main(),
     () => {
       _ = tasks.sleep(1s)
-      Fs.files["island.world"] = save_file.encode(World(2))
+      Fs.files["island.world"] = save_file.encode(Timelines(2))
     },
   )
 
-  expect saved().seed == 2
+  expect saved().world().seed == 2
 }
 
 test "a file that isn't a world is left alone" {
@@ -121,9 +123,9 @@ test "a file that's spoiled while the world runs is left alone when the terminal
 
 test "a new island never replaces a saved one" {
   run_as_written()
-  Fs.files["island.world"] = save_file.encode(World(1))
+  Fs.files["island.world"] = save_file.encode(Timelines(1))
   Env.arguments = ["--seed", "2"]
-  expect main() == 1 and saved().seed == 1
+  expect main() == 1 and saved().world().seed == 1
   expect Log.lines.any(line => line.contains("already holds a world"))
 }
 
@@ -141,17 +143,17 @@ fn press(edit app: App, keys: Str) {
 }
 
 // What the next start would resume, and what l would then go back to.
-data Offer { running: World, save: World }
+data Offer { running: Timelines, save: Timelines }
 
 // Finds out by trying, and then puts the files back.
 fn offer() -> Offer? {
   files = copy Fs.files
   if not files.has("island.world") { return none }
   var app = open("island.world", none)
-  running = app.world
+  running = app.timelines
   press(edit app, "ly")
   Fs.files = files
-  Offer { running, save: app.world }
+  Offer { running, save: app.timelines }
 }
 
 type Side = first | second
@@ -161,7 +163,7 @@ type Move = change(Side) | save(Side) | reload(Side) | close(Side) | quit(Side) 
 type Moves = List<Move> where it.size <= 10
 
 // What should be in the file and beside it, and what each of two copies last saw in the file.
-data Model { file: Offer?, last_seen: List<Offer?>, rescued: List<World> = [] }
+data Model { file: Offer?, last_seen: List<Offer?>, rescued: List<Timelines> = [] }
 
 fn rescue_name(index: Int) -> Text {
   if index == 0 { "island.world.rescued" } else { "island.world.rescued-{index + 1}" }
@@ -190,10 +192,13 @@ fn Model.start(edit self, side: Side) -> App {
 
 fn Model.play(edit self, edit copies: List<App>, move: Move) {
   match move {
-    :change(side) => _ = copies[Int(side)].world.step()
+    :change(side) => _ = copies[Int(side)].timelines.step()
     :save(side) => {
       edit app = copies[Int(side)]
-      if @is_free_for(side) { @write(side, Offer { running: app.world, save: app.world }) }
+      if @is_free_for(side) {
+        @write(side, Offer { running: app.timelines, save: app.timelines })
+      }
+
       press(edit app, "w")
     }
     :reload(side) => {
@@ -204,15 +209,15 @@ fn Model.play(edit self, edit copies: List<App>, move: Move) {
       // A world that another copy kept counts as that copy's save.
       running = if @is_free_for(side) { found.save } else { found.running }
       @write(side, Offer { running, save: found.save })
-      is_loaded = app.world == running
+      is_loaded = app.timelines == running
       expect is_loaded
     }
     :close(side) => {
       edit app = copies[Int(side)]
       if @is_free_for(side) {
-        @write(side, Offer { running: app.world, save: @file?.save else app.world })
-      } else if @file?.save != app.world and @file?.running != app.world {
-        @rescued.push(app.world)
+        @write(side, Offer { running: app.timelines, save: @file?.save else app.timelines })
+      } else if @file?.save != app.timelines and @file?.running != app.timelines {
+        @rescued.push(app.timelines)
       }
 
       keep_running_world(edit app, "island.world")
@@ -248,8 +253,8 @@ fn cause(trouble: Trouble) {
     :spoiled => Fs.files["island.world"] = copy "my notes".bytes
     :cut_short => Fs.files["island.world"].truncate(1000)
     :denied => Fs.denied.push("island.world")
-    :another_save => Fs.files["island.world"] = save_file.encode(World(2))
-    :another_kept => Fs.files["island.world"] = save_file.encode(World(1), World(2))
+    :another_save => Fs.files["island.world"] = save_file.encode(Timelines(2))
+    :another_kept => Fs.files["island.world"] = save_file.encode(Timelines(1), Timelines(2))
     :another_is_stuck => io.save_with("island.world", _ => {
       _ = tasks.sleep(1m)
       fail io.error("island.world", :canceled)
@@ -258,8 +263,8 @@ fn cause(trouble: Trouble) {
 }
 
 // Resumes island 1, cools its north, and gets a hangup once `meddle` has begun. Returns that world.
-fn close_in_trouble(meddle: concurrent fn()) -> World {
-  var world = World(1)
+fn close_in_trouble(meddle: concurrent fn()) -> Timelines {
+  var world = Timelines(1)
   Fs.files["island.world"] = save_file.encode(world)
   Stdin.after(1s, "n")
   Signals.after(3s, :hup)
@@ -294,7 +299,7 @@ test "whatever is wrong with its file, the running world goes to the first name 
   // Apart from that, the files are as they'd be if the program had never run.
   _ = Fs.files.swap_remove(name)
   left = copy Fs.files["island.world"]
-  Fs.files["island.world"] = save_file.encode(World(1))
+  Fs.files["island.world"] = save_file.encode(Timelines(1))
   cause(trouble)
   is_untouched = Fs.files["island.world"] == left
   taken = is_taken.count(each => each)
@@ -305,7 +310,7 @@ test "whatever is wrong with its file, the running world goes to the first name 
 test "if no file can be written, it says why, and the save is still whole" {
   run_as_written()
   _ = close_in_trouble(() => Fs.free_bytes = 100)
-  expect Fs.files.size == 1 and Fs.files["island.world"] == save_file.encode(World(1))
+  expect Fs.files.size == 1 and Fs.files["island.world"] == save_file.encode(Timelines(1))
   expect Log.lines.any(
     line => line.contains(`rescue the running world to "island.world.rescued": `)
   )

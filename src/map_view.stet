@@ -128,22 +128,24 @@ pub fn draw_legend(edit frame: Frame, world: World) {
 pub fn draw(edit frame: Frame, app: App) {
   camera = Camera(app, frame)
   for row in 0..frame.rows {
-    for column in 0..frame.columns { draw_ground(edit frame, app.world.land, camera, column, row) }
+    for column in 0..frame.columns {
+      draw_ground(edit frame, app.world().land, camera, column, row)
+    }
   }
 
-  for animal in app.world.creatures() { draw_animal(edit frame, app.world, camera, animal) }
+  for animal in app.world().creatures() { draw_animal(edit frame, app.world(), camera, animal) }
 
   // The followed animal goes on top of any that share its cell.
   (column, row) = camera.cell_of(app.cursor)
   if app.followed is some(animal) {
     mark = if animal.death is none {
-      looks.mark(animal.genes, animal.is_adult(app.world.now))
+      looks.mark(animal.genes, animal.is_adult(app.world().now))
     } else {
       "†"
     }
 
     frame.put(column, row, mark, Style {
-      ..looks.style(app.world.tree, animal.species),
+      ..looks.style(app.world().tree, animal.species),
       background: :rgb(0, 0, 0),
     })
   }
@@ -155,9 +157,9 @@ pub fn draw(edit frame: Frame, app: App) {
 
 // Describes the place under the cursor.
 pub fn survey(app: App) -> Text {
-  valley = app.world.land.nearest_valley(app.cursor).title
-  if not app.world.land.is_dry(app.cursor) { return "Sea, nearest {valley}" }
-  weather = app.world.land.weather(app.cursor)
-  altitude = app.world.land.altitude(app.cursor)
+  valley = app.world().land.nearest_valley(app.cursor).title
+  if not app.world().land.is_dry(app.cursor) { return "Sea, nearest {valley}" }
+  weather = app.world().land.weather(app.cursor)
+  altitude = app.world().land.altitude(app.cursor)
   "{altitude} m, {weather.temperature / 10}°C, moisture {weather.moisture}, nearest {valley}"
 }

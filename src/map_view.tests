@@ -1,9 +1,10 @@
 import ./climate { Climate }
+import ./timelines { Timelines }
 
 // Returns the zoomed map of island 1, with the cursor at column 20 and row 10.
 fn zoomed(sea: climate.SeaLevel, cursor: Place) -> Frame {
-  var app = App { world: World(1), cursor, is_zoomed: true }, frame = Frame.new((40, 20))
-  app.world.set_climate(Climate { sea })
+  var app = App { timelines: Timelines(1), cursor, is_zoomed: true }, frame = Frame.new((40, 20))
+  app.timelines.set_climate(Climate { sea })
   draw(edit frame, app)
   frame
 }

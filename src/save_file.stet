@@ -1,29 +1,47 @@
-// The file that a world is saved in: a signature, a checksum, and then the whole World. An unsaved
-// world that's kept goes in the same file, so that one write changes both or neither.
+// The file that a world is saved in: a signature, a checksum, and then the Worlds. A world is all
+// of an island's timelines. An unsaved one that's kept goes in the same file as the save, so that
+// one write changes both or neither.
 import bytes { Bytes }
 import crc
 import file_changes
 import io
 import tasks
+import ./timelines { Timelines }
 import ./world { World }
 
-const signature = "island world\n"
-const signature_with_unsaved = "island world+"
+const signature = "island world+"
 const header_size = signature.size + 4
 
-expect signature_with_unsaved.size == signature.size
+// Before there were timelines, a save with no unsaved world beside it was just a World.
+const signature_of_lone_world = "island world\n"
+
+expect signature_of_lone_world.size == signature.size
 
 // What a file holds.
 pub data Worlds {
-  save: World,
+  save: Timelines,
   // The world that was running when the program was stopped with no chance to ask.
-  unsaved: World? = none,
+  unsaved: Timelines? = none,
 }
 
-Worlds is Bytes { is_saved = true }
+Worlds is Bytes {
+  is_saved = true
+  version = 2
+  fn upgrade(take old: WorldsV1) -> Worlds {
+    Worlds {
+      save: Timelines.without_past(old.save),
+      unsaved: old.unsaved.map(world => Timelines.without_past(world)),
+    }
+  }
+}
+
+// From before there were timelines.
+data WorldsV1 { save: World, unsaved: World? = none }
+
+WorldsV1 is Bytes
 
 // The one that a start resumes.
-pub fn Worlds.newest(self) -> World { @unsaved else @save }
+pub fn Worlds.newest(self) -> Timelines { @unsaved else @save }
 
 // What's wrong with the contents of a file.
 pub table Unusable | message: LogLine {
@@ -32,30 +50,27 @@ pub table Unusable | message: LogLine {
   another_save     | "it holds another save"
 }
 
-pub fn encode(save: World, unsaved: World? = none) -> List<u8> {
+pub fn encode(save: Timelines, unsaved: Timelines? = none) -> List<u8> {
   claim decode(result) == Worlds { save, unsaved }
 
-  if unsaved is none { return seal(signature, bytes.encode(save)) }
-  seal(signature_with_unsaved, bytes.encode(Worlds { save, unsaved }))
+  seal(signature, bytes.encode(Worlds { save, unsaved }))
 }
 
 fn seal(start: Str, body: [u8]) -> List<u8> { concat([start, crc.crc32(0, body).le_bytes(), body]) }
 
 pub fn decode(contents: [u8]) -> Worlds {
-  is_save_alone = contents.starts_with(signature)
-  if not is_save_alone and not contents.starts_with(signature_with_unsaved) {
-    fail Unusable.not_a_world
-  }
+  is_lone_world = contents.starts_with(signature_of_lone_world)
+  if not is_lone_world and not contents.starts_with(signature) { fail Unusable.not_a_world }
 
   checksum = contents.le32(signature.size) else fail Unusable.damaged
   body = contents[header_size..]
   if crc.crc32(0, body) != checksum { fail Unusable.damaged }
-  if not is_save_alone {
+  if not is_lone_world {
     return bytes.try_decode<Worlds>(body) else fail Unusable.damaged
   }
 
   save = bytes.try_decode<World>(body) else fail Unusable.damaged
-  Worlds { save }
+  Worlds { save: Timelines.without_past(save) }
 }
 
 // Saves of one file take turns. A copy of the program that's stuck in one mustn't hang this one.
@@ -76,7 +91,7 @@ fn checksum_of(contents: [u8]) -> u32 { contents.le32(signature.size) else panic
 fn SaveFile.is_own(self, checksum: u32) -> Bool { @latest == checksum or @unsure.has(checksum) }
 
 // Makes this world the save, in place of the last one and of any unsaved world beside it.
-pub fn SaveFile.save(edit self, path: Path, world: World) {
+pub fn SaveFile.save(edit self, path: Path, world: Timelines) {
   // It writes this world, over nothing but a readable save of its own.
   claim before file_changes.Snapshot.replace_if_unchanged(seen, replaced, written) {
     replaced == path and decode(written) == Worlds { save: world } and (old self).may_replace(seen)
@@ -86,7 +101,7 @@ pub fn SaveFile.save(edit self, path: Path, world: World) {
 }
 
 // Has the next start resume this world. It becomes the save only if there's no file yet.
-pub fn SaveFile.keep(edit self, path: Path, world: World) {
+pub fn SaveFile.keep(edit self, path: Path, world: Timelines) {
   claim before file_changes.Snapshot.replace_if_unchanged(seen, replaced, written) {
     replaced == path
       and (old self).may_replace(seen)
@@ -175,7 +190,7 @@ fn replace_file(path: Path, contents: [u8], check: fn([u8]) fails Unusable) {
 }
 
 // Saves the world in a new file beside the one at `path`, and returns where.
-pub fn rescue(path: Path, world: World) -> Path {
+pub fn rescue(path: Path, world: Timelines) -> Path {
   claim before io.save_new(_, written, _) { decode(written) == Worlds { save: world } }
   claim if succeeds { io.save_new(result) returned _ }
 
@@ -207,7 +222,7 @@ pub fn SaveFile.load(edit self, path: Path) -> Worlds? {
 // Whether this world is the file's save, and the one that the next start would resume. It looks,
 // since anything may have happened to the file since the last save. A file that can't be read is no
 // use, whatever the reason.
-pub fn SaveFile.holds(self, path: Path, world: World) -> Bool {
+pub fn SaveFile.holds(self, path: Path, world: Timelines) -> Bool {
   found = decode(io.read(path)) catch _ { return false }
   found.save == world and found.unsaved is none and @unsure.is_empty()
 }

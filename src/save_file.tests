@@ -2,13 +2,13 @@ import sim
 import system { FakeDisk, FakeLog }
 import ./climate { Climate }
 
-fn run(edit world: World, steps: Int) {
+fn run(edit world: Timelines, steps: Int) {
   for _ in 0..steps { _ = world.step() }
 }
 
 test "a world that's reloaded again and again matches one that never was" {
   set_time_limit(120s)
-  var kept = World(4), reloaded = World(4)
+  var kept = Timelines(4), reloaded = Timelines(4)
   for round in 0..16 {
     reloaded = decode(encode(reloaded)).save
     climate = Climate { north: -3 * min(round, 3), sea: 10 * min(round, 4) }
@@ -21,7 +21,35 @@ test "a world that's reloaded again and again matches one that never was" {
     expect reloaded == kept
   }
 
-  expect kept.tree.species.size > 1
+  expect kept.world().tree.species.size > 1
+}
+
+// The bytes that the program wrote before there were timelines.
+fn old_file(save: World, unsaved: World? = none) -> List<u8> {
+  if unsaved is none { return seal("island world\n", bytes.encode(save)) }
+  seal("island world+", bytes.encode(WorldsV1 { save, unsaved }))
+}
+
+test "a file from before there were timelines opens as timeline 1, with no year to go back to" {
+  unsaved = each(none, some(World(2)))
+  found = decode(old_file(World(1), unsaved))
+  expect found.save.world() == World(1) and found.unsaved.map(kept => copy kept.world()) == unsaved
+  for world in [found.save, found.newest()] {
+    expect world.all.map(timeline => timeline.number) == [1] and world.earliest_year() is none
+  }
+}
+
+test "an old file counts as saved, and its save outlasts a world that's kept beside it"
+    with Fs, Disk = FakeDisk.new() {
+  Fs.files["island.world"] = old_file(World(1))
+  var file = SaveFile()
+  var running = (file.load("island.world") else panic("it's there")).newest()
+  file.keep("island.world", running)
+  expect file.holds("island.world", running) and Fs.files["island.world"] == old_file(World(1))
+  run(edit running, 30)
+  file.keep("island.world", running)
+  expect decode(Fs.files["island.world"]).unsaved == running
+  expect file.go_back("island.world") == Worlds { save: Timelines.without_past(World(1)) }
 }
 
 test "a file that's cut short or has a changed byte is refused" (
@@ -29,7 +57,7 @@ test "a file that's cut short or has a changed byte is refused" (
   change: u8,
   has_unsaved: Bool,
 ) {
-  var contents = encode(World(1), if has_unsaved { World(2) } else { none })
+  var contents = encode(Timelines(1), if has_unsaved { Timelines(2) } else { none })
   position = signature.size + Int(at) % (contents.size - signature.size)
   expect decode(contents[..position]) fails Unusable.damaged
   contents[position] ^= max(change, 1)
@@ -43,8 +71,8 @@ test "some other file isn't taken for a world" {
 
 test "crashes and disk faults during a save leave the old world or the new one"
     with Fs, Disk = FakeDisk.new() {
-  earlier = World(1)
-  later = World(2)
+  earlier = Timelines(1)
+  later = Timelines(2)
   var file = SaveFile()
   file.save("island.world", earlier)
   is_saved = simulate(() => sim.with_crashes(() => {
@@ -60,7 +88,7 @@ test "crashes and disk faults during a save leave the old world or the new one"
 
 test "crashes and disk faults leave the save whole, as an unsaved world is kept or removed"
     with Fs, Disk = FakeDisk.new(), Log = FakeLog.new() {
-  (save, unsaved) = (World(1), World(2))
+  (save, unsaved) = (Timelines(1), Timelines(2))
   var file = SaveFile()
   file.save("island.world", save)
   is_keeping = each(true, false)
@@ -92,31 +120,31 @@ test "crashes and disk faults leave the save whole, as an unsaved world is kept 
 test "keeping the save writes nothing, even beside another copy's unsaved world"
     with Fs, Disk = FakeDisk.new() {
   var file = SaveFile()
-  file.save("island.world", World(1))
+  file.save("island.world", Timelines(1))
   var other = copy file
-  if each(false, true) { other.keep("island.world", World(2)) }
+  if each(false, true) { other.keep("island.world", Timelines(2)) }
   before = Fs.changes_tried
-  file.keep("island.world", World(1))
+  file.keep("island.world", Timelines(1))
   expect Fs.changes_tried == before
 }
 
 test "a save that fails after it has reached the file isn't trusted, and can be replaced"
     with Fs, Disk = FakeDisk.new() {
   var file = SaveFile()
-  file.save("island.world", World(1))
+  file.save("island.world", Timelines(1))
   Fs.free_bytes = 0
-  expect file.save("island.world", World(2)) fails io.Error { .. }
+  expect file.save("island.world", Timelines(2)) fails io.Error { .. }
   Fs.free_bytes = 1 << 30
-  if each(false, true) { Fs.files["island.world"] = encode(World(2)) }
-  expect not file.holds("island.world", World(2))
-  file.save("island.world", World(3))
-  expect file.holds("island.world", World(3))
-  expect decode(Fs.files["island.world"]).save.seed == 3
+  if each(false, true) { Fs.files["island.world"] = encode(Timelines(2)) }
+  expect not file.holds("island.world", Timelines(2))
+  file.save("island.world", Timelines(3))
+  expect file.holds("island.world", Timelines(3))
+  expect decode(Fs.files["island.world"]).save.world().seed == 3
 }
 
 test "of the copies that save different worlds at the same time, just one succeeds"
     with Fs, Disk = FakeDisk.new() {
-  worlds = [1, 2, 3].map(seed => World(seed))
+  worlds = [1, 2, 3].map(seed => Timelines(seed))
   outcomes = simulate(only: [], () => tasks.map(worlds, world => {
     var file = SaveFile()
     file.save("island.world", world) catch Unusable.another_save { return false }
@@ -130,8 +158,8 @@ test "of the copies that save different worlds at the same time, just one succee
 test "of the copies that are closed at the same time, one is kept and the rest are rescued"
     with Fs, Disk = FakeDisk.new() {
   var file = SaveFile()
-  file.save("island.world", World(1))
-  worlds = [2, 3, 4].map(seed => World(seed))
+  file.save("island.world", Timelines(1))
+  worlds = [2, 3, 4].map(seed => Timelines(seed))
   simulate(only: [], () => {
     _ = tasks.map(worlds, world => {
       var own = copy file
@@ -144,7 +172,7 @@ test "of the copies that are closed at the same time, one is kept and the rest a
   names = ["island.world", "island.world.rescued", "island.world.rescued-2"]
   found = names.map(name => decode(Fs.files[name]).newest())
   expect Fs.files.size == 3 and worlds.all(world => found.has(world))
-  expect decode(Fs.files["island.world"]).save == World(1)
+  expect decode(Fs.files["island.world"]).save == Timelines(1)
 }
 
 // A few bytes stand in for a world in the next two tests, so that there's time to try every fault.

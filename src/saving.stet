@@ -11,7 +11,7 @@ fn warn(edit app: App, take message: Text) { (app.notice, app.is_paused) = (mess
 
 // Returns whether it was saved.
 pub fn save(edit app: App, path: Path) -> Bool {
-  app.file.save(path, app.world) catch e {
+  app.file.save(path, app.timelines) catch e {
     warn(edit app, match e {
       io.Error(problem) => "Not saved: {problem.reason}: {problem.path}"
       save_file.Unusable(problem) =>
@@ -21,7 +21,7 @@ pub fn save(edit app: App, path: Path) -> Bool {
     return false
   }
 
-  app.notice = "Saved year {app.world.year()} in {path.display()}."
+  app.notice = "Saved year {app.world().year()} in {path.display()}."
   true
 }
 
@@ -43,11 +43,11 @@ fn reload(edit app: App, path: Path) {
 }
 
 pub fn ask_to_reload(edit app: App, path: Path) {
-  if app.file.holds(path, app.world) { reload(edit app, path) } else { app.question = :reload }
+  if app.file.holds(path, app.timelines) { reload(edit app, path) } else { app.question = :reload }
 }
 
 pub fn ask_to_quit(edit app: App, path: Path) {
-  if app.file.holds(path, app.world) { ui.quit() } else { app.question = :quit }
+  if app.file.holds(path, app.timelines) { ui.quit() } else { app.question = :quit }
 }
 
 // The keys that answer a question are ones that do nothing otherwise, so that turning a dial can't

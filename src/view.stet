@@ -48,10 +48,10 @@ pub fn show(edit app: App, path: Path) {
 
   ui.canvas((edit frame) => match app.screen {
     :map => draw_map(edit frame, app)
-    :tree => tree_view.draw(edit frame, app.world, app.selected)
-    :comparison(other) => compare_view.draw(edit frame, app.world, app.selected, other)
+    :tree => tree_view.draw(edit frame, app.world(), app.selected)
+    :comparison(other) => compare_view.draw(edit frame, app.world(), app.selected, other)
     :help => help_view.draw(edit frame)
-    :chart => chart_view.draw(edit frame, app.world, app.chart)
+    :chart => chart_view.draw(edit frame, app.world(), app.chart)
   })
 
   ui.canvas(height: :fixed(2), (edit frame) => draw_footer(edit frame, app))
@@ -71,13 +71,13 @@ fn draw_map(edit frame: Frame, app: App) {
     if app.followed is some(animal) {
       animal_view.draw(edit part, app, animal)
     } else {
-      map_view.draw_legend(edit part, app.world)
+      map_view.draw_legend(edit part, app.world())
     }
   })
 }
 
 fn draw_status(edit frame: Frame, app: App) {
-  world = app.world
+  world = app.world()
   life = if world.generation() is some(generation) {
     animals = world.creatures().size.with_noun("animal", "animals")
     "generation {generation} · {animals} · {world.tree.living().size} species"
@@ -94,8 +94,8 @@ fn draw_status(edit frame: Frame, app: App) {
 }
 
 fn draw_dials(edit frame: Frame, app: App) {
-  dials = app.world.land.climate
-  valley = app.world.land.nearest_valley(app.cursor)
+  dials = app.world().land.climate
+  valley = app.world().land.nearest_valley(app.cursor)
   paint.put_keys(edit frame, 1, [
     ("n/N", "north {signed(dials.north)}°C"),
     ("s/S", "south {signed(dials.south)}°C"),

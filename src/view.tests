@@ -3,7 +3,7 @@ import random
 import system { FakeDisk }
 import ./land { Region }
 import ./save_file
-import ./world { World }
+import ./timelines { Timelines }
 
 with Fs, Disk = FakeDisk.new()
 
@@ -14,7 +14,7 @@ const right = "\x1b[C"
 type Terminal { app: App, session: ui.Session, path: Path = "island.world" }
 
 fn Terminal.new(columns: Int = 80, rows: Int = 24) -> Terminal {
-  Terminal { app: App { world: World(1) }, session: ui.Session.new((columns, rows)) }
+  Terminal { app: App { timelines: Timelines(1) }, session: ui.Session.new((columns, rows)) }
 }
 
 // Types the keys, and returns the text on the screen.
@@ -39,11 +39,11 @@ fn Terminal.wait(edit self, beats: Int) -> Text {
 
 test "the world runs at the chosen speed, and not while it's paused" {
   var terminal = Terminal()
-  expect terminal.wait(3).contains("Year 0") and terminal.app.world.now == 3
+  expect terminal.wait(3).contains("Year 0") and terminal.app.world().now == 3
   _ = terminal.press(" ")
-  expect terminal.wait(3).contains("paused") and terminal.app.world.now == 3
+  expect terminal.wait(3).contains("paused") and terminal.app.world().now == 3
   _ = terminal.press("5")
-  expect terminal.wait(2).contains("Year 5") and terminal.app.world.now == 123
+  expect terminal.wait(2).contains("Year 5") and terminal.app.world().now == 123
 }
 
 test "the animals are on the map, and a wide screen lists their species" {
@@ -89,7 +89,8 @@ test "f follows the nearest animal through its life, and then its child" {
   expect screen.contains("no. {first.id}") and screen.contains("(o.o)") and screen.contains("coat")
   expect terminal.app.is_zoomed and terminal.app.speed is :stroll
   while terminal.app.followed?.death is none {
-    expect terminal.app.world.creatures()
+    expect terminal.app.world()
+      .creatures()
       .any(animal => animal.id == first.id and animal.place == terminal.app.cursor)
     _ = terminal.wait(1)
   }
@@ -114,7 +115,7 @@ test "the chart shows each trait and the population, by species or by region" {
   screen = terminal.press("c")
   expect screen.contains("Average coat by region") and screen.contains("keeps out the cold")
   expect screen.contains("the north") and screen.contains("▲ climate changed")
-  animals = terminal.app.world.creatures().map(animal => animal.genes.level(:coat))
+  animals = terminal.app.world().creatures().map(animal => animal.genes.level(:coat))
   expect terminal.press("\t").contains("{animals.sum() / animals.size / 10} Meadow Gribwick")
   expect terminal.press(right).contains("Average shade by species")
   expect terminal.press(right.repeat(7)).contains("{animals.size} Meadow Gribwick")
@@ -133,9 +134,9 @@ test "in the first year of any climate, the chart marks just the groups that are
   steps: u8,
 ) {
   var terminal = Terminal()
-  terminal.app.world.set_climate(dials)
-  for _ in 0..steps % 24 { _ = terminal.app.world.step() }
-  world = terminal.app.world
+  terminal.app.timelines.set_climate(dials)
+  for _ in 0..steps % 24 { _ = terminal.app.timelines.step() }
+  world = copy terminal.app.world()
   by_region = terminal.press("c")
   for region in Region.all {
     is_empty = world.creatures().all(animal => world.land.region(animal.place) != region)
@@ -147,16 +148,20 @@ test "in the first year of any climate, the chart marks just the groups that are
 
 // Runs an island until it has had three species.
 fn Terminal.with_three_species() -> Terminal {
-  var terminal = Terminal { app: App { world: World(4) }, session: ui.Session.new((80, 24)) }
+  var terminal = Terminal {
+    app: App { timelines: Timelines(4) },
+    session: ui.Session.new((80, 24)),
+  }
+
   _ = terminal.press("rrrrrr5")
-  while terminal.app.world.tree.species.size < 3 { _ = terminal.app.world.step() }
+  while terminal.app.world().tree.species.size < 3 { _ = terminal.app.timelines.step() }
   terminal
 }
 
 test "the tree lists every species, and keeps the extinct ones with the climate that ended them" {
   set_time_limit(120s)
   var terminal = Terminal.with_three_species()
-  names = terminal.app.world.tree.species.map(species => species.origin.name)
+  names = terminal.app.world().tree.species.map(species => species.origin.name)
   screen = terminal.press("t")
   expect names.all(name => screen.contains(name)) and screen.contains("1 of 3")
   expect terminal.press(down).contains("split from the {names[0]}")
@@ -198,14 +203,14 @@ test "w saves, and l goes back to that save after asking" {
   var terminal = Terminal()
   _ = terminal.wait(5)
   expect terminal.press("nw").contains("Saved year 0 in island.world")
-  saved = terminal.app.world
+  saved = terminal.app.timelines
   _ = terminal.press("rrr")
   _ = terminal.wait(5)
   expect terminal.press("l").contains("Go back to the last save")
-  expect terminal.wait(2).contains("paused") and terminal.app.world.now == 10
-  expect terminal.press("n\x1b").contains("north -3°C") and terminal.app.world.now == 10
-  expect terminal.press("ly").contains("Resumed") and terminal.app.world == saved
-  expect terminal.wait(2).contains("paused") and terminal.app.world == saved
+  expect terminal.wait(2).contains("paused") and terminal.app.world().now == 10
+  expect terminal.press("n\x1b").contains("north -3°C") and terminal.app.world().now == 10
+  expect terminal.press("ly").contains("Resumed") and terminal.app.timelines == saved
+  expect terminal.wait(2).contains("paused") and terminal.app.timelines == saved
 }
 
 test "with no save, or a damaged one, l keeps the world that's running" {
@@ -213,7 +218,7 @@ test "with no save, or a damaged one, l keeps the world that's running" {
   _ = terminal.wait(5)
   expect terminal.press("ly").contains("no save yet")
   Fs.files["island.world"] = copy "shopping list".bytes
-  expect terminal.press("ly").contains("isn't a saved world") and terminal.app.world.now == 5
+  expect terminal.press("ly").contains("isn't a saved world") and terminal.app.world().now == 5
 }
 
 test "no key saves over a file that can't be read, until it's moved away" {
@@ -260,7 +265,7 @@ test "if the save fails, it doesn't quit, and the last save is still whole" {
 fn Terminal.with_unsaved(typed: Str) -> Terminal {
   var terminal = Terminal()
   _ = terminal.press("w" + typed)
-  terminal.app.file.keep(terminal.path, terminal.app.world)
+  terminal.app.file.keep(terminal.path, terminal.app.timelines)
   var file = save_file.SaveFile()
   worlds = file.load(terminal.path) else panic("it was saved")
   Terminal { ..Terminal(), app: App.resumed(worlds, file) }
@@ -274,14 +279,14 @@ test "if l can't remove the unsaved world from the file, it says why and keeps t
   expect screen.contains("Not loaded") and screen.contains("north -3°C")
   expect Fs.files["island.world"] == before
   Fs.free_bytes = 1 << 30
-  expect terminal.press("ly").contains("Resumed") and terminal.app.world == World(1)
+  expect terminal.press("ly").contains("Resumed") and terminal.app.timelines == Timelines(1)
 }
 
 test "turning a dial back to the save doesn't leave a stale unsaved world for the next start" {
   var terminal = Terminal.with_unsaved("n")
-  expect terminal.press("Nq").contains("Save this world") and terminal.app.world == World(1)
-  terminal.app.file.keep(terminal.path, terminal.app.world)
-  expect Fs.files["island.world"] == save_file.encode(World(1))
+  expect terminal.press("Nq").contains("Save this world") and terminal.app.timelines == Timelines(1)
+  terminal.app.file.keep(terminal.path, terminal.app.timelines)
+  expect Fs.files["island.world"] == save_file.encode(Timelines(1))
 }
 
 test "a refused save says why, even if the file's name is as wide as the screen" {
@@ -310,7 +315,7 @@ test "whatever its file is called, a save or a reload that fails says why" (
   Fs.files["worlds/{name}"] = copy "shopping list".bytes
   match trouble {
     :not_a_world => {}
-    :cut_short => Fs.files["worlds/{name}"] = copy save_file.encode(terminal.app.world)[..1000]
+    :cut_short => Fs.files["worlds/{name}"] = copy save_file.encode(terminal.app.timelines)[..1000]
     :denied => Fs.denied.push("worlds/{name}")
   }
 
@@ -326,16 +331,16 @@ type Moves = List<Move> where it.size <= 12
 
 // Two copies of the program, each with an island of its own, that use one file.
 fn two_copies() -> List<Terminal> {
-  [Terminal(), Terminal { ..Terminal(), app: App { world: World(2) } }]
+  [Terminal(), Terminal { ..Terminal(), app: App { timelines: Timelines(2) } }]
 }
 
-fn world_in_file() -> World? {
+fn world_in_file() -> Timelines? {
   save_file.decode(try Fs.files.get("island.world")).newest() catch _ { none }
 }
 
 fn play(edit copies: List<Terminal>, move: Move) {
   match move {
-    :change(side) => _ = copies[Int(side)].app.world.step()
+    :change(side) => _ = copies[Int(side)].app.timelines.step()
     :save(side) => _ = copies[Int(side)].press("w")
     :reload(side) => _ = copies[Int(side)].press("ly")
     :remove_file => _ = Fs.files.swap_remove("island.world")
@@ -343,12 +348,12 @@ fn play(edit copies: List<Terminal>, move: Move) {
 }
 
 test "a copy replaces the save that it last wrote or loaded, and no other" (moves: Moves) {
-  var copies = two_copies(), last_seen: List<World?> = [none, none]
+  var copies = two_copies(), last_seen: List<Timelines?> = [none, none]
   for move in moves {
     var expected = world_in_file()
     match move {
       :save(side) if expected is none or expected == last_seen[Int(side)] => {
-        expected = copies[Int(side)].app.world
+        expected = copies[Int(side)].app.timelines
         last_seen[Int(side)] = expected
       }
       :reload(side) if expected is not none => last_seen[Int(side)] = expected
@@ -371,7 +376,7 @@ test "q and l ask exactly when the file doesn't hold the running world" (
   _ = copies[0].press("w")
   for move in moves { play(edit copies, move) }
   if is_spoiled { Fs.files["island.world"] = copy "shopping list".bytes }
-  is_safe = world_in_file() == copies[0].app.world
+  is_safe = world_in_file() == copies[0].app.timelines
   _ = copies[0].press(if is_quitting { "q" } else { "l" })
   expect (copies[0].app.question is none) == is_safe
   expect copies[0].session.has_quit() == (is_quitting and is_safe)
@@ -409,7 +414,7 @@ const acting_keys = ["n", "N", "s", "S", "r", "R", "d", "D", "w", "l", "y", "1",
 test "a long tour of the screens, at many sizes, leaves the world as it would have been" {
   set_time_limit(120s)
   var terminal = Terminal.with_three_species(), rng = random.new(1)
-  var unwatched = copy terminal.app.world
+  var unwatched = copy terminal.app.timelines
   _ = terminal.press("2")
   for _ in 0..1500 {
     if rng.below(10) == 0 { terminal.session.resize((rng.below(130), rng.below(40))) }
@@ -417,9 +422,9 @@ test "a long tour of the screens, at many sizes, leaves the world as it would ha
     terminal.session.advance(terminal.app.speed.beat)
   }
 
-  expect terminal.app.world.now > unwatched.now + 200
-  while unwatched.now < terminal.app.world.now { _ = unwatched.step() }
-  expect terminal.app.world == unwatched
+  expect terminal.app.world().now > unwatched.world().now + 200
+  while unwatched.world().now < terminal.app.world().now { _ = unwatched.step() }
+  expect terminal.app.timelines == unwatched
 }
 
 test "any keys can be pressed on a screen of any size" (choices: List<u8>, columns: u8, rows: u8) {
