@@ -5,7 +5,7 @@ import ./creature { Creature, SpeciesId }
 import ./grid { Place }
 import ./save_file { SaveFile, Worlds }
 import ./timelines { Timelines }
-import ./world { World }
+import ./world { World, year_of }
 
 // At each beat, the world takes this many steps.
 pub table Speed | title: Str   | beat: Duration | steps: Int {
@@ -24,8 +24,15 @@ pub type Screen =
   // The selected species beside this other one.
   | comparison(SpeciesId)
 
+// The year to go back to. A digit replaces one that's just been offered or refused.
+pub data YearEntry { digits: Text, state: EntryState }
+pub type EntryState = offered | typed | refused
+
 // Time stands still while one of these is being asked.
-pub type Question = quit | reload
+pub type Question = quit | reload | year(YearEntry)
+
+// What to do about a dead island.
+pub const way_back = "Press b to go back."
 
 pub data App {
   timelines: Timelines,
@@ -56,10 +63,12 @@ pub fn App.new(seed: Int) -> App {
 pub fn App.resumed(worlds: Worlds, take file: SaveFile) -> App {
   timelines = worlds.newest()
   year = timelines.world().year()
+  is_dead = timelines.world().creatures().is_empty()
   notice = if worlds.unsaved is none {
-    "Resumed in year {year}. Press space to carry on."
+    "Resumed in year {year}. {if is_dead { way_back } else { "Press space to carry on." }}"
   } else {
-    "Resumed in year {year}, unsaved. The save is of year {worlds.save.world().year()}. Space carries on."
+    advice = if is_dead { way_back } else { "Space carries on." }
+    "Resumed in year {year}, unsaved. The save is of year {worlds.save.world().year()}. {advice}"
   }
 
   App { timelines, file, is_paused: true, notice }
@@ -97,8 +106,11 @@ fn birth_notice(world: World, id: SpeciesId) -> Text {
 }
 
 fn extinction_notice(world: World, id: SpeciesId) -> Text {
-  sequel = if world.creatures().is_empty() { " Nothing is left alive." } else { "" }
-  "Year {world.year()}: the last {world.tree.name(id)} has died.{sequel}"
+  death = "last {world.tree.name(id)} has died."
+
+  // A dead island is paused, so the top row has the year, and there's no room for it here.
+  if world.creatures().is_empty() { return "The {death} Nothing is left alive. {way_back}" }
+  "Year {world.year()}: the {death}"
 }
 
 fn App.keep_up(edit self, dead: [Creature]) {
@@ -209,4 +221,41 @@ pub fn App.turn(edit self, dial: Dial, direction: Direction) {
 // Changes the rain in the valley that's nearest to the cursor.
 pub fn App.turn_rain(edit self, direction: Direction) {
   @turn(:valley(@world().land.nearest_valley(@cursor)), direction)
+}
+
+pub fn App.ask_for_year(edit self) {
+  earliest = @timelines.earliest_year() else {
+    @notice = "There's no year to go back to yet. The first will be year {@world().year() + 1}."
+    return
+  }
+
+  if @timelines.is_full() {
+    @notice = "There are eight timelines. Erase a timeline first: press v, and then e."
+    return
+  }
+
+  @question = :year(YearEntry { digits: "{max(@year_to_offer(), earliest)}", state: :offered })
+}
+
+const years_before_ending = 25
+
+fn App.year_to_offer(self) -> Int {
+  if @screen is :tree and @world().tree.species[@selected].ending is some(ending) {
+    return year_of(ending.step) - years_before_ending
+  }
+
+  year_of(@world().chronicle.climate_changes.last()?.step else 0)
+}
+
+pub fn App.go_back(edit self, year: Size) {
+  @timelines.go_back(year)
+  @enter_timeline()
+  @notice = "Timeline {@timelines.current().number} begins in year {year}. Space runs it, and v lists the timelines."
+}
+
+// The animals and species of the timeline that was left may not be in this one.
+fn App.enter_timeline(edit self) {
+  if @followed is not none { @stop_following() }
+  if @screen is :comparison(_) { @screen = :tree }
+  (@selected, @is_paused) = (0, true)
 }

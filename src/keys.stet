@@ -3,10 +3,11 @@ import extra/tui { Key }
 import ./app { App, Screen, Speed }
 import ./chart { Chart }
 import ./creature { SpeciesId }
+import ./questions
 import ./saving
 
 pub fn press(edit app: App, key: Key, path: Path) {
-  if app.question is some(question) { return saving.answer(edit app, question, key, path) }
+  if app.question is some(question) { return questions.answer(edit app, question, key, path) }
   match key {
     :char('n') => app.turn(:north, :down)
     :char('N') => app.turn(:north, :up)
@@ -18,6 +19,7 @@ pub fn press(edit app: App, key: Key, path: Path) {
     :char('D') => app.turn_rain(:up)
     :char(' ') => app.is_paused = not app.is_paused
     :char(digit) if digit is '1'..='5' => app.set_speed(Speed.all[Int(digit) - Int('1')])
+    :char('b') => app.ask_for_year()
     :char('w') => _ = saving.save(edit app, path)
     :char('l') => saving.ask_to_reload(edit app, path)
     :char('q') => saving.ask_to_quit(edit app, path)
@@ -107,6 +109,7 @@ pub fn reminders(screen: Screen) -> List<(Str, Str)> {
       ("→", "next living"),
       ("enter", "compare"),
       ("f", "follow"),
+      ("b", "go back"),
       ("esc", "map"),
     ]
     :comparison(_) => [("↑↓", "another relative"), ("tab", "swap sides"), ("esc", "tree")]

@@ -1,8 +1,7 @@
 // Saving, going back to the last save, and quitting. Nothing unsaved is dropped without asking.
 import io
 import extra/term_ui as ui
-import extra/tui { Key }
-import ./app { App, Question }
+import ./app { App }
 import ./save_file
 
 // This pauses, since the island's news would soon replace the message. It gets one row, so a path
@@ -25,7 +24,7 @@ pub fn save(edit app: App, path: Path) -> Bool {
   true
 }
 
-fn reload(edit app: App, path: Path) {
+pub fn reload(edit app: App, path: Path) {
   saved = app.file.go_back(path) catch e {
     warn(edit app, match e {
       io.Error(problem) => "Not loaded: {problem.reason}: {problem.path}"
@@ -48,31 +47,4 @@ pub fn ask_to_reload(edit app: App, path: Path) {
 
 pub fn ask_to_quit(edit app: App, path: Path) {
   if app.file.holds(path, app.timelines) { ui.quit() } else { app.question = :quit }
-}
-
-// The keys that answer a question are ones that do nothing otherwise, so that turning a dial can't
-// throw a world away.
-pub fn answer(edit app: App, question: Question, key: Key, path: Path) {
-  match (question, key) {
-    (:quit, :char('y')) => if save(edit app, path) { ui.quit() }
-    (:quit, :char('x')) => ui.quit()
-    (:reload, :char('y')) => reload(edit app, path)
-    (_, :escape) => {}
-    else => return
-  }
-
-  app.question = none
-}
-
-pub fn prompt(question: Question) -> (Str, List<(Str, Str)>) {
-  match question {
-    :quit => (
-      "Save this world before you go?",
-      [("y", "save and quit"), ("x", "quit without saving"), ("esc", "stay")],
-    )
-    :reload => (
-      "Go back to the last save, and lose what has happened since?",
-      [("y", "go back"), ("esc", "stay")],
-    )
-  }
 }

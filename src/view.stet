@@ -3,7 +3,7 @@ import file_changes
 import extra/term_ui as ui
 import extra/tui { Frame }
 import ./animal_view
-import ./app { App }
+import ./app { App, way_back }
 import ./chart_view
 import ./climate { signed }
 import ./compare_view
@@ -11,6 +11,7 @@ import ./help_view
 import ./keys
 import ./map_view
 import ./paint
+import ./questions
 import ./saving
 import ./tree_view
 
@@ -76,17 +77,23 @@ fn draw_map(edit frame: Frame, app: App) {
   })
 }
 
+const widest_status = 100
+
 fn draw_status(edit frame: Frame, app: App) {
   world = app.world()
+  has_several = app.timelines.all.size > 1
+  timeline = if has_several { " · timeline {app.timelines.current().number}" } else { "" }
   life = if world.generation() is some(generation) {
     animals = world.creatures().size.with_noun("animal", "animals")
-    "generation {generation} · {animals} · {world.tree.living().size} species"
+    label = if has_several and frame.columns < widest_status { "gen." } else { "generation" }
+    "{label} {generation} · {animals} · {world.tree.living().size} species"
   } else {
     "nothing is left alive"
   }
 
   paint.put_spans(edit frame, 0, 0, [
     ("Year {world.year()}", paint.strong),
+    (timeline, paint.strong),
     (" · {life} · ", paint.plain),
     if not app.is_running() { ("paused", paint.accent) } else { (app.speed.title, paint.plain) },
     (" · island {world.seed}", paint.faint),
@@ -106,15 +113,18 @@ fn draw_dials(edit frame: Frame, app: App) {
 
 fn draw_footer(edit frame: Frame, app: App) {
   if app.question is some(question) {
-    (text, answers) = saving.prompt(question)
+    (text, answers) = questions.prompt(app, question)
     frame.put(0, 0, " {text} ", tui.Style { ..paint.accent, reverse: true })
     return paint.put_keys(edit frame, 1, answers)
   }
 
   if not app.notice.is_empty() {
     frame.put(0, 0, app.notice, paint.strong)
-  } else if app.screen is :map {
-    frame.put(0, 0, map_view.survey(app), paint.faint)
+  } else {
+    paint.put_spans(edit frame, 0, 0, [
+      (if app.world().creatures().is_empty() { "{way_back} " } else { "" }, paint.strong),
+      (if app.screen is :map { map_view.survey(app) } else { "" }, paint.faint),
+    ])
   }
 
   paint.put_keys(edit frame, 1, keys.reminders(app.screen))

@@ -10,6 +10,7 @@ with Fs, Disk = FakeDisk.new()
 const down = "\x1b[B"
 const left = "\x1b[D"
 const right = "\x1b[C"
+const backspace = "\x7f"
 
 type Terminal { app: App, session: ui.Session, path: Path = "island.world" }
 
@@ -382,6 +383,88 @@ test "q and l ask exactly when the file doesn't hold the running world" (
   expect copies[0].session.has_quit() == (is_quitting and is_safe)
 }
 
+fn Terminal.run_to(edit self, year: Int) {
+  while @app.world().year() < year { _ = @app.timelines.step() }
+}
+
+test "b asks for a year while time stands still, and digits and backspace change the offer" {
+  var terminal = Terminal()
+  terminal.run_to(12)
+  expect terminal.press("b").contains("which year, from 0 to 12? 0\n")
+  expect terminal.press("\x1bnb").contains("from 0 to 12? 12\n")
+  expect terminal.wait(3).contains("paused") and terminal.app.world().now == 12 * 24
+  expect terminal.press(backspace + "n0").contains("? 10\n")
+  expect terminal.press("\x1bb34" + backspace).contains("? 3\n")
+  expect not terminal.press("\x1b").contains("paused") and terminal.app.timelines.all.size == 1
+  expect terminal.app.world().land.climate.north == -3
+}
+
+test "a year out of range is refused with the range, and the next digit replaces it" {
+  var terminal = Terminal()
+  terminal.run_to(3)
+  screen = terminal.press("b" + each("4", backspace, "9".repeat(200)) + "\r")
+  expect screen.contains("out of range") and screen.contains("from 0 to 3")
+  expect terminal.press("2\r").contains("Year 2 · timeline 2")
+}
+
+test "going back pauses before that year's dials, lets go of an animal, and keeps what was left" {
+  var terminal = Terminal()
+  terminal.run_to(2)
+  earlier = copy terminal.app.world()
+  _ = terminal.press("nf")
+  _ = terminal.wait(5)
+  later = copy terminal.app.world()
+  expect terminal.press("b\r").contains("north 0°C") and terminal.wait(2).contains("paused")
+  expect terminal.app.followed is none and terminal.app.world() == earlier
+  expect terminal.app.timelines.all[0].world == later
+}
+
+test "once there are two timelines, every screen says which is running" {
+  var terminal = Terminal()
+  expect not terminal.press("").contains("timeline")
+  status = terminal.press("b\r" + each("", "c", "t", "?", "q", "b")).lines()[0].trim()
+  expect status == "Year 0 · timeline 2 · gen. 0 · 400 animals · 1 species · paused · island 1"
+}
+
+test "going back from a comparison of species that hadn't arisen opens the tree" {
+  set_time_limit(120s)
+  var terminal = Terminal.with_three_species()
+  expect terminal.press("t" + down + "\rb0\r").contains("1 of 1")
+}
+
+test "a dead island says how to go back, for as long as it's dead and after a reload" {
+  var terminal = Terminal()
+  _ = terminal.press("n".repeat(10) + "s".repeat(10) + "5")
+  expect terminal.wait(2).contains("Nothing is left alive. Press b to go back.")
+  terminal.session.advance(notice_time)
+  expect terminal.press("").contains("Press b to go back.")
+  expect terminal.press("wl").contains("Press b to go back.")
+
+  // 25 years before the end would be before year 0.
+  expect terminal.press("tb").contains("? 0\n") and terminal.press("\r").contains("400 animals")
+}
+
+test "with eight timelines, b says to erase one first" {
+  var terminal = Terminal()
+  expect terminal.press("b\r".repeat(7)).contains("timeline 8")
+  expect terminal.press("b").contains("Erase a timeline first") and terminal.app.question is none
+}
+
+test "a world from before there were timelines goes back only to years after it was saved" {
+  set_time_limit(120s)
+  var terminal = Terminal { ..Terminal(), app: App(5) }
+  terminal.run_to(40)
+  terminal.app.timelines = Timelines.without_past(terminal.app.world())
+  expect terminal.press("b").contains("no year to go back to yet")
+  terminal.run_to(41)
+  ran_through = copy terminal.app.world()
+  terminal.run_to(60)
+  expect terminal.press("b").contains("? 41\n")
+  screen = terminal.press("40\r")
+  expect screen.contains("out of range") and screen.contains("from 41 to 60")
+  expect terminal.press("41\r").contains("timeline 2") and terminal.app.world() == ran_through
+}
+
 test "the help and every reminder fit on a screen of 80 by 24" {
   var terminal = Terminal()
   expect terminal.press("").contains("q quit") and terminal.press("t").contains("esc map")
@@ -409,7 +492,24 @@ const looking_keys = [
   "\x1b[6~",
 ]
 
-const acting_keys = ["n", "N", "s", "S", "r", "R", "d", "D", "w", "l", "y", "1", "3"]
+const acting_keys = [
+  "n",
+  "N",
+  "s",
+  "S",
+  "r",
+  "R",
+  "d",
+  "D",
+  "w",
+  "l",
+  "y",
+  "1",
+  "3",
+  "b",
+  "b\r",
+  backspace,
+]
 
 test "a long tour of the screens, at many sizes, leaves the world as it would have been" {
   set_time_limit(120s)
