@@ -21,6 +21,7 @@ pub type Screen =
   | chart
   | tree
   | help
+  | timelines
   // The selected species beside this other one.
   | comparison(SpeciesId)
 
@@ -29,7 +30,7 @@ pub data YearEntry { digits: Text, state: EntryState }
 pub type EntryState = offered | typed | refused
 
 // Time stands still while one of these is being asked.
-pub type Question = quit | reload | year(YearEntry)
+pub type Question = quit | reload | year(YearEntry) | erase
 
 // What to do about a dead island.
 pub const way_back = "Press b to go back."
@@ -42,6 +43,8 @@ pub data App {
   chart: Chart = Chart {},
   // The species that's selected in the tree.
   selected: SpeciesId = 0,
+  // The position of the one that's selected in the list of timelines.
+  selected_timeline: Size = 0,
   speed: Speed = :walk,
   is_paused: Bool = false,
   cursor: Place = Place { x: 38, y: 25 },
@@ -63,15 +66,18 @@ pub fn App.new(seed: Int) -> App {
 pub fn App.resumed(worlds: Worlds, take file: SaveFile) -> App {
   timelines = worlds.newest()
   year = timelines.world().year()
-  is_dead = timelines.world().creatures().is_empty()
   notice = if worlds.unsaved is none {
-    "Resumed in year {year}. {if is_dead { way_back } else { "Press space to carry on." }}"
+    "Resumed in year {year}. {how_to_go_on(timelines.world())}"
   } else {
-    advice = if is_dead { way_back } else { "Space carries on." }
+    advice = how_to_go_on(timelines.world(), "Space carries on.")
     "Resumed in year {year}, unsaved. The save is of year {worlds.save.world().year()}. {advice}"
   }
 
   App { timelines, file, is_paused: true, notice }
+}
+
+fn how_to_go_on(world: World, if_alive: Str = "Press space to carry on.") -> Text {
+  if world.creatures().is_empty() { way_back } else { if_alive }
 }
 
 // The world of the running timeline.
@@ -253,9 +259,46 @@ pub fn App.go_back(edit self, year: Size) {
   @notice = "Timeline {@timelines.current().number} begins in year {year}. Space runs it, and v lists the timelines."
 }
 
+pub fn App.toggle_timelines(edit self) {
+  @toggle(:timelines)
+  @selected_timeline = @timelines.running
+}
+
+// Moves the selection up or down the list, as far as it can go.
+pub fn App.move_timeline_selection(edit self, rows: Int) {
+  @selected_timeline = (@selected_timeline + rows).clamp(0, @timelines.all.size - 1)
+}
+
+pub fn App.selected_number(self) -> Size { @timelines.all[@selected_timeline].number }
+
+pub fn App.resume_selected(edit self) {
+  if @selected_timeline != @timelines.running {
+    @timelines.resume(@selected_timeline)
+    @enter_timeline()
+  }
+
+  (@screen, @is_paused) = (:map, true)
+  @notice =
+    "Resumed timeline {@selected_number()} in year {@world().year()}. {how_to_go_on(@world())}"
+}
+
+pub fn App.ask_to_erase(edit self) {
+  if @selected_timeline == @timelines.running {
+    @notice = "Timeline {@selected_number()} is running, so it can't be erased."
+  } else {
+    @question = :erase
+  }
+}
+
+pub fn App.erase_selected(edit self) {
+  @notice = "Erased timeline {@selected_number()}."
+  @timelines.erase(@selected_timeline)
+  @selected_timeline = min(@selected_timeline, @timelines.all.size - 1)
+}
+
 // The animals and species of the timeline that was left may not be in this one.
 fn App.enter_timeline(edit self) {
   if @followed is not none { @stop_following() }
   if @screen is :comparison(_) { @screen = :tree }
-  (@selected, @is_paused) = (0, true)
+  (@selected, @selected_timeline, @is_paused) = (0, @timelines.running, true)
 }

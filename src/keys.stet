@@ -26,6 +26,7 @@ pub fn press(edit app: App, key: Key, path: Path) {
     :char('c') => app.toggle(:chart)
     :char('?') => app.toggle(:help)
     :char('t') => app.toggle(:tree)
+    :char('v') => app.toggle_timelines()
     :escape if app.screen is :comparison(_) => app.screen = :tree
     :escape if app.screen is not :map => app.screen = :map
     else => match app.screen {
@@ -33,6 +34,7 @@ pub fn press(edit app: App, key: Key, path: Path) {
       :tree => press_on_tree(edit app, key)
       :comparison(other) => press_on_comparison(edit app, other, key)
       :help => {}
+      :timelines => press_on_timelines(edit app, key)
       :chart => press_on_chart(edit app.chart, key)
     }
   }
@@ -90,6 +92,16 @@ fn press_on_comparison(edit app: App, other: SpeciesId, key: Key) {
   }
 }
 
+fn press_on_timelines(edit app: App, key: Key) {
+  match key {
+    :up => app.move_timeline_selection(-1)
+    :down => app.move_timeline_selection(1)
+    :enter => app.resume_selected()
+    :char('e') => app.ask_to_erase()
+    else => {}
+  }
+}
+
 // The keys that are worth a reminder on each screen.
 pub fn reminders(screen: Screen) -> List<(Str, Str)> {
   match screen {
@@ -113,6 +125,7 @@ pub fn reminders(screen: Screen) -> List<(Str, Str)> {
       ("esc", "map"),
     ]
     :comparison(_) => [("↑↓", "another relative"), ("tab", "swap sides"), ("esc", "tree")]
+    :timelines => [("↑↓", "select"), ("enter", "resume"), ("e", "erase"), ("esc", "map")]
     :help => [("esc", "map")]
     :chart => [("←→", "trait"), ("↑↓", "years"), ("tab", "species or regions"), ("esc", "map")]
   }

@@ -11,6 +11,7 @@ pub fn answer(edit app: App, question: Question, key: Key, path: Path) {
     (:quit, :char('y')) => if saving.save(edit app, path) { ui.quit() }
     (:quit, :char('x')) => ui.quit()
     (:reload, :char('y')) => saving.reload(edit app, path)
+    (:erase, :char('y')) => app.erase_selected()
     (_, :escape) => {}
     (:year(entry), _) => return answer_year(edit app, entry, key)
     else => return
@@ -46,6 +47,10 @@ pub fn prompt(app: App, question: Question) -> (Text, List<(Str, Str)>) {
     :reload => (
       "Go back to the last save, and lose what has happened since?",
       [("y", "go back"), ("esc", "stay")],
+    )
+    :erase => (
+      "Erase timeline {app.selected_number()}? The others keep all their years.",
+      [("y", "erase"), ("esc", "keep")],
     )
     :year(entry) => {
       earliest = app.timelines.earliest_year() else panic("there's a year to go back to")

@@ -13,6 +13,7 @@ import ./map_view
 import ./paint
 import ./questions
 import ./saving
+import ./timelines_view
 import ./tree_view
 
 const notice_time = 6s
@@ -47,13 +48,15 @@ pub fn show(edit app: App, path: Path) {
     draw_dials(edit frame, app)
   })
 
-  ui.canvas((edit frame) => match app.screen {
-    :map => draw_map(edit frame, app)
-    :tree => tree_view.draw(edit frame, app.world(), app.selected)
-    :comparison(other) => compare_view.draw(edit frame, app.world(), app.selected, other)
-    :help => help_view.draw(edit frame)
-    :chart => chart_view.draw(edit frame, app.world(), app.chart)
-  })
+  match app.screen {
+    :map => ui.canvas((edit frame) => draw_map(edit frame, app))
+    :tree => ui.canvas((edit frame) => tree_view.draw(edit frame, app.world(), app.selected))
+    :comparison(other) =>
+      ui.canvas((edit frame) => compare_view.draw(edit frame, app.world(), app.selected, other))
+    :help => ui.canvas((edit frame) => help_view.draw(edit frame))
+    :chart => ui.canvas((edit frame) => chart_view.draw(edit frame, app.world(), app.chart))
+    :timelines => timelines_view.show(app.timelines, app.selected_timeline)
+  }
 
   ui.canvas(height: :fixed(2), (edit frame) => draw_footer(edit frame, app))
 }

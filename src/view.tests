@@ -7,6 +7,7 @@ import ./timelines { Timelines }
 
 with Fs, Disk = FakeDisk.new()
 
+const up = "\x1b[A"
 const down = "\x1b[B"
 const left = "\x1b[D"
 const right = "\x1b[C"
@@ -422,7 +423,7 @@ test "going back pauses before that year's dials, lets go of an animal, and keep
 test "once there are two timelines, every screen says which is running" {
   var terminal = Terminal()
   expect not terminal.press("").contains("timeline")
-  status = terminal.press("b\r" + each("", "c", "t", "?", "q", "b")).lines()[0].trim()
+  status = terminal.press("b\r" + each("", "c", "t", "v", "?", "q", "b")).lines()[0].trim()
   expect status == "Year 0 · timeline 2 · gen. 0 · 400 animals · 1 species · paused · island 1"
 }
 
@@ -465,6 +466,68 @@ test "a world from before there were timelines goes back only to years after it 
   expect terminal.press("41\r").contains("timeline 2") and terminal.app.world() == ran_through
 }
 
+// Whether a row has these words side by side, however many spaces are between them.
+fn has_row(screen: Str, words: Str) -> Bool {
+  screen.lines().any(line => "{line.words().list().join(" ")} ".contains("{words} "))
+}
+
+// Timeline 1 is left in year 3, and timeline 2 runs from its year 1, with a cooler north.
+fn Terminal.with_two_timelines() -> Terminal {
+  var terminal = Terminal()
+  terminal.run_to(3)
+  _ = terminal.press("b1\rn")
+  terminal
+}
+
+test "v lists where each timeline began and how it stands, and enter resumes one, paused" {
+  var terminal = Terminal.with_two_timelines()
+  worlds = terminal.app.timelines.all.map(timeline => copy timeline.world)
+  screen = terminal.press("f v")
+  expect has_row(screen, "1 the start 3 {worlds[0].creatures().size} 1 untouched")
+  expect has_row(screen, "▸ 2 running 1 in year 1 1 {worlds[1].creatures().size} 1 north -3°C")
+  expect terminal.press(up + up + "\r").contains("Resumed timeline 1 in year 3")
+  expect terminal.wait(2).contains("paused") and terminal.app.followed is none
+  expect terminal.app.world() == worlds[0] and terminal.app.timelines.all[1].world == worlds[1]
+}
+
+test "e erases the selected timeline after asking, but never the running one" {
+  var terminal = Terminal.with_two_timelines()
+  expect terminal.press("ve").contains("Timeline 2 is running, so it can't be erased")
+  expect terminal.press("y" + up + "e").contains("Erase timeline 1?")
+  expect has_row(terminal.press(down + "\x1b"), "▸ 1 the start")
+  screen = terminal.press("ey")
+  expect has_row(screen, "▸ 2 running 1 in year 1") and not screen.contains("the start")
+  expect has_row(terminal.press("b0\r"), "▸ 3 running 2 in year 0 0 400")
+}
+
+test "each of eight timelines can be read at 80 by 24, however long its climate is" {
+  var terminal = Terminal()
+  for number in 1..=8 {
+    if number > 1 { _ = terminal.press("b\r") }
+    terminal.app.timelines.set_climate(climate.Climate {
+      north: -30,
+      south: -30,
+      sea: 200,
+      valleys: [-80, -80, -10 * number],
+    })
+  }
+
+  var screen = terminal.press("v")
+  for number in reverse 1..=8 {
+    words = screen.words().list().join(" ")
+    expect words.contains("▸ {number} ") and words.contains("South Vale rain {-10 * number}")
+    screen = terminal.press(up)
+  }
+}
+
+test "which timeline is running is part of what's saved" {
+  var terminal = Terminal.with_two_timelines()
+  expect terminal.press("wv" + up + "\rq").contains("Save this world")
+  expect terminal.press("\x1bly").contains("Year 1 · timeline 2")
+  _ = terminal.press("v" + up + "\rv" + down + "\rq")
+  expect terminal.session.has_quit()
+}
+
 test "the help and every reminder fit on a screen of 80 by 24" {
   var terminal = Terminal()
   expect terminal.press("").contains("q quit") and terminal.press("t").contains("esc map")
@@ -477,6 +540,7 @@ test "the help and every reminder fit on a screen of 80 by 24" {
 const looking_keys = [
   "c",
   "t",
+  "v",
   "?",
   "f",
   "z",
@@ -487,7 +551,7 @@ const looking_keys = [
   left,
   right,
   down,
-  "\x1b[A",
+  up,
   "\x1b[F",
   "\x1b[6~",
 ]
@@ -508,6 +572,7 @@ const acting_keys = [
   "3",
   "b",
   "b\r",
+  "e",
   backspace,
 ]
 
