@@ -1,10 +1,12 @@
 // What each key does.
+import extra/term_ui as ui
 import extra/tui { Key }
 import ./app { App, Screen, Speed }
 import ./chart { Chart }
 import ./creature { SpeciesId }
 import ./questions
 import ./saving
+import ./timelines_view { fates_list }
 
 pub fn press(edit app: App, key: Key, path: Path) {
   if app.question is some(question) { return questions.answer(edit app, question, key, path) }
@@ -94,8 +96,14 @@ fn press_on_comparison(edit app: App, other: SpeciesId, key: Key) {
 
 fn press_on_timelines(edit app: App, key: Key) {
   match key {
-    :up => app.move_timeline_selection(-1)
-    :down => app.move_timeline_selection(1)
+    :up | :down => {
+      app.move_timeline_selection(if key is :up { -1 } else { 1 })
+      ui.scroll_to(fates_list, 0)
+    }
+    :page_up | :page_down => {
+      (first, end) = ui.visible_items(fates_list)
+      ui.scroll_by(fates_list, if key is :page_up { first - end } else { end - first })
+    }
     :enter => app.resume_selected()
     :char('e') => app.ask_to_erase()
     else => {}
@@ -125,7 +133,13 @@ pub fn reminders(screen: Screen) -> List<(Str, Str)> {
       ("esc", "map"),
     ]
     :comparison(_) => [("↑↓", "another relative"), ("tab", "swap sides"), ("esc", "tree")]
-    :timelines => [("↑↓", "select"), ("enter", "resume"), ("e", "erase"), ("esc", "map")]
+    :timelines => [
+      ("↑↓", "select"),
+      ("pgup pgdn", "scroll species"),
+      ("enter", "resume"),
+      ("e", "erase"),
+      ("esc", "map"),
+    ]
     :help => [("esc", "map")]
     :chart => [("←→", "trait"), ("↑↓", "years"), ("tab", "species or regions"), ("esc", "map")]
   }

@@ -28,6 +28,18 @@ fn Timeline.has(self, taken: Taken) -> Bool {
     or @forks.any(fork => fork.from == taken.timeline and taken.snapshot.year <= fork.year)
 }
 
+// The last year whose start two timelines share.
+pub fn parting_year(a: Timeline, b: Timeline) -> Size {
+  shared = a.lineage().filter_map(mine => {
+    theirs = try b.lineage().first_where(fork => fork.from == mine.from)
+    min(mine.year, theirs.year)
+  })
+
+  shared.max() else panic("all descend from timeline 1")
+}
+
+fn Timeline.lineage(self) -> List<Fork> { @forks + [Fork { from: @number, year: @world.year() }] }
+
 // The interface copies its state at every key and beat, so whatever is large is Frozen.
 pub type Timelines {
   pub readonly all: List<Frozen<Timeline>>,
@@ -94,10 +106,9 @@ pub fn Timelines.go_back(edit self, year: Size) {
   require @can_go_back_to(year) and not @is_full()
 
   left = @current()
-  inherited = left.forks.map(fork => Fork { from: fork.from, year: min(fork.year, year) })
   timeline = Timeline {
     number: @next_number,
-    forks: inherited + [Fork { from: left.number, year }],
+    forks: left.lineage().map(fork => Fork { from: fork.from, year: min(fork.year, year) }),
     world: left.world.as_of(year, @past(left).filter(snapshot => snapshot.year <= year)),
   }
 

@@ -4,8 +4,9 @@ fn Timelines.run_to(edit self, year: Int) {
   while @world().year() < year { _ = @step() }
 }
 
-// What a timeline should be. The model keeps the whole world from the start of every year.
-data History { number: Int, world: World, years: Map<Int, World> }
+// What a timeline should be. The model keeps the whole world from the start of every year,
+// and the number of the timeline that first reached each.
+data History { number: Int, world: World, years: Map<Int, World>, makers: List<Int> }
 
 data Model { histories: List<History>, running: Int = 0, made: Int = 1 }
 
@@ -25,7 +26,9 @@ type Moves = List<Move> where it.size <= 24
 fn Model.step(edit self, edit timelines: Timelines) {
   edit history = @histories[@running]
   expect timelines.step(spacing: 2) == history.world.step()
-  if history.world.now % 24 == 0 { history.years[history.world.year()] = history.world }
+  if history.world.now % 24 != 0 { return }
+  history.years[history.world.year()] = history.world
+  history.makers.push(history.number)
 }
 
 fn Model.play(edit self, edit timelines: Timelines, move: Move) {
@@ -44,8 +47,9 @@ fn Model.play(edit self, edit timelines: Timelines, move: Move) {
       if years.is_empty() or @histories.size == 8 { return }
       year = years.keys()[choice % years.size]
       years.retain((other, _) => other <= year)
+      makers = copy @histories[@running].makers[..=year]
       (@running, @made) = (@histories.size, @made + 1)
-      @histories.push(History { number: @made, world: years[year], years })
+      @histories.push(History { number: @made, world: years[year], years, makers })
       timelines.go_back(year)
     }
     :resume(choice) => {
@@ -70,6 +74,17 @@ fn Model.matches(self, timelines: Timelines) -> Bool {
     and every i, history in @histories {
       timelines.all[i].number == history.number and timelines.all[i].world == history.world
     }
+    and every i, a in @histories {
+      every j, b in @histories {
+        parting_year(timelines.all[i].value, timelines.all[j].value) == a.last_year_shared_with(b)
+      }
+    }
+}
+
+fn History.last_year_shared_with(self, other: History) -> Int {
+  var year = 0
+  while @makers.get(year + 1) is some(maker) and other.makers.get(year + 1) == maker { year += 1 }
+  year
 }
 
 // Tries every year of every timeline.
@@ -101,7 +116,8 @@ fn check_moves(moves: [Move], old_save_steps: Int?) {
     (timelines, years) = (Timelines.without_past(world), Map())
   }
 
-  var model = Model { histories: [History { number: 1, world, years }] }
+  makers = List.filled(world.year() + 1, 1)
+  var model = Model { histories: [History { number: 1, world, years, makers }] }
   for move in moves {
     model.play(edit timelines, move)
     is_as_expected = model.matches(timelines)

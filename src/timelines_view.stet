@@ -1,8 +1,12 @@
-// The list of timelines.
+// The list of timelines, and below it the selected one beside the one that's running.
 import extra/term_ui as ui
 import extra/tui { Style }
+import ./fates
 import ./paint
 import ./timelines { Timeline, Timelines }
+import ./world { year_of }
+
+pub const fates_list = "fates"
 
 pub fn show(timelines: Timelines, selected: Size) {
   ui.with_size((_, rows) => {
@@ -23,6 +27,18 @@ pub fn show(timelines: Timelines, selected: Size) {
         )
       },
     )
+
+    ui.separator()
+    if selected != timelines.running {
+      show_comparison(timelines.all[selected].value, timelines.current())
+    } else if timelines.all.size > 1 {
+      ui.label("  Select another timeline to compare it with this one.", style: paint.faint)
+    } else {
+      ui.label(
+        "  Press b to go back to any year, which starts another timeline.",
+        style: paint.faint,
+      )
+    }
   })
 }
 
@@ -53,4 +69,44 @@ fn show_row(pointer: Str, cells: [Str], climate: Str, style: Style) {
     ui.label("{names} {numbers}", width: :fit)
     ui.text(climate, width: :fill)
   })
+}
+
+fn show_comparison(selected: Timeline, running: Timeline) {
+  comparison = fates.compare(selected, running)
+  pair = "Timelines {selected.number} and {running.number}"
+  ui.label(
+    "  {pair} parted in year {comparison.parted_in}. As of year {year_of(comparison.as_of)}:",
+    style: paint.strong,
+  )
+
+  show_sides(
+    "Alive when they parted",
+    "Timeline {selected.number}",
+    "Timeline {running.number}",
+    paint.faint,
+  )
+  count = comparison.fates.size
+  ui.scroll_list(fates_list, count + 1, takes_focus: false, row => {
+    if row == count {
+      (left, right) = comparison.later_species
+      return show_sides("Later species", "{left}", "{right}", paint.plain)
+    }
+
+    each = comparison.fates[row]
+    style = if each.differ() { paint.accent } else { paint.plain }
+    show_sides(
+      running.world.tree.name(each.species),
+      fate(each.died_in.0),
+      fate(each.died_in.1),
+      style,
+    )
+  })
+}
+
+fn fate(died_in: Size?) -> Text {
+  if died_in is some(year) { "died in year {year}" } else { "alive" }
+}
+
+fn show_sides(title: Str, left: Str, right: Str, style: Style) {
+  ui.label("  {title.pad_end(26)} {left.pad_end(22)} {right}", style: style)
 }

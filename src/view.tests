@@ -11,6 +11,7 @@ const up = "\x1b[A"
 const down = "\x1b[B"
 const left = "\x1b[D"
 const right = "\x1b[C"
+const page_down = "\x1b[6~"
 const backspace = "\x7f"
 
 type Terminal { app: App, session: ui.Session, path: Path = "island.world" }
@@ -520,6 +521,29 @@ test "each of eight timelines can be read at 80 by 24, however long its climate 
   }
 }
 
+test "the list compares the selected timeline with the running one, and scrolls if need be" {
+  set_time_limit(120s)
+  var terminal = Terminal.with_three_species()
+  year = terminal.app.world().year()
+  names = terminal.app.world().tree.species.map(species => copy species.origin.name)
+  terminal.run_to(year + 5)
+  _ = terminal.press("b{year}\r" + "n".repeat(10) + "s".repeat(10))
+  terminal.run_to(year + 9)
+  expect terminal.press("v").contains("Select another timeline")
+  screen = terminal.press(up)
+  expect screen.contains("Timelines 1 and 2 parted in year {year}. As of year {year + 5}:")
+  expect names.all(name => has_row(screen, "{name} alive died in year"))
+  expect has_row(screen, "Later species 0 0")
+
+  terminal.session.resize((80, 12))
+  first_page = terminal.press("")
+  expect not first_page.contains("Later species")
+  second_page = terminal.press(page_down)
+  expect second_page.contains("Later species")
+  expect names.all(name => (first_page + second_page).contains(name))
+  expect terminal.press(each("\x1b[5~", up)) == first_page
+}
+
 test "which timeline is running is part of what's saved" {
   var terminal = Terminal.with_two_timelines()
   expect terminal.press("wv" + up + "\rq").contains("Save this world")
@@ -553,7 +577,7 @@ const looking_keys = [
   down,
   up,
   "\x1b[F",
-  "\x1b[6~",
+  page_down,
 ]
 
 const acting_keys = [

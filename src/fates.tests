@@ -1,0 +1,33 @@
+import ./climate { Climate }
+import ./timelines { Timelines }
+
+fn run(edit island: Timelines, steps: Int) {
+  for _ in 0..steps { _ = island.step() }
+}
+
+fn compare_first_two(island: Timelines) -> Comparison {
+  compare(island.all[0].value, island.all[1].value)
+}
+
+test "a death counts only once both timelines have reached its date" {
+  var island = Timelines(1)
+  island.set_climate(Climate { north: -30, south: -30 })
+  while not island.world().creatures().is_empty() { run(edit island, 1) }
+  end = island.world().now
+  island.go_back(0)
+  run(edit island, end - 1)
+  expect compare_first_two(island).fates == [Fates { species: 0, died_in: (none, none) }]
+  run(edit island, 1)
+  expect compare_first_two(island).fates == [Fates { species: 0, died_in: (end / 24, none) }]
+  run(edit island, 30)
+  expect compare_first_two(island).as_of == end
+}
+
+test "a species that had died before the parting is left out" {
+  var island = Timelines(1)
+  island.set_climate(Climate { north: -30, south: -30 })
+  run(edit island, 5 * 24)
+  island.go_back(4)
+  expect compare_first_two(island)
+    == Comparison { parted_in: 4, as_of: 4 * 24, fates: [], later_species: (0, 0) }
+}
