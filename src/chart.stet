@@ -1,6 +1,9 @@
 // What the chart shows, and the lines that follow from that.
-import ./chronicle { Chronicle, Group, Tally }
+import ./chronicle { Census, Chronicle, Group, Tally }
 import ./genome { Gene }
+import ./land { Region }
+import ./timelines { Timeline, Timelines }
+import ./world { World }
 
 // How far back the chart goes.
 pub table Span | years: Int? {
@@ -10,11 +13,25 @@ pub table Span | years: Int? {
   whole        | none
 }
 
+// What each line stands for.
+pub type Grouping = region | species | timeline
+
 pub data Chart {
   // With none, it charts the population.
   gene: Gene? = :coat,
   span: Span = :medium,
-  is_by_region: Bool = true,
+  grouping: Grouping = :region,
+  // The region that the timelines' lines are of. With none, they're of the whole island.
+  region: Region? = none,
+}
+
+pub fn Chart.cycle_grouping(edit self) {
+  @grouping = Grouping.all[(Int(@grouping) + 1) % Grouping.all.size]
+}
+
+// Goes round the whole island and then each region.
+pub fn Chart.cycle_region(edit self) {
+  @region = Region.all.get(if @region is some(region) { Int(region) + 1 } else { 0 })
 }
 
 // Goes round the genes and then the population, forward or back by one.
@@ -47,7 +64,7 @@ pub fn Chart.lines(self, chronicle: Chronicle, this_year: Size) -> Map<Group, Li
   for census in chronicle.censuses {
     if census.year < @years(this_year).0 { continue }
     for tally in census.tallies {
-      if (tally.group is :region(_)) != @is_by_region { continue }
+      if (tally.group is :region(_)) != (@grouping is :region) { continue }
       edit points = lines.get_or_insert(tally.group, [])
       is_joined = points.last()?.year == previous_year
       points.push(Point { year: census.year, value: @value(tally), is_joined })
@@ -57,4 +74,60 @@ pub fn Chart.lines(self, chronicle: Chronicle, this_year: Size) -> Map<Group, Li
   }
 
   lines
+}
+
+pub fn has_members(world: World, group: Group) -> Bool {
+  match group {
+    :species(id) => world.tree.is_living(id)
+    :region(region) => world.creatures().any(animal => world.land.region(animal.place) == region)
+  }
+}
+
+// `latest` is its last point up to the running year, even if that's off the chart.
+pub data Line { points: List<Point> = [], latest: Point? = none, is_gone: Bool = false }
+
+// A timeline's line covers the chart's years, so it can run past the running year.
+pub fn Chart.timeline_line(self, island: Timelines, timeline: Timeline) -> Line {
+  this_year = island.world().year()
+  (first_year, last_year) = @years(this_year)
+  var line = Line {}, is_joined = false
+  island.each_census(timeline, census => {
+    point = @area_value(census).map(value => Point { year: census.year, value, is_joined })
+    if census.year <= this_year {
+      (line.latest, line.is_gone) = (point else line.latest, point is none)
+    }
+
+    if first_year <= census.year <= last_year and chronicle.is_kept(census.year, this_year) {
+      if point is some(counted) { line.points.push(counted) }
+      is_joined = point is not none
+    }
+  })
+
+  // Unless it's ahead of the running one, its animals are more up to date than its census.
+  if timeline.world.now <= island.world().now {
+    line.is_gone = if @region is some(region) {
+      not has_members(timeline.world, :region(region))
+    } else {
+      timeline.world.creatures().is_empty()
+    }
+  }
+
+  line
+}
+
+// Returns none if the chosen region, or the whole island, was empty.
+fn Chart.area_value(self, census: Census) -> Int? {
+  if @region is some(region) {
+    return @value(try census.tallies.first_where(tally => tally.group == :region(region)))
+  }
+
+  var population = 0, total = 0
+  for tally in census.tallies {
+    if tally.group is not :species(_) { continue }
+    population += tally.population
+    total += @value(tally) * tally.population
+  }
+
+  if population == 0 { return none }
+  if @gene is none { population } else { total / population }
 }

@@ -1,12 +1,13 @@
 // Charts a trait or the population over the years.
 import extra/tui { Frame, Style }
-import ./chart { Chart, Point }
+import ./chart { Chart, Line, has_members }
 import ./chronicle { Group }
 import ./genome
 import ./looks
 import ./paint
 import ./plot { Plot }
 import ./time_axis
+import ./timelines { Timelines }
 import ./world { World }
 
 const axis_width = 6
@@ -16,7 +17,10 @@ const legend_width = 25
 const top = 2
 const bottom = 2
 
-pub fn draw(edit frame: Frame, world: World, chart: Chart) {
+data Series { title: Text, style: Style, line: Line }
+
+pub fn draw(edit frame: Frame, island: Timelines, chart: Chart) {
+  world = island.world()
   draw_title(edit frame, chart)
   columns = frame.columns - axis_width - legend_width
   rows = frame.rows - top - bottom
@@ -24,12 +28,18 @@ pub fn draw(edit frame: Frame, world: World, chart: Chart) {
     return frame.put(1, 1, "There's no room for a chart.", paint.faint)
   }
 
-  lines = chart.lines(world.chronicle, world.year())
+  all = if chart.grouping is :timeline {
+    of_timelines(island, chart)
+  } else {
+    of_groups(world, chart)
+  }
+
   (first_year, last_year) = chart.years(world.year())
-  highest = lines.values().flat_map(points => points.map(point => point.value)).max() else 0
+  highest = all.flat_map(series => series.line.points.map(point => point.value)).max() else 0
   ceiling = if highest == genome.max_level { highest } else { (highest + 1).round_up(200) }
   var plot = Plot(columns, rows)
-  for group, points in lines {
+  for series in all {
+    points = series.line.points
     dots = points.map(
       point => (
         (point.year - first_year) * plot.last_x() / (last_year - first_year),
@@ -38,11 +48,7 @@ pub fn draw(edit frame: Frame, world: World, chart: Chart) {
     )
 
     for index, dot in dots {
-      plot.line(
-        if points[index].is_joined { dots[index - 1] } else { dot },
-        dot,
-        style_of(world, group),
-      )
+      plot.line(if points[index].is_joined { dots[index - 1] } else { dot }, dot, series.style)
     }
   }
 
@@ -57,7 +63,33 @@ pub fn draw(edit frame: Frame, world: World, chart: Chart) {
     (first_year, last_year),
     world.chronicle,
   )
-  draw_legend(edit frame, world, chart, lines)
+  draw_legend(edit frame, chart, all)
+}
+
+fn of_groups(world: World, chart: Chart) -> List<Series> {
+  chart.lines(world.chronicle, world.year()).map((group, points) => Series {
+    title: match group {
+      :species(id) => world.tree.name(id)
+      :region(region) => region.title
+    },
+    style: style_of(world, group),
+    line: Line { points, latest: points.last(), is_gone: not has_members(world, group) },
+  })
+}
+
+// The running one comes last, so that its color shows where the lines run together.
+fn of_timelines(island: Timelines, chart: Chart) -> List<Series> {
+  var all = List<Series>()
+  for position, timeline in island.all {
+    all.push(Series {
+      title: "timeline {timeline.number}",
+      style: looks.timeline_style(position),
+      line: chart.timeline_line(island, timeline.value),
+    })
+  }
+
+  all.push(all.remove(island.running))
+  all
 }
 
 // A gene's level is shown from 0 to 100.
@@ -73,7 +105,8 @@ fn style_of(world: World, group: Group) -> Style {
 }
 
 fn draw_title(edit frame: Frame, chart: Chart) {
-  grouping = if chart.is_by_region { "region" } else { "species" }
+  area = if chart.region is some(region) { region.title } else { "the whole island" }
+  grouping = "{chart.grouping.name}{if chart.grouping is :timeline { ", in {area}" } else { "" }}"
   gene = chart.gene else return frame.put(1, 0, "Population by {grouping}", paint.strong)
   frame.put(1, 0, "Average {gene.name} by {grouping}", paint.strong)
   frame.put(1, 1, "More: {gene.gain}, but {gene.cost}.", paint.faint)
@@ -86,30 +119,24 @@ fn draw_value_axis(edit frame: Frame, ceiling: Int, rows: Int) {
   }
 }
 
-fn has_members(world: World, group: Group) -> Bool {
-  match group {
-    :species(id) => world.tree.is_living(id)
-    :region(region) => world.creatures().any(animal => world.land.region(animal.place) == region)
-  }
-}
-
 // Names the groups that have members, from the highest line down, and then the others.
-fn draw_legend(edit frame: Frame, world: World, chart: Chart, lines: Map<Group, List<Point>>) {
-  ends = lines
-    .map((group, points) => (group, points[points.size - 1], not has_members(world, group)))
-    .sorted_by(((_, end, is_gone)) => (is_gone, -end.year, -end.value))
-  for index, (group, end, is_gone) in ends.first_items(frame.rows - top - bottom) {
-    title = match group {
-      :species(id) => world.tree.name(id)
-      :region(region) => region.title
+fn draw_legend(edit frame: Frame, chart: Chart, all: [Series]) {
+  ordered = all.sorted_by(series => {
+    (series.line.is_gone, -(series.line.latest?.year else 0), -(series.line.latest?.value else 0))
+  })
+
+  for index, series in ordered.first_items(frame.rows - top - bottom) {
+    value: Text = match series.line.latest {
+      _ if series.line.is_gone => "†"
+      some(end) => "{shown(chart, end.value)}"
+      none => ""
     }
 
-    value = if is_gone { "†" } else { "{shown(chart, end.value)}" }
     frame.put(
       frame.columns - legend_width,
       top + index,
-      "{value.pad_start(5)} {title}",
-      style_of(world, group),
+      "{value.pad_start(5)} {series.title}",
+      series.style,
     )
   }
 }

@@ -108,7 +108,7 @@ fn tally(group: Group, creatures: [Creature], belongs: fn(Creature) -> Bool) -> 
 
 // Every recent census is kept, then every second one, then every fourth and so on. So a world can
 // run for ever, and a chart of any span still has enough points.
-fn is_kept(census_year: Size, this_year: Size) -> Bool {
+pub fn is_kept(census_year: Size, this_year: Size) -> Bool {
   var spacing = 1
   while spacing * 200 < this_year - census_year { spacing *= 2 }
   census_year % spacing == 0

@@ -61,7 +61,8 @@ fn press_on_chart(edit chart: Chart, key: Key) {
     :right => chart.cycle_subject(1)
     :up => chart.widen(1)
     :down => chart.widen(-1)
-    :tab => chart.is_by_region = not chart.is_by_region
+    :tab => chart.cycle_grouping()
+    :char('g') if chart.grouping is :timeline => chart.cycle_region()
     else => {}
   }
 }
@@ -111,7 +112,7 @@ fn press_on_timelines(edit app: App, key: Key) {
 }
 
 // The keys that are worth a reminder on each screen.
-pub fn reminders(screen: Screen) -> List<(Str, Str)> {
+pub fn reminders(screen: Screen, chart: Chart) -> List<(Str, Str)> {
   match screen {
     :map => [
       ("1-5", "speed"),
@@ -141,6 +142,18 @@ pub fn reminders(screen: Screen) -> List<(Str, Str)> {
       ("esc", "map"),
     ]
     :help => [("esc", "map")]
-    :chart => [("←→", "trait"), ("↑↓", "years"), ("tab", "species or regions"), ("esc", "map")]
+    :chart if chart.grouping is :timeline => [
+      ("←→", "trait"),
+      ("↑↓", "years"),
+      ("g", "island or region"),
+      ("tab", "by region"),
+      ("esc", "map"),
+    ]
+    :chart => [
+      ("←→", "trait"),
+      ("↑↓", "years"),
+      ("tab", "regions, species or timelines"),
+      ("esc", "map"),
+    ]
   }
 }

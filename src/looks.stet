@@ -32,6 +32,9 @@ pub fn region_style(region: Region) -> Style {
   Style { color: badge_colors[[2, 3, 5, 4, 1][Int(region)]].color() }
 }
 
+// By its position in the list of timelines.
+pub fn timeline_style(position: Size) -> Style { Style { color: badge_colors[position].color() } }
+
 // An animal's mark on the map. Its shape shows what it eats, and it's larger for a larger body.
 pub fn mark(genes: Genome, is_adult: Bool = true) -> Str {
   is_large = is_adult and genes.level(:size) >= 300

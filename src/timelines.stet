@@ -1,6 +1,7 @@
 // Every history of one island, and the snapshots that they go back by. Only one of them runs.
 import bytes { Bytes }
 import ./body
+import ./chronicle { Census }
 import ./climate { Climate }
 import ./world { Events, Snapshot, World }
 
@@ -74,6 +75,18 @@ pub fn Timelines.world(self) -> read World { @current().world }
 // The snapshots that a timeline goes back by, oldest first.
 fn Timelines.past(self, timeline: Timeline) -> List<Frozen<Snapshot>> {
   @snapshots.filter(taken => timeline.has(taken)).map(taken => taken.snapshot)
+}
+
+// Visits a timeline's censuses in order, including those that its chronicle has thinned out.
+pub fn Timelines.each_census(self, timeline: Timeline, visit: fn(Census)) {
+  past = @past(timeline)
+  for snapshot in past {
+    for census in snapshot.censuses { visit(census) }
+  }
+
+  for census in timeline.world.chronicle.censuses {
+    if census.year > (past.last()?.year else -1) { visit(census) }
+  }
 }
 
 pub fn Timelines.set_climate(edit self, climate: Climate) {

@@ -54,7 +54,7 @@ pub fn show(edit app: App, path: Path) {
     :comparison(other) =>
       ui.canvas((edit frame) => compare_view.draw(edit frame, app.world(), app.selected, other))
     :help => ui.canvas((edit frame) => help_view.draw(edit frame))
-    :chart => ui.canvas((edit frame) => chart_view.draw(edit frame, app.world(), app.chart))
+    :chart => ui.canvas((edit frame) => chart_view.draw(edit frame, app.timelines, app.chart))
     :timelines => timelines_view.show(app.timelines, app.selected_timeline)
   }
 
@@ -130,5 +130,5 @@ fn draw_footer(edit frame: Frame, app: App) {
     ])
   }
 
-  paint.put_keys(edit frame, 1, keys.reminders(app.screen))
+  paint.put_keys(edit frame, 1, keys.reminders(app.screen, app.chart))
 }

@@ -544,6 +544,30 @@ test "the list compares the selected timeline with the running one, and scrolls 
   expect terminal.press(each("\x1b[5~", up)) == first_page
 }
 
+test "the chart's third view has a line for each timeline, and g goes round the island's regions" {
+  var terminal = Terminal.with_two_timelines()
+  terminal.run_to(2)
+  genes = terminal.app.world().creatures().map(animal => animal.genes.level(:coat))
+  screen = terminal.press("cg\t\t")
+  expect screen.contains("Average coat by timeline, in the whole island")
+  expect has_row(screen, "{genes.sum() / genes.size / 10} timeline 2")
+
+  _ = terminal.press(left + left)
+  (first, second) = (
+    terminal.app.timelines.all[0].world.chronicle.censuses[2],
+    terminal.app.world().chronicle.censuses[2],
+  )
+  for index, region in Region.all {
+    in_region = terminal.press("g")
+    expect in_region.contains("Population by timeline, in {region.title}")
+    expect has_row(in_region, "{first.tallies[index + 1].population} timeline 1")
+    expect has_row(in_region, "{second.tallies[index + 1].population} timeline 2")
+  }
+
+  expect terminal.press("g").contains("the whole island")
+    and terminal.press("\t").contains("by region")
+}
+
 test "which timeline is running is part of what's saved" {
   var terminal = Terminal.with_two_timelines()
   expect terminal.press("wv" + up + "\rq").contains("Save this world")
@@ -565,6 +589,7 @@ const looking_keys = [
   "c",
   "t",
   "v",
+  "g",
   "?",
   "f",
   "z",

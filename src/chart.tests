@@ -1,0 +1,58 @@
+import ./climate { Climate }
+
+fn run_to(edit island: Timelines, year: Int) {
+  while island.world().year() < year { _ = island.step() }
+}
+
+fn line_of(island: Timelines, position: Int, chart: Chart) -> Line {
+  chart.timeline_line(island, island.all[position].value)
+}
+
+const population = Chart { gene: none, span: :short, grouping: :timeline }
+
+test "a timeline's line has every year on the chart, however far it's ahead or behind" {
+  set_time_limit(120s)
+  var island = Timelines(1), counts: List<Int> = [400]
+  island.set_climate(Climate { sea: 120 })
+  for year in 1..=290 {
+    run_to(edit island, year)
+    counts.push(island.world().creatures().size)
+  }
+
+  // Timeline 1's own chronicle has dropped the odd years by now.
+  island.go_back(33)
+  ahead = line_of(island, 0, population)
+  expect ahead.points.map(point => point.value) == counts[..=50]
+  expect ahead.latest?.value == counts[33] and not ahead.is_gone
+
+  island.resume(0)
+  behind = line_of(island, 1, population)
+  expect behind.points.is_empty() and behind.latest?.value == counts[33]
+
+  whole = Chart { gene: :coat, span: :whole, grouping: :region, region: :north }
+  expect line_of(island, 0, whole).points
+    == whole.lines(island.world().chronicle, 290)[:region(:north)]
+}
+
+test "the whole island's trait is the mean of all its animals, whatever their species" {
+  tallies = [(100, 300), (500, 100)].map(((coat, count)) => Tally {
+    group: :species(0),
+    population: count,
+    typical: genome.first_grazer.with_level(:coat, coat),
+  })
+
+  expect Chart {}.area_value(Census { year: 0, tallies }) == 200
+  expect population.area_value(Census { year: 0, tallies }) == 400
+}
+
+test "a timeline is marked as gone only from when it died" {
+  var island = Timelines(1)
+  run_to(edit island, 2)
+  island.set_climate(Climate { north: -30, south: -30 })
+  while not island.world().creatures().is_empty() { _ = island.step() }
+  expect line_of(island, 0, population).is_gone
+  island.go_back(2)
+  expect not line_of(island, 0, population).is_gone
+  run_to(edit island, 6)
+  expect line_of(island, 0, population).is_gone and not line_of(island, 1, population).is_gone
+}
