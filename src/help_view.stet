@@ -1,4 +1,5 @@
 // The page that lists every key, and says how to read the map.
+import extra/term_ui as ui
 import extra/tui { Frame }
 import ./paint
 
@@ -13,6 +14,7 @@ const tinkering = [
   ("Time", ""),
   ("1-5", "from a stroll to a race"),
   ("space", "pause or carry on"),
+  ("b", "go back to any year (see below)"),
   ("w", "save"),
   ("l", "go back to the last save"),
   ("q", "quit"),
@@ -25,6 +27,7 @@ const looking = [
   ("f", "follow the nearest animal"),
   ("c", "chart a trait"),
   ("t", "open the family tree"),
+  ("v", "list and compare timelines"),
   ("esc", "go back"),
   ("", ""),
   ("On the map, a color is a species", ""),
@@ -41,15 +44,39 @@ const advice = [
 ]
 
 const closing = [
-  "If the terminal closes, the next start resumes your world. If its FILE couldn't",
+  "If the terminal closes, the next start resumes the world. If its FILE couldn't",
   "be used, open FILE.rescued beside it, or FILE.rescued-2 and so on.",
 ]
 
-pub fn draw(edit frame: Frame) {
+const about_timelines = [
+  "b asks for a year, and starts a new timeline at the very start of it, before",
+  "any dial was turned. In the tree, it offers 25 years before the selected",
+  "species died out. The timeline that you left is kept. There can be eight.",
+  "v lists them. ↑ and ↓ select one, Enter resumes it, and e erases it. Below the",
+  "list is what became of each species in that one and in the running one.",
+  "On the chart, press Tab twice for a line for each timeline, and g to go round",
+  "the whole island and its regions.",
+  "All the timelines are saved together. A world that was saved before there were",
+  "timelines can go back only to years after the one it was saved in.",
+]
+
+pub const page = "help"
+
+pub fn show() {
+  ui.scroll(page, takes_focus: false, () => {
+    rows = tinkering.size + closing.size + 1 + advice.size
+    ui.canvas(height: :fixed(rows), (edit frame) => draw(edit frame))
+    ui.label("")
+    ui.label(" Timelines", style: paint.strong)
+    for line in about_timelines { ui.label(" {line}") }
+  })
+}
+
+fn draw(edit frame: Frame) {
   draw_keys(edit frame, 1, tinkering)
   draw_keys(edit frame, 42, looking)
-  for index, line in closing { frame.put(1, tinkering.size + 1 + index, line, paint.plain) }
-  top = tinkering.size + 1 + closing.size
+  for index, line in closing { frame.put(1, tinkering.size + index, line, paint.plain) }
+  top = tinkering.size + closing.size
   frame.put(1, top, "Things to try", paint.strong)
   for index, line in advice { frame.put(1, top + 1 + index, line, paint.plain) }
 }

@@ -4,6 +4,7 @@ import extra/tui { Key }
 import ./app { App, Screen, Speed }
 import ./chart { Chart }
 import ./creature { SpeciesId }
+import ./help_view
 import ./questions
 import ./saving
 import ./timelines_view { fates_list }
@@ -35,7 +36,7 @@ pub fn press(edit app: App, key: Key, path: Path) {
       :map => press_on_map(edit app, key)
       :tree => press_on_tree(edit app, key)
       :comparison(other) => press_on_comparison(edit app, other, key)
-      :help => {}
+      :help => press_on_help(key)
       :timelines => press_on_timelines(edit app, key)
       :chart => press_on_chart(edit app.chart, key)
     }
@@ -81,6 +82,16 @@ fn press_on_tree(edit app: App, key: Key) {
     :right => app.select_next_living()
     :enter => app.compare_with_next(app.selected, -1)
     :char('f') => app.follow_selected()
+    else => {}
+  }
+}
+
+fn press_on_help(key: Key) {
+  match key {
+    :up => ui.scroll_by(help_view.page, -1)
+    :down => ui.scroll_by(help_view.page, 1)
+    :page_up => ui.scroll_by(help_view.page, -rows_per_page)
+    :page_down => ui.scroll_by(help_view.page, rows_per_page)
     else => {}
   }
 }
@@ -141,7 +152,7 @@ pub fn reminders(screen: Screen, chart: Chart) -> List<(Str, Str)> {
       ("e", "erase"),
       ("esc", "map"),
     ]
-    :help => [("esc", "map")]
+    :help => [("↑↓", "scroll, for more on timelines"), ("esc", "map")]
     :chart if chart.grouping is :timeline => [
       ("←→", "trait"),
       ("↑↓", "years"),

@@ -53,7 +53,7 @@ pub fn show(edit app: App, path: Path) {
     :tree => ui.canvas((edit frame) => tree_view.draw(edit frame, app.world(), app.selected))
     :comparison(other) =>
       ui.canvas((edit frame) => compare_view.draw(edit frame, app.world(), app.selected, other))
-    :help => ui.canvas((edit frame) => help_view.draw(edit frame))
+    :help => help_view.show()
     :chart => ui.canvas((edit frame) => chart_view.draw(edit frame, app.timelines, app.chart))
     :timelines => timelines_view.show(app.timelines, app.selected_timeline)
   }

@@ -582,6 +582,11 @@ test "the help and every reminder fit on a screen of 80 by 24" {
   help = terminal.press("?")
   expect help.contains("from young to large") and help.contains("descendants to meat.")
   expect help.contains("FILE couldn't") and help.contains("open FILE.rescued beside it")
+  expect help.contains("go back to any year") and help.contains("list and compare timelines")
+  rest = terminal.press(each(down.repeat(11), page_down.repeat(2)))
+  expect rest.contains("b asks for a year") and rest.contains("the one it was saved in.")
+  expect not rest.contains("…") and terminal.press("v").contains("esc map")
+  expect terminal.press("c").contains("esc map") and terminal.press("\t\t").contains("esc map")
 }
 
 // The keys that only look at the world, and those that change it or the file.
