@@ -122,7 +122,8 @@ fn draw_value_axis(edit frame: Frame, ceiling: Int, rows: Int) {
 // Names the groups that have members, from the highest line down, and then the others.
 fn draw_legend(edit frame: Frame, chart: Chart, all: [Series]) {
   ordered = all.sorted_by(series => {
-    (series.line.is_gone, -(series.line.latest?.year else 0), -(series.line.latest?.value else 0))
+    (year, value) = series.line.latest.map(end => (end.year, end.value)) else (0, 0)
+    (series.line.is_gone, if series.line.is_gone { -year } else { 0 }, -value)
   })
 
   for index, series in ordered.first_items(frame.rows - top - bottom) {

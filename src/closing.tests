@@ -152,6 +152,27 @@ test "a world whose file is spoiled is rescued to the first name that's free" wi
   })
 }
 
+test "every timeline is kept or rescued, and still goes back" with scenarios {
+  set_time_limit(120s)
+  is_spoiled = each(false, true)
+  on_a_machine(() => {
+    program = start("a.world --seed 5")
+    _ = press(program, "w")
+    run_to(program, 1)
+    in_year_1 = press(program, " ").lines()[2..22].join("\n")
+    run_to(program, 3)
+    expect press(program, "b2\rnb").contains("which year")
+    if is_spoiled { write_file("a.world", "my notes") }
+    stop(program)
+
+    next = start(if is_spoiled { "a.world.rescued" } else { "a.world" })
+    screen = press(next, "")
+    expect screen.contains("Year 2 · timeline 2") and screen.contains("north -3°C")
+    expect press(next, "v\x1b[A\r").contains("Year 3 · timeline 1")
+    expect press(next, "b1\r").contains(in_year_1)
+  })
+}
+
 test "a hangup just after SIGTERM, as at a logout, doesn't cost the running world" with scenarios {
   on_a_machine(() => {
     program = start("a.world --seed 5")

@@ -268,10 +268,15 @@ test "if the save fails, it doesn't quit, and the last save is still whole" {
 fn Terminal.with_unsaved(typed: Str) -> Terminal {
   var terminal = Terminal()
   _ = terminal.press("w" + typed)
-  terminal.app.file.keep(terminal.path, terminal.app.timelines)
+  terminal.close_and_start()
+  terminal
+}
+
+fn Terminal.close_and_start(edit self) {
+  @app.file.keep(@path, @app.timelines)
   var file = save_file.SaveFile()
-  worlds = file.load(terminal.path) else panic("it was saved")
-  Terminal { ..Terminal(), app: App.resumed(worlds, file) }
+  worlds = file.load(@path) else panic("it was saved")
+  self = Terminal { ..Terminal(), app: App.resumed(worlds, file) }
 }
 
 test "if l can't remove the unsaved world from the file, it says why and keeps the running one" {
@@ -574,6 +579,115 @@ test "which timeline is running is part of what's saved" {
   expect terminal.press("\x1bly").contains("Year 1 · timeline 2")
   _ = terminal.press("v" + up + "\rv" + down + "\rq")
   expect terminal.session.has_quit()
+}
+
+// Opens the list, which must be closed, and returns the screen with this timeline selected.
+fn Terminal.select(edit self, number: Int) -> Text {
+  position = @numbers().find(number) else panic("there's no timeline {number}")
+  @press("v" + up.repeat(8) + down.repeat(position))
+}
+
+fn Terminal.numbers(self) -> List<Int> { @app.timelines.all.map(timeline => timeline.number) }
+
+fn shows(screen: Str, year: Int, timeline: Int, animals: Int) -> Bool {
+  status = screen.lines()[0]
+  status.starts_with("Year {year} · timeline {timeline} ·")
+    and status.contains("· {animals} animals ·")
+    and status.contains("paused")
+}
+
+fn Terminal.ask_what_killed_the_dwarf_snitdle(edit self) {
+  @run_to(400)
+  expect @press("b").contains("? 0\n")
+  _ = @press("\x1bt")
+  while @app.world().tree.name(@app.selected) != "Dwarf Snitdle" { _ = @press(down) }
+  expect @press("").contains("Year 348: the last one") and @press("b").contains("? 323\n")
+  screen = @press("100\r")
+  expect shows(screen, 100, 2, 733) and screen.contains("1 of 2")
+  expect screen.contains("▸ Meadow Jerpa") and screen.contains("512 alive")
+  expect @press(down).contains("▸ Keen Snitdle") and @press("").contains("221 alive")
+}
+
+fn Terminal.chart_a_cold_north(edit self) {
+  first = @app.timelines.all[0]
+  _ = @press("nnnn")
+  @run_to(300)
+  population = @press("c\t\t" + left + left)
+  expect has_row(population, "699 timeline 2") and has_row(population, "890 timeline 1")
+  coat = @press(right + right + "g")
+  expect coat.contains("coat by timeline, in the north")
+  expect has_row(coat, "53 timeline 2") and has_row(coat, "21 timeline 1")
+  _ = @select(1)
+  expect shows(@press("\r"), 400, 1, first.world.creatures().size)
+  is_as_left = @app.timelines.all[0] == first
+  expect is_as_left
+}
+
+fn Terminal.compare_a_flood(edit self) {
+  expect shows(@press("b200\r"), 200, 3, 915) and @press("").contains("4 species")
+  expect @app.world().tree.species.any(each => {
+    each.origin.name == "Plodding Snitdle" and each.origin.step == 200 * 24
+  })
+
+  _ = @press("rrrrrrr")
+  @run_to(300)
+  screen = @select(1)
+  expect screen.contains("Timelines 1 and 3 parted in year 200. As of year 300:")
+  rows = (screen.cut_text("Alive when they parted").1 else panic("it's the heading")).lines()
+  expect has_row(rows[0], "Timeline 1 Timeline 3")
+  expect has_row(rows[1], "Plodding Snitdle alive died in year 225")
+  expect rows[2..5].all(row => has_row(row, "alive alive"))
+  expect has_row(screen, "Dwarf Snitdle alive alive") and has_row(rows[5], "Later species 2 5")
+
+  second = @press(down)
+  expect second.contains("Timelines 2 and 3 parted in year 100")
+  expect has_row(second, "Meadow Jerpa alive alive") and has_row(second, "Keen Snitdle alive alive")
+  expect has_row(second, "Later species 4 7")
+}
+
+fn Terminal.come_back_from_a_dead_island(edit self) {
+  expect shows(@press("\x1bb100\r"), 100, 4, 733)
+  _ = @press("N".repeat(10) + "S".repeat(10) + "5")
+  screen = @wait(2)
+  expect screen.contains("Year 101 · timeline 4 · nothing") and screen.contains("Press b")
+  expect @press("b").contains("? 100\n") and shows(@press("\r"), 100, 5, 733)
+  expect @app.world().land.climate == climate.Climate {}
+  @run_to(200)
+  expect shows(@press(""), 200, 5, 915)
+}
+
+fn Terminal.erase_the_first_timeline(edit self) {
+  _ = @select(3)
+  expect @press("\rve").contains("can't be erased")
+  expect @press(up + up + "e").contains("Erase timeline 1?")
+  expect has_row(@press("\x1b"), "1 the start 400")
+  expect @press("ey").contains("Timelines 2 and 3 parted in year 100")
+  expect @numbers() == [2, 3, 4, 5]
+  expect @press("\x1bb301\r").contains("out of range. Go back to which year, from 0 to 300?")
+  expect shows(@press("50\r"), 50, 6, 901) and @press("").contains("· 1 species")
+}
+
+fn Terminal.save_close_and_reload(edit self) {
+  _ = @press("w")
+  _ = @select(2)
+  expect @press("\rq").contains("Save this world")
+  expect shows(@press("\x1bb200\r"), 200, 7, 673) and @press("").contains("north -12°C")
+  @close_and_start()
+  expect shows(@press(""), 200, 7, 673) and @press("").contains("unsaved")
+  expect @numbers() == [2, 3, 4, 5, 6, 7]
+  expect shows(@press("ly"), 50, 6, 901) and @numbers() == [2, 3, 4, 5, 6]
+  expect @press("b\rb\rb\rb").contains("Erase a timeline first")
+}
+
+test "island 5 is taken back, tried in other climates, compared, pruned and saved" {
+  set_time_limit(600s)
+  var terminal = Terminal { ..Terminal(), app: App(5) }
+  terminal.ask_what_killed_the_dwarf_snitdle()
+  terminal.chart_a_cold_north()
+  terminal.compare_a_flood()
+  terminal.come_back_from_a_dead_island()
+  terminal.erase_the_first_timeline()
+  terminal.save_close_and_reload()
 }
 
 test "the help and every reminder fit on a screen of 80 by 24" {
