@@ -42,6 +42,8 @@ pub fn World.as_of(self, year: Size, snapshots: [Frozen<Snapshot>]) -> World use
 
   var world = @restored(snapshots)
   while world.now < start_of(year) {
+    invariant world.now <= start_of(year)
+
     change = @chronicle.climate_changes.first_where(each => each.step == world.now)
     if change is some(turned) { world.set_climate(turned.after) }
     _ = world.step()
@@ -52,6 +54,8 @@ pub fn World.as_of(self, year: Size, snapshots: [Frozen<Snapshot>]) -> World use
 
 // The world of the last of the snapshots.
 fn World.restored(self, snapshots: [Frozen<Snapshot>]) -> World {
+  claim result.now == start_of(snapshots[snapshots.size - 1].year)
+
   latest = snapshots[snapshots.size - 1]
   now = start_of(latest.year)
   var land = copy @land

@@ -3,7 +3,7 @@ import bytes { Bytes }
 import ./body
 import ./chronicle { Census }
 import ./climate { Climate }
-import ./world { Events, Snapshot, World }
+import ./world { Events, Snapshot, World, start_of }
 
 pub const max_timelines = 8
 
@@ -51,7 +51,45 @@ pub type Timelines {
 }
   claim @running < @all.size <= 8
 
+  // They're in order of their numbers, and none has a number that's yet to be given out.
+  // allow(slow-guard): there are eight at most.
+  claim every j in 0..@all.size {
+    @all[j].number < @next_number and every i in 0..j { @all[i].number < @all[j].number }
+  }
+
+  // None shares a year that the timeline it came from is yet to reach.
+  // allow(slow-guard): as above.
+  claim every timeline in @all {
+    every fork in timeline.forks {
+      fork.from < timeline.number and every source in @all {
+        source.number != fork.from or fork.year <= source.world.year()
+      }
+    }
+  }
+
+  // A number is never given out again.
+  claim every method {
+    @next_number >= old @next_number and every timeline in @all {
+      timeline.number >= old @next_number or any was in old @all { was.number == timeline.number }
+    }
+  }
+
+  // Nothing changes a timeline that wasn't running, or the snapshots that it goes back by.
+  claim every method {
+    every position, was in old @all {
+      every timeline in @all {
+        if position != old @running and timeline.number == was.number {
+          timeline == was and snapshots_of(was, @snapshots) == snapshots_of(was, old @snapshots)
+        }
+      }
+    }
+  }
+
 pub Timelines is Bytes
+
+spec fn snapshots_of(timeline: Timeline, snapshots: [Taken]) -> [Taken] {
+  snapshots.filter(taken => timeline.has(taken))
+}
 
 pub fn Timelines.new(seed: Int) -> Timelines {
   var timelines = Timelines.without_past(World(seed))
@@ -90,11 +128,15 @@ pub fn Timelines.each_census(self, timeline: Timeline, visit: fn(Census)) {
 }
 
 pub fn Timelines.set_climate(edit self, climate: Climate) {
+  claim @all.size == (old @all).size and @running == old @running
+
   @all[@running].edit_value(timeline => timeline.world.set_climate(climate))
 }
 
 // Tests pass a shorter `spacing` of snapshots, so that they needn't run so long.
 pub fn Timelines.step(edit self, spacing: Int = years_per_snapshot) -> Events {
+  claim @all.size == (old @all).size and @running == old @running
+
   events = @all[@running].edit_value(timeline => timeline.world.step())
   is_new_year = @world().now % body.steps_per_year == 0
   if is_new_year and (@world().year() % spacing == 0 or @snapshots.is_empty()) {
@@ -118,6 +160,10 @@ pub fn Timelines.can_go_back_to(self, year: Int) -> Bool {
 pub fn Timelines.go_back(edit self, year: Size) {
   require @can_go_back_to(year) and not @is_full()
 
+  // Every timeline is kept where it stopped, including the one that's left.
+  claim @all[..@running] == old @all and @all.size == @running + 1 and @snapshots == old @snapshots
+  claim @current().number == old @next_number and @world().now == start_of(year)
+
   left = @current()
   timeline = Timeline {
     number: @next_number,
@@ -133,6 +179,8 @@ pub fn Timelines.go_back(edit self, year: Size) {
 pub fn Timelines.resume(edit self, position: Size) {
   require position < @all.size
 
+  claim self == Timelines { ..old self, running: position }
+
   @running = position
 }
 
@@ -140,7 +188,29 @@ pub fn Timelines.resume(edit self, position: Size) {
 pub fn Timelines.erase(edit self, position: Size) {
   require position < @all.size and position != @running
 
+  claim @all == (old @all)[..position] + (old @all)[position + 1..]
+  claim @current() == (old self).current()
+  claim every timeline in @all {
+    snapshots_of(timeline, @snapshots) == snapshots_of(timeline, old @snapshots)
+  }
+
   @all.remove(position)
   if position < @running { @running -= 1 }
   @snapshots.retain(taken => @all.any(timeline => timeline.has(taken)))
+  prove every timeline in @all {
+    snapshots_of(timeline, @snapshots) == snapshots_of(timeline, old @snapshots)
+  } by {
+    keeps_its_own(timeline, @all, old @snapshots)
+  }
+}
+
+proof fn keeps_its_own(timeline: Frozen<Timeline>, all: [Frozen<Timeline>], snapshots: [Taken]) {
+  require all.has(timeline)
+
+  claim snapshots_of(timeline.value, snapshots.filter(taken => all.any(each => each.has(taken))))
+    == snapshots_of(timeline.value, snapshots)
+
+  if snapshots.size > 0 {
+    keeps_its_own(timeline, all, snapshots[..snapshots.size - 1])
+  }
 }

@@ -132,6 +132,8 @@ pub data Events { dead: List<Creature>, ended: List<SpeciesId>, arisen: List<Spe
 pub fn World.step(edit self) -> Events uses nothing {
   spec first_new = (old @tree).species.size
 
+  claim @now == old @now + 1
+
   // Each animal was here before, or is the child of two that were and that could breed. It's in
   // the species that it or they were in, or else in a new one that hangs under that.
   claim every animal in @wildlife.creatures {
