@@ -42,8 +42,6 @@ pub fn World.as_of(self, year: Size, snapshots: [Frozen<Snapshot>]) -> World use
 
   var world = @restored(snapshots)
   while world.now < start_of(year) {
-    invariant world.now <= start_of(year)
-
     change = @chronicle.climate_changes.first_where(each => each.step == world.now)
     if change is some(turned) { world.set_climate(turned.after) }
     _ = world.step()
