@@ -11,3 +11,7 @@ limits src/main.stet
 // The script spoils a save behind the program's back.
 limits test/run.stet
   only test/run may use files
+
+// The script writes a long world for the program to open.
+limits slow/long_timeline.stet
+  only slow/long_timeline, src/save_file may use files
