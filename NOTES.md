@@ -1,10 +1,7 @@
 # Notes
 
 ## Open questions
-- **Should a very long timeline be thinned?** The ticket's limits stop at 2,000 years. So that going
-  back stays as quick beyond that, nothing is thinned, and the save and the memory grow with every
-  year that's run: an hour of racing adds some 400 MB to the save. Thinning would keep them smaller,
-  but make the oldest years slow to go back to.
+None.
 
 ## Rules that must always hold
 1. **Nobody is handed an adaptation.** An animal keeps the genes it was born with, and each of them
@@ -25,12 +22,15 @@
 7. **Closing the terminal never costs me my save,** nor the running world if a file can be written
    beside it. Only `w`, or `y` on the way out, replaces the save.
 8. **Going back gives the very world that was there then,** at the start of that year, before any
-   dial was turned in it. If I turn the same dials at the same moments, history repeats exactly.
-   Like rule 5, that's under the version that ran those years.
+   dial was turned or species wiped out in it. If I do the same things at the same moments, history
+   repeats exactly. Like rule 5, that's under the version that ran those years.
 9. **Nothing that I do in one timeline changes another.** Erasing one costs the others nothing, not
    even the years that they shared with it. The running one is never erased.
 10. **Every timeline that's saved, kept or rescued carries on, and goes back, exactly as it would
     have.** In these notes, a saved or running "world" is all the timelines, and which one is running.
+11. **Wiping out a species kills all its members and nobody else,** and changes no plant or dial.
+12. **The tree never blames anything else for a species that I wiped out,** nor me for one that I
+    didn't.
 
 ## Other rules that a user would notice
 - Animals have no sexes. Any two adults of a species can mate if they're close enough in genes and
@@ -52,6 +52,9 @@
 - Animals are looked for near where they began the step, so one that has just moved can be
   overlooked as company, a mate or prey. A hunter's run is allowed for.
 - Hunters leave alone animals with a diet near their own, much larger ones, and scarce ones.
+- Animals that are wiped out leave no meat.
+- A wiped-out species' story still gives the climate then, which is the dials as they stood at `y`.
+  Its peak is at least the number that were wiped out.
 - If everything dies, the world pauses and stays empty. Its tree can still be browsed.
 - Charts keep every year for the last 200, and fewer of the older ones. Their numbers, and a
   species' peak, come from the yearly count. A † marks a species or a region that's empty now.
@@ -67,7 +70,10 @@
   a followed animal and select the first species. A comparison of species gives way to the tree.
 - Two timelines parted in the earliest year that was gone back to on the way from one to the other,
   even if no dial was turned then. They're compared as of the earlier of their dates. Two fates
-  differ unless both are alive or both died in the same year.
+  differ unless both are alive or both died in the same year. A species that was wiped out at the
+  very date of the comparison has died, and one wiped out in the year of the parting was alive at it.
+- Snapshots are never thinned, however long a timeline is. Going back quickly matters more than the
+  size of the save.
 - A world from before there were timelines is timeline 1, and goes back only to later years than the
   one that it was saved or kept in. An older version can't open a file that this one has written.
 - Starting to follow an animal zooms in and drops to the slowest speed.
