@@ -94,21 +94,19 @@ pub fn App.set_speed(edit self, speed: Speed) { (@speed, @is_paused) = (speed, f
 
 // Runs the world for one beat.
 pub fn App.advance(edit self) {
-  for _ in 0..@speed.steps {
-    events = @timelines.step()
-    @keep_up(events.dead)
+  news = @timelines.run(@speed.steps)
+  @keep_up(news.flat_map(events => events.dead))
+  for events in news {
     for id in events.arisen { @notice = birth_notice(@world(), id) }
     for id in events.ended { @notice = extinction_notice(@world(), id) }
-    if not events.ended.is_empty() and @world().creatures().is_empty() {
-      @is_paused = true
-      return
-    }
+    if not events.ended.is_empty() and @world().creatures().is_empty() { @is_paused = true }
   }
 }
 
 fn birth_notice(world: World, id: SpeciesId) -> Text {
-  parent = world.tree.species[id].origin.parent else panic("a new species has a parent")
-  "Year {world.year()}: the {world.tree.name(id)} has branched off from the {world.tree.name(parent)}."
+  origin = world.tree.species[id].origin
+  parent = origin.parent else panic("a new species has a parent")
+  "Year {year_of(origin.step)}: the {origin.name} has branched off from the {world.tree.name(parent)}."
 }
 
 fn extinction_notice(world: World, id: SpeciesId) -> Text {
@@ -116,7 +114,8 @@ fn extinction_notice(world: World, id: SpeciesId) -> Text {
 
   // A dead island is paused, so the top row has the year, and there's no room for it here.
   if world.creatures().is_empty() { return "The {death} Nothing is left alive. {way_back}" }
-  "Year {world.year()}: the {death}"
+  ending = world.tree.species[id].ending else panic("it has died out")
+  "Year {year_of(ending.step)}: the {death}"
 }
 
 fn App.keep_up(edit self, dead: [Creature]) {

@@ -133,18 +133,35 @@ pub fn Timelines.set_climate(edit self, climate: Climate) {
   @all[@running].edit_value(timeline => timeline.world.set_climate(climate))
 }
 
-// Tests pass a shorter `spacing` of snapshots, so that they needn't run so long.
-pub fn Timelines.step(edit self, spacing: Int = years_per_snapshot) -> Events {
+// Takes this many steps, or stops at one that leaves the island dead, and returns what happened in
+// each. The interface runs in an isolated task, where every `edit_value` copies the whole world, so
+// they're all taken in one. Tests pass a shorter `spacing` of snapshots, so that they needn't run
+// so long.
+pub fn Timelines.run(edit self, steps: Size, spacing: Int = years_per_snapshot) -> List<Events> {
   claim @all.size == (old @all).size and @running == old @running
 
-  events = @all[@running].edit_value(timeline => timeline.world.step())
-  is_new_year = @world().now % body.steps_per_year == 0
-  if is_new_year and (@world().year() % spacing == 0 or @snapshots.is_empty()) {
-    snapshot = Frozen.of(@world().snapshot(@past(@current()).last()?.year))
-    @snapshots.push(Taken { timeline: @current().number, snapshot })
-  }
+  var news = List<Events>()
+  @all[@running].edit_value(
+    timeline => for _ in 0..steps {
+      events = timeline.world.step()
+      is_new_year = timeline.world.now % body.steps_per_year == 0
+      if is_new_year and (timeline.world.year() % spacing == 0 or @snapshots.is_empty()) {
+        previous = @snapshots.last_where(taken => timeline.has(taken))?.snapshot.year
+        snapshot = Frozen.of(timeline.world.snapshot(previous))
+        @snapshots.push(Taken { timeline: timeline.number, snapshot })
+      }
 
-  events
+      has_died_out = not events.ended.is_empty() and timeline.world.creatures().is_empty()
+      news.push(events)
+      if has_died_out { break }
+    }
+  )
+
+  news
+}
+
+pub fn Timelines.step(edit self, spacing: Int = years_per_snapshot) -> Events {
+  @run(1, spacing).pop() else panic("it took a step")
 }
 
 // The first year that can be gone back to, which is the same in every timeline.

@@ -178,3 +178,18 @@ test "shared years are saved once, and erasing a timeline frees just the years t
   timelines.erase(0)
   expect timelines.snapshots.map(taken => taken.snapshot.year) == [0, 30]
 }
+
+test "many steps at once are the same as one at a time, and stop when the island dies" (
+  steps: u8,
+  is_frozen: Bool,
+) {
+  var together = Timelines(1)
+  together.set_climate(Climate { sea: 120, north: if is_frozen { -30 } else { 0 }, south: -30 })
+  var singly = copy together, news = List<Events>()
+  while news.size < steps and not singly.world().creatures().is_empty() {
+    news.push(singly.step(spacing: 2))
+  }
+
+  is_same = together.run(steps, spacing: 2) == news and together == singly
+  expect is_same
+}

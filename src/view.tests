@@ -60,6 +60,17 @@ test "it pauses and says so when the last animal dies" {
   expect terminal.wait(2).contains("has died. Nothing is left alive.") and terminal.app.is_paused
 }
 
+test "news has the year when it happened, though the beat runs on past it" {
+  set_time_limit(120s)
+  var terminal = Terminal { ..Terminal(), app: App(5) }
+  terminal.run_to(199)
+  _ = terminal.press("5")
+  screen = terminal.wait(1)
+  expect screen.starts_with("Year 201") and screen.contains("Year 200: the Plodding Snitdle has")
+  terminal.run_to(348)
+  expect terminal.wait(1).contains("Year 348: the last Dwarf Snitdle has died.")
+}
+
 test "single keys turn the dials" {
   var terminal = Terminal()
   screen = terminal.press("nnNnSrrRdd")
