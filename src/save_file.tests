@@ -69,12 +69,21 @@ test "some other file isn't taken for a world" {
   expect decode("shopping list") fails Unusable.not_a_world
 }
 
+// A simulation tries as many faults as it has steps for, so what its runs share is made only once.
+const earlier_file = encode(Timelines(1))
+const later_file = encode(Timelines(2))
+const file_with_unsaved = encode(Timelines(1), Timelines(2))
+
+// Puts these bytes on the disk, and returns what a copy of the program that wrote them knows.
+fn start_with(contents: [u8]) -> SaveFile {
+  io.save("island.world", contents)
+  SaveFile { latest: checksum_of(contents) }
+}
+
 test "crashes and disk faults during a save leave the old world or the new one"
     with Fs, Disk = FakeDisk.new() {
-  earlier = Timelines(1)
-  later = Timelines(2)
-  var file = SaveFile()
-  file.save("island.world", earlier)
+  file = start_with(earlier_file)
+  later = decode(later_file).save
   is_saved = simulate(() => sim.with_crashes(() => {
     var restarted = copy file
     restarted.save("island.world", later) catch _ { return false }
@@ -82,17 +91,14 @@ test "crashes and disk faults during a save leave the old world or the new one"
   }))
 
   Disk.restart(Sim.below(9))
-  found = decode(Fs.files["island.world"])
-  expect found == Worlds { save: later } or (found == Worlds { save: earlier } and not is_saved)
+  found = Fs.files["island.world"]
+  expect found == later_file or (found == earlier_file and not is_saved)
 }
 
 test "crashes and disk faults leave the save whole, as an unsaved world is kept or removed"
     with Fs, Disk = FakeDisk.new(), Log = FakeLog.new() {
-  (save, unsaved) = (Timelines(1), Timelines(2))
-  var file = SaveFile()
-  file.save("island.world", save)
   is_keeping = each(true, false)
-  if not is_keeping { file.keep("island.world", unsaved) }
+  file = start_with(if is_keeping { earlier_file } else { file_with_unsaved })
   is_done = simulate(() => sim.with_crashes(() => {
     // A crash ends the program, and takes its running world with it, so there's no second try.
     if Log.lines.has("started") { return false }
@@ -100,7 +106,7 @@ test "crashes and disk faults leave the save whole, as an unsaved world is kept 
     var running = copy file
     {
       if is_keeping {
-        running.keep("island.world", unsaved)
+        running.keep("island.world", decode(later_file).save)
       } else {
         _ = running.go_back("island.world")
       }
@@ -112,9 +118,9 @@ test "crashes and disk faults leave the save whole, as an unsaved world is kept 
   }))
 
   Disk.restart(Sim.below(9))
-  found = decode(Fs.files["island.world"])
-  expect found == Worlds { save } or found == Worlds { save, unsaved }
-  if is_done { expect (found.unsaved is not none) == is_keeping }
+  found = Fs.files["island.world"]
+  expect found == earlier_file or found == file_with_unsaved
+  if is_done { expect (found == file_with_unsaved) == is_keeping }
 }
 
 test "keeping the save writes nothing, even beside another copy's unsaved world"
