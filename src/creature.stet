@@ -20,6 +20,7 @@ pub table Cause | title: Str | obituary: Str {
   thirst        | "thirst"   | "died of thirst"
   drowning      | "drowning" | "drowned"
   hunters       | "hunters"  | "was eaten"
+  wiped_out     | "you"      | "was wiped out"
 }
 
 pub table Activity | title: Str {
@@ -181,7 +182,7 @@ spec fn is_to_blame(cause: Cause, genes: Genome, weather: Weather) -> Bool {
     :heat => 3 * heat >= upkeep and heat >= cold and heat >= thirst
     :thirst => 3 * thirst >= upkeep and thirst >= cold and thirst >= heat
     :hunger => 3 * cold < upkeep and 3 * heat < upkeep and 3 * thirst < upkeep
-    :old_age | :drowning | :hunters => false
+    :old_age | :drowning | :hunters | :wiped_out => false
   }
 }
 

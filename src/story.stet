@@ -1,5 +1,7 @@
 // Tells the history of a species in words.
 import ./body
+import ./chronicle { ClimateChange }
+import ./climate { Climate }
 import ./creature { Cause, SpeciesId }
 import ./looks
 import ./tree { Ending, Tree }
@@ -22,7 +24,10 @@ pub fn of_species(world: World, id: SpeciesId) -> List<Text> {
 fn headcount(world: World, id: SpeciesId) -> Text {
   record = world.chronicle.records[id]
   kind = looks.kind(record.typical)
-  if not world.tree.is_living(id) { return "An extinct {kind}, once {record.peak} strong." }
+  if world.tree.species[id].ending is some(ending) {
+    return "An extinct {kind}, once {max(record.peak, ending.victims)} strong."
+  }
+
   alive = world.members(id).size
   "A {kind}: {alive} alive, and {max(record.peak, alive)} at its peak."
 }
@@ -35,6 +40,11 @@ fn beginning(world: World, id: SpeciesId) -> Text {
 }
 
 fn last_death(world: World, ending: Ending) -> Text {
+  if ending.cause is :wiped_out {
+    count = if ending.victims == 1 { "one" } else { "{ending.victims}" }
+    return "Year {year_of(ending.step)}: you wiped out the last {count}."
+  }
+
   place = world.land.region(ending.place).title
   weather = "{ending.weather.temperature / 10}°C, moisture {ending.weather.moisture}"
   "Year {year_of(ending.step)}: the last one {ending.cause.obituary} in {place} ({weather})."
@@ -45,7 +55,14 @@ const trend_years = 25
 // Says how the dials moved in the years before a species ended.
 fn climate_trend(world: World, ending: Ending) -> Text {
   // A dial that's turned after a step first acts on the next one.
-  earlier = world.chronicle.climate_changes.filter(change => change.step < ending.step)
+  var earlier = world.chronicle.climate_changes.filter(change => change.step < ending.step)
+
+  // But a species is wiped out after its step too, and the dials may have been turned first.
+  before = earlier.last()?.after else Climate {}
+  if ending.cause is :wiped_out and ending.climate != before {
+    earlier.push(ClimateChange { step: ending.step, before, after: ending.climate })
+  }
+
   latest = earlier.last() else return "It had never changed."
   since = ending.step - trend_years * body.steps_per_year
   first_recent = earlier.first_where(change => change.step >= since)

@@ -1,4 +1,3 @@
-import ./climate { Climate }
 import ./tree { Origin }
 
 fn pass_years(edit world: World, years: Int) {
@@ -52,6 +51,44 @@ test "each species' last deaths are those of its own members" {
       expect [",", "."].any(end => toll.contains(" {cause.title} {count}{end}")) == (count > 0)
     }
   }
+}
+
+test "a species that was wiped out says so, and how many were alive" {
+  var world = World(1)
+  _ = world.wipe_out(0)
+  expect of_species(world, 0) == [
+    "An extinct small grazer, once 400 strong.",
+    "Year 0: the island was stocked with it.",
+    "Year 0: you wiped out the last 400.",
+    "Climate then: untouched. It had never changed.",
+    "Last 30 deaths: you 30.",
+  ]
+}
+
+test "a few that are wiped out count beside the deaths before them" {
+  var world = World(1)
+  world.set_climate(Climate { north: -30, south: -30 })
+  while world.creatures().size >= 15 { _ = world.step() }
+  count = world.wipe_out(0).size
+  expect of_species(world, 0)[4] == "Last 30 deaths: cold {30 - count}, you {count}."
+  ending = world.tree.species[0].ending else panic("it was wiped out")
+  expect last_death(world, Ending { ..ending, victims: 1 }).ends_with("you wiped out the last one.")
+}
+
+test "a species that has grown since it was counted was once as strong as when it was wiped out" {
+  var world = World(1)
+  while world.creatures().size <= world.chronicle.records[0].peak { _ = world.step() }
+  count = world.wipe_out(0).size
+  expect of_species(world, 0)[0].ends_with("once {count} strong.")
+}
+
+test "a wiped-out species' climate has the dials that were turned just before, and not just after" {
+  var world = World(1)
+  pass_years(edit world, 1)
+  world.set_climate(Climate { north: -3 })
+  _ = world.wipe_out(0)
+  world.set_climate(each(Climate { north: -3 }, Climate {}, Climate { sea: 10 }))
+  expect of_species(world, 0)[3] == "Climate then: north -3°C. Change since year 1: north -3°C."
 }
 
 test "a climate that was steady is called so" {

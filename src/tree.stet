@@ -25,7 +25,15 @@ pub data Origin {
 }
 
 // When a species' last member died, of what, and in what weather.
-pub data Ending { step: Step, climate: Climate, cause: Cause, place: Place, weather: Weather }
+pub data Ending {
+  step: Step,
+  climate: Climate,
+  cause: Cause,
+  place: Place,
+  weather: Weather,
+  // How many were alive, if the user wiped it out.
+  victims: Size = 0,
+}
 
 pub data Species { origin: Origin, ending: Ending? = none }
 

@@ -126,6 +126,30 @@ pub fn World.set_climate(edit self, climate: Climate) {
   @land.climate = climate
 }
 
+// Kills every member of a species at once, between two steps, and returns them. They leave no meat.
+pub fn World.wipe_out(edit self, id: SpeciesId) -> List<Creature> {
+  require id < @tree.species.size and @tree.is_living(id)
+
+  var dead = @members(id)
+  for edit animal in dead {
+    animal.death = :wiped_out
+    @chronicle.note_death(id, :wiped_out)
+  }
+
+  place = creature.center(dead)
+  @wildlife.creatures.retain(animal => animal.species != id)
+  @tree.end(id, Ending {
+    step: @now,
+    climate: @land.climate,
+    cause: :wiped_out,
+    place,
+    weather: @land.weather(place),
+    victims: dead.size,
+  })
+
+  dead
+}
+
 // What happened in one step.
 pub data Events { dead: List<Creature>, ended: List<SpeciesId>, arisen: List<SpeciesId> }
 

@@ -278,6 +278,36 @@ test "the tree matches the pedigrees as lines branch, meet again, outlive their 
   expect notebook.lines.all(line => line.ended is not none)
 }
 
+test "wiping out a species kills just its members, and only its end is put down to that" {
+  set_time_limit(120s)
+  var island = World(4)
+  island.set_climate(Climate { sea: 60 })
+  while island.tree.living().size < 3 { _ = island.step() }
+  for id in island.tree.living() {
+    var world = copy island
+    dead = world.wipe_out(id)
+    expect dead == island.members(id).map(animal => {
+      var victim = copy animal
+      victim.death = :wiped_out
+      victim
+    })
+
+    others = island.creatures().filter(animal => animal.species != id)
+    is_rest_same = world.wildlife == Wildlife { ..island.wildlife, creatures: others }
+      and world.land == island.land
+    expect is_rest_same and world.tree.living() == island.tree.living().filter(each => each != id)
+
+    // The cold takes the rest.
+    world.set_climate(Climate { north: -30, south: -30 })
+    _ = world.run(5)
+    for other, species in world.tree.species {
+      ending = species.ending else panic("nothing is left alive")
+      expect (ending.cause is :wiped_out) == (other == id)
+      expect world.chronicle.records[other].last_deaths.has(:wiped_out) == (other == id)
+    }
+  }
+}
+
 test "each year's census counts every animal once by species and once by region" {
   var world = World(1)
   _ = world.run(3)
