@@ -27,7 +27,7 @@ pub fn compare(a: Timeline, b: Timeline) -> Comparison {
   fates = shared.living()
     .map(species => Fates {
       species,
-      died_in: (died_in(tree_a, species), died_in(tree_b, species)),
+      died_in: (died_in(a.world.tree, species, as_of), died_in(b.world.tree, species, as_of)),
     })
     .sorted_by(each => not each.differ())
   count = shared.species.size
@@ -39,6 +39,8 @@ pub fn compare(a: Timeline, b: Timeline) -> Comparison {
   }
 }
 
-fn died_in(tree: Tree, id: SpeciesId) -> Size? {
-  tree.species[id].ending.map(ending => year_of(ending.step))
+// One that was wiped out at that very date has died.
+fn died_in(tree: Tree, id: SpeciesId, as_of: Step) -> Size? {
+  ending = try tree.species[id].ending
+  if ending.step <= as_of { year_of(ending.step) } else { none }
 }

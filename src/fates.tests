@@ -31,3 +31,14 @@ test "a species that had died before the parting is left out" {
   expect compare_first_two(island)
     == Comparison { parted_in: 4, as_of: 4 * 24, fates: [], later_species: (0, 0) }
 }
+
+test "a species that's wiped out as soon as two timelines part was alive then, and has died since" {
+  var island = Timelines(1)
+  run(edit island, 2 * 24)
+  is_first = each(true, false)
+  if is_first { _ = island.wipe_out(0) }
+  island.go_back(2)
+  if not is_first { _ = island.wipe_out(0) }
+  died_in: (Size?, Size?) = if is_first { (2, none) } else { (none, 2) }
+  expect compare_first_two(island).fates == [Fates { species: 0, died_in }]
+}

@@ -1,7 +1,7 @@
 // Going back to an earlier year, by restoring a snapshot and living the years since then again.
 part of world
 
-// The start of a year, before any dial was turned in it. It holds only what can't be worked out
+// The start of a year, before the user did anything in it. It holds only what can't be worked out
 // from any later state of that world, which still has the land, the tree and each change of
 // climate.
 pub type Snapshot {
@@ -33,7 +33,7 @@ pub fn World.snapshot(self, previous: Size?) -> Snapshot {
   }
 }
 
-// Returns this world as it was at the start of a year, before any dial was turned in it. The
+// Returns this world as it was at the start of a year, before the user did anything in it. The
 // snapshots are all those that were taken of it up to then, in order.
 pub fn World.as_of(self, year: Size, snapshots: [Frozen<Snapshot>]) -> World uses nothing {
   require snapshots.last() is some(latest) and latest.year <= year <= @year()
@@ -42,12 +42,28 @@ pub fn World.as_of(self, year: Size, snapshots: [Frozen<Snapshot>]) -> World use
 
   var world = @restored(snapshots)
   while world.now < start_of(year) {
-    change = @chronicle.climate_changes.first_where(each => each.step == world.now)
-    if change is some(turned) { world.set_climate(turned.after) }
+    world.repeat_meddling(self)
     _ = world.step()
   }
 
   world
+}
+
+// Does what the user did at this date in the history of a later world.
+fn World.repeat_meddling(edit self, later: World) {
+  claim @now == old @now
+
+  change = later.chronicle.climate_changes.first_where(each => each.step == @now)
+  climate = change?.after else @land.climate
+  for id, species in later.tree.species {
+    if species.ending is some(ending) and ending.cause is :wiped_out and ending.step == @now {
+      // The dials may have been turned both before and after.
+      @set_climate(ending.climate)
+      _ = @wipe_out(id)
+    }
+  }
+
+  @set_climate(climate)
 }
 
 // The world of the last of the snapshots.

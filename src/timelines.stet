@@ -3,6 +3,7 @@ import bytes { Bytes }
 import ./body
 import ./chronicle { Census }
 import ./climate { Climate }
+import ./creature { Creature, SpeciesId }
 import ./world { Events, Snapshot, World, start_of }
 
 pub const max_timelines = 8
@@ -131,6 +132,13 @@ pub fn Timelines.set_climate(edit self, climate: Climate) {
   claim @all.size == (old @all).size and @running == old @running
 
   @all[@running].edit_value(timeline => timeline.world.set_climate(climate))
+}
+
+// Returns the animals that it killed.
+pub fn Timelines.wipe_out(edit self, species: SpeciesId) -> List<Creature> {
+  claim @all.size == (old @all).size and @running == old @running
+
+  @all[@running].edit_value(timeline => timeline.world.wipe_out(species))
 }
 
 // Takes this many steps, or stops at one that leaves the island dead, and returns what happened in

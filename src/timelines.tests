@@ -16,6 +16,7 @@ type Move =
   | run(Steps)
   | next_year
   | turn(Dial, Direction)
+  | wipe_out
   | go_back(u8)
   | resume(u8)
   | erase(u8)
@@ -40,6 +41,11 @@ fn Model.play(edit self, edit timelines: Timelines, move: Move) {
       climate = world.land.climate.turned(dial, direction) else return
       world.set_climate(climate)
       timelines.set_climate(climate)
+    }
+    :wipe_out => {
+      edit world = @histories[@running].world
+      species = world.tree.living().last() else return
+      expect timelines.wipe_out(species) == world.wipe_out(species)
     }
     :go_back(choice) => {
       var years = copy @histories[@running].years
@@ -152,6 +158,38 @@ test "there are eight timelines at most, and an erased number isn't reused" {
 
 test "an old save goes back to its later years, even if a dial is turned as it's opened" {
   check_moves([:turn(:sea, :down), :next_year, :next_year], each(0, 5, 24))
+}
+
+test "a wipe-out is gone back to or past, in any season and whatever dials are turned around it" {
+  (cool, warm) = (Move.turn(:north, :down), Move.turn(:north, :up))
+  before = each(List<Move>(), [:run(5)], [:next_year], [:next_year, :next_year])
+  around: List<Move> = each([:wipe_out], [cool, :wipe_out, warm], [cool, :wipe_out, cool])
+  check_moves(before + around + [:run(40), :run(40), :reload, :go_back(3), :next_year], none)
+}
+
+test "the species that were spared live the same years again, after others were wiped out" {
+  set_time_limit(120s)
+  var timelines = Timelines(4), seen = List<World>()
+  timelines.set_climate(Climate { sea: 60 })
+  while timelines.world().tree.living().size < 3 { _ = timelines.step(spacing: 10) }
+
+  // Two go at the moment when the third has arisen, the younger first, with a dial turned between.
+  seen.push(timelines.world())
+  _ = timelines.wipe_out(2)
+  timelines.set_climate(Climate { sea: 50 })
+  _ = timelines.wipe_out(0)
+  for _ in 0..11 {
+    _ = timelines.run(24, spacing: 10)
+    seen.push(timelines.world())
+  }
+
+  expect timelines.world().tree.is_living(1)
+  for earlier in seen {
+    var again = copy timelines
+    again.go_back(earlier.year())
+    is_same = again.world() == earlier
+    expect is_same
+  }
 }
 
 test "turning the same dials at the same moments repeats history" {

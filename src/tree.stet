@@ -37,8 +37,11 @@ pub data Ending {
 
 pub data Species { origin: Origin, ending: Ending? = none }
 
+// A species is wiped out between steps, so that comes after the step that it's dated by.
 fn Species.as_of(self, step: Step) -> Species {
-  if @ending is some(ending) and ending.step > step { Species { origin: @origin } } else { self }
+  ending = @ending else return self
+  is_later = ending.step > step or (ending.step == step and ending.cause is :wiped_out)
+  if is_later { Species { origin: @origin } } else { self }
 }
 
 // A species' id is its position in the list.
@@ -97,7 +100,8 @@ pub fn Tree.end(edit self, id: SpeciesId, ending: Ending) {
   @species[id].ending = ending
 }
 
-// The tree as it was just after an earlier step. Species are in the order that they arose.
+// The tree as it was just after an earlier step, before anything was wiped out. Species are in the
+// order that they arose.
 pub fn Tree.as_of(self, step: Step) -> Tree {
   require @species[0].origin.step <= step
 
