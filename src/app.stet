@@ -30,10 +30,11 @@ pub data YearEntry { digits: Text, state: EntryState }
 pub type EntryState = offered | typed | refused
 
 // Time stands still while one of these is being asked.
-pub type Question = quit | reload | year(YearEntry) | erase
+pub type Question = quit | reload | year(YearEntry) | erase | wipe_out
 
 // What to do about a dead island.
 pub const way_back = "Press b to go back."
+const all_dead = "Nothing is left alive. {way_back}"
 
 pub data App {
   timelines: Timelines,
@@ -113,7 +114,7 @@ fn extinction_notice(world: World, id: SpeciesId) -> Text {
   death = "last {world.tree.name(id)} has died."
 
   // A dead island is paused, so the top row has the year, and there's no room for it here.
-  if world.creatures().is_empty() { return "The {death} Nothing is left alive. {way_back}" }
+  if world.creatures().is_empty() { return "The {death} {all_dead}" }
   ending = world.tree.species[id].ending else panic("it has died out")
   "Year {year_of(ending.step)}: the {death}"
 }
@@ -196,6 +197,21 @@ pub fn App.follow_selected(edit self) {
 
   (@screen, @followed) = (:map, none)
   @follow(animal)
+}
+
+pub fn App.ask_to_wipe_out(edit self) {
+  if @world().tree.is_living(@selected) {
+    @question = :wipe_out
+  } else {
+    @notice = "The {@world().tree.name(@selected)} is extinct already."
+  }
+}
+
+pub fn App.wipe_out_selected(edit self) {
+  dead = @timelines.wipe_out(@selected)
+  @keep_up(dead)
+  @notice = "You wiped out the {@world().tree.name(@selected)}."
+  if @world().creatures().is_empty() { (@notice, @is_paused) = ("{@notice} {all_dead}", true) }
 }
 
 // The cursor stops at the edge of the map.

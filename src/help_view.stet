@@ -5,12 +5,12 @@ import ./paint
 
 // Each row is a key and what it does, or a heading and nothing.
 const tinkering = [
-  ("Climate", ""),
+  ("Climate and life", ""),
   ("n N", "cool or warm the north"),
   ("s S", "cool or warm the south"),
   ("r R", "raise or lower the sea"),
   ("d D", "dry or water the nearest valley"),
-  ("", ""),
+  ("k", "in the tree, wipe out a species"),
   ("Time", ""),
   ("1-5", "from a stroll to a race"),
   ("space", "pause or carry on"),
@@ -60,16 +60,27 @@ const about_timelines = [
   "timelines can go back only to years after the one it was saved in.",
 ]
 
+const about_wiping_out = [
+  "In the tree, k asks whether to wipe out the selected species. y kills all its",
+  "members at once, even while paused, and Esc spares them. Its daughter species",
+  "live on. To have it back, go back with b.",
+]
+
 pub const page = "help"
 
 pub fn show() {
   ui.scroll(page, takes_focus: false, () => {
     rows = tinkering.size + closing.size + 1 + advice.size
     ui.canvas(height: :fixed(rows), (edit frame) => draw(edit frame))
-    ui.label("")
-    ui.label(" Timelines", style: paint.strong)
-    for line in about_timelines { ui.label(" {line}") }
+    show_section("Timelines", about_timelines)
+    show_section("Wiping out a species", about_wiping_out)
   })
+}
+
+fn show_section(title: Str, lines: [Str]) {
+  ui.label("")
+  ui.label(" {title}", style: paint.strong)
+  for line in lines { ui.label(" {line}") }
 }
 
 fn draw(edit frame: Frame) {

@@ -82,6 +82,7 @@ fn press_on_tree(edit app: App, key: Key) {
     :right => app.select_next_living()
     :enter => app.compare_with_next(app.selected, -1)
     :char('f') => app.follow_selected()
+    :char('k') => app.ask_to_wipe_out()
     else => {}
   }
 }
@@ -138,10 +139,11 @@ pub fn reminders(screen: Screen, chart: Chart) -> List<(Str, Str)> {
     :tree => [
       ("↑↓", "select"),
       ("←", "parent"),
-      ("→", "next living"),
+      ("→", "living"),
       ("enter", "compare"),
       ("f", "follow"),
-      ("b", "go back"),
+      ("k", "kill"),
+      ("b", "back"),
       ("esc", "map"),
     ]
     :comparison(_) => [("↑↓", "another relative"), ("tab", "swap sides"), ("esc", "tree")]
@@ -152,7 +154,7 @@ pub fn reminders(screen: Screen, chart: Chart) -> List<(Str, Str)> {
       ("e", "erase"),
       ("esc", "map"),
     ]
-    :help => [("↑↓", "scroll, for more on timelines"), ("esc", "map")]
+    :help => [("↑↓", "scroll, for more on timelines and wiping out a species"), ("esc", "map")]
     :chart if chart.grouping is :timeline => [
       ("←→", "trait"),
       ("↑↓", "years"),

@@ -12,6 +12,7 @@ pub fn answer(edit app: App, question: Question, key: Key, path: Path) {
     (:quit, :char('x')) => ui.quit()
     (:reload, :char('y')) => saving.reload(edit app, path)
     (:erase, :char('y')) => app.erase_selected()
+    (:wipe_out, :char('y')) => app.wipe_out_selected()
     (_, :escape) => {}
     (:year(entry), _) => return answer_year(edit app, entry, key)
     else => return
@@ -52,6 +53,13 @@ pub fn prompt(app: App, question: Question) -> (Text, List<(Str, Str)>) {
       "Erase timeline {app.selected_number()}? The others keep all their years.",
       [("y", "erase"), ("esc", "keep")],
     )
+    :wipe_out => {
+      alive = app.world().members(app.selected).size.with_noun("is alive", "are alive")
+      (
+        "Wipe out the {app.world().tree.name(app.selected)}? {alive}.",
+        [("y", "wipe out"), ("esc", "spare")],
+      )
+    }
     :year(entry) => {
       earliest = app.timelines.earliest_year() else panic("there's a year to go back to")
       refusal = if entry.state is :refused { "That's out of range. " } else { "" }

@@ -701,15 +701,45 @@ test "island 5 is taken back, tried in other climates, compared, pruned and save
   terminal.save_close_and_reload()
 }
 
+test "k asks while time stands still, and only y wipes the species out" {
+  var terminal = Terminal()
+  before = terminal.app.timelines
+  expect terminal.press("ktyk").contains("Wipe out the Meadow Gribwick? 400 are alive.")
+  expect terminal.press("nk5\r" + down).contains("Wipe out") and terminal.wait(3).contains("paused")
+  expect not terminal.press("\x1b").contains("paused") and terminal.app.timelines == before
+  expect terminal.app.screen is :tree
+}
+
+test "wiping out the last species pauses a running island, and b brings it back" {
+  var terminal = Terminal()
+  screen = terminal.press("tky")
+  expect screen.contains("You wiped out the Meadow Gribwick. Nothing is left alive. Press b to go")
+  expect terminal.app.is_paused and screen.contains("you wiped out the last 400.")
+  expect terminal.press("k").contains("is extinct already") and terminal.app.question is none
+  expect terminal.press("b\r").contains("400 animals")
+  expect terminal.app.world() == Timelines(1).world()
+}
+
+test "an animal that had died before its species was wiped out keeps its own cause" {
+  var terminal = Terminal()
+  _ = terminal.press("f")
+  while terminal.app.followed?.death is none { _ = terminal.wait(1) }
+  expect terminal.press("tky\x1b").contains("died of old age")
+}
+
 test "the help and every reminder fit on a screen of 80 by 24" {
   var terminal = Terminal()
   expect terminal.press("").contains("q quit") and terminal.press("t").contains("esc map")
+  expect terminal.press("").contains("k kill")
   help = terminal.press("?")
+  expect help.contains("in the tree, wipe out a species")
   expect help.contains("from young to large") and help.contains("descendants to meat.")
   expect help.contains("FILE couldn't") and help.contains("open FILE.rescued beside it")
   expect help.contains("go back to any year") and help.contains("list and compare timelines")
   rest = terminal.press(each(down.repeat(11), page_down.repeat(2)))
   expect rest.contains("b asks for a year") and rest.contains("the one it was saved in.")
+  last = terminal.press(page_down)
+  expect last.contains("k asks whether") and last.contains("with b.") and not last.contains("…")
   expect not rest.contains("…") and terminal.press("v").contains("esc map")
   expect terminal.press("c").contains("esc map") and terminal.press("\t\t").contains("esc map")
 }
@@ -752,6 +782,8 @@ const acting_keys = [
   "b",
   "b\r",
   "e",
+  "k",
+  "tky",
   backspace,
 ]
 
