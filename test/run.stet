@@ -1,6 +1,6 @@
-// Plays the built program: it splits an island, races until the tree branches, goes back, saves,
-// and resumes the world in a second process. Then it has a world rescued outside the working
-// folder, where the program's limits could get in the way.
+// Plays the built program: it splits an island, races until the tree branches, goes back, wipes
+// out a species, saves, and resumes the world in a second process. Then it has a world rescued
+// outside the working folder, where the program's limits could get in the way.
 import exec
 import io
 import ./player { play, play_and_quit, wait_for_end }
@@ -28,12 +28,15 @@ fn main() {
     ("c", "Average coat"),
     ("b20\r", "Timeline 2 begins"),
     ("v\x1b[A", "parted in year 20"),
+    ("tk", "Wipe out the"),
+    ("y", "you wiped out the last"),
     ("w", "Saved year"),
   ])
 
   resumed = play_and_quit("island.world", [
     ("", "Resumed in year"),
     ("t", "Year 0: the island was stocked"),
+    ("", "Last 30 deaths: you 30."),
   ])
   if resumed != at_save { panic("it was saved at {at_save}, and resumed at {resumed}") }
 
