@@ -129,7 +129,10 @@ pub fn Creature.bear(
   proved require could_mate(self, father, now)
 
   claim is_child_of(result, old self, father)
-  claim result.species == @species and result.id == id and result.born == now
+  claim result.species == @species
+    and result.id == id
+    and result.born == now
+    and result.death is none
   claim is_same_animal(self, old self) and @species == old @species
   claim 0 < result.energy < old @energy - @energy
 

@@ -55,12 +55,13 @@ pub spec fn comes_from(animal: Creature, earlier: Wildlife, species: SpeciesId) 
 }
 
 // Each of the earlier animals is still at its position in the list, and in its species. None has
-// come back to life.
+// come back to life, or been wiped out.
 spec fn keeps_everyone(later: [Creature], earlier: [Creature]) -> Bool {
   later.size >= earlier.size and every i in 0..earlier.size {
     creature.is_same_animal(later[i], earlier[i])
       and later[i].species == earlier[i].species
       and (earlier[i].death is none or later[i].death is not none)
+      and (earlier[i].death is :wiped_out or later[i].death is not :wiped_out)
   }
 }
 
@@ -76,6 +77,7 @@ spec fn has_one_birth(later: Wildlife, earlier: Wildlife, now: Step) -> Bool {
   keeps_everyone(later.creatures, earlier.creatures)
     and was_born_to(child, earlier.creatures, child.species)
     and child.born == now
+    and child.death is none
     and child.id == earlier.next_id
     and later.next_id == earlier.next_id + 1
 }
@@ -122,6 +124,7 @@ pub spec fn has_paid_its_way(animal: Creature, earlier: [Creature]) -> Bool {
 // Gives each animal a turn, and returns those that died.
 pub fn Wildlife.live(edit self, land: Land, now: Step, edit rng: Rng) -> List<Creature> {
   proved require creature.are_numbered(@creatures, @next_id)
+  proved require every animal in @creatures { animal.death is none }
 
   claim creature.are_numbered(@creatures, @next_id) and @next_id >= old @next_id
   claim every animal in @creatures {
@@ -133,7 +136,7 @@ pub fn Wildlife.live(edit self, land: Land, now: Step, edit rng: Rng) -> List<Cr
     animal.energy > 0 and (animal.id < old @next_id or animal.born == now)
   }
 
-  claim every animal in result { animal.death is not none }
+  claim every animal in result { animal.death is not none and animal.death is not :wiped_out }
 
   // Nobody goes missing.
   claim every was in old @creatures {
@@ -163,6 +166,7 @@ pub fn Wildlife.live(edit self, land: Land, now: Step, edit rng: Rng) -> List<Cr
     invariant every i in count..@creatures.size {
       @creatures[i].born == now
         and @creatures[i].energy > 0
+        and @creatures[i].death is not :wiped_out
         and @creatures[i].id >= old @next_id
         and was_born_to(@creatures[i], old @creatures, @creatures[i].species)
     }

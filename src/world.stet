@@ -130,6 +130,20 @@ pub fn World.set_climate(edit self, climate: Climate) {
 pub fn World.wipe_out(edit self, id: SpeciesId) -> List<Creature> {
   require id < @tree.species.size and @tree.is_living(id)
 
+  // All its members die, and everyone else is just as they were.
+  claim @wildlife.creatures == (old @wildlife.creatures).filter(animal => animal.species != id)
+
+  // So are the plants, the meat, the dials and the date.
+  claim @wildlife.larder == old @wildlife.larder and @land == old @land and @now == old @now
+
+  // The tree puts its end down to the user, and says nothing new of any other species.
+  claim @tree.species[id].ending is some(ending)
+    and ending.cause is :wiped_out
+    and ending.step == @now
+    and ending.victims == (old self).members(id).size
+  claim @tree.species.size == (old @tree.species).size
+    and every other, was in old @tree.species { other == id or @tree.species[other] == was }
+
   var dead = @members(id)
   for edit animal in dead {
     animal.death = :wiped_out
@@ -191,6 +205,14 @@ pub fn World.step(edit self) -> Events uses nothing {
     }
   }
 
+  // The user isn't blamed for any death in a step, or for any extinction.
+  claim every animal in result.dead { animal.death is not :wiped_out }
+  claim every id, was in old @tree.species {
+    if was.ending is none and @tree.species[id].ending is some(ending) {
+      ending.cause is not :wiped_out
+    }
+  }
+
   @now += 1
 
   // Each step's luck follows from the seed and the date, so there's no generator to save.
@@ -217,6 +239,8 @@ fn record_extinctions(
   land: Land,
   now: Step,
 ) -> List<SpeciesId> {
+  proved require every animal in dead { animal.death is not :wiped_out }
+
   claim tree.species.size == (old tree.species).size
   claim every id in 0..tree.species.size {
     is_updated(tree, old tree, id, survivors, dead, now, land.climate)
@@ -258,6 +282,7 @@ spec fn is_updated(
       and species.ending is some(ending)
       and ending.step == now
       and ending.climate == climate
+      and ending.cause is not :wiped_out
   } else {
     species == was
   }
