@@ -152,6 +152,8 @@ pub fn World.wipe_out(edit self, id: SpeciesId) -> List<Creature> {
 
   place = creature.center(dead)
   @wildlife.creatures.retain(animal => animal.species != id)
+
+  // allow(slow-guard): a species is wiped out only once.
   @tree.end(id, Ending {
     step: @now,
     climate: @land.climate,
