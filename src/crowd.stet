@@ -37,14 +37,26 @@ pub fn Crowd.new(creatures: [Creature], belongs: fn(Creature) -> Bool) -> Crowd 
 
 // Visits everyone who stood within `radius` steps of the place, and some who stood a bit further.
 pub fn Crowd.each_near(self, place: Place, radius: Int, visit: fn(Int)) {
+  _ = @first_near(place, radius, index => {
+    visit(index)
+    false
+  })
+}
+
+// Visits them in the same order, but stops at the first that passes.
+pub fn Crowd.first_near(self, place: Place, radius: Int, passes: fn(Int) -> Bool) -> Int? {
   left = max(place.x - radius, 0) / block_size
   right = min(place.x + radius, grid.width - 1) / block_size
   top = max(place.y - radius, 0) / block_size
   bottom = min(place.y + radius, grid.height - 1) / block_size
   for row in top..=bottom {
     first = row * blocks_across
-    for index in @members[@starts[first + left]..@starts[first + right + 1]] { visit(index) }
+    for index in @members[@starts[first + left]..@starts[first + right + 1]] {
+      if passes(index) { return index }
+    }
   }
+
+  none
 }
 
 test "everyone within the radius is visited once" (places: List<Place>, center: Place, radius: u8) {

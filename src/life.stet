@@ -375,15 +375,12 @@ fn Wildlife.has_company(self, index: Int, place: Place, scene: Scene) -> Bool {
 // Returns where one of its own kind is, if there's any within range of the place.
 fn Wildlife.companion(self, index: Int, place: Place, range: Int, scene: Scene) -> Place? {
   animal = @creatures[index]
-  var found: Place? = none
-  scene.everyone.each_near(place, range, other_index => {
+  found = try scene.everyone.first_near(place, range, other_index => {
     other = @creatures[other_index]
-    if found is none and place.steps_to(other.place) <= range and animal.accepts(other, scene.now) {
-      found = other.place
-    }
+    place.steps_to(other.place) <= range and animal.accepts(other, scene.now)
   })
 
-  found
+  @creatures[found].place
 }
 
 // A well-fed adult breeds with a mate that's near, or sets off toward one that's further away.
