@@ -169,6 +169,8 @@ pub fn Timelines.run(edit self, steps: Size, spacing: Int = years_per_snapshot) 
 }
 
 pub fn Timelines.step(edit self, spacing: Int = years_per_snapshot) -> Events {
+  claim @all.size == (old @all).size and @running == old @running
+
   @run(1, spacing).pop() else panic("it took a step")
 }
 
