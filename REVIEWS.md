@@ -1,5 +1,36 @@
 # Reviews
 
+## 2027-01-07, at 03e6ab4
+Two small bugs, both wrong numbers on the screen. No lost world, wrong history or panic was found. The code hasn't changed since the review below, so its two bugs are still open, and they're worse than these.
+
+### Bugs
+**1. At 80 columns, the top row gives the number of another island.**
+- **Input.** Start `a.world --seed 482913` on an 80 by 24 terminal, and race to about year 125. Then go back to year 100. Nine in ten random islands have a number that long.
+- **Right answer.** "island 482913", or else no number, or one that's plainly cut short. README.md recommends 80 by 24, and this row is the only place that gives a random island's number, which `--seed` needs to make it again.
+- **What it did.** While racing, the row ended in "island 48291". After going back, it read `Year 100 · timeline 2 · gen. 62 · 993 animals · 3 species · paused · island 4829`. Nothing marks the cut, and `--seed 4829` makes a different island.
+
+**2. When animals return to an empty region, the chart's legend gives its population from before it emptied.**
+- **Input.** Race `a.world --seed 5` past year 50, and go back to year 50. Press `r` 20 times, race past year 70, and go back to year 70, which has 37 animals. Press `R` 20 times, `c`, Left twice for the population, and `1`. Watch for four seconds.
+- **Right answer.** NOTES.md says that the numbers come from the yearly count, and year 70's found nobody in the vales. So they should have 0 or no number, and come below the north.
+- **What it did.** With "31 animals" in the top row, the legend read "96 East Vale", "94 West Vale" and "37 the north". The first two are year 50's counts, from before the flood. That lasts until the next count, which gave 7, 2 and 47.
+
+### For the owner to decide
+- **A species can be said to have split off where none of it lived.** The story names the region at the middle of the founders' range. On island 2, untouched, the Flocking Cobbit "split from the Keen Cobbit, in West Vale" in year 319. A throwaway caller of the simulation counted 11 of its founders in the north, 13 in the south and none in West Vale. In 5 of 259 splits, the named region had under a tenth of them. Should it name the region that had most?
+- **Backspace does nothing at `b` on a terminal that sends it as Ctrl-H.** The usual code, 127, works. Should both?
+
+### What else was tried, with nothing wrong
+It was in the built program, unless it says otherwise.
+- Files from four older versions (0f93f4f, 5c7ba10, 8318439 and 6b5d178), each left by closing the terminal. They resumed, and then took a wipe-out, going back, the comparison, the chart, another closing and `l`.
+- The ticket's race, run beside the version before timelines, reached year 1,230 against 1,200. Under `stet test --thorough`, its crash tests try 28 and 37 single faults, against 25 and 29.
+- Closing the terminal, or SIGTERM, in the middle of `w`, of `y` on the way out and of going back, at 2,000 and 20,000 years. The running world was always resumed.
+- After Ctrl-Z in a shell: `kill %1`, `exit`, and `bg` followed by `fg` or by closing the terminal.
+- SIGKILL during a save, which leaves the save whole, and sometimes a hidden `.saving~` file. A limit on file size that stops a save, a kept world or a rescue. A file replaced while in use, a private file and a hard link.
+- Four crowded islands at 2,000 years. The save grew by at most 4.8 MB in 1,000 years, and going back took at most 1.6 s. Eight timelines at 10,000 years raced at full speed on the chart, the list and the tree.
+- Islands 0 to 29,999, through the throwaway caller. A sea of +60 m or +70 m leaves at least three islands on every one.
+- 23,000 random keys, wipe-outs, goings back and resizes, on two older files and a tree of 2,000 years, watching standard error for a panic that the screen had survived. Pasted text, a year of 42 digits, `NO_COLOR` and odd values of `TERM`.
+
+Not tried: a full disk, or a file or folder that the user may not write.
+
 ## 2027-01-06, at 562f0a6
 Two bugs, both in keeping the running world when the program is stopped. None was found in wiping out a species.
 
