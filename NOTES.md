@@ -85,6 +85,8 @@ None.
 - `l` has to write the file to drop a kept world. If it can't, it doesn't go back.
 - A world that another copy kept counts as that copy's save. So `l` loads it as a start would, and
   leaves it in the file. A second `l` then goes back to the save and drops it.
+- After a signal, the terminal gets 2 seconds to take the last of the output. One that doesn't is
+  left showing the program's screen.
 - Once the screen has closed, further signals are ignored while the running world is written.
 - A world is also rescued if its file can't be read or written, or is still busy after 5 seconds. It
   isn't if the file already holds it, whichever copy put it there.

@@ -40,7 +40,7 @@ Saving, `l`, `q`, closing the terminal and a rescue treat all the timelines, and
 Going back takes a second or two, however long the timeline is. The save grows by up to about 5 MB for each 1,000 years, and years that timelines share are saved once. While an unsaved world is kept beside the save, the file holds both.
 
 ## If the terminal closes
-When the program is stopped with no chance to ask, as by a hangup or SIGTERM, it keeps the running world in the world's file, beside your save. The next start resumes it, paused, and says that it's unsaved and what year the save is of. `w` makes it the save, and `l` drops it and goes back to the save. Quitting with `x` leaves both as they were. If there's no file yet, the running world becomes the save.
+When the program is stopped with no chance to ask, as by a hangup or SIGTERM, it keeps the running world in the world's file, beside your save. That's so even if the terminal has stopped taking output, as a remote one can. The next start resumes it, paused, and says that it's unsaved and what year the save is of. `w` makes it the save, and `l` drops it and goes back to the save. Quitting with `x` leaves both as they were. If there's no file yet, the running world becomes the save.
 
 If the file has been spoiled, holds another copy's save or can't be written, it's left alone, and the running world goes in a new file beside it. For `a.world`, that's the first of `a.world.rescued`, `a.world.rescued-2` and so on that doesn't exist. It's an ordinary save, so open it with `tmp/main a.world.rescued`. Standard error gives the name, or says why it couldn't be written.
 

@@ -4,15 +4,14 @@
 import cli
 import file_changes
 import io
-import screen_io { ScreenIo }
 import sockets
 import tasks
-import terminal
 import unix
 import extra/term_ui as ui
 import ./app { App }
 import ./save_file { SaveFile }
 import ./saving
+import ./screen
 import ./view
 
 // A file is only ever replaced if it held a world that could be read.
@@ -35,8 +34,7 @@ data Options {
 
 Options is cli.Cli { file as "FILE", seed as "--seed N" }
 
-// How long the program has to leave the screen after a signal such as SIGTERM, and then how long it
-// waits for the world's file.
+// How long the program waits for the world's file, once it has left the screen.
 const time_to_stop = 5s
 
 type Failure { message: LogLine }
@@ -98,11 +96,11 @@ fn report(failure: Failure) -> u8 { io.report(1, "island: {failure.message}") }
 // Returns the exit code, and the signal that stopped it, if one did.
 fn play(edit app: App, path: Path) -> (u8, unix.SignalKind?) {
   options = ui.Options { uses_mouse: false, uses_alt: false }
-  (ending, received) = terminal.full_screen(time_to_stop, screen => with ScreenIo = screen.io() {
-    ui.run(edit app, options, (edit draft, edit provider) => with ui.View = edit provider {
-      view.show(edit draft, path)
-    })
-  }) catch e {
+  (ending, received) = screen.run(
+    edit app,
+    options,
+    (edit draft, edit provider) => with ui.View = edit provider { view.show(edit draft, path) },
+  ) catch e {
     fail Failure { message: "can't use the terminal: {e}" }
   }
 

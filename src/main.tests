@@ -52,6 +52,16 @@ test "after a signal, the world is saved and the terminal is put back" {
   expect Terminal.mode is :normal and Signals.exit_signal == signal and saved().world().now > 0
 }
 
+test "a terminal that takes output gets its own screen back, at Ctrl-Z and at any end" {
+  run_as_written()
+  Stdin.after(1s, "\x1a")
+  if each(false, true) { Signals.after(2s, :term) } else { Stdin.after(2s, "qx") }
+  _ = main()
+  output = Stdout.out.utf8_lossy()
+  expect output.count("\x1b[?1049h") == 2 and output.count("\x1b[?1049l") == 2
+  expect output.ends_with("\x1b[?1049l")
+}
+
 // A terminal that stops taking output, as one on a remote connection can.
 shared port Line = LineState { stall_after, accept, accept_or_freeze, has_frozen }
 
