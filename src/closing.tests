@@ -185,6 +185,21 @@ test "a hangup just after SIGTERM, as at a logout, doesn't cost the running worl
   })
 }
 
+// A slow disk stands in for a large world here. slow/large_world.stet has a real one.
+test "a world that takes over 5 seconds to keep is still kept in its file" with scenarios {
+  on_a_machine(() => {
+    program = start("a.world --seed 5")
+    _ = press(program, "w")
+    run_to(program, 1)
+    scenarios.set_disk_fault(:slow(6s))
+    program.signal(:hup)
+    expect program.wait_for_exit(1m) is not none
+    scenarios.set_disk_fault(:ok)
+    expect read_file_bytes("a.world.rescued") is none
+    expect is_resumed(start("a.world"), 1, saved_in: 0)
+  })
+}
+
 table Stop  | signal: SignalKind {
   hangup    | :hup
   terminate | :term

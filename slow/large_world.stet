@@ -1,0 +1,45 @@
+// Closes the terminal twice on a world whose save is as large as one of 86,500 years, and once in
+// the middle of saving it. It takes a few minutes. After `stet build`:
+//
+//     PROGRAM=tmp/main stet run slow/large_world.stet
+import exec
+import io
+import tasks
+import /src/save_file
+import /src/timelines { Timelines }
+import /test/player { play }
+
+// Plays the steps and then the last keys, hangs up, and returns the top row that it had shown.
+fn close(path: Path, steps: [(Str, Str)], last_keys: Str = "") -> Text {
+  shown = play(path.display(), steps, (child, terminal) => {
+    terminal.add(last_keys.bytes)
+    _ = tasks.sleep(200ms)
+    _ = Exec.signal(child, :hup, false)
+    started = Clock.monotonic()
+    if exec.wait_for_end(child) is not :killed(1) { panic("it didn't end by the signal") }
+    Console.print(
+      "closed in {Clock.monotonic() - started}, with {io.stat(path)?.size else 0} bytes"
+    )
+  })
+
+  if io.exists("{path}.rescued") { panic("it was rescued") }
+  shown
+}
+
+fn check(path: Path) {
+  // A snapshot each year makes it large 30 times as fast.
+  var island = Timelines(5)
+  for _ in 0..3000 { _ = island.run(24, spacing: 1) }
+  io.save(path, save_file.encode(island))
+  if (io.stat(path)?.size else 0) < 322_000_000 { panic("it's too small") }
+
+  race = [("5", "25 years/s"), (" ", "paused")]
+  var shown = close(path, [("", "Resumed in year 3000.")] + race)
+  for last_keys in ["", "w"] {
+    shown = close(path, [("", "The save is of year 3000."), ("", shown)] + race, last_keys)
+  }
+
+  _ = close(path, [("", shown)])
+}
+
+fn main() { io.with_temp_folder(folder => check("{folder}/large.world")) }
