@@ -229,3 +229,31 @@ test "whatever signals arrive, and however far apart, the running world is kept 
     expect press(next, "").contains("north -3°C")
   })
 }
+
+table Errand | keys: Str {
+  nothing    | ""
+  saving     | "w"
+  leaving    | "qy"
+}
+
+test "however long a write takes, and whenever a signal comes, the world is kept in its file" (
+  seconds_to_sync: u8,
+  errand: Errand,
+  seconds_to_signal: u8,
+  has_save: Bool,
+  kind: Stop,
+) with scenarios {
+  set_time_limit(120s)
+  on_a_machine(() => {
+    program = start("a.world --seed 5")
+    _ = press(program, if has_save { "wn" } else { "n" })
+    scenarios.set_disk_fault(:slow(1s * seconds_to_sync), optional: true)
+    program.type_text(errand.keys)
+    _ = tasks.sleep(1s * seconds_to_signal + 1ms)
+    program.signal(kind.signal)
+    expect program.wait_for_exit(1h) is not none
+    scenarios.set_disk_fault(:ok)
+    is_rescued = read_file_bytes("a.world.rescued") is not none
+    expect not is_rescued and press(start("a.world"), "").contains("north -3°C")
+  })
+}

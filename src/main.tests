@@ -409,6 +409,21 @@ test "whatever is wrong with its file, the running world goes to the first name 
   expect Fs.files.count((_, contents) => contents.is_empty()) == taken
 }
 
+test "a file that another program holds is waited for, but only for 5 seconds" {
+  run_as_written()
+  held_after_hangup = each(1s, 4.9s, 5.1s, 20s)
+  world = close_in_trouble(
+    () => io.save_with("island.world", _ => {
+      _ = tasks.sleep(1s + held_after_hangup)
+      fail io.error("island.world", :canceled)
+    }) catch _ {}
+  )
+
+  is_kept = saved() == world
+  is_rescued = Fs.files.get(rescue_name(0)) == save_file.encode(world)
+  expect is_kept == (held_after_hangup < 5s) and is_rescued != is_kept
+}
+
 test "if no file can be written, it says why, and the save is still whole" {
   run_as_written()
   _ = close_in_trouble(() => Fs.free_bytes = 100)
