@@ -20,7 +20,9 @@ None.
 6. **I don't lose a saved world.** No file is replaced or removed unless this copy of the program
    wrote or loaded it, and a crash or a failure while writing leaves my save whole.
 7. **Closing the terminal never costs me my save,** nor the running world if a file can be written
-   beside it. Only `w`, or `y` on the way out, replaces the save.
+   beside it. After a hangup or SIGTERM, the next start resumes the running world, however long it
+   is and whatever state the terminal was in. It goes to a rescue only for the reasons that
+   README.md gives. Only `w`, or `y` on the way out, replaces the save.
 8. **Going back gives the very world that was there then,** at the start of that year, before any
    dial was turned or species wiped out in it. If I do the same things at the same moments, history
    repeats exactly. Like rule 5, that's under the version that ran those years.
@@ -88,8 +90,9 @@ None.
 - After a signal, the terminal gets 2 seconds to take the last of the output. One that doesn't is
   left showing the program's screen.
 - Once the screen has closed, further signals are ignored while the running world is written.
-- A world is also rescued if its file can't be read or written, or is still busy after 5 seconds. It
-  isn't if the file already holds it, whichever copy put it there.
+- A world isn't rescued if the file already holds it, whichever copy put it there.
+- `w` and `l` wait up to 30 seconds for a file that another program holds. A write itself has no
+  time limit.
 - A save or a reload that fails pauses the world and says why. After a fault in a save, the world
   counts as unsaved, even if it did reach the file.
 - No save replaces a file that's damaged, empty or not a world, or a save that this copy of the

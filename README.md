@@ -42,7 +42,7 @@ Going back takes a second or two, however long the timeline is. The save grows b
 ## If the terminal closes
 When the program is stopped with no chance to ask, as by a hangup or SIGTERM, it keeps the running world in the world's file, beside your save. That's so even if the terminal has stopped taking output, as a remote one can. The next start resumes it, paused, and says that it's unsaved and what year the save is of. `w` makes it the save, and `l` drops it and goes back to the save. Quitting with `x` leaves both as they were. If there's no file yet, the running world becomes the save.
 
-If the file has been spoiled, holds another copy's save or can't be written, it's left alone, and the running world goes in a new file beside it. For `a.world`, that's the first of `a.world.rescued`, `a.world.rescued-2` and so on that doesn't exist. It's an ordinary save, so open it with `tmp/main a.world.rescued`. Standard error gives the name, or says why it couldn't be written.
+Keeping a long world can take many seconds, and the program stays until it's done. If the file has been spoiled, holds another copy's save, can't be read or written, or is held by another program for 5 seconds, it's left alone, and the running world goes in a new file beside it. For `a.world`, that's the first of `a.world.rescued`, `a.world.rescued-2` and so on that doesn't exist. It's an ordinary save, so open it with `tmp/main a.world.rescued`. Standard error gives the name, or says why it couldn't be written.
 
 ## How it works
 Each animal has nine genes: size, coat, shade, diet, legs, thrift, wariness, herding and roaming. The chart says what each gains and costs. It also has a courtship song, which drifts. Two animals can breed only if their genes and songs are close enough. Diet runs from grass through berries to meat, so any hunters are the grazers' own descendants.

@@ -29,14 +29,16 @@ fn close(path: Path, steps: [(Str, Str)], last_keys: Str = "") -> Text {
 fn check(path: Path) {
   // A snapshot each year makes it large 30 times as fast.
   var island = Timelines(5)
-  for _ in 0..3000 { _ = island.run(24, spacing: 1) }
-  io.save(path, save_file.encode(island))
-  if (io.stat(path)?.size else 0) < 322_000_000 { panic("it's too small") }
+  while (io.stat(path)?.size else 0) < 322_000_000 {
+    for _ in 0..250 { _ = island.run(24, spacing: 1) }
+    io.save(path, save_file.encode(island))
+  }
 
+  year = island.world().year()
   race = [("5", "25 years/s"), (" ", "paused")]
-  var shown = close(path, [("", "Resumed in year 3000.")] + race)
+  var shown = close(path, [("", "Resumed in year {year}.")] + race)
   for last_keys in ["", "w"] {
-    shown = close(path, [("", "The save is of year 3000."), ("", shown)] + race, last_keys)
+    shown = close(path, [("", "The save is of year {year}."), ("", shown)] + race, last_keys)
   }
 
   _ = close(path, [("", shown)])

@@ -2,10 +2,8 @@
 //
 // Resumes the world that's saved in FILE, or makes a new one if there's no such file.
 import cli
-import file_changes
 import io
 import sockets
-import tasks
 import unix
 import extra/term_ui as ui
 import ./app { App }
@@ -15,12 +13,12 @@ import ./screen
 import ./view
 
 // A file is only ever replaced if it held a world that could be read.
-claim before file_changes.Snapshot.replace_if_unchanged(seen, _, _) {
+claim before save_file.replace_if_unchanged(seen, _, _) {
   if seen.bytes is some(found) { save_file.decode(found) succeeds }
 }
 
 // The only other write is a rescue, which makes a new file. Nothing is ever removed.
-claim never uses files except [files.read, file_changes.Snapshot.replace_if_unchanged, io.save_new]
+claim never uses files except [files.read, save_file.replace_if_unchanged, io.save_new]
 claim never uses io.save_new except [save_file.rescue]
 
 // Only a key can replace the save.
@@ -33,9 +31,6 @@ data Options {
 }
 
 Options is cli.Cli { file as "FILE", seed as "--seed N" }
-
-// How long the program waits for the world's file, once it has left the screen.
-const time_to_stop = 5s
 
 type Failure { message: LogLine }
 
@@ -63,7 +58,7 @@ fn open(path: Path, seed: Int?) -> App {
 // For when there was no chance to ask, as when the terminal is closed.
 fn keep_running_world(edit app: App, path: Path) {
   // Whatever it writes, the save is still the one that was in the file.
-  claim before file_changes.Snapshot.replace_if_unchanged(seen, replaced, written) {
+  claim before save_file.replace_if_unchanged(seen, replaced, written) {
     replaced == path and save_file.keeps_save(seen, written)
   }
 
@@ -77,7 +72,7 @@ fn keep_running_world(edit app: App, path: Path) {
     SaveFile.keep(world: (old app).timelines) returned _ or save_file.rescue returned _
   }
 
-  tasks.limit_waits(time_to_stop, () => app.file.keep(path, app.timelines)) catch e {
+  app.file.keep(path, app.timelines) catch e {
     reason: LogLine = match e {
       io.Error(problem) => "can't save {problem}"
       save_file.Unusable(problem) => "can't save over {path.display()}: {problem.message}"
@@ -117,8 +112,7 @@ fn run(path: Path, seed: Int?) -> u8 {
   (exit_code, received) =
     sockets.ignore_signals([:hup, :term, :int, :quit], () => play(edit app, path))
 
-  // If a signal stopped the program, it exits by that signal once main has returned. This comes
-  // last, since it starts a countdown that would cut a rescue short.
+  // If a signal stopped the program, it exits by that signal once main has returned.
   if received is some(signal) { Signals.exit_with_signal(signal) }
   exit_code
 }

@@ -2,12 +2,12 @@
 import sockets { FakeSignals }
 import system { FakeDisk, FakeEnv, FakeLog, FakeStdin, FakeStdout }
 import tasks
-import unix { FakeTerminal }
+import unix { FakeTerminal, FileInfo }
 import ./climate
 import ./timelines { Timelines }
 
 with Env = FakeEnv.new(),
-  Fs, Disk = FakeDisk.new(),
+  Fs, Disk, FileInfo = FakeDisk.new(),
   Log = FakeLog.new(),
   Signals = FakeSignals.new(),
   Stdin = FakeStdin { input: [], stays_open: true },

@@ -5,7 +5,6 @@ import bytes { Bytes }
 import crc
 import file_changes
 import io
-import tasks
 import ./timelines { Timelines }
 import ./world { World }
 
@@ -73,8 +72,10 @@ pub fn decode(contents: [u8]) -> Worlds {
   Worlds { save: Timelines.without_past(save) }
 }
 
-// Saves of one file take turns. A copy of the program that's stuck in one mustn't hang this one.
-const time_to_save = 30s
+// Writes of one file take turns. A copy of the program that's stuck in one mustn't hang this one.
+// These limit only the wait for a turn, since a large world can take any time to write.
+const wait_to_save = 30s
+const wait_to_keep = 5s
 
 // What this copy of the program knows of its file, which other copies may be using too.
 pub type SaveFile {
@@ -93,23 +94,24 @@ fn SaveFile.is_own(self, checksum: u32) -> Bool { @latest == checksum or @unsure
 // Makes this world the save, in place of the last one and of any unsaved world beside it.
 pub fn SaveFile.save(edit self, path: Path, world: Timelines) {
   // It writes this world, over nothing but a readable save of its own.
-  claim before file_changes.Snapshot.replace_if_unchanged(seen, replaced, written) {
+  claim before replace_if_unchanged(seen, replaced, written) {
     replaced == path and decode(written) == Worlds { save: world } and (old self).may_replace(seen)
   }
 
-  @write(path, Worlds { save: world }, may_change_save: true)
+  @write(path, Worlds { save: world }, wait_to_save, may_change_save: true)
 }
 
 // Has the next start resume this world. It becomes the save only if there's no file yet.
 pub fn SaveFile.keep(edit self, path: Path, world: Timelines) {
-  claim before file_changes.Snapshot.replace_if_unchanged(seen, replaced, written) {
+  claim before replace_if_unchanged(seen, replaced, written) {
     replaced == path
       and (old self).may_replace(seen)
       and keeps_save(seen, written)
       and decode(written).newest() == world
   }
 
-  contents = read_if_present(path) else return @write(path, Worlds { save: world })
+  refuse_pipe(path)
+  contents = read_if_present(path) else return @write(path, Worlds { save: world }, wait_to_keep)
   found = decode(contents)
   kept = Worlds { save: found.save, unsaved: if world == found.save { none } else { world } }
   is_kept_already = if @is_own(checksum_of(contents)) {
@@ -118,13 +120,13 @@ pub fn SaveFile.keep(edit self, path: Path, world: Timelines) {
     world == found.save or found == kept
   }
 
-  if not is_kept_already { @write(path, kept) }
+  if not is_kept_already { @write(path, kept, wait_to_keep) }
 }
 
 // Loads the file for going back to its save, and so removes this copy's unsaved world from it. One
 // that another copy kept counts as that copy's save, so it stays, and is loaded.
 pub fn SaveFile.go_back(edit self, path: Path) -> Worlds? {
-  claim before file_changes.Snapshot.replace_if_unchanged(seen, replaced, written) {
+  claim before replace_if_unchanged(seen, replaced, written) {
     replaced == path and (old self).may_replace(seen) and keeps_save(seen, written)
   }
 
@@ -132,7 +134,7 @@ pub fn SaveFile.go_back(edit self, path: Path) -> Worlds? {
   var found = decode(contents)
   if found.unsaved is not none and @is_own(checksum_of(contents)) {
     found.unsaved = none
-    @write(path, found)
+    @write(path, found, wait_to_save)
   } else {
     self = SaveFile { latest: checksum_of(contents) }
   }
@@ -155,8 +157,14 @@ pub spec fn keeps_save(seen: file_changes.Snapshot, written: [u8]) -> Bool fails
 
 // The file holds either its old worlds or the new ones, even if the power fails. If it holds
 // anything that this copy didn't write or load, this fails and leaves it alone.
-fn SaveFile.write(edit self, path: Path, worlds: Worlds, may_change_save: Bool = false) {
-  claim before file_changes.Snapshot.replace_if_unchanged(seen, replaced, written) {
+fn SaveFile.write(
+  edit self,
+  path: Path,
+  worlds: Worlds,
+  wait: Duration,
+  may_change_save: Bool = false,
+) {
+  claim before replace_if_unchanged(seen, replaced, written) {
     replaced == path
       and decode(written) == worlds
       and (old self).may_replace(seen)
@@ -164,7 +172,7 @@ fn SaveFile.write(edit self, path: Path, worlds: Worlds, may_change_save: Bool =
   }
 
   contents = encode(worlds.save, worlds.unsaved)
-  replace_file(path, contents, found => {
+  replace_file(path, contents, wait, found => {
     save = decode(found).save
     if not @is_own(checksum_of(found)) { fail Unusable.another_save }
     if not may_change_save and save != worlds.save { fail Unusable.another_save }
@@ -177,16 +185,29 @@ fn SaveFile.write(edit self, path: Path, worlds: Worlds, may_change_save: Bool =
 }
 
 // If the file changes after `check` has passed it, it's checked again.
-fn replace_file(path: Path, contents: [u8], check: fn([u8]) fails Unusable) {
-  tasks.limit_waits(
-    time_to_save,
-    () => loop {
-      seen = file_changes.snapshot(path)
-      if seen.bytes is some(found) { check(found) }
-      seen.replace_if_unchanged(path, contents) catch io.Error { reason: :changed, .. } { continue }
-      break
-    },
-  )
+fn replace_file(path: Path, contents: [u8], wait: Duration, check: fn([u8]) fails Unusable) {
+  loop {
+    refuse_pipe(path)
+    seen = file_changes.snapshot(path)
+    if seen.bytes is some(found) { check(found) }
+    replace_if_unchanged(seen, path, contents, wait) catch io.Error { reason: :changed, .. } {
+      continue
+    }
+
+    break
+  }
+}
+
+// Snapshot's own method can't limit the wait for a turn without limiting the write too.
+fn replace_if_unchanged(seen: file_changes.Snapshot, path: Path, contents: [u8], wait: Duration) {
+  claim before io.update(updated) { updated == path }
+
+  io.update(path, wait: wait, found => {
+    claim if succeeds { found == seen.bytes and result == contents }
+
+    if found != seen.bytes { fail io.error(path, :changed) }
+    copy contents
+  })
 }
 
 // Saves the world in a new file beside the one at `path`, and returns where.
@@ -198,13 +219,18 @@ pub fn rescue(path: Path, world: Timelines) -> Path {
   var number = 1
   loop {
     rescued: Path = if number == 1 { "{path}.rescued" } else { "{path}.rescued-{number}" }
-    io.save_new(rescued, contents, wait: time_to_save) catch io.Error { reason: :exists, .. } {
+    io.save_new(rescued, contents, wait: wait_to_save) catch io.Error { reason: :exists, .. } {
       number += 1
       continue
     }
 
     return rescued
   }
+}
+
+// Reading one could wait for ever.
+fn refuse_pipe(path: Path) {
+  if io.stat(path)?.kind is some(:pipe) { fail io.error(path, :not_file) }
 }
 
 fn read_if_present(path: Path) -> List<u8>? {

@@ -1,5 +1,8 @@
+import file_details
 import sim
 import system { FakeDisk, FakeLog }
+import tasks
+import unix { FileControl, FileInfo }
 import ./climate { Climate }
 
 fn run(edit world: Timelines, steps: Int) {
@@ -40,7 +43,7 @@ test "a file from before there were timelines opens as timeline 1, with no year 
 }
 
 test "an old file counts as saved, and its save outlasts a world that's kept beside it"
-    with Fs, Disk = FakeDisk.new() {
+    with Fs, Disk, FileInfo = FakeDisk.new() {
   Fs.files["island.world"] = old_file(World(1))
   var file = SaveFile()
   var running = (file.load("island.world") else panic("it's there")).newest()
@@ -81,7 +84,7 @@ fn start_with(contents: [u8]) -> SaveFile {
 }
 
 test "crashes and disk faults during a save leave the old world or the new one"
-    with Fs, Disk = FakeDisk.new() {
+    with Fs, Disk, FileInfo = FakeDisk.new() {
   file = start_with(earlier_file)
   later = decode(later_file).save
   is_saved = simulate(() => sim.with_crashes(() => {
@@ -96,7 +99,7 @@ test "crashes and disk faults during a save leave the old world or the new one"
 }
 
 test "crashes and disk faults leave the save whole, as an unsaved world is kept or removed"
-    with Fs, Disk = FakeDisk.new(), Log = FakeLog.new() {
+    with Fs, Disk, FileInfo = FakeDisk.new(), Log = FakeLog.new() {
   is_keeping = each(true, false)
   file = start_with(if is_keeping { earlier_file } else { file_with_unsaved })
   is_done = simulate(() => sim.with_crashes(() => {
@@ -124,7 +127,7 @@ test "crashes and disk faults leave the save whole, as an unsaved world is kept 
 }
 
 test "keeping the save writes nothing, even beside another copy's unsaved world"
-    with Fs, Disk = FakeDisk.new() {
+    with Fs, Disk, FileInfo = FakeDisk.new() {
   var file = SaveFile()
   file.save("island.world", Timelines(1))
   var other = copy file
@@ -135,7 +138,7 @@ test "keeping the save writes nothing, even beside another copy's unsaved world"
 }
 
 test "a save that fails after it has reached the file isn't trusted, and can be replaced"
-    with Fs, Disk = FakeDisk.new() {
+    with Fs, Disk, FileInfo = FakeDisk.new() {
   var file = SaveFile()
   file.save("island.world", Timelines(1))
   Fs.free_bytes = 0
@@ -149,7 +152,7 @@ test "a save that fails after it has reached the file isn't trusted, and can be 
 }
 
 test "of the copies that save different worlds at the same time, just one succeeds"
-    with Fs, Disk = FakeDisk.new() {
+    with Fs, Disk, FileInfo = FakeDisk.new() {
   worlds = [1, 2, 3].map(seed => Timelines(seed))
   outcomes = simulate(only: [], () => tasks.map(worlds, world => {
     var file = SaveFile()
@@ -162,7 +165,7 @@ test "of the copies that save different worlds at the same time, just one succee
 }
 
 test "of the copies that are closed at the same time, one is kept and the rest are rescued"
-    with Fs, Disk = FakeDisk.new() {
+    with Fs, Disk, FileInfo = FakeDisk.new() {
   var file = SaveFile()
   file.save("island.world", Timelines(1))
   worlds = [2, 3, 4].map(seed => Timelines(seed))
@@ -183,7 +186,7 @@ test "of the copies that are closed at the same time, one is kept and the rest a
 
 // A few bytes stand in for a world in the next two tests, so that there's time to try every fault.
 fn replace_stand_in(contents: Str) -> Bool {
-  replace_file("island.world", contents, found => {
+  replace_file("island.world", contents, wait_to_save, found => {
     if not found.ends_with(" world") { fail Unusable.not_a_world }
   }) catch _ {
     return false
@@ -192,7 +195,8 @@ fn replace_stand_in(contents: Str) -> Bool {
   true
 }
 
-test "no fault tears a file, or lets an unreadable one be replaced" with Fs, Disk = FakeDisk.new() {
+test "no fault tears a file, or lets an unreadable one be replaced"
+    with Fs, Disk, FileInfo = FakeDisk.new() {
   earlier = each("old world", "shopping list")
   io.save("island.world", earlier)
   is_saved = simulate(() => sim.with_crashes(() => replace_stand_in("new world")))
@@ -201,19 +205,29 @@ test "no fault tears a file, or lets an unreadable one be replaced" with Fs, Dis
   expect (found == "new world" and earlier == "old world") or (found == earlier and not is_saved)
 }
 
-test "writes that pass their check take turns, and all succeed" with Fs, Disk = FakeDisk.new() {
+test "writes that pass their check take turns, and all succeed"
+    with Fs, Disk, FileInfo = FakeDisk.new() {
   worlds = ["first world", "second world", "third world"]
   outcomes = simulate(only: [], () => tasks.map(worlds, contents => replace_stand_in(contents)))
   expect outcomes == [true, true, true]
   expect worlds.any(contents => Fs.files["island.world"] == contents)
 }
 
-test "a file that's spoiled in the middle of a save is left alone" with Fs, Disk = FakeDisk.new() {
+test "a file that's spoiled in the middle of a save is left alone"
+    with Fs, Disk, FileInfo = FakeDisk.new() {
   io.save("island.world", "old world")
-  expect replace_file("island.world", "new world", found => {
+  expect replace_file("island.world", "new world", wait_to_save, found => {
     if found != "old world" { fail Unusable.not_a_world }
     Fs.files["island.world"] = copy "shopping list".bytes
   }) fails Unusable.not_a_world
 
   expect Fs.files["island.world"] == "shopping list"
+}
+
+test "a pipe in the file's place is refused, and not waited for"
+    with Fs, Disk, FileInfo, FileControl = FakeDisk.new() {
+  file_details.make_pipe("island.world", 0o600)
+  var file = SaveFile()
+  expect file.keep("island.world", Timelines(1)) fails io.Error { reason: :not_file, .. }
+  expect file.save("island.world", Timelines(1)) fails io.Error { reason: :not_file, .. }
 }

@@ -9,9 +9,6 @@ import terminal
 import unix
 import extra/term_ui as ui
 
-// How long the program has to leave the screen after a signal such as SIGTERM.
-const time_to_stop = 5s
-
 // How long the terminal gets to take the last of the output, before the program goes on without it.
 const time_to_catch_up = 2s
 
@@ -23,7 +20,8 @@ pub fn run<S: Copy + Owned>(
 ) -> (ui.Ending, unix.SignalKind?) {
   with Backlog = Unsent {} {
     outcome = with Stdout = BackloggedStdout {} {
-      terminal.full_screen(time_to_stop, screen => with ScreenIo = screen.io() {
+      // There's no deadline after a signal, which may come in the middle of a long save.
+      terminal.full_screen(forever, screen => with ScreenIo = screen.io() {
         ending = with ScreenIo = BackloggedScreen {} { ui.run(edit state, options, view) }
         if ending is :quit { _ = prepare_to_leave() }
         ending

@@ -1,5 +1,4 @@
 // The frame around every screen: the dials above it, and the notices and keys below.
-import file_changes
 import extra/term_ui as ui
 import extra/tui { Frame }
 import ./animal_view
@@ -12,6 +11,7 @@ import ./keys
 import ./map_view
 import ./paint
 import ./questions
+import ./save_file
 import ./saving
 import ./timelines_view
 import ./tree_view
@@ -21,7 +21,7 @@ const notice_time = 6s
 // This runs again after every key or timer, so change the state only inside a handler.
 pub fn show(edit app: App, path: Path) {
   // No key writes any file but the world's own.
-  claim before file_changes.Snapshot.replace_if_unchanged(_, replaced, _) { replaced == path }
+  claim before save_file.replace_if_unchanged(_, replaced, _) { replaced == path }
 
   ui.intercept_keys(event => {
     match event {

@@ -1,11 +1,12 @@
 // A Session runs the view with no terminal.
 import random
 import system { FakeDisk }
+import unix { FileInfo }
 import ./land { Region }
 import ./save_file
 import ./timelines { Timelines }
 
-with Fs, Disk = FakeDisk.new()
+with Fs, Disk, FileInfo = FakeDisk.new()
 
 const up = "\x1b[A"
 const down = "\x1b[B"
