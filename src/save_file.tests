@@ -151,9 +151,12 @@ test "a save that fails after it has reached the file isn't trusted, and can be 
   expect decode(Fs.files["island.world"]).save.world().seed == 3
 }
 
+const islands: List<World> = [1, 2, 3, 4].map(seed => World(seed))
+const lone_file = encode(Timelines.without_past(islands[0]))
+
 test "of the copies that save different worlds at the same time, just one succeeds"
     with Fs, Disk, FileInfo = FakeDisk.new() {
-  worlds = [1, 2, 3].map(seed => Timelines(seed))
+  worlds = islands[..3].map(island => Timelines.without_past(island))
   outcomes = simulate(only: [], () => tasks.map(worlds, world => {
     var file = SaveFile()
     file.save("island.world", world) catch Unusable.another_save { return false }
@@ -166,9 +169,8 @@ test "of the copies that save different worlds at the same time, just one succee
 
 test "of the copies that are closed at the same time, one is kept and the rest are rescued"
     with Fs, Disk, FileInfo = FakeDisk.new() {
-  var file = SaveFile()
-  file.save("island.world", Timelines(1))
-  worlds = [2, 3, 4].map(seed => Timelines(seed))
+  file = start_with(lone_file)
+  worlds = islands[1..].map(island => Timelines.without_past(island))
   simulate(only: [], () => {
     _ = tasks.map(worlds, world => {
       var own = copy file
@@ -179,9 +181,9 @@ test "of the copies that are closed at the same time, one is kept and the rest a
   })
 
   names = ["island.world", "island.world.rescued", "island.world.rescued-2"]
-  found = names.map(name => decode(Fs.files[name]).newest())
-  expect Fs.files.size == 3 and worlds.all(world => found.has(world))
-  expect decode(Fs.files["island.world"]).save == Timelines(1)
+  found = names.map(name => decode(Fs.files[name]))
+  expect Fs.files.size == 3 and worlds.all(world => found.any(each => each.newest() == world))
+  expect found[0].save == Timelines.without_past(islands[0])
 }
 
 // A few bytes stand in for a world in the next two tests, so that there's time to try every fault.
