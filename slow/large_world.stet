@@ -35,13 +35,12 @@ fn check(path: Path) {
   }
 
   year = island.world().year()
-  race = [("5", "25 years/s"), (" ", "paused")]
-  var shown = close(path, [("", "Resumed in year {year}.")] + race)
-  for last_keys in ["", "w"] {
-    shown = close(path, [("", "The save is of year {year}."), ("", shown)] + race, last_keys)
-  }
-
-  _ = close(path, [("", shown)])
+  pause = (" ", "paused")
+  unsaved = "unsaved. The save is of year {year}."
+  first = close(path, [("", "Resumed in year {year}."), ("5", "Year {year + 100} ·"), pause])
+  second = close(path, [("", unsaved), ("", first), ("5", "Year {year + 200} ·"), pause])
+  third = close(path, [("", unsaved), ("", second), ("n", "north -3°C")], last_keys: "w")
+  _ = close(path, [("", third), ("", "north -3°C")])
 }
 
 fn main() { io.with_temp_folder(folder => check("{folder}/large.world")) }
