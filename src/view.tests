@@ -445,6 +445,20 @@ test "once there are two timelines, every screen says which is running" {
   expect status == "Year 0 · timeline 2 · gen. 0 · 400 animals · 1 species · paused · island 1"
 }
 
+test "the top row has all of a long island number or none of it, and the help page gives it" {
+  set_time_limit(120s)
+  var terminal = Terminal { ..Terminal(), app: App(482913) }
+  terminal.run_to(125)
+  for typed in ["5", "b100\r"] {
+    status = terminal.press(typed).lines()[0].trim()
+    expect status.ends_with("island 482913") or not status.contains("island")
+  }
+
+  expect terminal.press("?").lines()[2..].join("\n").contains("island 482913")
+  terminal.session.resize((120, 24))
+  expect terminal.press("").lines()[0].trim().ends_with("island 482913")
+}
+
 test "going back from a comparison of species that hadn't arisen opens the tree" {
   set_time_limit(120s)
   var terminal = Terminal.with_three_species()
