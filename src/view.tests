@@ -459,6 +459,40 @@ test "the top row has all of a long island number or none of it, and the help pa
   expect terminal.press("").lines()[0].trim().ends_with("island 482913")
 }
 
+// Each with its sign, if it has one.
+fn numbers_in(row: Str) -> List<Text> {
+  row.words().filter(word => word.bytes.any(c => c is '0'..='9' | '+' | '-')).map(word => copy word)
+}
+
+test "at any width, each number in the top two rows is whole or is left out" (
+  seed: Int,
+  dials: climate.Climate,
+  has_two_timelines: Bool,
+  is_racing: Bool,
+) {
+  set_time_limit(120s)
+  var terminal = Terminal { ..Terminal(200, 4), app: App(seed) }
+  _ = terminal.press(if has_two_timelines { "b\r" } else { "" })
+  terminal.app.timelines.set_climate(dials)
+  whole = terminal.press(if is_racing { "5" } else { "" }).lines()[..2].map(row => numbers_in(row))
+  expect whole[0].last() == "{seed}" and whole[1].size == 4
+  for columns in 1..=120 {
+    terminal.session.resize((columns, 4))
+    for index, row in terminal.press("").lines().first_items(2) {
+      numbers = numbers_in(row)
+      expect numbers == whole[index].first_items(numbers.size)
+    }
+  }
+}
+
+test "the help page gives any island's number, however it's scrolled" (seed: Int, rows_down: u8) {
+  columns = each(24, 80)
+  var terminal = Terminal { ..Terminal(columns, 24), app: App(seed) }
+  _ = terminal.press("?")
+  page = terminal.press(down.repeat(rows_down % 20)).lines()[2..].join("\n")
+  expect page.words().list().join(" ").contains("island {seed} ")
+}
+
 test "going back from a comparison of species that hadn't arisen opens the tree" {
   set_time_limit(120s)
   var terminal = Terminal.with_three_species()
