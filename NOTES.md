@@ -33,6 +33,7 @@ None.
 11. **Wiping out a species kills all its members and nobody else,** and changes no plant or dial.
 12. **The tree never blames anything else for a species that I wiped out,** nor me for one that I
     didn't.
+13. **No number in the top two rows is cut short,** at any width. It's shown whole or left out.
 
 ## Other rules that a user would notice
 - Animals have no sexes. Any two adults of a species can mate if they're close enough in genes and

@@ -5,7 +5,7 @@ Change an island's climate, watch its creatures adapt over generations, and brow
     tmp/main                        # resumes island.world, or makes a new island
     tmp/main north.world --seed 4   # makes island number 4, to be saved in north.world
 
-It's best on a color terminal of at least 80 by 24. From 100 columns, the living species are listed beside the map.
+It's best on a color terminal of at least 80 by 24. From 100 columns, the living species are listed beside the map. The help page gives the island's number, and so does the top row if there's room.
 
 | Key | What it does |
 |-|-|

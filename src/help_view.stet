@@ -15,8 +15,7 @@ const tinkering = [
   ("1-5", "from a stroll to a race"),
   ("space", "pause or carry on"),
   ("b", "go back to any year (see below)"),
-  ("w", "save"),
-  ("l", "go back to the last save"),
+  ("w l", "save, or go back to the save"),
   ("q", "quit"),
 ]
 
@@ -29,7 +28,6 @@ const looking = [
   ("t", "open the family tree"),
   ("v", "list and compare timelines"),
   ("esc", "go back"),
-  ("", ""),
   ("On the map, a color is a species", ""),
   ("· • ●", "grazers, from young to large"),
   ("▪ ■", "berry foragers and omnivores"),
@@ -68,7 +66,9 @@ const about_wiping_out = [
 
 pub const page = "help"
 
-pub fn show() {
+pub fn show(seed: Int) {
+  // The top row may have no room for this.
+  ui.text(" This is island {seed} (--seed makes it again).")
   ui.scroll(page, takes_focus: false, () => {
     rows = tinkering.size + closing.size + 1 + advice.size
     ui.canvas(height: :fixed(rows), (edit frame) => draw(edit frame))

@@ -31,11 +31,24 @@ pub fn put_spans(edit frame: Frame, column: Int, row: Int, spans: [(Str, Style)]
   }
 }
 
-// Writes a row of keys, each followed by what it does.
+// Writes a row of pieces, and stops before one that would be cut short.
+pub fn put_whole_spans(edit frame: Frame, row: Int, spans: [(Str, Style)]) {
+  var next = 0
+  for (text, style) in spans {
+    width = tui.display_width(text)
+    if next + width > frame.columns { return }
+    frame.put(next, row, text, style)
+    next += width
+  }
+}
+
+// Each key, followed by what it does.
+pub fn key_spans(keys: [(Str, Str)]) -> List<(Str, Style)> {
+  keys.flat_map(((key, action)) => [(key, accent), (" ", plain), (action, plain), ("  ", plain)])
+}
+
 pub fn put_keys(edit frame: Frame, row: Int, keys: [(Str, Str)]) {
-  spans =
-    keys.flat_map(((key, action)) => [(key, accent), (" ", plain), (action, plain), ("  ", plain)])
-  put_spans(edit frame, 0, row, spans)
+  put_spans(edit frame, 0, row, key_spans(keys))
 }
 
 // Lets `draw` paint some of the frame's columns, as if they were a blank frame of their own.

@@ -53,7 +53,7 @@ pub fn show(edit app: App, path: Path) {
     :tree => ui.canvas((edit frame) => tree_view.draw(edit frame, app.world(), app.selected))
     :comparison(other) =>
       ui.canvas((edit frame) => compare_view.draw(edit frame, app.world(), app.selected, other))
-    :help => help_view.show()
+    :help => help_view.show(app.world().seed)
     :chart => ui.canvas((edit frame) => chart_view.draw(edit frame, app.timelines, app.chart))
     :timelines => timelines_view.show(app.timelines, app.selected_timeline)
   }
@@ -86,32 +86,34 @@ fn draw_status(edit frame: Frame, app: App) {
   world = app.world()
   has_several = app.timelines.all.size > 1
   timeline = if has_several { " · timeline {app.timelines.current().number}" } else { "" }
-  life = if world.generation() is some(generation) {
+  var life: List<Text> = [" · nothing is left alive"]
+  if world.generation() is some(generation) {
     animals = world.creatures().size.with_noun("animal", "animals")
     label = if has_several and frame.columns < widest_status { "gen." } else { "generation" }
-    "{label} {generation} · {animals} · {world.tree.living().size} species"
-  } else {
-    "nothing is left alive"
+    life = [" · {label} {generation}", " · {animals}", " · {world.tree.living().size} species"]
   }
 
-  paint.put_spans(edit frame, 0, 0, [
-    ("Year {world.year()}", paint.strong),
-    (timeline, paint.strong),
-    (" · {life} · ", paint.plain),
+  (year, island) = ("Year {world.year()}", " · island {world.seed}")
+  var spans: List<(Str, tui.Style)> = [(year, paint.strong), (timeline, paint.strong)]
+  for piece in life { spans.push((piece, paint.plain)) }
+  spans.extend([
+    (" · ", paint.plain),
     if not app.is_running() { ("paused", paint.accent) } else { (app.speed.title, paint.plain) },
-    (" · island {world.seed}", paint.faint),
+    (island, paint.faint),
   ])
+
+  paint.put_whole_spans(edit frame, 0, spans)
 }
 
 fn draw_dials(edit frame: Frame, app: App) {
   dials = app.world().land.climate
   valley = app.world().land.nearest_valley(app.cursor)
-  paint.put_keys(edit frame, 1, [
+  paint.put_whole_spans(edit frame, 1, paint.key_spans([
     ("n/N", "north {signed(dials.north)}°C"),
     ("s/S", "south {signed(dials.south)}°C"),
     ("r/R", "sea {signed(dials.sea)} m"),
     ("d/D", "{valley.title} rain {signed(dials.watering(valley))}"),
-  ])
+  ]))
 }
 
 fn draw_footer(edit frame: Frame, app: App) {
