@@ -1,3 +1,4 @@
+import crc
 import ./tree { Origin }
 
 fn pass_years(edit world: World, years: Int) {
@@ -123,4 +124,23 @@ test "kinship names the nearest shared ancestor, and the year when the first lin
     == "They're sisters: both split from the B. Their lines parted in year 20."
   expect of_kinship(tree, 3, 4)
     == "They're cousins: both descend from the B. Their lines parted in year 20."
+}
+
+test "island 2's stories name the regions that had the most founders" {
+  set_time_limit(300s)
+  var world = World(2), told = Map<Text, Text>(), history = ""
+  pass_years(edit world, 330)
+  for id, species in world.tree.species {
+    origin = species.origin
+    told[origin.name] = of_species(world, id)[1]
+    history.add(
+      "{origin.name} {origin.parent else -1} {origin.step} {species.ending?.step else -1};"
+    )
+  }
+
+  // The names, parents and dates are those from when stories named the middle of the range.
+  expect crc.crc32(0, history) == 638211651
+  expect told["Flocking Cobbit"] == "Year 319: split from the Keen Cobbit, in the south."
+  expect told["Homely Cobbit"] == "Year 266: split from the Keen Cobbit, in the south."
+  expect told["Keen Cobbit"] == "Year 70: split from the Meadow Hobdle, in the north."
 }
