@@ -4,10 +4,10 @@
 // which can breed with a third, and so on. A species splits when it has fallen into two circles,
 // and both are large enough to be populations.
 import random { Rng }
-import ./climate { Climate }
 import ./creature { Creature, SpeciesId, Step }
 import ./genome { Genome }
 import ./grid { Place }
+import ./land { Land, Region }
 import ./names
 import ./tree { Origin, Tree }
 
@@ -216,13 +216,23 @@ pub spec fn have_parted(creatures: [Creature], offshoot: Int, parent: Int) -> Bo
   }
 }
 
+// No region has more of the species' members than the one that this place is in.
+pub spec fn is_among_most(creatures: [Creature], id: Int, land: Land, place: Place) -> Bool {
+  every region: Region {
+    creatures.count(animal => animal.species == id and land.region(animal.place) == region)
+      <= creatures.count(
+        animal => animal.species == id and land.region(animal.place) == land.region(place)
+      )
+  }
+}
+
 // Declares a new species if a population has broken away from `parent`, and returns its id.
 pub fn split(
   edit creatures: List<Creature>,
   edit tree: Tree,
   parent: SpeciesId,
   now: Step,
-  climate: Climate,
+  land: Land,
   edit rng: Rng,
 ) -> SpeciesId? {
   require creatures.all(animal => animal.species < tree.species.size)
@@ -257,8 +267,13 @@ pub fn split(
 
   claim if result is some(id) { have_parted(creatures, id, parent) }
 
+  // It's said to have begun where most of its founders live.
+  claim if result is some(id) {
+    is_among_most(creatures, id, land, tree.species[id].origin.place)
+  }
+
   is_leaving = try find_breakaway(creatures, parent)
-  id = tree.branch(describe_origin(creatures, is_leaving, tree, parent, now, climate, edit rng))
+  id = tree.branch(describe_origin(creatures, is_leaving, tree, parent, now, land, edit rng))
   for index in 0..creatures.size {
     invariant creatures.count(animal => animal.species == id)
       == is_leaving[..index].count(each => each)
@@ -280,7 +295,7 @@ fn describe_origin(
   tree: Tree,
   parent: SpeciesId,
   now: Step,
-  climate: Climate,
+  land: Land,
   edit rng: Rng,
 ) -> Origin {
   claim result.parent == parent and result.step == now
@@ -302,7 +317,7 @@ fn describe_origin(
     badge: tree.next_badge(),
     parent,
     step: now,
-    climate,
+    climate: land.climate,
     place: creature.center(founders),
     genes,
   }

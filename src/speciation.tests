@@ -1,4 +1,5 @@
 import random
+import ./climate { Climate }
 import ./genome { first_grazer }
 
 const hilltop = Place { x: 48, y: 15 }
@@ -12,6 +13,18 @@ fn after_split(groups: [(Int, Int)]) -> List<SpeciesId> {
   var creatures = groups.flat_map(
     ((notes, count)) => List.filled(count, Creature.founder(0, singer(notes), hilltop))
   )
+  _ = tree_after_split(edit creatures)
+  creatures.map(animal => animal.species)
+}
+
+fn make_island() -> Land {
+  var rng = random.new(1)
+  Land(edit rng)
+}
+
+const island = make_island()
+
+fn tree_after_split(edit creatures: List<Creature>) -> Tree {
   var tree = Tree(Origin {
     name: "Meadow Pipkin",
     parent: none,
@@ -22,8 +35,8 @@ fn after_split(groups: [(Int, Int)]) -> List<SpeciesId> {
   })
 
   var rng = random.new(1)
-  _ = split(edit creatures, edit tree, 0, 24, Climate {}, edit rng)
-  creatures.map(animal => animal.species)
+  _ = split(edit creatures, edit tree, 0, 24, island, edit rng)
+  tree
 }
 
 fn splits(groups: [(Int, Int)]) -> Bool { after_split(groups).has(1) }
@@ -75,4 +88,16 @@ test "it splits exactly when two circles are each large enough" (songs: [Notes; 
   }
 
   expect splits(songs.map(notes => (notes, 10))) == (sizes.count(size => size >= 20) >= 2)
+}
+
+test "wherever the founders are, no region has more of them than the one that they split in" (
+  homes: [Place; 7],
+) {
+  founders = homes.flat_map(place => List.filled(3, Creature.founder(0, singer(60), place)))
+  var creatures = List.filled(30, Creature.founder(0, singer(0), hilltop)) + founders
+  named = island.region(tree_after_split(edit creatures).species[1].origin.place)
+  regions = homes.map(place => island.region(place))
+  for region in Region.all {
+    expect regions.count(each => each == region) <= regions.count(each => each == named)
+  }
 }

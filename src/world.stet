@@ -227,7 +227,7 @@ pub fn World.step(edit self) -> Events uses nothing {
   ended = record_extinctions(edit @tree, @wildlife.creatures, dead, @land, @now)
   if @now % body.steps_per_year != 0 { return Events { dead, ended, arisen: [] } }
 
-  arisen = declare_new_species(edit @wildlife.creatures, edit @tree, @now, @land.climate, edit rng)
+  arisen = declare_new_species(edit @wildlife.creatures, edit @tree, @now, @land, edit rng)
   @chronicle.take_census(@year(), @wildlife.creatures, @tree.living(), @land)
   Events { dead, ended, arisen }
 }
@@ -294,7 +294,7 @@ fn declare_new_species(
   edit creatures: List<Creature>,
   edit tree: Tree,
   now: Step,
-  climate: Climate,
+  land: Land,
   edit rng: Rng,
 ) -> List<SpeciesId> {
   proved require matches_tree(creatures, tree)
@@ -317,7 +317,7 @@ fn declare_new_species(
     }
 
     spec earlier = creatures
-    id = speciation.split(edit creatures, edit tree, parent, now, climate, edit rng) else continue
+    id = speciation.split(edit creatures, edit tree, parent, now, land, edit rng) else continue
     prove every other in (old tree.species).size..id {
       if tree.species[other].origin.parent is some(source) {
         speciation.have_parted(creatures, other, source)
