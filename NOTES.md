@@ -34,6 +34,8 @@ None.
 12. **The tree never blames anything else for a species that I wiped out,** nor me for one that I
     didn't.
 13. **No number in the top two rows is cut short,** at any width. It's shown whole or left out.
+14. **A new species' story names a region where no fewer of its founders lived than in any other.**
+    Stories in older saves stay as they are, even on going back.
 
 ## Other rules that a user would notice
 - Animals have no sexes. Any two adults of a species can mate if they're close enough in genes and

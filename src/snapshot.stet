@@ -46,6 +46,12 @@ pub fn World.as_of(self, year: Size, snapshots: [Frozen<Snapshot>]) -> World use
     _ = world.step()
   }
 
+  // An older version may have run those years, and put a split in another place. Its story stands.
+  told = @tree.as_of(world.now)
+  if told.matches_but_for_places(world.tree) and is_tree_of(world.wildlife.creatures, told) {
+    return World { ..world, tree: told }
+  }
+
   world
 }
 

@@ -273,7 +273,7 @@ pub fn split(
   }
 
   is_leaving = try find_breakaway(creatures, parent)
-  id = tree.branch(describe_origin(creatures, is_leaving, tree, parent, now, land, edit rng))
+  id = tree.species.size
   for index in 0..creatures.size {
     invariant creatures.count(animal => animal.species == id)
       == is_leaving[..index].count(each => each)
@@ -286,12 +286,12 @@ pub fn split(
 
   prove creatures.map(animal => animal.species == id) == is_leaving
 
-  id
+  tree.branch(describe_origin(creatures, id, tree, parent, now, land, edit rng))
 }
 
 fn describe_origin(
   creatures: [Creature],
-  is_leaving: [Bool],
+  id: SpeciesId,
   tree: Tree,
   parent: SpeciesId,
   now: Step,
@@ -299,17 +299,18 @@ fn describe_origin(
   edit rng: Rng,
 ) -> Origin {
   claim result.parent == parent and result.step == now
+  claim is_among_most(creatures, id, land, result.place)
 
-  var founders = List<Creature>(), relatives = List<Genome>()
-  for index, animal in creatures {
-    if is_leaving[index] {
-      founders.push(animal)
+  var founders = List<Genome>(), relatives = List<Genome>()
+  for animal in creatures {
+    if animal.species == id {
+      founders.push(animal.genes)
     } else if animal.species == parent {
       relatives.push(animal.genes)
     }
   }
 
-  genes = genome.average(founders.map(animal => animal.genes))
+  genes = genome.average(founders)
   name =
     names.offshoot(tree, tree.species[parent].origin, genome.average(relatives), genes, edit rng)
   Origin {
@@ -318,7 +319,22 @@ fn describe_origin(
     parent,
     step: now,
     climate: land.climate,
-    place: creature.center(founders),
+    place: heartland(creatures, id, land),
     genes,
   }
+}
+
+// The place of one of the species' members, in the region that has the most of them.
+fn heartland(creatures: [Creature], id: SpeciesId, land: Land) -> Place {
+  claim is_among_most(creatures, id, land, result)
+
+  most = Region.all.max_by(
+    region => creatures.count(
+      animal => animal.species == id and land.region(animal.place) == region
+    )
+  ) else panic("there are five regions")
+  member = creatures.first_where(
+    animal => animal.species == id and land.region(animal.place) == most
+  ) else panic("the species has members")
+  member.place
 }

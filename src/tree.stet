@@ -19,8 +19,10 @@ pub data Origin {
   parent: SpeciesId?,
   step: Step,
   climate: Climate,
-  // The middle of the founders' range, and their average genes.
+  // A place in the region that had the most founders. For the first species, and in older saves,
+  // it's the middle of their range.
   place: Place,
+  // The founders' average.
   genes: Genome,
 }
 
@@ -107,6 +109,14 @@ pub fn Tree.as_of(self, step: Step) -> Tree {
 
   count = @species.find_where(each => each.origin.step > step) else @species.size
   Tree { species: @species[..count].map(each => each.as_of(step)) }
+}
+
+// Whether the trees are the same, apart from where each species began.
+pub fn Tree.matches_but_for_places(self, other: Tree) -> Bool {
+  @species.size == other.species.size and every id, mine in @species {
+    origin = Origin { ..mine.origin, place: other.species[id].origin.place }
+    Species { ..mine, origin } == other.species[id]
+  }
 }
 
 pub fn Tree.name(self, id: SpeciesId) -> Str { @species[id].origin.name }
