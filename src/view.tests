@@ -161,6 +161,46 @@ test "in the first year of any climate, the chart marks just the groups that are
   expect terminal.press("\t").contains("† Meadow Gribwick") == world.creatures().is_empty()
 }
 
+// The rows of the chart's legend at 80 by 24, as in "37 the north".
+fn legend(screen: Str) -> List<Text> {
+  rows = screen.lines()[4..20].map(line => {
+    var text = ""
+    for column, character in line.char_list() {
+      if column >= 55 { text.push_char(character) }
+    }
+
+    copy text.trim()
+  })
+
+  rows.filter(row => not row.is_empty())
+}
+
+test "animals that return to the vales don't bring back the count from before the flood" {
+  set_time_limit(120s)
+  var terminal = Terminal { ..Terminal(), app: App(5) }
+  terminal.run_to(50)
+  _ = terminal.press("b50\r" + "r".repeat(20))
+  terminal.run_to(70)
+  expect terminal.press("b70\r").contains("37 animals")
+  _ = terminal.press("R".repeat(20) + "c" + left + left + "1")
+  var shown = Set<Text>()
+  while terminal.app.world().year() == 70 {
+    rows = legend(terminal.press(""))
+    expect rows[0] == "37 the north"
+    expect rows[1..].all(row => row.starts_with("0 ") or row.starts_with("† "))
+    shown.extend(rows + legend(terminal.press(right)))
+    _ = terminal.press(left)
+    _ = terminal.wait(1)
+  }
+
+  for vale in ["East Vale", "West Vale"] {
+    expect shown.keys().filter(row => row.ends_with(vale)).sorted()
+      == ["0 {vale}", vale, "† {vale}"]
+  }
+
+  expect legend(terminal.press("")).first_items(3) == ["47 the north", "7 East Vale", "2 West Vale"]
+}
+
 // Runs an island until it has had three species.
 fn Terminal.with_three_species() -> Terminal {
   var terminal = Terminal {
