@@ -2,9 +2,12 @@
 import random
 import system { FakeDisk }
 import unix { FileInfo }
+import ./chart
+import ./genome
 import ./land { Region }
 import ./save_file
 import ./timelines { Timelines }
+import ./world { World }
 
 with Fs, Disk, FileInfo = FakeDisk.new()
 
@@ -199,6 +202,49 @@ test "animals that return to the vales don't bring back the count from before th
   }
 
   expect legend(terminal.press("")).first_items(3) == ["47 the north", "7 East Vale", "2 West Vale"]
+}
+
+// Returns a group's place in the legend's order, and its row, or none if it has no animals.
+fn row_by_the_count(world: World, region: Region, title: Str, gene: genome.Gene?) -> (Int, Text)? {
+  if world.creatures().all(animal => world.land.region(animal.place) != region) { return none }
+  census = world.chronicle.censuses.last() else panic("year 0 was counted")
+  tally = census.tallies.first_where(each => each.group == :region(region))
+    else return (1, if gene is none { "0 {title}" } else { title })
+  value = if gene is some(charted) { tally.typical.level(charted) } else { tally.population }
+  (-value, "{if gene is none { value } else { value / 10 }} {title}")
+}
+
+type FloodYears = Int where 1 <= it <= 60
+
+test "after any flood, the legend has the latest count of each region that has animals" (
+  years: FloodYears,
+  gene: genome.Gene?,
+  span: chart.Span,
+) {
+  set_time_limit(120s)
+  var terminal = Terminal { ..Terminal(), app: App(5) }
+  _ = terminal.press("c" + "r".repeat(20))
+  terminal.run_to(years)
+  _ = terminal.press("R".repeat(20))
+  for _ in 0..12 {
+    _ = terminal.app.timelines.run(5)
+    world = copy terminal.app.world()
+    terminal.app.chart = chart.Chart { gene, span }
+    rows = legend(terminal.press(""))
+    expected = Region.all
+      .filter_map(region => row_by_the_count(world, region, region.title, gene))
+      .sorted_by(((order, _)) => order)
+    expect rows.first_items(expected.size).sorted() == expected.map(((_, row)) => row).sorted()
+    expect rows[expected.size..].all(row => row.starts_with("†"))
+    orders = rows[..expected.size].filter_map(row => expected.first_where(each => each.1 == row)?.0)
+    expect orders.is_sorted()
+
+    for region in Region.all {
+      terminal.app.chart = chart.Chart { gene, span, grouping: :timeline, region }
+      row = row_by_the_count(world, region, "timeline 1", gene)?.1 else "† timeline 1"
+      expect legend(terminal.press("")) == [row]
+    }
+  }
 }
 
 // Runs an island until it has had three species.
