@@ -36,6 +36,7 @@ None.
 13. **No number in the top two rows is cut short,** at any width. It's shown whole or left out.
 14. **A new species' story names a region where no fewer of its founders lived than in any other.**
     Stories in older saves stay as they are, even on going back.
+15. **The legend's numbers are the latest yearly count's.**
 
 ## Other rules that a user would notice
 - Animals have no sexes. Any two adults of a species can mate if they're close enough in genes and
@@ -63,6 +64,9 @@ None.
 - If everything dies, the world pauses and stays empty. Its tree can still be browsed.
 - Charts keep every year for the last 200, and fewer of the older ones. Their numbers, and a
   species' peak, come from the yearly count. A † marks a species or a region that's empty now.
+- In every view of the chart, a group that has animals now, but had none at the latest count, shows
+  0 for its population and no number for a trait. It comes after the groups that were counted, and
+  before those with a †.
 - The chart by timeline has the same years as the other views, so a line may run past the running
   year. Its † marks a group that's empty at the running date, or where that timeline stopped if
   that's earlier. The whole island's trait is the mean of its species', weighted by their numbers.

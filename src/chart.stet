@@ -59,7 +59,7 @@ fn Chart.value(self, tally: Tally) -> Int {
 }
 
 // Returns a line for each group that was counted within the span.
-pub fn Chart.lines(self, chronicle: Chronicle, this_year: Size) -> Map<Group, List<Point>> {
+fn Chart.lines(self, chronicle: Chronicle, this_year: Size) -> Map<Group, List<Point>> {
   var lines = Map<Group, List<Point>>(), previous_year = -1
   for census in chronicle.censuses {
     if census.year < @years(this_year).0 { continue }
@@ -76,25 +76,47 @@ pub fn Chart.lines(self, chronicle: Chronicle, this_year: Size) -> Map<Group, Li
   lines
 }
 
-pub fn has_members(world: World, group: Group) -> Bool {
+fn has_members(world: World, group: Group) -> Bool {
   match group {
     :species(id) => world.tree.is_living(id)
     :region(region) => world.creatures().any(animal => world.land.region(animal.place) == region)
   }
 }
 
+// A group that has returned has animals now, but had none at the latest count.
+pub type Standing = counted | returned | gone
+
+fn standing_of(has_animals: Bool, was_counted: Bool) -> Standing {
+  if not has_animals { :gone } else if was_counted { :counted } else { :returned }
+}
+
 // `latest` is its last point up to the running year, even if that's off the chart.
-pub data Line { points: List<Point> = [], latest: Point? = none, is_gone: Bool = false }
+pub data Line { points: List<Point> = [], latest: Point? = none, standing: Standing = :gone }
+
+// Returns a line for each group that was counted within the span, or has animals now.
+pub fn Chart.group_lines(self, world: World) -> List<(Group, Line)> {
+  var lines = @lines(world.chronicle, world.year())
+  for region in Region.all {
+    if @grouping is :region and has_members(world, :region(region)) {
+      _ = lines.get_or_insert(:region(region), [])
+    }
+  }
+
+  lines.map((group, points) => {
+    standing = standing_of(has_members(world, group), points.last()?.year == world.year())
+    (group, Line { points, latest: points.last(), standing })
+  })
+}
 
 // A timeline's line covers the chart's years, so it can run past the running year.
 pub fn Chart.timeline_line(self, island: Timelines, timeline: Timeline) -> Line {
   this_year = island.world().year()
   (first_year, last_year) = @years(this_year)
-  var line = Line {}, is_joined = false
+  var line = Line {}, is_joined = false, was_counted = false
   island.each_census(timeline, census => {
     point = @area_value(census).map(value => Point { year: census.year, value, is_joined })
     if census.year <= this_year {
-      (line.latest, line.is_gone) = (point else line.latest, point is none)
+      (line.latest, was_counted) = (point else line.latest, point is not none)
     }
 
     if first_year <= census.year <= last_year and chronicle.is_kept(census.year, this_year) {
@@ -104,14 +126,15 @@ pub fn Chart.timeline_line(self, island: Timelines, timeline: Timeline) -> Line 
   })
 
   // Unless it's ahead of the running one, its animals are more up to date than its census.
-  if timeline.world.now <= island.world().now {
-    line.is_gone = if @region is some(region) {
-      not has_members(timeline.world, :region(region))
-    } else {
-      timeline.world.creatures().is_empty()
-    }
+  has_animals = if timeline.world.now > island.world().now {
+    was_counted
+  } else if @region is some(region) {
+    has_members(timeline.world, :region(region))
+  } else {
+    not timeline.world.creatures().is_empty()
   }
 
+  line.standing = standing_of(has_animals, was_counted)
   line
 }
 

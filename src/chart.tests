@@ -23,7 +23,7 @@ test "a timeline's line has every year on the chart, however far it's ahead or b
   island.go_back(33)
   ahead = line_of(island, 0, population)
   expect ahead.points.map(point => point.value) == counts[..=50]
-  expect ahead.latest?.value == counts[33] and not ahead.is_gone
+  expect ahead.latest?.value == counts[33] and ahead.standing is :counted
 
   island.resume(0)
   behind = line_of(island, 1, population)
@@ -50,9 +50,10 @@ test "a timeline is marked as gone only from when it died" {
   run_to(edit island, 2)
   island.set_climate(Climate { north: -30, south: -30 })
   while not island.world().creatures().is_empty() { _ = island.step() }
-  expect line_of(island, 0, population).is_gone
+  expect line_of(island, 0, population).standing is :gone
   island.go_back(2)
-  expect not line_of(island, 0, population).is_gone
+  expect line_of(island, 0, population).standing is :counted
   run_to(edit island, 6)
-  expect line_of(island, 0, population).is_gone and not line_of(island, 1, population).is_gone
+  expect line_of(island, 0, population).standing is :gone
+    and line_of(island, 1, population).standing is :counted
 }

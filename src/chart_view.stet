@@ -1,6 +1,6 @@
 // Charts a trait or the population over the years.
 import extra/tui { Frame, Style }
-import ./chart { Chart, Line, has_members }
+import ./chart { Chart, Line }
 import ./chronicle { Group }
 import ./genome
 import ./looks
@@ -67,13 +67,13 @@ pub fn draw(edit frame: Frame, island: Timelines, chart: Chart) {
 }
 
 fn of_groups(world: World, chart: Chart) -> List<Series> {
-  chart.lines(world.chronicle, world.year()).map((group, points) => Series {
+  chart.group_lines(world).map(((group, line)) => Series {
     title: match group {
       :species(id) => world.tree.name(id)
       :region(region) => region.title
     },
     style: style_of(world, group),
-    line: Line { points, latest: points.last(), is_gone: not has_members(world, group) },
+    line,
   })
 }
 
@@ -119,18 +119,23 @@ fn draw_value_axis(edit frame: Frame, ceiling: Int, rows: Int) {
   }
 }
 
-// Names the groups that have members, from the highest line down, and then the others.
+// Names the groups that were counted, from the highest line down, then those that have returned
+// since, and then those that are gone.
 fn draw_legend(edit frame: Frame, chart: Chart, all: [Series]) {
   ordered = all.sorted_by(series => {
     (year, value) = series.line.latest.map(end => (end.year, end.value)) else (0, 0)
-    (series.line.is_gone, if series.line.is_gone { -year } else { 0 }, -value)
+    match series.line.standing {
+      :counted => (0, 0, -value)
+      :returned => (1, 0, 0)
+      :gone => (2, -year, -value)
+    }
   })
 
   for index, series in ordered.first_items(frame.rows - top - bottom) {
-    value: Text = match series.line.latest {
-      _ if series.line.is_gone => "†"
-      some(end) => "{shown(chart, end.value)}"
-      none => ""
+    value: Text = match series.line.standing {
+      :counted => "{shown(chart, series.line.latest?.value else panic("it was counted"))}"
+      :returned => if chart.gene is none { "0" } else { "" }
+      :gone => "†"
     }
 
     frame.put(
