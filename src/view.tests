@@ -95,6 +95,20 @@ test "it says when the island splits, and when a dial is at its end" {
   expect terminal.press("").contains("Sea, nearest West Vale")
 }
 
+// Returns the text on the screen after this long.
+fn Terminal.after(edit self, time: Duration) -> Text {
+  @session.advance(time)
+  @press("")
+}
+
+test "a second w says that it saved for six seconds, like the first" {
+  var terminal = Terminal()
+  _ = terminal.press(" w")
+  _ = terminal.after(5s)
+  _ = terminal.press("w")
+  expect terminal.after(4s).contains("Saved year") and not terminal.after(3s).contains("Saved year")
+}
+
 test "a screen of any size can be drawn" (columns: u8, rows: u8, is_zoomed: Bool) {
   var terminal = Terminal(columns, rows / 4)
   _ = terminal.press(if is_zoomed { "z" } else { "" })
