@@ -257,3 +257,16 @@ test "however long a write takes, and whenever a signal comes, the world is kept
     expect not is_rescued and press(start("a.world"), "").contains("north -3°C")
   })
 }
+
+test "a save that's slower than its notice still says so for six seconds" with scenarios {
+  on_a_machine(() => {
+    program = start("a.world --seed 5")
+    scenarios.set_disk_fault(:slow(4s))
+    program.type_text("w")
+    expect scenarios.becomes_true(1m, () => press(program, "").contains("Saved year"))
+    _ = tasks.sleep(5s)
+    expect press(program, "").contains("Saved year")
+    _ = tasks.sleep(2s)
+    expect not press(program, "").contains("Saved year")
+  })
+}

@@ -109,6 +109,26 @@ test "a second w says that it saved for six seconds, like the first" {
   expect terminal.after(4s).contains("Saved year") and not terminal.after(3s).contains("Saved year")
 }
 
+table Prompt | keys: Str | notice: Str {
+  save       | "w"       | "Saved year"
+  reload     | "l"       | "Resumed in year"
+  compare    | "t\rt"    | "only one species"
+  erase      | "vev"     | "can't be erased"
+}
+
+type Pause = Int where 0 <= it <= 70
+type Prompts = List<(Prompt, Pause)> where it.size <= 6
+
+test "each notice lasts six seconds, whatever came before it" (prompts: Prompts) {
+  set_time_limit(120s)
+  var terminal = Terminal()
+  _ = terminal.press(" w")
+  for (prompt, tenths) in prompts {
+    expect terminal.press(prompt.keys).contains(prompt.notice)
+    expect terminal.after(100ms * tenths).contains(prompt.notice) == (tenths < 60)
+  }
+}
+
 test "a screen of any size can be drawn" (columns: u8, rows: u8, is_zoomed: Bool) {
   var terminal = Terminal(columns, rows / 4)
   _ = terminal.press(if is_zoomed { "z" } else { "" })
