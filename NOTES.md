@@ -85,6 +85,8 @@ None.
   size of the save.
 - A world from before there were timelines is timeline 1, and goes back only to later years than the
   one that it was saved or kept in. An older version can't open a file that this one has written.
+- Each notice stays for six seconds from when it appears, even if it repeats the last, unless
+  another replaces it.
 - Starting to follow an animal zooms in and drops to the slowest speed.
 - A resumed world starts paused. The cursor, the speed and the open screen aren't saved.
 - `q`, Ctrl-C and `l` ask first, unless the running world is the file's save and no unsaved world is

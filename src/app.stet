@@ -32,6 +32,9 @@ pub type EntryState = offered | typed | refused
 // Time stands still while one of these is being asked.
 pub type Question = quit | reload | year(YearEntry) | erase | wipe_out
 
+// `shown_at` is when it reached the screen. So each new one has its own time, whatever it says.
+pub data Notice { text: Text, shown_at: Duration? = none }
+
 // What to do about a dead island.
 pub const way_back = "Press b to go back."
 const all_dead = "Nothing is left alive. {way_back}"
@@ -53,13 +56,15 @@ pub data App {
   // The animal that's being followed, as it is now or as it was when it died.
   followed: Creature? = none,
   // The latest thing that the user should know.
-  notice: Text = "",
+  notice: Notice? = none,
 }
 
 pub fn App.new(seed: Int) -> App {
   App {
     timelines: Timelines(seed),
-    notice: "A new island. Turn the dials above, press 5 to race ahead, or ? for help.",
+    notice: Notice {
+      text: "A new island. Turn the dials above, press 5 to race ahead, or ? for help.",
+    },
   }
 }
 
@@ -67,14 +72,14 @@ pub fn App.new(seed: Int) -> App {
 pub fn App.resumed(worlds: Worlds, take file: SaveFile) -> App {
   timelines = worlds.newest()
   year = timelines.world().year()
-  notice = if worlds.unsaved is none {
+  text = if worlds.unsaved is none {
     "Resumed in year {year}. {how_to_go_on(timelines.world())}"
   } else {
     advice = how_to_go_on(timelines.world(), "Space carries on.")
     "Resumed in year {year}, unsaved. The save is of year {worlds.save.world().year()}. {advice}"
   }
 
-  App { timelines, file, is_paused: true, notice }
+  App { timelines, file, is_paused: true, notice: Notice { text } }
 }
 
 fn how_to_go_on(world: World, if_alive: Str = "Press space to carry on.") -> Text {
@@ -85,6 +90,8 @@ fn how_to_go_on(world: World, if_alive: Str = "Press space to carry on.") -> Tex
 pub fn App.world(self) -> read World { @timelines.world() }
 
 pub fn App.is_running(self) -> Bool { not @is_paused and @question is none }
+
+pub fn App.notify(edit self, take text: Text) { @notice = Notice { text } }
 
 // A screen's key opens it, or goes back to the map if it's open already.
 pub fn App.toggle(edit self, screen: Screen) {
@@ -98,8 +105,8 @@ pub fn App.advance(edit self) {
   news = @timelines.run(@speed.steps)
   @keep_up(news.flat_map(events => events.dead))
   for events in news {
-    for id in events.arisen { @notice = birth_notice(@world(), id) }
-    for id in events.ended { @notice = extinction_notice(@world(), id) }
+    for id in events.arisen { @notify(birth_notice(@world(), id)) }
+    for id in events.ended { @notify(extinction_notice(@world(), id)) }
     if not events.ended.is_empty() and @world().creatures().is_empty() { @is_paused = true }
   }
 }
@@ -141,7 +148,7 @@ pub fn App.heir(self) -> Creature? {
 pub fn App.follow_next(edit self) {
   others = @world().creatures().filter(animal => some(animal.id) != @followed?.id)
   next = @heir() else others.min_by(animal => animal.place.squared_distance(@cursor))
-  if next is some(animal) { @follow(animal) } else { @notice = "There's nobody to follow." }
+  if next is some(animal) { @follow(animal) } else { @notify("There's nobody to follow.") }
 }
 
 // A whole life would go by in a blink at any higher speed.
@@ -175,7 +182,7 @@ pub fn App.select_next_living(edit self) {
 pub fn App.compare_with_next(edit self, from: SpeciesId, rows: Int) {
   order = @world().tree.in_order()
   if order.size == 1 {
-    @notice = "There's only one species so far."
+    @notify("There's only one species so far.")
     return
   }
 
@@ -191,7 +198,7 @@ pub fn App.compare_with_next(edit self, from: SpeciesId, rows: Int) {
 // Goes to the map, and follows the youngest member of the selected species.
 pub fn App.follow_selected(edit self) {
   animal = @world().members(@selected).last() else {
-    @notice = "The {@world().tree.name(@selected)} is extinct."
+    @notify("The {@world().tree.name(@selected)} is extinct.")
     return
   }
 
@@ -203,15 +210,16 @@ pub fn App.ask_to_wipe_out(edit self) {
   if @world().tree.is_living(@selected) {
     @question = :wipe_out
   } else {
-    @notice = "The {@world().tree.name(@selected)} is extinct already."
+    @notify("The {@world().tree.name(@selected)} is extinct already.")
   }
 }
 
 pub fn App.wipe_out_selected(edit self) {
   dead = @timelines.wipe_out(@selected)
   @keep_up(dead)
-  @notice = "You wiped out the {@world().tree.name(@selected)}."
-  if @world().creatures().is_empty() { (@notice, @is_paused) = ("{@notice} {all_dead}", true) }
+  var news = "You wiped out the {@world().tree.name(@selected)}."
+  if @world().creatures().is_empty() { (news, @is_paused) = ("{news} {all_dead}", true) }
+  @notify(news)
 }
 
 // The cursor stops at the edge of the map.
@@ -223,20 +231,22 @@ pub fn App.move_cursor(edit self, east: Int, south: Int) {
 
 pub fn App.turn(edit self, dial: Dial, direction: Direction) {
   next = @world().land.climate.turned(dial, direction) else {
-    @notice = "That dial goes no further."
+    @notify("That dial goes no further.")
     return
   }
 
   islands_before = @world().land.island_count()
   @timelines.set_climate(next)
   islands = @world().land.island_count()
-  @notice = if islands > islands_before and islands > 1 {
-    "The land has split into {islands} islands."
-  } else if islands != islands_before {
-    "That leaves {islands.with_noun("island", "islands")}."
-  } else {
-    "Climate: {next.summary()}."
-  }
+  @notify(
+    if islands > islands_before and islands > 1 {
+      "The land has split into {islands} islands."
+    } else if islands != islands_before {
+      "That leaves {islands.with_noun("island", "islands")}."
+    } else {
+      "Climate: {next.summary()}."
+    }
+  )
 }
 
 // Changes the rain in the valley that's nearest to the cursor.
@@ -246,12 +256,12 @@ pub fn App.turn_rain(edit self, direction: Direction) {
 
 pub fn App.ask_for_year(edit self) {
   earliest = @timelines.earliest_year() else {
-    @notice = "There's no year to go back to yet. The first will be year {@world().year() + 1}."
+    @notify("There's no year to go back to yet. The first will be year {@world().year() + 1}.")
     return
   }
 
   if @timelines.is_full() {
-    @notice = "There are eight timelines. Erase a timeline first: press v, and then e."
+    @notify("There are eight timelines. Erase a timeline first: press v, and then e.")
     return
   }
 
@@ -271,7 +281,9 @@ fn App.year_to_offer(self) -> Int {
 pub fn App.go_back(edit self, year: Size) {
   @timelines.go_back(year)
   @enter_timeline()
-  @notice = "Timeline {@timelines.current().number} begins in year {year}. Space runs it, and v lists the timelines."
+  @notify(
+    "Timeline {@timelines.current().number} begins in year {year}. Space runs it, and v lists the timelines."
+  )
 }
 
 pub fn App.toggle_timelines(edit self) {
@@ -293,20 +305,21 @@ pub fn App.resume_selected(edit self) {
   }
 
   (@screen, @is_paused) = (:map, true)
-  @notice =
+  @notify(
     "Resumed timeline {@selected_number()} in year {@world().year()}. {how_to_go_on(@world())}"
+  )
 }
 
 pub fn App.ask_to_erase(edit self) {
   if @selected_timeline == @timelines.running {
-    @notice = "Timeline {@selected_number()} is running, so it can't be erased."
+    @notify("Timeline {@selected_number()} is running, so it can't be erased.")
   } else {
     @question = :erase
   }
 }
 
 pub fn App.erase_selected(edit self) {
-  @notice = "Erased timeline {@selected_number()}."
+  @notify("Erased timeline {@selected_number()}.")
   @timelines.erase(@selected_timeline)
   @selected_timeline = min(@selected_timeline, @timelines.all.size - 1)
 }

@@ -6,7 +6,10 @@ import ./save_file
 
 // This pauses, since the island's news would soon replace the message. It gets one row, so a path
 // goes last, where it can't push the reason off the screen.
-fn warn(edit app: App, take message: Text) { (app.notice, app.is_paused) = (message, true) }
+fn warn(edit app: App, take message: Text) {
+  app.notify(message)
+  app.is_paused = true
+}
 
 // Returns whether it was saved.
 pub fn save(edit app: App, path: Path) -> Bool {
@@ -20,7 +23,7 @@ pub fn save(edit app: App, path: Path) -> Bool {
     return false
   }
 
-  app.notice = "Saved year {app.world().year()} in {path.display()}."
+  app.notify("Saved year {app.world().year()} in {path.display()}.")
   true
 }
 

@@ -17,6 +17,7 @@ import ./timelines_view
 import ./tree_view
 
 const notice_time = 6s
+const tick = 1ms
 
 // This runs again after every key or timer, so change the state only inside a handler.
 pub fn show(edit app: App, path: Path) {
@@ -38,9 +39,7 @@ pub fn show(edit app: App, path: Path) {
     true
   })
 
-  // The timer is named after the notice, so that it starts again for a new one.
-  if not app.notice.is_empty() and ui.after(app.notice, notice_time) { app.notice = "" }
-
+  time_notice(edit app)
   if app.is_running() and ui.every("beat", app.speed.beat) { app.advance() }
 
   ui.canvas(height: :fixed(2), (edit frame) => {
@@ -59,6 +58,17 @@ pub fn show(edit app: App, path: Path) {
   }
 
   ui.canvas(height: :fixed(2), (edit frame) => draw_footer(edit frame, app))
+}
+
+// The interface's clock stands still during a key's work, which may be a long save. So a notice's
+// time starts at the next tick.
+fn time_notice(edit app: App) {
+  edit notice = app.notice else return
+  if notice.shown_at is some(start) {
+    if ui.after("notice of {start}", notice_time) { app.notice = none }
+  } else if ui.every("new notice", tick) {
+    notice.shown_at = ui.elapsed()
+  }
 }
 
 const panel_width = 26
@@ -123,8 +133,8 @@ fn draw_footer(edit frame: Frame, app: App) {
     return paint.put_keys(edit frame, 1, answers)
   }
 
-  if not app.notice.is_empty() {
-    frame.put(0, 0, app.notice, paint.strong)
+  if app.notice is some(notice) {
+    frame.put(0, 0, notice.text, paint.strong)
   } else {
     paint.put_spans(edit frame, 0, 0, [
       (if app.world().creatures().is_empty() { "{way_back} " } else { "" }, paint.strong),

@@ -91,12 +91,13 @@ test "it says when the island splits, and when a dial is at its end" {
   var terminal = Terminal()
   expect any _ in 0..7 { terminal.press("r").contains("split into 3 islands") }
   expect terminal.press("r".repeat(20)).contains("no further")
-  terminal.session.advance(notice_time)
-  expect terminal.press("").contains("Sea, nearest West Vale")
+  expect terminal.after(notice_time).contains("Sea, nearest West Vale")
 }
 
-// Returns the text on the screen after this long.
+// Returns the text on the screen after a tick, and then this long.
 fn Terminal.after(edit self, time: Duration) -> Text {
+  @session.advance(tick)
+  _ = @press("")
   @session.advance(time)
   @press("")
 }
@@ -623,8 +624,7 @@ test "a dead island says how to go back, for as long as it's dead and after a re
   var terminal = Terminal()
   _ = terminal.press("n".repeat(10) + "s".repeat(10) + "5")
   expect terminal.wait(2).contains("Nothing is left alive. Press b to go back.")
-  terminal.session.advance(notice_time)
-  expect terminal.press("").contains("Press b to go back.")
+  expect terminal.after(notice_time).contains("Press b to go back.")
   expect terminal.press("wl").contains("Press b to go back.")
 
   // 25 years before the end would be before year 0.
