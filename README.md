@@ -5,6 +5,8 @@ Change an island's climate, watch its creatures adapt over generations, and brow
     tmp/main                        # resumes island.world, or makes a new island
     tmp/main north.world --seed 4   # makes island number 4, to be saved in north.world
 
+**If the file's folder doesn't exist, the world can't be saved or kept until it does.** The start doesn't check that, so closing the terminal before then loses the world.
+
 It's best on a color terminal of at least 80 by 24. From 100 columns, the living species are listed beside the map. The help page gives the island's number, and so does the top row if there's room.
 
 | Key | What it does |
@@ -55,13 +57,13 @@ src/world.stet is the simulation, which knows nothing of the screen, src/timelin
 - **Inheritance.** After any step, each animal either was there before, with the same genes, or is the child of two adults of one species that could breed. Each of a child's nine genes is within 4% of its range from one parent's, and at most one note of its song is new. Nobody leaves except by dying, and turning a dial changes no animal. In the turn when a mother gives birth, the father is at most three places from her. The proofs don't say that each drowning or kill is fair. That animals do find mates, on their own side of any water, and which they prefer, that mutations favor no direction, and that cold and drought really do select for coats and thrift are only tested.
 - **Who can breed.** The program's measure is the one in NOTES.md, which the claims state apart from the code. It's the same both ways, and a child of two parents with the same genes and song is always close enough to them.
 - **Costs.** An animal that lives through a step gains at most the fullest meal that its own genes allow, less its upkeep. In its own turn, the weather's toll comes off that too. Those are upper limits, and what it really gains from the food at hand is only tested. No animal ends a step alive with no energy left. When its age is checked, one that has energy left dies of old age exactly if it has reached the age in NOTES.md, which depends on no gene but size. That each turn checks it is only tested. In the turn when she gives birth, a mother loses more than her child gets. More size, coat, legs or roaming raises the upkeep. A tenth more of the range of wariness or thrift takes at least 1% off a meal, rounded down, and more herding raises the price of company, in steps. No diet is better at both grass and meat, and a body that suffers less from some cold suffers more at 30°C. Noticing that an animal has company, what a shade costs in being seen, and what each of the nine traits gains are only tested.
-- **New species.** A species that a step adds has at least 20 members, all from the species that it hangs under. At least as many stay behind, and none that leave can breed with any that stay. Nothing is claimed of how near they are to other species. When a species is examined, it's split exactly if it has two separate groups of 20 or more, each linked by chains of possible mates, and what leaves is one such group. That every living species is examined each year is only tested.
+- **New species.** A species that a step adds has at least 20 members, all from the species that it hangs under. At least as many stay behind, and none that leave can breed with any that stay. Nothing is claimed of how near they are to other species. When a species is examined, it's split exactly if it has two separate groups of 20 or more, each linked by chains of possible mates, and what leaves is one such group. The place that's recorded for a split is in a region where no fewer of its founders lived than in any other. That every living species is examined each year, and that its story names that region, are only tested.
 - **The tree.** In every world, a species is extinct exactly when it has no members, and an end that comes in a step is recorded with that step's date and climate. An animal changes species only to found a new child of its own species. Every species but the first has an older parent that hadn't died out before they parted. No step, dial or wipe-out removes a species, gives it another parent or brings it back. An animal that runs out of energy is said to have died of whichever of cold, heat and thirst cost it most in that step, if that was at least a third of its upkeep, and otherwise of hunger. That those causes reach the tree, under the right species, and how the tree is drawn and told, are only tested.
 - **Wiping out.** It removes every member of the species, and leaves every other animal, the plants, the meat, the dials and the date just as they were. The tree records that you ended the species, at that date, and how many were alive, and no other species' entry changes. Nothing changes an ending afterward, and no step puts a death or an extinction down to you. That the species was alive is checked on every call. That `k` and `y` wipe out the selected species, its list of last deaths, how the story and the card tell it, and that going back repeats or undoes it are only tested.
 - **Timelines.** No step, turn of a dial, wipe-out, going back, resuming or erasing changes a timeline that wasn't running, or the snapshots that it goes back by, other than to erase it. Going back keeps every timeline where it stopped, and starts one more, at the first step of the chosen year. Resuming changes only which one runs. Erasing removes just the chosen one, and the others keep all their snapshots. There are at most eight, and no number is used twice. That the running one isn't erased, and that a snapshot's animals match its tree, are checked on every call. **That going back gives the very world that was there then is only tested,** against a model that keeps every year's world, through saves and erasures. So are which snapshots a timeline has, the year when two parted, their comparison and chart, and that an older file opens.
-- **Saving.** A world's bytes, with all its timelines, read back as exactly the same world, and the compiler checks that a step reads nothing but the world. The program has one way to replace a file, and uses it only after finding the file missing or holding worlds that it can read. It removes nothing, and its only other write is a rescue, which asks Stet's library for a file that doesn't exist yet. Whatever a save writes is the world that it was given. A save, `l` and closing each replace only the file that they're given, and only if its checksum is one that this copy has noted as its own. Stet's library then replaces it only if it's unchanged, though it can miss another program's write in the last instant. It's only tested that the noted checksums are of the files that this copy loaded or wrote, that the running world has been written whenever the screen says "Saved", that `q` and `l` ask unless it's the save, that a resumed world keeps pace with one that never stopped, that a damaged file is refused, and that a crash in a write leaves a whole file. Each single fault is tried on a small stand-in for a world, and some on a real one.
-- **Closing the terminal.** Whatever closing or `l` writes to the world's file has the same save as the file that it replaces. Whatever closing writes, there or in a rescue, holds exactly the running world. Once it has begun to keep the world, it gives up only if a rescue fails too. **It isn't proved that a signal gets that far, or that a world is rescued only when its file can't be used,** and REVIEWS.md has a case where each fails. It's only tested that closing skips the write only if the file already holds the world, that the next start resumes a kept world and `l` drops it, and which name a rescue gets.
+- **Saving.** A world's bytes, with all its timelines, read back as exactly the same world, and the compiler checks that a step reads nothing but the world. The program has one way to replace a file, and uses it only after finding the file missing or holding worlds that it can read. It removes nothing, and its only other write is a rescue, which asks Stet's library for a file that doesn't exist yet. Whatever a save writes is the world that it was given. A save, `l` and closing each replace only the file that they're given, and only if its checksum is one that this copy has noted as its own. The new contents are handed to Stet's library only if the file is still as it was when checked, though the library can miss another program's write in the last instant. It's only tested that the noted checksums are of the files that this copy loaded or wrote, that the running world has been written whenever the screen says "Saved", that `q` and `l` ask unless it's the save, that a resumed world keeps pace with one that never stopped, that a damaged file is refused, and that a crash in a write leaves a whole file. Each single fault is tried on a small stand-in for a world, and some on a real one.
+- **Closing the terminal.** Whatever closing or `l` writes to the world's file has the same save as the file that it replaces. Whatever closing writes, there or in a rescue, holds exactly the running world. Once it has begun to keep the world, it gives up only if a rescue fails too. **It's only tested that a signal gets that far, even on a stalled terminal, and that a world is rescued only when its file can't be used, however slow the write.** It's also only tested that closing skips the write only if the file already holds the world, that the next start resumes a kept world and `l` drops it, and which name a rescue gets.
 
 The terrain, the screens and the keys are only tested, as is the rule that no animal swims. A world that's loaded is checked, and refused if its tree doesn't match its animals. The proofs don't rule out a panic: indexes and arithmetic that aren't proved safe are checked as the program runs.
 
-slow/long_timeline.stet checks the time to go back, and the size of the save, at 2,000 years. The gate doesn't run it.
+slow/long_timeline.stet checks the time to go back, and the size of the save, at 2,000 years. slow/large_world.stet closes the terminal on a save of over 322 MB. The gate doesn't run them.
