@@ -201,6 +201,7 @@ fn replace_file(path: Path, contents: [u8], wait: Duration, check: fn([u8]) fail
 // Snapshot's own method can't limit the wait for a turn without limiting the write too.
 fn replace_if_unchanged(seen: file_changes.Snapshot, path: Path, contents: [u8], wait: Duration) {
   claim before io.update(updated) { updated == path }
+  claim never uses files except [io.update]
 
   io.update(path, wait: wait, found => {
     claim if succeeds { found == seen.bytes and result == contents }
