@@ -12,7 +12,7 @@ fn check(path: Path) {
   var island = Timelines(1)
   for year in 0..2000 {
     island.set_climate(Climate { north: 3, south: 3, sea: -40, valleys: [20 * (year % 2), 0, 0] })
-    for _ in 0..24 { _ = island.step() }
+    _ = island.run(24)
   }
 
   // Each of these is as far from a snapshot as can be. The time includes the start and a save.

@@ -1,8 +1,5 @@
 import ./climate { Climate }
-
-fn run_to(edit island: Timelines, year: Int) {
-  while island.world().year() < year { _ = island.step() }
-}
+import ./testing/running { run_steps, run_to_year }
 
 fn line_of(island: Timelines, position: Int, chart: Chart) -> Line {
   chart.timeline_line(island, island.all[position].value)
@@ -15,7 +12,7 @@ test "a timeline's line has every year on the chart, however far it's ahead or b
   var island = Timelines(1), counts: List<Int> = [400]
   island.set_climate(Climate { sea: 120 })
   for year in 1..=290 {
-    run_to(edit island, year)
+    run_to_year(edit island, year)
     counts.push(island.world().creatures().size)
   }
 
@@ -47,13 +44,13 @@ test "the whole island's trait is the mean of all its animals, whatever their sp
 
 test "a timeline is marked as gone only from when it died" {
   var island = Timelines(1)
-  run_to(edit island, 2)
+  run_to_year(edit island, 2)
   island.set_climate(Climate { north: -30, south: -30 })
-  while not island.world().creatures().is_empty() { _ = island.step() }
+  while not island.world().creatures().is_empty() { run_steps(edit island, 1) }
   expect line_of(island, 0, population).standing is :gone
   island.go_back(2)
   expect line_of(island, 0, population).standing is :counted
-  run_to(edit island, 6)
+  run_to_year(edit island, 6)
   expect line_of(island, 0, population).standing is :gone
     and line_of(island, 1, population).standing is :counted
 }

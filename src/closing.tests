@@ -6,6 +6,7 @@ import extra/tui
 import server/scenarios { HostProcess, read_file_bytes, start_command, write_file }
 import ./main as island
 import ./save_file
+import ./testing/running { run_to_year }
 import ./timelines { Timelines }
 
 fn on_a_machine(scene: fn()) { scenarios.run(island.main, autostart: false, scene: scene) }
@@ -19,7 +20,7 @@ fn press(program: HostProcess, keys: Str) -> Text {
   pane.frame(0).text()
 }
 
-// The island stands still once it has started, until `run_to` is called.
+// The island stands still once it has started, until `play_to_year` is called.
 fn start(arguments: Str) -> HostProcess {
   program = start_command(arguments, has_terminal: true)
   if press(program, "").contains("A new island") { _ = press(program, " ") }
@@ -31,7 +32,7 @@ fn year(program: HostProcess) -> Int {
 }
 
 // It's left running, at 5 years a second.
-fn run_to(program: HostProcess, last_year: Int) {
+fn play_to_year(program: HostProcess, last_year: Int) {
   years = last_year - year(program)
   program.type_text("4")
   _ = tasks.sleep(200ms * years + 10ms)
@@ -53,7 +54,7 @@ fn contents(name: Str) -> List<u8> { read_file_bytes(name) else panic("there's n
 // Whether the file is an ordinary save of an island that has been left alone for so many years.
 fn is_save_of(name: Str, seed: Int, years: Int) -> Bool {
   var timelines = Timelines(seed)
-  while timelines.world().year() < years { _ = timelines.step() }
+  run_to_year(edit timelines, years)
   contents(name) == save_file.encode(timelines)
 }
 
@@ -67,9 +68,9 @@ fn is_resumed(program: HostProcess, in_year: Int, saved_in: Int? = none) -> Bool
 
 fn save_in_year_12_and_close_in_year_40() {
   program = start("a.world --seed 5")
-  run_to(program, 12)
+  play_to_year(program, 12)
   expect press(program, " w").contains("Saved year 12")
-  run_to(program, 40)
+  play_to_year(program, 40)
   stop(program)
 }
 
@@ -93,18 +94,18 @@ test "a kept world gives way to a newer one, outlasts x, and becomes the save wi
   on_a_machine(() => {
     save_in_year_12_and_close_in_year_40()
     var program = start("a.world")
-    run_to(program, 70)
+    play_to_year(program, 70)
     stop(program, :term)
 
     program = start("a.world")
     expect is_resumed(program, 70, saved_in: 12)
-    run_to(program, 90)
+    play_to_year(program, 90)
     quit(program, "qx")
 
     program = start("a.world")
     expect is_resumed(program, 70, saved_in: 12)
     expect press(program, "w").contains("Saved year 70")
-    run_to(program, 80)
+    play_to_year(program, 80)
     _ = press(program, "ly")
     expect is_resumed(program, 70) and is_save_of("a.world", 5, 70)
   })
@@ -114,7 +115,7 @@ test "with no file yet, closing the terminal makes the running world the save" w
   set_time_limit(120s)
   on_a_machine(() => {
     first = start("b.world --seed 5")
-    run_to(first, 20)
+    play_to_year(first, 20)
     stop(first)
 
     second = start("b.world")
@@ -129,7 +130,7 @@ test "a copy whose file another has saved in is rescued to a new one" with scena
     (first, second) = (start("a.world --seed 5"), start("a.world --seed 6"))
     expect press(first, "w").contains("Saved year 0")
     saved = contents("a.world")
-    run_to(second, 60)
+    play_to_year(second, 60)
     stop(second, :term)
     expect contents("a.world") == saved and is_save_of("a.world.rescued", 6, 60)
     expect second.terminal_output().contains("a.world.rescued")
@@ -143,7 +144,7 @@ test "a world whose file is spoiled is rescued to the first name that's free" wi
   on_a_machine(() => {
     program = start("a.world --seed 5")
     expect press(program, "w").contains("Saved year 0")
-    run_to(program, 2)
+    play_to_year(program, 2)
     write_file("a.world", "my notes")
     write_file("a.world.rescued", "")
     stop(program)
@@ -158,9 +159,9 @@ test "every timeline is kept or rescued, and still goes back" with scenarios {
   on_a_machine(() => {
     program = start("a.world --seed 5")
     _ = press(program, "w")
-    run_to(program, 1)
+    play_to_year(program, 1)
     in_year_1 = press(program, " ").lines()[2..22].join("\n")
-    run_to(program, 3)
+    play_to_year(program, 3)
     expect press(program, "b2\rnb").contains("which year")
     if is_spoiled { write_file("a.world", "my notes") }
     stop(program)
@@ -177,7 +178,7 @@ test "a hangup just after SIGTERM, as at a logout, doesn't cost the running worl
   on_a_machine(() => {
     program = start("a.world --seed 5")
     _ = press(program, "w")
-    run_to(program, 1)
+    play_to_year(program, 1)
     program.signal(:term)
     _ = tasks.sleep(2ms)
     stop(program, :hup)
@@ -190,7 +191,7 @@ test "a world that takes over 5 seconds to keep is still kept in its file" with 
   on_a_machine(() => {
     program = start("a.world --seed 5")
     _ = press(program, "w")
-    run_to(program, 1)
+    play_to_year(program, 1)
     scenarios.set_disk_fault(:slow(6s))
     program.signal(:hup)
     expect program.wait_for_exit(1m) is not none

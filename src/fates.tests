@@ -1,9 +1,6 @@
 import ./climate { Climate }
+import ./testing/running { run_steps }
 import ./timelines { Timelines }
-
-fn run(edit island: Timelines, steps: Int) {
-  for _ in 0..steps { _ = island.step() }
-}
 
 fn compare_first_two(island: Timelines) -> Comparison {
   compare(island.all[0].value, island.all[1].value)
@@ -12,21 +9,21 @@ fn compare_first_two(island: Timelines) -> Comparison {
 test "a death counts only once both timelines have reached its date" {
   var island = Timelines(1)
   island.set_climate(Climate { north: -30, south: -30 })
-  while not island.world().creatures().is_empty() { run(edit island, 1) }
+  while not island.world().creatures().is_empty() { run_steps(edit island, 1) }
   end = island.world().now
   island.go_back(0)
-  run(edit island, end - 1)
+  run_steps(edit island, end - 1)
   expect compare_first_two(island).fates == [Fates { species: 0, died_in: (none, none) }]
-  run(edit island, 1)
+  run_steps(edit island, 1)
   expect compare_first_two(island).fates == [Fates { species: 0, died_in: (end / 24, none) }]
-  run(edit island, 30)
+  run_steps(edit island, 30)
   expect compare_first_two(island).as_of == end
 }
 
 test "a species that had died before the parting is left out" {
   var island = Timelines(1)
   island.set_climate(Climate { north: -30, south: -30 })
-  run(edit island, 5 * 24)
+  run_steps(edit island, 5 * 24)
   island.go_back(4)
   expect compare_first_two(island)
     == Comparison { parted_in: 4, as_of: 4 * 24, fates: [], later_species: (0, 0) }
@@ -34,7 +31,7 @@ test "a species that had died before the parting is left out" {
 
 test "a species that's wiped out as soon as two timelines part was alive then, and has died since" {
   var island = Timelines(1)
-  run(edit island, 2 * 24)
+  run_steps(edit island, 2 * 24)
   is_first = each(true, false)
   if is_first { _ = island.wipe_out(0) }
   island.go_back(2)

@@ -4,6 +4,7 @@ import system { FakeDisk, FakeEnv, FakeLog, FakeStdin, FakeStdout }
 import tasks
 import unix { FakeTerminal, FileInfo }
 import ./climate
+import ./testing/running { run_steps }
 import ./timelines { Timelines }
 
 with Env = FakeEnv.new(),
@@ -34,7 +35,7 @@ test "a world is saved on the way out, and resumed where it was" {
   expect main() == 0 and Stdout.out.contains("Resumed")
   later = saved("mine.world")
   expect later.world().now > expected.world().now
-  while expected.world().now < later.world().now { _ = expected.step() }
+  run_steps(edit expected, later.world().now - expected.world().now)
   expect later == expected
 }
 
@@ -294,7 +295,7 @@ fn Model.start(edit self, side: Side) -> App {
 
 fn Model.play(edit self, edit copies: List<App>, move: Move) {
   match move {
-    :change(side) => _ = copies[Int(side)].timelines.step()
+    :change(side) => run_steps(edit copies[Int(side)].timelines, 1)
     :save(side) => {
       edit app = copies[Int(side)]
       if @is_free_for(side) {

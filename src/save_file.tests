@@ -4,10 +4,7 @@ import system { FakeDisk, FakeLog }
 import tasks
 import unix { FileControl, FileInfo }
 import ./climate { Climate }
-
-fn run(edit world: Timelines, steps: Int) {
-  for _ in 0..steps { _ = world.step() }
-}
+import ./testing/running { run_steps }
 
 test "a world that's reloaded again and again matches one that never was" {
   set_time_limit(120s)
@@ -19,8 +16,8 @@ test "a world that's reloaded again and again matches one that never was" {
     reloaded.set_climate(climate)
 
     // This isn't a whole number of years, so the saves fall in different seasons.
-    run(edit kept, 173)
-    run(edit reloaded, 173)
+    run_steps(edit kept, 173)
+    run_steps(edit reloaded, 173)
     expect reloaded == kept
   }
 
@@ -49,7 +46,7 @@ test "an old file counts as saved, and its save outlasts a world that's kept bes
   var running = (file.load("island.world") else panic("it's there")).newest()
   file.keep("island.world", running)
   expect file.holds("island.world", running) and Fs.files["island.world"] == old_file(World(1))
-  run(edit running, 30)
+  run_steps(edit running, 30)
   file.keep("island.world", running)
   expect decode(Fs.files["island.world"]).unsaved == running
   expect file.go_back("island.world") == Worlds { save: Timelines.without_past(World(1)) }

@@ -1,9 +1,6 @@
 import crc
+import ./testing/running { run_years }
 import ./tree { Origin }
-
-fn pass_years(edit world: World, years: Int) {
-  for _ in 0..years * body.steps_per_year { _ = world.step() }
-}
 
 test "a living species' story says how many there are" {
   expect of_species(World(1), 0) == [
@@ -15,9 +12,9 @@ test "a living species' story says how many there are" {
 test "an extinct species' story has the climate when it ended, and not today's" {
   var world = World(1)
   world.set_climate(Climate { sea: 10 })
-  pass_years(edit world, 27)
+  _ = run_years(edit world, 27)
   world.set_climate(Climate { sea: 10, north: -30, south: -30 })
-  pass_years(edit world, 2)
+  _ = run_years(edit world, 2)
   world.set_climate(Climate { north: 9 })
   [headline, _, death, weather, toll] = of_species(world, 0) else panic("it has five lines")
   expect headline.starts_with("An extinct small grazer")
@@ -85,7 +82,7 @@ test "a species that has grown since it was counted was once as strong as when i
 
 test "a wiped-out species' climate has the dials that were turned just before, and not just after" {
   var world = World(1)
-  pass_years(edit world, 1)
+  _ = run_years(edit world, 1)
   world.set_climate(Climate { north: -3 })
   _ = world.wipe_out(0)
   world.set_climate(each(Climate { north: -3 }, Climate {}, Climate { sea: 10 }))
@@ -105,7 +102,7 @@ test "a climate that was steady is called so" {
   expect climate_trend(world, ending) == "It had never changed."
   world.set_climate(Climate { sea: 10 })
   expect climate_trend(world, ending) == "It had been steady since year 0."
-  pass_years(edit world, 1)
+  _ = run_years(edit world, 1)
   world.set_climate(Climate {})
   expect climate_trend(world, Ending { ..ending, step: 48 })
     == "It had swung and come back since year 0."
@@ -129,7 +126,7 @@ test "kinship names the nearest shared ancestor, and the year when the first lin
 test "island 2's stories name the regions that had the most founders" {
   set_time_limit(300s)
   var world = World(2), told = Map<Text, Text>(), history = ""
-  pass_years(edit world, 330)
+  _ = run_years(edit world, 330)
   for id, species in world.tree.species {
     origin = species.origin
     told[origin.name] = of_species(world, id)[1]

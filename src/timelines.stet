@@ -168,12 +168,6 @@ pub fn Timelines.run(edit self, steps: Size, spacing: Int = years_per_snapshot) 
   news
 }
 
-pub fn Timelines.step(edit self, spacing: Int = years_per_snapshot) -> Events {
-  claim @all.size == (old @all).size and @running == old @running
-
-  @run(1, spacing).pop() else panic("it took a step")
-}
-
 // The first year that can be gone back to, which is the same in every timeline.
 pub fn Timelines.earliest_year(self) -> Size? { @snapshots.first()?.snapshot.year }
 

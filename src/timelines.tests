@@ -1,8 +1,5 @@
 import ./climate { Dial, Direction }
-
-fn Timelines.run_to(edit self, year: Int) {
-  while @world().year() < year { _ = @step() }
-}
+import ./testing/running { run_steps, run_to_year }
 
 // What a timeline should be. The model keeps the whole world from the start of every year,
 // and the number of the timeline that first reached each.
@@ -26,7 +23,7 @@ type Moves = List<Move> where it.size <= 24
 
 fn Model.step(edit self, edit timelines: Timelines) {
   edit history = @histories[@running]
-  expect timelines.step(spacing: 2) == history.world.step()
+  expect timelines.run(1, spacing: 2) == [history.world.step()]
   if history.world.now % 24 != 0 { return }
   history.years[history.world.year()] = history.world
   history.makers.push(history.number)
@@ -171,7 +168,7 @@ test "the species that were spared live the same years again, after others were 
   set_time_limit(120s)
   var timelines = Timelines(4), seen = List<World>()
   timelines.set_climate(Climate { sea: 60 })
-  while timelines.world().tree.living().size < 3 { _ = timelines.step(spacing: 10) }
+  while timelines.world().tree.living().size < 3 { _ = timelines.run(1, spacing: 10) }
 
   // Two go at the moment when the third has arisen, the younger first, with a dial turned between.
   seen.push(timelines.world())
@@ -195,11 +192,11 @@ test "the species that were spared live the same years again, after others were 
 test "turning the same dials at the same moments repeats history" {
   var timelines = Timelines(1)
   for _ in 0..2 {
-    timelines.run_to(2)
+    run_to_year(edit timelines, 2)
     timelines.set_climate(Climate { north: -9 })
-    for _ in 0..31 { _ = timelines.step() }
+    run_steps(edit timelines, 31)
     timelines.set_climate(Climate { sea: 40 })
-    timelines.run_to(5)
+    run_to_year(edit timelines, 5)
     timelines.go_back(1)
   }
 
@@ -210,7 +207,7 @@ test "turning the same dials at the same moments repeats history" {
 test "shared years are saved once, and erasing a timeline frees just the years that were its own" {
   var timelines = Timelines(1)
   timelines.set_climate(Climate { sea: 120 })
-  timelines.run_to(61)
+  run_to_year(edit timelines, 61)
   timelines.go_back(31)
   expect timelines.snapshots.map(taken => taken.snapshot.year) == [0, 30, 60]
   timelines.erase(0)
@@ -225,7 +222,7 @@ test "many steps at once are the same as one at a time, and stop when the island
   together.set_climate(Climate { sea: 120, north: if is_frozen { -30 } else { 0 }, south: -30 })
   var singly = copy together, news = List<Events>()
   while news.size < steps and not singly.world().creatures().is_empty() {
-    news.push(singly.step(spacing: 2))
+    news.append(singly.run(1, spacing: 2))
   }
 
   is_same = together.run(steps, spacing: 2) == news and together == singly

@@ -6,6 +6,7 @@ import ./chart
 import ./genome
 import ./land { Region }
 import ./save_file
+import ./testing/running { run_steps, run_to_year }
 import ./timelines { Timelines }
 import ./world { World }
 
@@ -67,11 +68,11 @@ test "it pauses and says so when the last animal dies" {
 test "news has the year when it happened, though the beat runs on past it" {
   set_time_limit(120s)
   var terminal = Terminal { ..Terminal(), app: App(5) }
-  terminal.run_to(199)
+  run_to_year(edit terminal.app.timelines, 199)
   _ = terminal.press("5")
   screen = terminal.wait(1)
   expect screen.starts_with("Year 201") and screen.contains("Year 200: the Plodding Snitdle has")
-  terminal.run_to(348)
+  run_to_year(edit terminal.app.timelines, 348)
   expect terminal.wait(1).contains("Year 348: the last Dwarf Snitdle has died.")
 }
 
@@ -188,7 +189,7 @@ test "in the first year of any climate, the chart marks just the groups that are
 ) {
   var terminal = Terminal()
   terminal.app.timelines.set_climate(dials)
-  for _ in 0..steps % 24 { _ = terminal.app.timelines.step() }
+  run_steps(edit terminal.app.timelines, steps % 24)
   world = copy terminal.app.world()
   by_region = terminal.press("c")
   for region in Region.all {
@@ -216,9 +217,9 @@ fn legend(screen: Str) -> List<Text> {
 test "animals that return to the vales don't bring back the count from before the flood" {
   set_time_limit(120s)
   var terminal = Terminal { ..Terminal(), app: App(5) }
-  terminal.run_to(50)
+  run_to_year(edit terminal.app.timelines, 50)
   _ = terminal.press("b50\r" + "r".repeat(20))
-  terminal.run_to(70)
+  run_to_year(edit terminal.app.timelines, 70)
   expect terminal.press("b70\r").contains("37 animals")
   _ = terminal.press("R".repeat(20) + "c" + left + left + "1")
   var shown = Set<Text>()
@@ -259,7 +260,7 @@ test "after any flood, the legend has the latest count of each region that has a
   set_time_limit(120s)
   var terminal = Terminal { ..Terminal(), app: App(5) }
   _ = terminal.press("c" + "r".repeat(20))
-  terminal.run_to(years)
+  run_to_year(edit terminal.app.timelines, years)
   _ = terminal.press("R".repeat(20))
   for _ in 0..12 {
     _ = terminal.app.timelines.run(5)
@@ -290,7 +291,7 @@ fn Terminal.with_three_species() -> Terminal {
   }
 
   _ = terminal.press("rrrrrr5")
-  while terminal.app.world().tree.species.size < 3 { _ = terminal.app.timelines.step() }
+  while terminal.app.world().tree.species.size < 3 { run_steps(edit terminal.app.timelines, 1) }
   terminal
 }
 
@@ -481,7 +482,7 @@ fn world_in_file() -> Timelines? {
 
 fn play(edit copies: List<Terminal>, move: Move) {
   match move {
-    :change(side) => _ = copies[Int(side)].app.timelines.step()
+    :change(side) => run_steps(edit copies[Int(side)].app.timelines, 1)
     :save(side) => _ = copies[Int(side)].press("w")
     :reload(side) => _ = copies[Int(side)].press("ly")
     :remove_file => _ = Fs.files.swap_remove("island.world")
@@ -523,13 +524,9 @@ test "q and l ask exactly when the file doesn't hold the running world" (
   expect copies[0].session.has_quit() == (is_quitting and is_safe)
 }
 
-fn Terminal.run_to(edit self, year: Int) {
-  while @app.world().year() < year { _ = @app.timelines.step() }
-}
-
 test "b asks for a year while time stands still, and digits and backspace change the offer" {
   var terminal = Terminal()
-  terminal.run_to(12)
+  run_to_year(edit terminal.app.timelines, 12)
   expect terminal.press("b").contains("which year, from 0 to 12? 0\n")
   expect terminal.press("\x1bnb").contains("from 0 to 12? 12\n")
   expect terminal.wait(3).contains("paused") and terminal.app.world().now == 12 * 24
@@ -541,7 +538,7 @@ test "b asks for a year while time stands still, and digits and backspace change
 
 test "a year out of range is refused with the range, and the next digit replaces it" {
   var terminal = Terminal()
-  terminal.run_to(3)
+  run_to_year(edit terminal.app.timelines, 3)
   screen = terminal.press("b" + each("4", backspace, "9".repeat(200)) + "\r")
   expect screen.contains("out of range") and screen.contains("from 0 to 3")
   expect terminal.press("2\r").contains("Year 2 · timeline 2")
@@ -549,7 +546,7 @@ test "a year out of range is refused with the range, and the next digit replaces
 
 test "going back pauses before that year's dials, lets go of an animal, and keeps what was left" {
   var terminal = Terminal()
-  terminal.run_to(2)
+  run_to_year(edit terminal.app.timelines, 2)
   earlier = copy terminal.app.world()
   _ = terminal.press("nf")
   _ = terminal.wait(5)
@@ -569,7 +566,7 @@ test "once there are two timelines, every screen says which is running" {
 test "the top row has all of a long island number or none of it, and the help page gives it" {
   set_time_limit(120s)
   var terminal = Terminal { ..Terminal(), app: App(482913) }
-  terminal.run_to(125)
+  run_to_year(edit terminal.app.timelines, 125)
   for typed in ["5", "b100\r"] {
     status = terminal.press(typed).lines()[0].trim()
     expect status.ends_with("island 482913") or not status.contains("island")
@@ -640,12 +637,12 @@ test "with eight timelines, b says to erase one first" {
 test "a world from before there were timelines goes back only to years after it was saved" {
   set_time_limit(120s)
   var terminal = Terminal { ..Terminal(), app: App(5) }
-  terminal.run_to(40)
+  run_to_year(edit terminal.app.timelines, 40)
   terminal.app.timelines = Timelines.without_past(terminal.app.world())
   expect terminal.press("b").contains("no year to go back to yet")
-  terminal.run_to(41)
+  run_to_year(edit terminal.app.timelines, 41)
   ran_through = copy terminal.app.world()
-  terminal.run_to(60)
+  run_to_year(edit terminal.app.timelines, 60)
   expect terminal.press("b").contains("? 41\n")
   screen = terminal.press("40\r")
   expect screen.contains("out of range") and screen.contains("from 41 to 60")
@@ -660,7 +657,7 @@ fn has_row(screen: Str, words: Str) -> Bool {
 // Timeline 1 is left in year 3, and timeline 2 runs from its year 1, with a cooler north.
 fn Terminal.with_two_timelines() -> Terminal {
   var terminal = Terminal()
-  terminal.run_to(3)
+  run_to_year(edit terminal.app.timelines, 3)
   _ = terminal.press("b1\rn")
   terminal
 }
@@ -711,9 +708,9 @@ test "the list compares the selected timeline with the running one, and scrolls 
   var terminal = Terminal.with_three_species()
   year = terminal.app.world().year()
   names = terminal.app.world().tree.species.map(species => copy species.origin.name)
-  terminal.run_to(year + 5)
+  run_to_year(edit terminal.app.timelines, year + 5)
   _ = terminal.press("b{year}\r" + "n".repeat(10) + "s".repeat(10))
-  terminal.run_to(year + 9)
+  run_to_year(edit terminal.app.timelines, year + 9)
   expect terminal.press("v").contains("Select another timeline")
   screen = terminal.press(up)
   expect screen.contains("Timelines 1 and 2 parted in year {year}. As of year {year + 5}:")
@@ -731,7 +728,7 @@ test "the list compares the selected timeline with the running one, and scrolls 
 
 test "the chart's third view has a line for each timeline, and g goes round the island's regions" {
   var terminal = Terminal.with_two_timelines()
-  terminal.run_to(2)
+  run_to_year(edit terminal.app.timelines, 2)
   genes = terminal.app.world().creatures().map(animal => animal.genes.level(:coat))
   screen = terminal.press("cg\t\t")
   expect screen.contains("Average coat by timeline, in the whole island")
@@ -777,7 +774,7 @@ fn shows(screen: Str, year: Int, timeline: Int, animals: Int) -> Bool {
 }
 
 fn Terminal.ask_what_killed_the_dwarf_snitdle(edit self) {
-  @run_to(400)
+  run_to_year(edit @app.timelines, 400)
   expect @press("b").contains("? 0\n")
   _ = @press("\x1bt")
   while @app.world().tree.name(@app.selected) != "Dwarf Snitdle" { _ = @press(down) }
@@ -791,7 +788,7 @@ fn Terminal.ask_what_killed_the_dwarf_snitdle(edit self) {
 fn Terminal.chart_a_cold_north(edit self) {
   first = @app.timelines.all[0]
   _ = @press("nnnn")
-  @run_to(300)
+  run_to_year(edit @app.timelines, 300)
   population = @press("c\t\t" + left + left)
   expect has_row(population, "699 timeline 2") and has_row(population, "890 timeline 1")
   coat = @press(right + right + "g")
@@ -810,7 +807,7 @@ fn Terminal.compare_a_flood(edit self) {
   })
 
   _ = @press("rrrrrrr")
-  @run_to(300)
+  run_to_year(edit @app.timelines, 300)
   screen = @select(1)
   expect screen.contains("Timelines 1 and 3 parted in year 200. As of year 300:")
   rows = (screen.cut_text("Alive when they parted").1 else panic("it's the heading")).lines()
@@ -832,7 +829,7 @@ fn Terminal.come_back_from_a_dead_island(edit self) {
   expect screen.contains("Year 101 · timeline 4 · nothing") and screen.contains("Press b")
   expect @press("b").contains("? 100\n") and shows(@press("\r"), 100, 5, 733)
   expect @app.world().land.climate == climate.Climate {}
-  @run_to(200)
+  run_to_year(edit @app.timelines, 200)
   expect shows(@press(""), 200, 5, 915)
 }
 
@@ -949,7 +946,7 @@ fn Terminal.wipe_out_the_only_species(edit self) {
 
 fn Terminal.wipe_out_while_running(edit self, date: Int) {
   _ = @branch_from_the_first(80)
-  while @app.world().now < date { _ = @app.timelines.step() }
+  run_steps(edit @app.timelines, date - @app.world().now)
   _ = @press("2")
   _ = @pick("Keen Snitdle")
   _ = @press("k")
@@ -981,7 +978,7 @@ fn Terminal.save_and_undo_a_wipe_out(edit self) {
 test "species of island 5 are wiped out, compared, saved and brought back" {
   set_time_limit(600s)
   var terminal = Terminal { ..Terminal(), app: App(5) }
-  terminal.run_to(400)
+  run_to_year(edit terminal.app.timelines, 400)
   terminal.wipe_out_the_keen_snitdle()
   terminal.wipe_out_a_parent_and_its_daughter()
   terminal.wipe_out_the_only_species()
@@ -1063,7 +1060,7 @@ test "a long tour of the screens, at many sizes, leaves the world as it would ha
   }
 
   expect terminal.app.world().now > unwatched.world().now + 200
-  while unwatched.world().now < terminal.app.world().now { _ = unwatched.step() }
+  run_steps(edit unwatched, terminal.app.world().now - unwatched.world().now)
   expect terminal.app.timelines == unwatched
 }
 

@@ -1,11 +1,5 @@
 import ./genome { Gene }
-
-// Returns everyone who died.
-fn World.run(edit self, years: Int) -> List<Creature> {
-  var dead = List<Creature>()
-  for _ in 0..years * body.steps_per_year { dead.append(@step().dead) }
-  dead
-}
+import ./testing/running { run_years }
 
 fn World.mean(self, gene: Gene, lives_there: fn(Creature) -> Bool) -> Int {
   genome.average(@creatures().filter(lives_there).map(animal => animal.genes)).level(gene)
@@ -44,7 +38,7 @@ test "coats thicken in a cold north, and not in the mild south" {
   set_time_limit(120s)
   var world = World(1)
   world.set_climate(Climate { north: -9 })
-  dead = world.run(30)
+  dead = run_years(edit world, 30)
   expect dead.any(animal => animal.death is :cold)
   expect world.mean(:coat, animal => animal.place.y < 21) > 280
   expect world.mean(:coat, animal => animal.place.y > 30) < 230
@@ -54,7 +48,7 @@ test "animals in a dried valley grow thrifty" {
   set_time_limit(120s)
   var world = World(1)
   world.set_climate(Climate { valleys: [-60; 3] })
-  dead = world.run(60)
+  dead = run_years(edit world, 60)
   expect dead.any(animal => animal.death is :thirst)
   expect world.mean(:thrift, animal => world.land.weather(animal.place).moisture < 20) > 230
 }
@@ -97,7 +91,7 @@ fn patches_of(land: Land) -> Map<grid.Place, Int> {
 test "no animal crosses even the narrowest water to feed, court, hunt or flee" {
   set_time_limit(120s)
   var world = World(4)
-  expect world.run(70).any(animal => animal.death is :hunters)
+  expect run_years(edit world, 70).any(animal => animal.death is :hunters)
   for sea in 10..=100 by 10 {
     world.set_climate(Climate { sea })
     _ = world.step()
@@ -116,7 +110,7 @@ test "no animal crosses even the narrowest water to feed, court, hunt or flee" {
 test "a world in which everything has died goes on turning" {
   var world = World(1)
   world.set_climate(Climate { north: -30, south: -30 })
-  _ = world.run(4)
+  _ = run_years(edit world, 4)
   expect world.creatures().is_empty() and world.year() == 4
   ending = world.tree.species[0].ending else panic("it died out")
   expect ending.cause is :cold and ending.climate.north == -30 and ending.weather.temperature < 0
@@ -125,8 +119,8 @@ test "a world in which everything has died goes on turning" {
 test "left alone, the grazers give rise to berry eaters and then to hunters" {
   set_time_limit(120s)
   var world = World(4)
-  expect not world.run(10).any(animal => animal.death is :hunters)
-  expect world.run(60).count(animal => animal.death is :hunters) > 100
+  expect not run_years(edit world, 10).any(animal => animal.death is :hunters)
+  expect run_years(edit world, 60).count(animal => animal.death is :hunters) > 100
   expect world.creatures().count(animal => animal.genes.level(:diet) < 200) > 200
 }
 
@@ -299,7 +293,7 @@ test "wiping out a species kills just its members, and only its end is put down 
 
     // The cold takes the rest.
     world.set_climate(Climate { north: -30, south: -30 })
-    _ = world.run(5)
+    _ = run_years(edit world, 5)
     for other, species in world.tree.species {
       ending = species.ending else panic("nothing is left alive")
       expect (ending.cause is :wiped_out) == (other == id)
@@ -310,7 +304,7 @@ test "wiping out a species kills just its members, and only its end is put down 
 
 test "each year's census counts every animal once by species and once by region" {
   var world = World(1)
-  _ = world.run(3)
+  _ = run_years(edit world, 3)
   expect world.chronicle.censuses.map(census => census.year) == [0, 1, 2, 3]
   tallies = world.chronicle.censuses[3].tallies
   expect tallies[0].group == :species(0) and tallies[0].population == world.creatures().size
