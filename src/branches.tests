@@ -1,14 +1,7 @@
 import ./climate { Climate }
-import ./genome { first_grazer }
-import ./grid { Place }
 import ./land { Weather }
-import ./tree { Ending, Origin }
-
-const hilltop = Place { x: 48, y: 15 }
-
-fn origin(parent: SpeciesId?, step: Step) -> Origin {
-  Origin { name: "A B", parent, step, climate: Climate {}, place: hilltop, genes: first_grazer }
-}
+import ./testing/samples { hilltop, origin }
+import ./tree { Ending }
 
 fn ending(step: Step) -> Ending {
   weather = Weather { temperature: 0, moisture: 0 }

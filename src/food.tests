@@ -1,4 +1,4 @@
-import random
+import ./testing/samples { hilltop, island }
 
 fn total(larder: Larder, food: Food) -> Int { larder.stocks.sum(stock => stock[Int(food)]) }
 
@@ -15,11 +15,10 @@ test "berries need warm, wet ground, and grass hangs on where they can't" {
 }
 
 test "plants regrow until they're ripe, and meat rots" {
-  var rng = random.new(1)
-  land = Land(edit rng)
+  land = island()
   var larder = Larder(land)
   young = total(larder, :grass)
-  larder.add_meat(Place { x: 48, y: 15 }, 100_000)
+  larder.add_meat(hilltop, 100_000)
   pass_time(edit larder, land)
   ripe = total(larder, :grass)
   expect ripe == 2 * young and total(larder, :meat) < 10_000
@@ -28,8 +27,7 @@ test "plants regrow until they're ripe, and meat rots" {
 }
 
 test "drought withers the valleys' berries" {
-  var rng = random.new(1)
-  var land = Land(edit rng)
+  var land = island()
   var larder = Larder(land)
   valley_floor = Place { x: 38, y: 25 }
   expect larder.amount(valley_floor, :berries) > 0

@@ -1,16 +1,10 @@
 import ./climate { Climate }
 import ./genome { Gene, first_grazer }
 import ./land { Weather }
+import ./testing/samples { island }
 
 const meadow = Place { x: 30, y: 31 }
 const wolf = first_grazer.with_level(:diet, 950).with_level(:size, 400)
-
-fn island(climate: Climate = Climate {}) -> Land {
-  var rng = random.new(1)
-  var land = Land(edit rng)
-  land.climate = climate
-  land
-}
 
 // The animals are put close together, and are too hungry to breed.
 fn gathering(land: Land, genomes: [Genome]) -> Wildlife {

@@ -1,8 +1,6 @@
 import random
-import ./climate { Climate }
 import ./genome { first_grazer }
-
-const hilltop = Place { x: 48, y: 15 }
+import ./testing/samples { hilltop }
 
 // Returns a grazer whose song differs from the first one's in this many notes. Two can breed if
 // they're within 15 notes.
@@ -17,24 +15,10 @@ fn after_split(groups: [(Int, Int)]) -> List<SpeciesId> {
   creatures.map(animal => animal.species)
 }
 
-fn make_island() -> Land {
-  var rng = random.new(1)
-  Land(edit rng)
-}
-
-const island = make_island()
+const island = samples.island()
 
 fn tree_after_split(edit creatures: List<Creature>) -> Tree {
-  var tree = Tree(Origin {
-    name: "Meadow Pipkin",
-    parent: none,
-    step: 0,
-    climate: Climate {},
-    place: hilltop,
-    genes: first_grazer,
-  })
-
-  var rng = random.new(1)
+  var tree = Tree(samples.origin(none, 0)), rng = random.new(1)
   _ = split(edit creatures, edit tree, 0, 24, island, edit rng)
   tree
 }
