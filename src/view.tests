@@ -7,43 +7,14 @@ import ./genome
 import ./land { Region }
 import ./save_file
 import ./testing/running { run_steps, run_to_year }
+import ./testing/terminal {
+  Terminal, backspace, comparison_rows, down, end_key, has_row, home_key, left, page_down, page_up,
+  right, shows, up,
+}
 import ./timelines { Timelines }
 import ./world { World }
 
 with Fs, Disk, FileInfo = FakeDisk.new()
-
-const up = "\x1b[A"
-const down = "\x1b[B"
-const left = "\x1b[D"
-const right = "\x1b[C"
-const page_down = "\x1b[6~"
-const backspace = "\x7f"
-
-type Terminal { app: App, session: ui.Session, path: Path = "island.world" }
-
-fn Terminal.new(columns: Int = 80, rows: Int = 24) -> Terminal {
-  Terminal { app: App { timelines: Timelines(1) }, session: ui.Session.new((columns, rows)) }
-}
-
-// Types the keys, and returns the text on the screen.
-fn Terminal.press(edit self, typed: Str) -> Text {
-  @session.send_keys(typed, uses_alt: false)
-  frame =
-    @session.render((edit provider) => with ui.View = edit provider { show(edit @app, @path) })
-
-  frame.text()
-}
-
-// Lets the world run for this many beats, and returns the text on the screen.
-fn Terminal.wait(edit self, beats: Int) -> Text {
-  var screen = @press("")
-  for _ in 0..beats {
-    @session.advance(@app.speed.beat)
-    screen = @press("")
-  }
-
-  screen
-}
 
 test "the world runs at the chosen speed, and not while it's paused" {
   var terminal = Terminal()
@@ -67,7 +38,7 @@ test "it pauses and says so when the last animal dies" {
 
 test "news has the year when it happened, though the beat runs on past it" {
   set_time_limit(120s)
-  var terminal = Terminal { ..Terminal(), app: App(5) }
+  var terminal = Terminal.on_island(5)
   run_to_year(edit terminal.app.timelines, 199)
   _ = terminal.press("5")
   screen = terminal.wait(1)
@@ -216,7 +187,7 @@ fn legend(screen: Str) -> List<Text> {
 
 test "animals that return to the vales don't bring back the count from before the flood" {
   set_time_limit(120s)
-  var terminal = Terminal { ..Terminal(), app: App(5) }
+  var terminal = Terminal.on_island(5)
   run_to_year(edit terminal.app.timelines, 50)
   _ = terminal.press("b50\r" + "r".repeat(20))
   run_to_year(edit terminal.app.timelines, 70)
@@ -258,7 +229,7 @@ test "after any flood, the legend has the latest count of each region that has a
   span: chart.Span,
 ) {
   set_time_limit(120s)
-  var terminal = Terminal { ..Terminal(), app: App(5) }
+  var terminal = Terminal.on_island(5)
   _ = terminal.press("c" + "r".repeat(20))
   run_to_year(edit terminal.app.timelines, years)
   _ = terminal.press("R".repeat(20))
@@ -283,18 +254,6 @@ test "after any flood, the legend has the latest count of each region that has a
   }
 }
 
-// Runs an island until it has had three species.
-fn Terminal.with_three_species() -> Terminal {
-  var terminal = Terminal {
-    app: App { timelines: Timelines(4) },
-    session: ui.Session.new((80, 24)),
-  }
-
-  _ = terminal.press("rrrrrr5")
-  while terminal.app.world().tree.species.size < 3 { run_steps(edit terminal.app.timelines, 1) }
-  terminal
-}
-
 test "the tree lists every species, and keeps the extinct ones with the climate that ended them" {
   set_time_limit(120s)
   var terminal = Terminal.with_three_species()
@@ -314,7 +273,7 @@ test "the tree lists every species, and keeps the extinct ones with the climate 
 }
 
 test "the tree says that a species died of the heat" {
-  var terminal = Terminal { ..Terminal(160, 30), app: App(5) }
+  var terminal = Terminal.on_island(5, 160, 30)
   _ = terminal.press("N".repeat(10) + "S".repeat(10) + "5")
   _ = terminal.wait(2)
   screen = terminal.press("t")
@@ -404,13 +363,6 @@ fn Terminal.with_unsaved(typed: Str) -> Terminal {
   _ = terminal.press("w" + typed)
   terminal.close_and_start()
   terminal
-}
-
-fn Terminal.close_and_start(edit self) {
-  @app.file.keep(@path, @app.timelines)
-  var file = save_file.SaveFile()
-  worlds = file.load(@path) else panic("it was saved")
-  self = Terminal { ..Terminal(), app: App.resumed(worlds, file) }
 }
 
 test "if l can't remove the unsaved world from the file, it says why and keeps the running one" {
@@ -565,7 +517,7 @@ test "once there are two timelines, every screen says which is running" {
 
 test "the top row has all of a long island number or none of it, and the help page gives it" {
   set_time_limit(120s)
-  var terminal = Terminal { ..Terminal(), app: App(482913) }
+  var terminal = Terminal.on_island(482913)
   run_to_year(edit terminal.app.timelines, 125)
   for typed in ["5", "b100\r"] {
     status = terminal.press(typed).lines()[0].trim()
@@ -589,7 +541,7 @@ test "at any width, each number in the top two rows is whole or is left out" (
   is_racing: Bool,
 ) {
   set_time_limit(120s)
-  var terminal = Terminal { ..Terminal(200, 4), app: App(seed) }
+  var terminal = Terminal.on_island(seed, 200, 4)
   _ = terminal.press(if has_two_timelines { "b\r" } else { "" })
   terminal.app.timelines.set_climate(dials)
   whole = terminal.press(if is_racing { "5" } else { "" }).lines()[..2].map(row => numbers_in(row))
@@ -605,7 +557,7 @@ test "at any width, each number in the top two rows is whole or is left out" (
 
 test "the help page gives any island's number, however it's scrolled" (seed: Int, rows_down: u8) {
   columns = each(24, 80)
-  var terminal = Terminal { ..Terminal(columns, 24), app: App(seed) }
+  var terminal = Terminal.on_island(seed, columns, 24)
   _ = terminal.press("?")
   page = terminal.press(down.repeat(rows_down % 20)).lines()[2..].join("\n")
   expect page.words().list().join(" ").contains("island {seed} ")
@@ -636,7 +588,7 @@ test "with eight timelines, b says to erase one first" {
 
 test "a world from before there were timelines goes back only to years after it was saved" {
   set_time_limit(120s)
-  var terminal = Terminal { ..Terminal(), app: App(5) }
+  var terminal = Terminal.on_island(5)
   run_to_year(edit terminal.app.timelines, 40)
   terminal.app.timelines = Timelines.without_past(terminal.app.world())
   expect terminal.press("b").contains("no year to go back to yet")
@@ -647,19 +599,6 @@ test "a world from before there were timelines goes back only to years after it 
   screen = terminal.press("40\r")
   expect screen.contains("out of range") and screen.contains("from 41 to 60")
   expect terminal.press("41\r").contains("timeline 2") and terminal.app.world() == ran_through
-}
-
-// Whether a row has these words side by side, however many spaces are between them.
-fn has_row(screen: Str, words: Str) -> Bool {
-  screen.lines().any(line => "{line.words().list().join(" ")} ".contains("{words} "))
-}
-
-// Timeline 1 is left in year 3, and timeline 2 runs from its year 1, with a cooler north.
-fn Terminal.with_two_timelines() -> Terminal {
-  var terminal = Terminal()
-  run_to_year(edit terminal.app.timelines, 3)
-  _ = terminal.press("b1\rn")
-  terminal
 }
 
 test "v lists where each timeline began and how it stands, and enter resumes one, paused" {
@@ -723,7 +662,7 @@ test "the list compares the selected timeline with the running one, and scrolls 
   second_page = terminal.press(page_down)
   expect second_page.contains("Later species")
   expect names.all(name => (first_page + second_page).contains(name))
-  expect terminal.press(each("\x1b[5~", up)) == first_page
+  expect terminal.press(each(page_up, up)) == first_page
 }
 
 test "the chart's third view has a line for each timeline, and g goes round the island's regions" {
@@ -756,21 +695,6 @@ test "which timeline is running is part of what's saved" {
   expect terminal.press("\x1bly").contains("Year 1 · timeline 2")
   _ = terminal.press("v" + up + "\rv" + down + "\rq")
   expect terminal.session.has_quit()
-}
-
-// Opens the list, which must be closed, and returns the screen with this timeline selected.
-fn Terminal.select(edit self, number: Int) -> Text {
-  position = @numbers().find(number) else panic("there's no timeline {number}")
-  @press("v" + up.repeat(8) + down.repeat(position))
-}
-
-fn Terminal.numbers(self) -> List<Int> { @app.timelines.all.map(timeline => timeline.number) }
-
-fn shows(screen: Str, year: Int, timeline: Int, animals: Int) -> Bool {
-  status = screen.lines()[0]
-  status.starts_with("Year {year} · timeline {timeline} ·")
-    and status.contains("· {animals} animals ·")
-    and status.contains("paused")
 }
 
 fn Terminal.ask_what_killed_the_dwarf_snitdle(edit self) {
@@ -810,7 +734,7 @@ fn Terminal.compare_a_flood(edit self) {
   run_to_year(edit @app.timelines, 300)
   screen = @select(1)
   expect screen.contains("Timelines 1 and 3 parted in year 200. As of year 300:")
-  rows = (screen.cut_text("Alive when they parted").1 else panic("it's the heading")).lines()
+  rows = comparison_rows(screen)
   expect has_row(rows[0], "Timeline 1 Timeline 3")
   expect has_row(rows[1], "Plodding Snitdle alive died in year 225")
   expect rows[2..5].all(row => has_row(row, "alive alive"))
@@ -858,7 +782,7 @@ fn Terminal.save_close_and_reload(edit self) {
 
 test "island 5 is taken back, tried in other climates, compared, pruned and saved" {
   set_time_limit(600s)
-  var terminal = Terminal { ..Terminal(), app: App(5) }
+  var terminal = Terminal.on_island(5)
   terminal.ask_what_killed_the_dwarf_snitdle()
   terminal.chart_a_cold_north()
   terminal.compare_a_flood()
@@ -896,7 +820,7 @@ test "an animal that had died before its species was wiped out keeps its own cau
 // Opens the tree, and returns the screen with this species selected.
 fn Terminal.pick(edit self, name: Str) -> Text {
   if @app.screen is not :tree { _ = @press("t") }
-  _ = @press("\x1b[H")
+  _ = @press(home_key)
   for _ in @app.world().tree.species {
     if @app.world().tree.name(@app.selected) == name { return @press("") }
     _ = @press(down)
@@ -955,7 +879,7 @@ fn Terminal.wipe_out_while_running(edit self, date: Int) {
   expect not @wait(3).contains("paused") and @app.world().now == date + 3
   screen = @select(1)
   expect screen.contains("parted in year 80")
-  rows = (screen.cut_text("Alive when they parted").1 else panic("it's the heading")).lines()
+  rows = comparison_rows(screen)
   expect has_row(rows[1], "Keen Snitdle alive died in year {date / 24}")
   expect has_row(rows[2], "Meadow Jerpa alive alive")
   _ = @press("\x1b")
@@ -977,7 +901,7 @@ fn Terminal.save_and_undo_a_wipe_out(edit self) {
 
 test "species of island 5 are wiped out, compared, saved and brought back" {
   set_time_limit(600s)
-  var terminal = Terminal { ..Terminal(), app: App(5) }
+  var terminal = Terminal.on_island(5)
   run_to_year(edit terminal.app.timelines, 400)
   terminal.wipe_out_the_keen_snitdle()
   terminal.wipe_out_a_parent_and_its_daughter()
@@ -1022,7 +946,7 @@ const looking_keys = [
   right,
   down,
   up,
-  "\x1b[F",
+  end_key,
   page_down,
 ]
 
