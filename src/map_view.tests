@@ -1,5 +1,21 @@
+// The map, and the list of species beside it.
+import system { FakeDisk }
+import unix { FileInfo }
 import ./climate { Climate }
+import ./testing/terminal { Terminal }
 import ./timelines { Timelines }
+
+with Fs, Disk, FileInfo = FakeDisk.new()
+
+test "the animals are on the map, and a wide screen lists their species" {
+  expect Terminal().press("").count("·") > 200
+  expect Terminal(120, 30).press("").contains("400 × small grazer")
+}
+
+test "a screen of any size can be drawn" (columns: u8, rows: u8, is_zoomed: Bool) {
+  var terminal = Terminal(columns, rows / 4)
+  _ = terminal.press(if is_zoomed { "z" } else { "" })
+}
 
 // Returns the zoomed map of island 1, with the cursor at column 20 and row 10.
 fn zoomed(sea: climate.SeaLevel, cursor: Place) -> Frame {

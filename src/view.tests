@@ -2,17 +2,12 @@
 import random
 import system { FakeDisk }
 import unix { FileInfo }
-import ./chart
-import ./genome
-import ./land { Region }
-import ./save_file
 import ./testing/running { run_steps, run_to_year }
 import ./testing/terminal {
   Terminal, backspace, comparison_rows, down, end_key, has_row, home_key, left, page_down, page_up,
   right, shows, up,
 }
 import ./timelines { Timelines }
-import ./world { World }
 
 with Fs, Disk, FileInfo = FakeDisk.new()
 
@@ -23,11 +18,6 @@ test "the world runs at the chosen speed, and not while it's paused" {
   expect terminal.wait(3).contains("paused") and terminal.app.world().now == 3
   _ = terminal.press("5")
   expect terminal.wait(2).contains("Year 5") and terminal.app.world().now == 123
-}
-
-test "the animals are on the map, and a wide screen lists their species" {
-  expect Terminal().press("").count("·") > 200
-  expect Terminal(120, 30).press("").contains("400 × small grazer")
 }
 
 test "it pauses and says so when the last animal dies" {
@@ -100,199 +90,6 @@ test "each notice lasts six seconds, whatever came before it" (prompts: Prompts)
     expect terminal.press(prompt.keys).contains(prompt.notice)
     expect terminal.after(100ms * tenths).contains(prompt.notice) == (tenths < 60)
   }
-}
-
-test "a screen of any size can be drawn" (columns: u8, rows: u8, is_zoomed: Bool) {
-  var terminal = Terminal(columns, rows / 4)
-  _ = terminal.press(if is_zoomed { "z" } else { "" })
-}
-
-test "f follows the nearest animal through its life, and then its child" {
-  var terminal = Terminal()
-  screen = terminal.press("f")
-  first = terminal.app.followed else panic("there's an animal near the cursor")
-  expect screen.contains("no. {first.id}") and screen.contains("(o.o)") and screen.contains("coat")
-  expect terminal.app.is_zoomed and terminal.app.speed is :stroll
-  while terminal.app.followed?.death is none {
-    expect terminal.app.world()
-      .creatures()
-      .any(animal => animal.id == first.id and animal.place == terminal.app.cursor)
-    _ = terminal.wait(1)
-  }
-
-  expect terminal.wait(1).contains("died of old age")
-  _ = terminal.press("f")
-  expect terminal.app.followed?.parents is some((mother, father)) and [mother, father].has(first.id)
-  expect not terminal.press("\x1b").contains("coat") and terminal.app.followed is none
-}
-
-test "there's nobody to follow on an empty island" {
-  var terminal = Terminal()
-  _ = terminal.press("n".repeat(10) + "s".repeat(10) + "5")
-  _ = terminal.wait(2)
-  expect terminal.press("f").contains("nobody to follow")
-}
-
-test "the chart shows each trait and the population, by species or by region" {
-  var terminal = Terminal()
-  _ = terminal.press("n5")
-  _ = terminal.wait(2)
-  screen = terminal.press("c")
-  expect screen.contains("Average coat by region") and screen.contains("keeps out the cold")
-  expect screen.contains("the north") and screen.contains("▲ climate changed")
-  animals = terminal.app.world().creatures().map(animal => animal.genes.level(:coat))
-  expect terminal.press("\t").contains("{animals.sum() / animals.size / 10} Meadow Gribwick")
-  expect terminal.press(right).contains("Average shade by species")
-  expect terminal.press(right.repeat(7)).contains("{animals.size} Meadow Gribwick")
-  expect terminal.press("c").contains("follow")
-}
-
-test "the chart doesn't count a species that has died out since the last census" {
-  var terminal = Terminal()
-  _ = terminal.press("n".repeat(10) + "s".repeat(10) + "5")
-  _ = terminal.wait(2)
-  expect terminal.press("c\t" + left + left).contains("† Meadow Gribwick")
-}
-
-test "in the first year of any climate, the chart marks just the groups that are empty" (
-  dials: climate.Climate,
-  steps: u8,
-) {
-  var terminal = Terminal()
-  terminal.app.timelines.set_climate(dials)
-  run_steps(edit terminal.app.timelines, steps % 24)
-  world = copy terminal.app.world()
-  by_region = terminal.press("c")
-  for region in Region.all {
-    is_empty = world.creatures().all(animal => world.land.region(animal.place) != region)
-    expect by_region.contains("† {region.title}") == is_empty
-  }
-
-  expect terminal.press("\t").contains("† Meadow Gribwick") == world.creatures().is_empty()
-}
-
-// The rows of the chart's legend at 80 by 24, as in "37 the north".
-fn legend(screen: Str) -> List<Text> {
-  rows = screen.lines()[4..20].map(line => {
-    var text = ""
-    for column, character in line.char_list() {
-      if column >= 55 { text.push_char(character) }
-    }
-
-    copy text.trim()
-  })
-
-  rows.filter(row => not row.is_empty())
-}
-
-test "animals that return to the vales don't bring back the count from before the flood" {
-  set_time_limit(120s)
-  var terminal = Terminal.on_island(5)
-  run_to_year(edit terminal.app.timelines, 50)
-  _ = terminal.press("b50\r" + "r".repeat(20))
-  run_to_year(edit terminal.app.timelines, 70)
-  expect terminal.press("b70\r").contains("37 animals")
-  _ = terminal.press("R".repeat(20) + "c" + left + left + "1")
-  var shown = Set<Text>()
-  while terminal.app.world().year() == 70 {
-    rows = legend(terminal.press(""))
-    expect rows[0] == "37 the north"
-    expect rows[1..].all(row => row.starts_with("0 ") or row.starts_with("† "))
-    shown.extend(rows + legend(terminal.press(right)))
-    _ = terminal.press(left)
-    _ = terminal.wait(1)
-  }
-
-  for vale in ["East Vale", "West Vale"] {
-    expect shown.keys().filter(row => row.ends_with(vale)).sorted()
-      == ["0 {vale}", vale, "† {vale}"]
-  }
-
-  expect legend(terminal.press("")).first_items(3) == ["47 the north", "7 East Vale", "2 West Vale"]
-}
-
-// Returns a group's place in the legend's order, and its row, or none if it has no animals.
-fn row_by_the_count(world: World, region: Region, title: Str, gene: genome.Gene?) -> (Int, Text)? {
-  if world.creatures().all(animal => world.land.region(animal.place) != region) { return none }
-  census = world.chronicle.censuses.last() else panic("year 0 was counted")
-  tally = census.tallies.first_where(each => each.group == :region(region))
-    else return (1, if gene is none { "0 {title}" } else { title })
-  value = if gene is some(charted) { tally.typical.level(charted) } else { tally.population }
-  (-value, "{if gene is none { value } else { value / 10 }} {title}")
-}
-
-type FloodYears = Int where 1 <= it <= 60
-
-test "after any flood, the legend has the latest count of each region that has animals" (
-  years: FloodYears,
-  gene: genome.Gene?,
-  span: chart.Span,
-) {
-  set_time_limit(120s)
-  var terminal = Terminal.on_island(5)
-  _ = terminal.press("c" + "r".repeat(20))
-  run_to_year(edit terminal.app.timelines, years)
-  _ = terminal.press("R".repeat(20))
-  for _ in 0..12 {
-    _ = terminal.app.timelines.run(5)
-    world = copy terminal.app.world()
-    terminal.app.chart = chart.Chart { gene, span }
-    rows = legend(terminal.press(""))
-    expected = Region.all
-      .filter_map(region => row_by_the_count(world, region, region.title, gene))
-      .sorted_by(((order, _)) => order)
-    expect rows.first_items(expected.size).sorted() == expected.map(((_, row)) => row).sorted()
-    expect rows[expected.size..].all(row => row.starts_with("†"))
-    orders = rows[..expected.size].filter_map(row => expected.first_where(each => each.1 == row)?.0)
-    expect orders.is_sorted()
-
-    for region in Region.all {
-      terminal.app.chart = chart.Chart { gene, span, grouping: :timeline, region }
-      row = row_by_the_count(world, region, "timeline 1", gene)?.1 else "† timeline 1"
-      expect legend(terminal.press("")) == [row]
-    }
-  }
-}
-
-test "the tree lists every species, and keeps the extinct ones with the climate that ended them" {
-  set_time_limit(120s)
-  var terminal = Terminal.with_three_species()
-  names = terminal.app.world().tree.species.map(species => species.origin.name)
-  screen = terminal.press("t")
-  expect names.all(name => screen.contains(name)) and screen.contains("1 of 3")
-  expect terminal.press(down).contains("split from the {names[0]}")
-  expect terminal.press(left).contains("the island was stocked")
-  _ = terminal.press(right + "f")
-  expect terminal.app.screen is :map and terminal.app.followed?.species == terminal.app.selected
-
-  _ = terminal.press("t5" + "n".repeat(10) + "s".repeat(10))
-  after = terminal.wait(3)
-  expect names.all(name => after.contains(name)) and after.count("†") == 3
-  expect after.contains("Climate then: north -30°C, south -30°C, sea +60 m.")
-  expect terminal.press("f").contains("is extinct")
-}
-
-test "the tree says that a species died of the heat" {
-  var terminal = Terminal.on_island(5, 160, 30)
-  _ = terminal.press("N".repeat(10) + "S".repeat(10) + "5")
-  _ = terminal.wait(2)
-  screen = terminal.press("t")
-  expect screen.contains("the last one died of the heat")
-  expect screen.contains("Last 30 deaths: heat 30.")
-}
-
-test "enter compares the selected species with each of its relatives in turn" {
-  set_time_limit(120s)
-  expect Terminal().press("t\r").contains("only one species")
-  var terminal = Terminal.with_three_species()
-  screen = terminal.press("t" + down + "\r")
-  expect screen.contains("descends from the Meadow") and screen.contains("as two mates can be")
-  selected = terminal.app.selected
-  _ = terminal.press(down)
-  expect terminal.app.screen == :comparison(3 - selected)
-  _ = terminal.press("\t")
-  expect terminal.app.screen == :comparison(selected) and terminal.app.selected == 3 - selected
-  expect terminal.press("\x1b").contains("of 3")
 }
 
 test "w saves, and l goes back to that save after asking" {
@@ -555,14 +352,6 @@ test "at any width, each number in the top two rows is whole or is left out" (
   }
 }
 
-test "the help page gives any island's number, however it's scrolled" (seed: Int, rows_down: u8) {
-  columns = each(24, 80)
-  var terminal = Terminal.on_island(seed, columns, 24)
-  _ = terminal.press("?")
-  page = terminal.press(down.repeat(rows_down % 20)).lines()[2..].join("\n")
-  expect page.words().list().join(" ").contains("island {seed} ")
-}
-
 test "going back from a comparison of species that hadn't arisen opens the tree" {
   set_time_limit(120s)
   var terminal = Terminal.with_three_species()
@@ -663,30 +452,6 @@ test "the list compares the selected timeline with the running one, and scrolls 
   expect second_page.contains("Later species")
   expect names.all(name => (first_page + second_page).contains(name))
   expect terminal.press(each(page_up, up)) == first_page
-}
-
-test "the chart's third view has a line for each timeline, and g goes round the island's regions" {
-  var terminal = Terminal.with_two_timelines()
-  run_to_year(edit terminal.app.timelines, 2)
-  genes = terminal.app.world().creatures().map(animal => animal.genes.level(:coat))
-  screen = terminal.press("cg\t\t")
-  expect screen.contains("Average coat by timeline, in the whole island")
-  expect has_row(screen, "{genes.sum() / genes.size / 10} timeline 2")
-
-  _ = terminal.press(left + left)
-  (first, second) = (
-    terminal.app.timelines.all[0].world.chronicle.censuses[2],
-    terminal.app.world().chronicle.censuses[2],
-  )
-  for index, region in Region.all {
-    in_region = terminal.press("g")
-    expect in_region.contains("Population by timeline, in {region.title}")
-    expect has_row(in_region, "{first.tallies[index + 1].population} timeline 1")
-    expect has_row(in_region, "{second.tallies[index + 1].population} timeline 2")
-  }
-
-  expect terminal.press("g").contains("the whole island")
-    and terminal.press("\t").contains("by region")
 }
 
 test "which timeline is running is part of what's saved" {
@@ -910,23 +675,6 @@ test "species of island 5 are wiped out, compared, saved and brought back" {
   // Year 120 begins with a snapshot.
   for date in [90 * 24, 120 * 24, 130 * 24 + 23] { terminal.wipe_out_while_running(date) }
   terminal.save_and_undo_a_wipe_out()
-}
-
-test "the help and every reminder fit on a screen of 80 by 24" {
-  var terminal = Terminal()
-  expect terminal.press("").contains("q quit") and terminal.press("t").contains("esc map")
-  expect terminal.press("").contains("k kill")
-  help = terminal.press("?")
-  expect help.contains("in the tree, wipe out a species")
-  expect help.contains("from young to large") and help.contains("descendants to meat.")
-  expect help.contains("FILE couldn't") and help.contains("open FILE.rescued beside it")
-  expect help.contains("go back to any year") and help.contains("list and compare timelines")
-  rest = terminal.press(each(down.repeat(11), page_down.repeat(2)))
-  expect rest.contains("b asks for a year") and rest.contains("the one it was saved in.")
-  last = terminal.press(page_down)
-  expect last.contains("k asks whether") and last.contains("with b.") and not last.contains("…")
-  expect not rest.contains("…") and terminal.press("v").contains("esc map")
-  expect terminal.press("c").contains("esc map") and terminal.press("\t\t").contains("esc map")
 }
 
 // The keys that only look at the world, and those that change it or the file.

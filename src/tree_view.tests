@@ -1,0 +1,33 @@
+// The family tree, which t opens. branches.tests has its diagram, and story.tests its stories.
+import system { FakeDisk }
+import unix { FileInfo }
+import ./testing/terminal { Terminal, down, left, right }
+
+with Fs, Disk, FileInfo = FakeDisk.new()
+
+test "the tree lists every species, and keeps the extinct ones with the climate that ended them" {
+  set_time_limit(120s)
+  var terminal = Terminal.with_three_species()
+  names = terminal.app.world().tree.species.map(species => species.origin.name)
+  screen = terminal.press("t")
+  expect names.all(name => screen.contains(name)) and screen.contains("1 of 3")
+  expect terminal.press(down).contains("split from the {names[0]}")
+  expect terminal.press(left).contains("the island was stocked")
+  _ = terminal.press(right + "f")
+  expect terminal.app.screen is :map and terminal.app.followed?.species == terminal.app.selected
+
+  _ = terminal.press("t5" + "n".repeat(10) + "s".repeat(10))
+  after = terminal.wait(3)
+  expect names.all(name => after.contains(name)) and after.count("†") == 3
+  expect after.contains("Climate then: north -30°C, south -30°C, sea +60 m.")
+  expect terminal.press("f").contains("is extinct")
+}
+
+test "the tree says that a species died of the heat" {
+  var terminal = Terminal.on_island(5, 160, 30)
+  _ = terminal.press("N".repeat(10) + "S".repeat(10) + "5")
+  _ = terminal.wait(2)
+  screen = terminal.press("t")
+  expect screen.contains("the last one died of the heat")
+  expect screen.contains("Last 30 deaths: heat 30.")
+}
