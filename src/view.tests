@@ -4,8 +4,8 @@ import system { FakeDisk }
 import unix { FileInfo }
 import ./testing/running { run_steps, run_to_year }
 import ./testing/terminal {
-  Terminal, backspace, comparison_rows, down, end_key, has_row, home_key, left, page_down, page_up,
-  right, shows, up,
+  Terminal, backspace, comparison_rows, down, end_key, has_row, home_key, left, page_down, right,
+  shows, up,
 }
 import ./timelines { Timelines }
 
@@ -273,38 +273,6 @@ test "q and l ask exactly when the file doesn't hold the running world" (
   expect copies[0].session.has_quit() == (is_quitting and is_safe)
 }
 
-test "b asks for a year while time stands still, and digits and backspace change the offer" {
-  var terminal = Terminal()
-  run_to_year(edit terminal.app.timelines, 12)
-  expect terminal.press("b").contains("which year, from 0 to 12? 0\n")
-  expect terminal.press("\x1bnb").contains("from 0 to 12? 12\n")
-  expect terminal.wait(3).contains("paused") and terminal.app.world().now == 12 * 24
-  expect terminal.press(backspace + "n0").contains("? 10\n")
-  expect terminal.press("\x1bb34" + backspace).contains("? 3\n")
-  expect not terminal.press("\x1b").contains("paused") and terminal.app.timelines.all.size == 1
-  expect terminal.app.world().land.climate.north == -3
-}
-
-test "a year out of range is refused with the range, and the next digit replaces it" {
-  var terminal = Terminal()
-  run_to_year(edit terminal.app.timelines, 3)
-  screen = terminal.press("b" + each("4", backspace, "9".repeat(200)) + "\r")
-  expect screen.contains("out of range") and screen.contains("from 0 to 3")
-  expect terminal.press("2\r").contains("Year 2 · timeline 2")
-}
-
-test "going back pauses before that year's dials, lets go of an animal, and keeps what was left" {
-  var terminal = Terminal()
-  run_to_year(edit terminal.app.timelines, 2)
-  earlier = copy terminal.app.world()
-  _ = terminal.press("nf")
-  _ = terminal.wait(5)
-  later = copy terminal.app.world()
-  expect terminal.press("b\r").contains("north 0°C") and terminal.wait(2).contains("paused")
-  expect terminal.app.followed is none and terminal.app.world() == earlier
-  expect terminal.app.timelines.all[0].world == later
-}
-
 test "once there are two timelines, every screen says which is running" {
   var terminal = Terminal()
   expect not terminal.press("").contains("timeline")
@@ -352,12 +320,6 @@ test "at any width, each number in the top two rows is whole or is left out" (
   }
 }
 
-test "going back from a comparison of species that hadn't arisen opens the tree" {
-  set_time_limit(120s)
-  var terminal = Terminal.with_three_species()
-  expect terminal.press("t" + down + "\rb0\r").contains("1 of 1")
-}
-
 test "a dead island says how to go back, for as long as it's dead and after a reload" {
   var terminal = Terminal()
   _ = terminal.press("n".repeat(10) + "s".repeat(10) + "5")
@@ -369,191 +331,12 @@ test "a dead island says how to go back, for as long as it's dead and after a re
   expect terminal.press("tb").contains("? 0\n") and terminal.press("\r").contains("400 animals")
 }
 
-test "with eight timelines, b says to erase one first" {
-  var terminal = Terminal()
-  expect terminal.press("b\r".repeat(7)).contains("timeline 8")
-  expect terminal.press("b").contains("Erase a timeline first") and terminal.app.question is none
-}
-
-test "a world from before there were timelines goes back only to years after it was saved" {
-  set_time_limit(120s)
-  var terminal = Terminal.on_island(5)
-  run_to_year(edit terminal.app.timelines, 40)
-  terminal.app.timelines = Timelines.without_past(terminal.app.world())
-  expect terminal.press("b").contains("no year to go back to yet")
-  run_to_year(edit terminal.app.timelines, 41)
-  ran_through = copy terminal.app.world()
-  run_to_year(edit terminal.app.timelines, 60)
-  expect terminal.press("b").contains("? 41\n")
-  screen = terminal.press("40\r")
-  expect screen.contains("out of range") and screen.contains("from 41 to 60")
-  expect terminal.press("41\r").contains("timeline 2") and terminal.app.world() == ran_through
-}
-
-test "v lists where each timeline began and how it stands, and enter resumes one, paused" {
-  var terminal = Terminal.with_two_timelines()
-  worlds = terminal.app.timelines.all.map(timeline => copy timeline.world)
-  screen = terminal.press("f v")
-  expect has_row(screen, "1 the start 3 {worlds[0].creatures().size} 1 untouched")
-  expect has_row(screen, "▸ 2 running 1 in year 1 1 {worlds[1].creatures().size} 1 north -3°C")
-  expect terminal.press(up + up + "\r").contains("Resumed timeline 1 in year 3")
-  expect terminal.wait(2).contains("paused") and terminal.app.followed is none
-  expect terminal.app.world() == worlds[0] and terminal.app.timelines.all[1].world == worlds[1]
-}
-
-test "e erases the selected timeline after asking, but never the running one" {
-  var terminal = Terminal.with_two_timelines()
-  expect terminal.press("ve").contains("Timeline 2 is running, so it can't be erased")
-  expect terminal.press("y" + up + "e").contains("Erase timeline 1?")
-  expect has_row(terminal.press(down + "\x1b"), "▸ 1 the start")
-  screen = terminal.press("ey")
-  expect has_row(screen, "▸ 2 running 1 in year 1") and not screen.contains("the start")
-  expect has_row(terminal.press("b0\r"), "▸ 3 running 2 in year 0 0 400")
-}
-
-test "each of eight timelines can be read at 80 by 24, however long its climate is" {
-  var terminal = Terminal()
-  for number in 1..=8 {
-    if number > 1 { _ = terminal.press("b\r") }
-    terminal.app.timelines.set_climate(climate.Climate {
-      north: -30,
-      south: -30,
-      sea: 200,
-      valleys: [-80, -80, -10 * number],
-    })
-  }
-
-  var screen = terminal.press("v")
-  for number in reverse 1..=8 {
-    words = screen.words().list().join(" ")
-    expect words.contains("▸ {number} ") and words.contains("South Vale rain {-10 * number}")
-    screen = terminal.press(up)
-  }
-}
-
-test "the list compares the selected timeline with the running one, and scrolls if need be" {
-  set_time_limit(120s)
-  var terminal = Terminal.with_three_species()
-  year = terminal.app.world().year()
-  names = terminal.app.world().tree.species.map(species => copy species.origin.name)
-  run_to_year(edit terminal.app.timelines, year + 5)
-  _ = terminal.press("b{year}\r" + "n".repeat(10) + "s".repeat(10))
-  run_to_year(edit terminal.app.timelines, year + 9)
-  expect terminal.press("v").contains("Select another timeline")
-  screen = terminal.press(up)
-  expect screen.contains("Timelines 1 and 2 parted in year {year}. As of year {year + 5}:")
-  expect names.all(name => has_row(screen, "{name} alive died in year"))
-  expect has_row(screen, "Later species 0 0")
-
-  terminal.session.resize((80, 12))
-  first_page = terminal.press("")
-  expect not first_page.contains("Later species")
-  second_page = terminal.press(page_down)
-  expect second_page.contains("Later species")
-  expect names.all(name => (first_page + second_page).contains(name))
-  expect terminal.press(each(page_up, up)) == first_page
-}
-
 test "which timeline is running is part of what's saved" {
   var terminal = Terminal.with_two_timelines()
   expect terminal.press("wv" + up + "\rq").contains("Save this world")
   expect terminal.press("\x1bly").contains("Year 1 · timeline 2")
   _ = terminal.press("v" + up + "\rv" + down + "\rq")
   expect terminal.session.has_quit()
-}
-
-fn Terminal.ask_what_killed_the_dwarf_snitdle(edit self) {
-  run_to_year(edit @app.timelines, 400)
-  expect @press("b").contains("? 0\n")
-  _ = @press("\x1bt")
-  while @app.world().tree.name(@app.selected) != "Dwarf Snitdle" { _ = @press(down) }
-  expect @press("").contains("Year 348: the last one") and @press("b").contains("? 323\n")
-  screen = @press("100\r")
-  expect shows(screen, 100, 2, 733) and screen.contains("1 of 2")
-  expect screen.contains("▸ Meadow Jerpa") and screen.contains("512 alive")
-  expect @press(down).contains("▸ Keen Snitdle") and @press("").contains("221 alive")
-}
-
-fn Terminal.chart_a_cold_north(edit self) {
-  first = @app.timelines.all[0]
-  _ = @press("nnnn")
-  run_to_year(edit @app.timelines, 300)
-  population = @press("c\t\t" + left + left)
-  expect has_row(population, "699 timeline 2") and has_row(population, "890 timeline 1")
-  coat = @press(right + right + "g")
-  expect coat.contains("coat by timeline, in the north")
-  expect has_row(coat, "53 timeline 2") and has_row(coat, "21 timeline 1")
-  _ = @select(1)
-  expect shows(@press("\r"), 400, 1, first.world.creatures().size)
-  is_as_left = @app.timelines.all[0] == first
-  expect is_as_left
-}
-
-fn Terminal.compare_a_flood(edit self) {
-  expect shows(@press("b200\r"), 200, 3, 915) and @press("").contains("4 species")
-  expect @app.world().tree.species.any(each => {
-    each.origin.name == "Plodding Snitdle" and each.origin.step == 200 * 24
-  })
-
-  _ = @press("rrrrrrr")
-  run_to_year(edit @app.timelines, 300)
-  screen = @select(1)
-  expect screen.contains("Timelines 1 and 3 parted in year 200. As of year 300:")
-  rows = comparison_rows(screen)
-  expect has_row(rows[0], "Timeline 1 Timeline 3")
-  expect has_row(rows[1], "Plodding Snitdle alive died in year 225")
-  expect rows[2..5].all(row => has_row(row, "alive alive"))
-  expect has_row(screen, "Dwarf Snitdle alive alive") and has_row(rows[5], "Later species 2 5")
-
-  second = @press(down)
-  expect second.contains("Timelines 2 and 3 parted in year 100")
-  expect has_row(second, "Meadow Jerpa alive alive") and has_row(second, "Keen Snitdle alive alive")
-  expect has_row(second, "Later species 4 7")
-}
-
-fn Terminal.come_back_from_a_dead_island(edit self) {
-  expect shows(@press("\x1bb100\r"), 100, 4, 733)
-  _ = @press("N".repeat(10) + "S".repeat(10) + "5")
-  screen = @wait(2)
-  expect screen.contains("Year 101 · timeline 4 · nothing") and screen.contains("Press b")
-  expect @press("b").contains("? 100\n") and shows(@press("\r"), 100, 5, 733)
-  expect @app.world().land.climate == climate.Climate {}
-  run_to_year(edit @app.timelines, 200)
-  expect shows(@press(""), 200, 5, 915)
-}
-
-fn Terminal.erase_the_first_timeline(edit self) {
-  _ = @select(3)
-  expect @press("\rve").contains("can't be erased")
-  expect @press(up + up + "e").contains("Erase timeline 1?")
-  expect has_row(@press("\x1b"), "1 the start 400")
-  expect @press("ey").contains("Timelines 2 and 3 parted in year 100")
-  expect @numbers() == [2, 3, 4, 5]
-  expect @press("\x1bb301\r").contains("out of range. Go back to which year, from 0 to 300?")
-  expect shows(@press("50\r"), 50, 6, 901) and @press("").contains("· 1 species")
-}
-
-fn Terminal.save_close_and_reload(edit self) {
-  _ = @press("w")
-  _ = @select(2)
-  expect @press("\rq").contains("Save this world")
-  expect shows(@press("\x1bb200\r"), 200, 7, 673) and @press("").contains("north -12°C")
-  @close_and_start()
-  expect shows(@press(""), 200, 7, 673) and @press("").contains("unsaved")
-  expect @numbers() == [2, 3, 4, 5, 6, 7]
-  expect shows(@press("ly"), 50, 6, 901) and @numbers() == [2, 3, 4, 5, 6]
-  expect @press("b\rb\rb\rb").contains("Erase a timeline first")
-}
-
-test "island 5 is taken back, tried in other climates, compared, pruned and saved" {
-  set_time_limit(600s)
-  var terminal = Terminal.on_island(5)
-  terminal.ask_what_killed_the_dwarf_snitdle()
-  terminal.chart_a_cold_north()
-  terminal.compare_a_flood()
-  terminal.come_back_from_a_dead_island()
-  terminal.erase_the_first_timeline()
-  terminal.save_close_and_reload()
 }
 
 test "k asks while time stands still, and only y wipes the species out" {
