@@ -5,6 +5,7 @@ import tasks
 import unix { FakeTerminal, FileInfo }
 import ./climate
 import ./testing/running { run_steps }
+import ./testing/troubles { Trouble, cause, hold }
 import ./timelines { Timelines }
 
 with Env = FakeEnv.new(),
@@ -349,22 +350,6 @@ test "whatever two copies do, only w replaces a save, and closing loses no runni
   }
 }
 
-type Trouble = spoiled | cut_short | denied | another_save | another_kept | another_is_stuck
-
-fn cause(trouble: Trouble) {
-  match trouble {
-    :spoiled => Fs.files["island.world"] = copy "my notes".bytes
-    :cut_short => Fs.files["island.world"].truncate(1000)
-    :denied => Fs.denied.push("island.world")
-    :another_save => Fs.files["island.world"] = save_file.encode(Timelines(2))
-    :another_kept => Fs.files["island.world"] = save_file.encode(Timelines(1), Timelines(2))
-    :another_is_stuck => io.save_with("island.world", _ => {
-      _ = tasks.sleep(1m)
-      fail io.error("island.world", :canceled)
-    }) catch _ {}
-  }
-}
-
 // Resumes island 1, cools its north, and gets a hangup once `meddle` has begun. Returns that world.
 fn close_in_trouble(meddle: concurrent fn()) -> Timelines {
   var world = Timelines(1)
@@ -413,12 +398,7 @@ test "whatever is wrong with its file, the running world goes to the first name 
 test "a file that another program holds is waited for, but only for 5 seconds" {
   run_as_written()
   held_after_hangup = each(1s, 4.9s, 5.1s, 20s)
-  world = close_in_trouble(
-    () => io.save_with("island.world", _ => {
-      _ = tasks.sleep(1s + held_after_hangup)
-      fail io.error("island.world", :canceled)
-    }) catch _ {}
-  )
+  world = close_in_trouble(() => hold("island.world", 1s + held_after_hangup))
 
   is_kept = saved() == world
   is_rescued = Fs.files.get(rescue_name(0)) == save_file.encode(world)
