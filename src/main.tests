@@ -5,7 +5,7 @@ import tasks
 import unix { FakeTerminal, FileInfo }
 import ./climate
 import ./testing/running { run_steps }
-import ./testing/troubles { Trouble, cause, hold }
+import ./testing/troubles { Trouble, cause, hold, rescue_name }
 import ./timelines { Timelines }
 
 with Env = FakeEnv.new(),
@@ -236,118 +236,6 @@ test "a new island never replaces a saved one" {
 test "it says so if there's no terminal" {
   Terminal.attached = false
   expect main() == 1 and Log.lines.any(line => line.contains("can't use the terminal"))
-}
-
-fn press(edit app: App, keys: Str) {
-  var session = ui.Session.new((0, 0))
-  session.send_keys(keys, uses_alt: false)
-  _ = session.render((edit provider) => with ui.View = edit provider {
-    view.show(edit app, "island.world")
-  })
-}
-
-// What the next start would resume, and what l would then go back to.
-data Offer { running: Timelines, save: Timelines }
-
-// Finds out by trying, and then puts the files back.
-fn offer() -> Offer? {
-  files = copy Fs.files
-  if not files.has("island.world") { return none }
-  var app = open("island.world", none)
-  running = app.timelines
-  press(edit app, "ly")
-  Fs.files = files
-  Offer { running, save: app.timelines }
-}
-
-type Side = first | second
-
-// After `close` or `quit`, that copy is started again.
-type Move = change(Side) | save(Side) | reload(Side) | close(Side) | quit(Side) | remove_file
-type Moves = List<Move> where it.size <= 10
-
-// What should be in the file and beside it, and what each of two copies last saw in the file.
-data Model { file: Offer?, last_seen: List<Offer?>, rescued: List<Timelines> = [] }
-
-fn rescue_name(index: Int) -> Text {
-  if index == 0 { "island.world.rescued" } else { "island.world.rescued-{index + 1}" }
-}
-
-fn Model.matches_files(self) -> Bool {
-  offer() == @file
-    and Fs.files.size == @rescued.size + (if @file is none { 0 } else { 1 })
-    and every index, world in @rescued {
-      Fs.files.get(rescue_name(index)) == save_file.encode(world)
-    }
-}
-
-fn Model.is_free_for(self, side: Side) -> Bool { @file is none or @file == @last_seen[Int(side)] }
-
-fn Model.write(edit self, side: Side, take written: Offer) {
-  @file = written
-  @last_seen[Int(side)] = @file
-}
-
-// Starts a copy, which makes an island of its own if there's no file.
-fn Model.start(edit self, side: Side) -> App {
-  @last_seen[Int(side)] = @file
-  open("island.world", if @file is none { Int(side) } else { none })
-}
-
-fn Model.play(edit self, edit copies: List<App>, move: Move) {
-  match move {
-    :change(side) => run_steps(edit copies[Int(side)].timelines, 1)
-    :save(side) => {
-      edit app = copies[Int(side)]
-      if @is_free_for(side) {
-        @write(side, Offer { running: app.timelines, save: app.timelines })
-      }
-
-      press(edit app, "w")
-    }
-    :reload(side) => {
-      edit app = copies[Int(side)]
-      press(edit app, "ly")
-      found = @file else return
-
-      // A world that another copy kept counts as that copy's save.
-      running = if @is_free_for(side) { found.save } else { found.running }
-      @write(side, Offer { running, save: found.save })
-      is_loaded = app.timelines == running
-      expect is_loaded
-    }
-    :close(side) => {
-      edit app = copies[Int(side)]
-      if @is_free_for(side) {
-        @write(side, Offer { running: app.timelines, save: @file?.save else app.timelines })
-      } else if @file?.save != app.timelines and @file?.running != app.timelines {
-        @rescued.push(app.timelines)
-      }
-
-      keep_running_world(edit app, "island.world")
-      app = @start(side)
-    }
-    :quit(side) => {
-      press(edit copies[Int(side)], "qx")
-      copies[Int(side)] = @start(side)
-    }
-    :remove_file => {
-      @file = none
-      _ = Fs.files.swap_remove("island.world")
-    }
-  }
-}
-
-test "whatever two copies do, only w replaces a save, and closing loses no running world" (
-  moves: Moves,
-) {
-  set_time_limit(120s)
-  var model = Model { file: none, last_seen: [none, none] }
-  var copies: List<App> = [model.start(:first), model.start(:second)]
-  for move in [Move.save(:first), :change(:first)] + moves {
-    model.play(edit copies, move)
-    expect model.matches_files()
-  }
 }
 
 // Resumes island 1, cools its north, and gets a hangup once `meddle` has begun. Returns that world.

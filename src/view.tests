@@ -1,56 +1,11 @@
-// A Session runs the view with no terminal.
+// The frame around every screen: the top row, the dials and the notices. Each screen's own tests
+// are beside its view.
 import system { FakeDisk }
 import unix { FileInfo }
-import ./testing/running { run_steps, run_to_year }
+import ./testing/running { run_to_year }
 import ./testing/terminal { Terminal, right }
-import ./timelines { Timelines }
 
 with Fs, Disk, FileInfo = FakeDisk.new()
-
-test "the world runs at the chosen speed, and not while it's paused" {
-  var terminal = Terminal()
-  expect terminal.wait(3).contains("Year 0") and terminal.app.world().now == 3
-  _ = terminal.press(" ")
-  expect terminal.wait(3).contains("paused") and terminal.app.world().now == 3
-  _ = terminal.press("5")
-  expect terminal.wait(2).contains("Year 5") and terminal.app.world().now == 123
-}
-
-test "it pauses and says so when the last animal dies" {
-  var terminal = Terminal()
-  _ = terminal.press("n".repeat(10) + "s".repeat(10) + "5")
-  expect terminal.wait(2).contains("has died. Nothing is left alive.") and terminal.app.is_paused
-}
-
-test "news has the year when it happened, though the beat runs on past it" {
-  set_time_limit(120s)
-  var terminal = Terminal.on_island(5)
-  run_to_year(edit terminal.app.timelines, 199)
-  _ = terminal.press("5")
-  screen = terminal.wait(1)
-  expect screen.starts_with("Year 201") and screen.contains("Year 200: the Plodding Snitdle has")
-  run_to_year(edit terminal.app.timelines, 348)
-  expect terminal.wait(1).contains("Year 348: the last Dwarf Snitdle has died.")
-}
-
-test "single keys turn the dials" {
-  var terminal = Terminal()
-  screen = terminal.press("nnNnSrrRdd")
-  expect screen.contains("north -6°C") and screen.contains("south +3°C")
-  expect screen.contains("sea +10 m") and screen.contains("West Vale rain -40")
-}
-
-test "the valley that's dried is the one nearest the cursor" {
-  var terminal = Terminal()
-  expect terminal.press(right.repeat(12) + "d").contains("East Vale rain -20")
-}
-
-test "it says when the island splits, and when a dial is at its end" {
-  var terminal = Terminal()
-  expect any _ in 0..7 { terminal.press("r").contains("split into 3 islands") }
-  expect terminal.press("r".repeat(20)).contains("no further")
-  expect terminal.after(notice_time).contains("Sea, nearest West Vale")
-}
 
 // Returns the text on the screen after a tick, and then this long.
 fn Terminal.after(edit self, time: Duration) -> Text {
@@ -60,89 +15,13 @@ fn Terminal.after(edit self, time: Duration) -> Text {
   @press("")
 }
 
-test "a second w says that it saved for six seconds, like the first" {
+test "the world runs at the chosen speed, and not while it's paused" {
   var terminal = Terminal()
-  _ = terminal.press(" w")
-  _ = terminal.after(5s)
-  _ = terminal.press("w")
-  expect terminal.after(4s).contains("Saved year") and not terminal.after(3s).contains("Saved year")
-}
-
-table Prompt | keys: Str | notice: Str {
-  save       | "w"       | "Saved year"
-  reload     | "l"       | "Resumed in year"
-  compare    | "t\rt"    | "only one species"
-  erase      | "vev"     | "can't be erased"
-}
-
-type Pause = Int where 0 <= it <= 70
-type Prompts = List<(Prompt, Pause)> where it.size <= 6
-
-test "each notice lasts six seconds, whatever came before it" (prompts: Prompts) {
-  set_time_limit(120s)
-  var terminal = Terminal()
-  _ = terminal.press(" w")
-  for (prompt, tenths) in prompts {
-    expect terminal.press(prompt.keys).contains(prompt.notice)
-    expect terminal.after(100ms * tenths).contains(prompt.notice) == (tenths < 60)
-  }
-}
-
-type Side = first | second
-type Move = change(Side) | save(Side) | reload(Side) | remove_file
-type Moves = List<Move> where it.size <= 12
-
-// Two copies of the program, each with an island of its own, that use one file.
-fn two_copies() -> List<Terminal> {
-  [Terminal(), Terminal { ..Terminal(), app: App { timelines: Timelines(2) } }]
-}
-
-fn world_in_file() -> Timelines? {
-  save_file.decode(try Fs.files.get("island.world")).newest() catch _ { none }
-}
-
-fn play(edit copies: List<Terminal>, move: Move) {
-  match move {
-    :change(side) => run_steps(edit copies[Int(side)].app.timelines, 1)
-    :save(side) => _ = copies[Int(side)].press("w")
-    :reload(side) => _ = copies[Int(side)].press("ly")
-    :remove_file => _ = Fs.files.swap_remove("island.world")
-  }
-}
-
-test "a copy replaces the save that it last wrote or loaded, and no other" (moves: Moves) {
-  var copies = two_copies(), last_seen: List<Timelines?> = [none, none]
-  for move in moves {
-    var expected = world_in_file()
-    match move {
-      :save(side) if expected is none or expected == last_seen[Int(side)] => {
-        expected = copies[Int(side)].app.timelines
-        last_seen[Int(side)] = expected
-      }
-      :reload(side) if expected is not none => last_seen[Int(side)] = expected
-      :remove_file => expected = none
-      else => {}
-    }
-
-    play(edit copies, move)
-    is_as_expected = world_in_file() == expected
-    expect is_as_expected
-  }
-}
-
-test "q and l ask exactly when the file doesn't hold the running world" (
-  moves: Moves,
-  is_spoiled: Bool,
-  is_quitting: Bool,
-) {
-  var copies = two_copies()
-  _ = copies[0].press("w")
-  for move in moves { play(edit copies, move) }
-  if is_spoiled { Fs.files["island.world"] = copy "shopping list".bytes }
-  is_safe = world_in_file() == copies[0].app.timelines
-  _ = copies[0].press(if is_quitting { "q" } else { "l" })
-  expect (copies[0].app.question is none) == is_safe
-  expect copies[0].session.has_quit() == (is_quitting and is_safe)
+  expect terminal.wait(3).contains("Year 0") and terminal.app.world().now == 3
+  _ = terminal.press(" ")
+  expect terminal.wait(3).contains("paused") and terminal.app.world().now == 3
+  _ = terminal.press("5")
+  expect terminal.wait(2).contains("Year 5") and terminal.app.world().now == 123
 }
 
 test "once there are two timelines, every screen says which is running" {
@@ -192,6 +71,42 @@ test "at any width, each number in the top two rows is whole or is left out" (
   }
 }
 
+test "single keys turn the dials" {
+  var terminal = Terminal()
+  screen = terminal.press("nnNnSrrRdd")
+  expect screen.contains("north -6°C") and screen.contains("south +3°C")
+  expect screen.contains("sea +10 m") and screen.contains("West Vale rain -40")
+}
+
+test "the valley that's dried is the one nearest the cursor" {
+  var terminal = Terminal()
+  expect terminal.press(right.repeat(12) + "d").contains("East Vale rain -20")
+}
+
+test "it says when the island splits, and when a dial is at its end" {
+  var terminal = Terminal()
+  expect any _ in 0..7 { terminal.press("r").contains("split into 3 islands") }
+  expect terminal.press("r".repeat(20)).contains("no further")
+  expect terminal.after(notice_time).contains("Sea, nearest West Vale")
+}
+
+test "news has the year when it happened, though the beat runs on past it" {
+  set_time_limit(120s)
+  var terminal = Terminal.on_island(5)
+  run_to_year(edit terminal.app.timelines, 199)
+  _ = terminal.press("5")
+  screen = terminal.wait(1)
+  expect screen.starts_with("Year 201") and screen.contains("Year 200: the Plodding Snitdle has")
+  run_to_year(edit terminal.app.timelines, 348)
+  expect terminal.wait(1).contains("Year 348: the last Dwarf Snitdle has died.")
+}
+
+test "it pauses and says so when the last animal dies" {
+  var terminal = Terminal()
+  _ = terminal.press("n".repeat(10) + "s".repeat(10) + "5")
+  expect terminal.wait(2).contains("has died. Nothing is left alive.") and terminal.app.is_paused
+}
+
 test "a dead island says how to go back, for as long as it's dead and after a reload" {
   var terminal = Terminal()
   _ = terminal.press("n".repeat(10) + "s".repeat(10) + "5")
@@ -201,4 +116,32 @@ test "a dead island says how to go back, for as long as it's dead and after a re
 
   // 25 years before the end would be before year 0.
   expect terminal.press("tb").contains("? 0\n") and terminal.press("\r").contains("400 animals")
+}
+
+test "a second w says that it saved for six seconds, like the first" {
+  var terminal = Terminal()
+  _ = terminal.press(" w")
+  _ = terminal.after(5s)
+  _ = terminal.press("w")
+  expect terminal.after(4s).contains("Saved year") and not terminal.after(3s).contains("Saved year")
+}
+
+table Prompt | keys: Str | notice: Str {
+  save       | "w"       | "Saved year"
+  reload     | "l"       | "Resumed in year"
+  compare    | "t\rt"    | "only one species"
+  erase      | "vev"     | "can't be erased"
+}
+
+type Pause = Int where 0 <= it <= 70
+type Prompts = List<(Prompt, Pause)> where it.size <= 6
+
+test "each notice lasts six seconds, whatever came before it" (prompts: Prompts) {
+  set_time_limit(120s)
+  var terminal = Terminal()
+  _ = terminal.press(" w")
+  for (prompt, tenths) in prompts {
+    expect terminal.press(prompt.keys).contains(prompt.notice)
+    expect terminal.after(100ms * tenths).contains(prompt.notice) == (tenths < 60)
+  }
 }

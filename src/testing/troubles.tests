@@ -30,3 +30,8 @@ pub fn hold(path: Path, time: Duration) {
     fail io.error(path, :canceled)
   }) catch _ {}
 }
+
+// The name that the first rescue of island.world gets, and then the second and so on.
+pub fn rescue_name(index: Int) -> Text {
+  if index == 0 { "island.world.rescued" } else { "island.world.rescued-{index + 1}" }
+}
