@@ -1,5 +1,9 @@
-// What's left when the program is stopped with no chance to ask. These tests run the real main on a
-// simulated machine, sometimes twice at once.
+// What the next start finds, after the program was stopped with no chance to ask. These tests run
+// whole programs on a simulated machine, one after another or two at once.
+//
+// A test of closing belongs here if it starts the program again. One that looks inside a single run
+// goes in screen.tests if it's about the terminal, and in closing_in_trouble.tests if it's about
+// the file.
 import tasks
 import unix { SignalKind }
 import extra/tui
@@ -259,6 +263,7 @@ test "however long a write takes, and whenever a signal comes, the world is kept
   })
 }
 
+// Nothing is closed here, but only this machine has a slow disk.
 test "a save that's slower than its notice still says so for six seconds" with scenarios {
   on_a_machine(() => {
     program = start("a.world --seed 5")
