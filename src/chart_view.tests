@@ -4,7 +4,7 @@ import unix { FileInfo }
 import ./climate
 import ./land { Region }
 import ./testing/running { run_steps, run_to_year }
-import ./testing/terminal { Terminal, has_row, left, right }
+import ./testing/terminal { Terminal, down, has_row, left, right, up }
 
 with Fs, Disk, FileInfo = FakeDisk.new()
 
@@ -149,5 +149,26 @@ test "after any flood, the legend has the latest count of each region that has a
       row = row_by_the_count(world, region, "timeline 1", gene)?.1 else "† timeline 1"
       expect legend(terminal.press("")) == [row]
     }
+  }
+}
+
+test "up and down change the chart's years, and it says so if there's no room for it" {
+  set_time_limit(300s)
+  var terminal = Terminal.in_year_400()
+  for (typed, first, last) in [
+    ("c", 200, 400),
+    (down, 350, 400),
+    (down, 350, 400),
+    (up, 200, 400),
+    (up, 0, 1000),
+    (up, 0, 400),
+    (up, 0, 400),
+  ] {
+    expect has_row(terminal.press(typed), "year {first} {last}")
+  }
+
+  for (columns, rows, fits) in [(80, 10, true), (41, 24, true), (80, 9, false), (40, 24, false)] {
+    screen = terminal.resize(columns, rows)
+    expect screen.contains("┤") == fits and screen.contains("There's no room for a chart.") != fits
   }
 }

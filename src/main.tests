@@ -50,3 +50,16 @@ test "it says so if there's no terminal" {
   Terminal.attached = false
   expect main() == 1 and Log.lines.any(line => line.contains("can't use the terminal"))
 }
+
+table Mistake | arguments: Str    | exit_code: u8 | message: Str {
+  bad_seed    | "--seed x"        | 2             | "--seed has to be an integer"
+  two_files   | "a.world b.world" | 2             | "too many arguments"
+  folder      | "."               | 1             | "it's a folder"
+}
+
+test "a mistake in the command line is explained, and nothing is written" {
+  mistake = each(Mistake.all)
+  Env.arguments = mistake.arguments.words().map(word => copy word)
+  expect main() == mistake.exit_code and Fs.files.is_empty()
+  expect Log.lines.any(line => line.contains(mistake.message))
+}

@@ -12,6 +12,24 @@ test "the animals are on the map, and a wide screen lists their species" {
   expect Terminal(120, 30).press("").contains("400 × small grazer")
 }
 
+test "from 100 columns, the list has as many species as fit, and counts the rest" {
+  set_time_limit(300s)
+  var terminal = Terminal.in_year_400()
+  listed = [
+    "Meadow Jerpa",
+    "191 × tiny grazer",
+    "Keen Snitdle",
+    "66 × giant omnivore",
+    "Plodding Snitdle",
+    "26 × sturdy omnivore",
+    "and 4 more",
+  ]
+  rows = terminal.resize(100, 12).lines()[2..9].map(row => copy row.trim())
+  for index, text in listed { expect rows[index].ends_with(text) }
+  narrower = terminal.resize(99, 12)
+  expect not listed.any(text => narrower.contains(text))
+}
+
 test "a screen of any size can be drawn" (columns: u8, rows: u8, is_zoomed: Bool) {
   var terminal = Terminal(columns, rows / 4)
   _ = terminal.press(if is_zoomed { "z" } else { "" })

@@ -1,7 +1,7 @@
 // The family tree, which t opens. branches.tests has its diagram, and story.tests its stories.
 import system { FakeDisk }
 import unix { FileInfo }
-import ./testing/terminal { Terminal, down, left, right }
+import ./testing/terminal { Terminal, down, end_key, home_key, left, page_down, page_up, right }
 
 with Fs, Disk, FileInfo = FakeDisk.new()
 
@@ -30,4 +30,29 @@ test "the tree says that a species died of the heat" {
   screen = terminal.press("t")
   expect screen.contains("the last one died of the heat")
   expect screen.contains("Last 30 deaths: heat 30.")
+}
+
+test "keys move the selection through the tree, and it says so if there's no room for it" {
+  set_time_limit(300s)
+  var terminal = Terminal.in_year_400()
+  for (typed, name, row) in [
+    ("t" + end_key, "Plodding Snitdle", 10),
+    (right, "Meadow Jerpa", 1),
+    (left, "Meadow Jerpa", 1),
+    (page_down, "Plodding Snitdle", 10),
+    (left, "Dwarf Snitdle", 7),
+    (page_up, "Meadow Jerpa", 1),
+    (down + down, "Plodding Jerpa", 3),
+    (right, "Keen Snitdle", 5),
+    (home_key, "Meadow Jerpa", 1),
+  ] {
+    screen = terminal.press(typed)
+    expect screen.contains("▸ {name} ") and screen.contains(" {row} of 10")
+  }
+
+  for (columns, rows, fits) in [(80, 15, true), (34, 24, true), (80, 14, false), (33, 24, false)] {
+    screen = terminal.resize(columns, rows)
+    expect screen.contains("▸ Meadow Jerpa") == fits
+    expect screen.contains("There's no room for the tree.") != fits
+  }
 }

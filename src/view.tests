@@ -90,6 +90,25 @@ test "it says when the island splits, and when a dial is at its end" {
   expect terminal.after(notice_time).contains("Sea, nearest West Vale")
 }
 
+test "each notch of the sea gives the climate, or the number of islands if that has changed" {
+  var terminal = Terminal.on_island(5)
+  _ = terminal.press(" ")
+  for (typed, notice) in [
+    ("r", "Climate: sea +10 m."),
+    ("r", "Climate: sea +20 m."),
+    ("r", "The land has split into 2 islands."),
+    ("r", "Climate: sea +40 m."),
+    ("r", "The land has split into 3 islands."),
+    ("R", "That leaves 2 islands."),
+    ("R", "Climate: sea +30 m."),
+    ("R", "That leaves 1 island."),
+    ("R", "Climate: sea +10 m."),
+    ("R", "Climate: untouched."),
+  ] {
+    expect terminal.press(typed).lines()[22].trim() == notice
+  }
+}
+
 test "news has the year when it happened, though the beat runs on past it" {
   set_time_limit(120s)
   var terminal = Terminal.on_island(5)

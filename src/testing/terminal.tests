@@ -49,6 +49,20 @@ pub fn Terminal.with_two_timelines() -> Terminal {
   terminal
 }
 
+// Island 5, untouched and paused at the start of year 400. It has had ten species.
+pub fn Terminal.in_year_400() -> Terminal {
+  var terminal = Terminal.on_island(5)
+  run_to_year(edit terminal.app.timelines, 400)
+  expect shows(terminal.press("b400\r"), 400, 2, 846)
+  terminal
+}
+
+// Returns the text on the screen at its new size.
+pub fn Terminal.resize(edit self, columns: Int, rows: Int) -> Text {
+  @session.resize((columns, rows))
+  @press("")
+}
+
 // Types the keys, and returns the text on the screen.
 pub fn Terminal.press(edit self, typed: Str) -> Text {
   @session.send_keys(typed, uses_alt: false)
