@@ -14,8 +14,8 @@ limits test/run.stet
 
 // The script writes a long world for the program to open.
 limits slow/long_timeline.stet
-  only slow/long_timeline, src/save_file may use files
+  only slow/long_timeline may use files
 
 // So does this one.
 limits slow/large_world.stet
-  only slow/large_world, src/save_file may use files
+  only slow/large_world may use files

@@ -5,7 +5,7 @@
 import exec
 import io
 import tasks
-import /src/save_file
+import /src/save_format
 import /src/timelines { Timelines }
 import /test/player { play }
 
@@ -31,7 +31,7 @@ fn check(path: Path) {
   var island = Timelines(5)
   while (io.stat(path)?.size else 0) < 322_000_000 {
     for _ in 0..250 { _ = island.run(24, spacing: 1) }
-    io.save(path, save_file.encode(island))
+    io.save(path, save_format.encode(island))
   }
 
   year = island.world().year()

@@ -4,7 +4,7 @@
 //     PROGRAM=tmp/main stet run slow/long_timeline.stet
 import io
 import /src/climate { Climate }
-import /src/save_file
+import /src/save_format
 import /src/timelines { Timelines }
 import /test/player { play_and_quit }
 
@@ -16,7 +16,7 @@ fn check(path: Path) {
   }
 
   // Each of these is as far from a snapshot as can be. The time includes the start and a save.
-  io.save(path, save_file.encode(island))
+  io.save(path, save_format.encode(island))
   for year in [1979, 989, 59] {
     started = Clock.monotonic()
     _ = play_and_quit(path.display(), [("", "Resumed"), ("b{year}\r", "begins"), ("w", "Saved")])

@@ -3,7 +3,8 @@ import ./chart { Chart }
 import ./climate { Dial, Direction }
 import ./creature { Creature, SpeciesId }
 import ./grid { Place }
-import ./save_file { SaveFile, Worlds }
+import ./save_file { SaveFile }
+import ./save_format { Worlds }
 import ./timelines { Timelines }
 import ./world { World, year_of }
 

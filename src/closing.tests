@@ -9,7 +9,7 @@ import unix { SignalKind }
 import extra/tui
 import server/scenarios { HostProcess, read_file_bytes, start_command, write_file }
 import ./main as island
-import ./save_file
+import ./save_format
 import ./testing/running { run_to_year }
 import ./timelines { Timelines }
 
@@ -59,7 +59,7 @@ fn contents(name: Str) -> List<u8> { read_file_bytes(name) else panic("there's n
 fn is_save_of(name: Str, seed: Int, years: Int) -> Bool {
   var timelines = Timelines(seed)
   run_to_year(edit timelines, years)
-  contents(name) == save_file.encode(timelines)
+  contents(name) == save_format.encode(timelines)
 }
 
 fn is_resumed(program: HostProcess, in_year: Int, saved_in: Int? = none) -> Bool {

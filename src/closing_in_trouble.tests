@@ -1,7 +1,7 @@
 // What closing the terminal writes and says, when something has happened to the world's file.
 import ./climate
 import ./main { run_and_meddle, saved }
-import ./save_file
+import ./save_format
 import ./testing/troubles { Trouble, cause, hold, rescue_name }
 import ./timelines { Timelines }
 
@@ -9,7 +9,7 @@ with main
 
 test "a signal doesn't put an unchanged world back over another copy's save" {
   run_as_written()
-  Fs.files["island.world"] = save_file.encode(Timelines(1))
+  Fs.files["island.world"] = save_format.encode(Timelines(1))
   Signals.after(2s, :hup)
   run_and_meddle(1s, () => cause(:another_save))
   expect saved().world().seed == 2
@@ -17,7 +17,7 @@ test "a signal doesn't put an unchanged world back over another copy's save" {
 
 test "a signal saves an unchanged world if its file is gone" {
   run_as_written()
-  Fs.files["island.world"] = save_file.encode(Timelines(1))
+  Fs.files["island.world"] = save_format.encode(Timelines(1))
   Signals.after(2s, :hup)
   run_and_meddle(1s, () => _ = Fs.files.swap_remove("island.world"))
   expect Fs.files.has("island.world") and saved().world().seed == 1
@@ -44,7 +44,7 @@ test "a file that's spoiled while the world runs is left alone when the terminal
 // Resumes island 1, cools its north, and gets a hangup once `meddle` has begun. Returns that world.
 fn close_in_trouble(meddle: concurrent fn()) -> Timelines {
   var world = Timelines(1)
-  Fs.files["island.world"] = save_file.encode(world)
+  Fs.files["island.world"] = save_format.encode(world)
   Stdin.after(1s, "n")
   Signals.after(3s, :hup)
   run_and_meddle(2s, meddle)
@@ -65,13 +65,13 @@ test "whatever is wrong with its file, the running world goes to the first name 
 
   name = rescue_name(is_taken.find(false) else is_taken.size)
   world = close_in_trouble(() => cause(trouble))
-  is_rescued = Fs.files.get(name) == save_file.encode(world)
+  is_rescued = Fs.files.get(name) == save_format.encode(world)
   expect is_rescued and Log.lines.any(line => line.ends_with(name))
 
   // Apart from that, the files are as they'd be if the program had never run.
   _ = Fs.files.swap_remove(name)
   left = copy Fs.files["island.world"]
-  Fs.files["island.world"] = save_file.encode(Timelines(1))
+  Fs.files["island.world"] = save_format.encode(Timelines(1))
   cause(trouble)
   is_untouched = Fs.files["island.world"] == left
   taken = is_taken.count(each => each)
@@ -85,14 +85,14 @@ test "a file that another program holds is waited for, but only for 5 seconds" {
   world = close_in_trouble(() => hold("island.world", 1s + held_after_hangup))
 
   is_kept = saved() == world
-  is_rescued = Fs.files.get(rescue_name(0)) == save_file.encode(world)
+  is_rescued = Fs.files.get(rescue_name(0)) == save_format.encode(world)
   expect is_kept == (held_after_hangup < 5s) and is_rescued != is_kept
 }
 
 test "if no file can be written, it says why, and the save is still whole" {
   run_as_written()
   _ = close_in_trouble(() => Fs.free_bytes = 100)
-  expect Fs.files.size == 1 and Fs.files["island.world"] == save_file.encode(Timelines(1))
+  expect Fs.files.size == 1 and Fs.files["island.world"] == save_format.encode(Timelines(1))
   expect Log.lines.any(
     line => line.contains(`rescue the running world to "island.world.rescued": `)
   )

@@ -26,7 +26,9 @@ pub fn run_and_meddle(after: Duration, meddle: concurrent fn()) {
 }
 
 // What the next start would resume.
-pub fn saved(name: Str = "island.world") -> Timelines { save_file.decode(Fs.files[name]).newest() }
+pub fn saved(name: Str = "island.world") -> Timelines {
+  save_format.decode(Fs.files[name]).newest()
+}
 
 // What a start does before the screen opens.
 pub fn start(seed: Int?) -> App { open("island.world", seed) }

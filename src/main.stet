@@ -8,13 +8,14 @@ import unix
 import extra/term_ui as ui
 import ./app { App }
 import ./save_file { SaveFile }
+import ./save_format
 import ./saving
 import ./screen
 import ./view
 
 // A file is only ever replaced if it held a world that could be read.
 claim before save_file.replace_if_unchanged(seen, _, _) {
-  if seen.bytes is some(found) { save_file.decode(found) succeeds }
+  if seen.bytes is some(found) { save_format.decode(found) succeeds }
 }
 
 // The only other write is a rescue, which makes a new file. Nothing is ever removed.
@@ -40,7 +41,7 @@ fn open(path: Path, seed: Int?) -> App {
     fail Failure {
       message: match e {
         io.Error(problem) => "can't read {problem}"
-        save_file.Unusable(problem) => "can't resume {path.display()}: {problem.message}"
+        save_format.Unusable(problem) => "can't resume {path.display()}: {problem.message}"
       },
     }
   }
@@ -75,7 +76,7 @@ fn keep_running_world(edit app: App, path: Path) {
   app.file.keep(path, app.timelines) catch e {
     reason: LogLine = match e {
       io.Error(problem) => "can't save {problem}"
-      save_file.Unusable(problem) => "can't save over {path.display()}: {problem.message}"
+      save_format.Unusable(problem) => "can't save over {path.display()}: {problem.message}"
     }
 
     rescued = save_file.rescue(path, app.timelines) catch problem {

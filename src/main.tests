@@ -40,7 +40,7 @@ test "a file that isn't a world is left alone" {
 
 test "a new island never replaces a saved one" {
   run_as_written()
-  Fs.files["island.world"] = save_file.encode(Timelines(1))
+  Fs.files["island.world"] = save_format.encode(Timelines(1))
   Env.arguments = ["--seed", "2"]
   expect main() == 1 and saved().world().seed == 1
   expect Log.lines.any(line => line.contains("already holds a world"))

@@ -1,76 +1,9 @@
-// The file that a world is saved in: a signature, a checksum, and then the Worlds. A world is all
-// of an island's timelines. An unsaved one that's kept goes in the same file as the save, so that
-// one write changes both or neither.
-import bytes { Bytes }
-import crc
+// What this copy of the program may do to a world's file. It replaces only one that it loaded or
+// wrote. save_format.stet has the file's layout.
 import file_changes
 import io
+import ./save_format { Unusable, Worlds, checksum_of, decode, encode }
 import ./timelines { Timelines }
-import ./world { World }
-
-const signature = "island world+"
-const header_size = signature.size + 4
-
-// Before there were timelines, a save with no unsaved world beside it was just a World.
-const signature_of_lone_world = "island world\n"
-
-expect signature_of_lone_world.size == signature.size
-
-// What a file holds.
-pub data Worlds {
-  save: Timelines,
-  // The world that was running when the program was stopped with no chance to ask.
-  unsaved: Timelines? = none,
-}
-
-Worlds is Bytes {
-  is_saved = true
-  version = 2
-  fn upgrade(take old: WorldsV1) -> Worlds {
-    Worlds {
-      save: Timelines.without_past(old.save),
-      unsaved: old.unsaved.map(world => Timelines.without_past(world)),
-    }
-  }
-}
-
-// From before there were timelines.
-data WorldsV1 { save: World, unsaved: World? = none }
-
-WorldsV1 is Bytes
-
-// The one that a start resumes.
-pub fn Worlds.newest(self) -> Timelines { @unsaved else @save }
-
-// What's wrong with the contents of a file.
-pub table Unusable | message: LogLine {
-  not_a_world      | "it isn't a saved world"
-  damaged          | "it's damaged"
-  another_save     | "it holds another save"
-}
-
-pub fn encode(save: Timelines, unsaved: Timelines? = none) -> List<u8> {
-  claim decode(result) == Worlds { save, unsaved }
-
-  seal(signature, bytes.encode(Worlds { save, unsaved }))
-}
-
-fn seal(start: Str, body: [u8]) -> List<u8> { concat([start, crc.crc32(0, body).le_bytes(), body]) }
-
-pub fn decode(contents: [u8]) -> Worlds {
-  is_lone_world = contents.starts_with(signature_of_lone_world)
-  if not is_lone_world and not contents.starts_with(signature) { fail Unusable.not_a_world }
-
-  checksum = contents.le32(signature.size) else fail Unusable.damaged
-  body = contents[header_size..]
-  if crc.crc32(0, body) != checksum { fail Unusable.damaged }
-  if not is_lone_world {
-    return bytes.try_decode<Worlds>(body) else fail Unusable.damaged
-  }
-
-  save = bytes.try_decode<World>(body) else fail Unusable.damaged
-  Worlds { save: Timelines.without_past(save) }
-}
 
 // Writes of one file take turns. A copy of the program that's stuck in one mustn't hang this one.
 // These limit only the wait for a turn, since a large world can take any time to write.
@@ -86,8 +19,6 @@ pub type SaveFile {
 }
 
 pub fn SaveFile.new() -> SaveFile { SaveFile {} }
-
-fn checksum_of(contents: [u8]) -> u32 { contents.le32(signature.size) else panic("it's a world") }
 
 fn SaveFile.is_own(self, checksum: u32) -> Bool { @latest == checksum or @unsure.has(checksum) }
 

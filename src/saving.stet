@@ -2,7 +2,7 @@
 import io
 import extra/term_ui as ui
 import ./app { App }
-import ./save_file
+import ./save_format
 
 // This pauses, since the island's news would soon replace the message. It gets one row, so a path
 // goes last, where it can't push the reason off the screen.
@@ -16,7 +16,7 @@ pub fn save(edit app: App, path: Path) -> Bool {
   app.file.save(path, app.timelines) catch e {
     warn(edit app, match e {
       io.Error(problem) => "Not saved: {problem.reason}: {problem.path}"
-      save_file.Unusable(problem) =>
+      save_format.Unusable(problem) =>
         "Not saved over the file: {problem.message}. Move it away: {path.display()}"
     })
 
@@ -31,7 +31,7 @@ pub fn reload(edit app: App, path: Path) {
   saved = app.file.go_back(path) catch e {
     warn(edit app, match e {
       io.Error(problem) => "Not loaded: {problem.reason}: {problem.path}"
-      save_file.Unusable(problem) => "Not loaded: {problem.message}."
+      save_format.Unusable(problem) => "Not loaded: {problem.message}."
     })
 
     return

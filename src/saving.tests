@@ -101,7 +101,7 @@ test "turning a dial back to the save doesn't leave a stale unsaved world for th
   var terminal = Terminal.with_unsaved("n")
   expect terminal.press("Nq").contains("Save this world") and terminal.app.timelines == Timelines(1)
   terminal.app.file.keep(terminal.path, terminal.app.timelines)
-  expect Fs.files["island.world"] == save_file.encode(Timelines(1))
+  expect Fs.files["island.world"] == save_format.encode(Timelines(1))
 }
 
 test "a refused save says why, even if the file's name is as wide as the screen" {
@@ -129,7 +129,7 @@ test "whatever its file is called, a save or a reload that fails says why" (
   var terminal = Terminal()
   name = "x".repeat(length)
   terminal.path = "worlds/{name}"
-  Fs.files["worlds/{name}"] = save_file.encode(terminal.app.timelines)
+  Fs.files["worlds/{name}"] = save_format.encode(terminal.app.timelines)
   cause(trouble, terminal.path)
   screen = terminal.press(if is_saving { "w" } else { "ly" })
   expect screen.contains(if is_saving { "Not saved" } else { "Not loaded" })

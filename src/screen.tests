@@ -1,6 +1,6 @@
 // What a signal or Ctrl-Z does to the terminal, and what a stalled terminal does to a signal.
 import ./main { run_and_meddle, saved }
-import ./save_file
+import ./save_format
 
 with main
 
@@ -95,7 +95,7 @@ test "whenever the terminal stalls, a signal ends the program soon, and its worl
   set_time_limit(120s)
   signal: unix.SignalKind = if is_hangup { :hup } else { :term }
   stop_in_a_stall(if has_save { " wn" } else { " n" }, room, pastime.keys, signal)
-  kept = save_file.decode(Fs.files["island.world"])
+  kept = save_format.decode(Fs.files["island.world"])
   expect kept.newest().world().land.climate.north == -3 and (kept.unsaved is not none) == has_save
   expect Fs.files.size == 1
 }

@@ -5,7 +5,7 @@ import unix { FileInfo }
 import extra/term_ui as ui
 import ./app { App }
 import ./main as island
-import ./save_file
+import ./save_format
 import ./testing/running { run_steps }
 import ./testing/terminal { Terminal }
 import ./testing/troubles { rescue_name }
@@ -50,7 +50,7 @@ fn two_copies() -> List<Terminal> {
 }
 
 fn world_in_file() -> Timelines? {
-  save_file.decode(try Fs.files.get("island.world")).newest() catch _ { none }
+  save_format.decode(try Fs.files.get("island.world")).newest() catch _ { none }
 }
 
 test "a copy replaces the save that it last wrote or loaded, and no other" (moves: MovesWhileOpen) {
@@ -109,7 +109,7 @@ fn Model.matches_files(self) -> Bool {
   offer() == @file
     and Fs.files.size == @rescued.size + (if @file is none { 0 } else { 1 })
     and every index, world in @rescued {
-      Fs.files.get(rescue_name(index)) == save_file.encode(world)
+      Fs.files.get(rescue_name(index)) == save_format.encode(world)
     }
 }
 

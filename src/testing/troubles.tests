@@ -3,7 +3,7 @@ import io
 import system { FakeDisk }
 import tasks
 import unix { FileInfo }
-import ../save_file
+import ../save_format
 import ../timelines { Timelines }
 
 with Fs, Disk, FileInfo = FakeDisk.new()
@@ -17,8 +17,8 @@ pub fn cause(trouble: Trouble, path: Path = "island.world") {
     :spoiled => Fs.files[name] = copy "shopping list".bytes
     :cut_short => Fs.files[name].truncate(1000)
     :denied => Fs.denied.push(name)
-    :another_save => Fs.files[name] = save_file.encode(Timelines(2))
-    :another_kept => Fs.files[name] = save_file.encode(Timelines(1), Timelines(2))
+    :another_save => Fs.files[name] = save_format.encode(Timelines(2))
+    :another_kept => Fs.files[name] = save_format.encode(Timelines(1), Timelines(2))
     :another_is_stuck => hold(path, 1m)
   }
 }
