@@ -5,7 +5,8 @@ limits src/main.stet
   // A rescued world goes beside the file that's named, in any folder, and no narrower entry covers
   // that. The claims in src/main.stet and src/view.stet say which files are written.
   may edit anything
-  only src/save_file may use files
+  only src/rescue, src/safe_file may use files
+  only src/save_file may use src/safe_file.stet
   only src/speciation may use src/creature.Creature.join_species
 
 // The script spoils a save behind the program's back.

@@ -7,6 +7,8 @@ import sockets
 import unix
 import extra/term_ui as ui
 import ./app { App }
+import ./rescue
+import ./safe_file
 import ./save_file { SaveFile }
 import ./save_format
 import ./saving
@@ -14,13 +16,13 @@ import ./screen
 import ./view
 
 // A file is only ever replaced if it held a world that could be read.
-claim before save_file.replace_if_unchanged(seen, _, _) {
+claim before safe_file.replace_if_unchanged(seen, _, _) {
   if seen.bytes is some(found) { save_format.decode(found) succeeds }
 }
 
 // The only other write is a rescue, which makes a new file. Nothing is ever removed.
-claim never uses files except [files.read, save_file.replace_if_unchanged, io.save_new]
-claim never uses io.save_new except [save_file.rescue]
+claim never uses files except [files.read, safe_file.replace_if_unchanged, io.save_new]
+claim never uses io.save_new except [rescue.save_beside]
 
 // Only a key can replace the save.
 claim never uses SaveFile.save except [saving.save]
@@ -59,18 +61,18 @@ fn open(path: Path, seed: Int?) -> App {
 // For when there was no chance to ask, as when the terminal is closed.
 fn keep_running_world(edit app: App, path: Path) {
   // Whatever it writes, the save is still the one that was in the file.
-  claim before save_file.replace_if_unchanged(seen, replaced, written) {
+  claim before safe_file.replace_if_unchanged(seen, replaced, written) {
     replaced == path and save_file.keeps_save(seen, written)
   }
 
-  claim before save_file.rescue(beside, rescued) {
+  claim before rescue.save_beside(beside, rescued) {
     beside == path and rescued == (old app).timelines
   }
 
   // It gives up only if no new file can be written either.
   claim if fails { io.save_new failed _ }
   claim if succeeds {
-    SaveFile.keep(world: (old app).timelines) returned _ or save_file.rescue returned _
+    SaveFile.keep(world: (old app).timelines) returned _ or rescue.save_beside returned _
   }
 
   app.file.keep(path, app.timelines) catch e {
@@ -79,7 +81,7 @@ fn keep_running_world(edit app: App, path: Path) {
       save_format.Unusable(problem) => "can't save over {path.display()}: {problem.message}"
     }
 
-    rescued = save_file.rescue(path, app.timelines) catch problem {
+    rescued = rescue.save_beside(path, app.timelines) catch problem {
       fail Failure { message: "{reason}, and can't rescue the running world to {problem}" }
     }
 

@@ -1,13 +1,14 @@
 // What this copy of the program may do to a world's file. It replaces only one that it loaded or
-// wrote. save_format.stet has the file's layout.
+// wrote. save_format.stet has the file's layout, and safe_file.stet does the replacing.
 import file_changes
 import io
+import ./safe_file
 import ./save_format { Unusable, Worlds, checksum_of, decode, encode }
 import ./timelines { Timelines }
 
 // Writes of one file take turns. A copy of the program that's stuck in one mustn't hang this one.
 // These limit only the wait for a turn, since a large world can take any time to write.
-const wait_to_save = 30s
+pub const wait_to_save = 30s
 const wait_to_keep = 5s
 
 // What this copy of the program knows of its file, which other copies may be using too.
@@ -25,7 +26,7 @@ fn SaveFile.is_own(self, checksum: u32) -> Bool { @latest == checksum or @unsure
 // Makes this world the save, in place of the last one and of any unsaved world beside it.
 pub fn SaveFile.save(edit self, path: Path, world: Timelines) {
   // It writes this world, over nothing but a readable save of its own.
-  claim before replace_if_unchanged(seen, replaced, written) {
+  claim before safe_file.replace_if_unchanged(seen, replaced, written) {
     replaced == path and decode(written) == Worlds { save: world } and (old self).may_replace(seen)
   }
 
@@ -34,15 +35,16 @@ pub fn SaveFile.save(edit self, path: Path, world: Timelines) {
 
 // Has the next start resume this world. It becomes the save only if there's no file yet.
 pub fn SaveFile.keep(edit self, path: Path, world: Timelines) {
-  claim before replace_if_unchanged(seen, replaced, written) {
+  claim before safe_file.replace_if_unchanged(seen, replaced, written) {
     replaced == path
       and (old self).may_replace(seen)
       and keeps_save(seen, written)
       and decode(written).newest() == world
   }
 
-  refuse_pipe(path)
-  contents = read_if_present(path) else return @write(path, Worlds { save: world }, wait_to_keep)
+  safe_file.refuse_pipe(path)
+  contents =
+    safe_file.read_if_present(path) else return @write(path, Worlds { save: world }, wait_to_keep)
   found = decode(contents)
   kept = Worlds { save: found.save, unsaved: if world == found.save { none } else { world } }
   is_kept_already = if @is_own(checksum_of(contents)) {
@@ -57,11 +59,11 @@ pub fn SaveFile.keep(edit self, path: Path, world: Timelines) {
 // Loads the file for going back to its save, and so removes this copy's unsaved world from it. One
 // that another copy kept counts as that copy's save, so it stays, and is loaded.
 pub fn SaveFile.go_back(edit self, path: Path) -> Worlds? {
-  claim before replace_if_unchanged(seen, replaced, written) {
+  claim before safe_file.replace_if_unchanged(seen, replaced, written) {
     replaced == path and (old self).may_replace(seen) and keeps_save(seen, written)
   }
 
-  contents = try read_if_present(path)
+  contents = try safe_file.read_if_present(path)
   var found = decode(contents)
   if found.unsaved is not none and @is_own(checksum_of(contents)) {
     found.unsaved = none
@@ -95,7 +97,7 @@ fn SaveFile.write(
   wait: Duration,
   may_change_save: Bool = false,
 ) {
-  claim before replace_if_unchanged(seen, replaced, written) {
+  claim before safe_file.replace_if_unchanged(seen, replaced, written) {
     replaced == path
       and decode(written) == worlds
       and (old self).may_replace(seen)
@@ -103,7 +105,7 @@ fn SaveFile.write(
   }
 
   contents = encode(worlds.save, worlds.unsaved)
-  replace_file(path, contents, wait, found => {
+  safe_file.replace_checked(path, contents, wait, found => {
     save = decode(found).save
     if not @is_own(checksum_of(found)) { fail Unusable.another_save }
     if not may_change_save and save != worlds.save { fail Unusable.another_save }
@@ -115,63 +117,9 @@ fn SaveFile.write(
   self = SaveFile { latest: checksum_of(contents) }
 }
 
-// If the file changes after `check` has passed it, it's checked again.
-fn replace_file(path: Path, contents: [u8], wait: Duration, check: fn([u8]) fails Unusable) {
-  loop {
-    refuse_pipe(path)
-    seen = file_changes.snapshot(path)
-    if seen.bytes is some(found) { check(found) }
-    replace_if_unchanged(seen, path, contents, wait) catch io.Error { reason: :changed, .. } {
-      continue
-    }
-
-    break
-  }
-}
-
-// Snapshot's own method can't limit the wait for a turn without limiting the write too.
-fn replace_if_unchanged(seen: file_changes.Snapshot, path: Path, contents: [u8], wait: Duration) {
-  claim before io.update(updated) { updated == path }
-  claim never uses files except [io.update]
-
-  io.update(path, wait: wait, found => {
-    claim if succeeds { found == seen.bytes and result == contents }
-
-    if found != seen.bytes { fail io.error(path, :changed) }
-    copy contents
-  })
-}
-
-// Saves the world in a new file beside the one at `path`, and returns where.
-pub fn rescue(path: Path, world: Timelines) -> Path {
-  claim before io.save_new(_, written, _) { decode(written) == Worlds { save: world } }
-  claim if succeeds { io.save_new(result) returned _ }
-
-  contents = encode(world)
-  var number = 1
-  loop {
-    rescued: Path = if number == 1 { "{path}.rescued" } else { "{path}.rescued-{number}" }
-    io.save_new(rescued, contents, wait: wait_to_save) catch io.Error { reason: :exists, .. } {
-      number += 1
-      continue
-    }
-
-    return rescued
-  }
-}
-
-// Reading one could wait for ever.
-fn refuse_pipe(path: Path) {
-  if io.stat(path)?.kind is some(:pipe) { fail io.error(path, :not_file) }
-}
-
-fn read_if_present(path: Path) -> List<u8>? {
-  io.read(path) catch io.Error { reason: :missing, .. } { none }
-}
-
 // Returns none if there's no such file.
 pub fn SaveFile.load(edit self, path: Path) -> Worlds? {
-  contents = try read_if_present(path)
+  contents = try safe_file.read_if_present(path)
   worlds = decode(contents)
   self = SaveFile { latest: checksum_of(contents) }
   worlds
@@ -181,6 +129,6 @@ pub fn SaveFile.load(edit self, path: Path) -> Worlds? {
 // since anything may have happened to the file since the last save. A file that can't be read is no
 // use, whatever the reason.
 pub fn SaveFile.holds(self, path: Path, world: Timelines) -> Bool {
-  found = decode(io.read(path)) catch _ { return false }
+  found = decode(safe_file.read_if_present(path) else return false) catch _ { return false }
   found.save == world and found.unsaved is none and @unsure.is_empty()
 }

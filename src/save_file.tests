@@ -3,6 +3,7 @@ import sim
 import system { FakeDisk, FakeLog }
 import tasks
 import unix { FileControl, FileInfo }
+import ./rescue
 import ./save_format { old_file }
 import ./testing/running { run_steps }
 import ./world { World }
@@ -123,7 +124,7 @@ test "of the copies that are closed at the same time, one is kept and the rest a
     _ = tasks.map(worlds, world => {
       var own = copy file
       own.keep("island.world", world) catch Unusable.another_save {
-        _ = rescue("island.world", world)
+        _ = rescue.save_beside("island.world", world)
       }
     })
   })
@@ -132,46 +133,6 @@ test "of the copies that are closed at the same time, one is kept and the rest a
   found = names.map(name => decode(Fs.files[name]))
   expect Fs.files.size == 3 and worlds.all(world => found.any(each => each.newest() == world))
   expect found[0].save == Timelines.without_past(islands[0])
-}
-
-// A few bytes stand in for a world in the next two tests, so that there's time to try every fault.
-fn replace_stand_in(contents: Str) -> Bool {
-  replace_file("island.world", contents, wait_to_save, found => {
-    if not found.ends_with(" world") { fail Unusable.not_a_world }
-  }) catch _ {
-    return false
-  }
-
-  true
-}
-
-test "no fault tears a file, or lets an unreadable one be replaced"
-    with Fs, Disk, FileInfo = FakeDisk.new() {
-  earlier = each("old world", "shopping list")
-  io.save("island.world", earlier)
-  is_saved = simulate(() => sim.with_crashes(() => replace_stand_in("new world")))
-  Disk.restart(Sim.below(9))
-  found = Fs.files["island.world"]
-  expect (found == "new world" and earlier == "old world") or (found == earlier and not is_saved)
-}
-
-test "writes that pass their check take turns, and all succeed"
-    with Fs, Disk, FileInfo = FakeDisk.new() {
-  worlds = ["first world", "second world", "third world"]
-  outcomes = simulate(only: [], () => tasks.map(worlds, contents => replace_stand_in(contents)))
-  expect outcomes == [true, true, true]
-  expect worlds.any(contents => Fs.files["island.world"] == contents)
-}
-
-test "a file that's spoiled in the middle of a save is left alone"
-    with Fs, Disk, FileInfo = FakeDisk.new() {
-  io.save("island.world", "old world")
-  expect replace_file("island.world", "new world", wait_to_save, found => {
-    if found != "old world" { fail Unusable.not_a_world }
-    Fs.files["island.world"] = copy "shopping list".bytes
-  }) fails Unusable.not_a_world
-
-  expect Fs.files["island.world"] == "shopping list"
 }
 
 test "a pipe in the file's place is refused, and not waited for"

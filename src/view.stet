@@ -11,7 +11,7 @@ import ./keys
 import ./map_view
 import ./paint
 import ./questions
-import ./save_file
+import ./safe_file
 import ./saving
 import ./timelines_view
 import ./tree_view
@@ -22,7 +22,7 @@ const tick = 1ms
 // This runs again after every key or timer, so change the state only inside a handler.
 pub fn show(edit app: App, path: Path) {
   // No key writes any file but the world's own.
-  claim before save_file.replace_if_unchanged(_, replaced, _) { replaced == path }
+  claim before safe_file.replace_if_unchanged(_, replaced, _) { replaced == path }
 
   ui.intercept_keys(event => {
     match event {
