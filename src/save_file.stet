@@ -23,6 +23,35 @@ pub fn SaveFile.new() -> SaveFile { SaveFile {} }
 
 fn SaveFile.is_own(self, checksum: u32) -> Bool { @latest == checksum or @unsure.has(checksum) }
 
+fn SaveFile.note_own(edit self, contents: [u8]) {
+  self = SaveFile { latest: checksum_of(contents) }
+}
+
+fn SaveFile.note_unsure(edit self, contents: [u8]) { @unsure.push(checksum_of(contents)) }
+
+// Returns the save in a file that's about to be replaced, and fails unless this copy may do that.
+fn SaveFile.own_save(self, contents: [u8]) -> Timelines {
+  save = decode(contents).save
+  if not @is_own(checksum_of(contents)) { fail Unusable.another_save }
+  save
+}
+
+// Returns none if there's no such file.
+pub fn SaveFile.load(edit self, path: Path) -> Worlds? {
+  contents = try safe_file.read_if_present(path)
+  worlds = decode(contents)
+  @note_own(contents)
+  worlds
+}
+
+// Whether this world is the file's save, and the one that the next start would resume. It looks,
+// since anything may have happened to the file since the last save. A file that can't be read is no
+// use, whatever the reason.
+pub fn SaveFile.holds(self, path: Path, world: Timelines) -> Bool {
+  found = decode(safe_file.read_if_present(path) else return false) catch _ { return false }
+  found.save == world and found.unsaved is none and @unsure.is_empty()
+}
+
 // Makes this world the save, in place of the last one and of any unsaved world beside it.
 pub fn SaveFile.save(edit self, path: Path, world: Timelines) {
   // It writes this world, over nothing but a readable save of its own.
@@ -30,7 +59,15 @@ pub fn SaveFile.save(edit self, path: Path, world: Timelines) {
     replaced == path and decode(written) == Worlds { save: world } and (old self).may_replace(seen)
   }
 
-  @write(path, Worlds { save: world }, wait_to_save, may_change_save: true)
+  contents = encode(world)
+  safe_file.replace_checked(path, contents, wait_to_save, found => {
+    _ = @own_save(found)
+  }) catch io.Error(problem) {
+    @note_unsure(contents)
+    fail problem
+  }
+
+  @note_own(contents)
 }
 
 // Has the next start resume this world. It becomes the save only if there's no file yet.
@@ -43,17 +80,18 @@ pub fn SaveFile.keep(edit self, path: Path, world: Timelines) {
   }
 
   safe_file.refuse_pipe(path)
-  contents =
-    safe_file.read_if_present(path) else return @write(path, Worlds { save: world }, wait_to_keep)
+  contents = safe_file.read_if_present(path)
+    else return @write_keeping_save(path, Worlds { save: world }, wait_to_keep)
   found = decode(contents)
-  kept = Worlds { save: found.save, unsaved: if world == found.save { none } else { world } }
-  is_kept_already = if @is_own(checksum_of(contents)) {
-    found == kept and @unsure.is_empty()
-  } else {
-    world == found.save or found == kept
-  }
 
-  if not is_kept_already { @write(path, kept, wait_to_keep) }
+  // Another copy's file can't be replaced. But if it has this world, there's nothing to rescue.
+  if not @is_own(checksum_of(contents)) and found.has(world) { return }
+
+  // A file that's right already needs no write, unless one has failed, and it may not be on the
+  // disk.
+  kept = Worlds { save: found.save, unsaved: if world == found.save { none } else { world } }
+  if found == kept and @unsure.is_empty() { return }
+  @write_keeping_save(path, kept, wait_to_keep)
 }
 
 // Loads the file for going back to its save, and so removes this copy's unsaved world from it. One
@@ -67,12 +105,32 @@ pub fn SaveFile.go_back(edit self, path: Path) -> Worlds? {
   var found = decode(contents)
   if found.unsaved is not none and @is_own(checksum_of(contents)) {
     found.unsaved = none
-    @write(path, found, wait_to_save)
+    @write_keeping_save(path, found, wait_to_save)
   } else {
-    self = SaveFile { latest: checksum_of(contents) }
+    @note_own(contents)
   }
 
   found
+}
+
+// Changes only what's beside the save. So it fails if the save isn't the one that it's given.
+fn SaveFile.write_keeping_save(edit self, path: Path, worlds: Worlds, wait: Duration) {
+  claim before safe_file.replace_if_unchanged(seen, replaced, written) {
+    replaced == path
+      and decode(written) == worlds
+      and (old self).may_replace(seen)
+      and keeps_save(seen, written)
+  }
+
+  contents = encode(worlds.save, worlds.unsaved)
+  safe_file.replace_checked(path, contents, wait, found => {
+    if @own_save(found) != worlds.save { fail Unusable.another_save }
+  }) catch io.Error(problem) {
+    @note_unsure(contents)
+    fail problem
+  }
+
+  @note_own(contents)
 }
 
 // The file is missing, or else it can be read, and this copy wrote or loaded it.
@@ -86,49 +144,4 @@ spec fn SaveFile.may_replace(self, seen: file_changes.Snapshot) -> Bool {
 
 pub spec fn keeps_save(seen: file_changes.Snapshot, written: [u8]) -> Bool fails Unusable {
   if seen.bytes is some(found) { decode(written).save == decode(found).save } else { true }
-}
-
-// The file holds either its old worlds or the new ones, even if the power fails. If it holds
-// anything that this copy didn't write or load, this fails and leaves it alone.
-fn SaveFile.write(
-  edit self,
-  path: Path,
-  worlds: Worlds,
-  wait: Duration,
-  may_change_save: Bool = false,
-) {
-  claim before safe_file.replace_if_unchanged(seen, replaced, written) {
-    replaced == path
-      and decode(written) == worlds
-      and (old self).may_replace(seen)
-      and (may_change_save or keeps_save(seen, written))
-  }
-
-  contents = encode(worlds.save, worlds.unsaved)
-  safe_file.replace_checked(path, contents, wait, found => {
-    save = decode(found).save
-    if not @is_own(checksum_of(found)) { fail Unusable.another_save }
-    if not may_change_save and save != worlds.save { fail Unusable.another_save }
-  }) catch io.Error(problem) {
-    @unsure.push(checksum_of(contents))
-    fail problem
-  }
-
-  self = SaveFile { latest: checksum_of(contents) }
-}
-
-// Returns none if there's no such file.
-pub fn SaveFile.load(edit self, path: Path) -> Worlds? {
-  contents = try safe_file.read_if_present(path)
-  worlds = decode(contents)
-  self = SaveFile { latest: checksum_of(contents) }
-  worlds
-}
-
-// Whether this world is the file's save, and the one that the next start would resume. It looks,
-// since anything may have happened to the file since the last save. A file that can't be read is no
-// use, whatever the reason.
-pub fn SaveFile.holds(self, path: Path, world: Timelines) -> Bool {
-  found = decode(safe_file.read_if_present(path) else return false) catch _ { return false }
-  found.save == world and found.unsaved is none and @unsure.is_empty()
 }

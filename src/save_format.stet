@@ -39,6 +39,8 @@ WorldsV1 is Bytes
 // The one that a start resumes.
 pub fn Worlds.newest(self) -> Timelines { @unsaved else @save }
 
+pub fn Worlds.has(self, world: Timelines) -> Bool { @save == world or @unsaved == world }
+
 // What's wrong with the contents of a file.
 pub table Unusable | message: LogLine {
   not_a_world      | "it isn't a saved world"
