@@ -28,13 +28,13 @@ fn close(path: Path, steps: [(Str, Str)], last_keys: Str = "") -> Text {
 
 fn check(path: Path) {
   // A snapshot each year makes it large 30 times as fast.
-  var island = Timelines(5)
+  var timelines = Timelines(5)
   while (io.stat(path)?.size else 0) < 322_000_000 {
-    for _ in 0..250 { _ = island.run(24, spacing: 1) }
-    io.save(path, save_format.encode(island))
+    for _ in 0..250 { _ = timelines.run(24, spacing: 1) }
+    io.save(path, save_format.encode(timelines))
   }
 
-  year = island.world().year()
+  year = timelines.world().year()
   pause = (" ", "paused")
   unsaved = "unsaved. The save is of year {year}."
   first = close(path, [("", "Resumed in year {year}."), ("5", "Year {year + 100} ·"), pause])

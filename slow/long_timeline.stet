@@ -9,14 +9,20 @@ import /src/timelines { Timelines }
 import /test/player { play_and_quit }
 
 fn check(path: Path) {
-  var island = Timelines(1)
+  var timelines = Timelines(1)
   for year in 0..2000 {
-    island.set_climate(Climate { north: 3, south: 3, sea: -40, valleys: [20 * (year % 2), 0, 0] })
-    _ = island.run(24)
+    timelines.set_climate(Climate {
+      north: 3,
+      south: 3,
+      sea: -40,
+      valleys: [20 * (year % 2), 0, 0],
+    })
+
+    _ = timelines.run(24)
   }
 
   // Each of these is as far from a snapshot as can be. The time includes the start and a save.
-  io.save(path, save_format.encode(island))
+  io.save(path, save_format.encode(timelines))
   for year in [1979, 989, 59] {
     started = Clock.monotonic()
     _ = play_and_quit(path.display(), [("", "Resumed"), ("b{year}\r", "begins"), ("w", "Saved")])

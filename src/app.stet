@@ -4,7 +4,7 @@ import ./climate { Dial, Direction }
 import ./creature { Creature, SpeciesId }
 import ./grid { Place }
 import ./save_file { SaveFile }
-import ./save_format { Worlds }
+import ./save_format { Stored }
 import ./timelines { Timelines }
 import ./world { World, year_of }
 
@@ -70,14 +70,14 @@ pub fn App.new(seed: Int) -> App {
 }
 
 // A world that's loaded starts paused, at the moment when it was saved or kept.
-pub fn App.resumed(worlds: Worlds, take file: SaveFile) -> App {
-  timelines = worlds.newest()
+pub fn App.resumed(stored: Stored, take file: SaveFile) -> App {
+  timelines = stored.newest()
   year = timelines.world().year()
-  text = if worlds.unsaved is none {
+  text = if stored.unsaved is none {
     "Resumed in year {year}. {how_to_go_on(timelines.world())}"
   } else {
     advice = how_to_go_on(timelines.world(), "Space carries on.")
-    "Resumed in year {year}, unsaved. The save is of year {worlds.save.world().year()}. {advice}"
+    "Resumed in year {year}, unsaved. The save is of year {stored.save.world().year()}. {advice}"
   }
 
   App { timelines, file, is_paused: true, notice: Notice { text } }

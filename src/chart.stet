@@ -109,11 +109,11 @@ pub fn Chart.group_lines(self, world: World) -> List<(Group, Line)> {
 }
 
 // A timeline's line covers the chart's years, so it can run past the running year.
-pub fn Chart.timeline_line(self, island: Timelines, timeline: Timeline) -> Line {
-  this_year = island.world().year()
+pub fn Chart.timeline_line(self, timelines: Timelines, timeline: Timeline) -> Line {
+  this_year = timelines.world().year()
   (first_year, last_year) = @years(this_year)
   var line = Line {}, is_joined = false, was_counted = false
-  island.each_census(timeline, census => {
+  timelines.each_census(timeline, census => {
     point = @area_value(census).map(value => Point { year: census.year, value, is_joined })
     if census.year <= this_year {
       (line.latest, was_counted) = (point else line.latest, point is not none)
@@ -126,7 +126,7 @@ pub fn Chart.timeline_line(self, island: Timelines, timeline: Timeline) -> Line 
   })
 
   // Unless it's ahead of the running one, its animals are more up to date than its census.
-  has_animals = if timeline.world.now > island.world().now {
+  has_animals = if timeline.world.now > timelines.world().now {
     was_counted
   } else if @region is some(region) {
     has_members(timeline.world, :region(region))

@@ -1,34 +1,34 @@
 import ./climate { Climate }
 import ./testing/running { run_steps, run_to_year }
 
-fn line_of(island: Timelines, position: Int, chart: Chart) -> Line {
-  chart.timeline_line(island, island.all[position].value)
+fn line_of(timelines: Timelines, position: Int, chart: Chart) -> Line {
+  chart.timeline_line(timelines, timelines.all[position].value)
 }
 
 const population = Chart { gene: none, span: :short, grouping: :timeline }
 
 test "a timeline's line has every year on the chart, however far it's ahead or behind" {
   set_time_limit(120s)
-  var island = Timelines(1), counts: List<Int> = [400]
-  island.set_climate(Climate { sea: 120 })
+  var timelines = Timelines(1), counts: List<Int> = [400]
+  timelines.set_climate(Climate { sea: 120 })
   for year in 1..=290 {
-    run_to_year(edit island, year)
-    counts.push(island.world().creatures().size)
+    run_to_year(edit timelines, year)
+    counts.push(timelines.world().creatures().size)
   }
 
   // Timeline 1's own chronicle has dropped the odd years by now.
-  island.go_back(33)
-  ahead = line_of(island, 0, population)
+  timelines.go_back(33)
+  ahead = line_of(timelines, 0, population)
   expect ahead.points.map(point => point.value) == counts[..=50]
   expect ahead.latest?.value == counts[33] and ahead.standing is :counted
 
-  island.resume(0)
-  behind = line_of(island, 1, population)
+  timelines.resume(0)
+  behind = line_of(timelines, 1, population)
   expect behind.points.is_empty() and behind.latest?.value == counts[33]
 
   whole = Chart { gene: :coat, span: :whole, grouping: :region, region: :north }
-  expect line_of(island, 0, whole).points
-    == whole.lines(island.world().chronicle, 290)[:region(:north)]
+  expect line_of(timelines, 0, whole).points
+    == whole.lines(timelines.world().chronicle, 290)[:region(:north)]
 }
 
 test "the whole island's trait is the mean of all its animals, whatever their species" {
@@ -43,14 +43,14 @@ test "the whole island's trait is the mean of all its animals, whatever their sp
 }
 
 test "a timeline is marked as gone only from when it died" {
-  var island = Timelines(1)
-  run_to_year(edit island, 2)
-  island.set_climate(Climate { north: -30, south: -30 })
-  while not island.world().creatures().is_empty() { run_steps(edit island, 1) }
-  expect line_of(island, 0, population).standing is :gone
-  island.go_back(2)
-  expect line_of(island, 0, population).standing is :counted
-  run_to_year(edit island, 6)
-  expect line_of(island, 0, population).standing is :gone
-    and line_of(island, 1, population).standing is :counted
+  var timelines = Timelines(1)
+  run_to_year(edit timelines, 2)
+  timelines.set_climate(Climate { north: -30, south: -30 })
+  while not timelines.world().creatures().is_empty() { run_steps(edit timelines, 1) }
+  expect line_of(timelines, 0, population).standing is :gone
+  timelines.go_back(2)
+  expect line_of(timelines, 0, population).standing is :counted
+  run_to_year(edit timelines, 6)
+  expect line_of(timelines, 0, population).standing is :gone
+    and line_of(timelines, 1, population).standing is :counted
 }

@@ -19,8 +19,8 @@ const bottom = 2
 
 data Series { title: Text, style: Style, line: Line }
 
-pub fn draw(edit frame: Frame, island: Timelines, chart: Chart) {
-  world = island.world()
+pub fn draw(edit frame: Frame, timelines: Timelines, chart: Chart) {
+  world = timelines.world()
   draw_title(edit frame, chart)
   columns = frame.columns - axis_width - legend_width
   rows = frame.rows - top - bottom
@@ -29,7 +29,7 @@ pub fn draw(edit frame: Frame, island: Timelines, chart: Chart) {
   }
 
   all = if chart.grouping is :timeline {
-    of_timelines(island, chart)
+    of_timelines(timelines, chart)
   } else {
     of_groups(world, chart)
   }
@@ -78,17 +78,17 @@ fn of_groups(world: World, chart: Chart) -> List<Series> {
 }
 
 // The running one comes last, so that its color shows where the lines run together.
-fn of_timelines(island: Timelines, chart: Chart) -> List<Series> {
+fn of_timelines(timelines: Timelines, chart: Chart) -> List<Series> {
   var all = List<Series>()
-  for position, timeline in island.all {
+  for position, timeline in timelines.all {
     all.push(Series {
       title: "timeline {timeline.number}",
       style: looks.timeline_style(position),
-      line: chart.timeline_line(island, timeline.value),
+      line: chart.timeline_line(timelines, timeline.value),
     })
   }
 
-  all.push(all.remove(island.running))
+  all.push(all.remove(timelines.running))
   all
 }
 

@@ -43,14 +43,14 @@ test "a file that's spoiled while the world runs is left alone when the terminal
 
 // Resumes island 1, cools its north, and gets a hangup once `meddle` has begun. Returns that world.
 fn close_in_trouble(meddle: concurrent fn()) -> Timelines {
-  var world = Timelines(1)
-  Fs.files["island.world"] = save_format.encode(world)
+  var timelines = Timelines(1)
+  Fs.files["island.world"] = save_format.encode(timelines)
   Stdin.after(1s, "n")
   Signals.after(3s, :hup)
   run_and_meddle(2s, meddle)
   expect Signals.exit_signal == :hup
-  world.set_climate(climate.Climate { north: -3 })
-  world
+  timelines.set_climate(climate.Climate { north: -3 })
+  timelines
 }
 
 test "whatever is wrong with its file, the running world goes to the first name that's free" (
@@ -64,8 +64,8 @@ test "whatever is wrong with its file, the running world goes to the first name 
   }
 
   name = rescue_name(is_taken.find(false) else is_taken.size)
-  world = close_in_trouble(() => cause(trouble))
-  is_rescued = Fs.files.get(name) == save_format.encode(world)
+  timelines = close_in_trouble(() => cause(trouble))
+  is_rescued = Fs.files.get(name) == save_format.encode(timelines)
   expect is_rescued and Log.lines.any(line => line.ends_with(name))
 
   // Apart from that, the files are as they'd be if the program had never run.
@@ -82,10 +82,10 @@ test "whatever is wrong with its file, the running world goes to the first name 
 test "a file that another program holds is waited for, but only for 5 seconds" {
   run_as_written()
   held_after_hangup = each(1s, 4.9s, 5.1s, 20s)
-  world = close_in_trouble(() => hold("island.world", 1s + held_after_hangup))
+  timelines = close_in_trouble(() => hold("island.world", 1s + held_after_hangup))
 
-  is_kept = saved() == world
-  is_rescued = Fs.files.get(rescue_name(0)) == save_format.encode(world)
+  is_kept = saved() == timelines
+  is_rescued = Fs.files.get(rescue_name(0)) == save_format.encode(timelines)
   expect is_kept == (held_after_hangup < 5s) and is_rescued != is_kept
 }
 

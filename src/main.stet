@@ -48,14 +48,14 @@ fn open(path: Path, seed: Int?) -> App {
     }
   }
 
-  worlds = saved else return App(seed else Random.below(1_000_000))
+  stored = saved else return App(seed else Random.below(1_000_000))
   if seed is not none {
     fail Failure {
       message: "{path.display()} already holds a world, so name another file for a new one",
     }
   }
 
-  App.resumed(worlds, file)
+  App.resumed(stored, file)
 }
 
 // For when there was no chance to ask, as when the terminal is closed.
@@ -72,7 +72,7 @@ fn keep_running_world(edit app: App, path: Path) {
   // It gives up only if no new file can be written either.
   claim if fails { io.save_new failed _ }
   claim if succeeds {
-    SaveFile.keep(world: (old app).timelines) returned _ or rescue.save_beside returned _
+    SaveFile.keep(timelines: (old app).timelines) returned _ or rescue.save_beside returned _
   }
 
   app.file.keep(path, app.timelines) catch e {

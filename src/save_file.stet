@@ -1,9 +1,10 @@
 // What this copy of the program may do to a world's file. It replaces only one that it loaded or
-// wrote. save_format.stet has the file's layout, and safe_file.stet does the replacing.
+// wrote. To the user, a world is all of an island's timelines, so that's what is saved.
+// save_format.stet has the file's layout, and safe_file.stet does the replacing.
 import file_changes
 import io
 import ./safe_file
-import ./save_format { Unusable, Worlds, checksum_of, decode, encode }
+import ./save_format { Stored, Unusable, checksum_of, decode, encode }
 import ./timelines { Timelines }
 
 // Writes of one file take turns. A copy of the program that's stuck in one mustn't hang this one.
@@ -37,29 +38,31 @@ fn SaveFile.own_save(self, contents: [u8]) -> Timelines {
 }
 
 // Returns none if there's no such file.
-pub fn SaveFile.load(edit self, path: Path) -> Worlds? {
+pub fn SaveFile.load(edit self, path: Path) -> Stored? {
   contents = try safe_file.read_if_present(path)
-  worlds = decode(contents)
+  stored = decode(contents)
   @note_own(contents)
-  worlds
+  stored
 }
 
 // Whether this world is the file's save, and the one that the next start would resume. It looks,
 // since anything may have happened to the file since the last save. A file that can't be read is no
 // use, whatever the reason.
-pub fn SaveFile.holds(self, path: Path, world: Timelines) -> Bool {
+pub fn SaveFile.holds(self, path: Path, timelines: Timelines) -> Bool {
   found = decode(safe_file.read_if_present(path) else return false) catch _ { return false }
-  found.save == world and found.unsaved is none and @unsure.is_empty()
+  found.save == timelines and found.unsaved is none and @unsure.is_empty()
 }
 
 // Makes this world the save, in place of the last one and of any unsaved world beside it.
-pub fn SaveFile.save(edit self, path: Path, world: Timelines) {
+pub fn SaveFile.save(edit self, path: Path, timelines: Timelines) {
   // It writes this world, over nothing but a readable save of its own.
   claim before safe_file.replace_if_unchanged(seen, replaced, written) {
-    replaced == path and decode(written) == Worlds { save: world } and (old self).may_replace(seen)
+    replaced == path
+      and decode(written) == Stored { save: timelines }
+      and (old self).may_replace(seen)
   }
 
-  contents = encode(world)
+  contents = encode(timelines)
   safe_file.replace_checked(path, contents, wait_to_save, found => {
     _ = @own_save(found)
   }) catch io.Error(problem) {
@@ -71,32 +74,36 @@ pub fn SaveFile.save(edit self, path: Path, world: Timelines) {
 }
 
 // Has the next start resume this world. It becomes the save only if there's no file yet.
-pub fn SaveFile.keep(edit self, path: Path, world: Timelines) {
+pub fn SaveFile.keep(edit self, path: Path, timelines: Timelines) {
   claim before safe_file.replace_if_unchanged(seen, replaced, written) {
     replaced == path
       and (old self).may_replace(seen)
       and keeps_save(seen, written)
-      and decode(written).newest() == world
+      and decode(written).newest() == timelines
   }
 
   safe_file.refuse_pipe(path)
   contents = safe_file.read_if_present(path)
-    else return @write_keeping_save(path, Worlds { save: world }, wait_to_keep)
+    else return @write_keeping_save(path, Stored { save: timelines }, wait_to_keep)
   found = decode(contents)
 
   // Another copy's file can't be replaced. But if it has this world, there's nothing to rescue.
-  if not @is_own(checksum_of(contents)) and found.has(world) { return }
+  if not @is_own(checksum_of(contents)) and found.has(timelines) { return }
 
   // A file that's right already needs no write, unless one has failed, and it may not be on the
   // disk.
-  kept = Worlds { save: found.save, unsaved: if world == found.save { none } else { world } }
+  kept = Stored {
+    save: found.save,
+    unsaved: if timelines == found.save { none } else { timelines },
+  }
+
   if found == kept and @unsure.is_empty() { return }
   @write_keeping_save(path, kept, wait_to_keep)
 }
 
-// Loads the file for going back to its save, and so removes this copy's unsaved world from it. One
-// that another copy kept counts as that copy's save, so it stays, and is loaded.
-pub fn SaveFile.go_back(edit self, path: Path) -> Worlds? {
+// Loads the file for the key l, and so removes this copy's unsaved world from it. One that another
+// copy kept counts as that copy's save, so it stays, and is loaded.
+pub fn SaveFile.reload(edit self, path: Path) -> Stored? {
   claim before safe_file.replace_if_unchanged(seen, replaced, written) {
     replaced == path and (old self).may_replace(seen) and keeps_save(seen, written)
   }
@@ -114,17 +121,17 @@ pub fn SaveFile.go_back(edit self, path: Path) -> Worlds? {
 }
 
 // Changes only what's beside the save. So it fails if the save isn't the one that it's given.
-fn SaveFile.write_keeping_save(edit self, path: Path, worlds: Worlds, wait: Duration) {
+fn SaveFile.write_keeping_save(edit self, path: Path, stored: Stored, wait: Duration) {
   claim before safe_file.replace_if_unchanged(seen, replaced, written) {
     replaced == path
-      and decode(written) == worlds
+      and decode(written) == stored
       and (old self).may_replace(seen)
       and keeps_save(seen, written)
   }
 
-  contents = encode(worlds.save, worlds.unsaved)
+  contents = encode(stored.save, stored.unsaved)
   safe_file.replace_checked(path, contents, wait, found => {
-    if @own_save(found) != worlds.save { fail Unusable.another_save }
+    if @own_save(found) != stored.save { fail Unusable.another_save }
   }) catch io.Error(problem) {
     @note_unsure(contents)
     fail problem

@@ -18,7 +18,7 @@ test "an old file counts as saved, and its save outlasts a world that's kept bes
   run_steps(edit resumed, 30)
   file.keep("island.world", resumed)
   expect decode(Fs.files["island.world"]).unsaved == resumed
-  expect file.go_back("island.world") == Worlds { save: Timelines.without_past(World(1)) }
+  expect file.reload("island.world") == Stored { save: Timelines.without_past(World(1)) }
 }
 
 // A simulation tries as many faults as it has steps for, so what its runs share is made only once.
@@ -60,7 +60,7 @@ test "crashes and disk faults leave the save whole, as an unsaved world is kept 
       if is_keeping {
         running.keep("island.world", decode(later_file).save)
       } else {
-        _ = running.go_back("island.world")
+        _ = running.reload("island.world")
       }
     } catch _ {
       return false
@@ -105,33 +105,34 @@ const lone_file = encode(Timelines.without_past(islands[0]))
 
 test "of the copies that save different worlds at the same time, just one succeeds"
     with Fs, Disk, FileInfo = FakeDisk.new() {
-  worlds = islands[..3].map(island => Timelines.without_past(island))
-  outcomes = simulate(only: [], () => tasks.map(worlds, world => {
+  contenders = islands[..3].map(island => Timelines.without_past(island))
+  outcomes = simulate(only: [], () => tasks.map(contenders, timelines => {
     var file = SaveFile()
-    file.save("island.world", world) catch Unusable.another_save { return false }
+    file.save("island.world", timelines) catch Unusable.another_save { return false }
     true
   }))
 
   kept = decode(Fs.files["island.world"])
-  expect outcomes == worlds.map(world => Worlds { save: world } == kept)
+  expect outcomes == contenders.map(timelines => Stored { save: timelines } == kept)
 }
 
 test "of the copies that are closed at the same time, one is kept and the rest are rescued"
     with Fs, Disk, FileInfo = FakeDisk.new() {
   file = start_with(lone_file)
-  worlds = islands[1..].map(island => Timelines.without_past(island))
+  contenders = islands[1..].map(island => Timelines.without_past(island))
   simulate(only: [], () => {
-    _ = tasks.map(worlds, world => {
+    _ = tasks.map(contenders, timelines => {
       var own = copy file
-      own.keep("island.world", world) catch Unusable.another_save {
-        _ = rescue.save_beside("island.world", world)
+      own.keep("island.world", timelines) catch Unusable.another_save {
+        _ = rescue.save_beside("island.world", timelines)
       }
     })
   })
 
   names = ["island.world", "island.world.rescued", "island.world.rescued-2"]
   found = names.map(name => decode(Fs.files[name]))
-  expect Fs.files.size == 3 and worlds.all(world => found.any(each => each.newest() == world))
+  expect Fs.files.size == 3
+    and contenders.all(timelines => found.any(each => each.newest() == timelines))
   expect found[0].save == Timelines.without_past(islands[0])
 }
 

@@ -14,17 +14,17 @@ const signature_of_lone_world = "island world\n"
 expect signature_of_lone_world.size == signature.size
 
 // What a file holds. The two go in one file, so that one write changes both or neither.
-pub data Worlds {
+pub data Stored {
   save: Timelines,
   // The world that was running when the program was stopped with no chance to ask.
   unsaved: Timelines? = none,
 }
 
-Worlds is Bytes {
+Stored is Bytes {
   is_saved = true
   version = 2
-  fn upgrade(take old: WorldsV1) -> Worlds {
-    Worlds {
+  fn upgrade(take old: StoredV1) -> Stored {
+    Stored {
       save: Timelines.without_past(old.save),
       unsaved: old.unsaved.map(world => Timelines.without_past(world)),
     }
@@ -32,14 +32,16 @@ Worlds is Bytes {
 }
 
 // From before there were timelines.
-data WorldsV1 { save: World, unsaved: World? = none }
+data StoredV1 { save: World, unsaved: World? = none }
 
-WorldsV1 is Bytes
+StoredV1 is Bytes
 
 // The one that a start resumes.
-pub fn Worlds.newest(self) -> Timelines { @unsaved else @save }
+pub fn Stored.newest(self) -> Timelines { @unsaved else @save }
 
-pub fn Worlds.has(self, world: Timelines) -> Bool { @save == world or @unsaved == world }
+pub fn Stored.has(self, timelines: Timelines) -> Bool {
+  @save == timelines or @unsaved == timelines
+}
 
 // What's wrong with the contents of a file.
 pub table Unusable | message: LogLine {
@@ -49,14 +51,14 @@ pub table Unusable | message: LogLine {
 }
 
 pub fn encode(save: Timelines, unsaved: Timelines? = none) -> List<u8> {
-  claim decode(result) == Worlds { save, unsaved }
+  claim decode(result) == Stored { save, unsaved }
 
-  seal(signature, bytes.encode(Worlds { save, unsaved }))
+  seal(signature, bytes.encode(Stored { save, unsaved }))
 }
 
 fn seal(start: Str, body: [u8]) -> List<u8> { concat([start, crc.crc32(0, body).le_bytes(), body]) }
 
-pub fn decode(contents: [u8]) -> Worlds {
+pub fn decode(contents: [u8]) -> Stored {
   is_lone_world = contents.starts_with(signature_of_lone_world)
   if not is_lone_world and not contents.starts_with(signature) { fail Unusable.not_a_world }
 
@@ -64,11 +66,11 @@ pub fn decode(contents: [u8]) -> Worlds {
   body = contents[header_size..]
   if crc.crc32(0, body) != checksum { fail Unusable.damaged }
   if not is_lone_world {
-    return bytes.try_decode<Worlds>(body) else fail Unusable.damaged
+    return bytes.try_decode<Stored>(body) else fail Unusable.damaged
   }
 
   save = bytes.try_decode<World>(body) else fail Unusable.damaged
-  Worlds { save: Timelines.without_past(save) }
+  Stored { save: Timelines.without_past(save) }
 }
 
 // The contents have to be ones that were encoded, or that decode.

@@ -22,15 +22,16 @@ test "a world that's reloaded again and again matches one that never was" {
 // The bytes that the program wrote before there were timelines.
 pub fn old_file(save: World, unsaved: World? = none) -> List<u8> {
   if unsaved is none { return seal("island world\n", bytes.encode(save)) }
-  seal("island world+", bytes.encode(WorldsV1 { save, unsaved }))
+  seal("island world+", bytes.encode(StoredV1 { save, unsaved }))
 }
 
 test "a file from before there were timelines opens as timeline 1, with no year to go back to" {
   unsaved = each(none, some(World(2)))
   found = decode(old_file(World(1), unsaved))
   expect found.save.world() == World(1) and found.unsaved.map(kept => copy kept.world()) == unsaved
-  for world in [found.save, found.newest()] {
-    expect world.all.map(timeline => timeline.number) == [1] and world.earliest_year() is none
+  for timelines in [found.save, found.newest()] {
+    expect timelines.all.map(timeline => timeline.number) == [1]
+      and timelines.earliest_year() is none
   }
 }
 

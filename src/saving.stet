@@ -28,7 +28,7 @@ pub fn save(edit app: App, path: Path) -> Bool {
 }
 
 pub fn reload(edit app: App, path: Path) {
-  saved = app.file.go_back(path) catch e {
+  saved = app.file.reload(path) catch e {
     warn(edit app, match e {
       io.Error(problem) => "Not loaded: {problem.reason}: {problem.path}"
       save_format.Unusable(problem) => "Not loaded: {problem.message}."
@@ -37,8 +37,8 @@ pub fn reload(edit app: App, path: Path) {
     return
   }
 
-  if saved is some(worlds) {
-    app = App.resumed(worlds, app.file)
+  if saved is some(stored) {
+    app = App.resumed(stored, app.file)
   } else {
     warn(edit app, "There's no save yet.")
   }

@@ -49,14 +49,14 @@ fn two_copies() -> List<Terminal> {
   [Terminal(), Terminal { ..Terminal(), app: App { timelines: Timelines(2) } }]
 }
 
-fn world_in_file() -> Timelines? {
+fn timelines_in_file() -> Timelines? {
   save_format.decode(try Fs.files.get("island.world")).newest() catch _ { none }
 }
 
 test "a copy replaces the save that it last wrote or loaded, and no other" (moves: MovesWhileOpen) {
   var copies = two_copies(), last_seen: List<Timelines?> = [none, none]
   for move in moves {
-    var expected = world_in_file()
+    var expected = timelines_in_file()
     match move {
       :save(side) if expected is none or expected == last_seen[Int(side)] => {
         expected = copies[Int(side)].app.timelines
@@ -68,7 +68,7 @@ test "a copy replaces the save that it last wrote or loaded, and no other" (move
     }
 
     play(edit copies, move)
-    is_as_expected = world_in_file() == expected
+    is_as_expected = timelines_in_file() == expected
     expect is_as_expected
   }
 }
@@ -82,7 +82,7 @@ test "q and l ask exactly when the file doesn't hold the running world" (
   _ = copies[0].press("w")
   for move in moves { play(edit copies, move) }
   if is_spoiled { Fs.files["island.world"] = copy "shopping list".bytes }
-  is_safe = world_in_file() == copies[0].app.timelines
+  is_safe = timelines_in_file() == copies[0].app.timelines
   _ = copies[0].press(if is_quitting { "q" } else { "l" })
   expect (copies[0].app.question is none) == is_safe
   expect copies[0].session.has_quit() == (is_quitting and is_safe)
@@ -108,8 +108,8 @@ data Model { file: Offer?, last_seen: List<Offer?>, rescued: List<Timelines> = [
 fn Model.matches_files(self) -> Bool {
   offer() == @file
     and Fs.files.size == @rescued.size + (if @file is none { 0 } else { 1 })
-    and every index, world in @rescued {
-      Fs.files.get(rescue_name(index)) == save_format.encode(world)
+    and every index, timelines in @rescued {
+      Fs.files.get(rescue_name(index)) == save_format.encode(timelines)
     }
 }
 

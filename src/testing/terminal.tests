@@ -86,8 +86,8 @@ pub fn Terminal.wait(edit self, beats: Int) -> Text {
 pub fn Terminal.close_and_start(edit self) {
   @app.file.keep(@path, @app.timelines)
   var file = save_file.SaveFile()
-  worlds = file.load(@path) else panic("it was saved")
-  self = Terminal { ..Terminal(), app: App.resumed(worlds, file) }
+  stored = file.load(@path) else panic("it was saved")
+  self = Terminal { ..Terminal(), app: App.resumed(stored, file) }
 }
 
 // Opens the list, which must be closed, and returns the screen with this timeline selected.
