@@ -1,4 +1,7 @@
-// The state of the interface, and what the user can do to it. This module draws nothing.
+// The state of the interface. Each part has what the user can do to it in one feature. This module
+// draws nothing.
+part dials, following, timeline_actions, tree_actions
+
 import ./chart { Chart }
 import ./climate { Dial, Direction }
 import ./creature { Creature, SpeciesId }
@@ -125,209 +128,4 @@ fn extinction_notice(world: World, id: SpeciesId) -> Text {
   if world.creatures().is_empty() { return "The {death} {all_dead}" }
   ending = world.tree.species[id].ending else panic("it has died out")
   "Year {year_of(ending.step)}: the {death}"
-}
-
-fn App.keep_up(edit self, dead: [Creature]) {
-  followed = @followed else return
-  if followed.death is not none { return }
-  latest = @world().creatures().first_where(animal => animal.id == followed.id)
-    else dead.first_where(animal => animal.id == followed.id)
-    else panic("an animal is either alive or among the dead")
-  (@followed, @cursor) = (latest, latest.place)
-}
-
-// The youngest living child of the animal that's being followed.
-pub fn App.heir(self) -> Creature? {
-  parent = try @followed
-  @world().creatures().last_where(animal => {
-    animal.parents is some((mother, father)) and (mother == parent.id or father == parent.id)
-  })
-}
-
-// Follows the animal that's nearest to the cursor. If one is being followed already, it moves on to
-// that one's youngest child, or else to its nearest neighbor.
-pub fn App.follow_next(edit self) {
-  others = @world().creatures().filter(animal => some(animal.id) != @followed?.id)
-  next = @heir() else others.min_by(animal => animal.place.squared_distance(@cursor))
-  if next is some(animal) { @follow(animal) } else { @notify("There's nobody to follow.") }
-}
-
-// A whole life would go by in a blink at any higher speed.
-fn App.follow(edit self, animal: Creature) {
-  if @followed is none { (@is_zoomed, @speed) = (true, :stroll) }
-  (@followed, @cursor) = (animal, animal.place)
-}
-
-pub fn App.stop_following(edit self) { (@followed, @is_zoomed) = (none, false) }
-
-// Moves the selection up or down the tree's rows, as far as it can go.
-pub fn App.move_selection(edit self, rows: Int) {
-  order = @world().tree.in_order()
-  position = order.find(@selected) else panic("every species is in the tree")
-  @selected = order[(position + rows).clamp(0, order.size - 1)]
-}
-
-pub fn App.select_parent(edit self) {
-  if @world().tree.parent(@selected) is some(parent) { @selected = parent }
-}
-
-// Goes on down the tree to a living species, and round to the top if need be.
-pub fn App.select_next_living(edit self) {
-  order = @world().tree.in_order()
-  position = order.find(@selected) else panic("every species is in the tree")
-  onward = order[position + 1..] + order[..position]
-  if onward.first_where(id => @world().tree.is_living(id)) is some(id) { @selected = id }
-}
-
-// Sets the selected species beside the one that's a row up or down from `from` in the tree.
-pub fn App.compare_with_next(edit self, from: SpeciesId, rows: Int) {
-  order = @world().tree.in_order()
-  if order.size == 1 {
-    @notify("There's only one species so far.")
-    return
-  }
-
-  var position = order.find(from) else panic("every species is in the tree")
-  loop {
-    position = (position + rows).floor_mod(order.size)
-    if order[position] != @selected { break }
-  }
-
-  @screen = :comparison(order[position])
-}
-
-// Goes to the map, and follows the youngest member of the selected species.
-pub fn App.follow_selected(edit self) {
-  animal = @world().members(@selected).last() else {
-    @notify("The {@world().tree.name(@selected)} is extinct.")
-    return
-  }
-
-  (@screen, @followed) = (:map, none)
-  @follow(animal)
-}
-
-pub fn App.ask_to_wipe_out(edit self) {
-  if @world().tree.is_living(@selected) {
-    @question = :wipe_out
-  } else {
-    @notify("The {@world().tree.name(@selected)} is extinct already.")
-  }
-}
-
-pub fn App.wipe_out_selected(edit self) {
-  dead = @timelines.wipe_out(@selected)
-  @keep_up(dead)
-  var news = "You wiped out the {@world().tree.name(@selected)}."
-  if @world().creatures().is_empty() { (news, @is_paused) = ("{news} {all_dead}", true) }
-  @notify(news)
-}
-
-// The cursor stops at the edge of the map.
-pub fn App.move_cursor(edit self, east: Int, south: Int) {
-  @followed = none
-  stride = if @is_zoomed { 1 } else { 2 }
-  if @cursor.offset(east * stride, south * stride) is some(next) { @cursor = next }
-}
-
-pub fn App.turn(edit self, dial: Dial, direction: Direction) {
-  next = @world().land.climate.turned(dial, direction) else {
-    @notify("That dial goes no further.")
-    return
-  }
-
-  islands_before = @world().land.island_count()
-  @timelines.set_climate(next)
-  islands = @world().land.island_count()
-  @notify(
-    if islands > islands_before and islands > 1 {
-      "The land has split into {islands} islands."
-    } else if islands != islands_before {
-      "That leaves {islands.with_noun("island", "islands")}."
-    } else {
-      "Climate: {next.summary()}."
-    }
-  )
-}
-
-// Changes the rain in the valley that's nearest to the cursor.
-pub fn App.turn_rain(edit self, direction: Direction) {
-  @turn(:valley(@world().land.nearest_valley(@cursor)), direction)
-}
-
-pub fn App.ask_for_year(edit self) {
-  earliest = @timelines.earliest_year() else {
-    @notify("There's no year to go back to yet. The first will be year {@world().year() + 1}.")
-    return
-  }
-
-  if @timelines.is_full() {
-    @notify("There are eight timelines. Erase a timeline first: press v, and then e.")
-    return
-  }
-
-  @question = :year(YearEntry { digits: "{max(@year_to_offer(), earliest)}", state: :offered })
-}
-
-const years_before_ending = 25
-
-fn App.year_to_offer(self) -> Int {
-  if @screen is :tree and @world().tree.species[@selected].ending is some(ending) {
-    return year_of(ending.step) - years_before_ending
-  }
-
-  year_of(@world().chronicle.climate_changes.last()?.step else 0)
-}
-
-pub fn App.go_back(edit self, year: Size) {
-  @timelines.go_back(year)
-  @enter_timeline()
-  @notify(
-    "Timeline {@timelines.current().number} begins in year {year}. Space runs it, and v lists the timelines."
-  )
-}
-
-pub fn App.toggle_timelines(edit self) {
-  @toggle(:timelines)
-  @selected_timeline = @timelines.running
-}
-
-// Moves the selection up or down the list, as far as it can go.
-pub fn App.move_timeline_selection(edit self, rows: Int) {
-  @selected_timeline = (@selected_timeline + rows).clamp(0, @timelines.all.size - 1)
-}
-
-pub fn App.selected_number(self) -> Size { @timelines.all[@selected_timeline].number }
-
-pub fn App.resume_selected(edit self) {
-  if @selected_timeline != @timelines.running {
-    @timelines.resume(@selected_timeline)
-    @enter_timeline()
-  }
-
-  (@screen, @is_paused) = (:map, true)
-  @notify(
-    "Resumed timeline {@selected_number()} in year {@world().year()}. {how_to_go_on(@world())}"
-  )
-}
-
-pub fn App.ask_to_erase(edit self) {
-  if @selected_timeline == @timelines.running {
-    @notify("Timeline {@selected_number()} is running, so it can't be erased.")
-  } else {
-    @question = :erase
-  }
-}
-
-pub fn App.erase_selected(edit self) {
-  @notify("Erased timeline {@selected_number()}.")
-  @timelines.erase(@selected_timeline)
-  @selected_timeline = min(@selected_timeline, @timelines.all.size - 1)
-}
-
-// The animals and species of the timeline that was left may not be in this one.
-fn App.enter_timeline(edit self) {
-  if @followed is not none { @stop_following() }
-  if @screen is :comparison(_) { @screen = :tree }
-  (@selected, @selected_timeline, @is_paused) = (0, @timelines.running, true)
 }

@@ -168,6 +168,13 @@ pub fn Tree.in_order(self) -> List<SpeciesId> {
   order
 }
 
+// Returns every species in the order of the tree's rows, and the row of this one.
+pub fn Tree.locate(self, id: SpeciesId) -> (List<SpeciesId>, Size) {
+  order = @in_order()
+  row = order.find(id) else panic("every species is in the tree")
+  (order, row)
+}
+
 // Returns a species, its parent, and so on back to the first one.
 pub fn Tree.lineage(self, id: SpeciesId) -> List<SpeciesId> {
   var line: List<SpeciesId> = [id]

@@ -16,7 +16,7 @@ const axis_rows = 2
 const usual_story_rows = 8
 
 pub fn draw(edit frame: Frame, world: World, selected: SpeciesId) {
-  order = world.tree.in_order()
+  (order, position) = world.tree.locate(selected)
   text = story.of_species(world, selected).join("\n")
   story_rows = tui.wrap([Run { text }], max(frame.columns - portrait_width, 1))
   rows = min(frame.rows - max(story_rows.size, usual_story_rows) - axis_rows, order.size)
@@ -26,7 +26,6 @@ pub fn draw(edit frame: Frame, world: World, selected: SpeciesId) {
   }
 
   // The selection stays in the middle, except near the ends.
-  position = order.find(selected) else panic("every species is in the tree")
   first = (position - rows / 2).clamp(0, order.size - rows)
   diagram = branches.lay_out(world.tree, order, first, first + rows, world.now, columns)
   lineage = world.tree.lineage(selected)
