@@ -6,6 +6,7 @@ import ./chart { Chart }
 import ./climate { Dial, Direction }
 import ./creature { Creature, SpeciesId }
 import ./grid { Place }
+import ./news
 import ./save_file { SaveFile }
 import ./save_format { Stored }
 import ./timelines { Timelines }
@@ -38,10 +39,6 @@ pub type Question = quit | reload | year(YearEntry) | erase | wipe_out
 
 // `shown_at` is when it reached the screen. So each new one has its own time, whatever it says.
 pub data Notice { text: Text, shown_at: Duration? = none }
-
-// What to do about a dead island.
-pub const way_back = "Press b to go back."
-const all_dead = "Nothing is left alive. {way_back}"
 
 pub data App {
   timelines: Timelines,
@@ -77,17 +74,13 @@ pub fn App.resumed(stored: Stored, take file: SaveFile) -> App {
   timelines = stored.newest()
   year = timelines.world().year()
   text = if stored.unsaved is none {
-    "Resumed in year {year}. {how_to_go_on(timelines.world())}"
+    "Resumed in year {year}. {news.how_to_go_on(timelines.world())}"
   } else {
-    advice = how_to_go_on(timelines.world(), "Space carries on.")
+    advice = news.how_to_go_on(timelines.world(), "Space carries on.")
     "Resumed in year {year}, unsaved. The save is of year {stored.save.world().year()}. {advice}"
   }
 
   App { timelines, file, is_paused: true, notice: Notice { text } }
-}
-
-fn how_to_go_on(world: World, if_alive: Str = "Press space to carry on.") -> Text {
-  if world.creatures().is_empty() { way_back } else { if_alive }
 }
 
 // The world of the running timeline.
@@ -106,26 +99,17 @@ pub fn App.set_speed(edit self, speed: Speed) { (@speed, @is_paused) = (speed, f
 
 // Runs the world for one beat.
 pub fn App.advance(edit self) {
-  news = @timelines.run(@speed.steps)
-  @keep_up(news.flat_map(events => events.dead))
-  for events in news {
-    for id in events.arisen { @notify(birth_notice(@world(), id)) }
-    for id in events.ended { @notify(extinction_notice(@world(), id)) }
-    if not events.ended.is_empty() and @world().creatures().is_empty() { @is_paused = true }
+  steps = @timelines.run(@speed.steps)
+  @keep_up(steps.flat_map(events => events.dead))
+  for events in steps {
+    for id in events.arisen { @notify(news.birth(@world(), id)) }
+    for id in events.ended { @report_ending(news.extinction(@world(), id)) }
   }
 }
 
-fn birth_notice(world: World, id: SpeciesId) -> Text {
-  origin = world.tree.species[id].origin
-  parent = origin.parent else panic("a new species has a parent")
-  "Year {year_of(origin.step)}: the {origin.name} has branched off from the {world.tree.name(parent)}."
-}
-
-fn extinction_notice(world: World, id: SpeciesId) -> Text {
-  death = "last {world.tree.name(id)} has died."
-
-  // A dead island is paused, so the top row has the year, and there's no room for it here.
-  if world.creatures().is_empty() { return "The {death} {all_dead}" }
-  ending = world.tree.species[id].ending else panic("it has died out")
-  "Year {year_of(ending.step)}: the {death}"
+// Says that a species has ended. If it was the last, this pauses, and says what to do.
+fn App.report_ending(edit self, take text: Text) {
+  advice = news.way_back(@world()) else return @notify(text)
+  @is_paused = true
+  @notify("{text} Nothing is left alive. {advice}")
 }

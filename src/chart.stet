@@ -131,7 +131,7 @@ pub fn Chart.timeline_line(self, timelines: Timelines, timeline: Timeline) -> Li
   } else if @region is some(region) {
     has_members(timeline.world, :region(region))
   } else {
-    not timeline.world.creatures().is_empty()
+    not timeline.world.is_dead()
   }
 
   line.standing = standing_of(has_animals, was_counted)

@@ -53,7 +53,7 @@ pub fn App.resume_selected(edit self) {
 
   (@screen, @is_paused) = (:map, true)
   @notify(
-    "Resumed timeline {@selected_number()} in year {@world().year()}. {how_to_go_on(@world())}"
+    "Resumed timeline {@selected_number()} in year {@world().year()}. {news.how_to_go_on(@world())}"
   )
 }
 

@@ -159,7 +159,7 @@ pub fn Timelines.run(edit self, steps: Size, spacing: Int = years_per_snapshot) 
         @snapshots.push(Taken { timeline: timeline.number, snapshot })
       }
 
-      has_died_out = not events.ended.is_empty() and timeline.world.creatures().is_empty()
+      has_died_out = not events.ended.is_empty() and timeline.world.is_dead()
       news.push(events)
       if has_died_out { break }
     }

@@ -46,7 +46,5 @@ pub fn App.ask_to_wipe_out(edit self) {
 pub fn App.wipe_out_selected(edit self) {
   dead = @timelines.wipe_out(@selected)
   @keep_up(dead)
-  var news = "You wiped out the {@world().tree.name(@selected)}."
-  if @world().creatures().is_empty() { (news, @is_paused) = ("{news} {all_dead}", true) }
-  @notify(news)
+  @report_ending("You wiped out the {@world().tree.name(@selected)}.")
 }

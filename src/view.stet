@@ -2,13 +2,14 @@
 import extra/term_ui as ui
 import extra/tui { Frame }
 import ./animal_view
-import ./app { App, way_back }
+import ./app { App }
 import ./chart_view
 import ./climate { signed }
 import ./compare_view
 import ./help_view
 import ./keys
 import ./map_view
+import ./news
 import ./paint
 import ./questions
 import ./safe_file
@@ -137,7 +138,7 @@ fn draw_footer(edit frame: Frame, app: App) {
     frame.put(0, 0, notice.text, paint.strong)
   } else {
     paint.put_spans(edit frame, 0, 0, [
-      (if app.world().creatures().is_empty() { "{way_back} " } else { "" }, paint.strong),
+      (if news.way_back(app.world()) is some(advice) { "{advice} " } else { "" }, paint.strong),
       (if app.screen is :map { map_view.survey(app) } else { "" }, paint.faint),
     ])
   }

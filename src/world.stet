@@ -108,6 +108,9 @@ pub fn World.new(seed: Int) -> World uses nothing {
 
 pub fn World.creatures(self) -> [Creature] { @wildlife.creatures }
 
+// Nothing is left alive.
+pub fn World.is_dead(self) -> Bool { @creatures().is_empty() }
+
 pub fn World.members(self, species: SpeciesId) -> List<Creature> {
   @creatures().filter(animal => animal.species == species)
 }
