@@ -1,5 +1,5 @@
 // What the chart shows, and the lines that follow from that.
-import ./chronicle { Census, Chronicle, Group, Tally }
+import ./chronicle { Census, Group, Tally }
 import ./genome { Gene }
 import ./land { Region }
 import ./timelines { Timeline, Timelines }
@@ -54,26 +54,104 @@ pub fn Chart.years(self, this_year: Size) -> (Int, Int) {
 // `is_joined` is false if the group had no members at the census before.
 pub data Point { year: Int, value: Int, is_joined: Bool }
 
-fn Chart.value(self, tally: Tally) -> Int {
-  if @gene is some(gene) { tally.typical.level(gene) } else { tally.population }
+// A group that has returned has animals now, but had none at the latest count. They're in the
+// legend's order.
+pub type Standing = counted | returned | gone
+
+// `latest` is its last point up to the running year, even if that's off the chart.
+pub data Line { points: List<Point> = [], latest: Point? = none, standing: Standing = :gone }
+
+// Builds every kind of line. Move it to each census in turn, add that census's value to each line
+// that has one, and then finish the lines.
+type Tracer {
+  first_year: Int,
+  last_year: Int,
+  running_year: Size,
+  // The year of the census that it's at, and whether the chart shows that one.
+  year: Int = 0,
+  is_on_chart: Bool = false,
+  // The years of the last census that the chart shows before that, and of the last one up to the
+  // running year.
+  previous_year: Int = -1,
+  latest_year: Int = -1,
 }
 
-// Returns a line for each group that was counted within the span.
-fn Chart.lines(self, chronicle: Chronicle, this_year: Size) -> Map<Group, List<Point>> {
-  var lines = Map<Group, List<Point>>(), previous_year = -1
-  for census in chronicle.censuses {
-    if census.year < @years(this_year).0 { continue }
-    for tally in census.tallies {
-      if (tally.group is :region(_)) != (@grouping is :region) { continue }
-      edit points = lines.get_or_insert(tally.group, [])
-      is_joined = points.last()?.year == previous_year
-      points.push(Point { year: census.year, value: @value(tally), is_joined })
-    }
+fn Tracer.new(chart: Chart, running_year: Size) -> Tracer {
+  (first_year, last_year) = chart.years(running_year)
+  Tracer { first_year, last_year, running_year }
+}
 
-    previous_year = census.year
+fn Tracer.move_to(edit self, year: Size) {
+  if @is_on_chart { @previous_year = @year }
+  @year = year
+  @is_on_chart = @first_year <= year <= @last_year and chronicle.is_kept(year, @running_year)
+  if year <= @running_year { @latest_year = year }
+}
+
+fn Tracer.add(self, edit line: Line, value: Int) {
+  point = Point { year: @year, value, is_joined: line.points.last()?.year == @previous_year }
+  if @is_on_chart { line.points.push(point) }
+  if @year <= @running_year { line.latest = point }
+}
+
+fn Tracer.was_counted(self, line: Line) -> Bool { line.latest?.year == @latest_year }
+
+fn Tracer.finish(self, edit line: Line, has_animals: Bool) {
+  line.standing = if not has_animals {
+    :gone
+  } else if @was_counted(line) {
+    :counted
+  } else {
+    :returned
+  }
+}
+
+// Returns a line for each group that was counted within the span, or has animals now.
+pub fn Chart.group_lines(self, world: World) -> List<(Group, Line)> {
+  var tracer = Tracer(self, world.year()), lines = Map<Group, Line>()
+  for census in world.chronicle.censuses {
+    tracer.move_to(census.year)
+    if not tracer.is_on_chart { continue }
+    for tally in census.tallies {
+      if not @has_line_for(tally.group) { continue }
+      tracer.add(edit lines.get_or_insert(tally.group, Line {}), @value(tally))
+    }
   }
 
-  lines
+  // A species is counted as it arises, but animals can reach a region between counts.
+  for group in Region.all.map(region => Group.region(region)) {
+    if @has_line_for(group) and has_members(world, group) {
+      _ = lines.get_or_insert(group, Line {})
+    }
+  }
+
+  for group, edit line in lines { tracer.finish(edit line, has_members(world, group)) }
+  lines.map((group, line) => (group, line))
+}
+
+fn Chart.has_line_for(self, group: Group) -> Bool {
+  (group is :region(_)) == (@grouping is :region)
+}
+
+// A timeline's line covers the chart's years, so it can run past the running year.
+pub fn Chart.timeline_line(self, timelines: Timelines, timeline: Timeline) -> Line {
+  var tracer = Tracer(self, timelines.world().year()), line = Line {}
+  timelines.each_census(timeline, census => {
+    tracer.move_to(census.year)
+    if @area_value(census) is some(value) { tracer.add(edit line, value) }
+  })
+
+  // Unless it's ahead of the running one, its animals are more up to date than its census.
+  has_animals = if timeline.world.now > timelines.world().now {
+    tracer.was_counted(line)
+  } else if @region is some(region) {
+    has_members(timeline.world, :region(region))
+  } else {
+    not timeline.world.is_dead()
+  }
+
+  tracer.finish(edit line, has_animals)
+  line
 }
 
 fn has_members(world: World, group: Group) -> Bool {
@@ -83,59 +161,8 @@ fn has_members(world: World, group: Group) -> Bool {
   }
 }
 
-// A group that has returned has animals now, but had none at the latest count.
-pub type Standing = counted | returned | gone
-
-fn standing_of(has_animals: Bool, was_counted: Bool) -> Standing {
-  if not has_animals { :gone } else if was_counted { :counted } else { :returned }
-}
-
-// `latest` is its last point up to the running year, even if that's off the chart.
-pub data Line { points: List<Point> = [], latest: Point? = none, standing: Standing = :gone }
-
-// Returns a line for each group that was counted within the span, or has animals now.
-pub fn Chart.group_lines(self, world: World) -> List<(Group, Line)> {
-  var lines = @lines(world.chronicle, world.year())
-  for region in Region.all {
-    if @grouping is :region and has_members(world, :region(region)) {
-      _ = lines.get_or_insert(:region(region), [])
-    }
-  }
-
-  lines.map((group, points) => {
-    standing = standing_of(has_members(world, group), points.last()?.year == world.year())
-    (group, Line { points, latest: points.last(), standing })
-  })
-}
-
-// A timeline's line covers the chart's years, so it can run past the running year.
-pub fn Chart.timeline_line(self, timelines: Timelines, timeline: Timeline) -> Line {
-  this_year = timelines.world().year()
-  (first_year, last_year) = @years(this_year)
-  var line = Line {}, is_joined = false, was_counted = false
-  timelines.each_census(timeline, census => {
-    point = @area_value(census).map(value => Point { year: census.year, value, is_joined })
-    if census.year <= this_year {
-      (line.latest, was_counted) = (point else line.latest, point is not none)
-    }
-
-    if first_year <= census.year <= last_year and chronicle.is_kept(census.year, this_year) {
-      if point is some(counted) { line.points.push(counted) }
-      is_joined = point is not none
-    }
-  })
-
-  // Unless it's ahead of the running one, its animals are more up to date than its census.
-  has_animals = if timeline.world.now > timelines.world().now {
-    was_counted
-  } else if @region is some(region) {
-    has_members(timeline.world, :region(region))
-  } else {
-    not timeline.world.is_dead()
-  }
-
-  line.standing = standing_of(has_animals, was_counted)
-  line
+fn Chart.value(self, tally: Tally) -> Int {
+  if @gene is some(gene) { tally.typical.level(gene) } else { tally.population }
 }
 
 // Returns none if the chosen region, or the whole island, was empty.

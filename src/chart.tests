@@ -27,8 +27,38 @@ test "a timeline's line has every year on the chart, however far it's ahead or b
   expect behind.points.is_empty() and behind.latest?.value == counts[33]
 
   whole = Chart { gene: :coat, span: :whole, grouping: :region, region: :north }
-  expect line_of(timelines, 0, whole).points
-    == whole.lines(timelines.world().chronicle, 290)[:region(:north)]
+  (_, north) = whole.group_lines(timelines.world())
+      .first_where(((group, _)) => group == :region(:north))
+    else panic("it has animals")
+  expect line_of(timelines, 0, whole).points == north.points
+  expect north.points == coats_in_the_north(timelines.world().chronicle.censuses)
+}
+
+// Works out a line in the plainest way.
+fn coats_in_the_north(censuses: [Census]) -> List<Point> {
+  var points = List<Point>(), is_joined = false
+  for census in censuses {
+    tally = census.tallies.first_where(each => each.group == :region(:north))
+    if tally is some(found) {
+      points.push(Point { year: census.year, value: found.typical.level(:coat), is_joined })
+    }
+
+    is_joined = tally is not none
+  }
+
+  points
+}
+
+test "a line breaks at a census that its group missed, and its latest point is the running year's" {
+  var tracer = Tracer(population, 3), line = Line {}
+  for year in 0..=4 {
+    tracer.move_to(year)
+    if year != 2 { tracer.add(edit line, 10 * year) }
+  }
+
+  expect line.points.map(point => (point.year, point.is_joined))
+    == [(0, false), (1, true), (3, false), (4, true)]
+  expect line.latest?.value == 30 and tracer.was_counted(line)
 }
 
 test "the whole island's trait is the mean of all its animals, whatever their species" {

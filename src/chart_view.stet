@@ -1,6 +1,6 @@
 // Charts a trait or the population over the years.
 import extra/tui { Frame, Style }
-import ./chart { Chart, Line }
+import ./chart { Chart, Line, Point }
 import ./chronicle { Group }
 import ./genome
 import ./looks
@@ -92,9 +92,8 @@ fn of_timelines(timelines: Timelines, chart: Chart) -> List<Series> {
   all
 }
 
-// A gene's level is shown from 0 to 100.
 fn shown(chart: Chart, value: Int) -> Int {
-  if chart.gene is none { value } else { value / 10 }
+  if chart.gene is none { value } else { looks.score_of_level(value) }
 }
 
 fn style_of(world: World, group: Group) -> Style {
@@ -119,19 +118,30 @@ fn draw_value_axis(edit frame: Frame, ceiling: Int, rows: Int) {
   }
 }
 
-// Names the groups that were counted, from the highest line down, then those that have returned
-// since, and then those that are gone.
-fn draw_legend(edit frame: Frame, chart: Chart, all: [Series]) {
-  ordered = all.sorted_by(series => {
-    (year, value) = series.line.latest.map(end => (end.year, end.value)) else (0, 0)
-    match series.line.standing {
-      :counted => (0, 0, -value)
-      :returned => (1, 0, 0)
-      :gone => (2, -year, -value)
+// The groups that were counted come first, from the highest line down, then those that have
+// returned since, and then those that are gone, from the last to go.
+fn is_listed_before(a: Line, b: Line) -> Bool {
+  if a.standing != b.standing { return Int(a.standing) < Int(b.standing) }
+  (end_a, end_b) = (last_count(a), last_count(b))
+  match a.standing {
+    :counted => end_a.value > end_b.value
+    :returned => false
+    :gone => if end_a.year != end_b.year {
+      end_a.year > end_b.year
+    } else {
+      end_a.value > end_b.value
     }
-  })
+  }
+}
 
-  for index, series in ordered.first_items(frame.rows - top - bottom) {
+// A group that was never counted ranks as one that had nothing in year 0.
+fn last_count(line: Line) -> Point {
+  line.latest else Point { year: 0, value: 0, is_joined: false }
+}
+
+fn draw_legend(edit frame: Frame, chart: Chart, take all: List<Series>) {
+  all.sort_with((a, b) => is_listed_before(a.line, b.line))
+  for index, series in all.first_items(frame.rows - top - bottom) {
     value: Text = match series.line.standing {
       :counted => "{shown(chart, series.line.latest?.value else panic("it was counted"))}"
       :returned => if chart.gene is none { "0" } else { "" }

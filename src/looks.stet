@@ -101,7 +101,9 @@ pub fn draw_portrait(edit frame: Frame, column: Int, row: Int, genes: Genome, fu
 }
 
 // Levels are shown from 0 to 100.
-pub fn score(genes: Genome, gene: Gene) -> Int { genes.level(gene) / 10 }
+pub fn score_of_level(level: Int) -> Int { level / 10 }
+
+pub fn score(genes: Genome, gene: Gene) -> Int { score_of_level(genes.level(gene)) }
 
 test "the first grazer is small and plain, and a hunter of the snows isn't" {
   expect portrait(genome.first_grazer) == ["", "", "   _____ ._. ", " ~(░░░░░(o.o)", "   uu uu"]
