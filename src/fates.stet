@@ -1,5 +1,6 @@
 // Compares what became of the species in two timelines.
 import ./creature { SpeciesId, Step }
+import ./instant
 import ./timelines { Timeline }
 import ./tree { Tree }
 import ./world { start_of, year_of }
@@ -22,12 +23,13 @@ pub data Comparison {
 pub fn compare(a: Timeline, b: Timeline) -> Comparison {
   parted_in = timelines.parting_year(a, b)
   as_of = min(a.world.now, b.world.now)
-  shared = a.world.tree.as_of(start_of(parted_in))
-  (tree_a, tree_b) = (a.world.tree.as_of(as_of), b.world.tree.as_of(as_of))
+  shared = a.world.tree.as_of(instant.in_step(start_of(parted_in)))
+  until = instant.after_step(as_of)
+  (tree_a, tree_b) = (a.world.tree.as_of(until), b.world.tree.as_of(until))
   fates = shared.living()
     .map(species => Fates {
       species,
-      died_in: (died_in(a.world.tree, species, as_of), died_in(b.world.tree, species, as_of)),
+      died_in: (died_in(tree_a, species), died_in(tree_b, species)),
     })
     .sorted_by(each => not each.differ())
   count = shared.species.size
@@ -39,8 +41,4 @@ pub fn compare(a: Timeline, b: Timeline) -> Comparison {
   }
 }
 
-// One that was wiped out at that very date has died.
-fn died_in(tree: Tree, id: SpeciesId, as_of: Step) -> Size? {
-  ending = try tree.species[id].ending
-  if ending.step <= as_of { year_of(ending.step) } else { none }
-}
+fn died_in(tree: Tree, id: SpeciesId) -> Size? { year_of(try tree.species[id].ending?.step) }

@@ -47,7 +47,7 @@ pub fn World.as_of(self, year: Size, snapshots: [Frozen<Snapshot>]) -> World use
   }
 
   // An older version may have run those years, and put a split in another place. Its story stands.
-  told = @tree.as_of(world.now)
+  told = @tree.as_of(instant.in_step(world.now))
   if told.matches_but_for_places(world.tree) and is_tree_of(world.wildlife.creatures, told) {
     return World { ..world, tree: told }
   }
@@ -62,7 +62,7 @@ fn World.repeat_meddling(edit self, later: World) {
   change = later.chronicle.climate_changes.first_where(each => each.step == @now)
   climate = change?.after else @land.climate
   for id, species in later.tree.species {
-    if species.ending is some(ending) and ending.cause is :wiped_out and ending.step == @now {
+    if species.ending is some(ending) and ending.when() == instant.after_step(@now) {
       // The dials may have been turned both before and after.
       @set_climate(ending.climate)
       _ = @wipe_out(id)
@@ -83,7 +83,7 @@ fn World.restored(self, snapshots: [Frozen<Snapshot>]) -> World {
     land.climate = next.before
   }
 
-  tree = @tree.as_of(now)
+  tree = @tree.as_of(instant.in_step(now))
   censuses = snapshots.flat_map(snapshot => snapshot.censuses)
   chronicle = @chronicle.as_of(latest.year, censuses, latest.living, tree.species.size)
   if not is_tree_of(latest.wildlife.creatures, tree) { panic("the snapshot is of another history") }

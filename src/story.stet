@@ -3,6 +3,7 @@ import ./body
 import ./chronicle { ClimateChange }
 import ./climate { Climate }
 import ./creature { Cause, SpeciesId }
+import ./instant
 import ./looks
 import ./tree { Ending, Tree }
 import ./world { World, year_of }
@@ -54,15 +55,7 @@ const trend_years = 25
 
 // Says how the dials moved in the years before a species ended.
 fn climate_trend(world: World, ending: Ending) -> Text {
-  // A dial that's turned after a step first acts on the next one.
-  var earlier = world.chronicle.climate_changes.filter(change => change.step < ending.step)
-
-  // But a species is wiped out after its step too, and the dials may have been turned first.
-  before = earlier.last()?.after else Climate {}
-  if ending.cause is :wiped_out and ending.climate != before {
-    earlier.push(ClimateChange { step: ending.step, before, after: ending.climate })
-  }
-
+  earlier = changes_before(world, ending)
   latest = earlier.last() else return "It had never changed."
   since = ending.step - trend_years * body.steps_per_year
   first_recent = earlier.first_where(change => change.step >= since)
@@ -74,6 +67,21 @@ fn climate_trend(world: World, ending: Ending) -> Text {
   } else {
     "Change since year {year}: {shift}."
   }
+}
+
+fn changes_before(world: World, ending: Ending) -> List<ClimateChange> {
+  var earlier = world.chronicle.climate_changes.filter(
+    change => instant.after_step(change.step) < ending.when()
+  )
+
+  // The chronicle merges an instant's turns of the dials, so only the ending knows which came
+  // first.
+  before = earlier.last()?.after else Climate {}
+  if ending.when().is_after_step and ending.climate != before {
+    earlier.push(ClimateChange { step: ending.step, before, after: ending.climate })
+  }
+
+  earlier
 }
 
 fn death_toll(causes: [Cause]) -> Text {

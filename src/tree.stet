@@ -4,6 +4,7 @@ import ./climate { Climate }
 import ./creature { Cause, SpeciesId, Step }
 import ./genome { Genome }
 import ./grid { Place }
+import ./instant { Instant }
 import ./land { Weather }
 
 pub const badge_count = 12
@@ -37,13 +38,15 @@ pub data Ending {
   victims: Size = 0,
 }
 
+pub fn Ending.when(self) -> Instant {
+  if @cause is :wiped_out { instant.after_step(@step) } else { instant.in_step(@step) }
+}
+
 pub data Species { origin: Origin, ending: Ending? = none }
 
-// A species is wiped out between steps, so that comes after the step that it's dated by.
-fn Species.as_of(self, step: Step) -> Species {
+fn Species.as_of(self, until: Instant) -> Species {
   ending = @ending else return self
-  is_later = ending.step > step or (ending.step == step and ending.cause is :wiped_out)
-  if is_later { Species { origin: @origin } } else { self }
+  if ending.when() > until { Species { origin: @origin } } else { self }
 }
 
 // A species' id is its position in the list.
@@ -102,13 +105,13 @@ pub fn Tree.end(edit self, id: SpeciesId, ending: Ending) {
   @species[id].ending = ending
 }
 
-// The tree as it was just after an earlier step, before anything was wiped out. Species are in the
-// order that they arose.
-pub fn Tree.as_of(self, step: Step) -> Tree {
-  require @species[0].origin.step <= step
+// The tree with only what had happened by the end of an earlier instant. Species are in the order
+// that they arose.
+pub fn Tree.as_of(self, until: Instant) -> Tree {
+  require @species[0].origin.step <= until.date
 
-  count = @species.find_where(each => each.origin.step > step) else @species.size
-  Tree { species: @species[..count].map(each => each.as_of(step)) }
+  count = @species.find_where(each => each.origin.step > until.date) else @species.size
+  Tree { species: @species[..count].map(each => each.as_of(until)) }
 }
 
 // Whether the trees are the same, apart from where each species began.

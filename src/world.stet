@@ -11,6 +11,7 @@ import ./creature { Cause, Creature, SpeciesId, Step }
 import ./food { Larder }
 import ./genome
 import ./grid
+import ./instant
 import ./land { Land }
 import ./life { Wildlife }
 import ./names
@@ -129,7 +130,8 @@ pub fn World.set_climate(edit self, climate: Climate) {
   @land.climate = climate
 }
 
-// Kills every member of a species at once, between two steps, and returns them. They leave no meat.
+// Kills every member of a species at once, and returns them. They leave no meat. This comes between
+// two steps, and instant.stet says how it's dated.
 pub fn World.wipe_out(edit self, id: SpeciesId) -> List<Creature> {
   require id < @tree.species.size and @tree.is_living(id)
 
