@@ -1,6 +1,5 @@
 // Every history of one island, and the snapshots that they go back by. Only one of them runs.
 import bytes { Bytes }
-import ./body
 import ./chronicle { Census }
 import ./climate { Climate }
 import ./creature { Creature, SpeciesId }
@@ -94,11 +93,7 @@ spec fn snapshots_of(timeline: Timeline, snapshots: [Taken]) -> [Taken] {
 
 pub fn Timelines.new(seed: Int) -> Timelines {
   var timelines = Timelines.without_past(World(seed))
-  timelines.snapshots.push(Taken {
-    timeline: 1,
-    snapshot: Frozen.of(timelines.world().snapshot(none)),
-  })
-
+  timelines.snapshots.push(timelines.current().next_snapshot([]))
   timelines
 }
 
@@ -152,11 +147,8 @@ pub fn Timelines.run(edit self, steps: Size, spacing: Int = years_per_snapshot) 
   @all[@running].edit_value(
     timeline => for _ in 0..steps {
       events = timeline.world.step()
-      is_new_year = timeline.world.now % body.steps_per_year == 0
-      if is_new_year and (timeline.world.year() % spacing == 0 or @snapshots.is_empty()) {
-        previous = @snapshots.last_where(taken => timeline.has(taken))?.snapshot.year
-        snapshot = Frozen.of(timeline.world.snapshot(previous))
-        @snapshots.push(Taken { timeline: timeline.number, snapshot })
+      if is_snapshot_due(timeline.world, spacing, @snapshots) {
+        @snapshots.push(timeline.next_snapshot(@snapshots))
       }
 
       has_died_out = not events.ended.is_empty() and timeline.world.is_dead()
@@ -166,6 +158,17 @@ pub fn Timelines.run(edit self, steps: Size, spacing: Int = years_per_snapshot) 
   )
 
   news
+}
+
+// One is taken every `spacing` years, at the start of the year. A world that was saved before there
+// were timelines has none, so it gets one as its next year starts.
+fn is_snapshot_due(world: World, spacing: Int, snapshots: [Taken]) -> Bool {
+  world.now == start_of(world.year()) and (world.year() % spacing == 0 or snapshots.is_empty())
+}
+
+fn Timeline.next_snapshot(self, snapshots: [Taken]) -> Taken {
+  previous = snapshots.last_where(taken => @has(taken))?.snapshot.year
+  Taken { timeline: @number, snapshot: Frozen.of(@world.snapshot(previous)) }
 }
 
 // The first year that can be gone back to, which is the same in every timeline.
