@@ -1,6 +1,6 @@
 // The page that lists every key, and says how to read the map.
 import extra/term_ui as ui
-import extra/tui { Frame }
+import extra/tui { Frame, Style }
 import ./paint
 
 // Each row is a key and what it does, or a heading and nothing.
@@ -34,34 +34,58 @@ const looking = [
   ("▴ ▲", "hunters"),
 ]
 
-const advice = [
-  "Cool the north by a few notches, press 5, and chart coat. Go too fast and they",
-  "freeze before they adapt. Raise the sea to 60 m and wait a century or two, and",
-  "each island grows a species of its own. Left alone, the grazers of the wet",
-  "woods take to berries, and their descendants to meat.",
-]
+data Paragraph {
+  title: Text? = none,
+  lines: List<Text>,
+  // There's no room for a blank row above the ones that show without scrolling at 80 by 24.
+  has_gap: Bool = true,
+  // Whether a line that's too wide for the screen ends in one, or just stops at the edge.
+  has_ellipsis: Bool = true,
+}
 
-const closing = [
-  "If the terminal closes, the next start resumes the world. If its FILE couldn't",
-  "be used, open FILE.rescued beside it, or FILE.rescued-2 and so on.",
-]
-
-const about_timelines = [
-  "b asks for a year, and starts a new timeline at the very start of it, before",
-  "any dial was turned. In the tree, it offers 25 years before the selected",
-  "species died out. The timeline that you left is kept. There can be eight.",
-  "v lists them. ↑ and ↓ select one, Enter resumes it, and e erases it. Below the",
-  "list is what became of each species in that one and in the running one.",
-  "On the chart, press Tab twice for a line for each timeline, and g to go round",
-  "the whole island and its regions.",
-  "All the timelines are saved together. A world that was saved before there were",
-  "timelines can go back only to years after the one it was saved in.",
-]
-
-const about_wiping_out = [
-  "In the tree, k asks whether to wipe out the selected species. y kills all its",
-  "members at once, even while paused, and Esc spares them. Its daughter species",
-  "live on. To have it back, go back with b.",
+// What follows the keys, in order.
+const paragraphs: List<Paragraph> = [
+  Paragraph {
+    lines: [
+      "If the terminal closes, the next start resumes the world. If its FILE couldn't",
+      "be used, open FILE.rescued beside it, or FILE.rescued-2 and so on.",
+    ],
+    has_gap: false,
+    has_ellipsis: false,
+  },
+  Paragraph {
+    title: "Things to try",
+    lines: [
+      "Cool the north by a few notches, press 5, and chart coat. Go too fast and they",
+      "freeze before they adapt. Raise the sea to 60 m and wait a century or two, and",
+      "each island grows a species of its own. Left alone, the grazers of the wet",
+      "woods take to berries, and their descendants to meat.",
+    ],
+    has_gap: false,
+    has_ellipsis: false,
+  },
+  Paragraph {
+    title: "Timelines",
+    lines: [
+      "b asks for a year, and starts a new timeline at the very start of it, before",
+      "any dial was turned. In the tree, it offers 25 years before the selected",
+      "species died out. The timeline that you left is kept. There can be eight.",
+      "v lists them. ↑ and ↓ select one, Enter resumes it, and e erases it. Below the",
+      "list is what became of each species in that one and in the running one.",
+      "On the chart, press Tab twice for a line for each timeline, and g to go round",
+      "the whole island and its regions.",
+      "All the timelines are saved together. A world that was saved before there were",
+      "timelines can go back only to years after the one it was saved in.",
+    ],
+  },
+  Paragraph {
+    title: "Wiping out a species",
+    lines: [
+      "In the tree, k asks whether to wipe out the selected species. y kills all its",
+      "members at once, even while paused, and Esc spares them. Its daughter species",
+      "live on. To have it back, go back with b.",
+    ],
+  },
 ]
 
 pub const page = "help"
@@ -70,26 +94,24 @@ pub fn show(seed: Int) {
   // The top row may have no room for this.
   ui.text(" This is island {seed} (--seed makes it again).")
   ui.scroll(page, takes_focus: false, () => {
-    rows = tinkering.size + closing.size + 1 + advice.size
-    ui.canvas(height: :fixed(rows), (edit frame) => draw(edit frame))
-    show_section("Timelines", about_timelines)
-    show_section("Wiping out a species", about_wiping_out)
+    ui.canvas(height: :fixed(max(tinkering.size, looking.size)), (edit frame) => {
+      draw_keys(edit frame, 1, tinkering)
+      draw_keys(edit frame, 42, looking)
+    })
+
+    for paragraph in paragraphs { paragraph.show() }
   })
 }
 
-fn show_section(title: Str, lines: [Str]) {
-  ui.label("")
-  ui.label(" {title}", style: paint.strong)
-  for line in lines { ui.label(" {line}") }
+fn Paragraph.show(self) {
+  if @has_gap { ui.label("") }
+  if @title is some(title) { @show_line(title, paint.strong) }
+  for line in @lines { @show_line(line, paint.plain) }
 }
 
-fn draw(edit frame: Frame) {
-  draw_keys(edit frame, 1, tinkering)
-  draw_keys(edit frame, 42, looking)
-  for index, line in closing { frame.put(1, tinkering.size + index, line, paint.plain) }
-  top = tinkering.size + closing.size
-  frame.put(1, top, "Things to try", paint.strong)
-  for index, line in advice { frame.put(1, top + 1 + index, line, paint.plain) }
+fn Paragraph.show_line(self, line: Str, style: Style) {
+  if @has_ellipsis { return ui.label(" {line}", style: style) }
+  ui.canvas(height: :fixed(1), (edit frame) => frame.put(1, 0, line, style))
 }
 
 fn draw_keys(edit frame: Frame, column: Int, rows: [(Str, Str)]) {

@@ -29,3 +29,14 @@ test "the help page gives any island's number, however it's scrolled" (seed: Int
   page = terminal.press(down.repeat(rows_down % 20)).lines()[2..].join("\n")
   expect page.words().list().join(" ").contains("island {seed} ")
 }
+
+test "on a narrow screen, the first paragraphs stop at the edge, and the later ones end in …" {
+  rows = Terminal(30, 50).press("?").lines().map(row => copy row.trim_end())
+  expect rows[16..20] == [
+    " If the terminal closes, the",
+    " be used, open FILE.rescued b",
+    " Things to try",
+    " Cool the north by a few notc",
+  ]
+  expect rows[23..26] == ["", " Timelines", " b asks for a year, and star…"]
+}
