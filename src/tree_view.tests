@@ -1,7 +1,10 @@
 // The family tree, which t opens. branches.tests has its diagram, and story.tests its stories.
 import system { FakeDisk }
 import unix { FileInfo }
-import ./testing/terminal { Terminal, down, end_key, home_key, left, page_down, page_up, right }
+import ./testing/running { run_to_year }
+import ./testing/terminal {
+  Terminal, down, end_key, has_row, home_key, left, page_down, page_up, right, shows,
+}
 
 with Fs, Disk, FileInfo = FakeDisk.new()
 
@@ -55,4 +58,16 @@ test "keys move the selection through the tree, and it says so if there's no roo
     expect screen.contains("▸ Meadow Jerpa") == fits
     expect screen.contains("There's no room for the tree.") != fits
   }
+}
+
+test "the first island in README.md turns out as it says" {
+  set_time_limit(120s)
+  var terminal = Terminal.on_island(5)
+  _ = terminal.wait(30)
+  expect terminal.press("b\rrrrrr").contains("The land has split into 3 islands.")
+  run_to_year(edit terminal.app.timelines, 201)
+  screen = terminal.press("b200\rt")
+  expect shows(screen, 200, 3, 403) and screen.contains("1 of 6")
+  expect has_row(screen, "Keen Jerpa └─────────────────────────────────────●")
+  expect terminal.press(down).contains("Year 95: split from the Meadow Jerpa, in the south.")
 }
