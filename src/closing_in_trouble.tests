@@ -83,7 +83,6 @@ test "a file that another program holds is waited for, but only for 5 seconds" {
   run_as_written()
   held_after_hangup = each(1s, 4.9s, 5.1s, 20s)
   timelines = close_in_trouble(() => hold("island.world", 1s + held_after_hangup))
-
   is_kept = saved() == timelines
   is_rescued = Fs.files.get(rescue_name(0)) == save_format.encode(timelines)
   expect is_kept == (held_after_hangup < 5s) and is_rescued != is_kept

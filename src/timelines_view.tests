@@ -62,8 +62,7 @@ test "the list compares the selected timeline with the running one, and scrolls 
   expect names.all(name => has_row(screen, "{name} alive died in year"))
   expect has_row(screen, "Later species 0 0")
 
-  terminal.session.resize((80, 12))
-  first_page = terminal.press("")
+  first_page = terminal.resize(80, 12)
   expect not first_page.contains("Later species")
   second_page = terminal.press(page_down)
   expect second_page.contains("Later species")

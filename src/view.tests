@@ -41,8 +41,7 @@ test "the top row has all of a long island number or none of it, and the help pa
   }
 
   expect terminal.press("?").lines()[2..].join("\n").contains("island 482913")
-  terminal.session.resize((120, 24))
-  expect terminal.press("").lines()[0].trim().ends_with("island 482913")
+  expect terminal.resize(120, 24).lines()[0].trim().ends_with("island 482913")
 }
 
 // Each with its sign, if it has one.
@@ -63,8 +62,7 @@ test "at any width, each number in the top two rows is whole or is left out" (
   whole = terminal.press(if is_racing { "5" } else { "" }).lines()[..2].map(row => numbers_in(row))
   expect whole[0].last() == "{seed}" and whole[1].size == 4
   for columns in 1..=120 {
-    terminal.session.resize((columns, 4))
-    for index, row in terminal.press("").lines().first_items(2) {
+    for index, row in terminal.resize(columns, 4).lines().first_items(2) {
       numbers = numbers_in(row)
       expect numbers == whole[index].first_items(numbers.size)
     }

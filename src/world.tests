@@ -359,9 +359,9 @@ test "a world goes back to the very one that it was, across splits, extinctions 
 test "going back keeps the place that an older version gave a split" {
   set_time_limit(120s)
   var world = World(2)
-  while world.year() < 59 { _ = world.step() }
+  _ = run_years(edit world, 59)
   snapshots = [Frozen.of(world.snapshot(none))]
-  while world.year() < 61 { _ = world.step() }
+  _ = run_years(edit world, 2)
   [first, second] = world.tree.species else panic("it has split in year 60")
   var tree = Tree(first.origin)
   _ = tree.branch(Origin { ..second.origin, place: grid.place_at(0) })
